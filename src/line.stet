@@ -1,0 +1,110 @@
+// Fits a straight line beneath a set of delays, by way of their lower convex hull.
+
+// A result, or a difference on the way to one, doesn't fit in 64 bits.
+pub data Overflow {}
+
+// A probe that arrived. `time` is when it was sent, and `index` is its place in the caller's
+// arrays.
+pub data Point { index: Size, time: Int, delay: Int }
+
+const drift_bits = 60
+
+// The drift of a delay that grows by a second every second.
+pub const unit_drift = 1 << drift_bits
+
+// A slope, in units of 2^-60. That's fine enough to be off by under a nanosecond after 30 years.
+pub type Drift = Int where -unit_drift <= it <= unit_drift
+pub type DriftLimit = Int where 0 <= it <= unit_drift
+
+// The delay that a probe would have had with no queueing. It's `delay` for one sent at `time`.
+pub data Line { time: Int, delay: Int, drift: Drift }
+
+pub fn narrow(value: i128) -> Int fails Overflow { Int.of(value) else fail Overflow {} }
+
+// Returns how much a delay drifts between two times, to the nearest nanosecond.
+pub fn drift_between(drift: Drift, from: Int, to: Int) -> i128 {
+  ((i128(to) - from) * drift + unit_drift / 2) >> drift_bits
+}
+
+pub fn Line.at(self, time: Int) -> i128 { drift_between(@drift, @time, time) + @delay }
+
+// Returns how far the point is above the line.
+pub fn Line.height(self, point: Point) -> i128 { i128(point.delay) - @at(point.time) }
+
+// Returns the height of the lowest point.
+pub fn Line.clearance(self, points: [Point]) -> i128 {
+  require points.size > 0
+
+  var least = @height(points[0])
+  for point in points { least = min(least, @height(point)) }
+  least
+}
+
+// Of the lines that have no point below them and are no steeper than the limit, returns the one
+// that leaves the least total height.
+pub fn fit(points: [Point], limit: DriftLimit) -> Line fails Overflow {
+  require points.size > 0
+
+  // The total height only grows on either side of the best slope, so the nearest allowed one wins.
+  drift = Int(best_slope(points).clamp(-limit, limit))
+  trial = Line { time: points[0].time, delay: 0, drift }
+  Line { ..trial, delay: narrow(trial.clearance(points)) }
+}
+
+// The total height is least for the line that's highest at the points' mean time, which is the
+// edge of the lower hull that spans that time.
+fn best_slope(points: [Point]) -> i128 fails Overflow {
+  hull = lower_hull(points)
+  var total_time: i128 = 0
+  for point in points { total_time += point.time }
+
+  for i in 1..hull.size {
+    if i128(hull[i].time) * points.size >= total_time {
+      edge = Edge.between(hull[i - 1], hull[i])
+      return (i128(edge.rise) * unit_drift).div_round(edge.run, :half_even)
+        else panic("a hull has no vertical edge")
+    }
+  }
+
+  0  // All the points have the same time, so they show no drift.
+}
+
+// Returns the corners of the lower convex hull, from left to right.
+fn lower_hull(points: [Point]) -> List<Point> fails Overflow {
+  // Send times only go backward where the sender's clock was set back.
+  if (every i in 1..points.size { points[i - 1].time <= points[i].time }) {
+    hull_of_sorted(points)
+  } else {
+    hull_of_sorted(points.sorted_by(point => point.time))
+  }
+}
+
+fn hull_of_sorted(points: [Point]) -> List<Point> fails Overflow {
+  var hull = List<Point>()
+  for point in points {
+    if hull.last() is some(last) and last.time == point.time {
+      if last.delay <= point.delay { continue }
+      _ = hull.pop()
+    }
+
+    while hull.size >= 2 and not bends_up(hull[hull.size - 2], hull[hull.size - 1], point) {
+      _ = hull.pop()
+    }
+
+    hull.push(point)
+  }
+
+  hull
+}
+
+fn bends_up(left: Point, middle: Point, right: Point) -> Bool fails Overflow {
+  first = Edge.between(left, middle)
+  second = Edge.between(middle, right)
+  i128(first.rise) * second.run < i128(second.rise) * first.run
+}
+
+type Edge { run: Int, rise: Int }
+
+fn Edge.between(from: Point, to: Point) -> Edge fails Overflow {
+  Edge { run: narrow(i128(to.time) - from.time), rise: narrow(i128(to.delay) - from.delay) }
+}
