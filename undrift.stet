@@ -1,5 +1,66 @@
 // Removes clock drift and sudden steps from one-way delay measurements.
 
-import ./src/line
+import ./src/line { Overflow, Point }
+import ./src/options { Options }
+import ./src/probes
+import ./src/segment { Segment }
 
+// The receive time of a probe that never arrived, before and after correction.
+export const lost = probes.lost
+
+// A line's drift is a fraction of this.
 export const unit_drift = line.unit_drift
+
+pub type Problem = sizes_differ | overflow
+
+// Each direction's segments, in order. A direction in which nothing arrived has none.
+pub data Report { forward: List<Segment>, backward: List<Segment> }
+
+export fn default_options() -> Options { Options {} }
+
+// Replaces each receive time with the nanoseconds that the probe spent queueing. Each direction's
+// probes are in the order they were sent, and each time is by the clock of the host that took it.
+export fn correct(
+  forward_sent: [Int],
+  edit forward_received: [Int],
+  backward_sent: [Int],
+  edit backward_received: [Int],
+  options: Options = Options {},
+) -> Report fails Problem {
+  if forward_sent.size != forward_received.size or backward_sent.size != backward_received.size {
+    fail Problem.sizes_differ
+  }
+
+  // Everything that can fail comes before the first write.
+  (report, forward_delays, backward_delays) = {
+    report = Report {
+      forward: segments_of(
+        probes.arrived(forward_sent, forward_received),
+        forward_sent.size,
+        options,
+      ),
+      backward: segments_of(
+        probes.arrived(backward_sent, backward_received),
+        backward_sent.size,
+        options,
+      ),
+    }
+
+    (
+      report,
+      probes.queueing(forward_sent, forward_received, report.forward),
+      probes.queueing(backward_sent, backward_received, report.backward),
+    )
+  } catch Overflow(_) {
+    fail Problem.overflow
+  }
+
+  forward_received.copy_from(forward_delays)
+  backward_received.copy_from(backward_delays)
+  report
+}
+
+fn segments_of(points: [Point], count: Size, options: Options) -> List<Segment> fails Overflow {
+  if points.is_empty() { return [] }
+  [Segment { from: 0, to: count, floor: line.fit(points, options.drift_limit()) }]
+}
