@@ -1,0 +1,3 @@
+module undrift
+
+go 1.22

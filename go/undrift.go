@@ -1,0 +1,133 @@
+// Package undrift removes clock drift and sudden steps from one-way delay measurements.
+package undrift
+
+// #cgo LDFLAGS: ${SRCDIR}/lib/libundrift.a
+// #include <stdlib.h>
+// #include "lib/undrift.h"
+//
+// static double drift_ppm(int64_t drift) { return (double)drift / undrift_unit_drift * 1e6; }
+import "C"
+
+import (
+	_ "embed"
+	"errors"
+	"fmt"
+	"math"
+	"runtime"
+	"time"
+	"unsafe"
+)
+
+// Go's build cache doesn't look at an archive in LDFLAGS. Embedding it makes a new one count.
+//
+//go:embed lib/libundrift.a
+var _ string
+
+// Lost is the receive time of a probe that never arrived, before and after correction.
+const Lost int64 = math.MinInt64
+
+var (
+	// ErrSizesDiffer means that a direction's Sent and Received have different lengths.
+	ErrSizesDiffer = errors.New("undrift: send and receive times differ in number")
+	// ErrOverflow means that a result, or a difference between two times, doesn't fit in 64 bits.
+	ErrOverflow = errors.New("undrift: arithmetic overflow")
+	// ErrStopped means that an option is out of range, a Received overlaps another slice, or the
+	// library couldn't go on. The error that wraps it says which.
+	ErrStopped = errors.New("undrift: call stopped")
+)
+
+// Probes holds one direction's times in nanoseconds, in the order that the probes were sent.
+type Probes struct {
+	Sent     []int64 // By the sender's clock. A lost probe's is ignored.
+	Received []int64 // By the receiver's clock, or Lost. Correct overwrites these.
+}
+
+// Options are best made by changing the result of DefaultOptions.
+type Options struct {
+	// MaxDriftPPM is the fastest that the clocks can drift apart, from 0 to 1,000,000.
+	MaxDriftPPM int
+}
+
+// DefaultOptions suits hosts that keep time by NTP.
+func DefaultOptions() Options {
+	options := C.undrift_default_options()
+	return Options{
+		MaxDriftPPM: int(options.max_drift_ppm),
+	}
+}
+
+// A Segment is a run of probes that lie above one line.
+type Segment struct {
+	From, To int           // It covers Sent[From:To].
+	Time     int64         // The send time of its first probe that arrived.
+	Floor    time.Duration // The delay at Time with no queueing, including the clocks' offset.
+	DriftPPM float64       // How fast the floor rises, in microseconds per second.
+}
+
+// A Report lists each direction's segments in order. There are none if no probe arrived.
+type Report struct {
+	Forward, Backward []Segment
+}
+
+// Correct replaces each receive time with the nanoseconds that the probe spent queueing.
+// If it returns an error, no slice has changed. Calls on separate slices may run at the same time.
+func Correct(forward, backward Probes, options Options) (Report, error) {
+	// The reason that a call stopped is kept for each thread.
+	runtime.LockOSThread()
+	defer runtime.UnlockOSThread()
+
+	// The library keeps pointers to its heap, so that can't be in Go's memory.
+	heap := (*C.undrift_Heap)(C.calloc(1, C.sizeof_undrift_Heap))
+	if heap == nil {
+		return Report{}, fmt.Errorf("%w: out of memory", ErrStopped)
+	}
+	defer C.free(unsafe.Pointer(heap))
+	defer C.undrift_free_heap(heap)
+
+	settings := C.undrift_Options{
+		max_drift_ppm: C.int64_t(options.MaxDriftPPM),
+	}
+	var result C.undrift_ReportOrProblem
+	status := C.undrift_try_correct(heap,
+		readable(forward.Sent), writable(forward.Received),
+		readable(backward.Sent), writable(backward.Received),
+		&settings, &result)
+	if status != C.undrift_RETURNED {
+		return Report{}, fmt.Errorf("%w: %s", ErrStopped, C.GoString(C.undrift_stopped()))
+	}
+
+	payload := unsafe.Pointer(&result.anon0)
+	if result.kind == C.undrift_ReportOrProblem_failed {
+		return Report{}, problems[*(*C.undrift_Problem)(payload)]
+	}
+	report := (*C.undrift_Report)(payload)
+	return Report{segments(report.forward), segments(report.backward)}, nil
+}
+
+var problems = [...]error{
+	C.undrift_Problem_sizes_differ: ErrSizesDiffer,
+	C.undrift_Problem_overflow:     ErrOverflow,
+}
+
+func readable(times []int64) C.undrift_IntSlice {
+	return C.undrift_IntSlice{data: (*C.int64_t)(unsafe.SliceData(times)), size: C.size_t(len(times))}
+}
+
+func writable(times []int64) C.undrift_MutableIntSlice {
+	return C.undrift_MutableIntSlice(readable(times))
+}
+
+// segments copies a list out of the library's heap.
+func segments(list C.undrift_SegmentList) []Segment {
+	var copies []Segment
+	for _, segment := range unsafe.Slice(list.data, list.size) {
+		copies = append(copies, Segment{
+			From:     int(segment.from),
+			To:       int(segment.to),
+			Time:     int64(segment.floor.time),
+			Floor:    time.Duration(segment.floor.delay),
+			DriftPPM: float64(C.drift_ppm(segment.floor.drift)),
+		})
+	}
+	return copies
+}

@@ -1,0 +1,8 @@
+#!/bin/sh
+# Builds the library for C, and runs the Go package's tests against it.
+set -eu
+
+stet build --lib c undrift.stet -o go/lib
+cd go
+go vet ./...
+go test -count=1 ./...
