@@ -5,8 +5,20 @@ import ./line { DriftLimit, unit_drift }
 const million = 1_000_000
 
 pub type PartsPerMillion = Int where 0 <= it <= million
+pub type Nanoseconds = Int where it >= 0
+
+// A window is judged in this many parts, each of which needs a probe.
+pub const window_parts = 8
+
+pub type Window = Int where it >= window_parts
 
 pub data Options {
+  // The smallest sudden change in the lowest delay that counts as a step.
+  min_step: Nanoseconds = 1_000_000,
+
+  // How many probes have to arrive at a steady level for it to count as a floor.
+  window: Window = 32,
+
   // The fastest that the two clocks can drift apart. A faster rise is taken for queueing.
   // The default leaves room for NTP, which may slew each of them by 500.
   max_drift_ppm: PartsPerMillion = 1_000,

@@ -1,0 +1,137 @@
+// Finds the stretches in which the lowest delays keep returning to one line.
+//
+// A queue empties now and then, so a window of probes is *steady* if every part of it comes close
+// to the line beneath it. Congestion spoils that, and so does a step. Neighboring steady windows
+// that share a line make up a *plateau*, along with whatever congestion lies between them.
+
+import ./line { DriftLimit, Line, Overflow, Point, fit }
+import ./options { Options, window_parts }
+
+// How many times its usual roughness a path's floor has to move for that to be a step.
+const step_to_noise = 8
+
+// The points from `from` up to `to`. The first and the last are on the floor.
+pub data Plateau { from: Size, to: Size, floor: Line }
+
+// The smallest step that can be seen in a direction, and the tolerances that follow from it.
+pub data Resolution { step: i128 }
+
+// A point that's within this distance of a floor is on it.
+pub fn Resolution.band(self) -> i128 { @step / 2 }
+
+// This is tighter than the band, so that a steady window has room to share a line with others.
+fn Resolution.steadiness(self) -> i128 { @step / 4 }
+
+pub fn Resolution.is_on(self, floor: Line, point: Point) -> Bool {
+  floor.height(point).abs() <= @band()
+}
+
+// Returns the caller's smallest step, or more if the path is too noisy to show one of that size.
+pub fn resolution(points: [Point], options: Options) -> Resolution fails Overflow {
+  var samples = List<i128>()
+  for i in 0..points.size / options.window {
+    window = points[i * options.window..(i + 1) * options.window]
+    samples.push(roughness(window, fit(window, options.drift_limit())))
+  }
+
+  // The lower quartile is still a quiet window when most of them hold congestion or a step.
+  samples.sort()
+  noise = if samples.is_empty() { 0 } else { samples[(samples.size - 1) / 4] }
+  Resolution { step: max(options.min_step, noise * step_to_noise) }
+}
+
+// Returns the plateaus in order. They don't overlap.
+pub fn find(points: [Point], resolution: Resolution, options: Options) -> List<Plateau>
+    fails Overflow {
+  windows = steady_windows(points, resolution, options)
+  var plateaus = List<Plateau>(), done = 0
+  while done < windows.size {
+    (count, plateau) = longest_plateau(points, windows[done..], resolution, options.drift_limit())
+    plateaus.push(plateau.trimmed(points, resolution))
+    done += count
+  }
+
+  plateaus
+}
+
+// Returns how far the worst part of a window stays from the line.
+fn roughness(window: [Point], floor: Line) -> i128 {
+  require window.size >= window_parts
+
+  var worst: i128 = 0
+  for i in 0..window_parts {
+    part = window[i * window.size / window_parts..(i + 1) * window.size / window_parts]
+    worst = max(worst, floor.clearance(part))
+  }
+
+  worst
+}
+
+fn steady_windows(points: [Point], resolution: Resolution, options: Options) -> List<Plateau>
+    fails Overflow {
+  var windows = List<Plateau>(), from = 0
+  while points.size - from >= options.window {
+    to = from + options.window
+    floor = fit(points[from..to], options.drift_limit())
+    if roughness(points[from..to], floor) <= resolution.steadiness() {
+      windows.push(Plateau { from, to, floor })
+      from = to
+    } else {
+      from += options.window / window_parts
+    }
+  }
+
+  windows
+}
+
+// Joins as many of the first windows as share a line, and returns how many that is. The count
+// doubles until it's too large, and is then bisected, so a plateau of n points takes n log n steps.
+fn longest_plateau(
+  points: [Point],
+  windows: [Plateau],
+  resolution: Resolution,
+  limit: DriftLimit,
+) -> (Size, Plateau) fails Overflow {
+  require windows.size > 0
+
+  var plateau = windows[0], count = 1, too_many = windows.size + 1
+  while count + 1 < too_many {
+    trial =
+      min(2 * count, if too_many > windows.size { windows.size } else { (count + too_many) / 2 })
+    if joined(points, windows[..trial], resolution, limit) is some(longer) {
+      (count, plateau) = (trial, longer)
+    } else {
+      too_many = trial
+    }
+  }
+
+  (count, plateau)
+}
+
+// The line also has to pass beneath the points between the windows, so a brief dip parts them.
+fn joined(
+  points: [Point],
+  windows: [Plateau],
+  resolution: Resolution,
+  limit: DriftLimit,
+) -> Plateau? fails Overflow {
+  require windows.size > 0
+
+  (from, to) = (windows[0].from, windows[windows.size - 1].to)
+  floor = fit(points[from..to], limit)
+  for window in windows {
+    if roughness(points[window.from..window.to], floor) > resolution.band() { return none }
+  }
+
+  Plateau { from, to, floor }
+}
+
+// Drops the raised points at each end, since they may be on the other side of a step.
+fn Plateau.trimmed(self, points: [Point], resolution: Resolution) -> Plateau {
+  own = points[@from..@to]
+  first =
+    own.find_where(point => resolution.is_on(@floor, point)) else panic("a floor touches a point")
+  last = own.find_last_where(point => resolution.is_on(@floor, point))
+    else panic("a floor touches a point")
+  Plateau { from: @from + first, to: @from + last + 1, floor: @floor }
+}

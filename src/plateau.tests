@@ -1,0 +1,36 @@
+import ./traces { drifting, ms, waits }
+
+fn spans(points: [Point]) -> List<(Int, Int)> {
+  options = Options {}
+  find(points, resolution(points, options), options).map(plateau => (plateau.from, plateau.to))
+}
+
+test "drift alone is one plateau, if it fills a window" {
+  expect spans(drifting(320, _ => 0)) == [(0, 320)]
+  expect spans(drifting(32, _ => 0)) == [(0, 32)]
+  expect spans(drifting(31, _ => 0)) == []
+}
+
+test "a step ends a plateau" {
+  shift = each(-20 * ms, -ms, ms, 20 * ms)
+  expect spans(drifting(320, i => if i < 160 { 0 } else { shift })) == [(0, 160), (160, 320)]
+}
+
+test "a plateau doesn't keep the first probes after a rise" {
+  expect spans(drifting(320, i => if i < 158 { 0 } else { 9 * ms })) == [(0, 158), (160, 320)]
+}
+
+test "a plateau reaches across congestion" {
+  queue = waits(each(0..10), 640, 10 * ms)
+  expect spans(drifting(640, i => if 160 <= i < 480 { 5 * ms + queue[i] } else { 0 })) == [(0, 640)]
+}
+
+test "a plateau doesn't reach across a dip" {
+  expect spans(drifting(324, i => if i == 162 { -9 * ms } else { 0 })) == [(0, 160), (164, 324)]
+}
+
+test "noise makes the resolution coarser, and steps don't" {
+  queue = waits(1, 640, 10 * ms)
+  expect 10 * ms < resolution(drifting(640, i => queue[i]), Options {}).step < 50 * ms
+  expect resolution(drifting(640, i => i / 50 * 9 * ms), Options {}).step == ms
+}

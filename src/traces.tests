@@ -1,0 +1,27 @@
+// Makes one direction's points for tests. There's a probe each second, and the clocks drift by 40
+// ppm.
+
+import random
+import ./line { Point }
+
+pub const ms = 1_000_000
+pub const second = 1_000 * ms
+
+// `extra` gives what's added to each probe's delay, by queueing or by a step.
+pub fn drifting(count: Size, extra: fn(Int) -> Int) -> List<Point> {
+  List.filled_by(count, i => Point {
+    index: i,
+    time: i * second,
+    delay: 5 * ms + i * 40_000 + extra(i),
+  })
+}
+
+// Returns an exponentially distributed wait.
+pub fn wait(edit rng: random.Rng, mean: Int) -> Int {
+  (-F64(mean) * (1.0 - rng.float()).ln()).to_int() else panic("a wait is finite")
+}
+
+pub fn waits(seed: Int, count: Size, mean: Int) -> List<Int> {
+  var rng = random.new(seed)
+  List.filled_by(count, _ => wait(edit rng, mean))
+}
