@@ -26,6 +26,10 @@ pub fn Resolution.is_on(self, floor: Line, point: Point) -> Bool {
   floor.height(point).abs() <= @band()
 }
 
+pub fn Resolution.is_under(self, floor: Line, point: Point) -> Bool {
+  floor.height(point) < -@band()
+}
+
 // Returns the caller's smallest step, or more if the path is too noisy to show one of that size.
 pub fn resolution(points: [Point], options: Options) -> Resolution fails Overflow {
   var samples = List<i128>()

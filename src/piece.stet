@@ -1,0 +1,76 @@
+// Shares out the points that lie between plateaus, so that every point belongs to one floor.
+
+import ./line { Drift, Line, Overflow, Point }
+import ./options { Options }
+import ./plateau { Plateau, Resolution }
+
+// A run of points that starts at `from`, and ends where the next piece starts. Its drift is that
+// of the plateau that it holds, or of one beside it.
+pub data Piece { from: Size, drift: Drift }
+
+// Returns the pieces in order. There are none if there are no points.
+pub fn divide(points: [Point], resolution: Resolution, options: Options) -> List<Piece>
+    fails Overflow {
+  if points.is_empty() { return [] }
+
+  plateaus = plateau.find(points, resolution, options)
+  [first, ..] =
+    plateaus else return [Piece { from: 0, drift: line.fit(points, options.drift_limit()).drift }]
+
+  // Queueing can't put a point under a floor, so a dip is a piece however brief it is.
+  var pieces: List<Piece> = [Piece { from: 0, drift: first.floor.drift }]
+  start = reach_back(points, first, 0, resolution)
+  if start > 0 { pieces.push(Piece { from: start, drift: first.floor.drift }) }
+
+  for i in 1..plateaus.size {
+    pieces.extend(pieces_between(points, plateaus[i - 1], plateaus[i], resolution))
+  }
+
+  last = plateaus[plateaus.size - 1]
+  end = reach_forward(points, last, points.size, resolution)
+  if end < points.size { pieces.push(Piece { from: end, drift: last.floor.drift }) }
+  pieces
+}
+
+// Returns the right plateau's piece, after one for any dip that's under both floors.
+fn pieces_between(
+  points: [Point],
+  left: Plateau,
+  right: Plateau,
+  resolution: Resolution,
+) -> List<Piece> {
+  left_end = reach_forward(points, left, right.from, resolution)
+  right_start = reach_back(points, right, left.to, resolution)
+  if left_end < right_start {
+    return [
+      Piece { from: left_end, drift: left.floor.drift },
+      Piece { from: right_start, drift: right.floor.drift },
+    ]
+  }
+
+  cut = best_cut(points[right_start..left_end], left.floor, right.floor)
+  [Piece { from: right_start + cut, drift: right.floor.drift }]
+}
+
+// Returns how far the plateau can extend toward `limit` before a point is under its floor.
+fn reach_forward(points: [Point], plateau: Plateau, limit: Size, resolution: Resolution) -> Size {
+  under = points[plateau.to..limit].find_where(point => resolution.is_under(plateau.floor, point))
+  if under is some(i) { plateau.to + i } else { limit }
+}
+
+fn reach_back(points: [Point], plateau: Plateau, limit: Size, resolution: Resolution) -> Size {
+  under =
+    points[limit..plateau.from].find_last_where(point => resolution.is_under(plateau.floor, point))
+  if under is some(i) { limit + i + 1 } else { limit }
+}
+
+// Returns how many of the points to give to the left floor, so that the least is left to explain.
+fn best_cut(points: [Point], left: Line, right: Line) -> Size {
+  var best: Size = 0, least: i128 = 0, cost: i128 = 0
+  for i, point in points {
+    cost += left.height(point).abs() - right.height(point).abs()
+    if cost < least { (best, least) = (i + 1, cost) }
+  }
+
+  best
+}
