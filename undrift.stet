@@ -2,6 +2,8 @@
 
 import ./src/line { Overflow, Point }
 import ./src/options { Options }
+import ./src/piece
+import ./src/plateau
 import ./src/probes
 import ./src/segment { Segment }
 
@@ -61,6 +63,6 @@ export fn correct(
 }
 
 fn segments_of(points: [Point], count: Size, options: Options) -> List<Segment> fails Overflow {
-  if points.is_empty() { return [] }
-  [Segment { from: 0, to: count, floor: line.fit(points, options.drift_limit()) }]
+  resolution = plateau.resolution(points, options)
+  segment.of_pieces(points, count, piece.divide(points, resolution, options), resolution, options)
 }

@@ -44,6 +44,10 @@ type Probes struct {
 
 // Options are best made by changing the result of DefaultOptions.
 type Options struct {
+	// MinStep is the smallest sudden change in the lowest delay that counts as a step.
+	MinStep time.Duration
+	// Window is how many probes, at least 8, must arrive at a steady level for it to be a floor.
+	Window int
 	// MaxDriftPPM is the fastest that the clocks can drift apart, from 0 to 1,000,000.
 	MaxDriftPPM int
 }
@@ -52,8 +56,25 @@ type Options struct {
 func DefaultOptions() Options {
 	options := C.undrift_default_options()
 	return Options{
+		MinStep:     time.Duration(options.min_step),
+		Window:      int(options.window),
 		MaxDriftPPM: int(options.max_drift_ppm),
 	}
+}
+
+// A Cause says why a segment begins.
+type Cause string
+
+const (
+	Start       Cause = "start"        // It's the direction's first.
+	DriftChange Cause = "drift change" // The floor bent, or moved by less than a step.
+	RouteChange Cause = "route change" // The floor stepped.
+)
+
+var causes = [...]Cause{
+	C.undrift_Cause_start:        Start,
+	C.undrift_Cause_drift_change: DriftChange,
+	C.undrift_Cause_route_change: RouteChange,
 }
 
 // A Segment is a run of probes that lie above one line.
@@ -62,6 +83,8 @@ type Segment struct {
 	Time     int64         // The send time of its first probe that arrived.
 	Floor    time.Duration // The delay at Time with no queueing, including the clocks' offset.
 	DriftPPM float64       // How fast the floor rises, in microseconds per second.
+	Cause    Cause
+	Shift    time.Duration // How far the floor jumped from the previous segment's.
 }
 
 // A Report lists each direction's segments in order. There are none if no probe arrived.
@@ -85,6 +108,8 @@ func Correct(forward, backward Probes, options Options) (Report, error) {
 	defer C.undrift_free_heap(heap)
 
 	settings := C.undrift_Options{
+		min_step:      C.int64_t(options.MinStep),
+		window:        C.int64_t(options.Window),
 		max_drift_ppm: C.int64_t(options.MaxDriftPPM),
 	}
 	var result C.undrift_ReportOrProblem
@@ -127,6 +152,8 @@ func segments(list C.undrift_SegmentList) []Segment {
 			Time:     int64(segment.floor.time),
 			Floor:    time.Duration(segment.floor.delay),
 			DriftPPM: float64(C.drift_ppm(segment.floor.drift)),
+			Cause:    causes[segment.cause],
+			Shift:    time.Duration(segment.shift),
 		})
 	}
 	return copies

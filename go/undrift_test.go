@@ -54,6 +54,40 @@ func TestDriftIsRemovedInPlace(t *testing.T) {
 	}
 }
 
+// stepped adds a shift to a floor, from one probe on.
+func stepped(floor func(int) time.Duration, at int, shift time.Duration) func(int) time.Duration {
+	return func(i int) time.Duration {
+		if i < at {
+			return floor(i)
+		}
+		return floor(i) + shift
+	}
+}
+
+func TestARouteChange(t *testing.T) {
+	forward, want := probes(600, stepped(outbound, 300, -4*time.Millisecond))
+	report, err := Correct(forward, Probes{}, DefaultOptions())
+	if err != nil || len(report.Forward) != 2 || !slices.Equal(forward.Received, want) {
+		t.Fatalf("got %+v, %v", report, err)
+	}
+	got := report.Forward[1]
+	if got.From != 300 || got.Cause != RouteChange || got.Shift != -4*time.Millisecond {
+		t.Errorf("second segment is %+v", got)
+	}
+}
+
+func TestOptionsCanHideAStep(t *testing.T) {
+	coarse, slow := DefaultOptions(), DefaultOptions()
+	coarse.MinStep, slow.Window = 10*time.Millisecond, 400
+	for _, options := range []Options{coarse, slow} {
+		forward, _ := probes(600, stepped(outbound, 300, 4*time.Millisecond))
+		report, err := Correct(forward, Probes{}, options)
+		if err != nil || len(report.Forward) != 1 {
+			t.Errorf("with %+v, got %+v, %v", options, report, err)
+		}
+	}
+}
+
 func TestNoProbes(t *testing.T) {
 	report, err := Correct(Probes{}, Probes{[]int64{1}, []int64{Lost}}, DefaultOptions())
 	if err != nil || report.Forward != nil || report.Backward != nil {

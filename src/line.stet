@@ -46,7 +46,13 @@ pub fn fit(points: [Point], limit: DriftLimit) -> Line fails Overflow {
   require points.size > 0
 
   // The total height only grows on either side of the best slope, so the nearest allowed one wins.
-  drift = Int(best_slope(points).clamp(-limit, limit))
+  beneath(points, Int(best_slope(points).clamp(-limit, limit)))
+}
+
+// Returns the highest line with this drift that has no point below it.
+pub fn beneath(points: [Point], drift: Drift) -> Line fails Overflow {
+  require points.size > 0
+
   trial = Line { time: points[0].time, delay: 0, drift }
   Line { ..trial, delay: narrow(trial.clearance(points)) }
 }

@@ -1,6 +1,76 @@
-// The stretches of a direction's probes that each lie above one line.
+// Turns a direction's pieces into the segments that the caller sees.
 
-import ./line { Line }
+import ./line { Line, Overflow, Point, narrow }
+import ./options { Options }
+import ./piece { Piece }
+import ./plateau { Resolution }
 
-// The probes from index `from` up to, but not including, `to`.
-pub data Segment { from: Size, to: Size, floor: Line }
+// Why a segment begins.
+pub type Cause =
+  // It's the direction's first.
+  | start
+  // The floor bent, or moved by less than a step.
+  | drift_change
+  // The floor stepped.
+  | route_change
+
+// The probes from index `from` up to, but not including, `to`. `shift` is how far the floor jumped
+// from the previous segment's, and is 0 for the first.
+pub data Segment { from: Size, to: Size, floor: Line, cause: Cause, shift: Int }
+
+// Returns a segment for each piece. Together they cover all `count` probes, including the lost
+// ones.
+pub fn of_pieces(
+  points: [Point],
+  count: Size,
+  pieces: [Piece],
+  resolution: Resolution,
+  options: Options,
+) -> List<Segment> fails Overflow {
+  var segments = List<Segment>()
+  for i, piece in pieces {
+    end = if i + 1 < pieces.size { pieces[i + 1].from } else { points.size }
+    to = if end < points.size { points[end].index } else { count }
+    floor = floor_of(points[piece.from..end], piece, options)
+    previous = segments.last() else {
+      segments.push(Segment { from: 0, to, floor, cause: :start, shift: 0 })
+      continue
+    }
+
+    // The longer segment has the better measure of the drift.
+    drift = if previous.to - previous.from > to - previous.to {
+      previous.floor.drift
+    } else {
+      floor.drift
+    }
+
+    shift = jump(previous.floor, points[piece.from - 1].time, floor, drift)
+    cause: Cause = if i128(shift).abs() >= resolution.step { :route_change } else { :drift_change }
+    segments.push(Segment { from: previous.to, to, floor, cause, shift })
+  }
+
+  segments
+}
+
+// A line that was fitted to a few points would follow their queueing, so they keep the piece's
+// drift.
+fn floor_of(points: [Point], piece: Piece, options: Options) -> Line fails Overflow {
+  if points.size < options.window { return line.beneath(points, piece.drift) }
+  line.fit(points, options.drift_limit())
+}
+
+// Returns the change from one floor at `last_time` to the start of the next, less the drift
+// between.
+fn jump(before: Line, last_time: Int, after: Line, drift: line.Drift) -> Int fails Overflow {
+  change = after.delay - before.at(last_time)
+
+  senders_gap = i128(after.time) - last_time
+  gap = true_gap(senders_gap, senders_gap + change)
+  narrow(change - line.drift_between(drift, 0, narrow(gap)))
+}
+
+// Returns the time between two probes. If the sender's clock plainly jumped, its gap includes time
+// that never passed. A smaller jump only changes the shift by the drift's few parts in a million.
+fn true_gap(senders: i128, receivers: i128) -> i128 {
+  if senders < 0 or 0 <= 2 * receivers < senders { receivers } else { senders }
+}
