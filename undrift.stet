@@ -1,10 +1,10 @@
 // Removes clock drift and sudden steps from one-way delay measurements.
 
-import ./src/line { Overflow, Point }
+import ./src/direction { Direction }
+import ./src/line { Overflow }
 import ./src/options { Options }
-import ./src/piece
-import ./src/plateau
 import ./src/probes
+import ./src/resets
 import ./src/segment { Segment }
 
 // The receive time of a probe that never arrived, before and after correction.
@@ -35,23 +35,16 @@ export fn correct(
 
   // Everything that can fail comes before the first write.
   (report, forward_delays, backward_delays) = {
-    report = Report {
-      forward: segments_of(
-        probes.arrived(forward_sent, forward_received),
-        forward_sent.size,
-        options,
-      ),
-      backward: segments_of(
-        probes.arrived(backward_sent, backward_received),
-        backward_sent.size,
-        options,
-      ),
-    }
+    (forward, backward) = resets.marked(
+      Direction.measure(forward_sent, forward_received, options),
+      Direction.measure(backward_sent, backward_received, options),
+      options,
+    )
 
     (
-      report,
-      probes.queueing(forward_sent, forward_received, report.forward),
-      probes.queueing(backward_sent, backward_received, report.backward),
+      Report { forward, backward },
+      probes.queueing(forward_sent, forward_received, forward),
+      probes.queueing(backward_sent, backward_received, backward),
     )
   } catch Overflow(_) {
     fail Problem.overflow
@@ -60,9 +53,4 @@ export fn correct(
   forward_received.copy_from(forward_delays)
   backward_received.copy_from(backward_delays)
   report
-}
-
-fn segments_of(points: [Point], count: Size, options: Options) -> List<Segment> fails Overflow {
-  resolution = plateau.resolution(points, options)
-  segment.of_pieces(points, count, piece.divide(points, resolution, options), resolution, options)
 }

@@ -46,6 +46,8 @@ type Probes struct {
 type Options struct {
 	// MinStep is the smallest sudden change in the lowest delay that counts as a step.
 	MinStep time.Duration
+	// MatchTolerance is how far apart the sizes of a clock reset's two shifts can be.
+	MatchTolerance time.Duration
 	// Window is how many probes, at least 8, must arrive at a steady level for it to be a floor.
 	Window int
 	// MaxDriftPPM is the fastest that the clocks can drift apart, from 0 to 1,000,000.
@@ -56,9 +58,10 @@ type Options struct {
 func DefaultOptions() Options {
 	options := C.undrift_default_options()
 	return Options{
-		MinStep:     time.Duration(options.min_step),
-		Window:      int(options.window),
-		MaxDriftPPM: int(options.max_drift_ppm),
+		MinStep:        time.Duration(options.min_step),
+		MatchTolerance: time.Duration(options.match_tolerance),
+		Window:         int(options.window),
+		MaxDriftPPM:    int(options.max_drift_ppm),
 	}
 }
 
@@ -68,13 +71,15 @@ type Cause string
 const (
 	Start       Cause = "start"        // It's the direction's first.
 	DriftChange Cause = "drift change" // The floor bent, or moved by less than a step.
-	RouteChange Cause = "route change" // The floor stepped.
+	RouteChange Cause = "route change" // The floor stepped, and the other direction's didn't mirror it.
+	ClockReset  Cause = "clock reset"  // Both floors stepped at once, by opposite amounts.
 )
 
 var causes = [...]Cause{
 	C.undrift_Cause_start:        Start,
 	C.undrift_Cause_drift_change: DriftChange,
 	C.undrift_Cause_route_change: RouteChange,
+	C.undrift_Cause_clock_reset:  ClockReset,
 }
 
 // A Segment is a run of probes that lie above one line.
@@ -85,6 +90,7 @@ type Segment struct {
 	DriftPPM float64       // How fast the floor rises, in microseconds per second.
 	Cause    Cause
 	Shift    time.Duration // How far the floor jumped from the previous segment's.
+	Mirror   int           // For a ClockReset, the index of the other direction's segment. Otherwise -1.
 }
 
 // A Report lists each direction's segments in order. There are none if no probe arrived.
@@ -108,9 +114,10 @@ func Correct(forward, backward Probes, options Options) (Report, error) {
 	defer C.undrift_free_heap(heap)
 
 	settings := C.undrift_Options{
-		min_step:      C.int64_t(options.MinStep),
-		window:        C.int64_t(options.Window),
-		max_drift_ppm: C.int64_t(options.MaxDriftPPM),
+		min_step:        C.int64_t(options.MinStep),
+		match_tolerance: C.int64_t(options.MatchTolerance),
+		window:          C.int64_t(options.Window),
+		max_drift_ppm:   C.int64_t(options.MaxDriftPPM),
 	}
 	var result C.undrift_ReportOrProblem
 	status := C.undrift_try_correct(heap,
@@ -146,14 +153,19 @@ func writable(times []int64) C.undrift_MutableIntSlice {
 func segments(list C.undrift_SegmentList) []Segment {
 	var copies []Segment
 	for _, segment := range unsafe.Slice(list.data, list.size) {
+		mirror := -1
+		if segment.cause.kind == C.undrift_Cause_clock_reset {
+			mirror = int(*(*C.int64_t)(unsafe.Pointer(&segment.cause.anon0)))
+		}
 		copies = append(copies, Segment{
 			From:     int(segment.from),
 			To:       int(segment.to),
 			Time:     int64(segment.floor.time),
 			Floor:    time.Duration(segment.floor.delay),
 			DriftPPM: float64(C.drift_ppm(segment.floor.drift)),
-			Cause:    causes[segment.cause],
+			Cause:    causes[segment.cause.kind],
 			Shift:    time.Duration(segment.shift),
+			Mirror:   mirror,
 		})
 	}
 	return copies

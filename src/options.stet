@@ -16,6 +16,9 @@ pub data Options {
   // The smallest sudden change in the lowest delay that counts as a step.
   min_step: Nanoseconds = 1_000_000,
 
+  // How far apart the sizes of the two directions' shifts can be in a clock reset.
+  match_tolerance: Nanoseconds = 500_000,
+
   // How many probes have to arrive at a steady level for it to count as a floor.
   window: Window = 32,
 

@@ -1,7 +1,6 @@
 // Turns a direction's pieces into the segments that the caller sees.
 
 import ./line { Line, Overflow, Point, narrow }
-import ./options { Options }
 import ./piece { Piece }
 import ./plateau { Resolution }
 
@@ -11,8 +10,10 @@ pub type Cause =
   | start
   // The floor bent, or moved by less than a step.
   | drift_change
-  // The floor stepped.
+  // The floor stepped, and the other direction's didn't mirror it.
   | route_change
+  // The floor stepped, and so did that of the other direction's segment with this index.
+  | clock_reset(Size)
 
 // The probes from index `from` up to, but not including, `to`. `shift` is how far the floor jumped
 // from the previous segment's, and is 0 for the first.
@@ -25,13 +26,14 @@ pub fn of_pieces(
   count: Size,
   pieces: [Piece],
   resolution: Resolution,
-  options: Options,
 ) -> List<Segment> fails Overflow {
   var segments = List<Segment>()
   for i, piece in pieces {
     end = if i + 1 < pieces.size { pieces[i + 1].from } else { points.size }
     to = if end < points.size { points[end].index } else { count }
-    floor = floor_of(points[piece.from..end], piece, options)
+
+    // A new fit to the whole piece would tilt up into any long congestion at one end of it.
+    floor = line.beneath(points[piece.from..end], piece.drift)
     previous = segments.last() else {
       segments.push(Segment { from: 0, to, floor, cause: :start, shift: 0 })
       continue
@@ -50,13 +52,6 @@ pub fn of_pieces(
   }
 
   segments
-}
-
-// A line that was fitted to a few points would follow their queueing, so they keep the piece's
-// drift.
-fn floor_of(points: [Point], piece: Piece, options: Options) -> Line fails Overflow {
-  if points.size < options.window { return line.beneath(points, piece.drift) }
-  line.fit(points, options.drift_limit())
 }
 
 // Returns the change from one floor at `last_time` to the start of the next, less the drift

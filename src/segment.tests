@@ -1,9 +1,10 @@
+import ./options { Options }
 import ./traces { drifting, ms, second, waits }
 
 fn segments(points: [Point], count: Size) -> List<Segment> {
   options = Options {}
   resolution = plateau.resolution(points, options)
-  of_pieces(points, count, piece.divide(points, resolution, options), resolution, options)
+  of_pieces(points, count, piece.divide(points, resolution, options), resolution)
 }
 
 fn changes(points: [Point]) -> List<(Cause, Int)> {
@@ -62,4 +63,11 @@ test "lost probes go with the segment before them, or the first" {
   all = drifting(200, i => if i < 100 { 0 } else { 9 * ms })
   points = all.filter(point => point.index is 5..=94 | 105..=194)
   expect segments(points, 200).map(segment => (segment.from, segment.to)) == [(0, 105), (105, 200)]
+}
+
+test "congestion that lasts to the end doesn't tilt the floor" {
+  queue = waits(1, 600, 10 * ms)
+  points = drifting(600, i => if i < 200 { 0 } else { 5 * ms + queue[i] })
+  expect segments(points, 600).map(segment => segment.floor.height(points[599]))
+    == [5 * ms + queue[599]]
 }

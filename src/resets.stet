@@ -1,0 +1,99 @@
+// Compares the two directions' steps. A clock that jumps adds to the delay one way, and at the same
+// moment takes as much from the delay the other way. A new route has no reason to.
+
+import ./direction { Direction }
+import ./options { Options }
+import ./segment { Segment }
+
+// The period in which a segment's shift happened. `earliest` is by the sender's clock, and `latest`
+// by the receiver's, so each can be compared with the other one of the opposite direction.
+type Period { earliest: i128, latest: i128 }
+
+fn Period.overlaps(self, opposite: Period) -> Bool {
+  @earliest <= opposite.latest and opposite.earliest <= @latest
+}
+
+// Returns both directions' segments, with each pair of steps that mirror each other marked.
+pub fn marked(
+  forward: Direction,
+  backward: Direction,
+  options: Options,
+) -> (List<Segment>, List<Segment>) {
+  var ours = forward.segments, theirs = backward.segments
+  our_periods = periods(forward, options)
+  their_periods = periods(backward, options)
+  search = Search.new(their_periods)
+
+  // Resets come in the same order in both directions, so no step before `unused` can be matched.
+  var unused = 1
+  for i in 1..ours.size {
+    (from, to) = search.candidates(our_periods[i])
+    for j in max(from, unused)..to {
+      if are_mirrored(ours[i], theirs[j], options) and our_periods[i].overlaps(their_periods[j]) {
+        ours[i].cause = :clock_reset(j)
+        theirs[j].cause = :clock_reset(i)
+        unused = j + 1
+        break
+      }
+    }
+  }
+
+  (ours, theirs)
+}
+
+// Only one has to be a step by itself, since the other's path may be noisier.
+fn are_mirrored(ours: Segment, theirs: Segment, options: Options) -> Bool {
+  (ours.cause is :route_change or theirs.cause is :route_change)
+    and ours.shift.sign() * theirs.shift.sign() == -1
+    and (i128(ours.shift) + theirs.shift).abs() <= options.match_tolerance
+}
+
+// Returns a period for each segment. The first has no shift, so its period is empty.
+fn periods(direction: Direction, options: Options) -> List<Period> {
+  List.filled_by(direction.segments.size, i => {
+    if i == 0 {
+      return Period { earliest: i128.max_value(), latest: i128.min_value() }
+    }
+
+    period(direction, direction.segments[i - 1], direction.segments[i], options)
+  })
+}
+
+// Congestion can hide a step, so all that's known is that it came after the last probe on the old
+// floor was sent, and before the first on the new floor arrived.
+fn period(direction: Direction, before: Segment, after: Segment, options: Options) -> Period {
+  earlier = direction.points_in(before)
+  later = direction.points_in(after)
+  last_on_floor = earlier.find_last_where(point => direction.resolution.is_on(before.floor, point))
+    else panic("a floor touches a point")
+  first_on_floor = later.find_where(point => direction.resolution.is_on(after.floor, point))
+    else panic("a floor touches a point")
+
+  // A queued probe can land on the wrong floor by chance.
+  margin = options.window / 4
+  opening = earlier[max(last_on_floor - margin, 0)]
+  closing = later[min(first_on_floor + margin, later.size - 1)]
+
+  // A fall may mean that the receiver's clock was set back, so that it reads too early.
+  set_back = max(-i128(after.shift), 0)
+  Period { earliest: opening.time, latest: i128(closing.time) + closing.delay + set_back }
+}
+
+// Saves comparing every step with every other. Resets can leave the periods out of order, so this
+// holds, for each index, the latest end up to it and the earliest start from it on.
+type Search { latest_so_far: List<i128>, earliest_to_come: List<i128> }
+
+fn Search.new(periods: [Period]) -> Search {
+  var latest = periods.map(period => period.latest)
+  var earliest = periods.map(period => period.earliest)
+  for i in 1..periods.size { latest[i] = max(latest[i], latest[i - 1]) }
+  for i in reverse 1..periods.size { earliest[i - 1] = min(earliest[i - 1], earliest[i]) }
+  Search { latest_so_far: latest, earliest_to_come: earliest }
+}
+
+// Returns a range of indexes that has every period which overlaps this one.
+fn Search.candidates(self, opposite: Period) -> (Size, Size) {
+  from = @latest_so_far.partition_point(latest => latest < opposite.earliest)
+  to = @earliest_to_come.partition_point(earliest => earliest <= opposite.latest)
+  (from, to)
+}

@@ -1,0 +1,79 @@
+// Two hosts that probe each other, where the test knows the true queueing. Times here are true
+// ones, counted from the first probe.
+
+import random
+import /undrift { Report, lost }
+import /src/options { Options }
+import /src/traces { ms, second, wait }
+
+pub type Part = near_clock | far_clock | forward_route | backward_route
+
+// At a time, a clock is set forward by `amount`, or a route gets that much longer.
+pub data Event { time: Int, part: Part, amount: Int }
+
+// During a period, the forward queue never empties, and each probe waits 5 ms or more.
+pub data Congestion { from: Int, to: Int }
+
+pub data Network {
+  seed: Int = 1,
+  duration: Int = 1000 * second,
+  interval: Int = second,
+  drift_ppm: Int = 35,
+  mean_wait: Int = 50_000,
+  loss: F64 = 0.02,
+  events: List<Event> = [],
+  congestion: Congestion = Congestion { from: 0, to: 0 },
+}
+
+// `worst_error` is the furthest that a corrected delay is from the true queueing.
+pub data Outcome { report: Report, worst_error: Int }
+
+data Probes { sent: List<Int> = [], received: List<Int> = [], queueing: List<Int> = [] }
+
+pub fn Network.run(self, options: Options = Options {}) -> Outcome {
+  var forward = @probes(:near_clock, :forward_route, :far_clock)
+  var backward = @probes(:far_clock, :backward_route, :near_clock)
+  report = undrift.correct(
+    forward.sent,
+    edit forward.received,
+    backward.sent,
+    edit backward.received,
+    options,
+  )
+  Outcome { report, worst_error: max(forward.worst_error(), backward.worst_error()) }
+}
+
+fn Probes.worst_error(self) -> Int {
+  var worst = 0
+  for i, truth in @queueing { worst = max(worst, (@received[i] - truth).abs()) }
+  worst
+}
+
+fn Network.probes(self, sender: Part, route: Part, receiver: Part) -> Probes {
+  var rng = random.stream(@seed, Int(route)), probes = Probes {}
+  phase = rng.below(@interval)
+  for i in 0..@duration / @interval {
+    time = phase + i * @interval
+    var queueing = wait(edit rng, @mean_wait)
+    if route is :forward_route and @congestion.from <= time < @congestion.to {
+      queueing += 5 * ms + wait(edit rng, 10 * ms)
+    }
+
+    arrival = time + 20 * ms + @total(route, time) + queueing
+    is_lost = rng.chance(@loss)
+    probes.sent.push(@reading(sender, time))
+    probes.received.push(if is_lost { lost } else { @reading(receiver, arrival) })
+    probes.queueing.push(if is_lost { lost } else { queueing })
+  }
+
+  probes
+}
+
+fn Network.reading(self, clock: Part, time: Int) -> Int {
+  error = if clock is :far_clock { time * @drift_ppm / 1_000_000 - 77 * second } else { 0 }
+  1_800_000_000 * second + time + error + @total(clock, time)
+}
+
+fn Network.total(self, part: Part, time: Int) -> Int {
+  @events.sum(event => if event.part == part and event.time <= time { event.amount } else { 0 })
+}

@@ -1,0 +1,74 @@
+import ./network { Congestion, Event, Network, Outcome, Part }
+import /src/segment { Cause }
+import /src/traces { ms, second }
+
+fn causes(outcome: Outcome) -> (List<Cause>, List<Cause>) {
+  (
+    outcome.report.forward[1..].map(segment => segment.cause),
+    outcome.report.backward[1..].map(segment => segment.cause),
+  )
+}
+
+fn at(seconds: Int, part: Part, amount: Int) -> Event {
+  Event { time: seconds * second, part, amount }
+}
+
+test "either clock can be reset, either way, by little or by much" {
+  amount = each(-1, 1) * each(2 * ms, 900 * ms, 3600 * second, 1_000_000_000 * second)
+  events = [at(400, each(Part.near_clock, Part.far_clock), amount)]
+  outcome = Network { events, seed: each(0..3) }.run()
+  expect causes(outcome) == ([:clock_reset(1)], [:clock_reset(1)])
+  expect outcome.worst_error < 10_000
+}
+
+test "a reset is found when the path is far longer than the gap between probes" {
+  events = [at(1, each(Part.near_clock, Part.far_clock), each(-3 * ms, 3 * ms))]
+  outcome = Network { events, interval: ms / 2, duration: 2 * second }.run()
+  expect causes(outcome) == ([:clock_reset(1)], [:clock_reset(1)])
+}
+
+test "a reset is found though congestion hides its moment in one direction" {
+  events = [at(each(310, 590), :far_clock, each(-4 * ms, 4 * ms))]
+  outcome =
+    Network { events, congestion: Congestion { from: 300 * second, to: 600 * second } }.run()
+  expect causes(outcome) == ([:clock_reset(1)], [:clock_reset(1)])
+}
+
+test "a step in one direction is a route change" {
+  outcome = Network { events: [at(400, :backward_route, each(-5 * ms, 5 * ms))] }.run()
+  expect causes(outcome) == ([], [:route_change])
+  expect outcome.worst_error < 10_000
+}
+
+test "steps in the same sense, of different sizes or at different times are route changes" {
+  other = each(
+    at(400, :backward_route, 5 * ms),
+    at(400, :backward_route, -4 * ms),
+    at(400, :backward_route, -6 * ms),
+    at(370, :backward_route, -5 * ms),
+    at(430, :backward_route, -5 * ms),
+  )
+
+  outcome = Network { events: [at(400, :forward_route, 5 * ms), other] }.run()
+  expect causes(outcome) == ([:route_change], [:route_change])
+}
+
+test "resets are paired up among route changes, though a clock repeats its readings" {
+  events = [
+    at(100, :forward_route, 7 * ms),
+    at(250, :near_clock, -200 * second),
+    at(400, :backward_route, -7 * ms),
+    at(550, :near_clock, 200 * second),
+    at(700, :near_clock, -200 * second),
+    at(850, :far_clock, 7 * ms),
+  ]
+
+  outcome = Network { events }.run()
+  expect causes(outcome)
+    == (
+      [:route_change, :clock_reset(1), :clock_reset(3), :clock_reset(4), :clock_reset(5)],
+      [:clock_reset(2), :route_change, :clock_reset(3), :clock_reset(4), :clock_reset(5)],
+    )
+
+  expect outcome.worst_error < 20_000
+}
