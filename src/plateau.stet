@@ -7,11 +7,14 @@
 import ./line { DriftLimit, Line, Overflow, Point, fit }
 import ./options { Options, window_parts }
 
-// How many times its usual roughness a path's floor has to move for that to be a step.
-const step_to_noise = 8
+// How many times its roughness when quiet a path's floor has to move for that to be a step.
+const step_to_noise = 12
 
-// The points from `from` up to `to`. The first and the last are on the floor.
-pub data Plateau { from: Size, to: Size, floor: Line }
+// A long queue can be steady for a window or two by chance, but seldom for this many.
+const convincing_windows = 4
+
+// The points from `from` up to `to`, among which are this many steady windows.
+pub data Plateau { from: Size, to: Size, floor: Line, windows: Size }
 
 // The smallest step that can be seen in a direction, and the tolerances that follow from it.
 pub data Resolution { step: i128 }
@@ -20,7 +23,7 @@ pub data Resolution { step: i128 }
 pub fn Resolution.band(self) -> i128 { @step / 2 }
 
 // This is tighter than the band, so that a steady window has room to share a line with others.
-fn Resolution.steadiness(self) -> i128 { @step / 4 }
+fn Resolution.steadiness(self) -> i128 { @step / 8 }
 
 pub fn Resolution.is_on(self, floor: Line, point: Point) -> Bool {
   floor.height(point).abs() <= @band()
@@ -38,24 +41,41 @@ pub fn resolution(points: [Point], options: Options) -> Resolution fails Overflo
     samples.push(roughness(window, fit(window, options.drift_limit())))
   }
 
-  // The lower quartile is still a quiet window when most of them hold congestion or a step.
+  // Only the quietest windows show the floor's own noise. The rest may hold a queue or a step.
   samples.sort()
-  noise = if samples.is_empty() { 0 } else { samples[(samples.size - 1) / 4] }
+  noise = if samples.is_empty() { 0 } else { samples[samples.size / 16] }
   Resolution { step: max(options.min_step, noise * step_to_noise) }
 }
 
-// Returns the plateaus in order. They don't overlap.
+// Returns the plateaus in order. They don't overlap, and each begins and ends on its floor.
 pub fn find(points: [Point], resolution: Resolution, options: Options) -> List<Plateau>
     fails Overflow {
+  limit = options.drift_limit()
   windows = steady_windows(points, resolution, options)
-  var plateaus = List<Plateau>(), done = 0
-  while done < windows.size {
-    (count, plateau) = longest_plateau(points, windows[done..], resolution, options.drift_limit())
-    plateaus.push(plateau.trimmed(points, resolution))
-    done += count
+  plateaus = join_all(points, windows, resolution, limit)
+
+  var trusted = List<Plateau>(), done = 0
+  for i, plateau in plateaus {
+    is_trusted = plateau.windows >= convincing_windows
+      or (i > 0 and is_sudden_step(points, plateaus[i - 1], plateau, resolution))
+      or (i + 1 < plateaus.size and is_sudden_step(points, plateau, plateaus[i + 1], resolution))
+    if is_trusted { trusted.extend(windows[done..done + plateau.windows]) }
+    done += plateau.windows
   }
 
-  plateaus
+  // The plateaus on either side of one that was dropped may share a line.
+  if trusted.is_empty() or trusted.size == windows.size { return plateaus }
+  join_all(points, trusted, resolution, limit)
+}
+
+// A queue wanders from one level to another, but a step leaves hardly a point between them.
+fn is_sudden_step(points: [Point], left: Plateau, right: Plateau, resolution: Resolution) -> Bool {
+  crossing = points[left.to - 1..right.from + 1]
+  (any i in 1..crossing.size {
+    left.floor.height(crossing[i - 1]).abs() <= resolution.steadiness()
+      and right.floor.height(crossing[i]).abs() <= resolution.steadiness()
+      and left.floor.height(crossing[i]).abs() >= resolution.step
+  })
 }
 
 // Returns how far the worst part of a window stays from the line.
@@ -78,7 +98,7 @@ fn steady_windows(points: [Point], resolution: Resolution, options: Options) -> 
     to = from + options.window
     floor = fit(points[from..to], options.drift_limit())
     if roughness(points[from..to], floor) <= resolution.steadiness() {
-      windows.push(Plateau { from, to, floor })
+      windows.push(Plateau { from, to, floor, windows: 1 })
       from = to
     } else {
       from += options.window / window_parts
@@ -88,28 +108,48 @@ fn steady_windows(points: [Point], resolution: Resolution, options: Options) -> 
   windows
 }
 
-// Joins as many of the first windows as share a line, and returns how many that is. The count
-// doubles until it's too large, and is then bisected, so a plateau of n points takes n log n steps.
+fn join_all(
+  points: [Point],
+  windows: [Plateau],
+  resolution: Resolution,
+  limit: DriftLimit,
+) -> List<Plateau> fails Overflow {
+  var plateaus = List<Plateau>(), done = 0
+  while done < windows.size {
+    plateau = longest_plateau(points, windows[done..], resolution, limit)
+    plateaus.push(plateau.trimmed(points, resolution))
+    done += plateau.windows
+  }
+
+  plateaus
+}
+
+// Joins as many of the first windows as share a line. The count doubles until it's too large, and
+// is then bisected, so a plateau of n points takes n log n steps.
 fn longest_plateau(
   points: [Point],
   windows: [Plateau],
   resolution: Resolution,
   limit: DriftLimit,
-) -> (Size, Plateau) fails Overflow {
+) -> Plateau fails Overflow {
   require windows.size > 0
 
-  var plateau = windows[0], count = 1, too_many = windows.size + 1
-  while count + 1 < too_many {
-    trial =
-      min(2 * count, if too_many > windows.size { windows.size } else { (count + too_many) / 2 })
+  var plateau = windows[0], too_many = windows.size + 1
+  while plateau.windows + 1 < too_many {
+    trial = if too_many > windows.size {
+      min(2 * plateau.windows, windows.size)
+    } else {
+      (plateau.windows + too_many) / 2
+    }
+
     if joined(points, windows[..trial], resolution, limit) is some(longer) {
-      (count, plateau) = (trial, longer)
+      plateau = longer
     } else {
       too_many = trial
     }
   }
 
-  (count, plateau)
+  plateau
 }
 
 // The line also has to pass beneath the points between the windows, so a brief dip parts them.
@@ -127,7 +167,7 @@ fn joined(
     if roughness(points[window.from..window.to], floor) > resolution.band() { return none }
   }
 
-  Plateau { from, to, floor }
+  Plateau { from, to, floor, windows: windows.size }
 }
 
 // Drops the raised points at each end, since they may be on the other side of a step.
@@ -137,5 +177,5 @@ fn Plateau.trimmed(self, points: [Point], resolution: Resolution) -> Plateau {
     own.find_where(point => resolution.is_on(@floor, point)) else panic("a floor touches a point")
   last = own.find_last_where(point => resolution.is_on(@floor, point))
     else panic("a floor touches a point")
-  Plateau { from: @from + first, to: @from + last + 1, floor: @floor }
+  Plateau { ..self, from: @from + first, to: @from + last + 1 }
 }

@@ -34,3 +34,22 @@ test "noise makes the resolution coarser, and steps don't" {
   expect 10 * ms < resolution(drifting(640, i => queue[i]), Options {}).step < 50 * ms
   expect resolution(drifting(640, i => i / 50 * 9 * ms), Options {}).step == ms
 }
+
+test "a queue that pauses as it fills and drains isn't a plateau" {
+  // It gains 0.5 ms a probe, and stays at 10 ms for two windows.
+  points = drifting(640, i => (min(i - 236, 340 - i) * ms / 2).clamp(0, 10 * ms))
+  expect spans(points).size == 1
+}
+
+test "a level of that length is a plateau if it begins suddenly" {
+  points = drifting(640, i => if i < 256 { 0 } else { ((340 - i) * ms / 2).clamp(0, 10 * ms) })
+  expect spans(points).size == 3
+}
+
+test "a link that's 80% busy is one plateau" {
+  seed = each(0..10)
+  (work, idle) = (waits(seed, 3000, ms), waits(seed + 100, 3000, ms * 5 / 4))
+  var queue: List<Int> = [0]
+  for i in 1..3000 { queue.push(max(queue[i - 1] + work[i] - idle[i], 0)) }
+  expect spans(drifting(3000, i => queue[i])).size == 1
+}
