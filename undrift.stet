@@ -1,6 +1,7 @@
 // Removes clock drift and sudden steps from one-way delay measurements.
 
 import ./src/direction { Direction }
+import ./src/ends
 import ./src/line { Overflow }
 import ./src/options { Options }
 import ./src/probes
@@ -35,7 +36,7 @@ export fn correct(
 
   // Everything that can fail comes before the first write.
   (report, forward_delays, backward_delays) = {
-    (forward, backward) = resets.marked(
+    (forward, backward) = find_segments(
       Direction.measure(forward_sent, forward_received, options),
       Direction.measure(backward_sent, backward_received, options),
       options,
@@ -53,4 +54,14 @@ export fn correct(
   forward_received.copy_from(forward_delays)
   backward_received.copy_from(backward_delays)
   report
+}
+
+fn find_segments(
+  take forward: Direction,
+  take backward: Direction,
+  options: Options,
+) -> (List<Segment>, List<Segment>) fails Overflow {
+  ends.add_hidden_resets(edit forward, backward, options)
+  ends.add_hidden_resets(edit backward, forward, options)
+  resets.marked(forward, backward, options)
 }

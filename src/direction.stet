@@ -2,12 +2,19 @@
 
 import ./line { Overflow, Point }
 import ./options { Options }
-import ./piece
+import ./piece { Piece }
 import ./plateau { Resolution }
 import ./probes
 import ./segment { Segment }
 
-pub data Direction { points: List<Point>, resolution: Resolution, segments: List<Segment> }
+// `count` includes the lost probes. There's a segment for each piece.
+pub data Direction {
+  count: Size,
+  points: List<Point>,
+  resolution: Resolution,
+  pieces: List<Piece>,
+  segments: List<Segment>,
+}
 
 pub fn Direction.measure(sent: [Int], received: [Int], options: Options) -> Direction
     fails Overflow {
@@ -17,7 +24,15 @@ pub fn Direction.measure(sent: [Int], received: [Int], options: Options) -> Dire
   resolution = plateau.resolution(points, options)
   pieces = piece.divide(points, resolution, options)
   segments = segment.of_pieces(points, sent.size, pieces, resolution)
-  Direction { points, resolution, segments }
+  Direction { count: sent.size, points, resolution, pieces, segments }
+}
+
+// Returns a copy in which the piece with this index ends early, and a new one starts at point `at`.
+pub fn Direction.split(self, index: Size, at: Size) -> Direction fails Overflow {
+  var pieces = @pieces
+  pieces.insert(index + 1, Piece { from: at, drift: @pieces[index].drift })
+  segments = segment.of_pieces(@points, @count, pieces, @resolution)
+  Direction { ..self, pieces, segments }
 }
 
 pub fn Direction.points_in(self, segment: Segment) -> [Point] {

@@ -41,6 +41,12 @@ pub fn marked(
   (ours, theirs)
 }
 
+// Returns whether two segments, neither of which is its direction's first, begin with one reset.
+pub fn is_reset(ours: Direction, i: Size, theirs: Direction, j: Size, options: Options) -> Bool {
+  are_mirrored(ours.segments[i], theirs.segments[j], options)
+    and period(ours, i, options).overlaps(period(theirs, j, options))
+}
+
 // Only one has to be a step by itself, since the other's path may be noisier.
 fn are_mirrored(ours: Segment, theirs: Segment, options: Options) -> Bool {
   (ours.cause is :route_change or theirs.cause is :route_change)
@@ -55,13 +61,15 @@ fn periods(direction: Direction, options: Options) -> List<Period> {
       return Period { earliest: i128.max_value(), latest: i128.min_value() }
     }
 
-    period(direction, direction.segments[i - 1], direction.segments[i], options)
+    period(direction, i, options)
   })
 }
 
 // Congestion can hide a step, so all that's known is that it came after the last probe on the old
 // floor was sent, and before the first on the new floor arrived.
-fn period(direction: Direction, before: Segment, after: Segment, options: Options) -> Period {
+fn period(direction: Direction, index: Size, options: Options) -> Period {
+  before = direction.segments[index - 1]
+  after = direction.segments[index]
   earlier = direction.points_in(before)
   later = direction.points_in(after)
   last_on_floor = earlier.find_last_where(point => direction.resolution.is_on(before.floor, point))

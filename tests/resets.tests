@@ -72,3 +72,21 @@ test "resets are paired up among route changes, though a clock repeats its readi
 
   expect outcome.worst_error < 20_000
 }
+
+test "a reset is found a few probes from either end of a batch" {
+  amount = each(-1, 1) * each(3 * ms, 3600 * second)
+  events = [at(each(3, 20, 980, 997), each(Part.near_clock, Part.far_clock), amount)]
+  outcome = Network { events }.run()
+  expect causes(outcome) == ([:clock_reset(1)], [:clock_reset(1)])
+  expect outcome.worst_error < 100_000
+}
+
+test "queueing at the end of a batch is kept if it doesn't mirror the other direction" {
+  outcome = Network {
+    events: [at(980, :backward_route, -3 * ms)],
+    congestion: Congestion { from: 980 * second, to: 1000 * second },
+  }.run()
+
+  expect causes(outcome) == ([], [:route_change])
+  expect outcome.worst_error < 100_000
+}
