@@ -48,6 +48,8 @@ type Options struct {
 	MinStep time.Duration
 	// MatchTolerance is how far apart the sizes of a clock reset's two shifts can be.
 	MatchTolerance time.Duration
+	// MaxRoundTrip is how much sooner a clock reset can show in one direction than in the other.
+	MaxRoundTrip time.Duration
 	// Window is how many probes, at least 8, must arrive at a steady level for it to be a floor.
 	Window int
 	// MaxDriftPPM is the fastest that the clocks can drift apart, from 0 to 1,000,000.
@@ -60,6 +62,7 @@ func DefaultOptions() Options {
 	return Options{
 		MinStep:        time.Duration(options.min_step),
 		MatchTolerance: time.Duration(options.match_tolerance),
+		MaxRoundTrip:   time.Duration(options.max_round_trip),
 		Window:         int(options.window),
 		MaxDriftPPM:    int(options.max_drift_ppm),
 	}
@@ -116,6 +119,7 @@ func Correct(forward, backward Probes, options Options) (Report, error) {
 	settings := C.undrift_Options{
 		min_step:        C.int64_t(options.MinStep),
 		match_tolerance: C.int64_t(options.MatchTolerance),
+		max_round_trip:  C.int64_t(options.MaxRoundTrip),
 		window:          C.int64_t(options.Window),
 		max_drift_ppm:   C.int64_t(options.MaxDriftPPM),
 	}

@@ -7,6 +7,8 @@ pub data Overflow {}
 // arrays.
 pub data Point { index: Size, time: Int, delay: Int }
 
+pub fn Point.arrival(self) -> i128 { i128(@time) + @delay }
+
 const drift_bits = 60
 
 // The drift of a delay that grows by a second every second.

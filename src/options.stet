@@ -19,6 +19,9 @@ pub data Options {
   // How far apart the sizes of the two directions' shifts can be in a clock reset.
   match_tolerance: Nanoseconds = 500_000,
 
+  // The longest round trip with no queueing. A reset can show this much sooner in one direction.
+  max_round_trip: Nanoseconds = 1_000_000_000,
+
   // How many probes have to arrive at a steady level for it to count as a floor.
   window: Window = 32,
 

@@ -13,6 +13,9 @@ const step_to_noise = 12
 // A long queue can be steady for a window or two by chance, but seldom for this many.
 const convincing_windows = 4
 
+// A step is judged by this many points on each side, since the nearest may have been queued.
+const step_sides = 3
+
 // The points from `from` up to `to`, among which are this many steady windows.
 pub data Plateau { from: Size, to: Size, floor: Line, windows: Size }
 
@@ -70,11 +73,12 @@ pub fn find(points: [Point], resolution: Resolution, options: Options) -> List<P
 
 // A queue wanders from one level to another, but a step leaves hardly a point between them.
 fn is_sudden_step(points: [Point], left: Plateau, right: Plateau, resolution: Resolution) -> Bool {
-  crossing = points[left.to - 1..right.from + 1]
-  (any i in 1..crossing.size {
-    left.floor.height(crossing[i - 1]).abs() <= resolution.steadiness()
-      and right.floor.height(crossing[i]).abs() <= resolution.steadiness()
-      and left.floor.height(crossing[i]).abs() >= resolution.step
+  (any cut in left.to..=right.from {
+    before = points[..cut].last_items(step_sides)
+    after = points[cut..].first_items(step_sides)
+    left.floor.clearance(before).abs() <= resolution.steadiness()
+      and right.floor.clearance(after).abs() <= resolution.steadiness()
+      and left.floor.clearance(after).abs() >= resolution.step
   })
 }
 

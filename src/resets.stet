@@ -5,12 +5,17 @@ import ./direction { Direction }
 import ./options { Options }
 import ./segment { Segment }
 
-// The period in which a segment's shift happened. `earliest` is by the sender's clock, and `latest`
-// by the receiver's, so each can be compared with the other one of the opposite direction.
-type Period { earliest: i128, latest: i128 }
+// A range of one clock's readings.
+type Span { from: i128, to: i128 }
 
+fn Span.overlaps(self, other: Span) -> Bool { @from <= other.to and other.from <= @to }
+
+// When a segment's shift happened, by the sender's clock and by the receiver's.
+type Period { sent: Span, received: Span }
+
+// One clock isn't enough, since it repeats its readings after it's set back.
 fn Period.overlaps(self, opposite: Period) -> Bool {
-  @earliest <= opposite.latest and opposite.earliest <= @latest
+  @sent.overlaps(opposite.received) and @received.overlaps(opposite.sent)
 }
 
 // Returns both directions' segments, with each pair of steps that mirror each other marked.
@@ -22,12 +27,12 @@ pub fn marked(
   var ours = forward.segments, theirs = backward.segments
   our_periods = periods(forward, options)
   their_periods = periods(backward, options)
-  search = Search.new(their_periods)
+  search = Search.new(their_periods.map(period => period.received))
 
   // Resets come in the same order in both directions, so no step before `unused` can be matched.
   var unused = 1
   for i in 1..ours.size {
-    (from, to) = search.candidates(our_periods[i])
+    (from, to) = search.candidates(our_periods[i].sent)
     for j in max(from, unused)..to {
       if are_mirrored(ours[i], theirs[j], options) and our_periods[i].overlaps(their_periods[j]) {
         ours[i].cause = :clock_reset(j)
@@ -56,17 +61,14 @@ fn are_mirrored(ours: Segment, theirs: Segment, options: Options) -> Bool {
 
 // Returns a period for each segment. The first has no shift, so its period is empty.
 fn periods(direction: Direction, options: Options) -> List<Period> {
+  empty = Span { from: i128.max_value(), to: i128.min_value() }
   List.filled_by(direction.segments.size, i => {
-    if i == 0 {
-      return Period { earliest: i128.max_value(), latest: i128.min_value() }
-    }
-
-    period(direction, i, options)
+    if i == 0 { Period { sent: empty, received: empty } } else { period(direction, i, options) }
   })
 }
 
 // Congestion can hide a step, so all that's known is that it came after the last probe on the old
-// floor was sent, and before the first on the new floor arrived.
+// floor, and before the first on the new one.
 fn period(direction: Direction, index: Size, options: Options) -> Period {
   before = direction.segments[index - 1]
   after = direction.segments[index]
@@ -82,26 +84,31 @@ fn period(direction: Direction, index: Size, options: Options) -> Period {
   opening = earlier[max(last_on_floor - margin, 0)]
   closing = later[min(first_on_floor + margin, later.size - 1)]
 
-  // A fall may mean that the receiver's clock was set back, so that it reads too early.
-  set_back = max(-i128(after.shift), 0)
-  Period { earliest: opening.time, latest: i128(closing.time) + closing.delay + set_back }
+  // The two directions pass a clock up to a round trip apart. A rise may also mean that the
+  // sender's clock was set back, and a fall that the receiver's was, so that it now reads too
+  // early.
+  slack = i128(options.max_round_trip)
+  shift = i128(after.shift)
+  Period {
+    sent: Span { from: opening.time, to: closing.time + slack + max(shift, 0) },
+    received: Span { from: opening.arrival(), to: closing.arrival() + slack + max(-shift, 0) },
+  }
 }
 
-// Saves comparing every step with every other. Resets can leave the periods out of order, so this
+// Saves comparing every step with every other. Resets can leave the spans out of order, so this
 // holds, for each index, the latest end up to it and the earliest start from it on.
 type Search { latest_so_far: List<i128>, earliest_to_come: List<i128> }
 
-fn Search.new(periods: [Period]) -> Search {
-  var latest = periods.map(period => period.latest)
-  var earliest = periods.map(period => period.earliest)
-  for i in 1..periods.size { latest[i] = max(latest[i], latest[i - 1]) }
-  for i in reverse 1..periods.size { earliest[i - 1] = min(earliest[i - 1], earliest[i]) }
+fn Search.new(spans: [Span]) -> Search {
+  var latest = spans.map(span => span.to), earliest = spans.map(span => span.from)
+  for i in 1..spans.size { latest[i] = max(latest[i], latest[i - 1]) }
+  for i in reverse 1..spans.size { earliest[i - 1] = min(earliest[i - 1], earliest[i]) }
   Search { latest_so_far: latest, earliest_to_come: earliest }
 }
 
-// Returns a range of indexes that has every period which overlaps this one.
-fn Search.candidates(self, opposite: Period) -> (Size, Size) {
-  from = @latest_so_far.partition_point(latest => latest < opposite.earliest)
-  to = @earliest_to_come.partition_point(earliest => earliest <= opposite.latest)
+// Returns a range of indexes that has every span which overlaps this one.
+fn Search.candidates(self, span: Span) -> (Size, Size) {
+  from = @latest_so_far.partition_point(latest => latest < span.from)
+  to = @earliest_to_come.partition_point(earliest => earliest <= span.to)
   (from, to)
 }

@@ -90,3 +90,16 @@ test "queueing at the end of a batch is kept if it doesn't mirror the other dire
   expect causes(outcome) == ([], [:route_change])
   expect outcome.worst_error < 100_000
 }
+
+test "route changes on either side of a clock's going back aren't paired" {
+  clock = each(Part.near_clock, Part.far_clock)
+  (first, last) = each((150, 750), (750, 150))
+  events = [
+    at(first, :forward_route, 5 * ms),
+    at(500, clock, each(-600, -9000) * second),
+    at(last, :backward_route, -5 * ms),
+  ]
+  (forward, backward) = causes(Network { events }.run())
+  expect forward[first / 500] == :route_change and backward[last / 500] == :route_change
+  expect forward[last / 500] is :clock_reset(_) and backward[first / 500] is :clock_reset(_)
+}
