@@ -30,22 +30,56 @@ export fn correct(
   edit backward_received: [Int],
   options: Options = Options {},
 ) -> Report fails Problem {
+  spec sizes_agree =
+    forward_sent.size == forward_received.size and backward_sent.size == backward_received.size
+
+  claim (fails :sizes_differ) == not sizes_agree
+  claim if fails {
+    forward_received == old forward_received and backward_received == old backward_received
+  }
+
+  claim if succeeds {
+    is_lost_or_not_negative(forward_received, old forward_received)
+  }
+
+  claim if succeeds {
+    is_lost_or_not_negative(backward_received, old backward_received)
+  }
+
+  claim if succeeds {
+    is_corrected(forward_received, forward_sent, old forward_received, result.forward)
+  }
+
+  claim if succeeds {
+    is_corrected(backward_received, backward_sent, old backward_received, result.backward)
+  }
+
+  claim if succeeds {
+    resets.are_paired(result.forward, result.backward, options.match_tolerance)
+  }
+
+  claim if succeeds {
+    resets.are_paired(result.backward, result.forward, options.match_tolerance)
+  }
+
   if forward_sent.size != forward_received.size or backward_sent.size != backward_received.size {
     fail Problem.sizes_differ
   }
 
   // Everything that can fail comes before the first write.
   (report, forward_delays, backward_delays) = {
-    (forward, backward) = find_segments(
-      Direction.measure(forward_sent, forward_received, options),
-      Direction.measure(backward_sent, backward_received, options),
-      options,
-    )
+    var forward = Direction.measure(forward_sent, forward_received, options)
+    var backward = Direction.measure(backward_sent, backward_received, options)
+    ends.add_hidden_resets(edit forward, backward, options)
+    ends.add_hidden_resets(edit backward, forward, options)
+    (forward_segments, backward_segments) = resets.marked(forward, backward, options)
+    proof floors_are_beneath(forward_sent, forward_received, forward, forward_segments)
+    proof floors_are_beneath(backward_sent, backward_received, backward, backward_segments)
 
     (
-      Report { forward, backward },
-      probes.queueing(forward_sent, forward_received, forward),
-      probes.queueing(backward_sent, backward_received, backward),
+      Report { forward: forward_segments, backward: backward_segments },
+      probes.queueing(forward_sent, forward_received, forward_segments),
+      probes.queueing(backward_sent, backward_received, backward_segments),
     )
   } catch Overflow(_) {
     fail Problem.overflow
@@ -56,12 +90,34 @@ export fn correct(
   report
 }
 
-fn find_segments(
-  take forward: Direction,
-  take backward: Direction,
-  options: Options,
-) -> (List<Segment>, List<Segment>) fails Overflow {
-  ends.add_hidden_resets(edit forward, backward, options)
-  ends.add_hidden_resets(edit backward, forward, options)
-  resets.marked(forward, backward, options)
+spec fn is_lost_or_not_negative(delays: [Int], received: [Int]) -> Bool {
+  delays.size == received.size and every i in 0..received.size {
+    if received[i] == lost { delays[i] == lost } else { delays[i] >= 0 }
+  }
+}
+
+// The segments cover the probes, and each delay is a height above a floor that some probe is on.
+spec fn is_corrected(delays: [Int], sent: [Int], received: [Int], segments: [Segment]) -> Bool {
+  segment.cover(segments, received.size)
+    and (segments.size > 0 or every time in received { time == lost })
+    and every each in segments {
+      probes.are_heights(delays, sent, received, each)
+        and any i in each.from..each.to { delays[i] == 0 }
+    }
+}
+
+proof fn floors_are_beneath(
+  sent: [Int],
+  received: [Int],
+  direction: Direction,
+  segments: [Segment],
+) {
+  require direction.is_of(sent, received), resets.differ_only_in_cause(segments, direction.segments)
+  claim probes.are_above_floors(sent, received, segments)
+
+  prove every i in 0..received.size {
+    received[i] == lost or any each in segments { each.holds(i) }
+  } by {
+    if received[i] != lost { segment.one_holds(segments, received.size, i) }
+  }
 }

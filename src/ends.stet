@@ -12,6 +12,8 @@ import ./segment { Segment }
 
 // Splits our first and last segments, wherever that mirrors a step of theirs that has no match yet.
 pub fn add_hidden_resets(edit ours: Direction, theirs: Direction, options: Options) fails Overflow {
+  claim ours.has_probes_of(old ours)
+
   if ours.segments.is_empty() or theirs.segments.size < 2 { return }
   if with_raised_start(ours, theirs, options) is some(split) { ours = split }
   if with_raised_end(ours, theirs, options) is some(split) { ours = split }

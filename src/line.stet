@@ -25,6 +25,8 @@ pub fn narrow(value: i128) -> Int fails Overflow { Int.of(value) else fail Overf
 
 // Returns how much a delay drifts between two times, to the nearest nanosecond.
 pub fn drift_between(drift: Drift, from: Int, to: Int) -> i128 {
+  claim -unit_drift <= 2 * (result * unit_drift - (to - from) * drift) <= unit_drift
+
   ((i128(to) - from) * drift + unit_drift / 2) >> drift_bits
 }
 
@@ -36,6 +38,8 @@ pub fn Line.height(self, point: Point) -> i128 { i128(point.delay) - @at(point.t
 // Returns the height of the lowest point.
 pub fn Line.clearance(self, points: [Point]) -> i128 {
   require points.size > 0
+  claim every point in points { result <= @height(point) }
+  claim any point in points { result == @height(point) }
 
   var least = @height(points[0])
   for point in points { least = min(least, @height(point)) }
@@ -54,6 +58,13 @@ pub fn fit(points: [Point], limit: DriftLimit) -> Line fails Overflow {
 // Returns the highest line with this drift that has no point below it.
 pub fn beneath(points: [Point], drift: Drift) -> Line fails Overflow {
   require points.size > 0
+  claim if succeeds {
+    every point in points { result.height(point) >= 0 }
+  }
+
+  claim if succeeds {
+    any point in points { result.height(point) == 0 }
+  }
 
   trial = Line { time: points[0].time, delay: 0, drift }
   Line { ..trial, delay: narrow(trial.clearance(points)) }

@@ -18,12 +18,42 @@ fn Period.overlaps(self, opposite: Period) -> Bool {
   @sent.overlaps(opposite.received) and @received.overlaps(opposite.sent)
 }
 
+// Each of our clock resets names one of theirs that names it back, and has the opposite shift.
+pub spec fn are_paired(ours: [Segment], theirs: [Segment], tolerance: Int) -> Bool {
+  every i, segment in ours {
+    if segment.cause is :clock_reset(j) {
+      j < theirs.size
+        and (theirs[j].cause is :clock_reset(back) and back == i)
+        and (segment.shift < 0 < theirs[j].shift or theirs[j].shift < 0 < segment.shift)
+        and -tolerance <= segment.shift + theirs[j].shift <= tolerance
+    }
+  }
+}
+
+pub spec fn differ_only_in_cause(a: [Segment], b: [Segment]) -> Bool {
+  a.size == b.size and every i in 0..a.size {
+    a[i].from == b[i].from
+      and a[i].to == b[i].to
+      and a[i].floor == b[i].floor
+      and a[i].shift == b[i].shift
+  }
+}
+
+spec fn has_no_resets(segments: [Segment], from: Int) -> Bool {
+  every i, segment in segments { i < from or segment.cause is not :clock_reset(_) }
+}
+
 // Returns both directions' segments, with each pair of steps that mirror each other marked.
 pub fn marked(
   forward: Direction,
   backward: Direction,
   options: Options,
 ) -> (List<Segment>, List<Segment>) {
+  claim differ_only_in_cause(result.0, forward.segments)
+  claim differ_only_in_cause(result.1, backward.segments)
+  claim are_paired(result.0, result.1, options.match_tolerance)
+  claim are_paired(result.1, result.0, options.match_tolerance)
+
   var ours = forward.segments, theirs = backward.segments
   our_periods = periods(forward, options)
   their_periods = periods(backward, options)
@@ -32,15 +62,24 @@ pub fn marked(
   // Resets come in the same order in both directions, so no step before `unused` can be matched.
   var unused = 1
   for i in 1..ours.size {
+    invariant differ_only_in_cause(ours, forward.segments)
+    invariant differ_only_in_cause(theirs, backward.segments)
+    invariant are_paired(ours, theirs, options.match_tolerance)
+    invariant are_paired(theirs, ours, options.match_tolerance)
+    invariant has_no_resets(ours, i) and has_no_resets(theirs, unused)
+
     (from, to) = search.candidates(our_periods[i].sent)
-    for j in max(from, unused)..to {
-      if are_mirrored(ours[i], theirs[j], options) and our_periods[i].overlaps(their_periods[j]) {
-        ours[i].cause = :clock_reset(j)
-        theirs[j].cause = :clock_reset(i)
-        unused = j + 1
-        break
-      }
+    var j = max(from, unused)
+    while j < to
+        and not (are_mirrored(ours[i], theirs[j], options)
+          and our_periods[i].overlaps(their_periods[j])) {
+      j += 1
     }
+
+    if j >= to { continue }
+    ours[i].cause = :clock_reset(j)
+    theirs[j].cause = :clock_reset(i)
+    unused = j + 1
   }
 
   (ours, theirs)

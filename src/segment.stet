@@ -19,6 +19,46 @@ pub type Cause =
 // from the previous segment's, and is 0 for the first.
 pub data Segment { from: Size, to: Size, floor: Line, cause: Cause, shift: Int }
 
+pub spec fn are_in_order(points: [Point], count: Int) -> Bool {
+  every i in 0..points.size {
+    points[i].index < count and every j in 0..i { points[j].index < points[i].index }
+  }
+}
+
+// The segments are in order, don't overlap, and if there are any, leave out none of the probes.
+pub spec fn cover(segments: [Segment], count: Int) -> Bool {
+  (every k in 0..segments.size {
+    segments[k].from < segments[k].to <= count
+      and segments[k].from == (if k == 0 { 0 } else { segments[k - 1].to })
+      and every j in 0..k { segments[j].to <= segments[k].from }
+  }) and (segments.size == 0 or segments[segments.size - 1].to == count)
+}
+
+pub spec fn Segment.holds(self, index: Int) -> Bool { @from <= index < @to }
+
+pub proof fn one_holds(segments: [Segment], count: Int, index: Int) {
+  require cover(segments, count), segments.size > 0, 0 <= index < count
+  claim any segment in segments { segment.holds(index) }
+
+  last = segments[segments.size - 1]
+  if index < last.from { one_holds(segments[..segments.size - 1], last.from, index) }
+}
+
+// None of the segment's points is under its floor, and one is on it.
+pub spec fn Segment.rests_on_floor(self, points: [Point]) -> Bool {
+  (every point in points {
+    if @holds(point.index) { @floor.height(point) >= 0 }
+  }) and any point in points { @holds(point.index) and @floor.height(point) == 0 }
+}
+
+pub spec fn are_sound(segments: [Segment], points: [Point], count: Int) -> Bool {
+  cover(segments, count)
+    and (segments.size == 0) == (points.size == 0)
+    and every segment in segments {
+      segment.rests_on_floor(points) and segment.cause is not :clock_reset(_)
+    }
+}
+
 // Returns a segment for each piece. Together they cover all `count` probes, including the lost
 // ones.
 pub fn of_pieces(
@@ -27,8 +67,23 @@ pub fn of_pieces(
   pieces: [Piece],
   resolution: Resolution,
 ) -> List<Segment> fails Overflow {
+  require if pieces.is_empty() { points.is_empty() } else { pieces[0].from == 0 }
+  proved require are_in_order(points, count)
+  claim if succeeds { are_sound(result, points, count) }
+
   var segments = List<Segment>()
   for i, piece in pieces {
+    invariant segments.size == i
+    invariant if i > 0 { points.size > 0 }
+    invariant if 0 < i < pieces.size and pieces[i].from < points.size {
+      cover(segments, points[pieces[i].from].index)
+    }
+
+    invariant if 0 < i == pieces.size { cover(segments, count) }
+    invariant every segment in segments {
+      segment.rests_on_floor(points) and segment.cause is not :clock_reset(_)
+    }
+
     end = if i + 1 < pieces.size { pieces[i + 1].from } else { points.size }
     to = if end < points.size { points[end].index } else { count }
 
