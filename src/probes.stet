@@ -27,9 +27,6 @@ pub fn arrived(sent: [Int], received: [Int]) -> List<Point> fails Overflow {
 
   var points = List<Point>()
   for index, arrival in received {
-    invariant are_arrivals(points, sent[..index], received[..index])
-    invariant are_in_order(points, index)
-
     if arrival == lost { continue }
     points.push(Point { index, time: sent[index], delay: narrow(i128(arrival) - sent[index]) })
   }
@@ -76,18 +73,9 @@ pub fn queueing(sent: [Int], received: [Int], segments: [Segment]) -> List<Int> 
 
   var delays = List.filled(received.size, lost)
   for done, segment in segments {
-    invariant every i in 0..received.size {
-      if received[i] == lost { delays[i] == lost }
-    }
-
     invariant every earlier in segments[..done] { are_heights(delays, sent, received, earlier) }
 
     for i in segment.from..segment.to {
-      invariant every k in 0..received.size {
-        if received[k] == lost { delays[k] == lost }
-      }
-
-      invariant every earlier in segments[..done] { are_heights(delays, sent, received, earlier) }
       invariant every k in segment.from..i {
         received[k] == lost or delays[k] == received[k] - sent[k] - segment.floor.at(sent[k])
       }

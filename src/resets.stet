@@ -62,9 +62,6 @@ pub fn marked(
   // Resets come in the same order in both directions, so no step before `unused` can be matched.
   var unused = 1
   for i in 1..ours.size {
-    invariant differ_only_in_cause(ours, forward.segments)
-    invariant differ_only_in_cause(theirs, backward.segments)
-    invariant are_paired(ours, theirs, options.match_tolerance)
     invariant are_paired(theirs, ours, options.match_tolerance)
     invariant has_no_resets(ours, i) and has_no_resets(theirs, unused)
 

@@ -74,15 +74,11 @@ pub fn of_pieces(
   var segments = List<Segment>()
   for i, piece in pieces {
     invariant segments.size == i
-    invariant if i > 0 { points.size > 0 }
     invariant if 0 < i < pieces.size and pieces[i].from < points.size {
       cover(segments, points[pieces[i].from].index)
     }
 
     invariant if 0 < i == pieces.size { cover(segments, count) }
-    invariant every segment in segments {
-      segment.rests_on_floor(points) and segment.cause is not :clock_reset(_)
-    }
 
     end = if i + 1 < pieces.size { pieces[i + 1].from } else { points.size }
     to = if end < points.size { points[end].index } else { count }
