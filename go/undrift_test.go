@@ -123,7 +123,9 @@ func TestAnErrorChangesNothing(t *testing.T) {
 	}{
 		{"overflow", func(_, b *Probes, _ *Options) { b.Sent[99] = math.MinInt64 }, ErrOverflow},
 		{"sizes", func(_, b *Probes, _ *Options) { b.Sent = b.Sent[1:] }, ErrSizesDiffer},
-		{"option", func(_, _ *Probes, o *Options) { o.MaxDriftPPM = -1 }, ErrStopped},
+		{"drift", func(_, _ *Probes, o *Options) { o.MaxDriftPPM = -1 }, ErrStopped},
+		{"round trip", func(_, _ *Probes, o *Options) { o.MaxRoundTrip = -1 }, ErrStopped},
+		{"window", func(_, _ *Probes, o *Options) { o.Window = 7 }, ErrStopped},
 		{"overlap", func(f, b *Probes, _ *Options) { b.Sent = f.Received }, ErrStopped},
 	}
 	for _, c := range cases {
