@@ -9,6 +9,8 @@ SPEC.md is a brief, so these were decided here. The owner may want them otherwis
   happen at the same time, which SPEC.md doesn't ask.
 - **Is a long, perfectly steady queue a route change?** The timings can't tell them apart, so it's
   reported as one.
+- **What's a step that the other direction can't confirm?** A route change, even if the other
+  direction has no probes at that time.
 
 ## Rules that must always hold
 1. A corrected delay is a whole number of nanoseconds, and is never negative.
@@ -19,3 +21,21 @@ SPEC.md is a brief, so these were decided here. The owner may want them otherwis
 5. Queueing isn't erased or invented: a corrected delay is exactly the probe's height above the line
    of its segment, and that line touches the segment's lowest probe.
 6. Every probe that arrived is in exactly one of the listed segments.
+
+## Other rules
+- A lost probe's send time is ignored. It belongs to the segment before it, or to the first.
+- Send times may repeat or go backward, as they do when the sender's clock is set back.
+- Where the drift changes, or the floor moves by less than a step, a new segment begins with the cause
+  "drift change". A move of under half a step may stay in the corrected delays.
+- Probes that fall under the floor by more than half a step get a segment of their own, however few.
+  If several such dips have no steady window between them, they share one with the probes between.
+- A level that's steady for under four windows is a floor only if a sudden step borders it, or the
+  direction has no better one.
+- A rise that lasts under a window is queueing, unless it's at an end of the batch and mirrors a step
+  in the other direction. So a clock that jumps and jumps back within a window shows as two route
+  changes one way, and as queueing the other.
+- A direction with too few probes for a window is one segment.
+- On a noisy path the smallest step is 12 times the unevenness of its quietest windows, if that's more
+  than `MinStep`. In a reset, only one direction's shift has to be that large.
+- A difference between two times or two delays that doesn't fit in 64 bits may be reported as an
+  overflow, even if the results would fit.
