@@ -61,7 +61,7 @@ func main() {
 `Correct` overwrites each `Received` with queueing, and lists each direction's segments: their
 probes, their floor and drift, and the shift and cause that began them. The directions may differ in
 length, and one may be empty. A `Received` can't overlap any other slice. After an error nothing has
-changed. A million probes each way take about a second, and 100 MB beyond your own slices.
+changed. A million probes each way take 0.5 to 3 s, and about 100 MB beyond your own slices.
 
 | Option | Default | Meaning |
 |-|-|-|
