@@ -4,6 +4,7 @@
 import random
 import /undrift { Report, lost }
 import /src/options { Options }
+import /src/segment { Cause }
 import /src/traces { ms, second, wait }
 
 pub type Part = near_clock | far_clock | forward_route | backward_route
@@ -26,13 +27,23 @@ pub data Network {
 }
 
 // `worst_error` is the furthest that a corrected delay is from the true queueing.
-pub data Outcome { report: Report, worst_error: Int }
+pub data Outcome { report: Report, forward: Probes, backward: Probes, worst_error: Int }
 
-data Probes { sent: List<Int> = [], received: List<Int> = [], queueing: List<Int> = [] }
+pub data Probes { sent: List<Int> = [], received: List<Int> = [], queueing: List<Int> = [] }
 
 pub fn Network.run(self, options: Options = Options {}) -> Outcome {
-  var forward = @probes(:near_clock, :forward_route, :far_clock)
-  var backward = @probes(:far_clock, :backward_route, :near_clock)
+  outcome(
+    @probes(:near_clock, :forward_route, :far_clock),
+    @probes(:far_clock, :backward_route, :near_clock),
+    options,
+  )
+}
+
+pub fn outcome(
+  take forward: Probes,
+  take backward: Probes,
+  options: Options = Options {},
+) -> Outcome {
   report = undrift.correct(
     forward.sent,
     edit forward.received,
@@ -40,7 +51,21 @@ pub fn Network.run(self, options: Options = Options {}) -> Outcome {
     edit backward.received,
     options,
   )
-  Outcome { report, worst_error: max(forward.worst_error(), backward.worst_error()) }
+  worst_error = max(forward.worst_error(), backward.worst_error())
+  Outcome { report, forward, backward, worst_error }
+}
+
+// Returns why each segment begins, apart from each direction's first.
+pub fn Outcome.causes(self) -> (List<Cause>, List<Cause>) {
+  (
+    @report.forward[1..].map(segment => segment.cause),
+    @report.backward[1..].map(segment => segment.cause),
+  )
+}
+
+pub fn Outcome.has_only_drift_changes(self) -> Bool {
+  (forward, backward) = @causes()
+  (forward + backward).all(cause => cause is :drift_change)
 }
 
 fn Probes.worst_error(self) -> Int {

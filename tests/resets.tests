@@ -1,13 +1,5 @@
-import ./network { Congestion, Event, Network, Outcome, Part }
-import /src/segment { Cause }
+import ./network { Congestion, Event, Network, Part }
 import /src/traces { ms, second }
-
-fn causes(outcome: Outcome) -> (List<Cause>, List<Cause>) {
-  (
-    outcome.report.forward[1..].map(segment => segment.cause),
-    outcome.report.backward[1..].map(segment => segment.cause),
-  )
-}
 
 fn at(seconds: Int, part: Part, amount: Int) -> Event {
   Event { time: seconds * second, part, amount }
@@ -17,26 +9,26 @@ test "either clock can be reset, either way, by little or by much" {
   amount = each(-1, 1) * each(2 * ms, 900 * ms, 3600 * second, 1_000_000_000 * second)
   events = [at(400, each(Part.near_clock, Part.far_clock), amount)]
   outcome = Network { events, seed: each(0..3) }.run()
-  expect causes(outcome) == ([:clock_reset(1)], [:clock_reset(1)])
+  expect outcome.causes() == ([:clock_reset(1)], [:clock_reset(1)])
   expect outcome.worst_error < 10_000
 }
 
 test "a reset is found when the path is far longer than the gap between probes" {
   events = [at(1, each(Part.near_clock, Part.far_clock), each(-3 * ms, 3 * ms))]
   outcome = Network { events, interval: ms / 2, duration: 2 * second }.run()
-  expect causes(outcome) == ([:clock_reset(1)], [:clock_reset(1)])
+  expect outcome.causes() == ([:clock_reset(1)], [:clock_reset(1)])
 }
 
 test "a reset is found though congestion hides its moment in one direction" {
   events = [at(each(310, 590), :far_clock, each(-4 * ms, 4 * ms))]
   outcome =
     Network { events, congestion: Congestion { from: 300 * second, to: 600 * second } }.run()
-  expect causes(outcome) == ([:clock_reset(1)], [:clock_reset(1)])
+  expect outcome.causes() == ([:clock_reset(1)], [:clock_reset(1)])
 }
 
 test "a step in one direction is a route change" {
   outcome = Network { events: [at(400, :backward_route, each(-5 * ms, 5 * ms))] }.run()
-  expect causes(outcome) == ([], [:route_change])
+  expect outcome.causes() == ([], [:route_change])
   expect outcome.worst_error < 10_000
 }
 
@@ -50,7 +42,7 @@ test "steps in the same sense, of different sizes or at different times are rout
   )
 
   outcome = Network { events: [at(400, :forward_route, 5 * ms), other] }.run()
-  expect causes(outcome) == ([:route_change], [:route_change])
+  expect outcome.causes() == ([:route_change], [:route_change])
 }
 
 test "resets are paired up among route changes, though a clock repeats its readings" {
@@ -64,7 +56,7 @@ test "resets are paired up among route changes, though a clock repeats its readi
   ]
 
   outcome = Network { events }.run()
-  expect causes(outcome)
+  expect outcome.causes()
     == (
       [:route_change, :clock_reset(1), :clock_reset(3), :clock_reset(4), :clock_reset(5)],
       [:clock_reset(2), :route_change, :clock_reset(3), :clock_reset(4), :clock_reset(5)],
@@ -77,7 +69,7 @@ test "a reset is found a few probes from either end of a batch" {
   amount = each(-1, 1) * each(3 * ms, 3600 * second)
   events = [at(each(3, 20, 980, 997), each(Part.near_clock, Part.far_clock), amount)]
   outcome = Network { events }.run()
-  expect causes(outcome) == ([:clock_reset(1)], [:clock_reset(1)])
+  expect outcome.causes() == ([:clock_reset(1)], [:clock_reset(1)])
   expect outcome.worst_error < 100_000
 }
 
@@ -87,7 +79,7 @@ test "queueing at the end of a batch is kept if it doesn't mirror the other dire
     congestion: Congestion { from: 980 * second, to: 1000 * second },
   }.run()
 
-  expect causes(outcome) == ([], [:route_change])
+  expect outcome.causes() == ([], [:route_change])
   expect outcome.worst_error < 100_000
 }
 
@@ -99,7 +91,7 @@ test "route changes on either side of a clock's going back aren't paired" {
     at(500, clock, each(-600, -9000) * second),
     at(last, :backward_route, -5 * ms),
   ]
-  (forward, backward) = causes(Network { events }.run())
+  (forward, backward) = Network { events }.run().causes()
   expect forward[first / 500] == :route_change and backward[last / 500] == :route_change
   expect forward[last / 500] is :clock_reset(_) and backward[first / 500] is :clock_reset(_)
 }
