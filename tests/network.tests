@@ -15,6 +15,22 @@ pub data Event { time: Int, part: Part, amount: Int }
 // During a period, the forward queue never empties, and each probe waits 5 ms or more.
 pub data Congestion { from: Int, to: Int }
 
+// A route's queue starts to grow evenly at `from`, stays at its depth for a while, and then drains
+// evenly. Each of the three stages is given by how long it lasts.
+pub data Queue { route: Part, from: Int, depth: Int, building: Int, standing: Int, draining: Int }
+
+pub fn Queue.to(self) -> Int { @from + @building + @standing + @draining }
+
+fn Queue.wait(self, time: Int) -> Int {
+  min(portion(@depth, time - @from, @building), portion(@depth, @to() - time, @draining))
+}
+
+// Returns how much of an amount has built up, if the whole takes `duration`.
+fn portion(amount: Int, elapsed: Int, duration: Int) -> Int {
+  if elapsed < 0 { return 0 }
+  if elapsed >= duration { amount } else { Int(i128(amount) * elapsed / duration) }
+}
+
 pub data Network {
   seed: Int = 1,
   duration: Int = 1000 * second,
@@ -23,6 +39,7 @@ pub data Network {
   mean_wait: Int = 50_000,
   loss: F64 = 0.02,
   events: List<Event> = [],
+  queues: List<Queue> = [],
   congestion: Congestion = Congestion { from: 0, to: 0 },
 }
 
@@ -80,6 +97,7 @@ fn Network.probes(self, sender: Part, route: Part, receiver: Part) -> Probes {
   for i in 0..@duration / @interval {
     time = phase + i * @interval
     var queueing = wait(edit rng, @mean_wait)
+    queueing += @queues.sum(queue => if queue.route == route { queue.wait(time) } else { 0 })
     if route is :forward_route and @congestion.from <= time < @congestion.to {
       queueing += 5 * ms + wait(edit rng, 10 * ms)
     }

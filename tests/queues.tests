@@ -1,5 +1,7 @@
+import random
 import ./formulas
-import /src/traces { ms }
+import ./network { Event, Network, Part, Queue }
+import /src/traces { ms, second }
 
 // Climbs to 30 ms over five minutes, and falls over five more.
 fn peak(i: Int) -> Int { max(0, 300 - (i - 1000).abs()) * 100_000 }
@@ -28,4 +30,80 @@ test "a sudden step to a steady level is a route change, and not a queue" {
   expect outcome.causes() == ([:route_change], [])
   expect (outcome.report.forward[1].from, outcome.report.forward[1].shift) == (1000, 3 * ms)
   expect (outcome.forward.received + outcome.backward.received).all(delay => delay == 0)
+}
+
+// It may grow faster than any clock drifts, and it may stand for long or vanish at once.
+fn any_queue(edit rng: random.Rng, route: Part, from: Int) -> Queue {
+  Queue {
+    route,
+    from,
+    depth: rng.between(2 * ms, if rng.chance(0.5) { 8 * ms } else { 80 * ms }),
+    building: rng.between(12, if rng.chance(0.3) { 40 } else { 400 }) * second,
+    standing: if rng.chance(0.5) { 0 } else { rng.below(300) * second },
+    draining: if rng.chance(0.3) { 0 } else { rng.between(12, 400) * second },
+  }
+}
+
+fn any_route(edit rng: random.Rng) -> Part {
+  if rng.chance(0.5) { :forward_route } else { :backward_route }
+}
+
+test "queues that build gradually are kept whatever their shape, and begin no segment" {
+  seed = each(0..150)
+  var rng = random.new(seed), queues = List<Queue>(), time = 200 * second
+  for _ in 0..rng.between(1, 3) {
+    route = any_route(edit rng)
+    queue = any_queue(edit rng, route, time)
+    queues.push(queue)
+    time = queue.to() + rng.between(60, 200) * second
+  }
+
+  outcome = Network { seed, queues, duration: time, drift_ppm: rng.between(-200, 200) }.run()
+  expect outcome.worst_error <= ms
+  expect outcome.causes() == ([], [])
+}
+
+test "a gradual queue is kept though the batch begins or ends in it" {
+  seed = each(0..100)
+  var rng = random.new(seed)
+  route = any_route(edit rng)
+  var queue = any_queue(edit rng, route, 0)
+  queue.draining = max(queue.draining, 12 * second)
+
+  // If a batch begins in a queue, only its draining shows that it was one.
+  queue.from = each(
+    -rng.below(queue.building + queue.standing),
+    1200 * second - queue.building - rng.below(queue.standing + queue.draining),
+  )
+
+  outcome = Network { seed, queues: [queue], duration: 1200 * second }.run()
+  expect outcome.worst_error <= ms
+  expect outcome.causes() == ([], [])
+}
+
+test "a gradual queue is kept between steps of any kind, which are still found" {
+  seed = each(0..100)
+  var rng = random.new(seed)
+  route = any_route(edit rng)
+  queue = any_queue(edit rng, route, 400 * second)
+  events = [200 * second, queue.to() + 200 * second].map(time => {
+    part = Part.all[rng.below(4)]
+    size = if part is :near_clock | :far_clock and rng.chance(0.5) { 3600 * second } else { 5 * ms }
+    Event { time, part, amount: size * (rng.below(2) * 2 - 1) }
+  })
+
+  without = Network { seed, events, duration: queue.to() + 400 * second }
+  outcome = Network { ..without, queues: [queue] }.run()
+  expect outcome.worst_error <= ms
+  expect outcome.causes() == without.run().causes()
+}
+
+test "queues that build in both directions at once are both kept" {
+  seed = each(0..30)
+  var rng = random.new(seed)
+  queue = any_queue(edit rng, :forward_route, 200 * second)
+  queues = [queue, Queue { ..queue, route: :backward_route }]
+  outcome = Network { seed, queues, duration: queue.to() + 200 * second }.run()
+  expect outcome.worst_error <= ms
+  expect outcome.causes() == ([], [])
 }
