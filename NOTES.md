@@ -7,8 +7,9 @@ SPEC.md is a brief, so these were decided here. The owner may want them otherwis
 - **Which arrays are rewritten?** The receive times. The send times are only read.
 - **How closely must two shifts match?** Within a tolerance that the caller sets. They also have to
   happen at the same time, which SPEC.md doesn't ask.
-- **Is a long, perfectly steady queue a route change?** The timings can't tell them apart, so it's
-  reported as one.
+- **Is a long, perfectly steady queue a route change?** If it begins suddenly, or out of noisy
+  congestion, the timings can't tell them apart, so it's reported as one, even if it later drains
+  gradually. A level that's reached gradually is queueing, however long it stands.
 - **What's a step that the other direction can't confirm?** A route change, even if the other
   direction has no probes at that time.
 
@@ -21,12 +22,16 @@ SPEC.md is a brief, so these were decided here. The owner may want them otherwis
 5. Queueing isn't erased or invented: a corrected delay is exactly the probe's height above the line
    of its segment, and that line touches the segment's lowest probe.
 6. Every probe that arrived is in exactly one of the listed segments.
+7. Queueing that builds gradually in one direction, while the other's floor keeps to its line, isn't
+   removed as drift. Neither it nor its draining begins a segment.
 
 ## Other rules
 - A lost probe's send time is ignored. It belongs to the segment before it, or to the first.
 - Send times may repeat or go backward, as they do when the sender's clock is set back.
 - Where the drift changes, or the floor moves by less than a step, a new segment begins with the cause
   "drift change". A move of under half a step may stay in the corrected delays.
+- A rise is sudden if half of it comes within three probes, so a gradual one takes about seven or more.
+- A level at the start of a batch is queueing if it drains gradually to a lower one.
 - Probes that fall under the floor by more than half a step get a segment of their own, however few.
   If several such dips have no steady window between them, they share one with the probes between.
 - A level that's steady for under four windows is a floor only if a sudden step borders it, or the

@@ -68,8 +68,8 @@ export fn correct(
 
   // Everything that can fail comes before the first write.
   (report, forward_delays, backward_delays) = {
-    var forward = Direction.measure(forward_sent, forward_received, options)
-    var backward = Direction.measure(backward_sent, backward_received, options)
+    var (forward, backward) =
+      direction.measure(forward_sent, forward_received, backward_sent, backward_received, options)
     ends.add_hidden_resets(edit forward, backward, options)
     ends.add_hidden_resets(edit backward, forward, options)
     (forward_segments, backward_segments) = resets.marked(forward, backward, options)

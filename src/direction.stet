@@ -1,11 +1,13 @@
-// All that's known about one direction before it's compared with the other.
+// All that's known about one direction before its steps are compared with the other's.
 
 import ./line { Overflow, Point }
 import ./options { Options }
 import ./piece { Piece }
-import ./plateau { Resolution }
+import ./plateau { Resolution, Survey }
 import ./probes
+import ./queues
 import ./segment { Segment }
+import ./timeline
 
 // `count` includes the lost probes. There's a segment for each piece.
 pub type Direction {
@@ -26,16 +28,55 @@ pub spec fn Direction.has_probes_of(self, other: Direction) -> Bool {
   @count == other.count and @points == other.points
 }
 
-pub fn Direction.measure(sent: [Int], received: [Int], options: Options) -> Direction
-    fails Overflow {
-  require sent.size == received.size
-  claim if succeeds { result.is_of(sent, received) }
+// Returns the forward direction and the backward one. Each helps to tell the other's floors.
+pub fn measure(
+  forward_sent: [Int],
+  forward_received: [Int],
+  backward_sent: [Int],
+  backward_received: [Int],
+  options: Options,
+) -> (Direction, Direction) fails Overflow {
+  require forward_sent.size == forward_received.size, backward_sent.size == backward_received.size
+  claim if succeeds { result.0.is_of(forward_sent, forward_received) }
+  claim if succeeds { result.1.is_of(backward_sent, backward_received) }
 
-  points = probes.arrived(sent, received)
-  resolution = plateau.resolution(points, options)
-  pieces = piece.divide(points, resolution, options)
-  segments = segment.of_pieces(points, sent.size, pieces, resolution)
-  Direction { count: sent.size, points, resolution, pieces, segments }
+  forward_points = probes.arrived(forward_sent, forward_received)
+  backward_points = probes.arrived(backward_sent, backward_received)
+  (forward, backward) = layouts(forward_points, backward_points, options)
+  (
+    Direction.new(forward_sent.size, forward_points, forward),
+    Direction.new(backward_sent.size, backward_points, backward),
+  )
+}
+
+type Layout { resolution: Resolution, pieces: List<Piece> }
+
+fn layouts(forward_points: [Point], backward_points: [Point], options: Options) -> (Layout, Layout)
+    fails Overflow {
+  forward_ranks = timeline.ranks(forward_points, backward_points, options)
+  backward_ranks = timeline.ranks(backward_points, forward_points, options)
+  forward = Survey.new(forward_points, options)
+  backward = Survey.new(backward_points, options)
+  (
+    layout(forward, queues.floors(forward, backward, forward_ranks), options),
+    layout(backward, queues.floors(backward, forward, backward_ranks), options),
+  )
+}
+
+fn layout(take survey: Survey, floors: [Size], options: Options) -> Layout fails Overflow {
+  survey.keep_floors(floors)
+  survey.keep_trusted()
+  Layout { resolution: survey.resolution, pieces: piece.divide(survey, options) }
+}
+
+fn Direction.new(count: Size, take points: List<Point>, take layout: Layout) -> Direction
+    fails Overflow {
+  proved require segment.are_in_order(points, count)
+  claim if succeeds { result.count == count and result.points == old points }
+
+  Layout { resolution, pieces } = take layout
+  segments = segment.of_pieces(points, count, pieces, resolution)
+  Direction { count, points, resolution, pieces, segments }
 }
 
 // Returns a copy in which the piece with this index ends early, and a new one starts at point `at`.

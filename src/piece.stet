@@ -2,18 +2,20 @@
 
 import ./line { Drift, Line, Overflow, Point }
 import ./options { Options }
-import ./plateau { Plateau, Resolution }
+import ./plateau { Plateau, Resolution, Survey }
+
+// A queue is smooth if it has at least this many points for each jump.
+const points_per_jump = 16
 
 // A run of points that starts at `from`, and ends where the next piece starts. Its drift is that
 // of the plateau that it holds, or of one beside it.
 pub data Piece { from: Size, drift: Drift }
 
 // Returns the pieces in order. There are none if there are no points.
-pub fn divide(points: [Point], resolution: Resolution, options: Options) -> List<Piece>
-    fails Overflow {
+pub fn divide(survey: Survey, options: Options) -> List<Piece> fails Overflow {
+  (points, resolution, plateaus) = (survey.points, survey.resolution, survey.plateaus[..])
   if points.is_empty() { return [] }
 
-  plateaus = plateau.find(points, resolution, options)
   [first, ..] =
     plateaus else return [Piece { from: 0, drift: line.fit(points, options.drift_limit()).drift }]
 
@@ -48,6 +50,10 @@ fn pieces_between(
     ]
   }
 
+  if plain_step(points[right_start - 1..left_end + 1], left.floor, right.floor) is some(at) {
+    return [Piece { from: right_start - 1 + at, drift: right.floor.drift }]
+  }
+
   cut = best_cut(points[right_start..left_end], left.floor, right.floor)
   [Piece { from: right_start + cut, drift: right.floor.drift }]
 }
@@ -62,6 +68,20 @@ fn reach_back(points: [Point], plateau: Plateau, limit: Size, resolution: Resolu
   under =
     points[limit..plateau.from].find_last_where(point => resolution.is_under(plateau.floor, point))
   if under is some(i) { limit + i + 1 } else { limit }
+}
+
+// A queue that fills or drains smoothly doesn't hide a step. Returns where it is, if the points
+// seldom jump, and just once by about the distance between the floors.
+fn plain_step(points: [Point], left: Line, right: Line) -> Size? {
+  var jumps = 0, matches = List<Size>()
+  for i in 1..points.size {
+    distance = left.height(points[i]) - right.height(points[i])
+    change = left.height(points[i]) - left.height(points[i - 1])
+    if 2 * change.abs() >= distance.abs() { jumps += 1 }
+    if 2 * (change - distance).abs() < distance.abs() { matches.push(i) }
+  }
+
+  if matches.size == 1 and jumps * points_per_jump <= points.size { matches[0] } else { none }
 }
 
 // Returns how many of the points to give to the left floor, so that the least is left to explain.

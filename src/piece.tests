@@ -1,8 +1,7 @@
-import ./traces { drifting, ms }
+import ./traces { alone, drifting, ms }
 
 fn starts(points: [Point]) -> List<Int> {
-  options = Options {}
-  divide(points, plateau.resolution(points, options), options).map(piece => piece.from)
+  divide(alone(points), Options {}).map(piece => piece.from)
 }
 
 test "a step is cut at the exact probe, wherever it falls in a window" {

@@ -14,7 +14,7 @@ const step_to_noise = 12
 const convincing_windows = 4
 
 // A step is judged by this many points on each side, since the nearest may have been queued.
-const step_sides = 3
+pub const step_sides = 3
 
 // The points from `from` up to `to`, among which are this many steady windows.
 pub data Plateau { from: Size, to: Size, floor: Line, windows: Size }
@@ -50,35 +50,89 @@ pub fn resolution(points: [Point], options: Options) -> Resolution fails Overflo
   Resolution { step: max(options.min_step, noise * step_to_noise) }
 }
 
-// Returns the plateaus in order. They don't overlap, and each begins and ends on its floor.
-pub fn find(points: [Point], resolution: Resolution, options: Options) -> List<Plateau>
-    fails Overflow {
-  limit = options.drift_limit()
-  windows = steady_windows(points, resolution, options)
-  plateaus = join_all(points, windows, resolution, limit)
+// A direction's plateaus, and the windows that they're made of. The plateaus are in order and don't
+// overlap, and each begins and ends on its floor.
+pub type Survey {
+  pub readonly points: [Point],
+  pub readonly resolution: Resolution,
+  pub readonly plateaus: List<Plateau>,
+  windows: List<Plateau>,
+  limit: DriftLimit,
+}
 
+pub fn Survey.new(points: [Point], options: Options) -> Survey fails Overflow {
+  limit = options.drift_limit()
+  found = resolution(points, options)
+  windows = steady_windows(points, found, options)
+  Survey {
+    points,
+    resolution: found,
+    plateaus: join_all(points, windows, found, limit),
+    windows,
+    limit,
+  }
+}
+
+// Drops all but the plateaus with these indexes. The others are queues, whose shallow ends may have
+// been joined to the floors beside them, so those windows are dropped too.
+pub fn Survey.keep_floors(edit self, indexes: [Size]) fails Overflow {
+  if indexes.size == @plateaus.size { return }
+
+  floors = Set.of(indexes)
+  var kept = List<Plateau>(), done = 0
+  for i, plateau in @plateaus {
+    own = @windows[done..done + plateau.windows]
+    done += plateau.windows
+    if not floors.has(i) { continue }
+
+    is_low = own.map(
+      window => roughness(@points[window.from..window.to], plateau.floor)
+        <= @resolution.steadiness()
+    )
+    var from = 0, to = own.size
+    if i > 0 and not floors.has(i - 1) and is_low.find(true) is some(first) { from = first }
+    if i + 1 < @plateaus.size
+        and not floors.has(i + 1)
+        and is_low.find_last_where(low => low) is some(last) {
+      to = last + 1
+    }
+
+    kept.extend(own[from..to])
+  }
+
+  @rejoin(kept)
+}
+
+// The plateaus on either side of one that was dropped may share a line.
+fn Survey.rejoin(edit self, take windows: List<Plateau>) fails Overflow {
+  @plateaus = join_all(@points, windows, @resolution, @limit)
+  @windows = windows
+}
+
+// Drops the plateaus that may be steady by chance, unless there are no others.
+pub fn Survey.keep_trusted(edit self) fails Overflow {
   var trusted = List<Plateau>(), done = 0
-  for i, plateau in plateaus {
+  for i, plateau in @plateaus {
     is_trusted = plateau.windows >= convincing_windows
-      or (i > 0 and is_sudden_step(points, plateaus[i - 1], plateau, resolution))
-      or (i + 1 < plateaus.size and is_sudden_step(points, plateau, plateaus[i + 1], resolution))
-    if is_trusted { trusted.extend(windows[done..done + plateau.windows]) }
+      or (i > 0 and @is_sudden_step(i))
+      or (i + 1 < @plateaus.size and @is_sudden_step(i + 1))
+    if is_trusted { trusted.extend(@windows[done..done + plateau.windows]) }
     done += plateau.windows
   }
 
-  // The plateaus on either side of one that was dropped may share a line.
-  if trusted.is_empty() or trusted.size == windows.size { return plateaus }
-  join_all(points, trusted, resolution, limit)
+  if 0 < trusted.size < @windows.size { @rejoin(trusted) }
 }
 
+// Returns whether the plateau with this index, which isn't the first, begins with a sudden step.
 // A queue wanders from one level to another, but a step leaves hardly a point between them.
-fn is_sudden_step(points: [Point], left: Plateau, right: Plateau, resolution: Resolution) -> Bool {
+pub fn Survey.is_sudden_step(self, index: Size) -> Bool {
+  (left, right) = (@plateaus[index - 1], @plateaus[index])
   (any cut in left.to..=right.from {
-    before = points[..cut].last_items(step_sides)
-    after = points[cut..].first_items(step_sides)
-    left.floor.clearance(before).abs() <= resolution.steadiness()
-      and right.floor.clearance(after).abs() <= resolution.steadiness()
-      and left.floor.clearance(after).abs() >= resolution.step
+    before = @points[..cut].last_items(step_sides)
+    after = @points[cut..].first_items(step_sides)
+    left.floor.clearance(before).abs() <= @resolution.steadiness()
+      and right.floor.clearance(after).abs() <= @resolution.steadiness()
+      and left.floor.clearance(after).abs() >= @resolution.step
   })
 }
 

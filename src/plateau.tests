@@ -1,8 +1,7 @@
-import ./traces { drifting, ms, waits }
+import ./traces { alone, drifting, ms, waits }
 
 fn spans(points: [Point]) -> List<(Int, Int)> {
-  options = Options {}
-  find(points, resolution(points, options), options).map(plateau => (plateau.from, plateau.to))
+  alone(points).plateaus.map(plateau => (plateau.from, plateau.to))
 }
 
 test "drift alone is one plateau, if it fills a window" {

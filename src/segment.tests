@@ -1,10 +1,9 @@
 import ./options { Options }
-import ./traces { drifting, ms, second, waits }
+import ./traces { alone, drifting, ms, second, waits }
 
 fn segments(points: [Point], count: Size) -> List<Segment> {
-  options = Options {}
-  resolution = plateau.resolution(points, options)
-  of_pieces(points, count, piece.divide(points, resolution, options), resolution)
+  survey = alone(points)
+  of_pieces(points, count, piece.divide(survey, Options {}), survey.resolution)
 }
 
 fn changes(points: [Point]) -> List<(Cause, Int)> {

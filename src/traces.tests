@@ -3,6 +3,8 @@
 
 import random
 import ./line { Point }
+import ./options { Options }
+import ./plateau { Survey }
 
 pub const ms = 1_000_000
 pub const second = 1_000 * ms
@@ -14,6 +16,13 @@ pub fn drifting(count: Size, extra: fn(Int) -> Int) -> List<Point> {
     time: i * second,
     delay: 5 * ms + i * 40_000 + extra(i),
   })
+}
+
+// Returns the plateaus that are found when nothing is known of the other direction.
+pub fn alone(points: [Point]) -> Survey {
+  var survey = Survey.new(points, Options {})
+  survey.keep_trusted()
+  survey
 }
 
 // Returns an exponentially distributed wait.

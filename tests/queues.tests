@@ -1,6 +1,6 @@
 import random
 import ./formulas
-import ./network { Event, Network, Part, Queue }
+import ./network { Event, Network, Part, Probes, Queue }
 import /src/traces { ms, second }
 
 // Climbs to 30 ms over five minutes, and falls over five more.
@@ -106,4 +106,47 @@ test "queues that build in both directions at once are both kept" {
   outcome = Network { seed, queues, duration: queue.to() + 200 * second }.run()
   expect outcome.worst_error <= ms
   expect outcome.causes() == ([], [])
+}
+
+test "a route change is found at its probe while a queue builds or drains" {
+  (at, shift) = (each(850, 1150), each(-5 * ms, 5 * ms))
+  queue = Queue {
+    route: :forward_route,
+    from: 700 * second,
+    depth: 30 * ms,
+    building: 300 * second,
+    standing: 0,
+    draining: 300 * second,
+  }
+
+  events = [Event { time: at * second, part: :forward_route, amount: shift }]
+  outcome = Network { seed: each(0..5), queues: [queue], events, duration: 2000 * second }.run()
+  expect outcome.worst_error <= ms
+  expect outcome.causes() == ([:route_change], [])
+}
+
+test "a sudden step to a steady level is a route change, though it later drains" {
+  outcome = formulas.run(
+    _ => 0,
+    i => if i < 700 { 0 } else { ((1300 - i) * 100_000).clamp(0, 9 * ms) },
+    _ => 0,
+  )
+  expect (outcome.report.forward[1].from, outcome.report.forward[1].cause) == (700, :route_change)
+}
+
+test "a rise that the other direction can't be compared with is drift" {
+  var probes = Probes {}
+  for i in 0..2000 {
+    probes.sent.push(i * second)
+    probes.received.push(i * second + peak(i))
+    probes.queueing.push(0)
+  }
+
+  expect network.outcome(probes, Probes {}).worst_error < ms
+}
+
+test "drifts that disagree for the whole batch are each removed" {
+  outcome = formulas.run(_ => 0, i => i * 20_000, _ => 0)
+  expect outcome.causes() == ([], [])
+  expect outcome.forward.received.all(delay => delay == 0)
 }

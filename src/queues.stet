@@ -1,0 +1,178 @@
+// Finds the plateaus that are queues, and not floors.
+//
+// A queue that fills or drains evenly is as steady as a drifting clock. But a clock takes from one
+// direction what it adds to the other, so only the queue changes the *round trip*, which is the sum
+// of the two directions' levels.
+
+import ./line { Line, Point }
+import ./plateau { Plateau, Resolution, Survey, step_sides }
+
+// A round trip is read from this many points, since the nearest may have been queued.
+const nearby = 8
+
+// Our level and the round trip at our point `at`, by one of our plateaus and one of theirs.
+type Reading { at: Size, time: Int, level: i128, their_floor: Line, round_trip: i128 }
+
+fn Reading.rise(self, floor: Candidate) -> i128 { @level - floor.plateau.floor.at(@time) }
+
+// The two ends of a time that one of our plateaus shares with one of theirs.
+type Overlap { first: Reading, last: Reading }
+
+fn Overlap.growth(self) -> i128 { @last.round_trip - @first.round_trip }
+
+// One of our plateaus. It has no overlaps if the other direction's floor can't be seen at the time.
+type Candidate { index: Size, plateau: Plateau, overlaps: List<Overlap> }
+
+// Returns the reading that's nearest in time to the other candidate.
+fn Candidate.nearest(self, other: Candidate) -> Reading {
+  if @index < other.index { @overlaps[@overlaps.size - 1].last } else { @overlaps[0].first }
+}
+
+fn Candidate.least_round_trip(self) -> i128 {
+  @overlaps.map(overlap => min(overlap.first.round_trip, overlap.last.round_trip)).min()
+    else panic("only a candidate with an overlap is judged")
+}
+
+// Returns the indexes of our plateaus, less those that the other direction shows to be queues.
+// `ranks` has the number of their points that came before each of ours.
+pub fn floors(ours: Survey, theirs: Survey, ranks: [Size]) -> List<Size> {
+  both = Comparison { ours, theirs, ranks }
+  candidates = List.filled_by(ours.plateaus.size, index => both.candidate(index))
+
+  // A queue is known by the floor before it or, as at the start of a batch, by the one after.
+  survivors = both.without_queues(both.without_queues(candidates).reversed())
+  survivors.reversed().map(candidate => candidate.index)
+}
+
+type Comparison { ours: read Survey, theirs: read Survey, ranks: [Size] }
+
+// Returns how far a round trip can seem to move by itself.
+fn Comparison.tolerance(self) -> i128 { max(@ours.resolution.band(), @theirs.resolution.band()) }
+
+fn Comparison.candidate(self, index: Size) -> Candidate {
+  plateau = @ours.plateaus[index]
+  own = @ranks[plateau.from..plateau.to]
+  var overlaps = List<Overlap>()
+  for other in @theirs.plateaus[@theirs.plateaus.partition_point(each => each.to <= own[0])..] {
+    first = plateau.from + own.partition_point(rank => rank <= other.from)
+    last = plateau.from + own.partition_point(rank => rank < other.to) - 1
+    if first == plateau.to { break }
+    if last <= first { continue }
+    overlaps.push(Overlap {
+      first: @reading(first, min(first + nearby, last), plateau.floor, other.floor),
+      last: @reading(last, max(last - nearby, first), plateau.floor, other.floor),
+    })
+  }
+
+  Candidate { index, plateau, overlaps }
+}
+
+// A line may be as much as a band from the floor, so each is corrected by the points from `at` to
+// `toward`.
+fn Comparison.reading(self, at: Size, toward: Size, floor: Line, their_floor: Line) -> Reading {
+  (point, first, last) = (@ours.points[at], min(at, toward), max(at, toward))
+  level = floor.at(point.time) + offset(floor, @ours.points[first..last + 1], @ours.resolution)
+
+  // Our probe's arrival was timed by the clock that sends theirs.
+  their_level = their_floor.at(Int(point.arrival()))
+    + offset(their_floor, @theirs.points[@ranks[first] - 1..@ranks[last] + 1], @theirs.resolution)
+  Reading { at, time: point.time, level, their_floor, round_trip: level + their_level }
+}
+
+// Returns how far above a line the floor is. If the points were all queued, the line has to do.
+fn offset(floor: Line, points: [Point], resolution: Resolution) -> i128 {
+  clearance = floor.clearance(points)
+  if clearance <= resolution.band() { clearance } else { 0 }
+}
+
+// Judges each candidate by the last one that was kept. They may be in either order of time.
+fn Comparison.without_queues(self, candidates: [Candidate]) -> List<Candidate> {
+  var kept = List<Candidate>(), passage = Passage {}
+  for candidate in candidates {
+    if kept.last() is some(floor) and @may_be_queue(candidate, floor) {
+      if @slopes_alone(candidate, floor) or @stands_alone(candidate, floor, edit passage) {
+        continue
+      }
+    }
+
+    kept.push(candidate)
+    passage = Passage {}
+  }
+
+  kept
+}
+
+fn Comparison.may_be_queue(self, candidate: Candidate, floor: Candidate) -> Bool {
+  // Nothing can be told without the other direction, or by a floor whose drift it doesn't mirror.
+  if candidate.overlaps.is_empty() { return false }
+  if floor.overlaps.all(overlap => overlap.growth().abs() > @tolerance()) { return false }
+
+  (start, end) = (floor.nearest(candidate), candidate.nearest(floor))
+  ends = [@ours.points[candidate.plateau.from], @ours.points[candidate.plateau.to - 1]]
+  is_lower = candidate.least_round_trip() < start.round_trip - @tolerance()
+    and ends.any(point => @ours.resolution.is_under(floor.plateau.floor, point))
+  rise = end.rise(floor)
+  is_lifted_by_clock = rise > 2 * max(@tolerance(), end.round_trip - start.round_trip)
+  not is_lower and not is_lifted_by_clock
+}
+
+// Returns whether the candidate slopes away from the floor, and the other direction never mirrors
+// that.
+fn Comparison.slopes_alone(self, candidate: Candidate, floor: Candidate) -> Bool {
+  var slopes = false
+  for overlap in candidate.overlaps {
+    climb = overlap.last.rise(floor) - overlap.first.rise(floor)
+    if climb.abs() <= @ours.resolution.band() { continue }
+    if 2 * overlap.growth() * climb.sign() < climb.abs() { return false }
+    if overlap.growth().abs() > @tolerance() { slopes = true }
+  }
+
+  slopes
+}
+
+// The largest jumps on the way from a floor to our point `searched_to`. Keeping them saves
+// searching the same points again for each candidate.
+type Passage { searched_to: Size? = none, our_jump: i128 = 0, their_jump: i128 = 0 }
+
+// Returns whether the candidate stands above the floor, with a longer round trip that no jump
+// accounts for, as it would after a change of route.
+fn Comparison.stands_alone(
+  self,
+  candidate: Candidate,
+  floor: Candidate,
+  edit passage: Passage,
+) -> Bool {
+  (start, end) = (floor.nearest(candidate), candidate.nearest(floor))
+  rise = end.rise(floor)
+  growth = candidate.least_round_trip() - start.round_trip
+  if rise <= @ours.resolution.band() or growth <= max(@tolerance(), rise / 2) { return false }
+
+  // A sudden step to a steady level is a route change, however the level ends.
+  if 0 < candidate.index < floor.index and @ours.is_sudden_step(candidate.index) { return false }
+
+  from = passage.searched_to else start.at
+  our_jump = largest_jump(@ours.points, from, end.at, floor.plateau.floor)
+  their_jump = largest_jump(@theirs.points, @ranks[from], @ranks[end.at], start.their_floor)
+  passage = Passage {
+    searched_to: end.at,
+    our_jump: max(passage.our_jump, our_jump),
+    their_jump: max(passage.their_jump, their_jump),
+  }
+
+  // If their floor kept to its line, their jumps were only queueing.
+  is_same_floor = end.their_floor == start.their_floor
+  growth > 2 * (passage.our_jump + if is_same_floor { 0 } else { passage.their_jump })
+}
+
+// Returns the largest sudden rise on the way from one point to another, which may be an earlier
+// one.
+fn largest_jump(points: [Point], from: Size, to: Size, floor: Line) -> i128 {
+  var largest: i128 = 0
+  for cut in min(from, to)..=max(from, to) {
+    before = floor.clearance(points[..cut].last_items(step_sides))
+    after = floor.clearance(points[cut..].first_items(step_sides))
+    largest = max(largest, if from < to { after - before } else { before - after })
+  }
+
+  largest
+}

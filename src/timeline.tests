@@ -1,0 +1,28 @@
+import ./traces { ms, second }
+
+// A probe each second, from `start`. `sender` and `receiver` give each clock's error at a time.
+fn probing(start: Int, sender: fn(Int) -> Int, receiver: fn(Int) -> Int) -> List<Point> {
+  List.filled_by(20, index => {
+    time = start + index * second
+    Point { index, time: time + sender(time), delay: 20 * ms + receiver(time) - sender(time) }
+  })
+}
+
+test "probes are put in their true order, however the clocks are set" {
+  (near_jump, far_jump) = (each(-3600, -9, 0, 9) * second, each(-3600, -9, 0, 3600) * second)
+  at = each(5100, 5600) * ms
+  forward = probing(
+    0,
+    time => if time < at { 0 } else { near_jump },
+    time => 77 * second + if time < 2 * at { 0 } else { far_jump },
+  )
+
+  backward = probing(
+    500 * ms,
+    time => 77 * second + if time < 2 * at { 0 } else { far_jump },
+    time => if time < at { 0 } else { near_jump },
+  )
+
+  expect ranks(forward, backward, Options {}) == List.filled_by(20, i => i)
+  expect ranks(backward, forward, Options {}) == List.filled_by(20, i => i + 1)
+}
