@@ -9,8 +9,9 @@ import /src/traces { ms, second, wait }
 
 pub type Part = near_clock | far_clock | forward_route | backward_route
 
-// At a time, a clock is set forward by `amount`, or a route gets that much longer.
-pub data Event { time: Int, part: Part, amount: Int }
+// At a time, a clock is set forward by `amount`, or a route gets that much longer. With a
+// duration, the clock is slewed evenly instead.
+pub data Event { time: Int, part: Part, amount: Int, duration: Int = 0 }
 
 // During a period, the forward queue never empties, and each probe waits 5 ms or more.
 pub data Congestion { from: Int, to: Int }
@@ -118,5 +119,9 @@ fn Network.reading(self, clock: Part, time: Int) -> Int {
 }
 
 fn Network.total(self, part: Part, time: Int) -> Int {
-  @events.sum(event => if event.part == part and event.time <= time { event.amount } else { 0 })
+  @events.sum(event => if event.part == part {
+    portion(event.amount, time - event.time, event.duration)
+  } else {
+    0
+  })
 }

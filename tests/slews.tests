@@ -1,5 +1,9 @@
+import random
 import ./formulas
-import /src/traces { ms }
+import ./network { Event, Network, Part }
+import /src/options { Options }
+import /src/segment { Segment }
+import /src/traces { ms, second }
 
 fn jitter(i: Int) -> Int { i * i % 101 * 1000 }
 
@@ -14,4 +18,69 @@ test "a slew that lasts under a window is drift" {
   outcome = formulas.run(i => (i - 1000).clamp(0, 20) * 500_000, _ => 0, _ => 0)
   expect outcome.worst_error <= ms
   expect outcome.has_only_drift_changes()
+}
+
+// Either clock, either way, at up to 950 ppm. With the hosts' own drift that's just in the limit.
+fn any_slew(edit rng: random.Rng, time: Int, interval: Int = second) -> Event {
+  duration = rng.between(8, if rng.chance(0.5) { 16 } else { 200 }) * interval
+  ppm = rng.between(50, 950) * (rng.below(2) * 2 - 1)
+  part: Part = if rng.chance(0.5) { :near_clock } else { :far_clock }
+  Event { time, part, amount: duration * ppm / 1_000_000, duration }
+}
+
+test "any slew is drift, wherever it falls and however often probes are sent" {
+  seed = each(0..100)
+  var rng = random.new(seed)
+  interval = each(second / 10, second, 10 * second)
+  var slew = any_slew(edit rng, 0, interval)
+  spare = 600 * interval - slew.duration
+  slew.time =
+    [rng.below(spare), rng.below(20 * interval), spare - rng.below(20 * interval)][seed % 3]
+
+  outcome = Network { seed, events: [slew], interval, duration: 600 * interval }.run()
+  expect outcome.worst_error <= ms
+  expect outcome.has_only_drift_changes()
+}
+
+test "slews that follow each other closely are drift, whatever the window" {
+  seed = each(0..100)
+  var rng = random.new(seed), events = List<Event>(), time = rng.below(100 * second)
+  for _ in 0..rng.between(2, 6) {
+    slew = any_slew(edit rng, time)
+    events.push(slew)
+    time += slew.duration + if rng.chance(0.5) { 0 } else { rng.below(60 * second) }
+  }
+
+  options = Options { window: [8, 32, 32, 128][seed % 4] }
+  outcome = Network { seed, events, duration: time + rng.below(200 * second) }.run(options)
+  expect outcome.worst_error <= ms
+  expect outcome.has_only_drift_changes()
+}
+
+fn steps(segments: [Segment]) -> List<Bool> {
+  segments[1..]
+    .filter(segment => segment.cause is not :drift_change)
+    .map(segment => segment.cause is :clock_reset(_))
+}
+
+test "a step is still found before, during or after a slew" {
+  seed = each(0..100)
+  var rng = random.new(seed)
+  slew = any_slew(edit rng, 300 * second)
+  part = [Part.near_clock, :far_clock, :forward_route][rng.below(3)]
+  is_reset = part is not :forward_route
+  size = if is_reset and rng.chance(0.5) { 3600 * second } else { 5 * ms }
+  time = 260 * second + rng.below(slew.duration + 80 * second)
+  events = [slew, Event { time, part, amount: size * (rng.below(2) * 2 - 1) }]
+
+  outcome = Network { seed, events, duration: 800 * second }.run()
+  expect outcome.worst_error <= ms
+  expect steps(outcome.report.forward) == [is_reset]
+  expect steps(outcome.report.backward) == if is_reset { [true] } else { [] }
+}
+
+test "a move that's beyond the drift limit isn't drift" {
+  events = [Event { time: 500 * second, part: :far_clock, amount: 10 * ms, duration: 20 * second }]
+  outcome = Network { seed: each(0..5), events }.run(Options { max_drift_ppm: 100 })
+  expect outcome.worst_error > 5 * ms
 }
