@@ -12,6 +12,9 @@ SPEC.md is a brief, so these were decided here. The owner may want them otherwis
   gradually. A level that's reached gradually is queueing, however long it stands.
 - **What's a step that the other direction can't confirm?** A route change, even if the other
   direction has no probes at that time.
+- **When is a path quiet?** When at least half of its round trips stay within a quarter of the
+  smallest step of one level, for 32 probes or half of the batch. If noise has raised the smallest
+  step, it takes 160 probes.
 
 ## Rules that must always hold
 1. A corrected delay is a whole number of nanoseconds, and is never negative.
@@ -24,6 +27,9 @@ SPEC.md is a brief, so these were decided here. The owner may want them otherwis
 6. Every probe that arrived is in exactly one of the listed segments.
 7. Queueing that builds gradually in one direction, while the other's floor keeps to its line, isn't
    removed as drift. Neither it nor its draining begins a segment.
+8. A clock that's slewed within the drift limit, for eight probes or more, on a path that's quiet both
+   ways, adds no more than the smallest step to any corrected delay, and is never called a route
+   change.
 
 ## Other rules
 - A lost probe's send time is ignored. It belongs to the segment before it, or to the first.
@@ -34,13 +40,14 @@ SPEC.md is a brief, so these were decided here. The owner may want them otherwis
 - A level at the start of a batch is queueing if it drains gradually to a lower one.
 - Probes that fall under the floor by more than half a step get a segment of their own, however few.
   If several such dips have no steady window between them, they share one with the probes between.
-- A level that's steady for under four windows is a floor only if a sudden step borders it, or the
-  direction has no better one.
-- A rise that lasts under a window is queueing, unless it's at an end of the batch and mirrors a step
-  in the other direction. So a clock that jumps and jumps back within a window shows as two route
-  changes one way, and as queueing the other.
-- A direction with too few probes for a window is one segment.
+- A drift change at the corner of a slew has a shift of 0.
+- A level that's steady for under four windows is a floor only if a sudden step borders it, the
+  direction has no better one, or it's in a quiet stretch in which the clock is slewed.
+- Outside such a stretch, a rise that lasts under a window is queueing, unless it's at an end of the
+  batch and mirrors a step in the other direction. So a clock that jumps and jumps back within a window
+  shows as two route changes one way, and as queueing the other.
+- A direction with too few probes for a window is one segment, unless it shows a slew.
 - On a noisy path the smallest step is 12 times the unevenness of its quietest windows, if that's more
-  than `MinStep`. In a reset, only one direction's shift has to be that large.
+  than `MinStep`. A slew doesn't count as unevenness. In a reset, only one direction's shift has to be that large.
 - A difference between two times or two delays that doesn't fit in 64 bits may be reported as an
   overflow, even if the results would fit.

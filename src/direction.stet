@@ -6,7 +6,9 @@ import ./piece { Piece }
 import ./plateau { Resolution, Survey }
 import ./probes
 import ./queues
+import ./quiet { RoundTrips }
 import ./segment { Segment }
+import ./slews
 import ./timeline
 
 // `count` includes the lost probes. There's a segment for each piece.
@@ -55,8 +57,16 @@ fn layouts(forward_points: [Point], backward_points: [Point], options: Options) 
     fails Overflow {
   forward_ranks = timeline.ranks(forward_points, backward_points, options)
   backward_ranks = timeline.ranks(backward_points, forward_points, options)
-  forward = Survey.new(forward_points, options)
-  backward = Survey.new(backward_points, options)
+  forward_trips = RoundTrips.new(forward_points, backward_points, forward_ranks)
+  backward_trips = RoundTrips.new(backward_points, forward_points, backward_ranks)
+  forward_resolution = plateau.resolution(forward_points, forward_trips, options)
+  backward_resolution = plateau.resolution(backward_points, backward_trips, options)
+  jitter = F64(min(forward_resolution.jitter(), backward_resolution.jitter()))
+  forward_legs = slews.legs(forward_points, forward_trips.runs(jitter), forward_resolution, options)
+  backward_legs =
+    slews.legs(backward_points, backward_trips.runs(jitter), backward_resolution, options)
+  forward = Survey.new(forward_points, forward_resolution, forward_legs, options)
+  backward = Survey.new(backward_points, backward_resolution, backward_legs, options)
   (
     layout(forward, queues.floors(forward, backward, forward_ranks), options),
     layout(backward, queues.floors(backward, forward, backward_ranks), options),

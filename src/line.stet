@@ -23,6 +23,11 @@ pub data Line { time: Int, delay: Int, drift: Drift }
 
 pub fn narrow(value: i128) -> Int fails Overflow { Int.of(value) else fail Overflow {} }
 
+// Returns `to - from` for estimates, which needn't be exact when it's huge.
+pub fn difference(from: Int, to: Int) -> F64 {
+  if to.checked_sub(from) is some(exact) { F64(exact) } else { F64(to) - F64(from) }
+}
+
 // Returns how much a delay drifts between two times, to the nearest nanosecond.
 pub fn drift_between(drift: Drift, from: Int, to: Int) -> i128 {
   claim -unit_drift <= 2 * (result * unit_drift - (to - from) * drift) <= unit_drift

@@ -8,8 +8,9 @@ import ./plateau { Plateau, Resolution, Survey }
 const points_per_jump = 16
 
 // A run of points that starts at `from`, and ends where the next piece starts. Its drift is that
-// of the plateau that it holds, or of one beside it.
-pub data Piece { from: Size, drift: Drift }
+// of the plateau that it holds, or of one beside it. `is_bend` says that it's known to begin with
+// no step.
+pub data Piece { from: Size, drift: Drift, is_bend: Bool = false }
 
 // Returns the pieces in order. There are none if there are no points.
 pub fn divide(survey: Survey, options: Options) -> List<Piece> fails Overflow {
@@ -50,12 +51,13 @@ fn pieces_between(
     ]
   }
 
-  if plain_step(points[right_start - 1..left_end + 1], left.floor, right.floor) is some(at) {
-    return [Piece { from: right_start - 1 + at, drift: right.floor.drift }]
+  from = if plain_step(points[right_start - 1..left_end + 1], left.floor, right.floor) is some(at) {
+    right_start - 1 + at
+  } else {
+    right_start + best_cut(points[right_start..left_end], left.floor, right.floor)
   }
 
-  cut = best_cut(points[right_start..left_end], left.floor, right.floor)
-  [Piece { from: right_start + cut, drift: right.floor.drift }]
+  [Piece { from, drift: right.floor.drift, is_bend: right.is_bend }]
 }
 
 // Returns how far the plateau can extend toward `limit` before a point is under its floor.

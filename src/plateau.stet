@@ -6,6 +6,7 @@
 
 import ./line { DriftLimit, Line, Overflow, Point, fit }
 import ./options { Options, window_parts }
+import ./quiet { RoundTrips }
 
 // How many times its roughness when quiet a path's floor has to move for that to be a step.
 const step_to_noise = 12
@@ -17,13 +18,27 @@ const convincing_windows = 4
 pub const step_sides = 3
 
 // The points from `from` up to `to`, among which are this many steady windows.
-pub data Plateau { from: Size, to: Size, floor: Line, windows: Size }
+pub data Plateau {
+  from: Size,
+  to: Size,
+  floor: Line,
+  windows: Size,
+
+  // Its windows are all legs of a slewed clock's floor, which both directions show.
+  is_traced: Bool = false,
+
+  // It begins with such a leg, which follows on from the one before with no step.
+  is_bend: Bool = false,
+}
 
 // The smallest step that can be seen in a direction, and the tolerances that follow from it.
 pub data Resolution { step: i128 }
 
 // A point that's within this distance of a floor is on it.
 pub fn Resolution.band(self) -> i128 { @step / 2 }
+
+// How far a quiet path's delays stray to either side of their level.
+pub fn Resolution.jitter(self) -> i128 { @step / 4 }
 
 // This is tighter than the band, so that a steady window has room to share a line with others.
 fn Resolution.steadiness(self) -> i128 { @step / 8 }
@@ -37,11 +52,19 @@ pub fn Resolution.is_under(self, floor: Line, point: Point) -> Bool {
 }
 
 // Returns the caller's smallest step, or more if the path is too noisy to show one of that size.
-pub fn resolution(points: [Point], options: Options) -> Resolution fails Overflow {
+pub fn resolution(points: [Point], trips: RoundTrips, options: Options) -> Resolution
+    fails Overflow {
   var samples = List<i128>()
   for i in 0..points.size / options.window {
-    window = points[i * options.window..(i + 1) * options.window]
-    samples.push(roughness(window, fit(window, options.drift_limit())))
+    (from, to) = (i * options.window, (i + 1) * options.window)
+    var sample = roughness(points[from..to], fit(points[from..to], options.drift_limit()))
+
+    // A slew makes a window rough too, but leaves its round trips level.
+    if sample * step_to_noise > options.min_step and trips.spread(from, to) is some(spread) {
+      sample = min(sample, spread)
+    }
+
+    samples.push(sample)
   }
 
   // Only the quietest windows show the floor's own noise. The rest may hold a queue or a step.
@@ -60,17 +83,24 @@ pub type Survey {
   limit: DriftLimit,
 }
 
-pub fn Survey.new(points: [Point], options: Options) -> Survey fails Overflow {
-  limit = options.drift_limit()
-  found = resolution(points, options)
-  windows = steady_windows(points, found, options)
-  Survey {
-    points,
-    resolution: found,
-    plateaus: join_all(points, windows, found, limit),
-    windows,
-    limit,
+// The legs are in order. Each counts as a steady window, and others are looked for between them.
+pub fn Survey.new(
+  points: [Point],
+  resolution: Resolution,
+  take legs: List<Plateau>,
+  options: Options,
+) -> Survey fails Overflow {
+  var windows = List<Plateau>(), done = 0
+  for leg in legs {
+    windows.extend(steady_windows(points[..leg.from], done, resolution, options))
+    windows.push(leg)
+    done = leg.to
   }
+
+  windows.extend(steady_windows(points, done, resolution, options))
+  limit = options.drift_limit()
+  plateaus = join_all(points, windows, resolution, limit)
+  Survey { points, resolution, plateaus, windows, limit }
 }
 
 // Drops all but the plateaus with these indexes. The others are queues, whose shallow ends may have
@@ -86,8 +116,8 @@ pub fn Survey.keep_floors(edit self, indexes: [Size]) fails Overflow {
     if not floors.has(i) { continue }
 
     is_low = own.map(
-      window => roughness(@points[window.from..window.to], plateau.floor)
-        <= @resolution.steadiness()
+      window => window.is_traced
+        or roughness(@points[window.from..window.to], plateau.floor) <= @resolution.steadiness()
     )
     var from = 0, to = own.size
     if i > 0 and not floors.has(i - 1) and is_low.find(true) is some(first) { from = first }
@@ -113,10 +143,12 @@ fn Survey.rejoin(edit self, take windows: List<Plateau>) fails Overflow {
 pub fn Survey.keep_trusted(edit self) fails Overflow {
   var trusted = List<Plateau>(), done = 0
   for i, plateau in @plateaus {
-    is_trusted = plateau.windows >= convincing_windows
+    own = @windows[done..done + plateau.windows]
+    is_trusted = own.size >= convincing_windows
+      or own.any(window => window.is_traced)
       or (i > 0 and @is_sudden_step(i))
       or (i + 1 < @plateaus.size and @is_sudden_step(i + 1))
-    if is_trusted { trusted.extend(@windows[done..done + plateau.windows]) }
+    if is_trusted { trusted.extend(own) }
     done += plateau.windows
   }
 
@@ -138,20 +170,23 @@ pub fn Survey.is_sudden_step(self, index: Size) -> Bool {
 
 // Returns how far the worst part of a window stays from the line.
 fn roughness(window: [Point], floor: Line) -> i128 {
-  require window.size >= window_parts
-
+  parts = min(window_parts, window.size)
   var worst: i128 = 0
-  for i in 0..window_parts {
-    part = window[i * window.size / window_parts..(i + 1) * window.size / window_parts]
+  for i in 0..parts {
+    part = window[i * window.size / parts..(i + 1) * window.size / parts]
     worst = max(worst, floor.clearance(part))
   }
 
   worst
 }
 
-fn steady_windows(points: [Point], resolution: Resolution, options: Options) -> List<Plateau>
-    fails Overflow {
-  var windows = List<Plateau>(), from = 0
+fn steady_windows(
+  points: [Point],
+  start: Size,
+  resolution: Resolution,
+  options: Options,
+) -> List<Plateau> fails Overflow {
+  var windows = List<Plateau>(), from: Int = start
   while points.size - from >= options.window {
     to = from + options.window
     floor = fit(points[from..to], options.drift_limit())
@@ -225,15 +260,24 @@ fn joined(
     if roughness(points[window.from..window.to], floor) > resolution.band() { return none }
   }
 
-  Plateau { from, to, floor, windows: windows.size }
+  Plateau {
+    from,
+    to,
+    floor,
+    windows: windows.size,
+    is_traced: windows.all(window => window.is_traced),
+    is_bend: windows[0].is_bend,
+  }
 }
 
 // Drops the raised points at each end, since they may be on the other side of a step.
 fn Plateau.trimmed(self, points: [Point], resolution: Resolution) -> Plateau {
+  // Legs keep more of theirs, since the next leg's floor would have to sink to take them in.
+  most = resolution.band() + if @is_traced { resolution.jitter() } else { 0 }
   own = points[@from..@to]
   first =
-    own.find_where(point => resolution.is_on(@floor, point)) else panic("a floor touches a point")
-  last = own.find_last_where(point => resolution.is_on(@floor, point))
-    else panic("a floor touches a point")
+    own.find_where(point => @floor.height(point) <= most) else panic("a floor touches a point")
+  last =
+    own.find_last_where(point => @floor.height(point) <= most) else panic("a floor touches a point")
   Plateau { ..self, from: @from + first, to: @from + last + 1 }
 }

@@ -30,8 +30,8 @@ test "a plateau doesn't reach across a dip" {
 
 test "noise makes the resolution coarser, and steps don't" {
   queue = waits(1, 640, 10 * ms)
-  expect 10 * ms < resolution(drifting(640, i => queue[i]), Options {}).step < 50 * ms
-  expect resolution(drifting(640, i => i / 50 * 9 * ms), Options {}).step == ms
+  expect 10 * ms < alone(drifting(640, i => queue[i])).resolution.step < 50 * ms
+  expect alone(drifting(640, i => i / 50 * 9 * ms)).resolution.step == ms
 }
 
 test "a queue that pauses as it fills and drains isn't a plateau" {

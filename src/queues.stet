@@ -28,8 +28,12 @@ fn Candidate.nearest(self, other: Candidate) -> Reading {
   if @index < other.index { @overlaps[@overlaps.size - 1].last } else { @overlaps[0].first }
 }
 
+fn Candidate.readings(self) -> List<Reading> {
+  @overlaps.map(overlap => overlap.first) + @overlaps.map(overlap => overlap.last)
+}
+
 fn Candidate.least_round_trip(self) -> i128 {
-  @overlaps.map(overlap => min(overlap.first.round_trip, overlap.last.round_trip)).min()
+  @readings().map(reading => reading.round_trip).min()
     else panic("only a candidate with an overlap is judged")
 }
 
@@ -79,10 +83,9 @@ fn Comparison.reading(self, at: Size, toward: Size, floor: Line, their_floor: Li
   Reading { at, time: point.time, level, their_floor, round_trip: level + their_level }
 }
 
-// Returns how far above a line the floor is. If the points were all queued, the line has to do.
+// Returns how far above a line the floor is. Anything beyond a band is queueing.
 fn offset(floor: Line, points: [Point], resolution: Resolution) -> i128 {
-  clearance = floor.clearance(points)
-  if clearance <= resolution.band() { clearance } else { 0 }
+  min(floor.clearance(points), resolution.band())
 }
 
 // Judges each candidate by the last one that was kept. They may be in either order of time.
@@ -106,6 +109,17 @@ fn Comparison.may_be_queue(self, candidate: Candidate, floor: Candidate) -> Bool
   // Nothing can be told without the other direction, or by a floor whose drift it doesn't mirror.
   if candidate.overlaps.is_empty() { return false }
   if floor.overlaps.all(overlap => overlap.growth().abs() > @tolerance()) { return false }
+
+  // The round trip was level all the way from the floor, if they're neighbors in one slew.
+  is_bend = if floor.index < candidate.index {
+    candidate.plateau.is_bend
+  } else {
+    floor.plateau.is_bend
+  }
+
+  if is_bend and candidate.plateau.is_traced and (candidate.index - floor.index).abs() == 1 {
+    return false
+  }
 
   (start, end) = (floor.nearest(candidate), candidate.nearest(floor))
   ends = [@ours.points[candidate.plateau.from], @ours.points[candidate.plateau.to - 1]]
@@ -143,9 +157,9 @@ fn Comparison.stands_alone(
   edit passage: Passage,
 ) -> Bool {
   (start, end) = (floor.nearest(candidate), candidate.nearest(floor))
-  rise = end.rise(floor)
   growth = candidate.least_round_trip() - start.round_trip
-  if rise <= @ours.resolution.band() or growth <= max(@tolerance(), rise / 2) { return false }
+  if end.rise(floor) <= @ours.resolution.band() or growth <= @tolerance() { return false }
+  if candidate.readings().any(reading => reading.rise(floor) > 2 * growth) { return false }
 
   // A sudden step to a steady level is a route change, however the level ends.
   if 0 < candidate.index < floor.index and @ours.is_sudden_step(candidate.index) { return false }

@@ -97,7 +97,12 @@ pub fn of_pieces(
       floor.drift
     }
 
-    shift = jump(previous.floor, points[piece.from - 1].time, floor, drift)
+    shift = if piece.is_bend {
+      0
+    } else {
+      jump(previous.floor, points[piece.from - 1].time, floor, drift)
+    }
+
     cause: Cause = if i128(shift).abs() >= resolution.step { :route_change } else { :drift_change }
     segments.push(Segment { from: previous.to, to, floor, cause, shift })
   }

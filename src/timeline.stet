@@ -5,7 +5,7 @@ import ./options { Options }
 
 // Returns the point halfway through the probe's journey, by the mean of the two clocks. Both
 // directions read both clocks, so their offset drops out when two of these are compared.
-pub fn moment(point: Point) -> i128 { (point.arrival() + point.time) / 2 }
+pub fn moment(point: Point) -> Int { point.time + point.delay / 2 }
 
 // Returns, for each of our points, how many of theirs came before it. These never go down.
 pub fn ranks(ours: [Point], theirs: [Point], options: Options) -> List<Size> {
@@ -28,7 +28,7 @@ pub fn ranks(ours: [Point], theirs: [Point], options: Options) -> List<Size> {
 // probe then makes a shorter round trip with the point before, whose clocks had the same offset.
 fn is_set_back_since(points: [Point], at: Size, opposite: Point, options: Options) -> Bool {
   at > 0
-    and moment(points[at - 1]) - moment(points[at]) > options.max_round_trip
+    and i128(moment(points[at - 1])) - moment(points[at]) > options.max_round_trip
     and (i128(points[at - 1].delay) + opposite.delay).abs()
       < (i128(points[at].delay) + opposite.delay).abs()
 }

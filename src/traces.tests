@@ -5,6 +5,7 @@ import random
 import ./line { Point }
 import ./options { Options }
 import ./plateau { Survey }
+import ./quiet { RoundTrips }
 
 pub const ms = 1_000_000
 pub const second = 1_000 * ms
@@ -20,7 +21,12 @@ pub fn drifting(count: Size, extra: fn(Int) -> Int) -> List<Point> {
 
 // Returns the plateaus that are found when nothing is known of the other direction.
 pub fn alone(points: [Point]) -> Survey {
-  var survey = Survey.new(points, Options {})
+  var survey = Survey.new(
+    points,
+    plateau.resolution(points, RoundTrips.new(points, [], []), Options {}),
+    [],
+    Options {},
+  )
   survey.keep_trusted()
   survey
 }

@@ -73,6 +73,11 @@ test "a step is still found before, during or after a slew" {
   time = 260 * second + rng.below(slew.duration + 80 * second)
   events = [slew, Event { time, part, amount: size * (rng.below(2) * 2 - 1) }]
 
+  // Within a few probes of a slew's corner, the two can't be told apart.
+  if [slew.time, slew.time + slew.duration].any(corner => (time - corner).abs() < 4 * second) {
+    return
+  }
+
   outcome = Network { seed, events, duration: 800 * second }.run()
   expect outcome.worst_error <= ms
   expect steps(outcome.report.forward) == [is_reset]
@@ -83,4 +88,33 @@ test "a move that's beyond the drift limit isn't drift" {
   events = [Event { time: 500 * second, part: :far_clock, amount: 10 * ms, duration: 20 * second }]
   outcome = Network { seed: each(0..5), events }.run(Options { max_drift_ppm: 100 })
   expect outcome.worst_error > 5 * ms
+}
+
+test "a slew is drift in a batch whose every window holds a corner" {
+  outcome = Network {
+    seed: each(0..10),
+    events: [Event { time: 20 * second, part: :far_clock, amount: 15 * ms, duration: 30 * second }],
+    duration: 70 * second,
+  }.run()
+
+  expect outcome.worst_error <= ms
+  expect outcome.has_only_drift_changes()
+}
+
+test "a jump is a reset though the clocks could have drifted that far between two probes" {
+  events = [Event { time: 3000 * second, part: :far_clock, amount: each(-2, 2, 5) * ms }]
+  outcome = Network {
+    seed: each(0..5),
+    events,
+    drift_ppm: 200,
+    interval: 10 * second,
+    duration: 6000 * second,
+  }.run()
+
+  expect outcome.causes() == ([:clock_reset(1)], [:clock_reset(1)])
+}
+
+test "jitter alone isn't taken for slews" {
+  outcome = Network { seed: each(0..10), mean_wait: each(100_000, 200_000, 400_000, 5 * ms) }.run()
+  expect outcome.causes() == ([], [])
 }

@@ -1,0 +1,96 @@
+// Finds the points at which the path is quiet both ways. The round trip is level there, so whatever
+// moves one direction's delay moves the other's as much in the opposite sense, and is the clocks.
+
+import arrays
+import ./line { Point, difference }
+import ./timeline { moment }
+
+// A run begins where this many round trips are level, apart from a quarter of them.
+const opening = 16
+
+// A run goes on past this many points in a row that aren't level.
+const most_missed = 7
+
+// Each of our delays, plus what the other direction's was at the same moment.
+pub type RoundTrips { ours: [Point], theirs: [Point], ranks: [Size], trips: List<F64> }
+
+// `ranks` has the number of their points that came before each of ours.
+pub fn RoundTrips.new(ours: [Point], theirs: [Point], ranks: [Size]) -> RoundTrips {
+  count = if theirs.size < 2 { 0 } else { ours.size }
+  trips = List.filled_by(count, i => round_trip(ours[i], theirs, ranks[i]))
+  RoundTrips { ours, theirs, ranks, trips }
+}
+
+// Takes their delay from the line through their point `next` and the one before. At either end of
+// their points, it's the nearest such line.
+fn round_trip(point: Point, theirs: [Point], next: Int) -> F64 {
+  at = next.clamp(1, theirs.size - 1)
+  (before, after) = (theirs[at - 1], theirs[at])
+  gap = difference(moment(before), moment(after))
+  share = if gap == 0.0 { 0.0 } else { difference(moment(before), moment(point)) / gap }
+  F64(point.delay) + F64(before.delay) + share * difference(before.delay, after.delay)
+}
+
+// Returns how widely the round trips in a window spread, apart from the highest and lowest eighth.
+pub fn RoundTrips.spread(self, from: Size, to: Size) -> Int? {
+  if @trips.is_empty() { return none }
+  sorted = @trips[from..to].sorted_by(trip => trip)
+  (sorted[sorted.size - 1 - sorted.size / 8] - sorted[sorted.size / 8]).to_int()
+}
+
+// The positions of the points whose round trips are at one level, and how far they are from it on
+// average.
+pub data Run { positions: List<Size>, scatter: F64 }
+
+// Returns the runs in order.
+pub fn RoundTrips.runs(self, tolerance: F64) -> List<Run> {
+  var found = List<Run>(), from = 0, done = 0
+  while @trips.size - from >= opening {
+    first = @trips[from..from + opening]
+    if first.count(trip => (trip - first[0]).abs() > tolerance) > opening / 4 {
+      from += 1
+      continue
+    }
+
+    // Queueing only adds, so the level is among the lowest. The very lowest may be at corners.
+    level = first.sorted_by(trip => trip)[opening / 4]
+    var start = from
+    while start > done and @distance(start - 1, level, tolerance) <= tolerance { start -= 1 }
+
+    var positions = List<Size>(), total = 0.0, end = start
+    for at in start..@trips.size {
+      if at - end > most_missed { break }
+      distance = @distance(at, level, tolerance)
+      if distance > tolerance { continue }
+      positions.push(at)
+      total += distance
+      end = at + 1
+    }
+
+    // In congestion, a few round trips are at any level by chance.
+    if 2 * positions.size > end - start {
+      found.push(Run { scatter: total / F64(positions.size), positions })
+    }
+
+    from = max(end, from + 1)
+    done = from
+  }
+
+  found
+}
+
+// Returns how far the round trip at our point `at` is from the level.
+fn RoundTrips.distance(self, at: Size, level: F64, tolerance: F64) -> F64 {
+  distance = (@trips[at] - level).abs()
+  if distance <= tolerance { return distance }
+
+  // A batch's first and last points have too few of theirs around them to be ruled out.
+  if at == 0 or at == @trips.size - 1 { return tolerance }
+
+  // If the clock bent or stepped between their two nearest probes, those on one side have its line.
+  by_lines = arrays.map([-2, -1, 1, 2], side => {
+    (round_trip(@ours[at], @theirs, @ranks[at] + side) - level).abs()
+  })
+
+  min(max(by_lines[0], by_lines[1]), max(by_lines[2], by_lines[3]))
+}

@@ -1,0 +1,149 @@
+// Follows a clock through changes of rate that may be too brief to make plateaus.
+//
+// Where the path is quiet both ways every point is on the floor, so the floor can be traced from
+// corner to corner. The straight stretch between two corners is a *leg*.
+
+import ./line { DriftLimit, Overflow, Point, beneath, difference, fit, unit_drift }
+import ./options { Options }
+import ./plateau { Plateau, Resolution }
+import ./quiet { Run }
+
+// A bend or a step has to be this many times the scatter of the round trips, not to be chance.
+const noise_to_scatter = 12.0
+
+// A run needs this many points, or half of the batch. On a noisy path the round trip is given more
+// room, so two queues can keep it level by chance for longer.
+const shortest_run = 32
+const shortest_noisy_run = 160
+
+// Returns the legs, in order, of each run in which the floor bends.
+pub fn legs(points: [Point], runs: [Run], resolution: Resolution, options: Options) -> List<Plateau>
+    fails Overflow {
+  limit = options.drift_limit()
+  var found = List<Plateau>()
+  shortest = if resolution.step > options.min_step { shortest_noisy_run } else { shortest_run }
+  for run in runs {
+    if run.positions.size < min(shortest, points.size / 2) { continue }
+
+    // Here a point's index is its position among all the points.
+    quiet = run.positions.map(at => Point { ..points[at], index: at })
+
+    // Jitter can make a step look a little smaller than it is.
+    noise = max(0.75 * F64(resolution.step), run.scatter * noise_to_scatter)
+    stretches = between_steps(quiet, noise)
+    if not stretches.any(stretch => bends(stretch, noise)) { continue }
+    for stretch in stretches {
+      found.extend(traced(points, stretch, resolution, noise, limit))
+    }
+  }
+
+  found
+}
+
+// How far the floor goes in time and in delay.
+type Move { run: F64, rise: F64 }
+
+// If the sender's clock went back or stood still, the time is taken as the least there can be,
+// which makes any change sudden.
+fn Move.new(from: Point, to: Point) -> Move {
+  Move { run: max(difference(from.time, to.time), 1.0), rise: difference(from.delay, to.delay) }
+}
+
+fn Move.slope(self) -> F64 { @rise / @run }
+
+fn Move.above(self, slope: F64) -> F64 { @rise - slope * @run }
+
+// Splits the points wherever a move is further than `least` from any slope that's between those on
+// either side of it, as the move across a corner would be. A pause is a move with no slope.
+fn between_steps(points: [Point], least: F64) -> List<[Point]> {
+  var stretches = List<[Point]>(), from = 0
+  for at in 1..points.size {
+    move = Move(points[at - 1], points[at])
+    before = if at >= 2 { Move(points[at - 2], points[at - 1]).slope() } else { 0.0 }
+    after = if at + 1 < points.size { Move(points[at], points[at + 1]).slope() } else { 0.0 }
+    slope = move.slope().clamp(min(0.0, min(before, after)), max(0.0, max(before, after)))
+    if move.above(slope).abs() > least {
+      stretches.push(points[from..at])
+      from = at
+    }
+  }
+
+  stretches.push(points[from..])
+  stretches
+}
+
+// Returns whether the points stray from their chord by more than noise, and gradually.
+fn bends(points: [Point], noise: F64) -> Bool {
+  slope = Move(points[0], points[points.size - 1]).slope()
+  var previous = 0.0, lowest = 0.0, highest = 0.0, largest_jump = 0.0
+  for point in points {
+    height = Move(points[0], point).above(slope)
+    (lowest, highest) = (min(lowest, height), max(highest, height))
+    largest_jump = max(largest_jump, (height - previous).abs())
+    previous = height
+  }
+
+  highest - lowest > max(noise, 2.0 * largest_jump)
+}
+
+// Returns the legs that join up these quiet points.
+fn traced(
+  points: [Point],
+  quiet: [Point],
+  resolution: Resolution,
+  noise: F64,
+  limit: DriftLimit,
+) -> List<Plateau> fails Overflow {
+  var found = List<Plateau>(), first = 0, is_bend = false
+  while first + 1 < quiet.size {
+    leg = first_leg(quiet[first..], F64(resolution.jitter()))
+    (start, end) = (leg[0], leg[leg.size - 1])
+    first += leg.size - 1
+
+    // A corner goes with the leg after it.
+    (from, to) = (start.index, if first + 1 < quiet.size { end.index } else { end.index + 1 })
+    floor = fit(leg, limit)
+    move = Move(start, end)
+    is_drift = move.rise.abs() <= move.run * F64(limit) / F64(unit_drift) + noise
+
+    // A dip can be too brief to end a run, but it needs a piece of its own.
+    if is_drift and not points[from..to].any(point => resolution.is_under(floor, point)) {
+      found.push(Plateau {
+        from,
+        to,
+        floor: beneath(points[from..to], floor.drift),
+        windows: 1,
+        is_traced: true,
+        is_bend,
+      })
+    }
+
+    is_bend = is_drift
+  }
+
+  found
+}
+
+// Returns the points up to and including the first corner. That's found by going on until no line
+// from the start passes near them all.
+fn first_leg(points: [Point], tolerance: F64) -> [Point] {
+  var least = -F64.infinity(), most = F64.infinity()
+  for i in 1..points.size {
+    move = Move(points[0], points[i])
+    least = max(least, (move.rise - tolerance) / move.run)
+    most = min(most, (move.rise + tolerance) / move.run)
+    if least > most { return points[..corner(points[..i + 1]) + 1] }
+  }
+
+  points
+}
+
+// Returns the point that's farthest from the chord. The first eighth are passed over, so that no
+// point is searched more than eight times.
+fn corner(points: [Point]) -> Size {
+  slope = Move(points[0], points[points.size - 1]).slope()
+  from = points.size / 8 + 1
+  farthest =
+    points[from..points.size - 1].find_max_by(point => Move(points[0], point).above(slope).abs())
+  from + (farthest else panic("two points are always on a line"))
+}
