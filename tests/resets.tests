@@ -1,3 +1,4 @@
+import ./formulas
 import ./network { Congestion, Event, Network, Part }
 import /src/traces { ms, second }
 
@@ -94,4 +95,19 @@ test "route changes on either side of a clock's going back aren't paired" {
   (forward, backward) = Network { events }.run().causes()
   expect forward[first / 500] == :route_change and backward[last / 500] == :route_change
   expect forward[last / 500] is :clock_reset(_) and backward[first / 500] is :clock_reset(_)
+}
+
+test "a reset that congestion hides one way is listed where the other way shows it" {
+  shift = each(4 * ms, -4 * ms)
+  outcome = formulas.run(
+    i => if i < 1000 { 0 } else { shift },
+    i => if 700 <= i < 1300 { (5 + i * i % 37) * ms } else { 0 },
+    _ => 0,
+  )
+
+  expect outcome.causes() == ([:clock_reset(1)], [:clock_reset(1)])
+  (forward, backward) = (outcome.report.forward[1], outcome.report.backward[1])
+  expect (forward.shift, backward.shift) == (shift, -shift)
+  expect (forward.from - 1000).abs() <= 2 and (backward.from - 1000).abs() <= 2
+  expect (outcome.forward.wrong() + outcome.backward.wrong()).all(i => 998 <= i <= 1001)
 }
