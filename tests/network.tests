@@ -13,8 +13,8 @@ pub type Part = near_clock | far_clock | forward_route | backward_route
 // duration, the clock is slewed evenly instead.
 pub data Event { time: Int, part: Part, amount: Int, duration: Int = 0 }
 
-// During a period, the forward queue never empties, and each probe waits 5 ms or more.
-pub data Congestion { from: Int, to: Int }
+// During a period, a queue never empties, and each probe waits for the least time or more.
+pub data Congestion { from: Int, to: Int, least: Int = 5 * ms }
 
 // A route's queue starts to grow evenly at `from`, stays at its depth for a while, and then drains
 // evenly. Each of the three stages is given by how long it lasts.
@@ -42,6 +42,7 @@ pub data Network {
   events: List<Event> = [],
   queues: List<Queue> = [],
   congestion: Congestion = Congestion { from: 0, to: 0 },
+  backward_congestion: Congestion = Congestion { from: 0, to: 0 },
 }
 
 // `worst_error` is the furthest that a corrected delay is from the true queueing.
@@ -100,12 +101,13 @@ fn Probes.worst_error(self) -> Int {
 fn Network.probes(self, sender: Part, route: Part, receiver: Part) -> Probes {
   var rng = random.stream(@seed, Int(route)), probes = Probes {}
   phase = rng.below(@interval)
+  congestion = if route is :forward_route { @congestion } else { @backward_congestion }
   for i in 0..@duration / @interval {
     time = phase + i * @interval
     var queueing = wait(edit rng, @mean_wait)
     queueing += @queues.sum(queue => if queue.route == route { queue.wait(time) } else { 0 })
-    if route is :forward_route and @congestion.from <= time < @congestion.to {
-      queueing += 5 * ms + wait(edit rng, 10 * ms)
+    if congestion.from <= time < congestion.to {
+      queueing += congestion.least + wait(edit rng, 10 * ms)
     }
 
     arrival = time + 20 * ms + @total(route, time) + queueing
