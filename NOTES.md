@@ -30,6 +30,7 @@ SPEC.md is a brief, so these were decided here. The owner may want them otherwis
 8. A clock that's slewed within the drift limit, for eight probes or more, on a path that's quiet both
    ways, adds no more than the smallest step to any corrected delay, and is never called a route
    change.
+9. A reset's two halves are listed at the same moment, as nearly as the clearer direction shows it.
 
 ## Other rules
 - A lost probe's send time is ignored. It belongs to the segment before it, or to the first.
@@ -40,6 +41,9 @@ SPEC.md is a brief, so these were decided here. The owner may want them otherwis
 - A level at the start of a batch is queueing if it drains gradually to a lower one.
 - Probes that fall under the floor by more than half a step get a segment of their own, however few.
   If several such dips have no steady window between them, they share one with the probes between.
+- If congestion hides a reset both ways, it's listed in the middle of the time that both were congested.
+- Two mirrored steps that each show clearly, up to half a window apart, are one reset. Each stays at its
+  own probe, since moving it would invent queueing.
 - A drift change at the corner of a slew has a shift of 0.
 - A level that's steady for under four windows is a floor only if a sudden step borders it, the
   direction has no better one, or it's in a quiet stretch in which the clock is slewed.

@@ -3,6 +3,7 @@
 import ./src/direction { Direction }
 import ./src/ends
 import ./src/line { Overflow }
+import ./src/moments
 import ./src/options { Options }
 import ./src/probes
 import ./src/resets
@@ -72,6 +73,7 @@ export fn correct(
       direction.measure(forward_sent, forward_received, backward_sent, backward_received, options)
     ends.add_hidden_resets(edit forward, backward, options)
     ends.add_hidden_resets(edit backward, forward, options)
+    moments.align(edit forward, edit backward, options)
     (forward_segments, backward_segments) = resets.marked(forward, backward, options)
     proof floors_are_beneath(forward_sent, forward_received, forward, forward_segments)
     proof floors_are_beneath(backward_sent, backward_received, backward, backward_segments)

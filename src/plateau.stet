@@ -47,6 +47,11 @@ pub fn Resolution.is_on(self, floor: Line, point: Point) -> Bool {
   floor.height(point).abs() <= @band()
 }
 
+// A segment's line may have sunk by a band, to pass beneath a point that isn't really its own.
+pub fn Resolution.is_near(self, floor: Line, point: Point) -> Bool {
+  floor.height(point) <= @band() + @jitter()
+}
+
 pub fn Resolution.is_under(self, floor: Line, point: Point) -> Bool {
   floor.height(point) < -@band()
 }

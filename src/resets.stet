@@ -2,7 +2,9 @@
 // moment takes as much from the delay the other way. A new route has no reason to.
 
 import ./direction { Direction }
+import ./line { Line, Point }
 import ./options { Options }
+import ./plateau { Resolution }
 import ./segment { Segment }
 
 // A range of one clock's readings.
@@ -110,12 +112,31 @@ fn period(direction: Direction, index: Size, options: Options) -> Period {
   after = direction.segments[index]
   earlier = direction.points_in(before)
   later = direction.points_in(after)
-  last_on_floor = earlier.find_last_where(point => direction.resolution.is_on(before.floor, point))
-    else panic("a floor touches a point")
-  first_on_floor = later.find_where(point => direction.resolution.is_on(after.floor, point))
+  var last_on_floor = earlier.find_last_where(
+    point => direction.resolution.is_on(before.floor, point)
+  ) else panic("a floor touches a point")
+  var first_on_floor = later.find_where(point => direction.resolution.is_on(after.floor, point))
     else panic("a floor touches a point")
 
-  // A queued probe can land on the wrong floor by chance.
+  // A queued probe can land on the higher floor by chance, so a whole window has to show that one.
+  (resolution, size) = (direction.resolution, options.window)
+  if after.shift > 0 {
+    for at in first_on_floor..=later.size - size {
+      if shows_floor(later[at], later[at..at + size], after.floor, resolution) {
+        first_on_floor = at
+        break
+      }
+    }
+  } else {
+    for at in reverse size - 1..last_on_floor + 1 {
+      if shows_floor(earlier[at], earlier[at + 1 - size..at + 1], before.floor, resolution) {
+        last_on_floor = at
+        break
+      }
+    }
+  }
+
+  // Even then, the nearest few may be there by chance.
   margin = options.window / 4
   opening = earlier[max(last_on_floor - margin, 0)]
   closing = later[min(first_on_floor + margin, later.size - 1)]
@@ -129,6 +150,12 @@ fn period(direction: Direction, index: Size, options: Options) -> Period {
     sent: Span { from: opening.time, to: closing.time + slack + max(shift, 0) },
     received: Span { from: opening.arrival(), to: closing.arrival() + slack + max(-shift, 0) },
   }
+}
+
+// Returns whether half of a window is near the floor, including the point at one of its edges.
+fn shows_floor(edge: Point, window: [Point], floor: Line, resolution: Resolution) -> Bool {
+  resolution.is_near(floor, edge)
+    and 2 * window.count(point => resolution.is_near(floor, point)) >= window.size
 }
 
 // Saves comparing every step with every other. Resets can leave the spans out of order, so this

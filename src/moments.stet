@@ -1,0 +1,114 @@
+// Puts the two halves of a clock reset at the same moment.
+//
+// Congestion above a low floor can pass for less congestion above a high one. So by itself, a
+// direction lists a rise as early as it could have come, and a fall as late. A reset is a rise one
+// way and a fall the other, so it came between the two.
+
+import ./direction { Direction }
+import ./line { Line, Overflow, Point }
+import ./options { Options }
+import ./plateau { Resolution }
+import ./resets
+import ./timeline { moment }
+
+pub fn align(edit forward: Direction, edit backward: Direction, options: Options) fails Overflow {
+  claim forward.has_probes_of(old forward), backward.has_probes_of(old backward)
+
+  // Until it's in place, a half may have points that sink its floor by as much as a band.
+  tolerance = options.match_tolerance + max(forward.resolution.band(), backward.resolution.band())
+  loose = Options { ..options, match_tolerance: Int.of(tolerance) else Int.max_value() }
+  (segments, _) = resets.marked(forward, backward, loose)
+
+  var ours = forward.starts(), theirs = backward.starts()
+  for i, segment in segments {
+    :clock_reset(j) = segment.cause else continue
+    (our_half, their_half) = (Half(forward, ours, i), Half(backward, theirs, j))
+    if segment.shift > 0 {
+      (ours[i], theirs[j]) = aligned(our_half, their_half)
+    } else {
+      (theirs[j], ours[i]) = aligned(their_half, our_half)
+    }
+  }
+
+  forward.move_starts(ours)
+  backward.move_starts(theirs)
+}
+
+// The points of the two pieces that meet at a step. The second begins at point `at`.
+type Half {
+  before: [Point],
+  after: [Point],
+  at: Size,
+  shift: Int,
+  high_floor: Line,
+  resolution: Resolution,
+}
+
+fn Half.new(direction: Direction, starts: [Size], index: Size) -> Half {
+  from direction
+
+  (at, shift) = (starts[index], direction.segments[index].shift)
+  Half {
+    before: direction.points[starts[index - 1]..at],
+    after: direction.points[at..(starts.get(index + 1) else direction.points.size)],
+    at,
+    shift,
+    high_floor: direction.segments[if shift > 0 { index } else { index - 1 }].floor,
+    resolution: direction.resolution,
+  }
+}
+
+fn Half.on_floor(self, points: [Point]) -> List<Point> {
+  points.filter(point => @resolution.is_near(@high_floor, point))
+}
+
+// Returns the points at which the rise and the fall should be listed.
+fn aligned(rise: Half, fall: Half) -> (Size, Size) {
+  // The two directions pass a clock up to a round trip apart, and the reset shifts their moments.
+  (risen, unfallen) = (rise.after[0], fall.before[fall.before.size - 1])
+  slack = (i128(risen.delay) + fall.after[0].delay).abs() + rise.shift
+  if moment(unfallen) <= moment(risen) + slack { return (rise.at, fall.at) }
+
+  (earliest, latest) = (moment(rise.before[rise.before.size - 1]), moment(fall.after[0]))
+  time = likeliest_moment(
+    earliest,
+    fall.on_floor(fall.since(earliest)),
+    rise.on_floor(rise.until(latest)),
+    latest,
+  )
+
+  (rise.at + rise.hidden(rise.until(time)), fall.at - fall.hidden(fall.since(time)))
+}
+
+// Returns the points after the step that came before a time. The piece keeps at least one.
+fn Half.until(self, time: Int) -> [Point] {
+  @after[..(@after.find_where(point => moment(point) >= time) else @after.size - 1)]
+}
+
+// Returns the points before the step that came since a time. The piece keeps at least one.
+fn Half.since(self, time: Int) -> [Point] {
+  @before[(@before.find_last_where(point => moment(point) < time) else 0) + 1..]
+}
+
+// Returns how many of these points to give to the low floor. If most are on the high one, this
+// direction shows its own moment, and moving them would invent queueing.
+fn Half.hidden(self, points: [Point]) -> Size {
+  if 2 * @on_floor(points).size > points.size { 0 } else { points.size }
+}
+
+// The falling direction's points on its high floor should come before the reset, and the rising
+// direction's after it. Returns the middle of the gap that agrees with the most of them.
+fn likeliest_moment(earliest: Int, before: [Point], after: [Point], latest: Int) -> Int {
+  var votes = before.map(point => (moment(point), 1)) + after.map(point => (moment(point), -1))
+  votes.sort()
+
+  var best = 0, most = 0, total = 0
+  for i, (_, vote) in votes {
+    total += vote
+    if total > most { (best, most) = (i + 1, total) }
+  }
+
+  from = if best > 0 { votes[best - 1].0 } else { earliest }
+  to = if best < votes.size { votes[best].0 } else { latest }
+  Int((i128(from) + to) / 2)
+}
