@@ -42,6 +42,8 @@ SPEC.md is a brief, so these were decided here. The owner may want them otherwis
 - Probes that fall under the floor by more than half a step get a segment of their own, however few.
   If several such dips have no steady window between them, they share one with the probes between.
 - If congestion hides a reset both ways, it's listed in the middle of the time that both were congested.
+- A step that the other direction's congestion hides is a reset only if that direction's floor shows both
+  before and after it.
 - Two mirrored steps that each show clearly, up to half a window apart, are one reset. Each stays at its
   own probe, since moving it would invent queueing.
 - A drift change at the corner of a slew has a shift of 0.

@@ -8,6 +8,7 @@ import ./src/options { Options }
 import ./src/probes
 import ./src/resets
 import ./src/segment { Segment }
+import ./src/spanned
 
 // The receive time of a probe that never arrived, before and after correction.
 export const lost = probes.lost
@@ -73,6 +74,8 @@ export fn correct(
       direction.measure(forward_sent, forward_received, backward_sent, backward_received, options)
     ends.add_hidden_resets(edit forward, backward, options)
     ends.add_hidden_resets(edit backward, forward, options)
+    spanned.add_hidden_resets(edit forward, backward, options)
+    spanned.add_hidden_resets(edit backward, forward, options)
     moments.align(edit forward, edit backward, options)
     (forward_segments, backward_segments) = resets.marked(forward, backward, options)
     proof floors_are_beneath(forward_sent, forward_received, forward, forward_segments)

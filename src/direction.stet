@@ -99,15 +99,10 @@ pub fn Direction.split(self, index: Size, at: Size) -> Direction fails Overflow 
   Direction { ..self, pieces, segments }
 }
 
-// Returns the point at which each piece starts.
-pub fn Direction.starts(self) -> List<Size> { @pieces.map(piece => piece.from) }
-
-// Makes the pieces start at these points instead.
-pub fn Direction.move_starts(edit self, starts: [Size]) fails Overflow {
+pub fn Direction.set_pieces(edit self, take pieces: List<Piece>) fails Overflow {
   claim @has_probes_of(old self)
 
-  if starts == @starts() { return }
-  pieces = List.filled_by(@pieces.size, i => Piece { ..@pieces[i], from: starts[i] })
+  if pieces == @pieces { return }
   @segments = segment.of_pieces(@points, @count, pieces, @resolution)
   @pieces = pieces
 }

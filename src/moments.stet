@@ -7,6 +7,7 @@
 import ./direction { Direction }
 import ./line { Line, Overflow, Point }
 import ./options { Options }
+import ./piece { Piece }
 import ./plateau { Resolution }
 import ./resets
 import ./timeline { moment }
@@ -19,19 +20,19 @@ pub fn align(edit forward: Direction, edit backward: Direction, options: Options
   loose = Options { ..options, match_tolerance: Int.of(tolerance) else Int.max_value() }
   (segments, _) = resets.marked(forward, backward, loose)
 
-  var ours = forward.starts(), theirs = backward.starts()
+  var ours = forward.pieces, theirs = backward.pieces
   for i, segment in segments {
     :clock_reset(j) = segment.cause else continue
     (our_half, their_half) = (Half(forward, ours, i), Half(backward, theirs, j))
     if segment.shift > 0 {
-      (ours[i], theirs[j]) = aligned(our_half, their_half)
+      (ours[i].from, theirs[j].from) = aligned(our_half, their_half)
     } else {
-      (theirs[j], ours[i]) = aligned(their_half, our_half)
+      (theirs[j].from, ours[i].from) = aligned(their_half, our_half)
     }
   }
 
-  forward.move_starts(ours)
-  backward.move_starts(theirs)
+  forward.set_pieces(ours)
+  backward.set_pieces(theirs)
 }
 
 // The points of the two pieces that meet at a step. The second begins at point `at`.
@@ -44,13 +45,13 @@ type Half {
   resolution: Resolution,
 }
 
-fn Half.new(direction: Direction, starts: [Size], index: Size) -> Half {
+fn Half.new(direction: Direction, pieces: [Piece], index: Size) -> Half {
   from direction
 
-  (at, shift) = (starts[index], direction.segments[index].shift)
+  (at, shift) = (pieces[index].from, direction.segments[index].shift)
   Half {
-    before: direction.points[starts[index - 1]..at],
-    after: direction.points[at..(starts.get(index + 1) else direction.points.size)],
+    before: direction.points[pieces[index - 1].from..at],
+    after: direction.points[at..(pieces.get(index + 1)?.from else direction.points.size)],
     at,
     shift,
     high_floor: direction.segments[if shift > 0 { index } else { index - 1 }].floor,

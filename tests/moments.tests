@@ -73,3 +73,30 @@ test "a reset is listed at its moment while a queue builds, stands or drains" {
   outcome = Network { seed, events: [reset], queues: [queue], loss: 0.0 }.run()
   expect_reset_between(outcome, reset.time, reset.time)
 }
+
+test "a reset is found though congestion hides it for so long that it could pass for drift" {
+  seed = each(0..30)
+  var rng = random.new(seed)
+  congestion = Congestion {
+    from: rng.between(100, 200) * second,
+    to: rng.between(1800, 1900) * second,
+  }
+
+  events = [
+    Event {
+      time: 500 * second,
+      part: :far_clock,
+      amount: each(-1, 1) * rng.between(2 * ms, 8 * ms),
+    },
+  ]
+  outcome = Network { seed, events, congestion, duration: 2000 * second, loss: 0.0 }.run()
+  expect_reset_between(outcome, 500 * second, 500 * second)
+}
+
+test "a route change isn't paired with congestion that shows no floor after it" {
+  events = [Event { time: 500 * second, part: :backward_route, amount: each(-5 * ms, 5 * ms) }]
+  congestion = Congestion { from: 200 * second, to: each(800, 1000) * second }
+  outcome = Network { seed: each(0..10), events, congestion }.run()
+  expect outcome.causes() == ([], [:route_change])
+  expect outcome.worst_error <= ms
+}
