@@ -28,13 +28,13 @@ fn Candidate.nearest(self, other: Candidate) -> Reading {
   if @index < other.index { @overlaps[@overlaps.size - 1].last } else { @overlaps[0].first }
 }
 
-fn Candidate.readings(self) -> List<Reading> {
-  @overlaps.map(overlap => overlap.first) + @overlaps.map(overlap => overlap.last)
-}
-
 fn Candidate.least_round_trip(self) -> i128 {
-  @readings().map(reading => reading.round_trip).min()
-    else panic("only a candidate with an overlap is judged")
+  var least = i128.max_value()
+  for overlap in @overlaps {
+    least = min(least, min(overlap.first.round_trip, overlap.last.round_trip))
+  }
+
+  least
 }
 
 // Returns the indexes of our plateaus, less those that the other direction shows to be queues.
@@ -90,12 +90,24 @@ fn offset(floor: Line, points: [Point], resolution: Resolution) -> i128 {
 
 // Judges each candidate by the last one that was kept. They may be in either order of time.
 fn Comparison.without_queues(self, candidates: [Candidate]) -> List<Candidate> {
+  // The shortest round trip from each candidate on.
+  var to_come = List.filled(candidates.size + 1, i128.max_value())
+  for i, candidate in reverse candidates {
+    to_come[i] = min(candidate.least_round_trip(), to_come[i + 1])
+  }
+
   var kept = List<Candidate>(), passage = Passage {}
-  for candidate in candidates {
-    if kept.last() is some(floor) and @may_be_queue(candidate, floor) {
-      if @slopes_alone(candidate, floor) or @stands_alone(candidate, floor, edit passage) {
+  for i, candidate in candidates {
+    if kept.last() is some(floor) and not candidate.overlaps.is_empty() {
+      if @may_be_queue(candidate, floor)
+          and (@slopes_alone(candidate, floor) or @stands_alone(candidate, floor, edit passage)) {
         continue
       }
+
+      // Unless the queue ends, the reset can only be listed by giving the candidate a segment.
+      is_after_queue = candidates[i - 1].index != floor.index
+      ends = to_come[i + 1] < candidate.least_round_trip() - @tolerance()
+      if is_after_queue and ends and @goes_on(candidates[i - 1], candidate, floor) { continue }
     }
 
     kept.push(candidate)
@@ -105,9 +117,17 @@ fn Comparison.without_queues(self, candidates: [Candidate]) -> List<Candidate> {
   kept
 }
 
+// A reset moves a queue's level, but not its round trip. Returns whether the candidate is the rest
+// of the queue beside it.
+fn Comparison.goes_on(self, queue: Candidate, candidate: Candidate, floor: Candidate) -> Bool {
+  (start, left, right) = (floor.nearest(queue), queue.nearest(candidate), candidate.nearest(queue))
+  depth = left.round_trip - start.round_trip
+  right.their_floor != start.their_floor
+    and depth > max(@tolerance(), 2 * (right.round_trip - left.round_trip).abs())
+}
+
 fn Comparison.may_be_queue(self, candidate: Candidate, floor: Candidate) -> Bool {
-  // Nothing can be told without the other direction, or by a floor whose drift it doesn't mirror.
-  if candidate.overlaps.is_empty() { return false }
+  // Nothing can be told by a floor whose drift the other direction doesn't mirror.
   if floor.overlaps.all(overlap => overlap.growth().abs() > @tolerance()) { return false }
 
   // The round trip was level all the way from the floor, if they're neighbors in one slew.
@@ -159,7 +179,11 @@ fn Comparison.stands_alone(
   (start, end) = (floor.nearest(candidate), candidate.nearest(floor))
   growth = candidate.least_round_trip() - start.round_trip
   if end.rise(floor) <= @ours.resolution.band() or growth <= @tolerance() { return false }
-  if candidate.readings().any(reading => reading.rise(floor) > 2 * growth) { return false }
+  if candidate.overlaps.any(
+    overlap => max(overlap.first.rise(floor), overlap.last.rise(floor)) > 2 * growth
+  ) {
+    return false
+  }
 
   // A sudden step to a steady level is a route change, however the level ends.
   if 0 < candidate.index < floor.index and @ours.is_sudden_step(candidate.index) { return false }

@@ -100,3 +100,23 @@ test "a route change isn't paired with congestion that shows no floor after it" 
   expect outcome.causes() == ([], [:route_change])
   expect outcome.worst_error <= ms
 }
+
+test "a standing queue is kept through a reset that's larger than it" {
+  queue = Queue {
+    route: :forward_route,
+    from: 200 * second,
+    depth: 5 * ms,
+    building: 100 * second,
+    standing: 300 * second,
+    draining: each(0, 100 * second),
+  }
+
+  reset = Event {
+    time: each(260, 450) * second,
+    part: each(Part.near_clock, Part.far_clock),
+    amount: each(-1, 1) * each(8 * ms, 3600 * second),
+  }
+
+  outcome = Network { events: [reset], queues: [queue], loss: 0.0 }.run()
+  expect_reset_between(outcome, reset.time, reset.time)
+}
