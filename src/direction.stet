@@ -62,9 +62,10 @@ fn layouts(forward_points: [Point], backward_points: [Point], options: Options) 
   forward_resolution = plateau.resolution(forward_points, forward_trips, options)
   backward_resolution = plateau.resolution(backward_points, backward_trips, options)
   jitter = F64(min(forward_resolution.jitter(), backward_resolution.jitter()))
-  forward_legs = slews.legs(forward_points, forward_trips.runs(jitter), forward_resolution, options)
+  forward_legs =
+    slews.legs(forward_points, forward_trips.runs(jitter, options), forward_resolution, options)
   backward_legs =
-    slews.legs(backward_points, backward_trips.runs(jitter), backward_resolution, options)
+    slews.legs(backward_points, backward_trips.runs(jitter, options), backward_resolution, options)
   forward = Survey.new(forward_points, forward_resolution, forward_legs, options)
   backward = Survey.new(backward_points, backward_resolution, backward_legs, options)
   (

@@ -3,6 +3,7 @@
 
 import arrays
 import ./line { Point, difference }
+import ./options { Options }
 import ./timeline { moment }
 
 // A run begins where this many round trips are level, apart from a quarter of them.
@@ -10,6 +11,9 @@ const opening = 16
 
 // A run goes on past this many points in a row that aren't level.
 const most_missed = 7
+
+// A slope is measured across this many points.
+const baseline = 4
 
 // Each of our delays, plus what the other direction's was at the same moment.
 pub type RoundTrips { ours: [Point], theirs: [Point], ranks: [Size], trips: List<F64> }
@@ -43,7 +47,7 @@ pub fn RoundTrips.spread(self, from: Size, to: Size) -> Int? {
 pub data Run { positions: List<Size>, scatter: F64 }
 
 // Returns the runs in order.
-pub fn RoundTrips.runs(self, tolerance: F64) -> List<Run> {
+pub fn RoundTrips.runs(self, tolerance: F64, options: Options) -> List<Run> {
   var found = List<Run>(), from = 0, done = 0
   while @trips.size - from >= opening {
     first = @trips[from..from + opening]
@@ -55,12 +59,14 @@ pub fn RoundTrips.runs(self, tolerance: F64) -> List<Run> {
     // Queueing only adds, so the level is among the lowest. The very lowest may be at corners.
     level = first.sorted_by(trip => trip)[opening / 4]
     var start = from
-    while start > done and @distance(start - 1, level, tolerance) <= tolerance { start -= 1 }
+    while start > done and @distance(start - 1, level, tolerance, options) <= tolerance {
+      start -= 1
+    }
 
     var positions = List<Size>(), total = 0.0, end = start
     for at in start..@trips.size {
       if at - end > most_missed { break }
-      distance = @distance(at, level, tolerance)
+      distance = @distance(at, level, tolerance, options)
       if distance > tolerance { continue }
       positions.push(at)
       total += distance
@@ -80,7 +86,7 @@ pub fn RoundTrips.runs(self, tolerance: F64) -> List<Run> {
 }
 
 // Returns how far the round trip at our point `at` is from the level.
-fn RoundTrips.distance(self, at: Size, level: F64, tolerance: F64) -> F64 {
+fn RoundTrips.distance(self, at: Size, level: F64, tolerance: F64, options: Options) -> F64 {
   distance = (@trips[at] - level).abs()
   if distance <= tolerance { return distance }
 
@@ -92,5 +98,31 @@ fn RoundTrips.distance(self, at: Size, level: F64, tolerance: F64) -> F64 {
     (round_trip(@ours[at], @theirs, @ranks[at] + side) - level).abs()
   })
 
-  min(max(by_lines[0], by_lines[1]), max(by_lines[2], by_lines[3]))
+  by_corner = min(max(by_lines[0], by_lines[1]), max(by_lines[2], by_lines[3]))
+
+  // A slew that's seen late moves the round trips beside this one too, and jitter doesn't.
+  beside = @trips[max(at - 2, 0)..min(at + 3, @trips.size)]
+  if beside.count(trip => (trip - @trips[at]).abs() <= tolerance / 2.0) < 3 { return by_corner }
+  slack = max(@slack(at, -baseline, options), @slack(at, baseline, options))
+  min(by_corner, max(distance - slack, 0.0))
+}
+
+// One direction can show a slew sooner than the other, which moves the round trip. Returns how far
+// it could be moved at our point `at`, judging by the points this far to one side. Unless the two
+// mirror each other, that's not at all.
+fn RoundTrips.slack(self, at: Size, side: Int, options: Options) -> F64 {
+  (our_run, our_slope) = slope(@ours, at, side)
+  (_, their_slope) = slope(@theirs, min(@ranks[at], @theirs.size - 1), side)
+  if 2.0 * (our_slope + their_slope).abs() >= our_slope.abs() { return 0.0 }
+
+  // Any more than the time between two probes would let jitter pass for a slope.
+  sooner = min(our_run.abs() / F64(baseline), F64(options.max_round_trip))
+  our_slope.abs() * sooner
+}
+
+// Returns the time from point `at` to one beside it, and the slope between them.
+fn slope(points: [Point], at: Size, side: Int) -> (F64, F64) {
+  (from, to) = (points[at], points[(at + side).clamp(0, points.size - 1)])
+  run = difference(from.time, to.time)
+  (run, if run == 0.0 { 0.0 } else { difference(from.delay, to.delay) / run })
 }

@@ -118,3 +118,13 @@ test "jitter alone isn't taken for slews" {
   outcome = Network { seed: each(0..10), mean_wait: each(100_000, 200_000, 400_000, 5 * ms) }.run()
   expect outcome.causes() == ([], [])
 }
+
+test "a slew is drift though one direction shows it up to a probe sooner" {
+  from = each(0, 700, 1470)
+  rate = each(-1_000_000, 750_000)
+
+  // The far clock sends at whole seconds by its own reading, which ends up half a second out.
+  outcome = formulas.run(i => (i - from).clamp(0, 500) * rate, jitter, jitter)
+  expect outcome.worst_error <= ms
+  expect outcome.has_only_drift_changes()
+}
