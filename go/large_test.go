@@ -62,3 +62,34 @@ func TestAMillionRandomTimes(t *testing.T) {
 		t.Error("the least queueing isn't 0")
 	}
 }
+
+// Every 2000 probes have a slew and its return, a queue that builds and drains, and a reset that
+// congestion hides one way.
+func TestADayOfSlewsQueuesAndHiddenResets(t *testing.T) {
+	const period, µs = 2000, int64(time.Microsecond)
+	peak := func(i, at, half int64) int64 { return max(0, half-max(i-at, at-i)) }
+	forward := Probes{make([]int64, million), make([]int64, million)}
+	backward := Probes{make([]int64, million), make([]int64, million)}
+	want := make([]int64, million)
+	for i := range int64(million) {
+		at := i % period
+		clock := peak(at, 200, 20)*500*µs + (i+500)/period%2*4000*µs
+		want[i] = peak(at, 700, 200) * 100 * µs
+		if 1300 <= at && at < 1700 {
+			want[i] = (5 + i*i%37) * 1000 * µs
+		}
+		sent := epoch + i*int64(time.Second)
+		forward.Sent[i], forward.Received[i] = sent, sent+10_000*µs+clock+want[i]
+		backward.Sent[i], backward.Received[i] = sent, sent+10_000*µs-clock
+	}
+
+	report := timed(t, forward, backward)
+	for i, delay := range forward.Received {
+		if max(delay-want[i], want[i]-delay, backward.Received[i]) > 1000*µs {
+			t.Fatalf("probe %d waited %d and %d, not %d and 0", i, delay, backward.Received[i], want[i])
+		}
+	}
+	if slices.ContainsFunc(append(report.Forward, report.Backward...), func(s Segment) bool { return s.Cause == RouteChange }) {
+		t.Error("there's a route change")
+	}
+}
