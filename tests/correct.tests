@@ -61,6 +61,10 @@ fn hostile(edit rng: random.Rng, bits: Int) -> (List<Int>, List<Int>) {
   (sent, received)
 }
 
+fn echoed(sent: [Int], received: [Int]) -> (List<Int>, List<Int>) {
+  (copy received, List.filled_by(sent.size, i => if received[i] == lost { lost } else { sent[i] }))
+}
+
 fn any_scale(edit rng: random.Rng, bits: Int) -> Int {
   Int.wrap(rng.next()) >> (63 - if rng.chance(0.5) { bits } else { rng.below(bits) })
 }
@@ -69,7 +73,10 @@ test "any input is corrected or left alone, and only huge times overflow" {
   var rng = random.new(each(0..1500))
   bits = each(20, 58, 63)
   (forward_sent, forward) = hostile(edit rng, bits)
-  (backward_sent, backward) = hostile(edit rng, bits)
+  var (backward_sent, backward) = hostile(edit rng, bits)
+
+  // Probes that come straight back make a level round trip, so that slews are looked for too.
+  if each(false, true) { (backward_sent, backward) = echoed(forward_sent, forward) }
   options = Options {
     min_step: [0, ms, Int.max_value()][rng.below(3)],
     match_tolerance: [0, ms, Int.max_value()][rng.below(3)],
