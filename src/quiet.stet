@@ -1,7 +1,6 @@
 // Finds the points at which the path is quiet both ways. The round trip is level there, so whatever
 // moves one direction's delay moves the other's as much in the opposite sense, and is the clocks.
 
-import arrays
 import ./line { Point, difference }
 import ./options { Options }
 import ./timeline { moment }
@@ -94,17 +93,20 @@ fn RoundTrips.distance(self, at: Size, level: F64, tolerance: F64, options: Opti
   if at == 0 or at == @trips.size - 1 { return tolerance }
 
   // If the clock bent or stepped between their two nearest probes, those on one side have its line.
-  by_lines = arrays.map([-2, -1, 1, 2], side => {
-    (round_trip(@ours[at], @theirs, @ranks[at] + side) - level).abs()
-  })
-
-  by_corner = min(max(by_lines[0], by_lines[1]), max(by_lines[2], by_lines[3]))
+  by_corner = min(@distance_by_side(at, -1, level), @distance_by_side(at, 1, level))
 
   // A slew that's seen late moves the round trips beside this one too, and jitter doesn't.
   beside = @trips[max(at - 2, 0)..min(at + 3, @trips.size)]
   if beside.count(trip => (trip - @trips[at]).abs() <= tolerance / 2.0) < 3 { return by_corner }
   slack = max(@slack(at, -baseline, options), @slack(at, baseline, options))
   min(by_corner, max(distance - slack, 0.0))
+}
+
+// One line through two of their points may fit by chance, so this gives the worse of two.
+fn RoundTrips.distance_by_side(self, at: Size, side: Int, level: F64) -> F64 {
+  nearer = round_trip(@ours[at], @theirs, @ranks[at] + side)
+  further = round_trip(@ours[at], @theirs, @ranks[at] + 2 * side)
+  max((nearer - level).abs(), (further - level).abs())
 }
 
 // One direction can show a slew sooner than the other, which moves the round trip. Returns how far
