@@ -32,18 +32,18 @@ SPEC.md is a brief, so these were decided here. The owner may want them otherwis
    change.
 9. A reset's two halves are listed at the same moment, as nearly as the clearer direction shows it.
 
+README.md gives the cases in which the timings can't settle rules 7 to 9.
+
 ## Other rules
 - A lost probe's send time is ignored. It belongs to the segment before it, or to the first.
 - Send times may repeat or go backward, as they do when the sender's clock is set back.
 - Where the drift changes, or the floor moves by less than a step, a new segment begins with the cause
   "drift change". A move of under half a step may stay in the corrected delays.
-- A rise is sudden if half of it comes within three probes, so a gradual one takes about seven or more.
+- A rise is sudden if half of it comes within three probes, so a gradual one takes seven or more.
 - A level at the start of a batch is queueing if it drains gradually to a lower one.
 - Probes that fall under the floor by more than half a step get a segment of their own, however few.
   If several such dips have no steady window between them, they share one with the probes between.
-- If congestion hides a reset both ways, it's listed in the middle of the time that both were congested.
-- A step that the other direction's congestion hides is a reset only if that direction's floor shows both
-  before and after it.
+- If congestion hides a reset both ways, it's listed midway through the time that both were hidden.
 - Two mirrored steps that each show clearly, up to half a window apart, are one reset. Each stays at its
   own probe, since moving it would invent queueing.
 - A drift change at the corner of a slew has a shift of 0.
@@ -54,6 +54,7 @@ SPEC.md is a brief, so these were decided here. The owner may want them otherwis
   shows as two route changes one way, and as queueing the other.
 - A direction with too few probes for a window is one segment, unless it shows a slew.
 - On a noisy path the smallest step is 12 times the unevenness of its quietest windows, if that's more
-  than `MinStep`. A slew doesn't count as unevenness. In a reset, only one direction's shift has to be that large.
+  than `MinStep`. A slew doesn't count as unevenness. In a reset, only one direction's shift has to
+  be that large.
 - A difference between two times or two delays that doesn't fit in 64 bits may be reported as an
   overflow, even if the results would fit.

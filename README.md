@@ -61,7 +61,7 @@ func main() {
 `Correct` overwrites each `Received` with queueing, and lists each direction's segments: their
 probes, their floor and drift, and the shift and cause that began them. The directions may differ in
 length, and one may be empty. A `Received` can't overlap any other slice. After an error nothing has
-changed. A million probes each way take 0.5 to 3 s, and about 100 MB beyond your own slices.
+changed. A million probes each way take 0.3 to 3 s, and about 130 MB beyond your own slices.
 
 | Option | Default | Meaning |
 |-|-|-|
@@ -76,14 +76,39 @@ changed. A million probes each way take 0.5 to 3 s, and about 100 MB beyond your
 1. The best line beneath some delays is an edge of their lower convex hull (src/line.stet).
 2. A window is steady if its delays keep returning to that line. Steady windows that share a line
    make a plateau, which reaches across congestion (src/plateau.stet).
-3. The probes between plateaus are shared out, which places each step (src/piece.stet), and each
+3. A clock takes from one direction what it adds to the other, so it leaves the round trip level.
+   Where that's level and the floor bends, the clock is being slewed, and is followed from corner to
+   corner (src/timeline.stet, src/quiet.stet, src/slews.stet).
+4. A plateau is a queue, and not a floor, if the round trip grows gradually along it or on the way to
+   it (src/queues.stet).
+5. The probes between plateaus are shared out, which places each step (src/piece.stet), and each
    piece becomes a segment (src/segment.stet).
-4. Steps that mirror each other at the same moment are clock resets (src/resets.stet, src/ends.stet).
+6. Steps that mirror each other at the same moment are clock resets (src/resets.stet). A half that's
+   hidden is looked for where the other direction shows it (src/ends.stet, src/spanned.stet), and
+   is listed at that moment (src/moments.stet).
 
-Timings alone can't settle everything. A queue that stays at one level for long looks like a route
-change, and a rise that lasts less than a window looks like queueing. Give it a few hundred probes or
-more at a time. On a link whose queue seldom empties, about 90% busy in simulation, some queueing is
-taken for drift and some resets for route changes.
+## Limits
+
+Timings alone can't settle everything. Give it a few hundred probes or more at a time. In these cases
+each direction is judged by itself, so a steady slope within the drift limit is removed as drift, a
+new steady level is a route change, and a rise that lasts less than a window is queueing:
+
+- **The other direction is empty, lost or congested at the time.** A gradual queue may then be
+  erased, and a slew of under four windows may show as queueing and a step.
+- **A slew covers under eight probes.** It may still be followed, but may be listed as a step. So may
+  the part of a slew that's cut off by a real step, and a reset there may be called a route change.
+- **The two directions' drifts disagree for the whole batch.** Each is removed. That includes a queue
+  that grows so slowly, and for so much of the batch, that the floor before or after it stays within
+  half a step of the same line.
+
+There are other limits too:
+
+- A queue that jumps to one level and stays there looks like a route change.
+- A reset may be listed as a route change, in one direction, if the other's congestion lasts to an end of
+  the batch or hides a second step, since the two shifts can't be compared.
+- Slews are followed where probes typically wait less than about a sixth of the smallest step.
+- On a link whose queue seldom empties, about 90% busy in simulation, some queueing is taken for drift
+  and some resets for route changes.
 
 ## What's proved
 
@@ -100,8 +125,9 @@ For every input to the Stet function that `Correct` calls:
 ## What's only tested
 
 - That the lines are the best fit, that steps are found in the right places with the right shifts,
-  and that real resets are called resets and happened at the same moment. These are tested on
-  simulated hosts whose true queueing is known, and not yet on recorded traffic.
+  and that real resets are called resets. That gradual queues are kept, that slews are removed as
+  drift, and that a reset's halves are listed at the same moment. These are tested on simulated hosts
+  whose true queueing is known, and not yet on recorded traffic.
 - That the call ends without a panic, and that only huge times overflow. Random times within about
   nine years of the clocks' zero, and ordinary Unix times, are all accepted.
 - The Go package, including calls at the same time and a million probes each way.
