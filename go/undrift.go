@@ -5,7 +5,13 @@ package undrift
 // #include <stdlib.h>
 // #include "lib/undrift.h"
 //
+// static int64_t lost(void) { return undrift_lost; }
 // static double drift_ppm(int64_t drift) { return (double)drift / undrift_unit_drift * 1e6; }
+//
+// // Go sees a union as bytes. Reading each member by name lets the C compiler check its type.
+// static undrift_Report report_of(const undrift_ReportOrProblem *result) { return result->ok; }
+// static undrift_Problem problem_of(const undrift_ReportOrProblem *result) { return result->failed; }
+// static int64_t mirror_of(const undrift_Cause *cause) { return cause->clock_reset; }
 import "C"
 
 import (
@@ -25,6 +31,13 @@ var _ string
 
 // Lost is the receive time of a probe that never arrived, before and after correction.
 const Lost int64 = math.MinInt64
+
+// cgo can't make a Go constant from the library's marker, so a program refuses to start if they differ.
+func init() {
+	if int64(C.lost()) != Lost {
+		panic("undrift: Lost isn't the library's marker")
+	}
+}
 
 var (
 	// ErrSizesDiffer means that a direction's Sent and Received have different lengths.
@@ -132,11 +145,10 @@ func Correct(forward, backward Probes, options Options) (Report, error) {
 		return Report{}, fmt.Errorf("%w: %s", ErrStopped, C.GoString(C.undrift_stopped()))
 	}
 
-	payload := unsafe.Pointer(&result.anon0)
 	if result.kind == C.undrift_ReportOrProblem_failed {
-		return Report{}, problems[*(*C.undrift_Problem)(payload)]
+		return Report{}, problems[C.problem_of(&result)]
 	}
-	report := (*C.undrift_Report)(payload)
+	report := C.report_of(&result)
 	return Report{segments(report.forward), segments(report.backward)}, nil
 }
 
@@ -159,7 +171,7 @@ func segments(list C.undrift_SegmentList) []Segment {
 	for _, segment := range unsafe.Slice(list.data, list.size) {
 		mirror := -1
 		if segment.cause.kind == C.undrift_Cause_clock_reset {
-			mirror = int(*(*C.int64_t)(unsafe.Pointer(&segment.cause.anon0)))
+			mirror = int(C.mirror_of(&segment.cause))
 		}
 		copies = append(copies, Segment{
 			From:     int(segment.from),
