@@ -15,6 +15,9 @@ SPEC.md is a brief, so these were decided here. The owner may want them otherwis
 - **When is a path quiet?** When at least half of its round trips stay within a quarter of the
   smallest step of one level, for 32 probes or half of the batch. If noise has raised the smallest
   step, it takes 160 probes.
+- **What if a clock reads in coarse ticks?** A tick of up to 1 ms, or up to `MinStep` if that's more,
+  is noticed from the receive times, and the smallest step becomes four ticks. A larger one can't be
+  told from a route that changes by round amounts. `MatchTolerance` stays as the caller set it.
 
 ## Rules that must always hold
 1. A corrected delay is a whole number of nanoseconds, and is never negative.
@@ -31,6 +34,8 @@ SPEC.md is a brief, so these were decided here. The owner may want them otherwis
    ways, adds no more than the smallest step to any corrected delay, and is never called a route
    change.
 9. A reset's two halves are listed at the same moment, as nearly as the clearer direction shows it.
+10. A clock's rounding is never listed as a step, and adds less than the smallest step to any corrected
+    delay.
 
 README.md gives the cases in which the timings can't settle rules 7 to 9.
 

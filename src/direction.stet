@@ -9,6 +9,7 @@ import ./queues
 import ./quiet { RoundTrips }
 import ./segment { Segment }
 import ./slews
+import ./ticks
 import ./timeline
 
 // `count` includes the lost probes. There's a segment for each piece.
@@ -59,8 +60,18 @@ fn layouts(forward_points: [Point], backward_points: [Point], options: Options) 
   backward_ranks = timeline.ranks(backward_points, forward_points, options)
   forward_trips = RoundTrips.new(forward_points, backward_points, forward_ranks)
   backward_trips = RoundTrips.new(backward_points, forward_points, backward_ranks)
-  forward_resolution = plateau.resolution(forward_points, forward_trips, options)
-  backward_resolution = plateau.resolution(backward_points, backward_trips, options)
+  forward_resolution = plateau.resolution(
+    forward_points,
+    forward_trips,
+    ticks.shown(forward_points, backward_points, options),
+    options,
+  )
+  backward_resolution = plateau.resolution(
+    backward_points,
+    backward_trips,
+    ticks.shown(backward_points, forward_points, options),
+    options,
+  )
   jitter = F64(min(forward_resolution.jitter(), backward_resolution.jitter()))
   forward_legs =
     slews.legs(forward_points, forward_trips.runs(jitter, options), forward_resolution, options)

@@ -5,11 +5,14 @@
 // that share a line make up a *plateau*, along with whatever congestion lies between them.
 
 import ./line { DriftLimit, Line, Overflow, Point, fit }
-import ./options { Options, window_parts }
+import ./options { Nanoseconds, Options, window_parts }
 import ./quiet { RoundTrips }
 
 // How many times its roughness when quiet a path's floor has to move for that to be a step.
 const step_to_noise = 12
+
+// Each clock's rounding can move a delay by a tick, and half a step has to hold both.
+const step_to_tick = 4
 
 // A long queue can be steady for a window or two by chance, but seldom for this many.
 const convincing_windows = 4
@@ -32,16 +35,19 @@ pub data Plateau {
 }
 
 // The smallest step that can be seen in a direction, and the tolerances that follow from it.
-pub data Resolution { step: i128 }
+pub data Resolution {
+  step: i128,
+
+  // How near every part of a steady window comes to its line. This is tighter than the band, so
+  // that the window has room to share a line with others.
+  steadiness: i128,
+}
 
 // A point that's within this distance of a floor is on it.
 pub fn Resolution.band(self) -> i128 { @step / 2 }
 
 // How far a quiet path's delays stray to either side of their level.
 pub fn Resolution.jitter(self) -> i128 { @step / 4 }
-
-// This is tighter than the band, so that a steady window has room to share a line with others.
-fn Resolution.steadiness(self) -> i128 { @step / 8 }
 
 pub fn Resolution.is_on(self, floor: Line, point: Point) -> Bool {
   floor.height(point).abs() <= @band()
@@ -56,13 +62,18 @@ pub fn Resolution.is_under(self, floor: Line, point: Point) -> Bool {
   floor.height(point) < -@band()
 }
 
-// Returns the caller's smallest step, or more if the path is too noisy to show one of that size.
-pub fn resolution(points: [Point], trips: RoundTrips, options: Options) -> Resolution
-    fails Overflow {
+// Returns the caller's smallest step, or more if the path is too noisy or the clocks too coarse to
+// show one of that size.
+pub fn resolution(
+  points: [Point],
+  trips: RoundTrips,
+  tick: Nanoseconds,
+  options: Options,
+) -> Resolution fails Overflow {
   var samples = List<i128>()
   for i in 0..points.size / options.window {
     (from, to) = (i * options.window, (i + 1) * options.window)
-    var sample = roughness(points[from..to], fit(points[from..to], options.drift_limit()))
+    var sample = unevenness(points[from..to], tick, options)
 
     // A slew makes a window rough too, but leaves its round trips level.
     if sample * step_to_noise > options.min_step and trips.spread(from, to) is some(spread) {
@@ -75,7 +86,17 @@ pub fn resolution(points: [Point], trips: RoundTrips, options: Options) -> Resol
   // Only the quietest windows show the floor's own noise. The rest may hold a queue or a step.
   samples.sort()
   noise = if samples.is_empty() { 0 } else { samples[samples.size / 16] }
-  Resolution { step: max(options.min_step, noise * step_to_noise) }
+  step = max(options.min_step, noise * step_to_noise)
+  Resolution { step: max(step, i128(tick) * step_to_tick), steadiness: step / 8 + tick }
+}
+
+// Returns a window's roughness, as it would be without the clocks' rounding. That makes an idle
+// window rough, and can make a noisy one smooth by giving all of its lowest delays the same value.
+fn unevenness(window: [Point], tick: Nanoseconds, options: Options) -> i128 fails Overflow {
+  floor = fit(window, options.drift_limit())
+  if tick == 0 { return roughness(window, floor) }
+  is_idle = 8 * window.count(point => floor.height(point) > i128(tick) + tick / 4) <= window.size
+  if is_idle { 0 } else { max(roughness(window, floor), tick / 2) }
 }
 
 // A direction's plateaus, and the windows that they're made of. The plateaus are in order and don't
@@ -122,7 +143,7 @@ pub fn Survey.keep_floors(edit self, indexes: [Size]) fails Overflow {
 
     is_low = own.map(
       window => window.is_traced
-        or roughness(@points[window.from..window.to], plateau.floor) <= @resolution.steadiness()
+        or roughness(@points[window.from..window.to], plateau.floor) <= @resolution.steadiness
     )
     var from = 0, to = own.size
     if i > 0 and not floors.has(i - 1) and is_low.find(true) is some(first) { from = first }
@@ -167,8 +188,8 @@ pub fn Survey.is_sudden_step(self, index: Size) -> Bool {
   (any cut in left.to..=right.from {
     before = @points[..cut].last_items(step_sides)
     after = @points[cut..].first_items(step_sides)
-    left.floor.clearance(before).abs() <= @resolution.steadiness()
-      and right.floor.clearance(after).abs() <= @resolution.steadiness()
+    left.floor.clearance(before).abs() <= @resolution.steadiness
+      and right.floor.clearance(after).abs() <= @resolution.steadiness
       and left.floor.clearance(after).abs() >= @resolution.step
   })
 }
@@ -185,6 +206,15 @@ fn roughness(window: [Point], floor: Line) -> i128 {
   worst
 }
 
+// The room that's left for rounding would let congestion be steady by chance too. So a window that
+// needs it has to have most of its points on the floor.
+fn is_steady(window: [Point], floor: Line, resolution: Resolution) -> Bool {
+  worst = roughness(window, floor)
+  if worst > resolution.steadiness { return false }
+  worst <= resolution.step / 8
+    or 4 * window.count(point => resolution.is_on(floor, point)) >= 3 * window.size
+}
+
 fn steady_windows(
   points: [Point],
   start: Size,
@@ -195,7 +225,7 @@ fn steady_windows(
   while points.size - from >= options.window {
     to = from + options.window
     floor = fit(points[from..to], options.drift_limit())
-    if roughness(points[from..to], floor) <= resolution.steadiness() {
+    if is_steady(points[from..to], floor, resolution) {
       windows.push(Plateau { from, to, floor, windows: 1 })
       from = to
     } else {

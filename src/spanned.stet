@@ -24,7 +24,12 @@ pub fn add_hidden_resets(edit ours: Direction, theirs: Direction, options: Optio
   if theirs.segments.all(segment => segment.cause is not :route_change) { return }
 
   // Congestion that fills the batch makes our path seem noisier than it is.
-  resolution = Resolution { step: min(ours.resolution.step, theirs.resolution.step) }
+  resolution = if ours.resolution.step < theirs.resolution.step {
+    ours.resolution
+  } else {
+    theirs.resolution
+  }
+
   ranks = timeline.ranks(theirs.points, ours.points, options)
 
   var pieces = List<Piece>(), next = 1

@@ -23,7 +23,7 @@ pub fn drifting(count: Size, extra: fn(Int) -> Int) -> List<Point> {
 pub fn alone(points: [Point]) -> Survey {
   var survey = Survey.new(
     points,
-    plateau.resolution(points, RoundTrips.new(points, [], []), Options {}),
+    plateau.resolution(points, RoundTrips.new(points, [], []), 0, Options {}),
     [],
     Options {},
   )

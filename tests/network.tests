@@ -36,6 +36,14 @@ pub data Network {
   seed: Int = 1,
   duration: Int = 1000 * second,
   interval: Int = second,
+
+  // Each gap between probes is exponentially distributed, and `interval` is their mean.
+  has_random_gaps: Bool = false,
+
+  // Each clock's readings are cut to a multiple of this.
+  near_tick: Int = 1,
+  far_tick: Int = 1,
+
   drift_ppm: Int = 35,
   mean_wait: Int = 50_000,
   loss: F64 = 0.02,
@@ -102,8 +110,7 @@ fn Network.probes(self, sender: Part, route: Part, receiver: Part) -> Probes {
   var rng = random.stream(@seed, Int(route)), probes = Probes {}
   phase = rng.below(@interval)
   congestion = if route is :forward_route { @congestion } else { @backward_congestion }
-  for i in 0..@duration / @interval {
-    time = phase + i * @interval
+  for time in @send_times(phase, edit rng) {
     var queueing = wait(edit rng, @mean_wait)
     queueing += @queues.sum(queue => if queue.route == route { queue.wait(time) } else { 0 })
     if congestion.from <= time < congestion.to {
@@ -120,9 +127,24 @@ fn Network.probes(self, sender: Part, route: Part, receiver: Part) -> Probes {
   probes
 }
 
+fn Network.send_times(self, phase: Int, edit rng: random.Rng) -> List<Int> {
+  if not @has_random_gaps {
+    return List.filled_by(@duration / @interval, i => phase + i * @interval)
+  }
+
+  var times = List<Int>(), time = phase
+  while time < @duration {
+    times.push(time)
+    time += wait(edit rng, @interval)
+  }
+
+  times
+}
+
 fn Network.reading(self, clock: Part, time: Int) -> Int {
   error = if clock is :far_clock { time * @drift_ppm / 1_000_000 - 77 * second } else { 0 }
-  1_800_000_000 * second + time + error + @total(clock, time)
+  tick = if clock is :far_clock { @far_tick } else { @near_tick }
+  (1_800_000_000 * second + time + error + @total(clock, time)) / tick * tick
 }
 
 fn Network.total(self, part: Part, time: Int) -> Int {
