@@ -53,7 +53,7 @@ README.md gives the cases in which the timings can't settle rules 7 to 9.
   own probe, since moving it would invent queueing.
 - A drift change at the corner of a slew has a shift of 0.
 - A level that's steady for under four windows is a floor only if a sudden step borders it, the
-  direction has no better one, or it's in a quiet stretch in which the clock is slewed.
+  direction has no better one, or it's in or beside a quiet stretch in which the clock is slewed.
 - Outside such a stretch, a rise that lasts under a window is queueing, unless it's at an end of the
   batch and mirrors a step in the other direction. So a clock that jumps and jumps back within a window
   shows as two route changes one way, and as queueing the other.

@@ -60,19 +60,14 @@ fn layouts(forward_points: [Point], backward_points: [Point], options: Options) 
   backward_ranks = timeline.ranks(backward_points, forward_points, options)
   forward_trips = RoundTrips.new(forward_points, backward_points, forward_ranks)
   backward_trips = RoundTrips.new(backward_points, forward_points, backward_ranks)
-  forward_resolution = plateau.resolution(
-    forward_points,
-    forward_trips,
-    ticks.shown(forward_points, backward_points, options),
-    options,
-  )
-  backward_resolution = plateau.resolution(
-    backward_points,
-    backward_trips,
-    ticks.shown(backward_points, forward_points, options),
-    options,
-  )
-  jitter = F64(min(forward_resolution.jitter(), backward_resolution.jitter()))
+  forward_tick = ticks.shown(forward_points, backward_points, options)
+  backward_tick = ticks.shown(backward_points, forward_points, options)
+  forward_resolution = plateau.resolution(forward_points, forward_trips, forward_tick, options)
+  backward_resolution = plateau.resolution(backward_points, backward_trips, backward_tick, options)
+
+  // A round trip holds the rounding of both directions, even if only one of them shows it.
+  rounding = 1.5 * F64(max(forward_tick, backward_tick))
+  jitter = max(F64(min(forward_resolution.jitter(), backward_resolution.jitter())), rounding)
   forward_legs =
     slews.legs(forward_points, forward_trips.runs(jitter, options), forward_resolution, options)
   backward_legs =

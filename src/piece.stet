@@ -57,7 +57,18 @@ fn pieces_between(
     right_start + best_cut(points[right_start..left_end], left.floor, right.floor)
   }
 
-  [Piece { from, drift: right.floor.drift, is_bend: right.is_bend }]
+  is_bend = right.is_bend
+    or ((left.is_traced or right.is_traced)
+      and cross(left.floor, right.floor, points[from - 1], points[from]))
+  [Piece { from, drift: right.floor.drift, is_bend }]
+}
+
+// Returns whether two floors meet between two probes, so that it takes no step to get from one to
+// the other.
+fn cross(left: Line, right: Line, earlier: Point, later: Point) -> Bool {
+  earlier.time <= later.time
+    and (left.at(earlier.time) <= right.at(earlier.time))
+      != (left.at(later.time) <= right.at(later.time))
 }
 
 // Returns how far the plateau can extend toward `limit` before a point is under its floor.

@@ -106,6 +106,7 @@ pub type Survey {
   pub readonly resolution: Resolution,
   pub readonly plateaus: List<Plateau>,
   windows: List<Plateau>,
+  window: Int,
   limit: DriftLimit,
 }
 
@@ -126,7 +127,7 @@ pub fn Survey.new(
   windows.extend(steady_windows(points, done, resolution, options))
   limit = options.drift_limit()
   plateaus = join_all(points, windows, resolution, limit)
-  Survey { points, resolution, plateaus, windows, limit }
+  Survey { points, resolution, plateaus, windows, window: options.window, limit }
 }
 
 // Drops all but the plateaus with these indexes. The others are queues, whose shallow ends may have
@@ -172,13 +173,21 @@ pub fn Survey.keep_trusted(edit self) fails Overflow {
     own = @windows[done..done + plateau.windows]
     is_trusted = own.size >= convincing_windows
       or own.any(window => window.is_traced)
-      or (i > 0 and @is_sudden_step(i))
-      or (i + 1 < @plateaus.size and @is_sudden_step(i + 1))
+      or (i > 0 and @is_sure_border(i))
+      or (i + 1 < @plateaus.size and @is_sure_border(i + 1))
     if is_trusted { trusted.extend(own) }
     done += plateau.windows
   }
 
   if 0 < trusted.size < @windows.size { @rejoin(trusted) }
+}
+
+// Returns whether the plateau with this index and the one before meet as only floors do, which is
+// at a sudden step or at the edge of a slew.
+fn Survey.is_sure_border(self, index: Size) -> Bool {
+  (left, right) = (@plateaus[index - 1], @plateaus[index])
+  ((left.is_traced or right.is_traced) and right.from - left.to <= @window)
+    or @is_sudden_step(index)
 }
 
 // Returns whether the plateau with this index, which isn't the first, begins with a sudden step.

@@ -11,6 +11,10 @@ const opening = 16
 // A run goes on past this many points in a row that aren't level.
 const most_missed = 7
 
+// It goes on past this many if the other direction has hardly a probe among them, since a corner in
+// that gap spoils all of their round trips.
+const most_missed_in_a_gap = 24
+
 // A slope is measured across this many points.
 const baseline = 4
 
@@ -64,7 +68,7 @@ pub fn RoundTrips.runs(self, tolerance: F64, options: Options) -> List<Run> {
 
     var positions = List<Size>(), total = 0.0, end = start
     for at in start..@trips.size {
-      if at - end > most_missed { break }
+      if @is_broken(end, at) { break }
       distance = @distance(at, level, tolerance, options)
       if distance > tolerance { continue }
       positions.push(at)
@@ -82,6 +86,12 @@ pub fn RoundTrips.runs(self, tolerance: F64, options: Options) -> List<Run> {
   }
 
   found
+}
+
+// Returns whether a run ends because our points from `from` up to `to` aren't level.
+fn RoundTrips.is_broken(self, from: Size, to: Size) -> Bool {
+  missed = to - from
+  missed > most_missed and (missed > most_missed_in_a_gap or @ranks[to] - @ranks[from] > 2)
 }
 
 // Returns how far the round trip at our point `at` is from the level.

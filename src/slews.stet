@@ -16,6 +16,9 @@ const noise_to_scatter = 12.0
 const shortest_run = 32
 const shortest_noisy_run = 160
 
+// The slope beside a move is measured across at most this many points.
+const reach = 8
+
 // Returns the legs, in order, of each run in which the floor bends.
 pub fn legs(points: [Point], runs: [Run], resolution: Resolution, options: Options) -> List<Plateau>
     fails Overflow {
@@ -25,8 +28,8 @@ pub fn legs(points: [Point], runs: [Run], resolution: Resolution, options: Optio
   for run in runs {
     if run.positions.size < min(shortest, points.size / 2) { continue }
 
-    // Here a point's index is its position among all the points.
-    quiet = run.positions.map(at => Point { ..points[at], index: at })
+    // Noise doesn't widen this tolerance, or points would be put back by chance and make bends.
+    quiet = quiet_points(points, run, F64(options.min_step) / 4.0)
 
     // Jitter can make a step look a little smaller than it is.
     noise = max(0.75 * F64(resolution.step), run.scatter * noise_to_scatter)
@@ -38,6 +41,30 @@ pub fn legs(points: [Point], runs: [Run], resolution: Resolution, options: Optio
   }
 
   found
+}
+
+// Returns the run's points, each with its position among all the points as its index. If the clock
+// bent during a long gap in the other direction, ours in that gap have no true round trip and are
+// missing from the run. They're put back if they carry on the line from either side.
+fn quiet_points(points: [Point], run: Run, tolerance: F64) -> List<Point> {
+  level = run.positions.map(at => Point { ..points[at], index: at })
+  var quiet = List<Point>()
+  for i, next in level {
+    if i > 0 {
+      (earlier, later) = (level[..i].last_items(reach), level[i..].first_items(reach))
+      for at in level[i - 1].index + 1..next.index {
+        (forward, back) = (Move(level[i - 1], points[at]), Move(points[at], next))
+        if forward.above(slope_before(earlier, forward.run)).abs() <= tolerance
+            or back.above(slope_after(later, back.run)).abs() <= tolerance {
+          quiet.push(Point { ..points[at], index: at })
+        }
+      }
+    }
+
+    quiet.push(next)
+  }
+
+  quiet
 }
 
 // How far the floor goes in time and in delay.
@@ -59,8 +86,8 @@ fn between_steps(points: [Point], least: F64) -> List<[Point]> {
   var stretches = List<[Point]>(), from = 0
   for at in 1..points.size {
     move = Move(points[at - 1], points[at])
-    before = if at >= 2 { Move(points[at - 2], points[at - 1]).slope() } else { 0.0 }
-    after = if at + 1 < points.size { Move(points[at], points[at + 1]).slope() } else { 0.0 }
+    before = slope_before(points[..at].last_items(reach), move.run / 2.0)
+    after = slope_after(points[at..].first_items(reach), move.run / 2.0)
     slope = move.slope().clamp(min(0.0, min(before, after)), max(0.0, max(before, after)))
     if move.above(slope).abs() > least {
       stretches.push(points[from..at])
@@ -72,15 +99,34 @@ fn between_steps(points: [Point], least: F64) -> List<[Point]> {
   stretches
 }
 
+// Returns the slope up to the last point, over at least `run` if the points go back that far.
+// Between two probes that were sent close together, it would be mostly jitter.
+fn slope_before(points: [Point], run: F64) -> F64 {
+  last = points[points.size - 1]
+  from = points.find_last_where(point => Move(point, last).run >= run) else 0
+  Move(points[from], last).slope()
+}
+
+fn slope_after(points: [Point], run: F64) -> F64 {
+  to = points.find_where(point => Move(points[0], point).run >= run) else points.size - 1
+  Move(points[0], points[to]).slope()
+}
+
 // Returns whether the points stray from their chord by more than noise, and gradually.
 fn bends(points: [Point], noise: F64) -> Bool {
-  slope = Move(points[0], points[points.size - 1]).slope()
-  var previous = 0.0, lowest = 0.0, highest = 0.0, largest_jump = 0.0
-  for point in points {
-    height = Move(points[0], point).above(slope)
+  chord = Move(points[0], points[points.size - 1])
+  (slope, mean_run) = (chord.slope(), chord.run / F64(points.size))
+  var lowest = 0.0, highest = 0.0, largest_jump = 0.0
+  for i in 1..points.size {
+    height = Move(points[0], points[i]).above(slope)
     (lowest, highest) = (min(lowest, height), max(highest, height))
-    largest_jump = max(largest_jump, (height - previous).abs())
-    previous = height
+
+    // Much of a slew can pass in one long gap, so a jump there is spread over the time that it
+    // took. One that's within the noise may be a step that couldn't be told, so it isn't spread.
+    move = Move(points[i - 1], points[i])
+    jump = move.above(slope).abs()
+    spread = jump * min(mean_run / move.run, 1.0)
+    largest_jump = max(largest_jump, max(spread, min(jump, noise)))
   }
 
   highest - lowest > max(noise, 2.0 * largest_jump)

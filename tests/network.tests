@@ -56,7 +56,13 @@ pub data Network {
 // `worst_error` is the furthest that a corrected delay is from the true queueing.
 pub data Outcome { report: Report, forward: Probes, backward: Probes, worst_error: Int }
 
-pub data Probes { sent: List<Int> = [], received: List<Int> = [], queueing: List<Int> = [] }
+// `arrived` has the true send time of each probe that wasn't lost.
+pub data Probes {
+  sent: List<Int> = [],
+  received: List<Int> = [],
+  queueing: List<Int> = [],
+  arrived: List<Int> = [],
+}
 
 pub fn Network.run(self, options: Options = Options {}) -> Outcome {
   outcome(
@@ -122,6 +128,7 @@ fn Network.probes(self, sender: Part, route: Part, receiver: Part) -> Probes {
     probes.sent.push(@reading(sender, time))
     probes.received.push(if is_lost { lost } else { @reading(receiver, arrival) })
     probes.queueing.push(if is_lost { lost } else { queueing })
+    if not is_lost { probes.arrived.push(time) }
   }
 
   probes

@@ -42,6 +42,54 @@ test "any slew is drift, wherever it falls and however often probes are sent" {
   expect outcome.has_only_drift_changes()
 }
 
+// Rule 8 is for slews that last eight probes or more, which random gaps leave to chance.
+fn expect_drift_if_long_enough(hosts: Network, slew: Event, smallest_step: Int = ms) {
+  outcome = Network { ..hosts, events: [slew] }.run()
+  for probes in [outcome.forward, outcome.backward] {
+    if probes.arrived.count(time => 0 <= time - slew.time <= slew.duration) < 8 { return }
+  }
+
+  expect outcome.worst_error <= smallest_step
+  expect outcome.has_only_drift_changes()
+}
+
+test "any slew is drift though the gaps between probes are random" {
+  // With seed 4857, the short floor before the slew was dropped, which made 90 ms of queueing.
+  seed = if each(false, true) { each(0..400) } else { 4857 }
+  var rng = random.new(seed)
+  interval = each(second, 10 * second)
+  time = rng.between(100, 300) * interval
+  hosts = Network { seed, interval, has_random_gaps: true, duration: 600 * interval }
+  expect_drift_if_long_enough(hosts, any_slew(edit rng, time, interval))
+}
+
+test "a brief, fast slew is drift though most of it may pass in one gap" {
+  slew = Event { time: 300 * second, part: :far_clock, amount: 18 * 718_000, duration: 18 * second }
+  hosts = Network { seed: each(0..200), has_random_gaps: true, duration: 600 * second }
+  expect_drift_if_long_enough(hosts, slew)
+}
+
+test "a slew is drift though the clocks read in whole milliseconds" {
+  seed = each(0..100)
+  var rng = random.new(seed)
+  time = rng.between(100, 300) * second
+  hosts = Network {
+    seed,
+    near_tick: ms,
+    far_tick: ms,
+    has_random_gaps: each(false, true),
+    duration: 600 * second,
+  }
+
+  // A slew of a few ticks can't be told from the rounding, so it may be listed as a step.
+  slew = any_slew(edit rng, time)
+  if slew.amount.abs() < 12 * ms {
+    expect Network { ..hosts, events: [slew] }.run().worst_error <= slew.amount.abs() + 2_100_000
+  } else {
+    expect_drift_if_long_enough(hosts, slew, smallest_step: 4 * ms)
+  }
+}
+
 test "slews that follow each other closely are drift, whatever the window" {
   seed = each(0..100)
   var rng = random.new(seed), events = List<Event>(), time = rng.below(100 * second)
