@@ -51,6 +51,8 @@ README.md gives the cases in which the timings can't settle rules 7 to 9.
 - If congestion hides a reset both ways, it's listed midway through the time that both were hidden.
 - Two mirrored steps that each show clearly, up to half a window apart, are one reset. Each stays at its
   own probe, since moving it would invent queueing.
+- A half is only moved, or added, where its direction's delays jump by half of the shift, unless they
+  jump that much in more than one probe of eight.
 - A drift change at the corner of a slew has a shift of 0.
 - A level that's steady for under four windows is a floor only if a sudden step borders it, the
   direction has no better one, or it's in or beside a quiet stretch in which the clock is slewed.

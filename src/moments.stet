@@ -5,6 +5,7 @@
 // way and a fall the other, so it came between the two.
 
 import ./direction { Direction }
+import ./jumps
 import ./line { Line, Overflow, Point }
 import ./options { Options }
 import ./piece { Piece }
@@ -18,7 +19,7 @@ pub fn align(edit forward: Direction, edit backward: Direction, options: Options
   // Until it's in place, a half may have points that sink its floor by as much as a band.
   tolerance = options.match_tolerance + max(forward.resolution.band(), backward.resolution.band())
   loose = Options { ..options, match_tolerance: Int.of(tolerance) else Int.max_value() }
-  (segments, _) = resets.marked(forward, backward, loose)
+  segments = resets.suspected(forward, backward, loose)
 
   var ours = forward.pieces, theirs = backward.pieces
   for i, segment in segments {
@@ -37,6 +38,7 @@ pub fn align(edit forward: Direction, edit backward: Direction, options: Options
 
 // The points of the two pieces that meet at a step. The second begins at point `at`.
 type Half {
+  points: [Point],
   before: [Point],
   after: [Point],
   at: Size,
@@ -50,6 +52,7 @@ fn Half.new(direction: Direction, pieces: [Piece], index: Size) -> Half {
 
   (at, shift) = (pieces[index].from, direction.segments[index].shift)
   Half {
+    points: direction.points,
     before: direction.points[pieces[index - 1].from..at],
     after: direction.points[at..(pieces.get(index + 1)?.from else direction.points.size)],
     at,
@@ -78,7 +81,17 @@ fn aligned(rise: Half, fall: Half) -> (Size, Size) {
     latest,
   )
 
-  (rise.at + rise.hidden(rise.until(time)), fall.at - fall.hidden(fall.since(time)))
+  (rise_at, fall_at) =
+    (rise.at + rise.hidden(rise.until(time)), fall.at - fall.hidden(fall.since(time)))
+  if rise.may_move_to(rise_at) and fall.may_move_to(fall_at) {
+    (rise_at, fall_at)
+  } else {
+    (rise.at, fall.at)
+  }
+}
+
+fn Half.may_move_to(self, at: Size) -> Bool {
+  at == @at or jumps.allow_step(@points, at, @shift, @high_floor)
 }
 
 // Returns the points after the step that came before a time. The piece keeps at least one.

@@ -45,7 +45,8 @@ spec fn has_no_resets(segments: [Segment], from: Int) -> Bool {
   every i, segment in segments { i < from or segment.cause is not :clock_reset(_) }
 }
 
-// Returns both directions' segments, with each pair of steps that mirror each other marked.
+// Returns both directions' segments, with each pair of steps marked that mirror each other and are
+// listed at the same moment.
 pub fn marked(
   forward: Direction,
   backward: Direction,
@@ -56,9 +57,32 @@ pub fn marked(
   claim are_paired(result.0, result.1, options.match_tolerance)
   claim are_paired(result.1, result.0, options.match_tolerance)
 
+  our_periods = periods(forward, i => listed_period(forward, i, options))
+  their_periods = periods(backward, i => listed_period(backward, i, options))
+  paired(forward, backward, our_periods, their_periods, options)
+}
+
+// Returns the forward segments, with each step marked that could be half of a reset, wherever in
+// its congestion it's listed.
+pub fn suspected(forward: Direction, backward: Direction, options: Options) -> List<Segment> {
+  our_periods = periods(forward, i => possible_period(forward, i, options))
+  their_periods = periods(backward, i => possible_period(backward, i, options))
+  paired(forward, backward, our_periods, their_periods, options).0
+}
+
+fn paired(
+  forward: Direction,
+  backward: Direction,
+  our_periods: [Period],
+  their_periods: [Period],
+  options: Options,
+) -> (List<Segment>, List<Segment>) {
+  claim differ_only_in_cause(result.0, forward.segments)
+  claim differ_only_in_cause(result.1, backward.segments)
+  claim are_paired(result.0, result.1, options.match_tolerance)
+  claim are_paired(result.1, result.0, options.match_tolerance)
+
   var ours = forward.segments, theirs = backward.segments
-  our_periods = periods(forward, options)
-  their_periods = periods(backward, options)
   search = Search.new(their_periods.map(period => period.received))
 
   // Resets come in the same order in both directions, so no step before `unused` can be matched.
@@ -87,7 +111,7 @@ pub fn marked(
 // Returns whether two segments, neither of which is its direction's first, begin with one reset.
 pub fn is_reset(ours: Direction, i: Size, theirs: Direction, j: Size, options: Options) -> Bool {
   are_mirrored(ours.segments[i], theirs.segments[j], options)
-    and period(ours, i, options).overlaps(period(theirs, j, options))
+    and possible_period(ours, i, options).overlaps(possible_period(theirs, j, options))
 }
 
 // Only one has to be a step by itself, since the other's path may be noisier.
@@ -98,16 +122,21 @@ fn are_mirrored(ours: Segment, theirs: Segment, options: Options) -> Bool {
 }
 
 // Returns a period for each segment. The first has no shift, so its period is empty.
-fn periods(direction: Direction, options: Options) -> List<Period> {
+fn periods(direction: Direction, period: fn(Size) -> Period) -> List<Period> {
   empty = Span { from: i128.max_value(), to: i128.min_value() }
   List.filled_by(direction.segments.size, i => {
-    if i == 0 { Period { sent: empty, received: empty } } else { period(direction, i, options) }
+    if i == 0 { Period { sent: empty, received: empty } } else { period(i) }
   })
+}
+
+fn listed_period(direction: Direction, index: Size, options: Options) -> Period {
+  (before, after) = (direction.segments[index - 1], direction.segments[index])
+  Period(direction.points_in(before), direction.points_in(after), after.shift, options)
 }
 
 // Congestion can hide a step, so all that's known is that it came after the last probe on the old
 // floor, and before the first on the new one.
-fn period(direction: Direction, index: Size, options: Options) -> Period {
+fn possible_period(direction: Direction, index: Size, options: Options) -> Period {
   before = direction.segments[index - 1]
   after = direction.segments[index]
   earlier = direction.points_in(before)
@@ -136,16 +165,20 @@ fn period(direction: Direction, index: Size, options: Options) -> Period {
     }
   }
 
-  // Even then, the nearest few may be there by chance.
+  Period(earlier[..last_on_floor + 1], later[first_on_floor..], after.shift, options)
+}
+
+// Returns the period of a shift that came between two runs of points.
+fn Period.new(earlier: [Point], later: [Point], shift: i128, options: Options) -> Period {
+  // The nearest few on each side may be on their floor by chance.
   margin = options.window / 4
-  opening = earlier[max(last_on_floor - margin, 0)]
-  closing = later[min(first_on_floor + margin, later.size - 1)]
+  opening = earlier[max(earlier.size - 1 - margin, 0)]
+  closing = later[min(margin, later.size - 1)]
 
   // The two directions pass a clock up to a round trip apart. A rise may also mean that the
   // sender's clock was set back, and a fall that the receiver's was, so that it now reads too
   // early.
   slack = i128(options.max_round_trip)
-  shift = i128(after.shift)
   Period {
     sent: Span { from: opening.time, to: closing.time + slack + max(shift, 0) },
     received: Span { from: opening.arrival(), to: closing.arrival() + slack + max(-shift, 0) },

@@ -4,6 +4,7 @@
 // and the step between them passes for drift. The other direction has the true drift.
 
 import ./direction { Direction }
+import ./jumps
 import ./line { Line, Overflow, Point, beneath }
 import ./options { Options }
 import ./piece { Piece }
@@ -58,7 +59,8 @@ pub fn add_hidden_resets(edit ours: Direction, theirs: Direction, options: Optio
     shift = new_floor.delay - old_floor.at(new_floor.time)
     if (shift + theirs.segments[j].shift).abs() <= options.match_tolerance
         and is_shown(old_floor, before, resolution)
-        and is_shown(new_floor, after, resolution) {
+        and is_shown(new_floor, after, resolution)
+        and jumps.allow_step(ours.points, at, shift, old_floor) {
       pieces[pieces.size - 1].drift = old_floor.drift
       cut = middle_cut(ours.points[at - margin..at + margin], old_floor, new_floor)
       pieces.push(Piece { from: at - margin + cut, drift: new_floor.drift })

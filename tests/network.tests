@@ -44,6 +44,10 @@ pub data Network {
   near_tick: Int = 1,
   far_tick: Int = 1,
 
+  // The share of the time that each route is busy with other packets, which take 1 ms on average.
+  // The queue that they make carries over from one probe to the next.
+  load: F64 = 0.0,
+
   drift_ppm: Int = 35,
   mean_wait: Int = 50_000,
   loss: F64 = 0.02,
@@ -116,8 +120,13 @@ fn Network.probes(self, sender: Part, route: Part, receiver: Part) -> Probes {
   var rng = random.stream(@seed, Int(route)), probes = Probes {}
   phase = rng.below(@interval)
   congestion = if route is :forward_route { @congestion } else { @backward_congestion }
+  var backlog = 0
   for time in @send_times(phase, edit rng) {
-    var queueing = wait(edit rng, @mean_wait)
+    if @load > 0.0 {
+      backlog = max(backlog + wait(edit rng, ms) - @pause(edit rng), 0)
+    }
+
+    var queueing = backlog + wait(edit rng, @mean_wait)
     queueing += @queues.sum(queue => if queue.route == route { queue.wait(time) } else { 0 })
     if congestion.from <= time < congestion.to {
       queueing += congestion.least + wait(edit rng, 10 * ms)
@@ -132,6 +141,11 @@ fn Network.probes(self, sender: Part, route: Part, receiver: Part) -> Probes {
   }
 
   probes
+}
+
+// Returns the time between two of the other packets.
+fn Network.pause(self, edit rng: random.Rng) -> Int {
+  wait(edit rng, (F64(ms) / @load).to_int() else panic("the load isn't tiny"))
 }
 
 fn Network.send_times(self, phase: Int, edit rng: random.Rng) -> List<Int> {
