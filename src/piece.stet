@@ -7,6 +7,9 @@ import ./plateau { Plateau, Resolution, Survey }
 // A queue is smooth if it has at least this many points for each jump.
 const points_per_jump = 16
 
+// Any more points than this between two plateaus are congestion, and not what a corner left over.
+const most_beside_corner = 12
+
 // A run of points that starts at `from`, and ends where the next piece starts. Its drift is that
 // of the plateau that it holds, or of one beside it. `is_bend` says that it's known to begin with
 // no step.
@@ -51,15 +54,34 @@ fn pieces_between(
     ]
   }
 
+  // A slew's corner can leave a few points beside a step off their floor's line. If they're under
+  // the high floor, the low one would give them the whole step as queueing.
+  is_slewed = left.is_traced or right.is_traced
+  if is_slewed and right.from - left.to <= most_beside_corner {
+    nearest = left.to + best_cut(points[left.to..right.from], left.floor, right.floor)
+    if nearest > left_end {
+      return [
+        Piece { from: left_end, drift: right.floor.drift, is_bend: true },
+        Piece { from: nearest, drift: right.floor.drift },
+      ]
+    }
+
+    if nearest < right_start {
+      return [
+        Piece { from: nearest, drift: left.floor.drift },
+        Piece { from: right_start, drift: right.floor.drift, is_bend: true },
+      ]
+    }
+  }
+
   from = if plain_step(points[right_start - 1..left_end + 1], left.floor, right.floor) is some(at) {
     right_start - 1 + at
   } else {
     right_start + best_cut(points[right_start..left_end], left.floor, right.floor)
   }
 
-  is_bend = right.is_bend
-    or ((left.is_traced or right.is_traced)
-      and cross(left.floor, right.floor, points[from - 1], points[from]))
+  is_bend =
+    right.is_bend or (is_slewed and cross(left.floor, right.floor, points[from - 1], points[from]))
   [Piece { from, drift: right.floor.drift, is_bend }]
 }
 

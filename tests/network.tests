@@ -100,6 +100,10 @@ pub fn Outcome.causes(self) -> (List<Cause>, List<Cause>) {
   )
 }
 
+pub fn Outcome.has_reset(self) -> Bool {
+  @report.forward.any(segment => segment.cause is :clock_reset(_))
+}
+
 pub fn Outcome.has_only_drift_changes(self) -> Bool {
   (forward, backward) = @causes()
   (forward + backward).all(cause => cause is :drift_change)

@@ -125,6 +125,36 @@ test "a route change is found at its probe while a queue builds or drains" {
   expect outcome.causes() == ([:route_change], [])
 }
 
+// The timings can't always say how much of a level is the step and how much is the queue. The
+// limits here are today's counts, so that they can't grow unnoticed.
+test "a step within a gradual queue is usually right, and spoils nothing outside the queue" {
+  (part, most_wrong) = each(
+    (Part.forward_route, 14),
+    (Part.backward_route, 3),
+    (Part.near_clock, 5),
+    (Part.far_clock, 8),
+  )
+  is_reset = part is :near_clock | :far_clock
+  var wrong = 0
+  for seed in 0..200 {
+    var rng = random.new(seed)
+    queue = any_queue(edit rng, :forward_route, 200 * second)
+    amount = rng.between(2 * ms, 20 * ms) * (rng.below(2) * 2 - 1)
+    events = [Event { time: rng.between(queue.from, queue.to()), part, amount }]
+    without = Network { seed, events, duration: queue.to() + 200 * second }
+    outcome = Network { ..without, queues: [queue] }.run()
+
+    expect outcome.worst_error <= queue.depth + amount.abs() + ms
+    expect outcome.forward.wrong().all(i => queue.from / second - 2 <= i <= queue.to() / second + 2)
+    expect outcome.backward.wrong().size <= 2
+    expect is_reset or not outcome.has_reset()
+
+    if outcome.worst_error > ms or outcome.causes() != without.run().causes() { wrong += 1 }
+  }
+
+  expect wrong <= most_wrong
+}
+
 test "a sudden step to a steady level is a route change, though it later drains" {
   outcome = formulas.run(
     _ => 0,

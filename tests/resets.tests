@@ -1,5 +1,5 @@
 import ./formulas
-import ./network { Congestion, Event, Network, Outcome, Part }
+import ./network { Congestion, Event, Network, Part }
 import /src/traces { ms, second }
 
 fn at(seconds: Int, part: Part, amount: Int) -> Event {
@@ -112,10 +112,6 @@ test "a reset that congestion hides one way is listed where the other way shows 
   expect (outcome.forward.wrong() + outcome.backward.wrong()).all(i => 998 <= i <= 1001)
 }
 
-fn has_reset(outcome: Outcome) -> Bool {
-  outcome.report.forward.any(segment => segment.cause is :clock_reset(_))
-}
-
 // The floor is seldom in sight, so all that tells the two steps' moments is their jumps.
 test "opposite route changes 42 s apart on a busy link aren't a reset" {
   seed = each(0..200)
@@ -123,7 +119,7 @@ test "opposite route changes 42 s apart on a busy link aren't a reset" {
   apart = if seed / 2 % 2 == 0 { 42 } else { -42 }
   events = [at(1000, :forward_route, amount), at(1000 + apart, :backward_route, -amount)]
   hosts = Network { seed, events, load: each(0.5, 0.9), duration: 2000 * second }
-  expect not has_reset(hosts.run())
+  expect not hosts.run().has_reset()
 }
 
 test "a reset on a link that's half busy is paired, and listed at its moment" {
@@ -141,6 +137,6 @@ test "steps that each show clearly are one reset up to half a window apart, and 
     i => if i < 1000 + apart { 0 } else { -5 * ms },
   )
 
-  expect has_reset(outcome) == is_reset
+  expect outcome.has_reset() == is_reset
   expect (outcome.report.forward[1].from, outcome.report.backward[1].from) == (1000, 1000 + apart)
 }

@@ -111,17 +111,21 @@ fn steps(segments: [Segment]) -> List<Bool> {
     .map(segment => segment.cause is :clock_reset(_))
 }
 
+fn any_step(edit rng: random.Rng) -> (Part, Int) {
+  part = [Part.near_clock, :far_clock, :forward_route][rng.below(3)]
+  (part, if part is not :forward_route and rng.chance(0.5) { 3600 * second } else { 5 * ms })
+}
+
 test "a step is still found before, during or after a slew" {
   seed = each(0..100)
   var rng = random.new(seed)
   slew = any_slew(edit rng, 300 * second)
-  part = [Part.near_clock, :far_clock, :forward_route][rng.below(3)]
+  (part, size) = any_step(edit rng)
   is_reset = part is not :forward_route
-  size = if is_reset and rng.chance(0.5) { 3600 * second } else { 5 * ms }
   time = 260 * second + rng.below(slew.duration + 80 * second)
   events = [slew, Event { time, part, amount: size * (rng.below(2) * 2 - 1) }]
 
-  // Within a few probes of a slew's corner, the two can't be told apart.
+  // The next test has the steps at a corner.
   if [slew.time, slew.time + slew.duration].any(corner => (time - corner).abs() < 4 * second) {
     return
   }
@@ -130,6 +134,34 @@ test "a step is still found before, during or after a slew" {
   expect outcome.worst_error <= ms
   expect steps(outcome.report.forward) == [is_reset]
   expect steps(outcome.report.backward) == if is_reset { [true] } else { [] }
+}
+
+// Between two probes, a corner and a step can't be told apart. So a shift can be out by as much as
+// the slew moves in that time, which may leave a reset unpaired.
+test "a step at a slew's corner is nearly always right, and never spoils more than the probes there" {
+  var misjudged = 0, misplaced = 0
+  for seed in 0..500 {
+    var rng = random.new(seed)
+    slew = any_slew(edit rng, 300 * second)
+    (part, size) = any_step(edit rng)
+    is_reset = part is not :forward_route
+    time = slew.time + rng.below(2) * slew.duration + rng.between(-4 * second, 4 * second)
+    events = [slew, Event { time, part, amount: size * (rng.below(2) * 2 - 1) }]
+    outcome = Network { seed, events, duration: 600 * second }.run()
+    (forward, backward) = (steps(outcome.report.forward), steps(outcome.report.backward))
+
+    // An hour's reset once came back as an hour of queueing.
+    expect outcome.worst_error < 6 * ms
+    expect (outcome.forward.wrong() + outcome.backward.wrong()).all(
+      i => (i - time / second).abs() <= 8
+    )
+    expect not forward.is_empty() and (is_reset or not forward.has(true))
+
+    if forward != [is_reset] or backward != (if is_reset { [true] } else { [] }) { misjudged += 1 }
+    if outcome.worst_error > ms { misplaced += 1 }
+  }
+
+  expect misjudged <= 32 and misplaced <= 7
 }
 
 test "a move that's beyond the drift limit isn't drift" {
