@@ -1,6 +1,8 @@
 // A busy link hides its floor, but its queue moves smoothly, so a step still shows as a jump.
 
-import ./line { Line, Point }
+import ./line { Line, Point, Wide }
+
+must not panic
 
 // A queue is judged by this many points on each side of a place.
 const around = 32
@@ -13,7 +15,7 @@ const points_per_jump = 8
 
 // Returns whether the floor could have shifted at about point `at`. It couldn't if the delays there
 // seldom jump by half as much, and don't at that point.
-pub fn allow_step(points: [Point], at: Size, shift: i128, floor: Line) -> Bool {
+pub fn allow_step(points: [Point], at: Size, shift: Wide, floor: Line) -> Bool {
   (from, to) = (max(at - around, 1), min(at + around, points.size))
   var jumps = 0
   for i in from..to {

@@ -6,8 +6,14 @@ pub data Overflow {}
 // A probe that arrived. `time` is when it was sent, and `index` is its place in the caller's
 // arrays.
 pub data Point { index: Size, time: Int, delay: Int }
+  where Int.min_value() <= i128(time) + delay <= Int.max_value()
 
 pub fn Point.arrival(self) -> i128 { i128(@time) + @delay }
+
+// A sum of a few times or delays, which is far from overflowing an i128 itself.
+pub type Wide = i128 where -widest <= it <= widest
+
+const widest: i128 = 1 << 80
 
 const drift_bits = 60
 
@@ -30,6 +36,7 @@ pub fn difference(from: Int, to: Int) -> F64 {
 
 // Returns how much a delay drifts between two times, to the nearest nanosecond.
 pub fn drift_between(drift: Drift, from: Int, to: Int) -> i128 {
+  claim result.abs() <= (to - from).abs()
   claim -unit_drift <= 2 * (result * unit_drift - (to - from) * drift) <= unit_drift
 
   ((i128(to) - from) * drift + unit_drift / 2) >> drift_bits
@@ -39,6 +46,10 @@ pub fn Line.at(self, time: Int) -> i128 { drift_between(@drift, @time, time) + @
 
 // Returns how far the point is above the line.
 pub fn Line.height(self, point: Point) -> i128 { i128(point.delay) - @at(point.time) }
+
+pub spec fn Line.rests_on(self, points: [Point]) -> Bool {
+  any point in points { @height(point) == 0 }
+}
 
 // Returns the height of the lowest point.
 pub fn Line.clearance(self, points: [Point]) -> i128 {
@@ -55,6 +66,7 @@ pub fn Line.clearance(self, points: [Point]) -> i128 {
 // that leaves the least total height.
 pub fn fit(points: [Point], limit: DriftLimit) -> Line fails Overflow {
   require points.size > 0
+  claim if succeeds { result.rests_on(points) }
 
   // The total height only grows on either side of the best slope, so the nearest allowed one wins.
   beneath(points, Int(best_slope(points).clamp(-limit, limit)))
@@ -93,8 +105,14 @@ fn best_slope(points: [Point]) -> i128 fails Overflow {
   0  // All the points have the same time, so they show no drift.
 }
 
+spec fn go_right(points: [Point]) -> Bool {
+  every i in 1..points.size { points[i - 1].time < points[i].time }
+}
+
 // Returns the corners of the lower convex hull, from left to right.
 fn lower_hull(points: [Point]) -> List<Point> fails Overflow {
+  claim if succeeds { go_right(result) }
+
   // Send times only go backward where the sender's clock was set back.
   if (every i in 1..points.size { points[i - 1].time <= points[i].time }) {
     hull_of_sorted(points)
@@ -104,14 +122,23 @@ fn lower_hull(points: [Point]) -> List<Point> fails Overflow {
 }
 
 fn hull_of_sorted(points: [Point]) -> List<Point> fails Overflow {
+  proved require every i in 1..points.size { points[i - 1].time <= points[i].time }
+  claim if succeeds { go_right(result) }
+
   var hull = List<Point>()
-  for point in points {
+  for at, point in points {
+    invariant go_right(hull)
+    invariant every corner in hull { at > 0 and corner.time <= points[at - 1].time }
+
     if hull.last() is some(last) and last.time == point.time {
       if last.delay <= point.delay { continue }
       _ = hull.pop()
     }
 
     while hull.size >= 2 and not bends_up(hull[hull.size - 2], hull[hull.size - 1], point) {
+      invariant go_right(hull)
+      invariant every corner in hull { corner.time < point.time }
+
       _ = hull.pop()
     }
 

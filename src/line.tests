@@ -31,7 +31,7 @@ test "a year of drift is removed to the nanosecond" {
 
 test "differences beyond 64 bits are an overflow" {
   expect heights([(Int.min_value(), 0), (Int.max_value(), 0)]) fails Overflow {}
-  expect heights([(0, Int.min_value()), (1, Int.max_value())]) fails Overflow {}
+  expect heights([(0, Int.min_value()), (1, Int.max_value() - 1)]) fails Overflow {}
 }
 
 // The total height that's left by the highest line of this slope that has no point below it.

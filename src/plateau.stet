@@ -4,9 +4,11 @@
 // to the line beneath it. Congestion spoils that, and so does a step. Neighboring steady windows
 // that share a line make up a *plateau*, along with whatever congestion lies between them.
 
-import ./line { DriftLimit, Line, Overflow, Point, fit }
+import ./line { DriftLimit, Line, Overflow, Point, Wide, fit }
 import ./options { Nanoseconds, Options, window_parts }
 import ./quiet { RoundTrips }
+
+must not panic
 
 // How many times its roughness when quiet a path's floor has to move for that to be a step.
 const step_to_noise = 12
@@ -34,14 +36,35 @@ pub data Plateau {
   is_bend: Bool = false,
 }
 
+pub spec fn Plateau.lies_on(self, points: [Point]) -> Bool {
+  @from < @to <= points.size and any i in @from..@to { @floor.height(points[i]) == 0 }
+}
+
+// Each has some of the points, and comes after the one before.
+pub spec fn are_in_order(plateaus: [Plateau], count: Int) -> Bool {
+  every i in 0..plateaus.size {
+    plateaus[i].from < plateaus[i].to <= count
+      and every j in 0..i { plateaus[j].to <= plateaus[i].from }
+  }
+}
+
+// They're in order, and each is a single window whose floor touches one of its points.
+pub spec fn are_windows(windows: [Plateau], points: [Point]) -> Bool {
+  are_in_order(windows, points.size)
+    and every window in windows { window.windows == 1 and window.lies_on(points) }
+}
+
+// This leaves room for a step that's several times as large.
+type Roughness = i128 where -(1 << 70) <= it <= 1 << 70
+
 // The smallest step that can be seen in a direction, and the tolerances that follow from it.
 pub data Resolution {
-  step: i128,
+  step: Wide,
 
   // How near every part of a steady window comes to its line. This is tighter than the band, so
   // that the window has room to share a line with others.
-  steadiness: i128,
-}
+  steadiness: Wide,
+} where step >= 0
 
 // A point that's within this distance of a floor is on it.
 pub fn Resolution.band(self) -> i128 { @step / 2 }
@@ -70,10 +93,12 @@ pub fn resolution(
   tick: Nanoseconds,
   options: Options,
 ) -> Resolution fails Overflow {
-  var samples = List<i128>()
+  proved require trips.count() == points.size
+
+  var samples = List<Roughness>()
   for i in 0..points.size / options.window {
     (from, to) = (i * options.window, (i + 1) * options.window)
-    var sample = unevenness(points[from..to], tick, options)
+    var sample: i128 = unevenness(points[from..to], tick, options)
 
     // A slew makes a window rough too, but leaves its round trips level.
     if sample * step_to_noise > options.min_step and trips.spread(from, to) is some(spread) {
@@ -92,15 +117,17 @@ pub fn resolution(
 
 // Returns a window's roughness, as it would be without the clocks' rounding. That makes an idle
 // window rough, and can make a noisy one smooth by giving all of its lowest delays the same value.
-fn unevenness(window: [Point], tick: Nanoseconds, options: Options) -> i128 fails Overflow {
+fn unevenness(window: [Point], tick: Nanoseconds, options: Options) -> Roughness fails Overflow {
+  require window.size > 0
+
   floor = fit(window, options.drift_limit())
   if tick == 0 { return roughness(window, floor) }
   is_idle = 8 * window.count(point => floor.height(point) > i128(tick) + tick / 4) <= window.size
   if is_idle { 0 } else { max(roughness(window, floor), tick / 2) }
 }
 
-// A direction's plateaus, and the windows that they're made of. The plateaus are in order and don't
-// overlap, and each begins and ends on its floor.
+// A direction's plateaus, and the windows that they're made of. Each plateau begins and ends on its
+// floor.
 pub type Survey {
   pub readonly points: [Point],
   pub readonly resolution: Resolution,
@@ -109,16 +136,25 @@ pub type Survey {
   window: Int,
   limit: DriftLimit,
 }
+  claim are_windows(@windows, @points)
+  claim are_in_order(@plateaus, @points.size)
+  claim @plateaus.sum(plateau => plateau.windows) == @windows.size
 
-// The legs are in order. Each counts as a steady window, and others are looked for between them.
+// Each leg counts as a steady window, and others are looked for between them.
 pub fn Survey.new(
   points: [Point],
   resolution: Resolution,
   take legs: List<Plateau>,
   options: Options,
 ) -> Survey fails Overflow {
+  proved require are_windows(legs, points)
+  claim if succeeds { result.points == points }
+
   var windows = List<Plateau>(), done = 0
-  for leg in legs {
+  for i, leg in legs {
+    invariant done == if i == 0 { 0 } else { legs[i - 1].to }
+    invariant are_windows(windows, points) and every window in windows { window.to <= done }
+
     windows.extend(steady_windows(points[..leg.from], done, resolution, options))
     windows.push(leg)
     done = leg.to
@@ -133,11 +169,17 @@ pub fn Survey.new(
 // Drops all but the plateaus with these indexes. The others are queues, whose shallow ends may have
 // been joined to the floors beside them, so those windows are dropped too.
 pub fn Survey.keep_floors(edit self, indexes: [Size]) fails Overflow {
+  claim @points == old @points
+
   if indexes.size == @plateaus.size { return }
 
   floors = Set.of(indexes)
   var kept = List<Plateau>(), done = 0
   for i, plateau in @plateaus {
+    invariant done == @plateaus[..i].sum(each => each.windows)
+    invariant are_windows(kept, @points)
+    invariant every window in kept { done > 0 and window.to <= @windows[done - 1].to }
+
     own = @windows[done..done + plateau.windows]
     done += plateau.windows
     if not floors.has(i) { continue }
@@ -162,14 +204,23 @@ pub fn Survey.keep_floors(edit self, indexes: [Size]) fails Overflow {
 
 // The plateaus on either side of one that was dropped may share a line.
 fn Survey.rejoin(edit self, take windows: List<Plateau>) fails Overflow {
+  proved require are_windows(windows, @points)
+  claim @points == old @points
+
   @plateaus = join_all(@points, windows, @resolution, @limit)
   @windows = windows
 }
 
 // Drops the plateaus that may be steady by chance, unless there are no others.
 pub fn Survey.keep_trusted(edit self) fails Overflow {
+  claim @points == old @points
+
   var trusted = List<Plateau>(), done = 0
   for i, plateau in @plateaus {
+    invariant done == @plateaus[..i].sum(each => each.windows)
+    invariant are_windows(trusted, @points)
+    invariant every window in trusted { done > 0 and window.to <= @windows[done - 1].to }
+
     own = @windows[done..done + plateau.windows]
     is_trusted = own.size >= convincing_windows
       or own.any(window => window.is_traced)
@@ -185,6 +236,8 @@ pub fn Survey.keep_trusted(edit self) fails Overflow {
 // Returns whether the plateau with this index and the one before meet as only floors do, which is
 // at a sudden step or at the edge of a slew.
 fn Survey.is_sure_border(self, index: Size) -> Bool {
+  require 0 < index < @plateaus.size
+
   (left, right) = (@plateaus[index - 1], @plateaus[index])
   ((left.is_traced or right.is_traced) and right.from - left.to <= @window)
     or @is_sudden_step(index)
@@ -193,6 +246,8 @@ fn Survey.is_sure_border(self, index: Size) -> Bool {
 // Returns whether the plateau with this index, which isn't the first, begins with a sudden step.
 // A queue wanders from one level to another, but a step leaves hardly a point between them.
 pub fn Survey.is_sudden_step(self, index: Size) -> Bool {
+  require 0 < index < @plateaus.size
+
   (left, right) = (@plateaus[index - 1], @plateaus[index])
   (any cut in left.to..=right.from {
     before = @points[..cut].last_items(step_sides)
@@ -204,9 +259,9 @@ pub fn Survey.is_sudden_step(self, index: Size) -> Bool {
 }
 
 // Returns how far the worst part of a window stays from the line.
-fn roughness(window: [Point], floor: Line) -> i128 {
+fn roughness(window: [Point], floor: Line) -> Roughness {
   parts = min(window_parts, window.size)
-  var worst: i128 = 0
+  var worst: Roughness = 0
   for i in 0..parts {
     part = window[i * window.size / parts..(i + 1) * window.size / parts]
     worst = max(worst, floor.clearance(part))
@@ -230,8 +285,16 @@ fn steady_windows(
   resolution: Resolution,
   options: Options,
 ) -> List<Plateau> fails Overflow {
+  claim if succeeds {
+    are_windows(result, points) and every window in result { start <= window.from }
+  }
+
   var windows = List<Plateau>(), from: Int = start
   while points.size - from >= options.window {
+    invariant start <= from
+    invariant are_windows(windows, points)
+    invariant every window in windows { start <= window.from and window.to <= from }
+
     to = from + options.window
     floor = fit(points[from..to], options.drift_limit())
     if is_steady(points[from..to], floor, resolution) {
@@ -251,14 +314,31 @@ fn join_all(
   resolution: Resolution,
   limit: DriftLimit,
 ) -> List<Plateau> fails Overflow {
+  proved require are_windows(windows, points)
+  claim if succeeds { are_in_order(result, points.size) }
+  claim if succeeds { result.sum(plateau => plateau.windows) == windows.size }
+
   var plateaus = List<Plateau>(), done = 0
   while done < windows.size {
+    invariant done == plateaus.sum(each => each.windows) and 0 <= done <= windows.size
+    invariant are_in_order(plateaus, points.size)
+    invariant every each in plateaus { done > 0 and each.to <= windows[done - 1].to }
+    decreases windows.size - done
+
     plateau = longest_plateau(points, windows[done..], resolution, limit)
     plateaus.push(plateau.trimmed(points, resolution))
     done += plateau.windows
   }
 
   plateaus
+}
+
+// It's made of the first few of these windows.
+spec fn Plateau.joins_first(self, windows: [Plateau], points: [Point]) -> Bool {
+  0 < @windows <= windows.size
+    and @from == windows[0].from
+    and @to == windows[@windows - 1].to
+    and @lies_on(points)
 }
 
 // Joins as many of the first windows as share a line. The count doubles until it's too large, and
@@ -270,9 +350,15 @@ fn longest_plateau(
   limit: DriftLimit,
 ) -> Plateau fails Overflow {
   require windows.size > 0
+  proved require are_windows(windows, points)
+  claim if succeeds { result.joins_first(windows, points) }
 
   var plateau = windows[0], too_many = windows.size + 1
   while plateau.windows + 1 < too_many {
+    invariant plateau.joins_first(windows, points)
+      and plateau.windows < too_many <= windows.size + 1
+    decreases too_many - plateau.windows
+
     trial = if too_many > windows.size {
       min(2 * plateau.windows, windows.size)
     } else {
@@ -297,6 +383,10 @@ fn joined(
   limit: DriftLimit,
 ) -> Plateau? fails Overflow {
   require windows.size > 0
+  proved require are_windows(windows, points)
+  claim if succeeds and result is some(plateau) {
+    plateau.windows == windows.size and plateau.joins_first(windows, points)
+  }
 
   (from, to) = (windows[0].from, windows[windows.size - 1].to)
   floor = fit(points[from..to], limit)
@@ -316,6 +406,9 @@ fn joined(
 
 // Drops the raised points at each end, since they may be on the other side of a step.
 fn Plateau.trimmed(self, points: [Point], resolution: Resolution) -> Plateau {
+  proved require @lies_on(points)
+  claim @from <= result.from < result.to <= @to and result.windows == @windows
+
   // Legs keep more of theirs, since the next leg's floor would have to sink to take them in.
   most = resolution.band() + if @is_traced { resolution.jitter() } else { 0 }
   own = points[@from..@to]

@@ -5,6 +5,8 @@ import ./line { Point, difference }
 import ./options { Options }
 import ./timeline { moment }
 
+must not panic
+
 // A run begins where this many round trips are level, apart from a quarter of them.
 const opening = 16
 
@@ -20,9 +22,16 @@ const baseline = 4
 
 // Each of our delays, plus what the other direction's was at the same moment.
 pub type RoundTrips { ours: [Point], theirs: [Point], ranks: [Size], trips: List<F64> }
+  where ranks.size == ours.size
+    and (trips.size == 0 or (trips.size == ours.size and theirs.size >= 2))
+
+pub spec fn RoundTrips.count(self) -> Int { @ours.size }
 
 // `ranks` has the number of their points that came before each of ours.
 pub fn RoundTrips.new(ours: [Point], theirs: [Point], ranks: [Size]) -> RoundTrips {
+  require ranks.size == ours.size
+  claim result.count() == ours.size
+
   count = if theirs.size < 2 { 0 } else { ours.size }
   trips = List.filled_by(count, i => round_trip(ours[i], theirs, ranks[i]))
   RoundTrips { ours, theirs, ranks, trips }
@@ -31,6 +40,8 @@ pub fn RoundTrips.new(ours: [Point], theirs: [Point], ranks: [Size]) -> RoundTri
 // Takes their delay from the line through their point `next` and the one before. At either end of
 // their points, it's the nearest such line.
 fn round_trip(point: Point, theirs: [Point], next: Int) -> F64 {
+  require theirs.size >= 2
+
   at = next.clamp(1, theirs.size - 1)
   (before, after) = (theirs[at - 1], theirs[at])
   gap = difference(moment(before), moment(after))
@@ -40,6 +51,8 @@ fn round_trip(point: Point, theirs: [Point], next: Int) -> F64 {
 
 // Returns how widely the round trips in a window spread, apart from the highest and lowest eighth.
 pub fn RoundTrips.spread(self, from: Size, to: Size) -> Int? {
+  proved require from < to <= @count()
+
   if @trips.is_empty() { return none }
   sorted = @trips[from..to].sorted_by(trip => trip)
   (sorted[sorted.size - 1 - sorted.size / 8] - sorted[sorted.size / 8]).to_int()
@@ -49,10 +62,29 @@ pub fn RoundTrips.spread(self, from: Size, to: Size) -> Int? {
 // average.
 pub data Run { positions: List<Size>, scatter: F64 }
 
-// Returns the runs in order.
+// There are some positions, they rise, and they're all from `from` up to `to`.
+pub spec fn Run.lies_in(self, from: Int, to: Int) -> Bool {
+  @positions.size > 0 and every i in 0..@positions.size {
+    from <= @positions[i] < to and every j in 0..i { @positions[j] < @positions[i] }
+  }
+}
+
+pub spec fn Run.end(self) -> Int { (@positions.last() else -1) + 1 }
+
+pub spec fn are_in_order(runs: [Run], count: Int) -> Bool {
+  every i in 0..runs.size {
+    runs[i].lies_in(if i == 0 { 0 } else { runs[i - 1].end() }, count)
+  }
+}
+
 pub fn RoundTrips.runs(self, tolerance: F64, options: Options) -> List<Run> {
+  claim are_in_order(result, @count())
+
   var found = List<Run>(), from = 0, done = 0
   while @trips.size - from >= opening {
+    invariant 0 <= done <= from <= @trips.size
+    invariant are_in_order(found, done)
+
     first = @trips[from..from + opening]
     if first.count(trip => (trip - first[0]).abs() > tolerance) > opening / 4 {
       from += 1
@@ -68,6 +100,11 @@ pub fn RoundTrips.runs(self, tolerance: F64, options: Options) -> List<Run> {
 
     var positions = List<Size>(), total = 0.0, end = start
     for at in start..@trips.size {
+      invariant start <= end <= at
+      invariant every i in 0..positions.size {
+        start <= positions[i] < end and every j in 0..i { positions[j] < positions[i] }
+      }
+
       if @is_broken(end, at) { break }
       distance = @distance(at, level, tolerance, options)
       if distance > tolerance { continue }
@@ -90,12 +127,16 @@ pub fn RoundTrips.runs(self, tolerance: F64, options: Options) -> List<Run> {
 
 // Returns whether a run ends because our points from `from` up to `to` aren't level.
 fn RoundTrips.is_broken(self, from: Size, to: Size) -> Bool {
+  require from <= to < @trips.size
+
   missed = to - from
   missed > most_missed and (missed > most_missed_in_a_gap or @ranks[to] - @ranks[from] > 2)
 }
 
 // Returns how far the round trip at our point `at` is from the level.
 fn RoundTrips.distance(self, at: Size, level: F64, tolerance: F64, options: Options) -> F64 {
+  require at < @trips.size
+
   distance = (@trips[at] - level).abs()
   if distance <= tolerance { return distance }
 
@@ -114,6 +155,8 @@ fn RoundTrips.distance(self, at: Size, level: F64, tolerance: F64, options: Opti
 
 // One line through two of their points may fit by chance, so this gives the worse of two.
 fn RoundTrips.distance_by_side(self, at: Size, side: Int, level: F64) -> F64 {
+  require at < @trips.size, -1 <= side <= 1
+
   nearer = round_trip(@ours[at], @theirs, @ranks[at] + side)
   further = round_trip(@ours[at], @theirs, @ranks[at] + 2 * side)
   max((nearer - level).abs(), (further - level).abs())
@@ -123,6 +166,8 @@ fn RoundTrips.distance_by_side(self, at: Size, side: Int, level: F64) -> F64 {
 // it could be moved at our point `at`, judging by the points this far to one side. Unless the two
 // mirror each other, that's not at all.
 fn RoundTrips.slack(self, at: Size, side: Int, options: Options) -> F64 {
+  require at < @trips.size, -baseline <= side <= baseline
+
   (our_run, our_slope) = slope(@ours, at, side)
   (_, their_slope) = slope(@theirs, min(@ranks[at], @theirs.size - 1), side)
   if 2.0 * (our_slope + their_slope).abs() >= our_slope.abs() { return 0.0 }
@@ -134,6 +179,8 @@ fn RoundTrips.slack(self, at: Size, side: Int, options: Options) -> F64 {
 
 // Returns the time from point `at` to one beside it, and the slope between them.
 fn slope(points: [Point], at: Size, side: Int) -> (F64, F64) {
+  require at < points.size, -baseline <= side <= baseline
+
   (from, to) = (points[at], points[(at + side).clamp(0, points.size - 1)])
   run = difference(from.time, to.time)
   (run, if run == 0.0 { 0.0 } else { difference(from.delay, to.delay) / run })

@@ -5,8 +5,10 @@
 
 import ./line { DriftLimit, Overflow, Point, beneath, difference, fit, unit_drift }
 import ./options { Options }
-import ./plateau { Plateau, Resolution }
+import ./plateau { Plateau, Resolution, are_windows }
 import ./quiet { Run }
+
+must not panic
 
 // A bend or a step has to be this many times the scatter of the round trips, not to be chance.
 const noise_to_scatter = 12.0
@@ -22,37 +24,66 @@ const reach = 8
 // Returns the legs, in order, of each run in which the floor bends.
 pub fn legs(points: [Point], runs: [Run], resolution: Resolution, options: Options) -> List<Plateau>
     fails Overflow {
+  proved require quiet.are_in_order(runs, points.size)
+  claim if succeeds { are_windows(result, points) }
+
   limit = options.drift_limit()
   var found = List<Plateau>()
   shortest = if resolution.step > options.min_step { shortest_noisy_run } else { shortest_run }
-  for run in runs {
+  for i, run in runs {
+    invariant are_windows(found, points)
+    invariant every leg in found { i > 0 and leg.to <= runs[i - 1].end() }
+
     if run.positions.size < min(shortest, points.size / 2) { continue }
 
     // Noise doesn't widen this tolerance, or points would be put back by chance and make bends.
-    quiet = quiet_points(points, run, F64(options.min_step) / 4.0)
+    level = quiet_points(points, run, F64(options.min_step) / 4.0)
 
     // Jitter can make a step look a little smaller than it is.
     noise = max(0.75 * F64(resolution.step), run.scatter * noise_to_scatter)
-    stretches = between_steps(quiet, noise)
-    if not stretches.any(stretch => bends(stretch, noise)) { continue }
-    for stretch in stretches {
-      found.extend(traced(points, stretch, resolution, noise, limit))
+    cuts = cuts_at_steps(level, noise)
+    if not (any k in 1..cuts.size { bends(level[cuts[k - 1]..cuts[k]], noise) }) { continue }
+    for k in 1..cuts.size {
+      invariant are_windows(found, points)
+      invariant every leg in found {
+        leg.to <= if k < cuts.size { level[cuts[k - 1]].index } else { run.end() }
+      }
+
+      found.extend(traced(points, level[cuts[k - 1]..cuts[k]], resolution, noise, limit))
     }
   }
 
   found
 }
 
+// There are some points, their indexes rise, and they're all from `from` up to `to`.
+spec fn lie_in(points: [Point], from: Int, to: Int) -> Bool {
+  points.size > 0 and every i in 0..points.size {
+    from <= points[i].index < to and every j in 0..i { points[j].index < points[i].index }
+  }
+}
+
 // Returns the run's points, each with its position among all the points as its index. If the clock
 // bent during a long gap in the other direction, ours in that gap have no true round trip and are
 // missing from the run. They're put back if they carry on the line from either side.
 fn quiet_points(points: [Point], run: Run, tolerance: F64) -> List<Point> {
+  proved require run.lies_in(0, points.size)
+  claim lie_in(result, run.positions[0], run.end())
+
   level = run.positions.map(at => Point { ..points[at], index: at })
   var quiet = List<Point>()
   for i, next in level {
+    invariant if i == 0 {
+      quiet.is_empty()
+    } else {
+      lie_in(quiet, level[0].index, level[i - 1].index + 1)
+    }
+
     if i > 0 {
       (earlier, later) = (level[..i].last_items(reach), level[i..].first_items(reach))
       for at in level[i - 1].index + 1..next.index {
+        invariant lie_in(quiet, level[0].index, at)
+
         (forward, back) = (Move(level[i - 1], points[at]), Move(points[at], next))
         if forward.above(slope_before(earlier, forward.run)).abs() <= tolerance
             or back.above(slope_after(later, back.run)).abs() <= tolerance {
@@ -80,40 +111,48 @@ fn Move.slope(self) -> F64 { @rise / @run }
 
 fn Move.above(self, slope: F64) -> F64 { @rise - slope * @run }
 
-// Splits the points wherever a move is further than `least` from any slope that's between those on
-// either side of it, as the move across a corner would be. A pause is a move with no slope.
-fn between_steps(points: [Point], least: F64) -> List<[Point]> {
-  var stretches = List<[Point]>(), from = 0
+// Returns where to split the points, including their two ends. That's wherever a move is further
+// than `least` from any slope that's between those on either side of it, as the move across a
+// corner would be. A pause is a move with no slope.
+fn cuts_at_steps(points: [Point], least: F64) -> List<Size> {
+  require points.size > 0
+  claim result.size >= 2 and result[0] == 0 and result[result.size - 1] == points.size
+  claim every k in 1..result.size { result[k - 1] < result[k] <= points.size }
+
+  var cuts: List<Size> = [0]
   for at in 1..points.size {
     move = Move(points[at - 1], points[at])
     before = slope_before(points[..at].last_items(reach), move.run / 2.0)
     after = slope_after(points[at..].first_items(reach), move.run / 2.0)
     slope = move.slope().clamp(min(0.0, min(before, after)), max(0.0, max(before, after)))
-    if move.above(slope).abs() > least {
-      stretches.push(points[from..at])
-      from = at
-    }
+    if move.above(slope).abs() > least { cuts.push(at) }
   }
 
-  stretches.push(points[from..])
-  stretches
+  cuts.push(points.size)
+  cuts
 }
 
 // Returns the slope up to the last point, over at least `run` if the points go back that far.
 // Between two probes that were sent close together, it would be mostly jitter.
 fn slope_before(points: [Point], run: F64) -> F64 {
+  require points.size > 0
+
   last = points[points.size - 1]
   from = points.find_last_where(point => Move(point, last).run >= run) else 0
   Move(points[from], last).slope()
 }
 
 fn slope_after(points: [Point], run: F64) -> F64 {
+  require points.size > 0
+
   to = points.find_where(point => Move(points[0], point).run >= run) else points.size - 1
   Move(points[0], points[to]).slope()
 }
 
 // Returns whether the points stray from their chord by more than noise, and gradually.
 fn bends(points: [Point], noise: F64) -> Bool {
+  require points.size > 0
+
   chord = Move(points[0], points[points.size - 1])
   (slope, mean_run) = (chord.slope(), chord.run / F64(points.size))
   var lowest = 0.0, highest = 0.0, largest_jump = 0.0
@@ -140,8 +179,23 @@ fn traced(
   noise: F64,
   limit: DriftLimit,
 ) -> List<Plateau> fails Overflow {
+  proved require lie_in(quiet, 0, points.size)
+  claim if succeeds { are_windows(result, points) }
+  claim if succeeds {
+    every leg in result {
+      quiet[0].index <= leg.from and leg.to <= quiet[quiet.size - 1].index + 1
+    }
+  }
+
   var found = List<Plateau>(), first = 0, is_bend = false
   while first + 1 < quiet.size {
+    invariant 0 <= first < quiet.size and are_windows(found, points)
+    invariant every each in found {
+      quiet[0].index <= each.from and each.to <= quiet[first].index + Int(first + 1 == quiet.size)
+    }
+
+    decreases quiet.size - first
+
     leg = first_leg(quiet[first..], F64(resolution.jitter()))
     (start, end) = (leg[0], leg[leg.size - 1])
     first += leg.size - 1
@@ -173,12 +227,15 @@ fn traced(
 // Returns the points up to and including the first corner. That's found by going on until no line
 // from the start passes near them all.
 fn first_leg(points: [Point], tolerance: F64) -> [Point] {
+  require points.size >= 2
+  claim 2 <= result.size <= points.size and result == points[..result.size]
+
   var least = -F64.infinity(), most = F64.infinity()
   for i in 1..points.size {
     move = Move(points[0], points[i])
     least = max(least, (move.rise - tolerance) / move.run)
     most = min(most, (move.rise + tolerance) / move.run)
-    if least > most { return points[..corner(points[..i + 1]) + 1] }
+    if i > 1 and least > most { return points[..corner(points[..i + 1]) + 1] }
   }
 
   points
@@ -187,6 +244,9 @@ fn first_leg(points: [Point], tolerance: F64) -> [Point] {
 // Returns the point that's farthest from the chord. The first eighth are passed over, so that no
 // point is searched more than eight times.
 fn corner(points: [Point]) -> Size {
+  require points.size >= 3
+  claim 0 < result < points.size
+
   slope = Move(points[0], points[points.size - 1]).slope()
   from = points.size / 8 + 1
   farthest =

@@ -6,6 +6,7 @@ import ./line { Point }
 import ./options { Options }
 import ./plateau { Survey }
 import ./quiet { RoundTrips }
+import ./timeline
 
 pub const ms = 1_000_000
 pub const second = 1_000 * ms
@@ -21,9 +22,10 @@ pub fn drifting(count: Size, extra: fn(Int) -> Int) -> List<Point> {
 
 // Returns the plateaus that are found when nothing is known of the other direction.
 pub fn alone(points: [Point]) -> Survey {
+  ranks = timeline.ranks(points, [], Options {})
   var survey = Survey.new(
     points,
-    plateau.resolution(points, RoundTrips.new(points, [], []), 0, Options {}),
+    plateau.resolution(points, RoundTrips.new(points, [], ranks), 0, Options {}),
     [],
     Options {},
   )
