@@ -4,6 +4,8 @@ import ./line { Drift, Line, Overflow, Point }
 import ./options { Options }
 import ./plateau { Plateau, Resolution, Survey }
 
+must not panic
+
 // A queue is smooth if it has at least this many points for each jump.
 const points_per_jump = 16
 
@@ -15,8 +17,26 @@ const most_beside_corner = 12
 // no step.
 pub data Piece { from: Size, drift: Drift, is_bend: Bool = false }
 
-// Returns the pieces in order. There are none if there are no points.
+// Each piece starts after the one before, at a point from `first` up to `end`.
+spec fn start_in(pieces: [Piece], first: Int, end: Int) -> Bool {
+  every i in 0..pieces.size {
+    first <= pieces[i].from < end and every j in 0..i { pieces[j].from < pieces[i].from }
+  }
+}
+
+// Every point is in one piece, and every piece has a point.
+pub spec fn share_out(pieces: [Piece], count: Int) -> Bool {
+  start_in(pieces, 0, count) and if pieces.size == 0 { count == 0 } else { pieces[0].from == 0 }
+}
+
+// Returns the point after the last one in the piece with this index.
+pub fn end_of(pieces: [Piece], index: Size, count: Size) -> Size {
+  if index + 1 < pieces.size { pieces[index + 1].from } else { count }
+}
+
 pub fn divide(survey: Survey, options: Options) -> List<Piece> fails Overflow {
+  claim if succeeds { share_out(result, survey.points.size) }
+
   (points, resolution, plateaus) = (survey.points, survey.resolution, survey.plateaus[..])
   if points.is_empty() { return [] }
 
@@ -29,6 +49,9 @@ pub fn divide(survey: Survey, options: Options) -> List<Piece> fails Overflow {
   if start > 0 { pieces.push(Piece { from: start, drift: first.floor.drift }) }
 
   for i in 1..plateaus.size {
+    invariant pieces.size > 0 and pieces[0].from == 0
+    invariant start_in(pieces, 0, plateaus[i - 1].from + 1)
+
     pieces.extend(pieces_between(points, plateaus[i - 1], plateaus[i], resolution))
   }
 
@@ -45,6 +68,9 @@ fn pieces_between(
   right: Plateau,
   resolution: Resolution,
 ) -> List<Piece> {
+  require 0 < left.to <= right.from < points.size
+  claim start_in(result, left.to, right.from + 1)
+
   left_end = reach_forward(points, left, right.from, resolution)
   right_start = reach_back(points, right, left.to, resolution)
   if left_end < right_start {
@@ -95,11 +121,17 @@ fn cross(left: Line, right: Line, earlier: Point, later: Point) -> Bool {
 
 // Returns how far the plateau can extend toward `limit` before a point is under its floor.
 fn reach_forward(points: [Point], plateau: Plateau, limit: Size, resolution: Resolution) -> Size {
+  require plateau.to <= limit <= points.size
+  claim plateau.to <= result <= limit
+
   under = points[plateau.to..limit].find_where(point => resolution.is_under(plateau.floor, point))
   if under is some(i) { plateau.to + i } else { limit }
 }
 
 fn reach_back(points: [Point], plateau: Plateau, limit: Size, resolution: Resolution) -> Size {
+  require limit <= plateau.from <= points.size
+  claim limit <= result <= plateau.from
+
   under =
     points[limit..plateau.from].find_last_where(point => resolution.is_under(plateau.floor, point))
   if under is some(i) { limit + i + 1 } else { limit }
@@ -108,6 +140,8 @@ fn reach_back(points: [Point], plateau: Plateau, limit: Size, resolution: Resolu
 // A queue that fills or drains smoothly doesn't hide a step. Returns where it is, if the points
 // seldom jump, and just once by about the distance between the floors.
 fn plain_step(points: [Point], left: Line, right: Line) -> Size? {
+  claim if result is some(at) { 0 < at < points.size }
+
   var jumps = 0, matches = List<Size>()
   for i in 1..points.size {
     distance = left.height(points[i]) - right.height(points[i])
@@ -121,6 +155,8 @@ fn plain_step(points: [Point], left: Line, right: Line) -> Size? {
 
 // Returns how many of the points to give to the left floor, so that the least is left to explain.
 fn best_cut(points: [Point], left: Line, right: Line) -> Size {
+  claim result <= points.size
+
   var best: Size = 0, least: i128 = 0, cost: i128 = 0
   for i, point in points {
     cost += left.height(point).abs() - right.height(point).abs()

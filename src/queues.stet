@@ -4,14 +4,17 @@
 // direction what it adds to the other, so only the queue changes the *round trip*, which is the sum
 // of the two directions' levels.
 
-import ./line { Line, Point }
+import ./line { Line, Point, Wide }
 import ./plateau { Plateau, Resolution, Survey, step_sides }
+import ./timeline { are_ranks }
+
+must not panic
 
 // A round trip is read from this many points, since the nearest may have been queued.
 const nearby = 8
 
 // Our level and the round trip at our point `at`, by one of our plateaus and one of theirs.
-type Reading { at: Size, time: Int, level: i128, their_floor: Line, round_trip: i128 }
+type Reading { at: Size, time: Int, level: Wide, their_floor: Line, round_trip: Wide }
 
 fn Reading.rise(self, floor: Candidate) -> i128 { @level - floor.plateau.floor.at(@time) }
 
@@ -25,10 +28,14 @@ type Candidate { index: Size, plateau: Plateau, overlaps: List<Overlap> }
 
 // Returns the reading that's nearest in time to the other candidate.
 fn Candidate.nearest(self, other: Candidate) -> Reading {
+  require @overlaps.size > 0
+
   if @index < other.index { @overlaps[@overlaps.size - 1].last } else { @overlaps[0].first }
 }
 
 fn Candidate.least_round_trip(self) -> i128 {
+  claim @overlaps.is_empty() or Wide.of(result) is not none
+
   var least = i128.max_value()
   for overlap in @overlaps {
     least = min(least, min(overlap.first.round_trip, overlap.last.round_trip))
@@ -40,6 +47,8 @@ fn Candidate.least_round_trip(self) -> i128 {
 // Returns the indexes of our plateaus, less those that the other direction shows to be queues.
 // `ranks` has the number of their points that came before each of ours.
 pub fn floors(ours: Survey, theirs: Survey, ranks: [Size]) -> List<Size> {
+  proved require are_ranks(ranks, ours.points, theirs.points)
+
   both = Comparison { ours, theirs, ranks }
   candidates = List.filled_by(ours.plateaus.size, index => both.candidate(index))
 
@@ -49,11 +58,22 @@ pub fn floors(ours: Survey, theirs: Survey, ranks: [Size]) -> List<Size> {
 }
 
 type Comparison { ours: read Survey, theirs: read Survey, ranks: [Size] }
+  claim are_ranks(@ranks, @ours.points, @theirs.points)
+
+// The candidate's indexes are those of one of our plateaus and of our points.
+spec fn Comparison.has(self, candidate: Candidate) -> Bool {
+  candidate.index < @ours.plateaus.size
+    and candidate.plateau.from < candidate.plateau.to <= @ranks.size
+    and every overlap in candidate.overlaps { max(overlap.first.at, overlap.last.at) < @ranks.size }
+}
 
 // Returns how far a round trip can seem to move by itself.
 fn Comparison.tolerance(self) -> i128 { max(@ours.resolution.band(), @theirs.resolution.band()) }
 
 fn Comparison.candidate(self, index: Size) -> Candidate {
+  require index < @ours.plateaus.size
+  claim @has(result)
+
   plateau = @ours.plateaus[index]
   own = @ranks[plateau.from..plateau.to]
   var overlaps = List<Overlap>()
@@ -74,6 +94,10 @@ fn Comparison.candidate(self, index: Size) -> Candidate {
 // A line may be as much as a band from the floor, so each is corrected by the points from `at` to
 // `toward`.
 fn Comparison.reading(self, at: Size, toward: Size, floor: Line, their_floor: Line) -> Reading {
+  require max(at, toward) < @ranks.size
+  require 0 < @ranks[min(at, toward)], @ranks[max(at, toward)] < @theirs.points.size
+  claim result.at == at
+
   (point, first, last) = (@ours.points[at], min(at, toward), max(at, toward))
   level = floor.at(point.time) + offset(floor, @ours.points[first..last + 1], @ours.resolution)
 
@@ -85,11 +109,16 @@ fn Comparison.reading(self, at: Size, toward: Size, floor: Line, their_floor: Li
 
 // Returns how far above a line the floor is. Anything beyond a band is queueing.
 fn offset(floor: Line, points: [Point], resolution: Resolution) -> i128 {
+  require points.size > 0
+
   min(floor.clearance(points), resolution.band())
 }
 
 // Judges each candidate by the last one that was kept. They may be in either order of time.
 fn Comparison.without_queues(self, candidates: [Candidate]) -> List<Candidate> {
+  proved require every candidate in candidates { @has(candidate) }
+  claim every candidate in result { @has(candidate) }
+
   // The shortest round trip from each candidate on.
   var to_come = List.filled(candidates.size + 1, i128.max_value())
   for i, candidate in reverse candidates {
@@ -98,6 +127,16 @@ fn Comparison.without_queues(self, candidates: [Candidate]) -> List<Candidate> {
 
   var kept = List<Candidate>(), passage = Passage {}
   for i, candidate in candidates {
+    invariant every each in kept { @has(each) }
+    invariant (passage.searched_to else 0) <= max(@ranks.size - 1, 0)
+
+    // A candidate is only dropped by comparing it with a floor.
+    invariant if kept.last() is some(floor) {
+      i > 0
+        and (candidates[i - 1].index == floor.index
+          or min(floor.overlaps.size, candidates[i - 1].overlaps.size) > 0)
+    }
+
     if kept.last() is some(floor) and not candidate.overlaps.is_empty() {
       if @may_be_queue(candidate, floor)
           and (@slopes_alone(candidate, floor) or @stands_alone(candidate, floor, edit passage)) {
@@ -120,6 +159,8 @@ fn Comparison.without_queues(self, candidates: [Candidate]) -> List<Candidate> {
 // A reset moves a queue's level, but not its round trip. Returns whether the candidate is the rest
 // of the queue beside it.
 fn Comparison.goes_on(self, queue: Candidate, candidate: Candidate, floor: Candidate) -> Bool {
+  require queue.overlaps.size > 0, candidate.overlaps.size > 0, floor.overlaps.size > 0
+
   (start, left, right) = (floor.nearest(queue), queue.nearest(candidate), candidate.nearest(queue))
   depth = left.round_trip - start.round_trip
   right.their_floor != start.their_floor
@@ -127,6 +168,10 @@ fn Comparison.goes_on(self, queue: Candidate, candidate: Candidate, floor: Candi
 }
 
 fn Comparison.may_be_queue(self, candidate: Candidate, floor: Candidate) -> Bool {
+  require candidate.overlaps.size > 0
+  proved require @has(candidate)
+  claim if result { floor.overlaps.size > 0 }
+
   // Nothing can be told by a floor whose drift the other direction doesn't mirror.
   if floor.overlaps.all(overlap => overlap.growth().abs() > @tolerance()) { return false }
 
@@ -166,7 +211,7 @@ fn Comparison.slopes_alone(self, candidate: Candidate, floor: Candidate) -> Bool
 
 // The largest jumps on the way from a floor to our point `searched_to`. Keeping them saves
 // searching the same points again for each candidate.
-type Passage { searched_to: Size? = none, our_jump: i128 = 0, their_jump: i128 = 0 }
+type Passage { searched_to: Size? = none, our_jump: Wide = 0, their_jump: Wide = 0 }
 
 // Returns whether the candidate stands above the floor, with a longer round trip that no jump
 // accounts for, as it would after a change of route.
@@ -176,6 +221,10 @@ fn Comparison.stands_alone(
   floor: Candidate,
   edit passage: Passage,
 ) -> Bool {
+  require candidate.overlaps.size > 0, floor.overlaps.size > 0
+  proved require @has(candidate), @has(floor), (passage.searched_to else 0) < @ranks.size
+  claim (passage.searched_to else 0) < @ranks.size
+
   (start, end) = (floor.nearest(candidate), candidate.nearest(floor))
   growth = candidate.least_round_trip() - start.round_trip
   if end.rise(floor) <= @ours.resolution.band() or growth <= @tolerance() { return false }
@@ -204,9 +253,10 @@ fn Comparison.stands_alone(
 
 // Returns the largest sudden rise on the way from one point to another, which may be an earlier
 // one.
-fn largest_jump(points: [Point], from: Size, to: Size, floor: Line) -> i128 {
-  var largest: i128 = 0
-  for cut in min(from, to)..=max(from, to) {
+fn largest_jump(points: [Point], from: Size, to: Size, floor: Line) -> Wide {
+  // A jump has a point on each side.
+  var largest: Wide = 0
+  for cut in max(min(from, to), 1)..min(max(from, to) + 1, points.size) {
     before = floor.clearance(points[..cut].last_items(step_sides))
     after = floor.clearance(points[cut..].first_items(step_sides))
     largest = max(largest, if from < to { after - before } else { before - after })
