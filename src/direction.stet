@@ -2,7 +2,7 @@
 
 import ./line { Overflow, Point }
 import ./options { Options }
-import ./piece { Piece }
+import ./piece { Piece, end_of, share_out }
 import ./plateau { Resolution, Survey }
 import ./probes
 import ./queues
@@ -12,7 +12,7 @@ import ./slews
 import ./ticks
 import ./timeline
 
-// `count` includes the lost probes. There's a segment for each piece.
+// `count` includes the lost probes.
 pub type Direction {
   pub readonly count: Size,
   pub readonly points: List<Point>,
@@ -22,6 +22,8 @@ pub type Direction {
 }
   claim segment.are_in_order(@points, @count)
   claim segment.are_sound(@segments, @points, @count)
+  claim share_out(@pieces, @points.size)
+  claim segment.are_of(@segments, @points, @pieces)
 
 pub spec fn Direction.is_of(self, sent: [Int], received: [Int]) -> Bool {
   @count == sent.size and probes.are_arrivals(@points, sent, received)
@@ -56,6 +58,9 @@ type Layout { resolution: Resolution, pieces: List<Piece> }
 
 fn layouts(forward_points: [Point], backward_points: [Point], options: Options) -> (Layout, Layout)
     fails Overflow {
+  claim if succeeds { share_out(result.0.pieces, forward_points.size) }
+  claim if succeeds { share_out(result.1.pieces, backward_points.size) }
+
   forward_ranks = timeline.ranks(forward_points, backward_points, options)
   backward_ranks = timeline.ranks(backward_points, forward_points, options)
   forward_trips = RoundTrips.new(forward_points, backward_points, forward_ranks)
@@ -81,6 +86,8 @@ fn layouts(forward_points: [Point], backward_points: [Point], options: Options) 
 }
 
 fn layout(take survey: Survey, floors: [Size], options: Options) -> Layout fails Overflow {
+  claim if succeeds { share_out(result.pieces, old survey.points.size) }
+
   survey.keep_floors(floors)
   survey.keep_trusted()
   Layout { resolution: survey.resolution, pieces: piece.divide(survey, options) }
@@ -88,7 +95,7 @@ fn layout(take survey: Survey, floors: [Size], options: Options) -> Layout fails
 
 fn Direction.new(count: Size, take points: List<Point>, take layout: Layout) -> Direction
     fails Overflow {
-  proved require segment.are_in_order(points, count)
+  proved require segment.are_in_order(points, count), share_out(layout.pieces, points.size)
   claim if succeeds { result.count == count and result.points == old points }
 
   Layout { resolution, pieces } = take layout
@@ -98,6 +105,8 @@ fn Direction.new(count: Size, take points: List<Point>, take layout: Layout) -> 
 
 // Returns a copy in which the piece with this index ends early, and a new one starts at point `at`.
 pub fn Direction.split(self, index: Size, at: Size) -> Direction fails Overflow {
+  require index < @pieces.size, @pieces[index].from < at < end_of(@pieces, index, @points.size)
+  claim if succeeds { result.segments.size == @segments.size + 1 }
   claim if succeeds { result.has_probes_of(self) }
 
   var pieces = @pieces
@@ -107,6 +116,7 @@ pub fn Direction.split(self, index: Size, at: Size) -> Direction fails Overflow 
 }
 
 pub fn Direction.set_pieces(edit self, take pieces: List<Piece>) fails Overflow {
+  proved require share_out(pieces, @points.size)
   claim @has_probes_of(old self)
 
   if pieces == @pieces { return }
@@ -114,8 +124,11 @@ pub fn Direction.set_pieces(edit self, take pieces: List<Piece>) fails Overflow 
   @pieces = pieces
 }
 
-pub fn Direction.points_in(self, segment: Segment) -> [Point] {
-  from = @points.partition_point(point => point.index < segment.from)
-  to = @points.partition_point(point => point.index < segment.to)
-  @points[from..to]
+// Returns the points of the segment with this index.
+pub fn Direction.points_in(self, index: Size) -> [Point] {
+  require index < @segments.size
+  claim result == @points[@pieces[index].from..end_of(@pieces, index, @points.size)]
+  claim @segments[index].floor.rests_on(result)
+
+  @points[@pieces[index].from..end_of(@pieces, index, @points.size)]
 }

@@ -21,12 +21,17 @@ pub fn add_hidden_resets(edit ours: Direction, theirs: Direction, options: Optio
 
 fn with_raised_start(ours: Direction, theirs: Direction, options: Options) -> Direction?
     fails Overflow {
+  require ours.segments.size > 0, theirs.segments.size >= 2
+  claim if succeeds and result is some(split) {
+    split.has_probes_of(ours) and split.segments.size > 0
+  }
+
   rise = theirs.segments[1].shift
   if rise <= 0 or (ours.segments.size > 1 and is_reset(ours, 1, theirs, 1, options)) { return none }
 
   segment = ours.segments[0]
   level = least_height(ours, segment, rise)
-  raised = try ours.points_in(segment).find_where(point => segment.floor.height(point) < level)
+  raised = try ours.points_in(0).find_where(point => segment.floor.height(point) < level)
   if raised == 0 { return none }
 
   split = ours.split(0, raised)
@@ -35,13 +40,18 @@ fn with_raised_start(ours: Direction, theirs: Direction, options: Options) -> Di
 
 fn with_raised_end(ours: Direction, theirs: Direction, options: Options) -> Direction?
     fails Overflow {
+  require ours.segments.size > 0, theirs.segments.size >= 2
+  claim if succeeds and result is some(split) {
+    split.has_probes_of(ours) and split.segments.size > 0
+  }
+
   (last, their_last) = (ours.segments.size - 1, theirs.segments.size - 1)
   fall = -i128(theirs.segments[their_last].shift)
   if fall <= 0 or (last > 0 and is_reset(ours, last, theirs, their_last, options)) { return none }
 
   segment = ours.segments[last]
   level = least_height(ours, segment, line.narrow(fall))
-  points = ours.points_in(segment)
+  points = ours.points_in(last)
   last_low = try points.find_last_where(point => segment.floor.height(point) < level)
   if last_low == points.size - 1 { return none }
 

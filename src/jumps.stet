@@ -2,8 +2,6 @@
 
 import ./line { Line, Point, Wide }
 
-must not panic
-
 // A queue is judged by this many points on each side of a place.
 const around = 32
 

@@ -8,7 +8,7 @@ import ./direction { Direction }
 import ./jumps
 import ./line { Line, Overflow, Point }
 import ./options { Options }
-import ./piece { Piece }
+import ./piece { Piece, end_of, share_out }
 import ./plateau { Resolution }
 import ./resets
 import ./timeline { moment }
@@ -23,6 +23,9 @@ pub fn align(edit forward: Direction, edit backward: Direction, options: Options
 
   var ours = forward.pieces, theirs = backward.pieces
   for i, segment in segments {
+    invariant ours.size == forward.pieces.size and share_out(ours, forward.points.size)
+    invariant theirs.size == backward.pieces.size and share_out(theirs, backward.points.size)
+
     :clock_reset(j) = segment.cause else continue
     (our_half, their_half) = (Half(forward, ours, i), Half(backward, theirs, j))
     if segment.shift > 0 {
@@ -45,16 +48,21 @@ type Half {
   shift: Int,
   high_floor: Line,
   resolution: Resolution,
-}
+} where 0 < before.size <= at and 0 < after.size <= points.size - at
 
 fn Half.new(direction: Direction, pieces: [Piece], index: Size) -> Half {
   from direction
+  proved require 0 < index < pieces.size == direction.pieces.size
+  proved require share_out(pieces, direction.points.size)
+  claim result.at == pieces[index].from
+  claim result.at - result.before.size == pieces[index - 1].from
+  claim result.at + result.after.size == end_of(pieces, index, direction.points.size)
 
   (at, shift) = (pieces[index].from, direction.segments[index].shift)
   Half {
     points: direction.points,
     before: direction.points[pieces[index - 1].from..at],
-    after: direction.points[at..(pieces.get(index + 1)?.from else direction.points.size)],
+    after: direction.points[at..end_of(pieces, index, direction.points.size)],
     at,
     shift,
     high_floor: direction.segments[if shift > 0 { index } else { index - 1 }].floor,
@@ -66,8 +74,13 @@ fn Half.on_floor(self, points: [Point]) -> List<Point> {
   points.filter(point => @resolution.is_near(@high_floor, point))
 }
 
+// A step at this point would leave each of the two pieces at least one.
+spec fn Half.has_room(self, at: Int) -> Bool { @at - @before.size < at < @at + @after.size }
+
 // Returns the points at which the rise and the fall should be listed.
 fn aligned(rise: Half, fall: Half) -> (Size, Size) {
+  claim rise.has_room(result.0) and fall.has_room(result.1)
+
   // The two directions pass a clock up to a round trip apart, and the reset shifts their moments.
   (risen, unfallen) = (rise.after[0], fall.before[fall.before.size - 1])
   slack = (i128(risen.delay) + fall.after[0].delay).abs() + rise.shift
@@ -96,11 +109,15 @@ fn Half.may_move_to(self, at: Size) -> Bool {
 
 // Returns the points after the step that came before a time. The piece keeps at least one.
 fn Half.until(self, time: Int) -> [Point] {
+  claim result.size < @after.size
+
   @after[..(@after.find_where(point => moment(point) >= time) else @after.size - 1)]
 }
 
 // Returns the points before the step that came since a time. The piece keeps at least one.
 fn Half.since(self, time: Int) -> [Point] {
+  claim result.size < @before.size
+
   @before[(@before.find_last_where(point => moment(point) < time) else 0) + 1..]
 }
 
@@ -113,7 +130,8 @@ fn Half.hidden(self, points: [Point]) -> Size {
 // The falling direction's points on its high floor should come before the reset, and the rising
 // direction's after it. Returns the middle of the gap that agrees with the most of them.
 fn likeliest_moment(earliest: Int, before: [Point], after: [Point], latest: Int) -> Int {
-  var votes = before.map(point => (moment(point), 1)) + after.map(point => (moment(point), -1))
+  var votes: List<(Int, i8)> =
+    before.map(point => (moment(point), i8(1))) + after.map(point => (moment(point), i8(-1)))
   votes.sort()
 
   var best = 0, most = 0, total = 0

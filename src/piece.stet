@@ -4,8 +4,6 @@ import ./line { Drift, Line, Overflow, Point }
 import ./options { Options }
 import ./plateau { Plateau, Resolution, Survey }
 
-must not panic
-
 // A queue is smooth if it has at least this many points for each jump.
 const points_per_jump = 16
 
@@ -159,6 +157,8 @@ fn best_cut(points: [Point], left: Line, right: Line) -> Size {
 
   var best: Size = 0, least: i128 = 0, cost: i128 = 0
   for i, point in points {
+    invariant cost.abs() <= i * (1 << 70)
+
     cost += left.height(point).abs() - right.height(point).abs()
     if cost < least { (best, least) = (i + 1, cost) }
   }

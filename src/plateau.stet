@@ -8,8 +8,6 @@ import ./line { DriftLimit, Line, Overflow, Point, Wide, fit }
 import ./options { Nanoseconds, Options, window_parts }
 import ./quiet { RoundTrips }
 
-must not panic
-
 // How many times its roughness when quiet a path's floor has to move for that to be a step.
 const step_to_noise = 12
 

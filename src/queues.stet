@@ -8,8 +8,6 @@ import ./line { Line, Point, Wide }
 import ./plateau { Plateau, Resolution, Survey, step_sides }
 import ./timeline { are_ranks }
 
-must not panic
-
 // A round trip is read from this many points, since the nearest may have been queued.
 const nearby = 8
 

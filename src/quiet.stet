@@ -5,8 +5,6 @@ import ./line { Point, difference }
 import ./options { Options }
 import ./timeline { moment }
 
-must not panic
-
 // A run begins where this many round trips are level, apart from a quarter of them.
 const opening = 16
 

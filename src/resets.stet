@@ -65,6 +65,11 @@ pub fn marked(
 // Returns the forward segments, with each step marked that could be half of a reset, wherever in
 // its congestion it's listed.
 pub fn suspected(forward: Direction, backward: Direction, options: Options) -> List<Segment> {
+  claim result.size == forward.segments.size
+  claim every i, segment in result {
+    if segment.cause is :clock_reset(j) { i > 0 and 0 < j < backward.segments.size }
+  }
+
   our_periods = periods(forward, i => possible_period(forward, i, options))
   their_periods = periods(backward, i => possible_period(backward, i, options))
   paired(forward, backward, our_periods, their_periods, options).0
@@ -77,6 +82,11 @@ fn paired(
   their_periods: [Period],
   options: Options,
 ) -> (List<Segment>, List<Segment>) {
+  require our_periods.size == forward.segments.size, their_periods.size == backward.segments.size
+  claim every i, segment in result.0 {
+    if segment.cause is :clock_reset(j) { i > 0 and j > 0 }
+  }
+
   claim differ_only_in_cause(result.0, forward.segments)
   claim differ_only_in_cause(result.1, backward.segments)
   claim are_paired(result.0, result.1, options.match_tolerance)
@@ -89,6 +99,13 @@ fn paired(
   var unused = 1
   for i in 1..ours.size {
     invariant are_paired(theirs, ours, options.match_tolerance)
+    invariant unused > 0
+      and ours.size == forward.segments.size
+      and theirs.size == backward.segments.size
+    invariant every k, segment in ours {
+      if segment.cause is :clock_reset(j) { k > 0 and j > 0 }
+    }
+
     invariant has_no_resets(ours, i) and has_no_resets(theirs, unused)
 
     (from, to) = search.candidates(our_periods[i].sent)
@@ -110,6 +127,8 @@ fn paired(
 
 // Returns whether two segments, neither of which is its direction's first, begin with one reset.
 pub fn is_reset(ours: Direction, i: Size, theirs: Direction, j: Size, options: Options) -> Bool {
+  require 0 < i < ours.segments.size, 0 < j < theirs.segments.size
+
   are_mirrored(ours.segments[i], theirs.segments[j], options)
     and possible_period(ours, i, options).overlaps(possible_period(theirs, j, options))
 }
@@ -123,6 +142,8 @@ fn are_mirrored(ours: Segment, theirs: Segment, options: Options) -> Bool {
 
 // Returns a period for each segment. The first has no shift, so its period is empty.
 fn periods(direction: Direction, period: fn(Size) -> Period) -> List<Period> {
+  claim result.size == direction.segments.size
+
   empty = Span { from: i128.max_value(), to: i128.min_value() }
   List.filled_by(direction.segments.size, i => {
     if i == 0 { Period { sent: empty, received: empty } } else { period(i) }
@@ -130,17 +151,21 @@ fn periods(direction: Direction, period: fn(Size) -> Period) -> List<Period> {
 }
 
 fn listed_period(direction: Direction, index: Size, options: Options) -> Period {
-  (before, after) = (direction.segments[index - 1], direction.segments[index])
-  Period(direction.points_in(before), direction.points_in(after), after.shift, options)
+  require 0 < index < direction.segments.size
+
+  shift = direction.segments[index].shift
+  Period(direction.points_in(index - 1), direction.points_in(index), shift, options)
 }
 
 // Congestion can hide a step, so all that's known is that it came after the last probe on the old
 // floor, and before the first on the new one.
 fn possible_period(direction: Direction, index: Size, options: Options) -> Period {
+  require 0 < index < direction.segments.size
+
   before = direction.segments[index - 1]
   after = direction.segments[index]
-  earlier = direction.points_in(before)
-  later = direction.points_in(after)
+  earlier = direction.points_in(index - 1)
+  later = direction.points_in(index)
   var last_on_floor = earlier.find_last_where(
     point => direction.resolution.is_on(before.floor, point)
   ) else panic("a floor touches a point")
@@ -169,7 +194,9 @@ fn possible_period(direction: Direction, index: Size, options: Options) -> Perio
 }
 
 // Returns the period of a shift that came between two runs of points.
-fn Period.new(earlier: [Point], later: [Point], shift: i128, options: Options) -> Period {
+fn Period.new(earlier: [Point], later: [Point], shift: Int, options: Options) -> Period {
+  require earlier.size > 0, later.size > 0
+
   // The nearest few on each side may be on their floor by chance.
   margin = options.window / 4
   opening = earlier[max(earlier.size - 1 - margin, 0)]
@@ -181,7 +208,10 @@ fn Period.new(earlier: [Point], later: [Point], shift: i128, options: Options) -
   slack = i128(options.max_round_trip)
   Period {
     sent: Span { from: opening.time, to: closing.time + slack + max(shift, 0) },
-    received: Span { from: opening.arrival(), to: closing.arrival() + slack + max(-shift, 0) },
+    received: Span {
+      from: opening.arrival(),
+      to: closing.arrival() + slack + max(-i128(shift), 0),
+    },
   }
 }
 
@@ -196,6 +226,8 @@ fn shows_floor(edge: Point, window: [Point], floor: Line, resolution: Resolution
 type Search { latest_so_far: List<i128>, earliest_to_come: List<i128> }
 
 fn Search.new(spans: [Span]) -> Search {
+  claim result.earliest_to_come.size == spans.size
+
   var latest = spans.map(span => span.to), earliest = spans.map(span => span.from)
   for i in 1..spans.size { latest[i] = max(latest[i], latest[i - 1]) }
   for i in reverse 1..spans.size { earliest[i - 1] = min(earliest[i - 1], earliest[i]) }
@@ -204,6 +236,8 @@ fn Search.new(spans: [Span]) -> Search {
 
 // Returns a range of indexes that has every span which overlaps this one.
 fn Search.candidates(self, span: Span) -> (Size, Size) {
+  claim result.1 <= @earliest_to_come.size
+
   from = @latest_so_far.partition_point(latest => latest < span.from)
   to = @earliest_to_come.partition_point(earliest => earliest <= span.to)
   (from, to)

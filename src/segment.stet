@@ -1,7 +1,7 @@
 // Turns a direction's pieces into the segments that the caller sees.
 
-import ./line { Line, Overflow, Point, narrow }
-import ./piece { Piece }
+import ./line { Line, Overflow, Point, Wide, narrow }
+import ./piece { Piece, end_of, share_out }
 import ./plateau { Resolution }
 
 // Why a segment begins.
@@ -59,6 +59,18 @@ pub spec fn are_sound(segments: [Segment], points: [Point], count: Int) -> Bool 
     }
 }
 
+// The segment is that of the piece with this index. Its floor touches one of the piece's points.
+pub spec fn Segment.is_of(self, points: [Point], pieces: [Piece], index: Int) -> Bool {
+  0 <= index < pieces.size
+    and (any at in pieces[index].from..points.size {
+      at < end_of(pieces, index, points.size) and @floor.height(points[at]) == 0
+    })
+}
+
+pub spec fn are_of(segments: [Segment], points: [Point], pieces: [Piece]) -> Bool {
+  segments.size == pieces.size and every i, segment in segments { segment.is_of(points, pieces, i) }
+}
+
 // Returns a segment for each piece. Together they cover all `count` probes, including the lost
 // ones.
 pub fn of_pieces(
@@ -67,20 +79,21 @@ pub fn of_pieces(
   pieces: [Piece],
   resolution: Resolution,
 ) -> List<Segment> fails Overflow {
-  require if pieces.is_empty() { points.is_empty() } else { pieces[0].from == 0 }
-  proved require are_in_order(points, count)
+  proved require share_out(pieces, points.size), are_in_order(points, count)
+  claim if succeeds { are_of(result, points, pieces) }
   claim if succeeds { are_sound(result, points, count) }
 
   var segments = List<Segment>()
   for i, piece in pieces {
     invariant segments.size == i
+    invariant every k, segment in segments { segment.is_of(points, pieces, k) }
     invariant if 0 < i < pieces.size and pieces[i].from < points.size {
       cover(segments, points[pieces[i].from].index)
     }
 
     invariant if 0 < i == pieces.size { cover(segments, count) }
 
-    end = if i + 1 < pieces.size { pieces[i + 1].from } else { points.size }
+    end = end_of(pieces, i, points.size)
     to = if end < points.size { points[end].index } else { count }
 
     // A new fit to the whole piece would tilt up into any long congestion at one end of it.
@@ -122,6 +135,6 @@ fn jump(before: Line, last_time: Int, after: Line, drift: line.Drift) -> Int fai
 
 // Returns the time between two probes. If the sender's clock plainly jumped, its gap includes time
 // that never passed. A smaller jump only changes the shift by the drift's few parts in a million.
-fn true_gap(senders: i128, receivers: i128) -> i128 {
+fn true_gap(senders: Wide, receivers: Wide) -> i128 {
   if senders < 0 or 0 <= 2 * receivers < senders { receivers } else { senders }
 }

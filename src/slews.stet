@@ -8,8 +8,6 @@ import ./options { Options }
 import ./plateau { Plateau, Resolution, are_windows }
 import ./quiet { Run }
 
-must not panic
-
 // A bend or a step has to be this many times the scatter of the round trips, not to be chance.
 const noise_to_scatter = 12.0
 

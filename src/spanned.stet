@@ -7,7 +7,7 @@ import ./direction { Direction }
 import ./jumps
 import ./line { Line, Overflow, Point, beneath }
 import ./options { Options }
-import ./piece { Piece }
+import ./piece { Piece, end_of, share_out }
 import ./plateau { Resolution }
 import ./timeline
 
@@ -35,12 +35,23 @@ pub fn add_hidden_resets(edit ours: Direction, theirs: Direction, options: Optio
 
   var pieces = List<Piece>(), next = 1
   for i, piece in ours.pieces {
+    invariant next > 0
+    invariant share_out(
+      pieces,
+      if i < ours.pieces.size { ours.pieces[i].from } else { ours.points.size },
+    )
+
     pieces.push(piece)
-    end = ours.pieces.get(i + 1)?.from else ours.points.size
+    end = end_of(ours.pieces, i, ours.points.size)
 
     // The index of each step of theirs, and how many of our points came before it.
     var hidden = List<(Int, Size)>()
     while next < theirs.pieces.size and ranks[theirs.pieces[next].from] < end {
+      invariant next > 0
+      invariant every each in hidden {
+        0 < each.0 < theirs.pieces.size and piece.from + margin < each.1 < end - margin
+      }
+
       at = ranks[theirs.pieces[next].from]
       is_step = theirs.segments[next].cause is :route_change
       if is_step
@@ -73,6 +84,9 @@ pub fn add_hidden_resets(edit ours: Direction, theirs: Direction, options: Optio
 // Returns how many of the points to give to the old floor. That's half of them, or as near to half
 // as leaves none under its floor.
 fn middle_cut(points: [Point], old_floor: Line, new_floor: Line) -> Size {
+  require points.size == 2 * margin
+  claim result <= points.size
+
   (early, late) = (points[..margin], points[margin..])
   if early.find_where(point => old_floor.height(point) < 0) is some(i) { return i }
   if late.find_last_where(point => new_floor.height(point) < 0) is some(i) {

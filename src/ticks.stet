@@ -4,8 +4,6 @@
 import ./line { Point, difference }
 import ./options { Nanoseconds, Options }
 
-must not panic
-
 // Timings can't tell a larger tick from a route that changes by round amounts, so the caller has to
 // vouch for one by its smallest step.
 const largest_unannounced = 1_000_000
