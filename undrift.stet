@@ -2,7 +2,7 @@
 
 import ./src/direction { Direction }
 import ./src/ends
-import ./src/line { Overflow }
+import ./src/line { Overflow, Point }
 import ./src/moments
 import ./src/options { Options }
 import ./src/probes
@@ -66,6 +66,26 @@ export fn correct(
     resets.are_paired(result.backward, result.forward, options.match_tolerance)
   }
 
+  claim if succeeds {
+    resets.have_a_step(result.forward, result.backward, options.min_step)
+  }
+
+  claim if succeeds {
+    segment.have_fitting_causes(result.forward, options.min_step)
+  }
+
+  claim if succeeds {
+    segment.have_fitting_causes(result.backward, options.min_step)
+  }
+
+  claim if succeeds {
+    shifts_are_jumps(result.forward, forward_sent, old forward_received)
+  }
+
+  claim if succeeds {
+    shifts_are_jumps(result.backward, backward_sent, old backward_received)
+  }
+
   if forward_sent.size != forward_received.size or backward_sent.size != backward_received.size {
     fail Problem.sizes_differ
   }
@@ -80,8 +100,10 @@ export fn correct(
     spanned.add_hidden_resets(edit backward, forward, options)
     moments.align(edit forward, edit backward, options)
     (forward_segments, backward_segments) = resets.marked(forward, backward, options)
-    proof floors_are_beneath(forward_sent, forward_received, forward, forward_segments)
-    proof floors_are_beneath(backward_sent, backward_received, backward, backward_segments)
+    proof floors_are_beneath(forward_sent, forward_received, forward.points, forward_segments)
+    proof floors_are_beneath(backward_sent, backward_received, backward.points, backward_segments)
+    proof shifts_are_true(forward_sent, forward_received, forward, forward_segments)
+    proof shifts_are_true(backward_sent, backward_received, backward, backward_segments)
 
     (
       Report { forward: forward_segments, backward: backward_segments },
@@ -113,13 +135,46 @@ spec fn is_corrected(delays: [Int], sent: [Int], received: [Int], segments: [Seg
     }
 }
 
-proof fn floors_are_beneath(
-  sent: [Int],
-  received: [Int],
-  direction: Direction,
-  segments: [Segment],
-) {
-  require direction.is_of(sent, received), resets.differ_only_in_cause(segments, direction.segments)
+// Each segment but the first starts at a probe that arrived. Unless its shift is 0, that's the jump
+// from the previous floor, at the last probe to arrive on it, to its own floor at its first.
+spec fn shifts_are_jumps(segments: [Segment], sent: [Int], received: [Int]) -> Bool {
+  sent.size == received.size and every k in 1..segments.size {
+    (before, after) = (segments[k - 1], segments[k])
+    after.from < received.size
+      and received[after.from] != lost
+      and after.floor.time == sent[after.from]
+      and (after.shift == 0 or any last in 0..after.from {
+        received[last] != lost
+          and (every i in last + 1..after.from { received[i] == lost })
+          and segment.is_jump(after.shift, before.floor, sent[last], after.floor)
+      })
+  }
+}
+
+proof fn shifts_are_true(sent: [Int], received: [Int], direction: Direction, segments: [Segment]) {
+  require direction.is_of(sent, received),
+    resets.differ_only_by_resets(segments, direction.segments)
+  claim shifts_are_jumps(segments, sent, received)
+
+  prove every k in 1..segments.size {
+    last = direction.points[direction.pieces[k].from - 1]
+    last.index < segments[k].from
+      and received[last.index] != lost
+      and (every i in last.index + 1..segments[k].from { received[i] == lost })
+      and (segments[k].shift == 0
+        or segment.is_jump(
+          segments[k].shift,
+          segments[k - 1].floor,
+          sent[last.index],
+          segments[k].floor,
+        ))
+  }
+}
+
+proof fn floors_are_beneath(sent: [Int], received: [Int], points: [Point], segments: [Segment]) {
+  require probes.are_arrivals(points, sent, received), segment.cover(segments, received.size)
+  require segments.size > 0 or points.size == 0
+  require every each in segments { each.rests_on_floor(points) }
   claim probes.are_above_floors(sent, received, segments)
 
   prove every i in 0..received.size {

@@ -24,13 +24,15 @@ pub type Direction {
   claim segment.are_sound(@segments, @points, @count)
   claim share_out(@pieces, @points.size)
   claim segment.are_of(@segments, @points, @pieces)
+  claim segment.have_true_shifts(@segments, @points, @pieces)
+  claim segment.have_fitting_causes(@segments, @resolution.step)
 
 pub spec fn Direction.is_of(self, sent: [Int], received: [Int]) -> Bool {
   @count == sent.size and probes.are_arrivals(@points, sent, received)
 }
 
 pub spec fn Direction.has_probes_of(self, other: Direction) -> Bool {
-  @count == other.count and @points == other.points
+  @count == other.count and @points == other.points and @resolution == other.resolution
 }
 
 // Returns the forward direction and the backward one. Each helps to tell the other's floors.
@@ -42,6 +44,10 @@ pub fn measure(
   options: Options,
 ) -> (Direction, Direction) fails Overflow {
   require forward_sent.size == forward_received.size, backward_sent.size == backward_received.size
+  claim if succeeds {
+    min(result.0.resolution.step, result.1.resolution.step) >= options.min_step
+  }
+
   claim if succeeds { result.0.is_of(forward_sent, forward_received) }
   claim if succeeds { result.1.is_of(backward_sent, backward_received) }
 
@@ -58,6 +64,10 @@ type Layout { resolution: Resolution, pieces: List<Piece> }
 
 fn layouts(forward_points: [Point], backward_points: [Point], options: Options) -> (Layout, Layout)
     fails Overflow {
+  claim if succeeds {
+    min(result.0.resolution.step, result.1.resolution.step) >= options.min_step
+  }
+
   claim if succeeds { share_out(result.0.pieces, forward_points.size) }
   claim if succeeds { share_out(result.1.pieces, backward_points.size) }
 
@@ -86,6 +96,7 @@ fn layouts(forward_points: [Point], backward_points: [Point], options: Options) 
 }
 
 fn layout(take survey: Survey, floors: [Size], options: Options) -> Layout fails Overflow {
+  claim if succeeds { result.resolution == old survey.resolution }
   claim if succeeds { share_out(result.pieces, old survey.points.size) }
 
   survey.keep_floors(floors)
@@ -96,6 +107,7 @@ fn layout(take survey: Survey, floors: [Size], options: Options) -> Layout fails
 fn Direction.new(count: Size, take points: List<Point>, take layout: Layout) -> Direction
     fails Overflow {
   proved require segment.are_in_order(points, count), share_out(layout.pieces, points.size)
+  claim if succeeds { result.resolution == old layout.resolution }
   claim if succeeds { result.count == count and result.points == old points }
 
   Layout { resolution, pieces } = take layout
@@ -127,7 +139,6 @@ pub fn Direction.set_pieces(edit self, take pieces: List<Piece>) fails Overflow 
 // Returns the points of the segment with this index.
 pub fn Direction.points_in(self, index: Size) -> [Point] {
   require index < @segments.size
-  claim result == @points[@pieces[index].from..end_of(@pieces, index, @points.size)]
   claim @segments[index].floor.rests_on(result)
 
   @points[@pieces[index].from..end_of(@pieces, index, @points.size)]

@@ -75,6 +75,7 @@ pub fn fit(points: [Point], limit: DriftLimit) -> Line fails Overflow {
 // Returns the highest line with this drift that has no point below it.
 pub fn beneath(points: [Point], drift: Drift) -> Line fails Overflow {
   require points.size > 0
+  claim if succeeds { result.time == points[0].time and result.drift == drift }
   claim if succeeds {
     every point in points { result.height(point) >= 0 }
   }

@@ -92,6 +92,7 @@ pub fn resolution(
   options: Options,
 ) -> Resolution fails Overflow {
   proved require trips.count() == points.size
+  claim if succeeds { result.step >= options.min_step }
 
   var samples = List<Roughness>()
   for i in 0..points.size / options.window {
@@ -138,6 +139,10 @@ pub type Survey {
   claim are_in_order(@plateaus, @points.size)
   claim @plateaus.sum(plateau => plateau.windows) == @windows.size
 
+pub spec fn Survey.has_probes_of(self, other: Survey) -> Bool {
+  @points == other.points and @resolution == other.resolution
+}
+
 // Each leg counts as a steady window, and others are looked for between them.
 pub fn Survey.new(
   points: [Point],
@@ -146,7 +151,7 @@ pub fn Survey.new(
   options: Options,
 ) -> Survey fails Overflow {
   proved require are_windows(legs, points)
-  claim if succeeds { result.points == points }
+  claim if succeeds { result.points == points and result.resolution == resolution }
 
   var windows = List<Plateau>(), done = 0
   for i, leg in legs {
@@ -167,7 +172,7 @@ pub fn Survey.new(
 // Drops all but the plateaus with these indexes. The others are queues, whose shallow ends may have
 // been joined to the floors beside them, so those windows are dropped too.
 pub fn Survey.keep_floors(edit self, indexes: [Size]) fails Overflow {
-  claim @points == old @points
+  claim @has_probes_of(old self)
 
   if indexes.size == @plateaus.size { return }
 
@@ -203,7 +208,7 @@ pub fn Survey.keep_floors(edit self, indexes: [Size]) fails Overflow {
 // The plateaus on either side of one that was dropped may share a line.
 fn Survey.rejoin(edit self, take windows: List<Plateau>) fails Overflow {
   proved require are_windows(windows, @points)
-  claim @points == old @points
+  claim @has_probes_of(old self)
 
   @plateaus = join_all(@points, windows, @resolution, @limit)
   @windows = windows
@@ -211,7 +216,7 @@ fn Survey.rejoin(edit self, take windows: List<Plateau>) fails Overflow {
 
 // Drops the plateaus that may be steady by chance, unless there are no others.
 pub fn Survey.keep_trusted(edit self) fails Overflow {
-  claim @points == old @points
+  claim @has_probes_of(old self)
 
   var trusted = List<Plateau>(), done = 0
   for i, plateau in @plateaus {

@@ -32,12 +32,22 @@ pub spec fn are_paired(ours: [Segment], theirs: [Segment], tolerance: Int) -> Bo
   }
 }
 
-pub spec fn differ_only_in_cause(a: [Segment], b: [Segment]) -> Bool {
+// At least one half of each reset is as large as a step.
+pub spec fn have_a_step(ours: [Segment], theirs: [Segment], step: Int) -> Bool {
+  every segment in ours {
+    if segment.cause is :clock_reset(j) {
+      j < theirs.size and max(segment.shift.abs(), theirs[j].shift.abs()) >= step
+    }
+  }
+}
+
+pub spec fn differ_only_by_resets(a: [Segment], b: [Segment]) -> Bool {
   a.size == b.size and every i in 0..a.size {
     a[i].from == b[i].from
       and a[i].to == b[i].to
       and a[i].floor == b[i].floor
       and a[i].shift == b[i].shift
+      and (a[i].cause == b[i].cause or (i > 0 and a[i].cause is :clock_reset(_)))
   }
 }
 
@@ -52,8 +62,9 @@ pub fn marked(
   backward: Direction,
   options: Options,
 ) -> (List<Segment>, List<Segment>) {
-  claim differ_only_in_cause(result.0, forward.segments)
-  claim differ_only_in_cause(result.1, backward.segments)
+  claim have_a_step(result.0, result.1, min(forward.resolution.step, backward.resolution.step))
+  claim differ_only_by_resets(result.0, forward.segments)
+  claim differ_only_by_resets(result.1, backward.segments)
   claim are_paired(result.0, result.1, options.match_tolerance)
   claim are_paired(result.1, result.0, options.match_tolerance)
 
@@ -83,12 +94,13 @@ fn paired(
   options: Options,
 ) -> (List<Segment>, List<Segment>) {
   require our_periods.size == forward.segments.size, their_periods.size == backward.segments.size
+  claim have_a_step(result.0, result.1, min(forward.resolution.step, backward.resolution.step))
   claim every i, segment in result.0 {
     if segment.cause is :clock_reset(j) { i > 0 and j > 0 }
   }
 
-  claim differ_only_in_cause(result.0, forward.segments)
-  claim differ_only_in_cause(result.1, backward.segments)
+  claim differ_only_by_resets(result.0, forward.segments)
+  claim differ_only_by_resets(result.1, backward.segments)
   claim are_paired(result.0, result.1, options.match_tolerance)
   claim are_paired(result.1, result.0, options.match_tolerance)
 
@@ -106,6 +118,9 @@ fn paired(
       if segment.cause is :clock_reset(j) { k > 0 and j > 0 }
     }
 
+    invariant differ_only_by_resets(ours, forward.segments)
+      and differ_only_by_resets(theirs, backward.segments)
+    invariant have_a_step(ours, theirs, min(forward.resolution.step, backward.resolution.step))
     invariant has_no_resets(ours, i) and has_no_resets(theirs, unused)
 
     (from, to) = search.candidates(our_periods[i].sent)

@@ -1,6 +1,6 @@
 // Turns a direction's pieces into the segments that the caller sees.
 
-import ./line { Line, Overflow, Point, Wide, narrow }
+import ./line { Line, Overflow, Point, Wide, narrow, unit_drift }
 import ./piece { Piece, end_of, share_out }
 import ./plateau { Resolution }
 
@@ -62,6 +62,10 @@ pub spec fn are_sound(segments: [Segment], points: [Point], count: Int) -> Bool 
 // The segment is that of the piece with this index. Its floor touches one of the piece's points.
 pub spec fn Segment.is_of(self, points: [Point], pieces: [Piece], index: Int) -> Bool {
   0 <= index < pieces.size
+    and pieces[index].from < points.size
+    and (index == 0 or @from == points[pieces[index].from].index)
+    and @floor.time == points[pieces[index].from].time
+    and @floor.drift == pieces[index].drift
     and (any at in pieces[index].from..points.size {
       at < end_of(pieces, index, points.size) and @floor.height(points[at]) == 0
     })
@@ -69,6 +73,48 @@ pub spec fn Segment.is_of(self, points: [Point], pieces: [Piece], index: Int) ->
 
 pub spec fn are_of(segments: [Segment], points: [Point], pieces: [Piece]) -> Bool {
   segments.size == pieces.size and every i, segment in segments { segment.is_of(points, pieces, i) }
+}
+
+// Each shift is measured from the last point before its segment.
+pub spec fn have_true_shifts(segments: [Segment], points: [Point], pieces: [Piece]) -> Bool {
+  every i in 1..min(segments.size, pieces.size) {
+    segments[i].shift == 0
+      or (0 < pieces[i].from <= points.size
+        and is_jump(
+          segments[i].shift,
+          segments[i - 1].floor,
+          points[pieces[i].from - 1].time,
+          segments[i].floor,
+        ))
+  }
+}
+
+// The shift is the change from one floor at `last_time` to the start of the next, less what one of
+// the two would have drifted in between, to the nearest nanosecond. That time is by the sender's
+// clock, unless it went back or ran over twice as far as the receiver's.
+pub spec fn is_jump(shift: Int, before: Line, last_time: Int, after: Line) -> Bool {
+  opaque
+
+  change = after.delay - before.at(last_time)
+  senders = after.time - last_time
+  receivers = senders + change
+  gap = if senders >= 0 and (receivers < 0 or senders <= 2 * receivers) {
+    senders
+  } else {
+    receivers
+  }
+
+  -unit_drift <= 2 * ((change - shift) * unit_drift - gap * before.drift) <= unit_drift
+    or -unit_drift <= 2 * ((change - shift) * unit_drift - gap * after.drift) <= unit_drift
+}
+
+// Only the first is a start, and a route change is no smaller than a step.
+pub spec fn have_fitting_causes(segments: [Segment], step: Int) -> Bool {
+  every i, segment in segments {
+    (segment.cause is :start) == (i == 0)
+      and (i > 0 or segment.shift == 0)
+      and if segment.cause is :route_change { segment.shift.abs() >= max(step, 1) } else { true }
+  }
 }
 
 // Returns a segment for each piece. Together they cover all `count` probes, including the lost
@@ -80,12 +126,16 @@ pub fn of_pieces(
   resolution: Resolution,
 ) -> List<Segment> fails Overflow {
   proved require share_out(pieces, points.size), are_in_order(points, count)
+  claim if succeeds { have_true_shifts(result, points, pieces) }
+  claim if succeeds { have_fitting_causes(result, resolution.step) }
   claim if succeeds { are_of(result, points, pieces) }
   claim if succeeds { are_sound(result, points, count) }
 
   var segments = List<Segment>()
   for i, piece in pieces {
     invariant segments.size == i
+    invariant have_true_shifts(segments, points, pieces)
+    invariant have_fitting_causes(segments, resolution.step)
     invariant every k, segment in segments { segment.is_of(points, pieces, k) }
     invariant if 0 < i < pieces.size and pieces[i].from < points.size {
       cover(segments, points[pieces[i].from].index)
@@ -116,7 +166,8 @@ pub fn of_pieces(
       jump(previous.floor, points[piece.from - 1].time, floor, drift)
     }
 
-    cause: Cause = if i128(shift).abs() >= resolution.step { :route_change } else { :drift_change }
+    is_step = shift != 0 and i128(shift).abs() >= resolution.step
+    cause: Cause = if is_step { :route_change } else { :drift_change }
     segments.push(Segment { from: previous.to, to, floor, cause, shift })
   }
 
@@ -126,6 +177,9 @@ pub fn of_pieces(
 // Returns the change from one floor at `last_time` to the start of the next, less the drift
 // between.
 fn jump(before: Line, last_time: Int, after: Line, drift: line.Drift) -> Int fails Overflow {
+  require drift == before.drift or drift == after.drift
+  claim if succeeds { is_jump(result, before, last_time, after) }
+
   change = after.delay - before.at(last_time)
 
   senders_gap = i128(after.time) - last_time
