@@ -5,7 +5,7 @@ import ./src/ends
 import ./src/line { Overflow, Point }
 import ./src/moments
 import ./src/options { Options }
-import ./src/probes
+import ./src/probes { arrivals_before }
 import ./src/resets
 import ./src/segment { Segment }
 import ./src/spanned
@@ -86,6 +86,30 @@ export fn correct(
     shifts_are_jumps(result.backward, backward_sent, old backward_received)
   }
 
+  claim if succeeds {
+    resets_are_no_later(
+      result.forward,
+      forward_sent,
+      old forward_received,
+      result.backward,
+      backward_sent,
+      old backward_received,
+      options,
+    )
+  }
+
+  claim if succeeds {
+    resets_are_no_later(
+      result.backward,
+      backward_sent,
+      old backward_received,
+      result.forward,
+      forward_sent,
+      old forward_received,
+      options,
+    )
+  }
+
   if forward_sent.size != forward_received.size or backward_sent.size != backward_received.size {
     fail Problem.sizes_differ
   }
@@ -104,6 +128,14 @@ export fn correct(
     proof floors_are_beneath(backward_sent, backward_received, backward.points, backward_segments)
     proof shifts_are_true(forward_sent, forward_received, forward, forward_segments)
     proof shifts_are_true(backward_sent, backward_received, backward, backward_segments)
+    proof resets_are_together(
+      forward_segments, forward_sent, forward_received, forward, backward_segments, backward_sent,
+      backward_received, backward, options,
+    )
+    proof resets_are_together(
+      backward_segments, backward_sent, backward_received, backward, forward_segments, forward_sent,
+      forward_received, forward, options,
+    )
 
     (
       Report { forward: forward_segments, backward: backward_segments },
@@ -149,6 +181,60 @@ spec fn shifts_are_jumps(segments: [Segment], sent: [Int], received: [Int]) -> B
           and segment.is_jump(after.shift, before.floor, sent[last], after.floor)
       })
   }
+}
+
+// Our half of each reset isn't listed after theirs. That is, a probe that arrived within a quarter
+// of a window before ours is no later, by either clock, than one within as much after theirs, given
+// a round trip and the time that a clock was set back.
+spec fn resets_are_no_later(
+  ours: [Segment],
+  sent: [Int],
+  received: [Int],
+  theirs: [Segment],
+  their_sent: [Int],
+  their_received: [Int],
+  options: Options,
+) -> Bool {
+  (margin, slack) = (options.window / 4, options.max_round_trip)
+  sent.size == received.size and their_sent.size == their_received.size and every half in ours {
+    if half.cause is :clock_reset(j) {
+      j < theirs.size and any a in 0..received.size {
+        any b in 0..their_received.size {
+          received[a] != lost
+            and their_received[b] != lost
+            and 0
+              <= arrivals_before(received, half.from) - arrivals_before(received, a) - 1
+              <= margin
+            and 0
+              <= arrivals_before(their_received, b)
+                - arrivals_before(their_received, theirs[j].from)
+              <= margin
+            and sent[a] <= their_received[b] + slack + max(-theirs[j].shift, 0)
+            and received[a] <= their_sent[b] + slack + max(theirs[j].shift, 0)
+        }
+      }
+    }
+  }
+}
+
+proof fn resets_are_together(
+  segments: [Segment],
+  sent: [Int],
+  received: [Int],
+  ours: Direction,
+  their_segments: [Segment],
+  their_sent: [Int],
+  their_received: [Int],
+  theirs: Direction,
+  options: Options,
+) {
+  require ours.is_of(sent, received), theirs.is_of(their_sent, their_received)
+  require resets.differ_only_by_resets(segments, ours.segments)
+  require resets.differ_only_by_resets(their_segments, theirs.segments)
+  require resets.none_is_later(segments, ours, theirs, options)
+  claim resets_are_no_later(
+    segments, sent, received, their_segments, their_sent, their_received, options,
+  )
 }
 
 proof fn shifts_are_true(sent: [Int], received: [Int], direction: Direction, segments: [Segment]) {

@@ -28,7 +28,9 @@ pub type Direction {
   claim segment.have_fitting_causes(@segments, @resolution.step)
 
 pub spec fn Direction.is_of(self, sent: [Int], received: [Int]) -> Bool {
-  @count == sent.size and probes.are_arrivals(@points, sent, received)
+  @count == sent.size
+    and probes.are_arrivals(@points, sent, received)
+    and probes.are_counted(@points, received)
 }
 
 pub spec fn Direction.has_probes_of(self, other: Direction) -> Bool {

@@ -20,13 +20,25 @@ pub spec fn are_arrivals(points: [Point], sent: [Int], received: [Int]) -> Bool 
     })
 }
 
+// Returns how many of the probes before this index arrived.
+pub spec fn arrivals_before(received: [Int], index: Int) -> Int {
+  received[..index.clamp(0, received.size)].count(time => time != lost)
+}
+
+pub spec fn are_counted(points: [Point], received: [Int]) -> Bool {
+  every at, point in points { arrivals_before(received, point.index) == at }
+}
+
 pub fn arrived(sent: [Int], received: [Int]) -> List<Point> fails Overflow {
   require sent.size == received.size
+  claim if succeeds { are_counted(result, received) }
   claim if succeeds { are_arrivals(result, sent, received) }
   claim if succeeds { are_in_order(result, sent.size) }
 
   var points = List<Point>()
   for index, arrival in received {
+    invariant points.size == arrivals_before(received, index) and are_counted(points, received)
+
     if arrival == lost { continue }
     points.push(Point { index, time: sent[index], delay: narrow(i128(arrival) - sent[index]) })
   }

@@ -4,6 +4,7 @@
 import ./direction { Direction }
 import ./line { Line, Point }
 import ./options { Options }
+import ./piece { end_of }
 import ./plateau { Resolution }
 import ./segment { Segment }
 
@@ -41,6 +42,39 @@ pub spec fn have_a_step(ours: [Segment], theirs: [Segment], step: Int) -> Bool {
   }
 }
 
+// Some point among the last few before our segment `i` is no later, by either clock, than one among
+// the first few of their segment `j`, given a round trip and the time that a clock was set back.
+pub spec fn is_no_later(
+  ours: Direction,
+  i: Int,
+  theirs: Direction,
+  j: Int,
+  options: Options,
+) -> Bool {
+  0 <= i < ours.segments.size and 0 <= j < theirs.segments.size and {
+    (our_at, their_at, shift) =
+      (ours.pieces[i].from, theirs.pieces[j].from, theirs.segments[j].shift)
+    any a in max(our_at - 1 - options.window / 4, 0)..our_at {
+      any b in their_at..min(their_at + 1 + options.window / 4, theirs.points.size) {
+        (first, last) = (ours.points[a], theirs.points[b])
+        first.time <= last.time + last.delay + options.max_round_trip + max(-shift, 0)
+          and first.time + first.delay <= last.time + options.max_round_trip + max(shift, 0)
+      }
+    }
+  }
+}
+
+pub spec fn none_is_later(
+  segments: [Segment],
+  ours: Direction,
+  theirs: Direction,
+  options: Options,
+) -> Bool {
+  every i, segment in segments {
+    if segment.cause is :clock_reset(j) { j > 0 and is_no_later(ours, i, theirs, j, options) }
+  }
+}
+
 pub spec fn differ_only_by_resets(a: [Segment], b: [Segment]) -> Bool {
   a.size == b.size and every i in 0..a.size {
     a[i].from == b[i].from
@@ -67,9 +101,11 @@ pub fn marked(
   claim differ_only_by_resets(result.1, backward.segments)
   claim are_paired(result.0, result.1, options.match_tolerance)
   claim are_paired(result.1, result.0, options.match_tolerance)
+  claim none_is_later(result.0, forward, backward, options)
+  claim none_is_later(result.1, backward, forward, options)
 
-  our_periods = periods(forward, i => listed_period(forward, i, options))
-  their_periods = periods(backward, i => listed_period(backward, i, options))
+  our_periods = List.filled_by(forward.segments.size, i => listed_period(forward, i, options))
+  their_periods = List.filled_by(backward.segments.size, i => listed_period(backward, i, options))
   paired(forward, backward, our_periods, their_periods, options)
 }
 
@@ -81,9 +117,17 @@ pub fn suspected(forward: Direction, backward: Direction, options: Options) -> L
     if segment.cause is :clock_reset(j) { i > 0 and 0 < j < backward.segments.size }
   }
 
-  our_periods = periods(forward, i => possible_period(forward, i, options))
-  their_periods = periods(backward, i => possible_period(backward, i, options))
+  our_periods = List.filled_by(forward.segments.size, i => possible_period(forward, i, options))
+  their_periods = List.filled_by(backward.segments.size, i => possible_period(backward, i, options))
   paired(forward, backward, our_periods, their_periods, options).0
+}
+
+spec fn overlap(segments: [Segment], ours: [Period], theirs: [Period]) -> Bool {
+  every i, segment in segments {
+    if segment.cause is :clock_reset(j) {
+      0 < i < ours.size and 0 < j < theirs.size and ours[i].overlaps(theirs[j])
+    }
+  }
 }
 
 fn paired(
@@ -95,10 +139,7 @@ fn paired(
 ) -> (List<Segment>, List<Segment>) {
   require our_periods.size == forward.segments.size, their_periods.size == backward.segments.size
   claim have_a_step(result.0, result.1, min(forward.resolution.step, backward.resolution.step))
-  claim every i, segment in result.0 {
-    if segment.cause is :clock_reset(j) { i > 0 and j > 0 }
-  }
-
+  claim overlap(result.0, our_periods, their_periods)
   claim differ_only_by_resets(result.0, forward.segments)
   claim differ_only_by_resets(result.1, backward.segments)
   claim are_paired(result.0, result.1, options.match_tolerance)
@@ -114,10 +155,7 @@ fn paired(
     invariant unused > 0
       and ours.size == forward.segments.size
       and theirs.size == backward.segments.size
-    invariant every k, segment in ours {
-      if segment.cause is :clock_reset(j) { k > 0 and j > 0 }
-    }
-
+    invariant overlap(ours, our_periods, their_periods)
     invariant differ_only_by_resets(ours, forward.segments)
       and differ_only_by_resets(theirs, backward.segments)
     invariant have_a_step(ours, theirs, min(forward.resolution.step, backward.resolution.step))
@@ -155,28 +193,42 @@ fn are_mirrored(ours: Segment, theirs: Segment, options: Options) -> Bool {
     and (i128(ours.shift) + theirs.shift).abs() <= options.match_tolerance
 }
 
-// Returns a period for each segment. The first has no shift, so its period is empty.
-fn periods(direction: Direction, period: fn(Size) -> Period) -> List<Period> {
-  claim result.size == direction.segments.size
-
+// A direction's first segment has no shift.
+fn Period.empty() -> Period {
   empty = Span { from: i128.max_value(), to: i128.min_value() }
-  List.filled_by(direction.segments.size, i => {
-    if i == 0 { Period { sent: empty, received: empty } } else { period(i) }
-  })
+  Period { sent: empty, received: empty }
 }
 
 fn listed_period(direction: Direction, index: Size, options: Options) -> Period {
-  require 0 < index < direction.segments.size
+  require index < direction.segments.size
+  claim index == 0 or result.is_listed(direction, index, options)
 
+  if index == 0 { return Period.empty() }
   shift = direction.segments[index].shift
   Period(direction.points_in(index - 1), direction.points_in(index), shift, options)
+}
+
+// The period runs from a point just before the segment with this index to one just after its start.
+spec fn Period.is_listed(self, direction: Direction, index: Int, options: Options) -> Bool {
+  0 < index < direction.segments.size and {
+    (at, shift) = (direction.pieces[index].from, direction.segments[index].shift)
+    first = direction.points[max(at - 1 - options.window / 4, direction.pieces[index - 1].from)]
+    last = direction.points[
+      min(at + options.window / 4, end_of(direction.pieces, index, direction.points.size) - 1)
+    ]
+    @sent.from == first.time
+      and @received.from == first.time + first.delay
+      and @sent.to == last.time + options.max_round_trip + max(shift, 0)
+      and @received.to == last.time + last.delay + options.max_round_trip + max(-shift, 0)
+  }
 }
 
 // Congestion can hide a step, so all that's known is that it came after the last probe on the old
 // floor, and before the first on the new one.
 fn possible_period(direction: Direction, index: Size, options: Options) -> Period {
-  require 0 < index < direction.segments.size
+  require index < direction.segments.size
 
+  if index == 0 { return Period.empty() }
   before = direction.segments[index - 1]
   after = direction.segments[index]
   earlier = direction.points_in(index - 1)
