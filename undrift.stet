@@ -5,7 +5,7 @@ import ./src/ends
 import ./src/line { Overflow, Point }
 import ./src/moments
 import ./src/options { Options }
-import ./src/probes { arrivals_before }
+import ./src/probes { are_ordinary, arrivals_before }
 import ./src/resets
 import ./src/segment { Segment }
 import ./src/spanned
@@ -38,6 +38,12 @@ export fn correct(
   claim never panics
   claim terminates
   claim (fails :sizes_differ) == not sizes_agree
+  claim if are_ordinary(forward_sent, old forward_received)
+      and are_ordinary(backward_sent, old backward_received)
+      and options.max_drift_ppm <= 10_000 {
+    succeeds
+  }
+
   claim if fails {
     forward_received == old forward_received and backward_received == old backward_received
   }
@@ -110,6 +116,9 @@ export fn correct(
     )
   }
 
+  claim if succeeds { drift_within(result.forward, options.max_drift_ppm) }
+  claim if succeeds { drift_within(result.backward, options.max_drift_ppm) }
+
   if forward_sent.size != forward_received.size or backward_sent.size != backward_received.size {
     fail Problem.sizes_differ
   }
@@ -128,6 +137,8 @@ export fn correct(
     proof floors_are_beneath(backward_sent, backward_received, backward.points, backward_segments)
     proof shifts_are_true(forward_sent, forward_received, forward, forward_segments)
     proof shifts_are_true(backward_sent, backward_received, backward, backward_segments)
+    proof drifts_are_limited(forward, forward_segments, options)
+    proof drifts_are_limited(backward, backward_segments, options)
     proof resets_are_together(
       forward_segments, forward_sent, forward_received, forward, backward_segments, backward_sent,
       backward_received, backward, options,
@@ -165,6 +176,11 @@ spec fn is_corrected(delays: [Int], sent: [Int], received: [Int], segments: [Seg
       probes.are_heights(delays, sent, received, each)
         and any i in each.from..each.to { delays[i] == 0 }
     }
+}
+
+// No floor is steeper than the caller allows, so a faster rise is never removed as drift.
+spec fn drift_within(segments: [Segment], ppm: Int) -> Bool {
+  every each in segments { each.floor.drift.abs() * 1_000_000 <= ppm * unit_drift }
 }
 
 // Each segment but the first starts at a probe that arrived. Unless its shift is 0, that's the jump
@@ -255,6 +271,14 @@ proof fn shifts_are_true(sent: [Int], received: [Int], direction: Direction, seg
           segments[k].floor,
         ))
   }
+}
+
+proof fn drifts_are_limited(direction: Direction, segments: [Segment], options: Options) {
+  require direction.limit == options.drift_limit()
+  require resets.differ_only_by_resets(segments, direction.segments)
+  claim drift_within(segments, options.max_drift_ppm)
+
+  prove every i, each in segments { each.floor.drift == direction.pieces[i].drift }
 }
 
 proof fn floors_are_beneath(sent: [Int], received: [Int], points: [Point], segments: [Segment]) {

@@ -37,3 +37,15 @@ test "an overflow in either direction changes neither" {
   expect correct(sent, edit bad, [1, 2], edit good) fails :overflow
   expect good == [10, 25] and bad == received
 }
+
+test "a clock can be set from 1970 to 2065, or back" {
+  latest = 3_000_000_000 * second - 200 * second
+  (early, late) = each((0, latest), (latest, 0))
+  near = List.filled_by(200, i => 1_800_000_000 * second + i * second)
+  far = List.filled_by(200, i => i * second + if i < 100 { early } else { late })
+  var forward = copy far, backward = copy near
+  report = correct(near, edit forward, far, edit backward)
+
+  expect report.forward[1].cause == :clock_reset(1) and report.forward[1].shift == late - early
+  expect (forward + backward).all(delay => delay == 0)
+}

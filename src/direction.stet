@@ -1,8 +1,8 @@
 // All that's known about one direction before its steps are compared with the other's.
 
-import ./line { Overflow, Point }
+import ./line { DriftLimit, Overflow, Point, are_ordinary, is_gentle }
 import ./options { Options }
-import ./piece { Piece, end_of, share_out }
+import ./piece { Piece, end_of, keep_to, share_out }
 import ./plateau { Resolution, Survey }
 import ./probes
 import ./queues
@@ -17,12 +17,14 @@ pub type Direction {
   pub readonly count: Size,
   pub readonly points: List<Point>,
   pub readonly resolution: Resolution,
+  pub readonly limit: DriftLimit,
   pub readonly pieces: List<Piece>,
   pub readonly segments: List<Segment>,
 }
   claim segment.are_in_order(@points, @count)
   claim segment.are_sound(@segments, @points, @count)
-  claim share_out(@pieces, @points.size)
+  claim share_out(@pieces, @points.size) and keep_to(@pieces, @limit)
+  claim if are_ordinary(@points, @limit) { segment.have_ordinary_floors(@segments) }
   claim segment.are_of(@segments, @points, @pieces)
   claim segment.have_true_shifts(@segments, @points, @pieces)
   claim segment.have_fitting_causes(@segments, @resolution.step)
@@ -34,8 +36,13 @@ pub spec fn Direction.is_of(self, sent: [Int], received: [Int]) -> Bool {
 }
 
 pub spec fn Direction.has_probes_of(self, other: Direction) -> Bool {
-  @count == other.count and @points == other.points and @resolution == other.resolution
+  @count == other.count
+    and @points == other.points
+    and @resolution == other.resolution
+    and @limit == other.limit
 }
+
+pub spec fn Direction.is_ordinary(self) -> Bool { are_ordinary(@points, @limit) }
 
 // Returns the forward direction and the backward one. Each helps to tell the other's floors.
 pub fn measure(
@@ -46,6 +53,13 @@ pub fn measure(
   options: Options,
 ) -> (Direction, Direction) fails Overflow {
   require forward_sent.size == forward_received.size, backward_sent.size == backward_received.size
+  claim if succeeds { result.0.limit == options.drift_limit() == result.1.limit }
+  claim if probes.are_ordinary(forward_sent, forward_received)
+      and probes.are_ordinary(backward_sent, backward_received)
+      and is_gentle(options.drift_limit()) {
+    succeeds and result.0.is_ordinary() and result.1.is_ordinary()
+  }
+
   claim if succeeds {
     min(result.0.resolution.step, result.1.resolution.step) >= options.min_step
   }
@@ -62,10 +76,17 @@ pub fn measure(
   )
 }
 
-type Layout { resolution: Resolution, pieces: List<Piece> }
+type Layout { resolution: Resolution, limit: DriftLimit, pieces: List<Piece> }
+  claim keep_to(@pieces, @limit)
 
 fn layouts(forward_points: [Point], backward_points: [Point], options: Options) -> (Layout, Layout)
     fails Overflow {
+  claim if succeeds { result.0.limit == options.drift_limit() == result.1.limit }
+  claim if are_ordinary(forward_points, options.drift_limit())
+      and are_ordinary(backward_points, 0) {
+    succeeds
+  }
+
   claim if succeeds {
     min(result.0.resolution.step, result.1.resolution.step) >= options.min_step
   }
@@ -92,34 +113,43 @@ fn layouts(forward_points: [Point], backward_points: [Point], options: Options) 
   forward = Survey.new(forward_points, forward_resolution, forward_legs, options)
   backward = Survey.new(backward_points, backward_resolution, backward_legs, options)
   (
-    layout(forward, queues.floors(forward, backward, forward_ranks), options),
-    layout(backward, queues.floors(backward, forward, backward_ranks), options),
+    layout(forward, queues.floors(forward, backward, forward_ranks)),
+    layout(backward, queues.floors(backward, forward, backward_ranks)),
   )
 }
 
-fn layout(take survey: Survey, floors: [Size], options: Options) -> Layout fails Overflow {
-  claim if succeeds { result.resolution == old survey.resolution }
+fn layout(take survey: Survey, floors: [Size]) -> Layout fails Overflow {
+  claim if succeeds {
+    result.resolution == old survey.resolution and result.limit == old survey.limit
+  }
+
+  claim if are_ordinary(old survey.points, old survey.limit) { succeeds }
   claim if succeeds { share_out(result.pieces, old survey.points.size) }
 
   survey.keep_floors(floors)
   survey.keep_trusted()
-  Layout { resolution: survey.resolution, pieces: piece.divide(survey, options) }
+  Layout { resolution: survey.resolution, limit: survey.limit, pieces: piece.divide(survey) }
 }
 
 fn Direction.new(count: Size, take points: List<Point>, take layout: Layout) -> Direction
     fails Overflow {
   proved require segment.are_in_order(points, count), share_out(layout.pieces, points.size)
-  claim if succeeds { result.resolution == old layout.resolution }
+  claim if succeeds {
+    result.resolution == old layout.resolution and result.limit == old layout.limit
+  }
+
+  claim if are_ordinary(old points, old layout.limit) { succeeds }
   claim if succeeds { result.count == count and result.points == old points }
 
-  Layout { resolution, pieces } = take layout
+  Layout { resolution, limit, pieces } = take layout
   segments = segment.of_pieces(points, count, pieces, resolution)
-  Direction { count, points, resolution, pieces, segments }
+  Direction { count, points, resolution, limit, pieces, segments }
 }
 
 // Returns a copy in which the piece with this index ends early, and a new one starts at point `at`.
 pub fn Direction.split(self, index: Size, at: Size) -> Direction fails Overflow {
   require index < @pieces.size, @pieces[index].from < at < end_of(@pieces, index, @points.size)
+  claim if @is_ordinary() { succeeds }
   claim if succeeds { result.segments.size == @segments.size + 1 }
   claim if succeeds { result.has_probes_of(self) }
 
@@ -130,7 +160,8 @@ pub fn Direction.split(self, index: Size, at: Size) -> Direction fails Overflow 
 }
 
 pub fn Direction.set_pieces(edit self, take pieces: List<Piece>) fails Overflow {
-  proved require share_out(pieces, @points.size)
+  proved require share_out(pieces, @points.size), keep_to(pieces, @limit)
+  claim if @is_ordinary() { succeeds }
   claim @has_probes_of(old self)
 
   if pieces == @pieces { return }

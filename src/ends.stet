@@ -12,6 +12,7 @@ import ./segment { Segment }
 
 // Splits our first and last segments, wherever that mirrors a step of theirs that has no match yet.
 pub fn add_hidden_resets(edit ours: Direction, theirs: Direction, options: Options) fails Overflow {
+  claim if ours.is_ordinary() { succeeds }
   claim ours.has_probes_of(old ours)
 
   if ours.segments.is_empty() or theirs.segments.size < 2 { return }
@@ -22,6 +23,7 @@ pub fn add_hidden_resets(edit ours: Direction, theirs: Direction, options: Optio
 fn with_raised_start(ours: Direction, theirs: Direction, options: Options) -> Direction?
     fails Overflow {
   require ours.segments.size > 0, theirs.segments.size >= 2
+  claim if ours.is_ordinary() { succeeds }
   claim if succeeds and result is some(split) {
     split.has_probes_of(ours) and split.segments.size > 0
   }
@@ -41,16 +43,17 @@ fn with_raised_start(ours: Direction, theirs: Direction, options: Options) -> Di
 fn with_raised_end(ours: Direction, theirs: Direction, options: Options) -> Direction?
     fails Overflow {
   require ours.segments.size > 0, theirs.segments.size >= 2
+  claim if ours.is_ordinary() { succeeds }
   claim if succeeds and result is some(split) {
     split.has_probes_of(ours) and split.segments.size > 0
   }
 
   (last, their_last) = (ours.segments.size - 1, theirs.segments.size - 1)
-  fall = -i128(theirs.segments[their_last].shift)
-  if fall <= 0 or (last > 0 and is_reset(ours, last, theirs, their_last, options)) { return none }
+  fall = theirs.segments[their_last].shift
+  if fall >= 0 or (last > 0 and is_reset(ours, last, theirs, their_last, options)) { return none }
 
   segment = ours.segments[last]
-  level = least_height(ours, segment, line.narrow(fall))
+  level = least_height(ours, segment, fall)
   points = ours.points_in(last)
   last_low = try points.find_last_where(point => segment.floor.height(point) < level)
   if last_low == points.size - 1 { return none }
@@ -59,8 +62,11 @@ fn with_raised_end(ours: Direction, theirs: Direction, options: Options) -> Dire
   if is_reset(split, last + 1, theirs, their_last, options) { split } else { none }
 }
 
-// Returns how low a point can be if a reset has raised it by `shift`. If the sender's clock was the
-// one that jumped, the floor is read at the wrong time, and is off by that much drift.
+// Returns how low a point can be if a reset has raised it by the size of `shift`. If the sender's
+// clock was the one that jumped, the floor is read at the wrong time, and is off by that much
+// drift.
 fn least_height(ours: Direction, segment: Segment, shift: Int) -> i128 {
-  shift - ours.resolution.band() - line.drift_between(segment.floor.drift, 0, shift).abs()
+  i128(shift).abs()
+    - ours.resolution.band()
+    - line.drift_between(segment.floor.drift, 0, shift).abs()
 }

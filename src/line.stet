@@ -27,6 +27,25 @@ pub type DriftLimit = Int where 0 <= it <= unit_drift
 // The delay that a probe would have had with no queueing. It's `delay` for one sent at `time`.
 pub data Line { time: Int, delay: Int, drift: Drift }
 
+// Times from 0 up to this never overflow. As a Unix time, it's in the year 2065.
+pub const latest_ordinary = 3_000_000_000_000_000_000
+
+pub spec fn is_ordinary(time: Int) -> Bool { 0 <= time <= latest_ordinary }
+
+// A steeper line could leave 64 bits within that time.
+pub spec fn is_gentle(drift: Int) -> Bool { -unit_drift <= 100 * drift <= unit_drift }
+
+// No line beneath these points can overflow, if it keeps to this drift.
+pub spec fn are_ordinary(points: [Point], drift: Int) -> Bool {
+  is_gentle(drift) and every point in points {
+    is_ordinary(point.time) and is_ordinary(point.time + point.delay)
+  }
+}
+
+pub spec fn Line.is_ordinary(self) -> Bool {
+  is_ordinary(@time) and is_gentle(@drift) and 100 * @delay.abs() <= 102 * latest_ordinary
+}
+
 pub fn narrow(value: i128) -> Int fails Overflow { Int.of(value) else fail Overflow {} }
 
 // Returns `to - from` for estimates, which needn't be exact when it's huge.
@@ -36,6 +55,7 @@ pub fn difference(from: Int, to: Int) -> F64 {
 
 // Returns how much a delay drifts between two times, to the nearest nanosecond.
 pub fn drift_between(drift: Drift, from: Int, to: Int) -> i128 {
+  claim if is_gentle(drift) { 100 * (result.abs() - 1) <= (to - from).abs() }
   claim result.abs() <= (to - from).abs()
   claim -unit_drift <= 2 * (result * unit_drift - (to - from) * drift) <= unit_drift
 
@@ -66,6 +86,8 @@ pub fn Line.clearance(self, points: [Point]) -> i128 {
 // that leaves the least total height.
 pub fn fit(points: [Point], limit: DriftLimit) -> Line fails Overflow {
   require points.size > 0
+  claim if succeeds { result.drift.abs() <= limit }
+  claim if are_ordinary(points, limit) { succeeds }
   claim if succeeds { result.rests_on(points) }
 
   // The total height only grows on either side of the best slope, so the nearest allowed one wins.
@@ -75,6 +97,7 @@ pub fn fit(points: [Point], limit: DriftLimit) -> Line fails Overflow {
 // Returns the highest line with this drift that has no point below it.
 pub fn beneath(points: [Point], drift: Drift) -> Line fails Overflow {
   require points.size > 0
+  claim if are_ordinary(points, drift) { succeeds and result.is_ordinary() }
   claim if succeeds { result.time == points[0].time and result.drift == drift }
   claim if succeeds {
     every point in points { result.height(point) >= 0 }
@@ -91,6 +114,8 @@ pub fn beneath(points: [Point], drift: Drift) -> Line fails Overflow {
 // The total height is least for the line that's highest at the points' mean time, which is the
 // edge of the lower hull that spans that time.
 fn best_slope(points: [Point]) -> i128 fails Overflow {
+  claim if are_ordinary(points, 0) { succeeds }
+
   hull = lower_hull(points)
   var total_time: i128 = 0
   for point in points { total_time += point.time }
@@ -112,6 +137,7 @@ spec fn go_right(points: [Point]) -> Bool {
 
 // Returns the corners of the lower convex hull, from left to right.
 fn lower_hull(points: [Point]) -> List<Point> fails Overflow {
+  claim if are_ordinary(points, 0) { succeeds and are_ordinary(result, 0) }
   claim if succeeds { go_right(result) }
 
   // Send times only go backward where the sender's clock was set back.
@@ -124,10 +150,12 @@ fn lower_hull(points: [Point]) -> List<Point> fails Overflow {
 
 fn hull_of_sorted(points: [Point]) -> List<Point> fails Overflow {
   proved require every i in 1..points.size { points[i - 1].time <= points[i].time }
+  claim if are_ordinary(points, 0) { succeeds and are_ordinary(result, 0) }
   claim if succeeds { go_right(result) }
 
   var hull = List<Point>()
   for at, point in points {
+    invariant if are_ordinary(points, 0) { are_ordinary(hull, 0) }
     invariant go_right(hull)
     invariant every corner in hull { at > 0 and corner.time <= points[at - 1].time }
 
@@ -137,6 +165,7 @@ fn hull_of_sorted(points: [Point]) -> List<Point> fails Overflow {
     }
 
     while hull.size >= 2 and not bends_up(hull[hull.size - 2], hull[hull.size - 1], point) {
+      invariant if are_ordinary(points, 0) { are_ordinary(hull, 0) }
       invariant go_right(hull)
       invariant every corner in hull { corner.time < point.time }
 

@@ -8,12 +8,13 @@ import ./direction { Direction }
 import ./jumps
 import ./line { Line, Overflow, Point }
 import ./options { Options }
-import ./piece { Piece, end_of, share_out }
+import ./piece { Piece, end_of, keep_to, share_out }
 import ./plateau { Resolution }
 import ./resets
 import ./timeline { moment }
 
 pub fn align(edit forward: Direction, edit backward: Direction, options: Options) fails Overflow {
+  claim if forward.is_ordinary() and backward.is_ordinary() { succeeds }
   claim forward.has_probes_of(old forward), backward.has_probes_of(old backward)
 
   // Until it's in place, a half may have points that sink its floor by as much as a band.
@@ -23,6 +24,7 @@ pub fn align(edit forward: Direction, edit backward: Direction, options: Options
 
   var ours = forward.pieces, theirs = backward.pieces
   for i, segment in segments {
+    invariant keep_to(ours, forward.limit) and keep_to(theirs, backward.limit)
     invariant ours.size == forward.pieces.size and share_out(ours, forward.points.size)
     invariant theirs.size == backward.pieces.size and share_out(theirs, backward.points.size)
 

@@ -1,7 +1,6 @@
 // Shares out the points that lie between plateaus, so that every point belongs to one floor.
 
-import ./line { Drift, Line, Overflow, Point }
-import ./options { Options }
+import ./line { Drift, Line, Overflow, Point, are_ordinary }
 import ./plateau { Plateau, Resolution, Survey }
 
 // A queue is smooth if it has at least this many points for each jump.
@@ -27,19 +26,25 @@ pub spec fn share_out(pieces: [Piece], count: Int) -> Bool {
   start_in(pieces, 0, count) and if pieces.size == 0 { count == 0 } else { pieces[0].from == 0 }
 }
 
+pub spec fn keep_to(pieces: [Piece], limit: Int) -> Bool {
+  every piece in pieces { piece.drift.abs() <= limit }
+}
+
 // Returns the point after the last one in the piece with this index.
 pub fn end_of(pieces: [Piece], index: Size, count: Size) -> Size {
   if index + 1 < pieces.size { pieces[index + 1].from } else { count }
 }
 
-pub fn divide(survey: Survey, options: Options) -> List<Piece> fails Overflow {
+pub fn divide(survey: Survey) -> List<Piece> fails Overflow {
+  claim if succeeds { keep_to(result, survey.limit) }
+  claim if are_ordinary(survey.points, survey.limit) { succeeds }
   claim if succeeds { share_out(result, survey.points.size) }
 
   (points, resolution, plateaus) = (survey.points, survey.resolution, survey.plateaus[..])
   if points.is_empty() { return [] }
 
   [first, ..] =
-    plateaus else return [Piece { from: 0, drift: line.fit(points, options.drift_limit()).drift }]
+    plateaus else return [Piece { from: 0, drift: line.fit(points, survey.limit).drift }]
 
   // Queueing can't put a point under a floor, so a dip is a piece however brief it is.
   var pieces: List<Piece> = [Piece { from: 0, drift: first.floor.drift }]
@@ -47,7 +52,7 @@ pub fn divide(survey: Survey, options: Options) -> List<Piece> fails Overflow {
   if start > 0 { pieces.push(Piece { from: start, drift: first.floor.drift }) }
 
   for i in 1..plateaus.size {
-    invariant pieces.size > 0 and pieces[0].from == 0
+    invariant pieces.size > 0 and pieces[0].from == 0 and keep_to(pieces, survey.limit)
     invariant start_in(pieces, 0, plateaus[i - 1].from + 1)
 
     pieces.extend(pieces_between(points, plateaus[i - 1], plateaus[i], resolution))
@@ -67,6 +72,7 @@ fn pieces_between(
   resolution: Resolution,
 ) -> List<Piece> {
   require 0 < left.to <= right.from < points.size
+  claim keep_to(result, max(left.floor.drift.abs(), right.floor.drift.abs()))
   claim start_in(result, left.to, right.from + 1)
 
   left_end = reach_forward(points, left, right.from, resolution)

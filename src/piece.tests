@@ -1,8 +1,6 @@
 import ./traces { alone, drifting, ms }
 
-fn starts(points: [Point]) -> List<Int> {
-  divide(alone(points), Options {}).map(piece => piece.from)
-}
+fn starts(points: [Point]) -> List<Int> { divide(alone(points)).map(piece => piece.from) }
 
 test "a step is cut at the exact probe, wherever it falls in a window" {
   shift = each(-20 * ms, -ms, ms, 20 * ms)

@@ -4,7 +4,7 @@
 // to the line beneath it. Congestion spoils that, and so does a step. Neighboring steady windows
 // that share a line make up a *plateau*, along with whatever congestion lies between them.
 
-import ./line { DriftLimit, Line, Overflow, Point, Wide, fit }
+import ./line { DriftLimit, Line, Overflow, Point, Wide, are_ordinary, fit }
 import ./options { Nanoseconds, Options, window_parts }
 import ./quiet { RoundTrips }
 
@@ -44,6 +44,10 @@ pub spec fn are_in_order(plateaus: [Plateau], count: Int) -> Bool {
     plateaus[i].from < plateaus[i].to <= count
       and every j in 0..i { plateaus[j].to <= plateaus[i].from }
   }
+}
+
+pub spec fn keep_to(plateaus: [Plateau], limit: Int) -> Bool {
+  every plateau in plateaus { plateau.floor.drift.abs() <= limit }
 }
 
 // They're in order, and each is a single window whose floor touches one of its points.
@@ -92,6 +96,7 @@ pub fn resolution(
   options: Options,
 ) -> Resolution fails Overflow {
   proved require trips.count() == points.size
+  claim if are_ordinary(points, options.drift_limit()) { succeeds }
   claim if succeeds { result.step >= options.min_step }
 
   var samples = List<Roughness>()
@@ -118,6 +123,7 @@ pub fn resolution(
 // window rough, and can make a noisy one smooth by giving all of its lowest delays the same value.
 fn unevenness(window: [Point], tick: Nanoseconds, options: Options) -> Roughness fails Overflow {
   require window.size > 0
+  claim if are_ordinary(window, options.drift_limit()) { succeeds }
 
   floor = fit(window, options.drift_limit())
   if tick == 0 { return roughness(window, floor) }
@@ -133,14 +139,15 @@ pub type Survey {
   pub readonly plateaus: List<Plateau>,
   windows: List<Plateau>,
   window: Int,
-  limit: DriftLimit,
+  pub readonly limit: DriftLimit,
 }
+  claim keep_to(@windows, @limit) and keep_to(@plateaus, @limit)
   claim are_windows(@windows, @points)
   claim are_in_order(@plateaus, @points.size)
   claim @plateaus.sum(plateau => plateau.windows) == @windows.size
 
 pub spec fn Survey.has_probes_of(self, other: Survey) -> Bool {
-  @points == other.points and @resolution == other.resolution
+  @points == other.points and @resolution == other.resolution and @limit == other.limit
 }
 
 // Each leg counts as a steady window, and others are looked for between them.
@@ -151,10 +158,14 @@ pub fn Survey.new(
   options: Options,
 ) -> Survey fails Overflow {
   proved require are_windows(legs, points)
+  proved require keep_to(legs, options.drift_limit())
+  claim if succeeds { result.limit == options.drift_limit() }
+  claim if are_ordinary(points, options.drift_limit()) { succeeds }
   claim if succeeds { result.points == points and result.resolution == resolution }
 
   var windows = List<Plateau>(), done = 0
   for i, leg in legs {
+    invariant keep_to(windows, options.drift_limit())
     invariant done == if i == 0 { 0 } else { legs[i - 1].to }
     invariant are_windows(windows, points) and every window in windows { window.to <= done }
 
@@ -172,6 +183,7 @@ pub fn Survey.new(
 // Drops all but the plateaus with these indexes. The others are queues, whose shallow ends may have
 // been joined to the floors beside them, so those windows are dropped too.
 pub fn Survey.keep_floors(edit self, indexes: [Size]) fails Overflow {
+  claim if are_ordinary(@points, @limit) { succeeds }
   claim @has_probes_of(old self)
 
   if indexes.size == @plateaus.size { return }
@@ -180,7 +192,7 @@ pub fn Survey.keep_floors(edit self, indexes: [Size]) fails Overflow {
   var kept = List<Plateau>(), done = 0
   for i, plateau in @plateaus {
     invariant done == @plateaus[..i].sum(each => each.windows)
-    invariant are_windows(kept, @points)
+    invariant are_windows(kept, @points) and keep_to(kept, @limit)
     invariant every window in kept { done > 0 and window.to <= @windows[done - 1].to }
 
     own = @windows[done..done + plateau.windows]
@@ -207,7 +219,8 @@ pub fn Survey.keep_floors(edit self, indexes: [Size]) fails Overflow {
 
 // The plateaus on either side of one that was dropped may share a line.
 fn Survey.rejoin(edit self, take windows: List<Plateau>) fails Overflow {
-  proved require are_windows(windows, @points)
+  proved require are_windows(windows, @points), keep_to(windows, @limit)
+  claim if are_ordinary(@points, @limit) { succeeds }
   claim @has_probes_of(old self)
 
   @plateaus = join_all(@points, windows, @resolution, @limit)
@@ -216,12 +229,13 @@ fn Survey.rejoin(edit self, take windows: List<Plateau>) fails Overflow {
 
 // Drops the plateaus that may be steady by chance, unless there are no others.
 pub fn Survey.keep_trusted(edit self) fails Overflow {
+  claim if are_ordinary(@points, @limit) { succeeds }
   claim @has_probes_of(old self)
 
   var trusted = List<Plateau>(), done = 0
   for i, plateau in @plateaus {
     invariant done == @plateaus[..i].sum(each => each.windows)
-    invariant are_windows(trusted, @points)
+    invariant are_windows(trusted, @points) and keep_to(trusted, @limit)
     invariant every window in trusted { done > 0 and window.to <= @windows[done - 1].to }
 
     own = @windows[done..done + plateau.windows]
@@ -288,13 +302,15 @@ fn steady_windows(
   resolution: Resolution,
   options: Options,
 ) -> List<Plateau> fails Overflow {
+  claim if succeeds { keep_to(result, options.drift_limit()) }
+  claim if are_ordinary(points, options.drift_limit()) { succeeds }
   claim if succeeds {
     are_windows(result, points) and every window in result { start <= window.from }
   }
 
   var windows = List<Plateau>(), from: Int = start
   while points.size - from >= options.window {
-    invariant start <= from
+    invariant start <= from and keep_to(windows, options.drift_limit())
     invariant are_windows(windows, points)
     invariant every window in windows { start <= window.from and window.to <= from }
 
@@ -317,14 +333,16 @@ fn join_all(
   resolution: Resolution,
   limit: DriftLimit,
 ) -> List<Plateau> fails Overflow {
-  proved require are_windows(windows, points)
+  proved require are_windows(windows, points), keep_to(windows, limit)
+  claim if are_ordinary(points, limit) { succeeds }
+  claim if succeeds { keep_to(result, limit) }
   claim if succeeds { are_in_order(result, points.size) }
   claim if succeeds { result.sum(plateau => plateau.windows) == windows.size }
 
   var plateaus = List<Plateau>(), done = 0
   while done < windows.size {
     invariant done == plateaus.sum(each => each.windows) and 0 <= done <= windows.size
-    invariant are_in_order(plateaus, points.size)
+    invariant are_in_order(plateaus, points.size) and keep_to(plateaus, limit)
     invariant every each in plateaus { done > 0 and each.to <= windows[done - 1].to }
     decreases windows.size - done
 
@@ -353,13 +371,17 @@ fn longest_plateau(
   limit: DriftLimit,
 ) -> Plateau fails Overflow {
   require windows.size > 0
-  proved require are_windows(windows, points)
-  claim if succeeds { result.joins_first(windows, points) }
+  proved require are_windows(windows, points), keep_to(windows, limit)
+  claim if are_ordinary(points, limit) { succeeds }
+  claim if succeeds {
+    result.joins_first(windows, points) and result.floor.drift.abs() <= limit
+  }
 
   var plateau = windows[0], too_many = windows.size + 1
   while plateau.windows + 1 < too_many {
     invariant plateau.joins_first(windows, points)
       and plateau.windows < too_many <= windows.size + 1
+    invariant plateau.floor.drift.abs() <= limit
     decreases too_many - plateau.windows
 
     trial = if too_many > windows.size {
@@ -387,8 +409,11 @@ fn joined(
 ) -> Plateau? fails Overflow {
   require windows.size > 0
   proved require are_windows(windows, points)
+  claim if are_ordinary(points, limit) { succeeds }
   claim if succeeds and result is some(plateau) {
-    plateau.windows == windows.size and plateau.joins_first(windows, points)
+    plateau.windows == windows.size
+      and plateau.joins_first(windows, points)
+      and plateau.floor.drift.abs() <= limit
   }
 
   (from, to) = (windows[0].from, windows[windows.size - 1].to)
@@ -410,7 +435,9 @@ fn joined(
 // Drops the raised points at each end, since they may be on the other side of a step.
 fn Plateau.trimmed(self, points: [Point], resolution: Resolution) -> Plateau {
   proved require @lies_on(points)
-  claim @from <= result.from < result.to <= @to and result.windows == @windows
+  claim @from <= result.from < result.to <= @to
+    and result.windows == @windows
+    and result.floor == @floor
 
   // Legs keep more of theirs, since the next leg's floor would have to sink to take them in.
   most = resolution.band() + if @is_traced { resolution.jitter() } else { 0 }

@@ -1,10 +1,17 @@
 // Goes from the caller's arrays to points, and from segments back to an array.
 
-import ./line { Overflow, Point, narrow }
-import ./segment { Segment, are_in_order, cover }
+import ./line { Overflow, Point, is_ordinary, narrow }
+import ./segment { Segment, are_in_order, cover, have_ordinary_floors }
 
 // The receive time of a probe that never arrived.
 pub const lost = Int.min_value()
+
+// The probes that arrived were sent and received at ordinary times.
+pub spec fn are_ordinary(sent: [Int], received: [Int]) -> Bool {
+  sent.size == received.size and every i in 0..received.size {
+    received[i] == lost or (is_ordinary(sent[i]) and is_ordinary(received[i]))
+  }
+}
 
 // The points are exactly the probes that arrived.
 pub spec fn are_arrivals(points: [Point], sent: [Int], received: [Int]) -> Bool {
@@ -31,6 +38,7 @@ pub spec fn are_counted(points: [Point], received: [Int]) -> Bool {
 
 pub fn arrived(sent: [Int], received: [Int]) -> List<Point> fails Overflow {
   require sent.size == received.size
+  claim if are_ordinary(sent, received) { succeeds and line.are_ordinary(result, 0) }
   claim if succeeds { are_counted(result, received) }
   claim if succeeds { are_arrivals(result, sent, received) }
   claim if succeeds { are_in_order(result, sent.size) }
@@ -68,6 +76,7 @@ pub fn queueing(sent: [Int], received: [Int], segments: [Segment]) -> List<Int> 
   require sent.size == received.size
   proved require cover(segments, received.size)
   proved require are_above_floors(sent, received, segments)
+  claim if are_ordinary(sent, received) and have_ordinary_floors(segments) { succeeds }
   claim if succeeds { result.size == received.size }
   claim if succeeds {
     every i in 0..received.size { received[i] == lost or result[i] >= 0 }

@@ -1,6 +1,8 @@
 // Turns a direction's pieces into the segments that the caller sees.
 
-import ./line { Line, Overflow, Point, Wide, narrow, unit_drift }
+import ./line {
+  Line, Overflow, Point, Wide, are_ordinary, is_gentle, is_ordinary, narrow, unit_drift,
+}
 import ./piece { Piece, end_of, share_out }
 import ./plateau { Resolution }
 
@@ -117,6 +119,10 @@ pub spec fn have_fitting_causes(segments: [Segment], step: Int) -> Bool {
   }
 }
 
+pub spec fn have_ordinary_floors(segments: [Segment]) -> Bool {
+  every segment in segments { segment.floor.is_ordinary() }
+}
+
 // Returns a segment for each piece. Together they cover all `count` probes, including the lost
 // ones.
 pub fn of_pieces(
@@ -126,6 +132,9 @@ pub fn of_pieces(
   resolution: Resolution,
 ) -> List<Segment> fails Overflow {
   proved require share_out(pieces, points.size), are_in_order(points, count)
+  spec are_all_ordinary = are_ordinary(points, 0)
+    and every piece in pieces { is_gentle(piece.drift) }
+  claim if are_all_ordinary { succeeds and have_ordinary_floors(result) }
   claim if succeeds { have_true_shifts(result, points, pieces) }
   claim if succeeds { have_fitting_causes(result, resolution.step) }
   claim if succeeds { are_of(result, points, pieces) }
@@ -134,6 +143,7 @@ pub fn of_pieces(
   var segments = List<Segment>()
   for i, piece in pieces {
     invariant segments.size == i
+    invariant if are_all_ordinary { have_ordinary_floors(segments) }
     invariant have_true_shifts(segments, points, pieces)
     invariant have_fitting_causes(segments, resolution.step)
     invariant every k, segment in segments { segment.is_of(points, pieces, k) }
@@ -178,6 +188,7 @@ pub fn of_pieces(
 // between.
 fn jump(before: Line, last_time: Int, after: Line, drift: line.Drift) -> Int fails Overflow {
   require drift == before.drift or drift == after.drift
+  claim if before.is_ordinary() and is_ordinary(last_time) and after.is_ordinary() { succeeds }
   claim if succeeds { is_jump(result, before, last_time, after) }
 
   change = after.delay - before.at(last_time)

@@ -1,9 +1,8 @@
-import ./options { Options }
 import ./traces { alone, drifting, ms, second, waits }
 
 fn segments(points: [Point], count: Size) -> List<Segment> {
   survey = alone(points)
-  of_pieces(points, count, piece.divide(survey, Options {}), survey.resolution)
+  of_pieces(points, count, piece.divide(survey), survey.resolution)
 }
 
 fn changes(points: [Point]) -> List<(Cause, Int)> {

@@ -3,9 +3,9 @@
 // Where the path is quiet both ways every point is on the floor, so the floor can be traced from
 // corner to corner. The straight stretch between two corners is a *leg*.
 
-import ./line { DriftLimit, Overflow, Point, beneath, difference, fit, unit_drift }
+import ./line { DriftLimit, Overflow, Point, are_ordinary, beneath, difference, fit, unit_drift }
 import ./options { Options }
-import ./plateau { Plateau, Resolution, are_windows }
+import ./plateau { Plateau, Resolution, are_windows, keep_to }
 import ./quiet { Run }
 
 // A bend or a step has to be this many times the scatter of the round trips, not to be chance.
@@ -23,13 +23,15 @@ const reach = 8
 pub fn legs(points: [Point], runs: [Run], resolution: Resolution, options: Options) -> List<Plateau>
     fails Overflow {
   proved require quiet.are_in_order(runs, points.size)
+  claim if succeeds { keep_to(result, options.drift_limit()) }
+  claim if are_ordinary(points, options.drift_limit()) { succeeds }
   claim if succeeds { are_windows(result, points) }
 
   limit = options.drift_limit()
   var found = List<Plateau>()
   shortest = if resolution.step > options.min_step { shortest_noisy_run } else { shortest_run }
   for i, run in runs {
-    invariant are_windows(found, points)
+    invariant are_windows(found, points) and keep_to(found, limit)
     invariant every leg in found { i > 0 and leg.to <= runs[i - 1].end() }
 
     if run.positions.size < min(shortest, points.size / 2) { continue }
@@ -42,7 +44,7 @@ pub fn legs(points: [Point], runs: [Run], resolution: Resolution, options: Optio
     cuts = cuts_at_steps(level, noise)
     if not (any k in 1..cuts.size { bends(level[cuts[k - 1]..cuts[k]], noise) }) { continue }
     for k in 1..cuts.size {
-      invariant are_windows(found, points)
+      invariant are_windows(found, points) and keep_to(found, limit)
       invariant every leg in found {
         leg.to <= if k < cuts.size { level[cuts[k - 1]].index } else { run.end() }
       }
@@ -66,11 +68,13 @@ spec fn lie_in(points: [Point], from: Int, to: Int) -> Bool {
 // missing from the run. They're put back if they carry on the line from either side.
 fn quiet_points(points: [Point], run: Run, tolerance: F64) -> List<Point> {
   proved require run.lies_in(0, points.size)
+  claim if are_ordinary(points, 0) { are_ordinary(result, 0) }
   claim lie_in(result, run.positions[0], run.end())
 
   level = run.positions.map(at => Point { ..points[at], index: at })
   var quiet = List<Point>()
   for i, next in level {
+    invariant if are_ordinary(points, 0) { are_ordinary(quiet, 0) }
     invariant if i == 0 {
       quiet.is_empty()
     } else {
@@ -80,6 +84,7 @@ fn quiet_points(points: [Point], run: Run, tolerance: F64) -> List<Point> {
     if i > 0 {
       (earlier, later) = (level[..i].last_items(reach), level[i..].first_items(reach))
       for at in level[i - 1].index + 1..next.index {
+        invariant if are_ordinary(points, 0) { are_ordinary(quiet, 0) }
         invariant lie_in(quiet, level[0].index, at)
 
         (forward, back) = (Move(level[i - 1], points[at]), Move(points[at], next))
@@ -178,6 +183,8 @@ fn traced(
   limit: DriftLimit,
 ) -> List<Plateau> fails Overflow {
   proved require lie_in(quiet, 0, points.size)
+  claim if succeeds { keep_to(result, limit) }
+  claim if are_ordinary(points, limit) and are_ordinary(quiet, limit) { succeeds }
   claim if succeeds { are_windows(result, points) }
   claim if succeeds {
     every leg in result {
@@ -187,7 +194,7 @@ fn traced(
 
   var found = List<Plateau>(), first = 0, is_bend = false
   while first + 1 < quiet.size {
-    invariant 0 <= first < quiet.size and are_windows(found, points)
+    invariant 0 <= first < quiet.size and are_windows(found, points) and keep_to(found, limit)
     invariant every each in found {
       quiet[0].index <= each.from and each.to <= quiet[first].index + Int(first + 1 == quiet.size)
     }

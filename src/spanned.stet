@@ -7,7 +7,7 @@ import ./direction { Direction }
 import ./jumps
 import ./line { Line, Overflow, Point, beneath }
 import ./options { Options }
-import ./piece { Piece, end_of, share_out }
+import ./piece { Piece, end_of, keep_to, share_out }
 import ./plateau { Resolution }
 import ./timeline
 
@@ -20,6 +20,8 @@ const margin = 4
 // Splits each of our pieces whose floor is hidden at just one of their steps, if with their drift
 // it mirrors that step.
 pub fn add_hidden_resets(edit ours: Direction, theirs: Direction, options: Options) fails Overflow {
+  proved require ours.limit == theirs.limit
+  claim if ours.is_ordinary() { succeeds }
   claim ours.has_probes_of(old ours)
 
   if theirs.segments.all(segment => segment.cause is not :route_change) { return }
@@ -35,7 +37,7 @@ pub fn add_hidden_resets(edit ours: Direction, theirs: Direction, options: Optio
 
   var pieces = List<Piece>(), next = 1
   for i, piece in ours.pieces {
-    invariant next > 0
+    invariant next > 0 and keep_to(pieces, ours.limit)
     invariant share_out(
       pieces,
       if i < ours.pieces.size { ours.pieces[i].from } else { ours.points.size },
