@@ -139,6 +139,8 @@ export fn correct(
       backward_sent, backward_received, backward.points, backward_segments,
     )
     proof rules.shifts_are_true(forward_sent, forward_received, forward, forward_segments)
+
+    // The prover can do without this one, but it's the same argument as for the forward direction.
     proof rules.shifts_are_true(backward_sent, backward_received, backward, backward_segments)
     proof rules.drifts_are_limited(forward, forward_segments, options)
     proof rules.drifts_are_limited(backward, backward_segments, options)

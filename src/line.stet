@@ -154,11 +154,7 @@ fn hull_of_sorted(points: [Point]) -> List<Point> fails Overflow {
   claim if succeeds { go_right(result) }
 
   var hull = List<Point>()
-  for at, point in points {
-    invariant if are_ordinary(points, 0) { are_ordinary(hull, 0) }
-    invariant go_right(hull)
-    invariant every corner in hull { at > 0 and corner.time <= points[at - 1].time }
-
+  for point in points {
     if hull.last() is some(last) and last.time == point.time {
       if last.delay <= point.delay { continue }
       _ = hull.pop()

@@ -24,10 +24,6 @@ pub fn align(edit forward: Direction, edit backward: Direction, options: Options
 
   var ours = forward.pieces, theirs = backward.pieces
   for i, segment in segments {
-    invariant keep_to(ours, forward.limit) and keep_to(theirs, backward.limit)
-    invariant ours.size == forward.pieces.size and share_out(ours, forward.points.size)
-    invariant theirs.size == backward.pieces.size and share_out(theirs, backward.points.size)
-
     :clock_reset(j) = segment.cause else continue
     (our_half, their_half) = (Half(forward, ours, i), Half(backward, theirs, j))
     if segment.shift > 0 {

@@ -52,7 +52,6 @@ pub fn divide(survey: Survey) -> List<Piece> fails Overflow {
   if start > 0 { pieces.push(Piece { from: start, drift: first.floor.drift }) }
 
   for i in 1..plateaus.size {
-    invariant pieces.size > 0 and pieces[0].from == 0 and keep_to(pieces, survey.limit)
     invariant start_in(pieces, 0, plateaus[i - 1].from + 1)
 
     pieces.extend(pieces_between(points, plateaus[i - 1], plateaus[i], resolution))

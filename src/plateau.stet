@@ -192,7 +192,6 @@ pub fn Survey.keep_floors(edit self, indexes: [Size]) fails Overflow {
   var kept = List<Plateau>(), done = 0
   for i, plateau in @plateaus {
     invariant done == @plateaus[..i].sum(each => each.windows)
-    invariant are_windows(kept, @points) and keep_to(kept, @limit)
     invariant every window in kept { done > 0 and window.to <= @windows[done - 1].to }
 
     own = @windows[done..done + plateau.windows]
@@ -235,7 +234,6 @@ pub fn Survey.keep_trusted(edit self) fails Overflow {
   var trusted = List<Plateau>(), done = 0
   for i, plateau in @plateaus {
     invariant done == @plateaus[..i].sum(each => each.windows)
-    invariant are_windows(trusted, @points) and keep_to(trusted, @limit)
     invariant every window in trusted { done > 0 and window.to <= @windows[done - 1].to }
 
     own = @windows[done..done + plateau.windows]
@@ -310,8 +308,6 @@ fn steady_windows(
 
   var windows = List<Plateau>(), from: Int = start
   while points.size - from >= options.window {
-    invariant start <= from and keep_to(windows, options.drift_limit())
-    invariant are_windows(windows, points)
     invariant every window in windows { start <= window.from and window.to <= from }
 
     to = from + options.window
@@ -341,8 +337,6 @@ fn join_all(
 
   var plateaus = List<Plateau>(), done = 0
   while done < windows.size {
-    invariant done == plateaus.sum(each => each.windows) and 0 <= done <= windows.size
-    invariant are_in_order(plateaus, points.size) and keep_to(plateaus, limit)
     invariant every each in plateaus { done > 0 and each.to <= windows[done - 1].to }
     decreases windows.size - done
 
@@ -379,9 +373,6 @@ fn longest_plateau(
 
   var plateau = windows[0], too_many = windows.size + 1
   while plateau.windows + 1 < too_many {
-    invariant plateau.joins_first(windows, points)
-      and plateau.windows < too_many <= windows.size + 1
-    invariant plateau.floor.drift.abs() <= limit
     decreases too_many - plateau.windows
 
     trial = if too_many > windows.size {

@@ -152,13 +152,8 @@ fn paired(
   var unused = 1
   for i in 1..ours.size {
     invariant are_paired(theirs, ours, options.match_tolerance)
-    invariant unused > 0
-      and ours.size == forward.segments.size
-      and theirs.size == backward.segments.size
-    invariant overlap(ours, our_periods, their_periods)
     invariant differ_only_by_resets(ours, forward.segments)
       and differ_only_by_resets(theirs, backward.segments)
-    invariant have_a_step(ours, theirs, min(forward.resolution.step, backward.resolution.step))
     invariant has_no_resets(ours, i) and has_no_resets(theirs, unused)
 
     (from, to) = search.candidates(our_periods[i].sent)

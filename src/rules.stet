@@ -126,8 +126,6 @@ pub proof fn drifts_are_limited(direction: Direction, segments: [Segment], optio
   require direction.limit == options.drift_limit()
   require resets.differ_only_by_resets(segments, direction.segments)
   claim drift_within(segments, options.max_drift_ppm)
-
-  prove every i, each in segments { each.floor.drift == direction.pieces[i].drift }
 }
 
 pub proof fn floors_are_beneath(

@@ -144,9 +144,6 @@ pub fn of_pieces(
   for i, piece in pieces {
     invariant segments.size == i
     invariant if are_all_ordinary { have_ordinary_floors(segments) }
-    invariant have_true_shifts(segments, points, pieces)
-    invariant have_fitting_causes(segments, resolution.step)
-    invariant every k, segment in segments { segment.is_of(points, pieces, k) }
     invariant if 0 < i < pieces.size and pieces[i].from < points.size {
       cover(segments, points[pieces[i].from].index)
     }

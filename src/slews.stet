@@ -31,7 +31,6 @@ pub fn legs(points: [Point], runs: [Run], resolution: Resolution, options: Optio
   var found = List<Plateau>()
   shortest = if resolution.step > options.min_step { shortest_noisy_run } else { shortest_run }
   for i, run in runs {
-    invariant are_windows(found, points) and keep_to(found, limit)
     invariant every leg in found { i > 0 and leg.to <= runs[i - 1].end() }
 
     if run.positions.size < min(shortest, points.size / 2) { continue }
@@ -84,7 +83,6 @@ fn quiet_points(points: [Point], run: Run, tolerance: F64) -> List<Point> {
     if i > 0 {
       (earlier, later) = (level[..i].last_items(reach), level[i..].first_items(reach))
       for at in level[i - 1].index + 1..next.index {
-        invariant if are_ordinary(points, 0) { are_ordinary(quiet, 0) }
         invariant lie_in(quiet, level[0].index, at)
 
         (forward, back) = (Move(level[i - 1], points[at]), Move(points[at], next))
@@ -194,7 +192,6 @@ fn traced(
 
   var found = List<Plateau>(), first = 0, is_bend = false
   while first + 1 < quiet.size {
-    invariant 0 <= first < quiet.size and are_windows(found, points) and keep_to(found, limit)
     invariant every each in found {
       quiet[0].index <= each.from and each.to <= quiet[first].index + Int(first + 1 == quiet.size)
     }

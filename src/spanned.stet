@@ -49,7 +49,6 @@ pub fn add_hidden_resets(edit ours: Direction, theirs: Direction, options: Optio
     // The index of each step of theirs, and how many of our points came before it.
     var hidden = List<(Int, Size)>()
     while next < theirs.pieces.size and ranks[theirs.pieces[next].from] < end {
-      invariant next > 0
       invariant every each in hidden {
         0 < each.0 < theirs.pieces.size and piece.from + margin < each.1 < end - margin
       }
