@@ -35,13 +35,21 @@ pub fn legs(points: [Point], runs: [Run], resolution: Resolution, options: Optio
 
     if run.positions.size < min(shortest, points.size / 2) { continue }
 
-    // Noise doesn't widen this tolerance, or points would be put back by chance and make bends.
-    level = quiet_points(points, run, F64(options.min_step) / 4.0)
+    // Here a point's index is its position among all the points.
+    own = run.positions.map(at => Point { ..points[at], index: at })
 
     // Jitter can make a step look a little smaller than it is.
     noise = max(0.75 * F64(resolution.step), run.scatter * noise_to_scatter)
+
+    // Points may be put back by chance, so they can't be all that bends a run, and noise doesn't
+    // widen their tolerance.
+    if Extent(own).range <= noise { continue }
+    level = with_corners(points, own, F64(options.min_step) / 4.0)
     cuts = cuts_at_steps(level, noise)
-    if not (any k in 1..cuts.size { bends(level[cuts[k - 1]..cuts[k]], noise) }) { continue }
+    if not (any k in 1..cuts.size { Extent(level[cuts[k - 1]..cuts[k]]).is_bend(noise) }) {
+      continue
+    }
+
     for k in 1..cuts.size {
       invariant are_windows(found, points) and keep_to(found, limit)
       invariant every leg in found {
@@ -62,25 +70,24 @@ spec fn lie_in(points: [Point], from: Int, to: Int) -> Bool {
   }
 }
 
-// Returns the run's points, each with its position among all the points as its index. If the clock
-// bent during a long gap in the other direction, ours in that gap have no true round trip and are
-// missing from the run. They're put back if they carry on the line from either side.
-fn quiet_points(points: [Point], run: Run, tolerance: F64) -> List<Point> {
-  proved require run.lies_in(0, points.size)
-  claim if are_ordinary(points, 0) { are_ordinary(result, 0) }
-  claim lie_in(result, run.positions[0], run.end())
+// If the clock bent during a long gap in the other direction, our points in that gap have no true
+// round trip, and are missing from the run. This puts back those that carry on the line from either
+// side.
+fn with_corners(points: [Point], level: [Point], tolerance: F64) -> List<Point> {
+  proved require lie_in(level, 0, points.size)
+  claim if are_ordinary(points, 0) and are_ordinary(level, 0) { are_ordinary(result, 0) }
+  claim lie_in(result, level[0].index, level[level.size - 1].index + 1)
 
-  level = run.positions.map(at => Point { ..points[at], index: at })
   var quiet = List<Point>()
   for i, next in level {
-    invariant if are_ordinary(points, 0) { are_ordinary(quiet, 0) }
+    invariant if are_ordinary(points, 0) and are_ordinary(level, 0) { are_ordinary(quiet, 0) }
     invariant if i == 0 {
       quiet.is_empty()
     } else {
       lie_in(quiet, level[0].index, level[i - 1].index + 1)
     }
 
-    if i > 0 {
+    if i > 0 and level[i - 1].index + 1 < next.index and turns_at(level, i, tolerance) {
       (earlier, later) = (level[..i].last_items(reach), level[i..].first_items(reach))
       for at in level[i - 1].index + 1..next.index {
         invariant lie_in(quiet, level[0].index, at)
@@ -97,6 +104,15 @@ fn quiet_points(points: [Point], run: Run, tolerance: F64) -> List<Point> {
   }
 
   quiet
+}
+
+// Returns whether the slope changes enough to matter between point `at` and the one before.
+fn turns_at(points: [Point], at: Size, tolerance: F64) -> Bool {
+  require 0 < at < points.size
+
+  before = Move(points[max(at - reach, 0)], points[at - 1])
+  after = Move(points[at], points[min(at + reach, points.size) - 1])
+  (after.slope() - before.slope()).abs() * Move(points[at - 1], points[at]).run > tolerance
 }
 
 // How far the floor goes in time and in delay.
@@ -150,26 +166,29 @@ fn slope_after(points: [Point], run: F64) -> F64 {
   Move(points[0], points[to]).slope()
 }
 
-// Returns whether the points stray from their chord by more than noise, and gradually.
-fn bends(points: [Point], noise: F64) -> Bool {
+// How far some points stray from their chord, from the lowest to the highest, and from one to the
+// next.
+type Extent { range: F64, largest_jump: F64 }
+
+fn Extent.new(points: [Point]) -> Extent {
   require points.size > 0
 
-  chord = Move(points[0], points[points.size - 1])
-  (slope, mean_run) = (chord.slope(), chord.run / F64(points.size))
-  var lowest = 0.0, highest = 0.0, largest_jump = 0.0
-  for i in 1..points.size {
-    height = Move(points[0], points[i]).above(slope)
+  slope = Move(points[0], points[points.size - 1]).slope()
+  var previous = 0.0, lowest = 0.0, highest = 0.0, largest_jump = 0.0
+  for point in points {
+    height = Move(points[0], point).above(slope)
     (lowest, highest) = (min(lowest, height), max(highest, height))
-
-    // Much of a slew can pass in one long gap, so a jump there is spread over the time that it
-    // took. One that's within the noise may be a step that couldn't be told, so it isn't spread.
-    move = Move(points[i - 1], points[i])
-    jump = move.above(slope).abs()
-    spread = jump * min(mean_run / move.run, 1.0)
-    largest_jump = max(largest_jump, max(spread, min(jump, noise)))
+    largest_jump = max(largest_jump, (height - previous).abs())
+    previous = height
   }
 
-  highest - lowest > max(noise, 2.0 * largest_jump)
+  Extent { range: highest - lowest, largest_jump }
+}
+
+// Returns whether the points stray by more than noise, and gradually. Most of a slew can pass in
+// one long gap, so it's enough that the rest is more than noise.
+fn Extent.is_bend(self, noise: F64) -> Bool {
+  @range > max(noise, @largest_jump + min(@largest_jump, noise))
 }
 
 // Returns the legs that join up these quiet points.

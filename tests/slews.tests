@@ -194,6 +194,25 @@ test "a jump is a reset though the clocks could have drifted that far between tw
   expect outcome.causes() == ([:clock_reset(1)], [:clock_reset(1)])
 }
 
+test "a small step in a long gap isn't taken for a slew" {
+  events = [Event { time: 3000 * second, part: :far_clock, amount: each(-2, 2) * ms }]
+  outcome = Network {
+    seed: each(0..50),
+    events,
+    has_random_gaps: true,
+    interval: 10 * second,
+    duration: 6000 * second,
+  }.run()
+
+  expect outcome.causes() == ([:clock_reset(1)], [:clock_reset(1)])
+}
+
+test "jitter alone seldom begins a segment, however the probes are spaced" {
+  hosts = Network { mean_wait: each(200_000, 400_000), has_random_gaps: each(false, true) }
+  seeds = List.filled_by(400, seed => seed)
+  expect seeds.count(seed => Network { ..hosts, seed }.run().causes() != ([], [])) <= 1
+}
+
 test "jitter alone isn't taken for slews" {
   outcome = Network { seed: each(0..10), mean_wait: each(100_000, 200_000, 400_000, 5 * ms) }.run()
   expect outcome.causes() == ([], [])
