@@ -15,16 +15,19 @@ SPEC.md is a brief, so these were decided here. The owner may want them otherwis
 - **When is a path quiet?** When at least half of its round trips stay within a quarter of the
   smallest step of one level, for 32 probes or half of the batch. If noise has raised the smallest
   step, it takes 160 probes.
-- **What if a clock reads in coarse ticks?** A tick of up to 1 ms, or up to `MinStep` if that's more,
-  is noticed from the receive times, and the smallest step becomes four ticks. A larger one can't be
-  told from a route that changes by round amounts. `MatchTolerance` stays as the caller set it.
+- **What if a clock reads in coarse ticks?** A tick of up to 1 ms, or up to `MinStep` if that's
+  more, is noticed from the receive times, and the smallest step becomes at least four ticks in each
+  direction whose delays show rounding. Made-up delays in whole milliseconds can count. A larger
+  tick can't be told from a route that changes by round amounts. `MatchTolerance` stays as the
+  caller set it.
 
 ## Rules that must always hold
 1. A corrected delay is a whole number of nanoseconds, and is never negative.
 2. A lost probe stays marked as lost, and no other probe becomes lost.
 3. A step is called a clock reset only when both directions shift by matching amounts in opposite
-   senses.
-4. A call that fails, by overflow or otherwise, leaves every array unchanged.
+   senses, at nearly the same time. A reported shift is the real jump between two floors.
+4. A call that fails, by overflow or otherwise, leaves every array unchanged. No call panics, and
+   ordinary times never overflow.
 5. Queueing isn't erased or invented: a corrected delay is exactly the probe's height above the line
    of its segment, and that line touches the segment's lowest probe.
 6. Every probe that arrived is in exactly one of the listed segments.
@@ -37,7 +40,7 @@ SPEC.md is a brief, so these were decided here. The owner may want them otherwis
 10. A clock's rounding is never listed as a step, and adds less than the smallest step to any corrected
     delay.
 
-README.md gives the cases in which the timings can't settle rules 7 to 9.
+README.md gives the cases in which the timings can't settle rules 7 to 10.
 
 ## Other rules
 - A lost probe's send time is ignored. It belongs to the segment before it, or to the first.
@@ -53,7 +56,9 @@ README.md gives the cases in which the timings can't settle rules 7 to 9.
   own probe, since moving it would invent queueing.
 - A half is only moved, or added, where its direction's delays jump by half of the shift, unless they
   jump that much in more than one probe of eight.
+- Two mirrored steps that stay listed further apart than that are route changes.
 - A drift change at the corner of a slew has a shift of 0.
+- A few probes between a slew's corner and a step may get a segment of their own.
 - A level that's steady for under four windows is a floor only if a sudden step borders it, the
   direction has no better one, or it's in or beside a quiet stretch in which the clock is slewed.
 - Outside such a stretch, a rise that lasts under a window is queueing, unless it's at an end of the

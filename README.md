@@ -65,17 +65,23 @@ changed. A million probes each way take 0.3 to 3 s, and about 130 MB beyond your
 
 | Option | Default | Meaning |
 |-|-|-|
-| `MinStep` | 1 ms | The smallest jump that counts as a step. A noisy path raises it by itself |
+| `MinStep` | 1 ms | The smallest jump that counts as a step. A noisy path or a coarse clock raises it by itself |
 | `MatchTolerance` | 0.5 ms | How far apart the sizes of a reset's two shifts can be |
 | `MaxRoundTrip` | 1 s | How much sooner a reset can show in one direction |
 | `Window` | 32 | How many probes have to arrive at a steady level for it to be a floor. At least 8 |
 | `MaxDriftPPM` | 1000 | The fastest that the clocks can drift apart |
 
+If a clock reads in whole milliseconds, or any unit up to that, the library notices, and the smallest
+step becomes four ticks or more. Corrected delays are then good to about two ticks. Set `MatchTolerance`
+to two ticks, or a reset may be listed as two route changes. For a coarser clock, also set `MinStep` to
+its tick.
+
 ## How it works
 
 1. The best line beneath some delays is an edge of their lower convex hull (src/line.stet).
 2. A window is steady if its delays keep returning to that line. Steady windows that share a line
-   make a plateau, which reaches across congestion (src/plateau.stet).
+   make a plateau, which reaches across congestion (src/plateau.stet). A coarse clock gets more room
+   (src/ticks.stet).
 3. A clock takes from one direction what it adds to the other, so it leaves the round trip level.
    Where that's level and the floor bends, the clock is being slewed, and is followed from corner to
    corner (src/timeline.stet, src/quiet.stet, src/slews.stet).
@@ -85,7 +91,7 @@ changed. A million probes each way take 0.3 to 3 s, and about 130 MB beyond your
    piece becomes a segment (src/segment.stet).
 6. Steps that mirror each other at the same moment are clock resets (src/resets.stet). A half that's
    hidden is looked for where the other direction shows it (src/ends.stet, src/spanned.stet), and
-   is listed at that moment (src/moments.stet).
+   is listed at that moment (src/moments.stet), unless its own delays rule that out (src/jumps.stet).
 
 ## Limits
 
@@ -104,33 +110,68 @@ new steady level is a route change, and a rise that lasts less than a window is 
 There are other limits too:
 
 - A queue that jumps to one level and stays there looks like a route change.
-- A reset may be listed as a route change, in one direction, if the other's congestion lasts to an end of
-  the batch or hides a second step, since the two shifts can't be compared.
-- Slews are followed where probes typically wait less than about a sixth of the smallest step.
-- On a link whose queue seldom empties, about 90% busy in simulation, some queueing is taken for drift
+- A reset may be listed as a route change, in one direction, if the other's congestion lasts to an
+  end of the batch or hides a second step, since the two shifts can't be compared. It's two route
+  changes if its halves can't be brought to one moment, which is under 1 in 200 of those that
+  congestion hides.
+- Slews are followed where probes typically wait less than about a sixth of the smallest step. With
+  random gaps between probes, under 1 in 1000 still gets a false step or a few milliseconds of
+  queueing. With coarse clocks, about 1 in 30 does, nearly always a slew of under 12 ticks in all.
+- **A step within a gradual queue** goes wrong about 1 time in 8 if it's a route change in the
+  queue's own direction, and up to 1 in 20 otherwise. It's then misplaced or misjudged, and some or
+  all of that queue may be erased.
+- **A step within four probes of a slew's corner** is misjudged about 1 time in 15, mostly as a reset
+  that's left unpaired, and 1 time in 50 a probe or two beside it is out by over 1 ms. With random gaps
+  those are 1 in 4 and 1 in 14, and such a probe can be out by the whole step, however large.
+- On a link whose queue seldom empties, 80% busy or more in simulation, some queueing is taken for drift
   and some resets for route changes.
+- On a busy link, opposite route changes of one size can pass for a reset if they're no larger than the
+  queue's own jumps. At 80% load and 42 s apart, that's 1 pair in 10 for 3 ms, and 1 in 100 for 10 ms.
+
+All of these rates are from simulated hosts.
 
 ## What's proved
 
-For every input to the Stet function that `Correct` calls:
+For every input to the Stet function that `Correct` calls, with its options in range (undrift.stet and
+src/rules.stet):
 
+- The call ends, and never panics. Running out of memory isn't covered, nor is how long it takes.
+- It succeeds if each direction's two arrays are the same size, `MaxDriftPPM` is at most 10,000, and the
+  times of the probes that arrived are from 0 to 3×10¹⁸ ns. As Unix times, that's 1970 to 2065.
+- A call that fails, by overflow or for arrays of different sizes, changes no array.
 - A corrected delay is never negative. A lost probe stays lost, and no other becomes lost.
 - If any probe arrived, a direction's segments cover all of its probes, in order, with no overlap.
+  Only the first is a start.
 - A corrected delay is exactly the probe's delay less its segment's line, whose drift is rounded to
-  the nearest nanosecond. Every segment has a probe with no queueing.
-- Each clock reset names a segment of the other direction that names it back. Their reported shifts
-  have opposite signs, and their sizes match within the tolerance.
-- A call that fails, by overflow or for arrays of different sizes, changes no array.
+  the nearest nanosecond. Every segment has a probe with no queueing, and no line is steeper than
+  `MaxDriftPPM`.
+- A shift that isn't 0 is the jump between the two segments' lines, from the last probe that arrived
+  in one to the first in the next, less what one of those lines drifts in between. A route change's
+  shift is never 0, and is at least `MinStep`.
+- Each clock reset names a segment of the other direction that names it back. Their shifts have opposite
+  signs, their sizes match within the tolerance, and one is at least `MinStep`.
+- A reset's halves are listed near each other. By both clocks, neither is after the other by more than a
+  quarter of a window of arrived probes in each direction, plus `MaxRoundTrip`. A clock that could have
+  been set back is also allowed the shift.
+
+These hold of the segments that are listed. They'd hold too if a real step were missed or misplaced, so
+finding the right segments is only tested.
 
 ## What's only tested
 
-- That the lines are the best fit, that steps are found in the right places with the right shifts,
-  and that real resets are called resets. That gradual queues are kept, that slews are removed as
-  drift, and that a reset's halves are listed at the same moment. These are tested on simulated hosts
-  whose true queueing is known, and not yet on recorded traffic.
-- That the call ends without a panic, and that only huge times overflow. Random times within about
-  nine years of the clocks' zero, and ordinary Unix times, are all accepted.
-- The Go package, including calls at the same time and a million probes each way.
+- That the lines are the best fit, that steps are found in the right places, that real resets are
+  called resets, and that route changes at different times aren't moved together and called one.
+  That gradual queues are kept, that slews and a coarse clock's rounding are removed as drift, and
+  that a reset's halves are within two probes of the moment that one direction shows. These are
+  tested on simulated hosts whose true queueing is known, with even and random gaps, fine and coarse
+  clocks, and idle and busy links, and not yet on recorded traffic.
+- That times before 0 or a higher drift limit don't overflow either. Random times within about nine
+  years of the clocks' zero are all accepted, with any options.
+- The Go package: that it passes on every option, field, cause and error, calls at the same time, and a
+  million probes each way.
 
-The options' ranges and overlapping slices are checked on every call, as are the search's own indexes
-and sums. All of those checks come before the first write, and one that fails gives `ErrStopped`.
+## What's checked at run time
+
+The options' ranges and overlapping slices are checked on every call, before the first write, and
+give `ErrStopped`. So does running out of memory. When a program starts, the Go package checks that
+its `Lost` is the library's.
