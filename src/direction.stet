@@ -1,5 +1,6 @@
 // All that's known about one direction before its steps are compared with the other's.
 
+import ./ceilings
 import ./line { DriftLimit, Overflow, Point, are_ordinary, is_gentle }
 import ./options { Options }
 import ./piece { Piece, end_of, keep_to, share_out }
@@ -100,8 +101,14 @@ fn layouts(forward_points: [Point], backward_points: [Point], options: Options) 
   backward_trips = RoundTrips.new(backward_points, forward_points, backward_ranks)
   forward_tick = ticks.shown(forward_points, backward_points, options)
   backward_tick = ticks.shown(backward_points, forward_points, options)
-  forward_resolution = plateau.resolution(forward_points, forward_trips, forward_tick, options)
-  backward_resolution = plateau.resolution(backward_points, backward_trips, backward_tick, options)
+  forward_ceilings = ceilings.of(forward_points, backward_points, options)
+  backward_ceilings = ceilings.of(backward_points, forward_points, options)
+  forward_leaps = ceilings.leaps(forward_points, forward_ceilings, forward_tick, options)
+  backward_leaps = ceilings.leaps(backward_points, backward_ceilings, backward_tick, options)
+  forward_resolution =
+    plateau.resolution(forward_points, forward_trips, forward_leaps, forward_tick, options)
+  backward_resolution =
+    plateau.resolution(backward_points, backward_trips, backward_leaps, backward_tick, options)
 
   // A round trip holds the rounding of both directions, even if only one of them shows it.
   rounding = 1.5 * F64(max(forward_tick, backward_tick))
@@ -113,12 +120,13 @@ fn layouts(forward_points: [Point], backward_points: [Point], options: Options) 
   forward = Survey.new(forward_points, forward_resolution, forward_legs, options)
   backward = Survey.new(backward_points, backward_resolution, backward_legs, options)
   (
-    layout(forward, queues.floors(forward, backward, forward_ranks)),
-    layout(backward, queues.floors(backward, forward, backward_ranks)),
+    layout(forward, queues.floors(forward, backward, forward_ranks), forward_leaps),
+    layout(backward, queues.floors(backward, forward, backward_ranks), backward_leaps),
   )
 }
 
-fn layout(take survey: Survey, floors: [Size]) -> Layout fails Overflow {
+fn layout(take survey: Survey, floors: [Size], leaps: [Size]) -> Layout fails Overflow {
+  proved require ceilings.are_cuts(leaps, survey.points.size)
   claim if succeeds {
     result.resolution == old survey.resolution and result.limit == old survey.limit
   }
@@ -128,7 +136,7 @@ fn layout(take survey: Survey, floors: [Size]) -> Layout fails Overflow {
 
   survey.keep_floors(floors)
   survey.keep_trusted()
-  Layout { resolution: survey.resolution, limit: survey.limit, pieces: piece.divide(survey) }
+  Layout { resolution: survey.resolution, limit: survey.limit, pieces: piece.divide(survey, leaps) }
 }
 
 fn Direction.new(count: Size, take points: List<Point>, take layout: Layout) -> Direction

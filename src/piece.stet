@@ -1,5 +1,6 @@
 // Shares out the points that lie between plateaus, so that every point belongs to one floor.
 
+import ./ceilings { are_cuts }
 import ./line { Drift, Line, Overflow, Point, are_ordinary }
 import ./plateau { Plateau, Resolution, Survey }
 
@@ -35,31 +36,62 @@ pub fn end_of(pieces: [Piece], index: Size, count: Size) -> Size {
   if index + 1 < pieces.size { pieces[index + 1].from } else { count }
 }
 
-pub fn divide(survey: Survey) -> List<Piece> fails Overflow {
+// A piece starts at each leap, and no floor reaches across one.
+pub fn divide(survey: Survey, leaps: [Size] = []) -> List<Piece> fails Overflow {
+  proved require are_cuts(leaps, survey.points.size)
   claim if succeeds { keep_to(result, survey.limit) }
   claim if are_ordinary(survey.points, survey.limit) { succeeds }
   claim if succeeds { share_out(result, survey.points.size) }
 
-  (points, resolution, plateaus) = (survey.points, survey.resolution, survey.plateaus[..])
-  if points.is_empty() { return [] }
+  if survey.points.is_empty() { return [] }
 
-  [first, ..] =
-    plateaus else return [Piece { from: 0, drift: line.fit(points, survey.limit).drift }]
+  var pieces = List<Piece>(), from: Size = 0
+  for i, leap in leaps {
+    invariant from == if i == 0 { 0 } else { leaps[i - 1] }
+    invariant share_out(pieces, from)
+
+    pieces.extend(pieces_in(survey, from, leap))
+    from = leap
+  }
+
+  pieces.extend(pieces_in(survey, from, survey.points.size))
+  pieces
+}
+
+// Returns the pieces for the points from `from` up to `to`.
+fn pieces_in(survey: Survey, from: Size, to: Size) -> List<Piece> fails Overflow {
+  require from < to <= survey.points.size
+  claim if succeeds { keep_to(result, survey.limit) }
+  claim if are_ordinary(survey.points, survey.limit) { succeeds }
+  claim if succeeds {
+    start_in(result, from, to) and result.size > 0 and result[0].from == from
+  }
+
+  (points, resolution) = (survey.points, survey.resolution)
+  plateaus = survey.plateaus_in(from, to)
+  [first, ..] = plateaus else return [Piece { from, drift: survey.drift_near(from, to) }]
 
   // Queueing can't put a point under a floor, so a dip is a piece however brief it is.
-  var pieces: List<Piece> = [Piece { from: 0, drift: first.floor.drift }]
-  start = reach_back(points, first, 0, resolution)
-  if start > 0 { pieces.push(Piece { from: start, drift: first.floor.drift }) }
+  var pieces: List<Piece> = [Piece { from, drift: first.floor.drift }]
+  start = reach_back(points, first, from, resolution)
+  if start > from {
+    is_bend = from > 0 and first.is_traced and start - from <= most_beside_corner
+    pieces.push(Piece { from: start, drift: first.floor.drift, is_bend })
+  }
 
   for i in 1..plateaus.size {
-    invariant start_in(pieces, 0, plateaus[i - 1].from + 1)
+    invariant start_in(pieces, from, plateaus[i - 1].from + 1)
 
     pieces.extend(pieces_between(points, plateaus[i - 1], plateaus[i], resolution))
   }
 
   last = plateaus[plateaus.size - 1]
-  end = reach_forward(points, last, points.size, resolution)
-  if end < points.size { pieces.push(Piece { from: end, drift: last.floor.drift }) }
+  end = reach_forward(points, last, to, resolution)
+  if end < to {
+    is_bend = to < points.size and last.is_traced and to - end <= most_beside_corner
+    pieces.push(Piece { from: end, drift: last.floor.drift, is_bend })
+  }
+
   pieces
 }
 

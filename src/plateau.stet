@@ -4,7 +4,7 @@
 // to the line beneath it. Congestion spoils that, and so does a step. Neighboring steady windows
 // that share a line make up a *plateau*, along with whatever congestion lies between them.
 
-import ./line { DriftLimit, Line, Overflow, Point, Wide, are_ordinary, fit }
+import ./line { Drift, DriftLimit, Line, Overflow, Point, Wide, are_ordinary, fit }
 import ./options { Nanoseconds, Options, window_parts }
 import ./quiet { RoundTrips }
 
@@ -87,11 +87,17 @@ pub fn Resolution.is_under(self, floor: Line, point: Point) -> Bool {
   floor.height(point) < -@band()
 }
 
+// Returns the smallest step on a path with no noise.
+pub fn quiet_step(tick: Nanoseconds, options: Options) -> Wide {
+  max(options.min_step, i128(tick) * step_to_tick)
+}
+
 // Returns the caller's smallest step, or more if the path is too noisy or the clocks too coarse to
 // show one of that size.
 pub fn resolution(
   points: [Point],
   trips: RoundTrips,
+  leaps: [Size],
   tick: Nanoseconds,
   options: Options,
 ) -> Resolution fails Overflow {
@@ -102,6 +108,7 @@ pub fn resolution(
   var samples = List<Roughness>()
   for i in 0..points.size / options.window {
     (from, to) = (i * options.window, (i + 1) * options.window)
+    if leaps.get(leaps.partition_point(at => at <= from)) is some(at) and at < to { continue }
     var sample: i128 = unevenness(points[from..to], tick, options)
 
     // A slew makes a window rough too, but leaves its round trips level.
@@ -116,7 +123,7 @@ pub fn resolution(
   samples.sort()
   noise = if samples.is_empty() { 0 } else { samples[samples.size / 16] }
   step = max(options.min_step, noise * step_to_noise)
-  Resolution { step: max(step, i128(tick) * step_to_tick), steadiness: step / 8 + tick }
+  Resolution { step: max(step, quiet_step(tick, options)), steadiness: step / 8 + tick }
 }
 
 // Returns a window's roughness, as it would be without the clocks' rounding. That makes an idle
@@ -271,6 +278,32 @@ pub fn Survey.is_sudden_step(self, index: Size) -> Bool {
       and right.floor.clearance(after).abs() <= @resolution.steadiness
       and left.floor.clearance(after).abs() >= @resolution.step
   })
+}
+
+// Returns the parts of the plateaus that lie from point `from` up to `to`.
+pub fn Survey.plateaus_in(self, from: Size, to: Size) -> List<Plateau> {
+  require from < to
+  claim are_in_order(result, to) and keep_to(result, @limit)
+  claim every plateau in result { from <= plateau.from }
+
+  var parts = List<Plateau>()
+  for plateau in @plateaus[@plateaus.partition_point(each => each.to <= from)..] {
+    if plateau.from >= to { break }
+    parts.push(Plateau { ..plateau, from: max(plateau.from, from), to: min(plateau.to, to) })
+  }
+
+  parts
+}
+
+// Returns a drift for points that hold no plateau. A reset doesn't change the clocks' rates, so
+// it's that of a plateau beside them, if there is one.
+pub fn Survey.drift_near(self, from: Size, to: Size) -> Drift fails Overflow {
+  require from < to <= @points.size
+  claim if succeeds { result.abs() <= @limit }
+  claim if are_ordinary(@points, @limit) { succeeds }
+
+  if @plateaus.is_empty() { return fit(@points[from..to], @limit).drift }
+  @plateaus[max(@plateaus.partition_point(each => each.to <= from) - 1, 0)].floor.drift
 }
 
 // Returns how far the worst part of a window stays from the line.

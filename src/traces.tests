@@ -25,7 +25,7 @@ pub fn alone(points: [Point]) -> Survey {
   ranks = timeline.ranks(points, [], Options {})
   var survey = Survey.new(
     points,
-    plateau.resolution(points, RoundTrips.new(points, [], ranks), 0, Options {}),
+    plateau.resolution(points, RoundTrips.new(points, [], ranks), [], 0, Options {}),
     [],
     Options {},
   )
