@@ -16,6 +16,9 @@ pub data Event { time: Int, part: Part, amount: Int, duration: Int = 0 }
 // During a period, a queue never empties, and each probe waits for the least time or more.
 pub data Congestion { from: Int, to: Int, least: Int = 5 * ms }
 
+// During a period, a route loses every probe.
+pub data Outage { route: Part, from: Int, to: Int }
+
 // A route's queue starts to grow evenly at `from`, stays at its depth for a while, and then drains
 // evenly. Each of the three stages is given by how long it lasts.
 pub data Queue { route: Part, from: Int, depth: Int, building: Int, standing: Int, draining: Int }
@@ -53,6 +56,7 @@ pub data Network {
   loss: F64 = 0.02,
   events: List<Event> = [],
   queues: List<Queue> = [],
+  outages: List<Outage> = [],
   congestion: Congestion = Congestion { from: 0, to: 0 },
   backward_congestion: Congestion = Congestion { from: 0, to: 0 },
 }
@@ -137,7 +141,7 @@ fn Network.probes(self, sender: Part, route: Part, receiver: Part) -> Probes {
     }
 
     arrival = time + 20 * ms + @total(route, time) + queueing
-    is_lost = rng.chance(@loss)
+    is_lost = rng.chance(@loss) or @outages.any(outage => outage.route == route and outage.from <= time < outage.to)
     probes.sent.push(@reading(sender, time))
     probes.received.push(if is_lost { lost } else { @reading(receiver, arrival) })
     probes.queueing.push(if is_lost { lost } else { queueing })

@@ -1,5 +1,5 @@
 import ./formulas
-import ./network { Congestion, Event, Network, Part }
+import ./network { Congestion, Event, Network, Outage, Part }
 import /src/traces { ms, second }
 
 fn at(seconds: Int, part: Part, amount: Int) -> Event {
@@ -139,4 +139,15 @@ test "steps that each show clearly are one reset up to half a window apart, and 
 
   expect outcome.has_reset() == is_reset
   expect (outcome.report.forward[1].from, outcome.report.backward[1].from) == (1000, 1000 + apart)
+}
+
+test "a host that comes back from five minutes' outage with its clock 100 s ahead was reset" {
+  outages = [Part.forward_route, :backward_route].map(route => Outage {
+    route,
+    from: 400 * second,
+    to: 700 * second,
+  })
+
+  outcome = Network { events: [at(550, :far_clock, 100 * second)], outages }.run()
+  expect outcome.causes() == ([:clock_reset(1)], [:clock_reset(1)])
 }
