@@ -141,7 +141,8 @@ fn Network.probes(self, sender: Part, route: Part, receiver: Part) -> Probes {
     }
 
     arrival = time + 20 * ms + @total(route, time) + queueing
-    is_lost = rng.chance(@loss) or @outages.any(outage => outage.route == route and outage.from <= time < outage.to)
+    is_lost = rng.chance(@loss)
+      or @outages.any(outage => outage.route == route and outage.from <= time < outage.to)
     probes.sent.push(@reading(sender, time))
     probes.received.push(if is_lost { lost } else { @reading(receiver, arrival) })
     probes.queueing.push(if is_lost { lost } else { queueing })

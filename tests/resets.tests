@@ -1,3 +1,4 @@
+import random
 import ./formulas
 import ./network { Congestion, Event, Network, Outage, Part }
 import /src/traces { ms, second }
@@ -150,4 +151,37 @@ test "a host that comes back from five minutes' outage with its clock 100 s ahea
 
   outcome = Network { events: [at(550, :far_clock, 100 * second)], outages }.run()
   expect outcome.causes() == ([:clock_reset(1)], [:clock_reset(1)])
+}
+
+// A reset that's no longer than the gap doesn't show which clock jumped, so its size is only known
+// to within the drift across it.
+test "a reset is paired and measured, whatever its size and the gap that it falls in" {
+  seed = each(0..400)
+  var rng = random.new(seed), outages = List<Outage>()
+  interval = [second, 10 * second, 60 * second][rng.below(3)]
+  (time, pause) = (500 * interval, rng.below(200 * second))
+  for route in [Part.forward_route, :backward_route] {
+    if rng.chance(0.5) {
+      outages.push(Outage { route, from: time - pause, to: time + pause })
+    }
+  }
+
+  part: Part = if rng.chance(0.5) { :near_clock } else { :far_clock }
+  amount = rng.between(second, 10 * second) * 10.pow(rng.below(5)) * (rng.below(2) * 2 - 1)
+  outcome = Network {
+    seed,
+    interval,
+    outages,
+    duration: 2 * time,
+    has_random_gaps: rng.chance(0.5),
+    drift_ppm: rng.between(-200, 200),
+    events: [Event { time, part, amount }],
+  }.run()
+
+  expect outcome.causes() == ([:clock_reset(1)], [:clock_reset(1)])
+  expect outcome.worst_error <= ms
+  size = if part is :far_clock { amount } else { -amount }
+  longest_gap = 2 * pause + 20 * interval
+  expect (outcome.report.forward[1].shift - size).abs()
+    <= min(amount.abs(), longest_gap) / 5000 + ms
 }
