@@ -2,6 +2,7 @@
 
 import ./src/direction
 import ./src/ends
+import ./src/gaps
 import ./src/line { Overflow }
 import ./src/moments
 import ./src/options { Options }
@@ -133,6 +134,7 @@ export fn correct(
     spanned.add_hidden_resets(edit forward, backward, options)
     spanned.add_hidden_resets(edit backward, forward, options)
     moments.align(edit forward, edit backward, options)
+    gaps.agree(edit forward, edit backward, options)
     (forward_segments, backward_segments) = resets.marked(forward, backward, options)
     proof rules.floors_are_beneath(forward_sent, forward_received, forward.points, forward_segments)
     proof rules.floors_are_beneath(

@@ -10,10 +10,13 @@ const points_per_jump = 16
 // Any more points than this between two plateaus are congestion, and not what a corner left over.
 const most_beside_corner = 12
 
+// Which clock times the gap between two probes. By default, that's judged from those probes alone.
+pub type Timer = either | sender | receiver
+
 // A run of points that starts at `from`, and ends where the next piece starts. Its drift is that
 // of the plateau that it holds, or of one beside it. `is_bend` says that it's known to begin with
-// no step.
-pub data Piece { from: Size, drift: Drift, is_bend: Bool = false }
+// no step, and `timed_by` is for the gap before it.
+pub data Piece { from: Size, drift: Drift, is_bend: Bool = false, timed_by: Timer = :either }
 
 // Each piece starts after the one before, at a point from `first` up to `end`.
 spec fn start_in(pieces: [Piece], first: Int, end: Int) -> Bool {

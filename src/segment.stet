@@ -3,7 +3,7 @@
 import ./line {
   Line, Overflow, Point, Wide, are_ordinary, is_gentle, is_ordinary, narrow, unit_drift,
 }
-import ./piece { Piece, end_of, share_out }
+import ./piece { Piece, Timer, end_of, share_out }
 import ./plateau { Resolution }
 
 // Why a segment begins.
@@ -92,22 +92,19 @@ pub spec fn have_true_shifts(segments: [Segment], points: [Point], pieces: [Piec
 }
 
 // The shift is the change from one floor at `last_time` to the start of the next, less what one of
-// the two would have drifted in between, to the nearest nanosecond. That time is by the sender's
-// clock, unless it went back or ran over twice as far as the receiver's.
+// the two would have drifted in between, by either clock, to the nearest nanosecond.
 pub spec fn is_jump(shift: Int, before: Line, last_time: Int, after: Line) -> Bool {
   opaque
 
   change = after.delay - before.at(last_time)
-  senders = after.time - last_time
-  receivers = senders + change
-  gap = if senders >= 0 and (receivers < 0 or senders <= 2 * receivers) {
-    senders
-  } else {
-    receivers
-  }
+  senders_gap = after.time - last_time
+  is_drift(change - shift, senders_gap, before, after)
+    or is_drift(change - shift, senders_gap + change, before, after)
+}
 
-  -unit_drift <= 2 * ((change - shift) * unit_drift - gap * before.drift) <= unit_drift
-    or -unit_drift <= 2 * ((change - shift) * unit_drift - gap * after.drift) <= unit_drift
+spec fn is_drift(amount: Int, gap: Int, before: Line, after: Line) -> Bool {
+  -unit_drift <= 2 * (amount * unit_drift - gap * before.drift) <= unit_drift
+    or -unit_drift <= 2 * (amount * unit_drift - gap * after.drift) <= unit_drift
 }
 
 // Only the first is a start, and a route change is no smaller than a step.
@@ -170,7 +167,7 @@ pub fn of_pieces(
     shift = if piece.is_bend {
       0
     } else {
-      jump(previous.floor, points[piece.from - 1].time, floor, drift)
+      jump(previous.floor, points[piece.from - 1].time, floor, drift, piece.timed_by)
     }
 
     is_step = shift != 0 and i128(shift).abs() >= resolution.step
@@ -183,7 +180,8 @@ pub fn of_pieces(
 
 // Returns the change from one floor at `last_time` to the start of the next, less the drift
 // between.
-fn jump(before: Line, last_time: Int, after: Line, drift: line.Drift) -> Int fails Overflow {
+fn jump(before: Line, last_time: Int, after: Line, drift: line.Drift, timed_by: Timer) -> Int
+    fails Overflow {
   require drift == before.drift or drift == after.drift
   claim if before.is_ordinary() and is_ordinary(last_time) and after.is_ordinary() { succeeds }
   claim if succeeds { is_jump(result, before, last_time, after) }
@@ -191,12 +189,16 @@ fn jump(before: Line, last_time: Int, after: Line, drift: line.Drift) -> Int fai
   change = after.delay - before.at(last_time)
 
   senders_gap = i128(after.time) - last_time
-  gap = true_gap(senders_gap, senders_gap + change)
+  gap = true_gap(senders_gap, senders_gap + change, timed_by)
   narrow(change - line.drift_between(drift, 0, narrow(gap)))
 }
 
 // Returns the time between two probes. If the sender's clock plainly jumped, its gap includes time
-// that never passed. A smaller jump only changes the shift by the drift's few parts in a million.
-fn true_gap(senders: Wide, receivers: Wide) -> i128 {
-  if senders < 0 or 0 <= 2 * receivers < senders { receivers } else { senders }
+// that never passed.
+fn true_gap(senders: Wide, receivers: Wide, timed_by: Timer) -> i128 {
+  match timed_by {
+    :sender => senders
+    :receiver => receivers
+    :either => if senders < 0 or 0 <= 2 * receivers < senders { receivers } else { senders }
+  }
 }
