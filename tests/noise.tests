@@ -19,9 +19,9 @@ fn with_new_rate(hosts: Network) -> Network {
 
 fn longest(delays: [Int]) -> Int { delays.max() else 0 }
 
-fn expect_no_wait_beyond_the_round_trip(outcome: Outcome) {
+fn expect_no_wait_beyond_the_round_trip(outcome: Outcome, slack: Int = 0) {
   expect longest(outcome.forward.received + outcome.backward.received)
-    <= longest(outcome.forward.queueing) + longest(outcome.backward.queueing)
+    <= longest(outcome.forward.queueing) + longest(outcome.backward.queueing) + slack
 }
 
 test "a few probes' slope isn't carried across a jittery path, to make 300 ms of queueing" {
@@ -33,4 +33,22 @@ test "nor is one window's carried across a busy link" {
   expect_no_wait_beyond_the_round_trip(
     Network { seed: 109, load: 0.9, duration: 2000 * second }.run()
   )
+}
+
+test "however noisy the path, no probe is said to wait longer than a round trip did" {
+  hosts = Network { seed: each(0..120), duration: 2000 * second }
+  outcome = if each(false, true) {
+    Network { ..hosts, load: each(0.8, 0.9) }.run()
+  } else {
+    with_new_rate(Network { ..hosts, mean_wait: each(300_000, ms, 3 * ms) }).run()
+  }
+
+  expect_no_wait_beyond_the_round_trip(outcome)
+}
+
+// A busy link may show no floor to bend, and one line then passes beneath both rates.
+test "a new rate on a busy link adds no more than the clock gained by it" {
+  hosts =
+    with_new_rate(Network { seed: each(0..60), load: each(0.8, 0.9), duration: 2000 * second })
+  expect_no_wait_beyond_the_round_trip(hosts.run(), hosts.events[0].amount.abs())
 }
