@@ -1,7 +1,7 @@
 // A probe's queueing is part of any round trip that it makes with a probe from the other direction,
 // and the clocks' offset isn't. That puts a *ceiling* on its queueing, with no need to see a floor.
 
-import ./line { Point, difference }
+import ./line { Line, Point, Wide, difference }
 import ./options { Nanoseconds, Options }
 import ./plateau { quiet_step }
 import ./timeline { moment }
@@ -66,6 +66,18 @@ fn ceiling(point: Point, theirs: [Point], place: Int, shortest: F64, options: Op
 // Returns the most that the clocks can drift apart between two probes.
 fn most_drift(one: Point, other: Point, options: Options) -> F64 {
   difference(moment(one), moment(other)).abs() * F64(options.max_drift_ppm) / 1e6
+}
+
+// Returns how many of the points the floor gives more queueing than they can have had.
+pub fn broken_by(floor: Line, points: [Point], ceilings: [F64], tolerance: Wide) -> Size {
+  require ceilings.size == points.size
+
+  var count: Size = 0
+  for i, point in points {
+    if F64(floor.height(point) - tolerance) > ceilings[i] { count += 1 }
+  }
+
+  count
 }
 
 // The indexes rise, and each has a point before it.

@@ -120,12 +120,24 @@ fn layouts(forward_points: [Point], backward_points: [Point], options: Options) 
   forward = Survey.new(forward_points, forward_resolution, forward_legs, options)
   backward = Survey.new(backward_points, backward_resolution, backward_legs, options)
   (
-    layout(forward, queues.floors(forward, backward, forward_ranks), forward_leaps),
-    layout(backward, queues.floors(backward, forward, backward_ranks), backward_leaps),
+    layout(
+      forward,
+      queues.floors(forward, backward, forward_ranks),
+      forward_leaps,
+      forward_ceilings,
+    ),
+    layout(
+      backward,
+      queues.floors(backward, forward, backward_ranks),
+      backward_leaps,
+      backward_ceilings,
+    ),
   )
 }
 
-fn layout(take survey: Survey, floors: [Size], leaps: [Size]) -> Layout fails Overflow {
+fn layout(take survey: Survey, floors: [Size], leaps: [Size], most_queued: [F64]) -> Layout
+    fails Overflow {
+  require most_queued.size == survey.points.size
   proved require ceilings.are_cuts(leaps, survey.points.size)
   claim if succeeds {
     result.resolution == old survey.resolution and result.limit == old survey.limit
@@ -136,7 +148,9 @@ fn layout(take survey: Survey, floors: [Size], leaps: [Size]) -> Layout fails Ov
 
   survey.keep_floors(floors)
   survey.keep_trusted()
-  Layout { resolution: survey.resolution, limit: survey.limit, pieces: piece.divide(survey, leaps) }
+  var pieces = piece.divide(survey, leaps)
+  piece.refit(edit pieces, survey, most_queued)
+  Layout { resolution: survey.resolution, limit: survey.limit, pieces }
 }
 
 fn Direction.new(count: Size, take points: List<Point>, take layout: Layout) -> Direction

@@ -1,11 +1,15 @@
 // Shares out the points that lie between plateaus, so that every point belongs to one floor.
 
-import ./ceilings { are_cuts }
+import ./ceilings { are_cuts, broken_by }
 import ./line { Drift, Line, Overflow, Point, are_ordinary }
 import ./plateau { Plateau, Resolution, Survey }
 
 // A queue is smooth if it has at least this many points for each jump.
 const points_per_jump = 16
+
+// One point in this many may be above its ceiling because a step was misplaced, and not by a wrong
+// drift.
+const points_per_stray = 16
 
 // Any more points than this between two plateaus are congestion, and not what a corner left over.
 const most_beside_corner = 12
@@ -96,6 +100,25 @@ fn pieces_in(survey: Survey, from: Size, to: Size) -> List<Piece> fails Overflow
   }
 
   pieces
+}
+
+// A plateau's drift may be too rough to carry across a piece that's much longer, and would then
+// invent queueing. Where the ceilings show that, this takes the drift from the whole piece instead.
+pub fn refit(edit pieces: List<Piece>, survey: Survey, ceilings: [F64]) fails Overflow {
+  require ceilings.size == survey.points.size
+  proved require share_out(pieces, survey.points.size), keep_to(pieces, survey.limit)
+  claim share_out(pieces, survey.points.size) and keep_to(pieces, survey.limit)
+  claim if are_ordinary(survey.points, survey.limit) { succeeds }
+
+  band = survey.resolution.band()
+  for i in 0..pieces.size {
+    (from, to) = (pieces[i].from, end_of(pieces, i, survey.points.size))
+    (points, most) = (survey.points[from..to], ceilings[from..to])
+    broken = broken_by(line.beneath(points, pieces[i].drift), points, most, band)
+    if broken * points_per_stray <= points.size { continue }
+    floor = line.fit(points, survey.limit)
+    if 2 * broken_by(floor, points, most, band) < broken { pieces[i].drift = floor.drift }
+  }
 }
 
 // Returns the right plateau's piece, after one for any dip that's under both floors.
