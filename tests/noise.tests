@@ -52,3 +52,8 @@ test "a new rate on a busy link adds no more than the clock gained by it" {
     with_new_rate(Network { seed: each(0..60), load: each(0.8, 0.9), duration: 2000 * second })
   expect_no_wait_beyond_the_round_trip(hosts.run(), hosts.events[0].amount.abs())
 }
+
+test "one new rate on a path with 0.2 ms of jitter isn't dozens of segments" {
+  report = with_new_rate(Network { mean_wait: 200_000, duration: 3000 * second }).run().report
+  expect max(report.forward.size, report.backward.size) <= 6
+}
