@@ -2,6 +2,7 @@
 
 import random
 import ./network { Event, Network, Outcome }
+import /src/line { unit_drift }
 import /src/traces { ms, second }
 
 // From halfway through the batch, the far clock runs at a new rate.
@@ -56,4 +57,24 @@ test "a new rate on a busy link adds no more than the clock gained by it" {
 test "one new rate on a path with 0.2 ms of jitter isn't dozens of segments" {
   report = with_new_rate(Network { mean_wait: 200_000, duration: 3000 * second }).run().report
   expect max(report.forward.size, report.backward.size) <= 6
+}
+
+test "a segment's drift is the clocks', and not the jitter's, however much there is" {
+  mean_wait = each(100_000, 200_000, 500_000, ms)
+  var astray = 0
+  for seed in 0..50 {
+    report = with_new_rate(Network { seed, mean_wait, duration: 3000 * second }).run().report
+    for segments in [report.forward, report.backward] {
+      expect segments.size <= 10
+
+      // The clocks never drift by more than 85 ppm.
+      astray += segments.sum(each => if each.floor.drift.abs() > unit_drift / 10_000 {
+        each.to - each.from
+      } else {
+        0
+      })
+    }
+  }
+
+  expect astray <= 50 * 2 * 3000 / 1000
 }
