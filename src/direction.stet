@@ -113,10 +113,20 @@ fn layouts(forward_points: [Point], backward_points: [Point], options: Options) 
   // A round trip holds the rounding of both directions, even if only one of them shows it.
   rounding = 1.5 * F64(max(forward_tick, backward_tick))
   jitter = max(F64(min(forward_resolution.jitter(), backward_resolution.jitter())), rounding)
-  forward_legs =
-    slews.legs(forward_points, forward_trips.runs(jitter, options), forward_resolution, options)
-  backward_legs =
-    slews.legs(backward_points, backward_trips.runs(jitter, options), backward_resolution, options)
+  forward_legs = slews.legs(
+    forward_points,
+    forward_trips.runs(jitter, options),
+    forward_resolution,
+    forward_tick,
+    options,
+  )
+  backward_legs = slews.legs(
+    backward_points,
+    backward_trips.runs(jitter, options),
+    backward_resolution,
+    backward_tick,
+    options,
+  )
   forward = Survey.new(forward_points, forward_resolution, forward_legs, options)
   backward = Survey.new(backward_points, backward_resolution, backward_legs, options)
   (

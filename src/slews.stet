@@ -4,7 +4,7 @@
 // corner to corner. The straight stretch between two corners is a *leg*.
 
 import ./line { DriftLimit, Overflow, Point, are_ordinary, beneath, difference, fit, unit_drift }
-import ./options { Options }
+import ./options { Nanoseconds, Options }
 import ./plateau { Plateau, Resolution, are_windows, keep_to }
 import ./quiet { Run }
 
@@ -20,8 +20,13 @@ const shortest_noisy_run = 160
 const reach = 8
 
 // Returns the legs, in order, of each run in which the floor bends.
-pub fn legs(points: [Point], runs: [Run], resolution: Resolution, options: Options) -> List<Plateau>
-    fails Overflow {
+pub fn legs(
+  points: [Point],
+  runs: [Run],
+  resolution: Resolution,
+  tick: Nanoseconds,
+  options: Options,
+) -> List<Plateau> fails Overflow {
   proved require quiet.are_in_order(runs, points.size)
   claim if succeeds { keep_to(result, options.drift_limit()) }
   claim if are_ordinary(points, options.drift_limit()) { succeeds }
@@ -50,13 +55,17 @@ pub fn legs(points: [Point], runs: [Run], resolution: Resolution, options: Optio
       continue
     }
 
+    // Heavy jitter needs more room than a quiet path's, or a leg would turn at each late probe.
+    // Rounding adds to the scatter too, but it has no long tail.
+    tail = (run.scatter - F64(tick)) * noise_to_scatter - F64(resolution.band())
+    room = max(F64(resolution.jitter()), min(tail, 0.75 * F64(resolution.step)))
     for k in 1..cuts.size {
       invariant are_windows(found, points) and keep_to(found, limit)
       invariant every leg in found {
         leg.to <= if k < cuts.size { level[cuts[k - 1]].index } else { run.end() }
       }
 
-      found.extend(traced(points, level[cuts[k - 1]..cuts[k]], resolution, noise, limit))
+      found.extend(traced(points, level[cuts[k - 1]..cuts[k]], resolution, noise, room, limit))
     }
   }
 
@@ -191,12 +200,13 @@ fn Extent.is_bend(self, noise: F64) -> Bool {
   @range > max(noise, @largest_jump + min(@largest_jump, noise))
 }
 
-// Returns the legs that join up these quiet points.
+// Returns the legs that join up these quiet points. Each passes within `room` of its own.
 fn traced(
   points: [Point],
   quiet: [Point],
   resolution: Resolution,
   noise: F64,
+  room: F64,
   limit: DriftLimit,
 ) -> List<Plateau> fails Overflow {
   proved require lie_in(quiet, 0, points.size)
@@ -217,7 +227,7 @@ fn traced(
 
     decreases quiet.size - first
 
-    leg = first_leg(quiet[first..], F64(resolution.jitter()))
+    leg = first_leg(quiet[first..], room)
     (start, end) = (leg[0], leg[leg.size - 1])
     first += leg.size - 1
 
