@@ -93,3 +93,25 @@ func TestADayOfSlewsQueuesAndHiddenResets(t *testing.T) {
 		t.Error("there's a route change")
 	}
 }
+
+// Only a third of the probes are on the floor, so no window ever shows it by itself.
+func TestALongWindowIsNotSlow(t *testing.T) {
+	jittered := func(floor func(int) time.Duration) func(int) time.Duration {
+		return func(i int) time.Duration { return floor(i) + time.Duration(i%3)*2*time.Millisecond }
+	}
+	took := func(window int) time.Duration {
+		forward, _ := probes(million/4, jittered(stepped(outbound, 100_000, 8*time.Millisecond)))
+		backward, _ := probes(million/4, jittered(stepped(inbound, 100_020, -8*time.Millisecond)))
+		options := DefaultOptions()
+		options.Window = window
+		start := time.Now()
+		report, err := Correct(forward, backward, options)
+		if err != nil || len(report.Forward) != 2 || report.Forward[1].Cause != ClockReset {
+			t.Fatalf("got %+v, %v", report, err)
+		}
+		return time.Since(start)
+	}
+	if short, long := took(32), took(20_000); long > 10*short+time.Second {
+		t.Errorf("a window of 20,000 took %v, and one of 32 took %v", long, short)
+	}
+}
