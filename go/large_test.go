@@ -94,12 +94,12 @@ func TestADayOfSlewsQueuesAndHiddenResets(t *testing.T) {
 	}
 }
 
-// Only a third of the probes are on the floor, so no window ever shows it by itself.
-func TestALongWindowIsNotSlow(t *testing.T) {
-	jittered := func(floor func(int) time.Duration) func(int) time.Duration {
-		return func(i int) time.Duration { return floor(i) + time.Duration(i%3)*2*time.Millisecond }
-	}
-	took := func(window int) time.Duration {
+// A path is quiet, or only one probe in a few is on its floor, so that no window shows it by itself.
+func TestTheWindowHardlyChangesTheTime(t *testing.T) {
+	took := func(window, period int) time.Duration {
+		jittered := func(floor func(int) time.Duration) func(int) time.Duration {
+			return func(i int) time.Duration { return floor(i) + time.Duration(i%period)*2*time.Millisecond }
+		}
 		forward, _ := probes(million/4, jittered(stepped(outbound, 100_000, 8*time.Millisecond)))
 		backward, _ := probes(million/4, jittered(stepped(inbound, 100_020, -8*time.Millisecond)))
 		options := DefaultOptions()
@@ -111,7 +111,12 @@ func TestALongWindowIsNotSlow(t *testing.T) {
 		}
 		return time.Since(start)
 	}
-	if short, long := took(32), took(20_000); long > 10*short+time.Second {
-		t.Errorf("a window of 20,000 took %v, and one of 32 took %v", long, short)
+	for _, period := range []int{1, 2, 3} {
+		usual := took(32, period)
+		for _, window := range []int{2000, 20_000} {
+			if long := took(window, period); long > 10*usual+time.Second {
+				t.Errorf("with period %d, window %d took %v, and not about %v", period, window, long, usual)
+			}
+		}
 	}
 }
