@@ -3,9 +3,8 @@
 
 import ./direction { Direction }
 import ./line { Line, Point }
-import ./options { Options }
+import ./options { Options, Window }
 import ./piece { end_of }
-import ./plateau { Resolution }
 import ./segment { Segment }
 
 // A range of one clock's readings.
@@ -235,21 +234,13 @@ fn possible_period(direction: Direction, index: Size, options: Options) -> Perio
     else panic("a floor touches a point")
 
   // A queued probe can land on the higher floor by chance, so a whole window has to show that one.
-  (resolution, size) = (direction.resolution, options.window)
+  resolution = direction.resolution
   if after.shift > 0 {
-    for at in first_on_floor..=later.size - size {
-      if shows_floor(later[at], later[at..at + size], after.floor, resolution) {
-        first_on_floor = at
-        break
-      }
-    }
+    is_near = later[first_on_floor..].map(point => resolution.is_near(after.floor, point))
+    first_on_floor += first_showing(is_near, options.window) else 0
   } else {
-    for at in reverse size - 1..last_on_floor + 1 {
-      if shows_floor(earlier[at], earlier[at + 1 - size..at + 1], before.floor, resolution) {
-        last_on_floor = at
-        break
-      }
-    }
+    is_near = earlier[..last_on_floor + 1].map(point => resolution.is_near(before.floor, point))
+    last_on_floor -= first_showing(is_near.reversed(), options.window) else 0
   }
 
   Period(earlier[..last_on_floor + 1], later[first_on_floor..], after.shift, options)
@@ -277,10 +268,21 @@ fn Period.new(earlier: [Point], later: [Point], shift: Int, options: Options) ->
   }
 }
 
-// Returns whether half of a window is near the floor, including the point at one of its edges.
-fn shows_floor(edge: Point, window: [Point], floor: Line, resolution: Resolution) -> Bool {
-  resolution.is_near(floor, edge)
-    and 2 * window.count(point => resolution.is_near(floor, point)) >= window.size
+// Returns where the first window begins that has half of its points near the floor, including the
+// one that it begins with.
+fn first_showing(is_near: [Bool], window: Window) -> Size? {
+  claim if result is some(at) { at < is_near.size }
+
+  var count = 0
+  for i, is_last_near in is_near {
+    invariant count.abs() <= i
+
+    from = i + 1 - window
+    count += Int(is_last_near) - Int(from > 0 and is_near[from - 1])
+    if from >= 0 and is_near[from] and 2 * count >= window { return from }
+  }
+
+  none
 }
 
 // Saves comparing every step with every other. Resets can leave the spans out of order, so this
