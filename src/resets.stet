@@ -7,6 +7,11 @@ import ./options { Options, Window }
 import ./piece { end_of }
 import ./segment { Segment }
 
+// Wild times can put every step at the same moment as every other. So the steps share this many
+// tries at a match, though each gets at least a few.
+const shared_tries = 100_000_000
+const least_tries = 64
+
 // A range of one clock's readings.
 type Span { from: i128, to: i128 }
 
@@ -157,13 +162,14 @@ fn paired(
 
     (from, to) = search.candidates(our_periods[i].sent)
     var j = max(from, unused)
-    while j < to
+    end = min(to, j + max(shared_tries / ours.size, least_tries))
+    while j < end
         and not (are_mirrored(ours[i], theirs[j], options)
           and our_periods[i].overlaps(their_periods[j])) {
       j += 1
     }
 
-    if j >= to { continue }
+    if j >= end { continue }
     ours[i].cause = :clock_reset(j)
     theirs[j].cause = :clock_reset(i)
     unused = j + 1
