@@ -26,3 +26,14 @@ test "probes are put in their true order, however the clocks are set" {
   expect ranks(forward, backward, Options {}) == List.filled_by(20, i => i)
   expect ranks(backward, forward, Options {}) == List.filled_by(20, i => i + 1)
 }
+
+// The far clock is set an hour ahead while probe 5 is queued, and probe 6 gets there just before.
+test "a probe that overtakes another at a reset doesn't upset the order afterward" {
+  jump = 3600 * second
+  var forward = probing(0, _ => 0, time => if time < 7 * second { 0 } else { jump })
+  forward[5].delay += second + ms + jump
+  backward = probing(500 * ms, time => if time < 6100 * ms { 0 } else { jump }, _ => 0)
+
+  expect ranks(forward, backward, Options {})[9..] == List.filled_by(11, i => i + 9)
+  expect ranks(backward, forward, Options {})[9..] == List.filled_by(11, i => i + 10)
+}
