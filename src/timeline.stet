@@ -3,6 +3,9 @@
 import ./line { Point }
 import ./options { Options }
 
+// No probe queues for this many of the longest round trips.
+const longest_wait = 16
+
 // Returns the point halfway through the probe's journey, by the mean of the two clocks. Both
 // directions read both clocks, so their offset drops out when two of these are compared.
 pub fn moment(point: Point) -> Int { point.time + point.delay / 2 }
@@ -38,8 +41,13 @@ pub fn ranks(ours: [Point], theirs: [Point], options: Options) -> List<Size> {
 fn is_set_back_since(points: [Point], at: Size, opposite: Point, options: Options) -> Bool {
   require at < points.size
 
-  at > 0
-    and i128(moment(points[at - 1])) - moment(points[at]) > options.max_round_trip
-    and (i128(points[at - 1].delay) + opposite.delay).abs()
-      < (i128(points[at].delay) + opposite.delay).abs()
+  if at == 0 { return false }
+  (before, after) = (points[at - 1], points[at])
+  if i128(moment(before)) - moment(after) <= options.max_round_trip { return false }
+
+  // A probe that overtook another at a reset looks the same, and all later probes make that shorter
+  // round trip. So the opposite one can't be much later than this point would be with no reset.
+  latest = max(moment(before), moment(after) + (i128(after.delay) - before.delay).abs() / 2)
+  moment(opposite) <= latest + i128(options.max_round_trip) * longest_wait
+    and (i128(before.delay) + opposite.delay).abs() < (i128(after.delay) + opposite.delay).abs()
 }
