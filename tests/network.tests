@@ -47,6 +47,9 @@ pub data Network {
   near_tick: Int = 1,
   far_tick: Int = 1,
 
+  // Before that, both are cut to a whole number of these parts of a second.
+  ticks_a_second: Int = second,
+
   // The share of the time that each route is busy with other packets, which take 1 ms on average.
   // The queue that they make carries over from one probe to the next.
   load: F64 = 0.0,
@@ -174,7 +177,8 @@ fn Network.send_times(self, phase: Int, edit rng: random.Rng) -> List<Int> {
 fn Network.reading(self, clock: Part, time: Int) -> Int {
   error = if clock is :far_clock { time * @drift_ppm / 1_000_000 - 77 * second } else { 0 }
   tick = if clock is :far_clock { @far_tick } else { @near_tick }
-  (1_800_000_000 * second + time + error + @total(clock, time)) / tick * tick
+  exact = i128(1_800_000_000 * second + time + error + @total(clock, time))
+  Int(exact * @ticks_a_second / second * second / @ticks_a_second) / tick * tick
 }
 
 fn Network.total(self, part: Part, time: Int) -> Int {

@@ -78,3 +78,8 @@ test "a noisy path isn't taken for a quiet one because its lowest delays round a
   expect outcome.worst_error < 4 * ms
   expect outcome.has_only_drift_changes()
 }
+
+test "a tick of 1/1024 s is noticed, though it's no whole number of nanoseconds" {
+  outcome = Network { seed: each(0..10), ticks_a_second: 1024, drift_ppm: 5, duration: hour }.run()
+  expect outcome.causes() == ([], [])
+}
