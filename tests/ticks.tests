@@ -83,3 +83,13 @@ test "a tick of 1/1024 s is noticed, though it's no whole number of nanoseconds"
   outcome = Network { seed: each(0..10), ticks_a_second: 1024, drift_ppm: 5, duration: hour }.run()
   expect outcome.causes() == ([], [])
 }
+
+test "any binary fraction of a second is noticed, though it's read in nanoseconds or microseconds" {
+  (ticks_a_second, unit) = (each(256, 512, 1024, 2048, 4096), each(1, 100, 1000))
+  hosts = Network { ..coarse_hosts(each(0..4)), ticks_a_second, near_tick: unit, far_tick: unit }
+  tick = second / ticks_a_second
+  outcome =
+    Network { ..hosts, drift_ppm: each(1, 5, -100) }.run(Options { min_step: max(tick, ms) })
+  expect outcome.worst_error < 2 * tick + 100_000
+  expect outcome.causes() == ([], [])
+}
