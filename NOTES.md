@@ -6,7 +6,17 @@ SPEC.md is a brief, so these were decided here. The owner may want them otherwis
   possible clock readings.
 - **Which arrays are rewritten?** The receive times. The send times are only read.
 - **How closely must two shifts match?** Within a tolerance that the caller sets. They also have to
-  happen at the same time, which SPEC.md doesn't ask.
+  happen at the same time, which SPEC.md doesn't ask. That means within half a window plus
+  `MaxRoundTrip`, so at a probe a minute, opposite route changes 15 minutes apart are one reset, and
+  at 1 kHz so are two that are 800 probes apart.
+- **What's a jump that can only be a clock's, but whose two shifts don't match?** It's removed, and
+  listed as a route change each way, since SPEC.md allows a reset only if they match. This happens
+  when congestion hides a floor. A cause of its own would be truer.
+- **Should a slew be followed through congestion or heavy jitter?** It isn't, and can come back as
+  queueing. Taking the drift from the other direction would mend that, but would erase queueing where
+  the two directions are never quiet at once.
+- **Should the default drift limit cover fast slews?** It's 1000 ppm, for NTP. A higher one would let
+  more queueing pass for drift when the other direction can't be compared.
 - **Is a long, perfectly steady queue a route change?** If it begins suddenly, or out of noisy
   congestion, the timings can't tell them apart, so it's reported as one, even if it later drains
   gradually. A level that's reached gradually is queueing, however long it stands.
@@ -16,10 +26,10 @@ SPEC.md is a brief, so these were decided here. The owner may want them otherwis
   smallest step of one level, for 32 probes or half of the batch. If noise has raised the smallest
   step, it takes 160 probes.
 - **What if a clock reads in coarse ticks?** A tick of up to 1 ms, or up to `MinStep` if that's
-  more, is noticed from the receive times, and the smallest step becomes at least four ticks in each
-  direction whose delays show rounding. Made-up delays in whole milliseconds can count. A larger
-  tick can't be told from a route that changes by round amounts. `MatchTolerance` stays as the
-  caller set it.
+  more, is noticed from the receive times if it's whole nanoseconds or a binary fraction of a second.
+  The smallest step becomes at least four ticks in each direction whose delays show rounding.
+  Made-up delays in whole milliseconds can count. A larger tick can't be told from a route that
+  changes by round amounts. `MatchTolerance` stays as the caller set it.
 
 ## Rules that must always hold
 1. A corrected delay is a whole number of nanoseconds, and is never negative.
@@ -39,8 +49,10 @@ SPEC.md is a brief, so these were decided here. The owner may want them otherwis
 9. A reset's two halves are listed at the same moment, as nearly as the clearer direction shows it.
 10. A clock's rounding is never listed as a step, and adds less than the smallest step to any corrected
     delay.
+11. A reset that's larger than a few round trips is never reported as queueing, if probes arrived
+    both ways on each side of it.
 
-README.md gives the cases in which the timings can't settle rules 7 to 10.
+README.md gives the cases in which the timings can't settle rules 7 to 11.
 
 ## Other rules
 - A lost probe's send time is ignored. It belongs to the segment before it, or to the first.
@@ -51,20 +63,26 @@ README.md gives the cases in which the timings can't settle rules 7 to 10.
 - A level at the start of a batch is queueing if it drains gradually to a lower one.
 - Probes that fall under the floor by more than half a step get a segment of their own, however few.
   If several such dips have no steady window between them, they share one with the probes between.
+- A jump that the round trip doesn't show begins a segment, with or without a window on either side,
+  if it's over three times the queueing of the 32 probes on each side, plus a step and any drift. One
+  that the next probe undoes also has to be over `MaxRoundTrip`.
+- A reset that's no longer than the gap it falls in may be measured by the clock that jumped. Both
+  shifts are then out by the drift across it.
+- If a direction has over 10,000 steps, each is compared with fewer of the other's, down to 64.
 - If congestion hides a reset both ways, it's listed midway through the time that both were hidden.
 - Two mirrored steps that each show clearly, up to half a window apart, are one reset. Each stays at its
   own probe, since moving it would invent queueing.
 - A half is only moved, or added, where its direction's delays jump by half of the shift, unless they
   jump that much in more than one probe of eight.
-- Two mirrored steps that stay listed further apart than that are route changes.
+- Two mirrored steps that stay listed further apart than that, plus `MaxRoundTrip`, are route changes.
 - A drift change at the corner of a slew has a shift of 0.
 - A few probes between a slew's corner and a step may get a segment of their own.
 - A level that's steady for under four windows is a floor only if a sudden step borders it, the
   direction has no better one, or it's in or beside a quiet stretch in which the clock is slewed.
-- Outside such a stretch, a rise that lasts under a window is queueing, unless it's at an end of the
-  batch and mirrors a step in the other direction. So a clock that jumps and jumps back within a window
-  shows as two route changes one way, and as queueing the other.
-- A direction with too few probes for a window is one segment, unless it shows a slew.
+- Any other rise that lasts under a window is queueing, unless it's at an end of the batch and mirrors
+  a step in the other direction. So a clock that jumps by a few milliseconds and soon jumps back may
+  show as two route changes one way, and as queueing the other.
+- A direction with too few probes for a window is one segment, unless it shows a slew or a reset.
 - On a noisy path the smallest step is 12 times the unevenness of its quietest windows, if that's more
   than `MinStep`. A slew doesn't count as unevenness. In a reset, only one direction's shift has to
   be that large.

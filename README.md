@@ -61,7 +61,7 @@ func main() {
 `Correct` overwrites each `Received` with queueing, and lists each direction's segments: their
 probes, their floor and drift, and the shift and cause that began them. The directions may differ in
 length, and one may be empty. A `Received` can't overlap any other slice. After an error nothing has
-changed. A million probes each way take 0.3 to 3 s, and about 130 MB beyond your own slices.
+changed. A million probes each way take 0.5 to 3 s, and about 170 MB. Wild times can double both.
 
 | Option | Default | Meaning |
 |-|-|-|
@@ -71,10 +71,17 @@ changed. A million probes each way take 0.3 to 3 s, and about 130 MB beyond your
 | `Window` | 32 | How many probes have to arrive at a steady level for it to be a floor. At least 8 |
 | `MaxDriftPPM` | 1000 | The fastest that the clocks can drift apart |
 
-If a clock reads in whole milliseconds, or any unit up to that, the library notices, and the smallest
-step becomes four ticks or more. Corrected delays are then good to about two ticks. Set `MatchTolerance`
-to two ticks, or a reset may be listed as two route changes. For a coarser clock, also set `MinStep` to
-its tick.
+Some hosts and paths need other options:
+
+- **A coarse clock.** A tick of up to 1 ms is noticed, if it's a whole number of nanoseconds or a binary
+  fraction such as 1/1024 s. The smallest step then becomes four ticks or more, and corrected delays are
+  good to about two ticks. Set `MatchTolerance` to two ticks, or a reset may be listed as two route
+  changes. For a longer tick, also set `MinStep` to it. For an uneven one, such as 1/300 s, set `MinStep`
+  to four ticks.
+- **A jittery path.** If probes typically wait over 0.2 ms, set `MinStep` to six times that wait.
+  Otherwise a slew may be missed, and all of it reported as queueing. At 0.5 ms, 3 in 10 are.
+- **A clock that's slewed fast,** as chrony can. Raise `MaxDriftPPM` above its rate, or seconds of slew
+  may be reported as queueing.
 
 ## How it works
 
@@ -87,11 +94,14 @@ its tick.
    corner (src/timeline.stet, src/quiet.stet, src/slews.stet).
 4. A plateau is a queue, and not a floor, if the round trip grows gradually along it or on the way to
    it (src/queues.stet).
-5. The probes between plateaus are shared out, which places each step (src/piece.stet), and each
+5. No probe can have queued for longer than a round trip that it's part of. A jump far above that is
+   a clock's, and a line that leaves many probes above it is fitted again (src/ceilings.stet).
+6. The probes between plateaus are shared out, which places each step (src/piece.stet), and each
    piece becomes a segment (src/segment.stet).
-6. Steps that mirror each other at the same moment are clock resets (src/resets.stet). A half that's
-   hidden is looked for where the other direction shows it (src/ends.stet, src/spanned.stet), and
-   is listed at that moment (src/moments.stet), unless its own delays rule that out (src/jumps.stet).
+7. Steps that mirror each other at the same moment are clock resets (src/resets.stet), when both are
+   measured by one clock (src/gaps.stet). A half that's hidden is looked for where the other direction
+   shows it (src/ends.stet, src/spanned.stet), and is listed at that moment (src/moments.stet), unless
+   its own delays rule that out (src/jumps.stet).
 
 ## Limits
 
@@ -100,7 +110,8 @@ each direction is judged by itself, so a steady slope within the drift limit is 
 new steady level is a route change, and a rise that lasts less than a window is queueing:
 
 - **The other direction is empty, lost or congested at the time.** A gradual queue may then be
-  erased, and a slew of under four windows may show as queueing and a step.
+  erased, and a slew of under four windows may show as queueing and a step. If it's empty or lost, a
+  reset with no steady window on one side is reported as queueing, however large.
 - **A slew covers under eight probes.** It may still be followed, but may be listed as a step. So may
   the part of a slew that's cut off by a real step, and a reset there may be called a route change.
 - **The two directions' drifts disagree for the whole batch.** Each is removed. That includes a queue
@@ -110,10 +121,17 @@ new steady level is a route change, and a rise that lasts less than a window is 
 There are other limits too:
 
 - A queue that jumps to one level and stays there looks like a route change.
-- A reset may be listed as a route change, in one direction, if the other's congestion lasts to an
-  end of the batch or hides a second step, since the two shifts can't be compared. It's two route
-  changes if its halves can't be brought to one moment, which is under 1 in 200 of those that
-  congestion hides.
+- **A slew during congestion** isn't followed. Up to all of it is reported as queueing, and then as a step.
+- **A step with no steady window on one side,** as in a short batch, beside another step, or in
+  congestion that lasts to an end of the batch, may be left in the delays. A reset is still removed if
+  it's over about three round trips, counting their queueing, and usually if it's much smaller.
+- If congestion hides the floor on one side of a reset, the least queueing there is taken for the floor.
+  The two shifts then differ, so they're listed as route changes. That also happens if the halves can't
+  be brought to one moment, which is under 1 in 200 of the resets that congestion hides.
+- A probe that overtakes another during a reset adds two false route changes.
+- A reset in a long gap may pass for drift, in one direction or both, if the clocks could have drifted
+  that far. Of resets under 1 s, that's 1 in 100 in a 17-minute outage, 4 in 10 in three hours, and 1 in
+  8 between bursts of probes that are a minute apart. The delays are nearly always still right.
 - Slews are followed where probes typically wait less than about a sixth of the smallest step. With
   random gaps between probes, under 1 in 1000 still gets a false step or a few milliseconds of
   queueing. With coarse clocks, about 1 in 30 does, nearly always a slew of under 12 ticks in all.
@@ -122,9 +140,10 @@ There are other limits too:
   all of that queue may be erased.
 - **A step within four probes of a slew's corner** is misjudged about 1 time in 15, mostly as a reset
   that's left unpaired, and 1 time in 50 a probe or two beside it is out by over 1 ms. With random gaps
-  those are 1 in 4 and 1 in 14, and such a probe can be out by the whole step, however large.
+  those are 1 in 4 and 1 in 14, and such a probe can be out by the whole of a route change.
 - On a link whose queue seldom empties, 80% busy or more in simulation, some queueing is taken for drift
-  and some resets for route changes.
+  and some resets for route changes. At 90%, 1 batch in 16 has a delay that's out by over 20 ms, either
+  way, and 1 in 25 has a false route change. A change in a clock's rate may be missed there too.
 - On a busy link, opposite route changes of one size can pass for a reset if they're no larger than the
   queue's own jumps. At 80% load and 42 s apart, that's 1 pair in 10 for 3 ms, and 1 in 100 for 10 ms.
 
@@ -146,25 +165,26 @@ src/rules.stet):
   the nearest nanosecond. Every segment has a probe with no queueing, and no line is steeper than
   `MaxDriftPPM`.
 - A shift that isn't 0 is the jump between the two segments' lines, from the last probe that arrived
-  in one to the first in the next, less what one of those lines drifts in between. A route change's
-  shift is never 0, and is at least `MinStep`.
+  in one to the first in the next, less what one of those lines drifts in between, by either host's
+  clock. A route change's shift is never 0, and is at least `MinStep`.
 - Each clock reset names a segment of the other direction that names it back. Their shifts have opposite
   signs, their sizes match within the tolerance, and one is at least `MinStep`.
 - A reset's halves are listed near each other. By both clocks, neither is after the other by more than a
   quarter of a window of arrived probes in each direction, plus `MaxRoundTrip`. A clock that could have
   been set back is also allowed the shift.
 
-These hold of the segments that are listed. They'd hold too if a real step were missed or misplaced, so
-finding the right segments is only tested.
+These hold of the segments that are listed. They'd hold too if a real step were reported as queueing, or
+a queue as steps, so finding the right segments is only tested.
 
 ## What's only tested
 
 - That the lines are the best fit, that steps are found in the right places, that real resets are
   called resets, and that route changes at different times aren't moved together and called one.
-  That gradual queues are kept, that slews and a coarse clock's rounding are removed as drift, and
-  that a reset's halves are within two probes of the moment that one direction shows. These are
-  tested on simulated hosts whose true queueing is known, with even and random gaps, fine and coarse
-  clocks, and idle and busy links, and not yet on recorded traffic.
+  That a large reset never becomes queueing, and that a shift doesn't count a clock's jump as time in
+  which to drift. That gradual queues are kept, that slews and a coarse clock's rounding are removed
+  as drift, and that a reset's halves are within two probes of the moment that one direction shows.
+  These are tested on simulated hosts whose true queueing is known, with even and random gaps, fine
+  and coarse clocks, and idle and busy links, and not yet on recorded traffic.
 - That times before 0 or a higher drift limit don't overflow either. Random times within about nine
   years of the clocks' zero are all accepted, with any options.
 - The Go package: that it passes on every option, field, cause and error, calls at the same time, and a
