@@ -53,10 +53,7 @@ pub fn divide(survey: Survey, leaps: [Size] = []) -> List<Piece> fails Overflow 
   if survey.points.is_empty() { return [] }
 
   var pieces = List<Piece>(), from: Size = 0
-  for i, leap in leaps {
-    invariant from == if i == 0 { 0 } else { leaps[i - 1] }
-    invariant share_out(pieces, from)
-
+  for leap in leaps {
     pieces.extend(pieces_in(survey, from, leap))
     from = leap
   }

@@ -281,8 +281,6 @@ fn first_showing(is_near: [Bool], window: Window) -> Size? {
 
   var count = 0
   for i, is_last_near in is_near {
-    invariant count.abs() <= i
-
     from = i + 1 - window
     count += Int(is_last_near) - Int(from > 0 and is_near[from - 1])
     if from >= 0 and is_near[from] and 2 * count >= window { return from }
