@@ -124,7 +124,8 @@ There are other limits too:
 - **A slew during congestion** isn't followed. Up to all of it is reported as queueing, and then as a step.
 - **A step with no steady window on one side,** as in a short batch, beside another step, or in
   congestion that lasts to an end of the batch, may be left in the delays. A reset is still removed if
-  it's over about three round trips, counting their queueing, and usually if it's much smaller.
+  it's over about three round trips, counting their queueing, and usually if it's much smaller. That
+  needs probes to have arrived both ways between it and any other reset.
 - If congestion hides the floor on one side of a reset, the least queueing there is taken for the floor.
   The two shifts then differ, so they're listed as route changes. That also happens if the halves can't
   be brought to one moment, which is under 1 in 200 of the resets that congestion hides.
