@@ -1,35 +1,7 @@
 # Notes
 
 ## Open questions
-SPEC.md is a brief, so these were decided here. The owner may want them otherwise.
-- **How is a lost probe marked?** By a receive time of the lowest 64-bit integer, since 0 and -1 are
-  possible clock readings.
-- **Which arrays are rewritten?** The receive times. The send times are only read.
-- **How closely must two shifts match?** Within a tolerance that the caller sets. They also have to
-  happen at the same time, which SPEC.md doesn't ask. That means within half a window plus
-  `MaxRoundTrip`, so at a probe a minute, opposite route changes 15 minutes apart are one reset, and
-  at 1 kHz so are two that are 800 probes apart.
-- **What's a jump that can only be a clock's, but whose two shifts don't match?** It's removed, and
-  listed as a route change each way, since SPEC.md allows a reset only if they match. This happens
-  when congestion hides a floor. A cause of its own would be truer.
-- **Should a slew be followed through congestion or heavy jitter?** It isn't, and can come back as
-  queueing. Taking the drift from the other direction would mend that, but would erase queueing where
-  the two directions are never quiet at once.
-- **Should the default drift limit cover fast slews?** It's 1000 ppm, for NTP. A higher one would let
-  more queueing pass for drift when the other direction can't be compared.
-- **Is a long, perfectly steady queue a route change?** If it begins suddenly, or out of noisy
-  congestion, the timings can't tell them apart, so it's reported as one, even if it later drains
-  gradually. A level that's reached gradually is queueing, however long it stands.
-- **What's a step that the other direction can't confirm?** A route change, even if the other
-  direction has no probes at that time.
-- **When is a path quiet?** When at least half of its round trips stay within a quarter of the
-  smallest step of one level, for 32 probes or half of the batch. If noise has raised the smallest
-  step, it takes 160 probes.
-- **What if a clock reads in coarse ticks?** A tick of up to 1 ms, or up to `MinStep` if that's
-  more, is noticed from the receive times if it's whole nanoseconds or a binary fraction of a second.
-  The smallest step becomes at least four ticks in each direction whose delays show rounding.
-  Made-up delays in whole milliseconds can count. A larger tick can't be told from a route that
-  changes by round amounts. `MatchTolerance` stays as the caller set it.
+None.
 
 ## Rules that must always hold
 1. A corrected delay is a whole number of nanoseconds, and is never negative.
@@ -55,6 +27,21 @@ SPEC.md is a brief, so these were decided here. The owner may want them otherwis
 README.md gives the cases in which the timings can't settle rules 7 to 11.
 
 ## Other rules
+- A lost probe is marked by a receive time of the lowest 64-bit integer, since 0 and -1 are possible
+  clock readings. Only the receive times are rewritten.
+- A slew needn't be followed through congestion or heavy jitter, and can come back as queueing.
+- The default drift limit is 1000 ppm, for NTP, and doesn't cover faster slews.
+- A long, perfectly steady queue is a route change if it begins suddenly, or out of noisy congestion,
+  even if it later drains gradually. A level that's reached gradually is queueing, however long it
+  stands.
+- A step that the other direction can't confirm is a route change, even if the other direction has no
+  probes at that time.
+- A path is quiet when at least half of its round trips stay within a quarter of the smallest step of
+  one level, for 32 probes or half of the batch. If noise has raised the smallest step, it takes 160.
+- A clock's tick of up to 1 ms, or up to `MinStep` if that's more, is noticed from the receive times if
+  it's whole nanoseconds or a binary fraction of a second. The smallest step becomes at least four ticks
+  in each direction whose delays show rounding. Made-up delays in whole milliseconds can count.
+  `MatchTolerance` stays as the caller set it.
 - A lost probe's send time is ignored. It belongs to the segment before it, or to the first.
 - Send times may repeat or go backward, as they do when the sender's clock is set back.
 - Where the drift changes, or the floor moves by less than a step, a new segment begins with the cause
