@@ -87,11 +87,21 @@ export fn correct(
   }
 
   claim if succeeds {
-    rules.shifts_are_jumps(result.forward, forward_sent, old forward_received)
+    rules.shifts_are_jumps(
+      result.forward,
+      forward_sent,
+      old forward_received,
+      options.max_round_trip,
+    )
   }
 
   claim if succeeds {
-    rules.shifts_are_jumps(result.backward, backward_sent, old backward_received)
+    rules.shifts_are_jumps(
+      result.backward,
+      backward_sent,
+      old backward_received,
+      options.max_round_trip,
+    )
   }
 
   claim if succeeds {

@@ -2,7 +2,7 @@
 
 import ./ceilings
 import ./line { DriftLimit, Overflow, Point, are_ordinary, is_gentle }
-import ./options { Options }
+import ./options { Nanoseconds, Options }
 import ./piece { Piece, end_of, keep_to, share_out }
 import ./plateau { Resolution, Survey }
 import ./probes
@@ -19,6 +19,7 @@ pub type Direction {
   pub readonly points: List<Point>,
   pub readonly resolution: Resolution,
   pub readonly limit: DriftLimit,
+  pub readonly max_round_trip: Nanoseconds,
   pub readonly pieces: List<Piece>,
   pub readonly segments: List<Segment>,
 }
@@ -27,7 +28,7 @@ pub type Direction {
   claim share_out(@pieces, @points.size) and keep_to(@pieces, @limit)
   claim if are_ordinary(@points, @limit) { segment.have_ordinary_floors(@segments) }
   claim segment.are_of(@segments, @points, @pieces)
-  claim segment.have_true_shifts(@segments, @points, @pieces)
+  claim segment.have_true_shifts(@segments, @points, @pieces, @max_round_trip)
   claim segment.have_fitting_causes(@segments, @resolution.step)
 
 pub spec fn Direction.is_of(self, sent: [Int], received: [Int]) -> Bool {
@@ -41,6 +42,7 @@ pub spec fn Direction.has_probes_of(self, other: Direction) -> Bool {
     and @points == other.points
     and @resolution == other.resolution
     and @limit == other.limit
+    and @max_round_trip == other.max_round_trip
 }
 
 pub spec fn Direction.is_ordinary(self) -> Bool { are_ordinary(@points, @limit) }
@@ -55,6 +57,10 @@ pub fn measure(
 ) -> (Direction, Direction) fails Overflow {
   require forward_sent.size == forward_received.size, backward_sent.size == backward_received.size
   claim if succeeds { result.0.limit == options.drift_limit() == result.1.limit }
+  claim if succeeds {
+    result.0.max_round_trip == options.max_round_trip == result.1.max_round_trip
+  }
+
   claim if probes.are_ordinary(forward_sent, forward_received)
       and probes.are_ordinary(backward_sent, backward_received)
       and is_gentle(options.drift_limit()) {
@@ -72,8 +78,8 @@ pub fn measure(
   backward_points = probes.arrived(backward_sent, backward_received)
   (forward, backward) = layouts(forward_points, backward_points, options)
   (
-    Direction.new(forward_sent.size, forward_points, forward),
-    Direction.new(backward_sent.size, backward_points, backward),
+    Direction.new(forward_sent.size, forward_points, forward, options.max_round_trip),
+    Direction.new(backward_sent.size, backward_points, backward, options.max_round_trip),
   )
 }
 
@@ -163,8 +169,12 @@ fn layout(take survey: Survey, floors: [Size], leaps: [Size], most_queued: [F64]
   Layout { resolution: survey.resolution, limit: survey.limit, pieces }
 }
 
-fn Direction.new(count: Size, take points: List<Point>, take layout: Layout) -> Direction
-    fails Overflow {
+fn Direction.new(
+  count: Size,
+  take points: List<Point>,
+  take layout: Layout,
+  max_round_trip: Nanoseconds,
+) -> Direction fails Overflow {
   proved require segment.are_in_order(points, count), share_out(layout.pieces, points.size)
   claim if succeeds {
     result.resolution == old layout.resolution and result.limit == old layout.limit
@@ -172,10 +182,11 @@ fn Direction.new(count: Size, take points: List<Point>, take layout: Layout) -> 
 
   claim if are_ordinary(old points, old layout.limit) { succeeds }
   claim if succeeds { result.count == count and result.points == old points }
+  claim if succeeds { result.max_round_trip == max_round_trip }
 
   Layout { resolution, limit, pieces } = take layout
-  segments = segment.of_pieces(points, count, pieces, resolution)
-  Direction { count, points, resolution, limit, pieces, segments }
+  segments = segment.of_pieces(points, count, pieces, resolution, max_round_trip)
+  Direction { count, points, resolution, limit, max_round_trip, pieces, segments }
 }
 
 // Returns a copy in which the piece with this index ends early, and a new one starts at point `at`.
@@ -187,7 +198,7 @@ pub fn Direction.split(self, index: Size, at: Size) -> Direction fails Overflow 
 
   var pieces = @pieces
   pieces.insert(index + 1, Piece { from: at, drift: @pieces[index].drift })
-  segments = segment.of_pieces(@points, @count, pieces, @resolution)
+  segments = segment.of_pieces(@points, @count, pieces, @resolution, @max_round_trip)
   Direction { ..self, pieces, segments }
 }
 
@@ -197,7 +208,7 @@ pub fn Direction.set_pieces(edit self, take pieces: List<Piece>) fails Overflow 
   claim @has_probes_of(old self)
 
   if pieces == @pieces { return }
-  @segments = segment.of_pieces(@points, @count, pieces, @resolution)
+  @segments = segment.of_pieces(@points, @count, pieces, @resolution, @max_round_trip)
   @pieces = pieces
 }
 

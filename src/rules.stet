@@ -31,7 +31,12 @@ pub spec fn drift_within(segments: [Segment], ppm: Int) -> Bool {
 
 // Each segment but the first starts at a probe that arrived. Unless its shift is 0, that's the jump
 // from the previous floor, at the last probe to arrive on it, to its own floor at its first.
-pub spec fn shifts_are_jumps(segments: [Segment], sent: [Int], received: [Int]) -> Bool {
+pub spec fn shifts_are_jumps(
+  segments: [Segment],
+  sent: [Int],
+  received: [Int],
+  max_round_trip: Int,
+) -> Bool {
   sent.size == received.size and every k in 1..segments.size {
     (before, after) = (segments[k - 1], segments[k])
     after.from < received.size
@@ -40,7 +45,7 @@ pub spec fn shifts_are_jumps(segments: [Segment], sent: [Int], received: [Int]) 
       and (after.shift == 0 or any last in 0..after.from {
         received[last] != lost
           and (every i in last + 1..after.from { received[i] == lost })
-          and segment.is_jump(after.shift, before.floor, sent[last], after.floor)
+          and segment.is_jump(after.shift, before.floor, sent[last], after.floor, max_round_trip)
       })
   }
 }
@@ -105,7 +110,7 @@ pub proof fn shifts_are_true(
 ) {
   require direction.is_of(sent, received),
     resets.differ_only_by_resets(segments, direction.segments)
-  claim shifts_are_jumps(segments, sent, received)
+  claim shifts_are_jumps(segments, sent, received, direction.max_round_trip)
 
   prove every k in 1..segments.size {
     last = direction.points[direction.pieces[k].from - 1]
@@ -118,6 +123,7 @@ pub proof fn shifts_are_true(
           segments[k - 1].floor,
           sent[last.index],
           segments[k].floor,
+          direction.max_round_trip,
         ))
   }
 }

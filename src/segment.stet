@@ -3,6 +3,7 @@
 import ./line {
   Line, Overflow, Point, Wide, are_ordinary, is_gentle, is_ordinary, narrow, unit_drift,
 }
+import ./options { Nanoseconds }
 import ./piece { Piece, Timer, end_of, share_out }
 import ./plateau { Resolution }
 
@@ -78,7 +79,12 @@ pub spec fn are_of(segments: [Segment], points: [Point], pieces: [Piece]) -> Boo
 }
 
 // Each shift is measured from the last point before its segment.
-pub spec fn have_true_shifts(segments: [Segment], points: [Point], pieces: [Piece]) -> Bool {
+pub spec fn have_true_shifts(
+  segments: [Segment],
+  points: [Point],
+  pieces: [Piece],
+  max_round_trip: Int,
+) -> Bool {
   every i in 1..min(segments.size, pieces.size) {
     segments[i].shift == 0
       or (0 < pieces[i].from <= points.size
@@ -87,19 +93,31 @@ pub spec fn have_true_shifts(segments: [Segment], points: [Point], pieces: [Piec
           segments[i - 1].floor,
           points[pieces[i].from - 1].time,
           segments[i].floor,
+          max_round_trip,
         ))
   }
 }
 
 // The shift is the change from one floor at `last_time` to the start of the next, less what one of
-// the two would have drifted in between, by either clock, to the nearest nanosecond.
-pub spec fn is_jump(shift: Int, before: Line, last_time: Int, after: Line) -> Bool {
+// the two would have drifted in between, to the nearest nanosecond. If just one clock went back by
+// more than a round trip there, that time is by the other. Otherwise it's by either.
+pub spec fn is_jump(
+  shift: Int,
+  before: Line,
+  last_time: Int,
+  after: Line,
+  max_round_trip: Int,
+) -> Bool {
   opaque
 
   change = after.delay - before.at(last_time)
-  senders_gap = after.time - last_time
-  is_drift(change - shift, senders_gap, before, after)
-    or is_drift(change - shift, senders_gap + change, before, after)
+  senders = after.time - last_time
+  receivers = senders + change
+  (sender_went_back, receiver_went_back) = (senders < -max_round_trip, receivers < -max_round_trip)
+  by_sender = is_drift(change - shift, senders, before, after)
+  by_receiver = is_drift(change - shift, receivers, before, after)
+  if sender_went_back == receiver_went_back { return by_sender or by_receiver }
+  if sender_went_back { by_receiver } else { by_sender }
 }
 
 spec fn is_drift(amount: Int, gap: Int, before: Line, after: Line) -> Bool {
@@ -127,12 +145,13 @@ pub fn of_pieces(
   count: Size,
   pieces: [Piece],
   resolution: Resolution,
+  max_round_trip: Nanoseconds,
 ) -> List<Segment> fails Overflow {
   proved require share_out(pieces, points.size), are_in_order(points, count)
   spec are_all_ordinary = are_ordinary(points, 0)
     and every piece in pieces { is_gentle(piece.drift) }
   claim if are_all_ordinary { succeeds and have_ordinary_floors(result) }
-  claim if succeeds { have_true_shifts(result, points, pieces) }
+  claim if succeeds { have_true_shifts(result, points, pieces, max_round_trip) }
   claim if succeeds { have_fitting_causes(result, resolution.step) }
   claim if succeeds { are_of(result, points, pieces) }
   claim if succeeds { are_sound(result, points, count) }
@@ -167,7 +186,14 @@ pub fn of_pieces(
     shift = if piece.is_bend {
       0
     } else {
-      jump(previous.floor, points[piece.from - 1].time, floor, drift, piece.timed_by)
+      jump(
+        previous.floor,
+        points[piece.from - 1].time,
+        floor,
+        drift,
+        piece.timed_by,
+        max_round_trip,
+      )
     }
 
     is_step = shift != 0 and i128(shift).abs() >= resolution.step
@@ -180,11 +206,17 @@ pub fn of_pieces(
 
 // Returns the change from one floor at `last_time` to the start of the next, less the drift
 // between.
-fn jump(before: Line, last_time: Int, after: Line, drift: line.Drift, timed_by: Timer) -> Int
-    fails Overflow {
+fn jump(
+  before: Line,
+  last_time: Int,
+  after: Line,
+  drift: line.Drift,
+  timed_by: Timer,
+  max_round_trip: Nanoseconds,
+) -> Int fails Overflow {
   require drift == before.drift or drift == after.drift
   claim if before.is_ordinary() and is_ordinary(last_time) and after.is_ordinary() { succeeds }
-  claim if succeeds { is_jump(result, before, last_time, after) }
+  claim if succeeds { is_jump(result, before, last_time, after, max_round_trip) }
 
   change = after.delay - before.at(last_time)
 

@@ -2,7 +2,7 @@ import ./traces { alone, drifting, ms, second, waits }
 
 fn segments(points: [Point], count: Size) -> List<Segment> {
   survey = alone(points)
-  of_pieces(points, count, piece.divide(survey), survey.resolution)
+  of_pieces(points, count, piece.divide(survey), survey.resolution, second)
 }
 
 fn changes(points: [Point]) -> List<(Cause, Int)> {
