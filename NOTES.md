@@ -53,6 +53,7 @@ README.md gives the cases in which the timings can't settle rules 7 to 11.
 - A jump that the round trip doesn't show begins a segment, with or without a window on either side,
   if it's over three times the queueing of the 32 probes on each side, plus a step and any drift. One
   that the next probe undoes also has to be over `MaxRoundTrip`.
+- If just one clock went back by over `MaxRoundTrip` between two probes, the other times their gap.
 - A reset that's no longer than the gap it falls in may be measured by the clock that jumped. Both
   shifts are then out by the drift across it.
 - If a direction has over 10,000 steps, each is compared with fewer of the other's, down to 64.

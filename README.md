@@ -166,8 +166,9 @@ src/rules.stet):
   the nearest nanosecond. Every segment has a probe with no queueing, and no line is steeper than
   `MaxDriftPPM`.
 - A shift that isn't 0 is the jump between the two segments' lines, from the last probe that arrived
-  in one to the first in the next, less what one of those lines drifts in between, by either host's
-  clock. A route change's shift is never 0, and is at least `MinStep`.
+  in one to the first in the next, less what one of those lines drifts in between. If just one
+  host's clock went back there by more than `MaxRoundTrip`, that time is by the other's, and otherwise
+  it's by either. A route change's shift is never 0, and is at least `MinStep`.
 - Each clock reset names a segment of the other direction that names it back. Their shifts have opposite
   signs, their sizes match within the tolerance, and one is at least `MinStep`.
 - A reset's halves are listed near each other. By both clocks, neither is after the other by more than a
@@ -181,7 +182,7 @@ a queue as steps, so finding the right segments is only tested.
 
 - That the lines are the best fit, that steps are found in the right places, that real resets are
   called resets, and that route changes at different times aren't moved together and called one.
-  That a large reset never becomes queueing, and that a shift doesn't count a clock's jump as time in
+  That a large reset never becomes queueing, and that a shift doesn't count any other jump as time in
   which to drift. That gradual queues are kept, that slews and a coarse clock's rounding are removed
   as drift, and that a reset's halves are within two probes of the moment that one direction shows.
   These are tested on simulated hosts whose true queueing is known, with even and random gaps, fine

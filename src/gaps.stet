@@ -39,13 +39,16 @@ pub fn agree(edit forward: Direction, edit backward: Direction, options: Options
 fn gaps_before(direction: Direction, index: Size) -> (Wide, Wide) {
   require 0 < index < direction.pieces.size
 
-  at = direction.pieces[index].from
-  (before, after) = (direction.points[at - 1], direction.points[at])
-  (i128(after.time) - before.time, after.arrival() - before.arrival())
+  last = direction.points[direction.pieces[index].from - 1]
+  segment.gaps_between(
+    direction.segments[index - 1].floor,
+    last.time,
+    direction.segments[index].floor,
+  )
 }
 
 // A clock that plainly went back is the one that jumped. Otherwise it's likelier the one that ran
 // further.
 fn doubt(ours: Wide, theirs: Wide, options: Options) -> (Bool, i128) {
-  (min(ours, theirs) < -options.max_round_trip, ours.abs() + theirs.abs())
+  (segment.went_back(min(ours, theirs), options.max_round_trip), ours.abs() + theirs.abs())
 }

@@ -218,16 +218,29 @@ fn jump(
   claim if before.is_ordinary() and is_ordinary(last_time) and after.is_ordinary() { succeeds }
   claim if succeeds { is_jump(result, before, last_time, after, max_round_trip) }
 
-  change = after.delay - before.at(last_time)
-
-  senders_gap = i128(after.time) - last_time
-  gap = true_gap(senders_gap, senders_gap + change, timed_by)
-  narrow(change - line.drift_between(drift, 0, narrow(gap)))
+  (senders, receivers) = gaps_between(before, last_time, after)
+  gap = true_gap(senders, receivers, timed_by, max_round_trip)
+  narrow(after.delay - before.at(last_time) - line.drift_between(drift, 0, narrow(gap)))
 }
 
-// Returns the time between two probes. If the sender's clock plainly jumped, its gap includes time
-// that never passed.
-fn true_gap(senders: Wide, receivers: Wide, timed_by: Timer) -> i128 {
+// Returns the time from one floor at `last_time` to the start of the next, by the sender's clock
+// and by the receiver's.
+pub fn gaps_between(before: Line, last_time: Int, after: Line) -> (Wide, Wide) {
+  senders = i128(after.time) - last_time
+  (senders, senders + after.delay - before.at(last_time))
+}
+
+// Returns whether a clock that measured this gap was plainly set back. A probe that overtakes
+// another can seem to take it back a little.
+pub fn went_back(gap: Wide, max_round_trip: Nanoseconds) -> Bool { gap < -max_round_trip }
+
+// Returns the time between two probes. If a clock plainly jumped, its gap includes time that never
+// passed.
+fn true_gap(senders: Wide, receivers: Wide, timed_by: Timer, max_round_trip: Nanoseconds) -> i128 {
+  if went_back(senders, max_round_trip) != went_back(receivers, max_round_trip) {
+    return max(senders, receivers)
+  }
+
   match timed_by {
     :sender => senders
     :receiver => receivers
