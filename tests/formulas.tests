@@ -1,5 +1,5 @@
-// Two directions whose timings are given exactly. Probe i is sent at i seconds each way, on a path
-// of 10 ms.
+// Two directions whose timings are given exactly. By default, probe i is sent at i seconds each
+// way, on a path of 10 ms.
 
 import ./network { Outcome, Probes }
 import /src/traces { ms, second }
@@ -11,10 +11,22 @@ pub fn run(clock: fn(Int) -> Int, forward: fn(Int) -> Int, backward: fn(Int) -> 
   network.outcome(probes(clock, forward), probes(i => -clock(i), backward))
 }
 
-fn probes(offset: fn(Int) -> Int, queueing: fn(Int) -> Int) -> Probes {
+// `offset` is what a clock or a route adds to each delay. The first probe is sent at `start`.
+pub fn probes(
+  offset: fn(Int) -> Int,
+  queueing: fn(Int) -> Int,
+  interval: Int = second,
+  start: Int = 0,
+) -> Probes {
+  sent = List.filled_by(count, i => start + i * interval)
   Probes {
-    sent: List.filled_by(count, i => i * second),
-    received: List.filled_by(count, i => i * second + 10 * ms + offset(i) + queueing(i)),
+    sent,
+    received: List.filled_by(count, i => sent[i] + 10 * ms + offset(i) + queueing(i)),
     queueing: List.filled_by(count, i => queueing(i)),
   }
+}
+
+// Returns what a step at probe `at` adds to probe i.
+pub fn step(i: Int, at: Int, amount: Int) -> Int {
+  if i < at { 0 } else { amount }
 }

@@ -107,6 +107,14 @@ pub fn Outcome.causes(self) -> (List<Cause>, List<Cause>) {
   )
 }
 
+// Returns where each of those segments begins, and its shift.
+pub fn Outcome.shifts(self) -> (List<(Int, Int)>, List<(Int, Int)>) {
+  (
+    @report.forward[1..].map(segment => (Int(segment.from), segment.shift)),
+    @report.backward[1..].map(segment => (Int(segment.from), segment.shift)),
+  )
+}
+
 pub fn Outcome.has_reset(self) -> Bool {
   @report.forward.any(segment => segment.cause is :clock_reset(_))
 }
