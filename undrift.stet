@@ -128,6 +128,34 @@ export fn correct(
     )
   }
 
+  claim if succeeds {
+    rules.clear_resets_are_no_later(
+      result.forward,
+      forward_sent,
+      old forward_received,
+      forward_received,
+      result.backward,
+      backward_sent,
+      old backward_received,
+      backward_received,
+      options,
+    )
+  }
+
+  claim if succeeds {
+    rules.clear_resets_are_no_later(
+      result.backward,
+      backward_sent,
+      old backward_received,
+      backward_received,
+      result.forward,
+      forward_sent,
+      old forward_received,
+      forward_received,
+      options,
+    )
+  }
+
   claim if succeeds { rules.drift_within(result.forward, options.max_drift_ppm) }
   claim if succeeds { rules.drift_within(result.backward, options.max_drift_ppm) }
 

@@ -82,6 +82,46 @@ pub spec fn resets_are_no_later(
   }
 }
 
+// The segment begins between probe `last` and the next to arrive, and neither has a corrected delay
+// of over half a step.
+spec fn begins_clearly(segment: Segment, last: Int, delays: [Int], options: Options) -> Bool {
+  0 <= last < segment.from < delays.size
+    and (every i in last + 1..segment.from { delays[i] == lost })
+    and 0 <= delays[last] <= options.min_step / 2
+    and 0 <= delays[segment.from] <= options.min_step / 2
+}
+
+// If both halves of a reset show clearly, our last probe before it is no later, by either clock,
+// than their first probe after it, given a round trip and the time that a clock was set back.
+pub spec fn clear_resets_are_no_later(
+  ours: [Segment],
+  sent: [Int],
+  received: [Int],
+  delays: [Int],
+  theirs: [Segment],
+  their_sent: [Int],
+  their_received: [Int],
+  their_delays: [Int],
+  options: Options,
+) -> Bool {
+  slack = options.max_round_trip
+  sent.size == received.size == delays.size
+    and their_sent.size == their_received.size == their_delays.size
+    and every half in ours {
+      if half.cause is :clock_reset(j) {
+        j < theirs.size and every a in 0..delays.size {
+          every b in 0..their_delays.size {
+            if begins_clearly(half, a, delays, options)
+                and begins_clearly(theirs[j], b, their_delays, options) {
+              sent[a] <= their_received[theirs[j].from] + slack + max(-theirs[j].shift, 0)
+                and received[a] <= their_sent[theirs[j].from] + slack + max(theirs[j].shift, 0)
+            }
+          }
+        }
+      }
+    }
+}
+
 pub proof fn resets_are_together(
   segments: [Segment],
   sent: [Int],
