@@ -1,7 +1,10 @@
 # Notes
 
 ## Open questions
-None.
+- **Is a step clear if it's at the very edge of congestion?** A queued probe there can land on the higher
+  floor by chance, and make the hidden half of a reset look clear at the wrong moment, so rules 9 and 12
+  clash. If the three probes on a step's lower side are on their floor, and the three on its higher side
+  aren't all, it may still be moved to the other direction's step and paired. No other clear step is.
 
 ## Rules that must always hold
 1. A corrected delay is a whole number of nanoseconds, and is never negative.
@@ -23,6 +26,8 @@ None.
     delay.
 11. A reset that's larger than a few round trips is never reported as queueing, if probes arrived
     both ways on each side of it.
+12. Two steps that each show clearly are never one reset unless one moment, give or take
+    `MaxRoundTrip`, could have caused both.
 
 README.md gives the cases in which the timings can't settle rules 7 to 11.
 
@@ -58,11 +63,12 @@ README.md gives the cases in which the timings can't settle rules 7 to 11.
   shifts are then out by the drift across it.
 - If a direction has over 10,000 steps, each is compared with fewer of the other's, down to 64.
 - If congestion hides a reset both ways, it's listed midway through the time that both were hidden.
-- Two mirrored steps that each show clearly, up to half a window apart, are one reset. Each stays at its
-  own probe, since moving it would invent queueing.
+- A step shows clearly if the last probe to arrive before it and the first after it are each within half
+  of the smallest step of their floors. Lost probes only widen the time in which it could have come.
+- A reset's two clear halves each stay at their own probe, since moving one would invent queueing.
 - A half is only moved, or added, where its direction's delays jump by half of the shift, unless they
   jump that much in more than one probe of eight.
-- Two mirrored steps that stay listed further apart than that, plus `MaxRoundTrip`, are route changes.
+- Mirrored steps that stay listed over half a window apart, plus `MaxRoundTrip`, aren't a reset.
 - A drift change at the corner of a slew has a shift of 0.
 - A few probes between a slew's corner and a step may get a segment of their own.
 - A level that's steady for under four windows is a floor only if a sudden step borders it, the

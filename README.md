@@ -145,6 +145,8 @@ There are other limits too:
 - On a link whose queue seldom empties, 80% busy or more in simulation, some queueing is taken for drift
   and some resets for route changes. At 90%, 1 batch in 16 has a delay that's out by over 20 ms, either
   way, and 1 in 25 has a false route change. A change in a clock's rate may be missed there too.
+- A queued probe that lands on the other floor can make a step look clear at the wrong probe. On a busy
+  link, that leaves about 1 small reset in 400 listed as two route changes.
 - On a busy link, opposite route changes of one size can pass for a reset if they're no larger than the
   queue's own jumps. At 80% load and 42 s apart, that's 1 pair in 10 for 3 ms, and 1 in 100 for 10 ms.
 
@@ -174,6 +176,9 @@ src/rules.stet):
 - A reset's halves are listed near each other. By both clocks, neither is after the other by more than a
   quarter of a window of arrived probes in each direction, plus `MaxRoundTrip`. A clock that could have
   been set back is also allowed the shift.
+- If both halves show clearly, they're allowed no probes: by both clocks, the last probe before either
+  half is no later than the first after the other, given `MaxRoundTrip` and that shift. Clearly means that
+  none of those four probes has a corrected delay of over half of `MinStep`.
 
 These hold of the segments that are listed. They'd hold too if a real step were reported as queueing, or
 a queue as steps, so finding the right segments is only tested.

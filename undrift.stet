@@ -193,10 +193,21 @@ export fn correct(
       forward_received, forward, options,
     )
 
+    forward_queueing = probes.queueing(forward_sent, forward_received, forward_segments)
+    backward_queueing = probes.queueing(backward_sent, backward_received, backward_segments)
+    proof rules.clear_resets_are_together(
+      forward_segments, forward_sent, forward_received, forward_queueing, forward,
+      backward_segments, backward_sent, backward_received, backward_queueing, backward, options,
+    )
+    proof rules.clear_resets_are_together(
+      backward_segments, backward_sent, backward_received, backward_queueing, backward,
+      forward_segments, forward_sent, forward_received, forward_queueing, forward, options,
+    )
+
     (
       Report { forward: forward_segments, backward: backward_segments },
-      probes.queueing(forward_sent, forward_received, forward_segments),
-      probes.queueing(backward_sent, backward_received, backward_segments),
+      forward_queueing,
+      backward_queueing,
     )
   } catch Overflow(_) {
     fail Problem.overflow

@@ -219,3 +219,13 @@ pub fn Direction.points_in(self, index: Size) -> [Point] {
 
   @points[@pieces[index].from..end_of(@pieces, index, @points.size)]
 }
+
+// Returns whether the segment with this index begins between two points that are on their floors.
+pub fn Direction.is_clear(self, index: Size) -> Bool {
+  require index < @segments.size
+
+  at = @pieces[index].from
+  index > 0
+    and @resolution.is_on(@segments[index - 1].floor, @points[at - 1])
+    and @resolution.is_on(@segments[index].floor, @points[at])
+}

@@ -5,6 +5,7 @@ import ./direction { Direction }
 import ./line { Line, Point }
 import ./options { Options, Window }
 import ./piece { end_of }
+import ./plateau { step_sides }
 import ./segment { Segment }
 
 // Wild times can put every step at the same moment as every other. So the steps share this many
@@ -23,6 +24,18 @@ type Period { sent: Span, received: Span }
 // One clock isn't enough, since it repeats its readings after it's set back.
 fn Period.overlaps(self, opposite: Period) -> Bool {
   @sent.overlaps(opposite.received) and @received.overlaps(opposite.sent)
+}
+
+// A step's period leaves room for probes that are on a floor by chance. If the step shows clearly,
+// `gap` is just the time between the two probes beside it.
+type Timing { period: Period, gap: Period? }
+
+fn Timing.overlaps(self, opposite: Timing) -> Bool {
+  if @gap is some(ours) and opposite.gap is some(theirs) and not ours.overlaps(theirs) {
+    return false
+  }
+
+  @period.overlaps(opposite.period)
 }
 
 // Each of our clock resets names one of theirs that names it back, and has the opposite shift.
@@ -60,12 +73,31 @@ pub spec fn is_no_later(
       (ours.pieces[i].from, theirs.pieces[j].from, theirs.segments[j].shift)
     any a in max(our_at - 1 - options.window / 4, 0)..our_at {
       any b in their_at..min(their_at + 1 + options.window / 4, theirs.points.size) {
-        (first, last) = (ours.points[a], theirs.points[b])
-        first.time <= last.time + last.delay + options.max_round_trip + max(-shift, 0)
-          and first.time + first.delay <= last.time + options.max_round_trip + max(shift, 0)
+        precedes(ours.points[a], theirs.points[b], shift, options)
       }
     }
   }
+}
+
+// If both steps show clearly, that holds of the very last point before ours and the first after
+// theirs.
+pub spec fn is_no_later_if_clear(
+  ours: Direction,
+  i: Int,
+  theirs: Direction,
+  j: Int,
+  options: Options,
+) -> Bool {
+  0 < i < ours.segments.size and 0 < j < theirs.segments.size and {
+    (first, last) = (ours.points[ours.pieces[i].from - 1], theirs.points[theirs.pieces[j].from])
+    not (ours.is_clear(i) and theirs.is_clear(j))
+      or precedes(first, last, theirs.segments[j].shift, options)
+  }
+}
+
+spec fn precedes(first: Point, last: Point, shift: Int, options: Options) -> Bool {
+  first.time <= last.time + last.delay + options.max_round_trip + max(-shift, 0)
+    and first.time + first.delay <= last.time + options.max_round_trip + max(shift, 0)
 }
 
 pub spec fn none_is_later(
@@ -75,7 +107,9 @@ pub spec fn none_is_later(
   options: Options,
 ) -> Bool {
   every i, segment in segments {
-    if segment.cause is :clock_reset(j) { j > 0 and is_no_later(ours, i, theirs, j, options) }
+    if segment.cause is :clock_reset(j) {
+      is_no_later(ours, i, theirs, j, options) and is_no_later_if_clear(ours, i, theirs, j, options)
+    }
   }
 }
 
@@ -108,9 +142,9 @@ pub fn marked(
   claim none_is_later(result.0, forward, backward, options)
   claim none_is_later(result.1, backward, forward, options)
 
-  our_periods = List.filled_by(forward.segments.size, i => listed_period(forward, i, options))
-  their_periods = List.filled_by(backward.segments.size, i => listed_period(backward, i, options))
-  paired(forward, backward, our_periods, their_periods, options)
+  our_timings = List.filled_by(forward.segments.size, i => listed_timing(forward, i, options))
+  their_timings = List.filled_by(backward.segments.size, i => listed_timing(backward, i, options))
+  paired(forward, backward, our_timings, their_timings, options)
 }
 
 // Returns the forward segments, with each step marked that could be half of a reset, wherever in
@@ -121,12 +155,12 @@ pub fn suspected(forward: Direction, backward: Direction, options: Options) -> L
     if segment.cause is :clock_reset(j) { i > 0 and 0 < j < backward.segments.size }
   }
 
-  our_periods = List.filled_by(forward.segments.size, i => possible_period(forward, i, options))
-  their_periods = List.filled_by(backward.segments.size, i => possible_period(backward, i, options))
-  paired(forward, backward, our_periods, their_periods, options).0
+  our_timings = List.filled_by(forward.segments.size, i => possible_timing(forward, i, options))
+  their_timings = List.filled_by(backward.segments.size, i => possible_timing(backward, i, options))
+  paired(forward, backward, our_timings, their_timings, options).0
 }
 
-spec fn overlap(segments: [Segment], ours: [Period], theirs: [Period]) -> Bool {
+spec fn overlap(segments: [Segment], ours: [Timing], theirs: [Timing]) -> Bool {
   every i, segment in segments {
     if segment.cause is :clock_reset(j) {
       0 < i < ours.size and 0 < j < theirs.size and ours[i].overlaps(theirs[j])
@@ -137,20 +171,20 @@ spec fn overlap(segments: [Segment], ours: [Period], theirs: [Period]) -> Bool {
 fn paired(
   forward: Direction,
   backward: Direction,
-  our_periods: [Period],
-  their_periods: [Period],
+  our_timings: [Timing],
+  their_timings: [Timing],
   options: Options,
 ) -> (List<Segment>, List<Segment>) {
-  require our_periods.size == forward.segments.size, their_periods.size == backward.segments.size
+  require our_timings.size == forward.segments.size, their_timings.size == backward.segments.size
   claim have_a_step(result.0, result.1, min(forward.resolution.step, backward.resolution.step))
-  claim overlap(result.0, our_periods, their_periods)
+  claim overlap(result.0, our_timings, their_timings)
   claim differ_only_by_resets(result.0, forward.segments)
   claim differ_only_by_resets(result.1, backward.segments)
   claim are_paired(result.0, result.1, options.match_tolerance)
   claim are_paired(result.1, result.0, options.match_tolerance)
 
   var ours = forward.segments, theirs = backward.segments
-  search = Search.new(their_periods.map(period => period.received))
+  search = Search.new(their_timings.map(timing => timing.period.received))
 
   // Resets come in the same order in both directions, so no step before `unused` can be matched.
   var unused = 1
@@ -160,12 +194,12 @@ fn paired(
       and differ_only_by_resets(theirs, backward.segments)
     invariant has_no_resets(ours, i) and has_no_resets(theirs, unused)
 
-    (from, to) = search.candidates(our_periods[i].sent)
+    (from, to) = search.candidates(our_timings[i].period.sent)
     var j = max(from, unused)
     end = min(to, j + max(shared_tries / ours.size, least_tries))
     while j < end
         and not (are_mirrored(ours[i], theirs[j], options)
-          and our_periods[i].overlaps(their_periods[j])) {
+          and our_timings[i].overlaps(their_timings[j])) {
       j += 1
     }
 
@@ -183,7 +217,7 @@ pub fn is_reset(ours: Direction, i: Size, theirs: Direction, j: Size, options: O
   require 0 < i < ours.segments.size, 0 < j < theirs.segments.size
 
   are_mirrored(ours.segments[i], theirs.segments[j], options)
-    and possible_period(ours, i, options).overlaps(possible_period(theirs, j, options))
+    and possible_timing(ours, i, options).overlaps(possible_timing(theirs, j, options))
 }
 
 // Only one has to be a step by itself, since the other's path may be noisier.
@@ -197,6 +231,57 @@ fn are_mirrored(ours: Segment, theirs: Segment, options: Options) -> Bool {
 fn Period.empty() -> Period {
   empty = Span { from: i128.max_value(), to: i128.min_value() }
   Period { sent: empty, received: empty }
+}
+
+fn listed_timing(direction: Direction, index: Size, options: Options) -> Timing {
+  require index < direction.segments.size
+
+  Timing {
+    period: listed_period(direction, index, options),
+    gap: clear_gap(direction, index, options),
+  }
+}
+
+fn possible_timing(direction: Direction, index: Size, options: Options) -> Timing {
+  require index < direction.segments.size
+
+  Timing {
+    period: possible_period(direction, index, options),
+    gap: if is_at_edge_of_congestion(direction, index) {
+      none
+    } else {
+      clear_gap(direction, index, options)
+    },
+  }
+}
+
+fn clear_gap(direction: Direction, index: Size, options: Options) -> Period? {
+  require index < direction.segments.size
+
+  if not direction.is_clear(index) { return none }
+  at = direction.pieces[index].from
+  Period.between(
+    direction.points[at - 1],
+    direction.points[at],
+    direction.segments[index].shift,
+    options,
+  )
+}
+
+// A step that congestion hides is first listed at the congestion's edge. It looks clear if the one
+// queued probe there lands on the higher floor.
+fn is_at_edge_of_congestion(direction: Direction, index: Size) -> Bool {
+  require index < direction.segments.size
+
+  if index == 0 { return false }
+  (before, after) = (direction.segments[index - 1], direction.segments[index])
+  was_idle = direction.points_in(index - 1)
+    .last_items(step_sides)
+    .all(point => direction.resolution.is_on(before.floor, point))
+  is_idle = direction.points_in(index)
+    .first_items(step_sides)
+    .all(point => direction.resolution.is_on(after.floor, point))
+  if after.shift > 0 { was_idle and not is_idle } else { is_idle and not was_idle }
 }
 
 fn listed_period(direction: Direction, index: Size, options: Options) -> Period {
@@ -260,7 +345,10 @@ fn Period.new(earlier: [Point], later: [Point], shift: Int, options: Options) ->
   margin = options.window / 4
   opening = earlier[max(earlier.size - 1 - margin, 0)]
   closing = later[min(margin, later.size - 1)]
+  Period.between(opening, closing, shift, options)
+}
 
+fn Period.between(opening: Point, closing: Point, shift: Int, options: Options) -> Period {
   // The two directions pass a clock up to a round trip apart. A rise may also mean that the
   // sender's clock was set back, and a fall that the receiver's was, so that it now reads too
   // early.

@@ -142,6 +142,65 @@ pub proof fn resets_are_together(
   )
 }
 
+// What the caller can see to be clear, the direction takes for clear too.
+proof fn clear_steps_agree(
+  segments: [Segment],
+  sent: [Int],
+  received: [Int],
+  delays: [Int],
+  direction: Direction,
+  options: Options,
+) {
+  require is_result_of(direction, segments, sent, received, delays, options)
+  claim every k in 1..segments.size {
+    every last in 0..delays.size {
+      if begins_clearly(segments[k], last, delays, options) {
+        last == direction.points[direction.pieces[k].from - 1].index and direction.is_clear(k)
+      }
+    }
+  }
+}
+
+pub spec fn is_result_of(
+  direction: Direction,
+  segments: [Segment],
+  sent: [Int],
+  received: [Int],
+  delays: [Int],
+  options: Options,
+) -> Bool {
+  direction.is_of(sent, received)
+    and direction.resolution.step >= options.min_step
+    and resets.differ_only_by_resets(segments, direction.segments)
+    and is_lost_or_not_negative(delays, received)
+    and every each in segments { probes.are_heights(delays, sent, received, each) }
+}
+
+pub proof fn clear_resets_are_together(
+  segments: [Segment],
+  sent: [Int],
+  received: [Int],
+  delays: [Int],
+  ours: Direction,
+  their_segments: [Segment],
+  their_sent: [Int],
+  their_received: [Int],
+  their_delays: [Int],
+  theirs: Direction,
+  options: Options,
+) {
+  require is_result_of(ours, segments, sent, received, delays, options)
+  require is_result_of(theirs, their_segments, their_sent, their_received, their_delays, options)
+  require resets.none_is_later(segments, ours, theirs, options)
+  claim clear_resets_are_no_later(
+    segments, sent, received, delays, their_segments, their_sent, their_received, their_delays,
+    options,
+  )
+
+  clear_steps_agree(segments, sent, received, delays, ours, options)
+  clear_steps_agree(their_segments, their_sent, their_received, their_delays, theirs, options)
+}
+
 pub proof fn shifts_are_true(
   sent: [Int],
   received: [Int],

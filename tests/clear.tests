@@ -51,7 +51,7 @@ test "clear steps are one reset just if their gaps come within the longest round
 
 test "clear steps aren't moved together through the congestion around them" {
   queue = waits(each(0..10), 2000, 10 * ms)
-  (at, amount) = (each(900, 990, 1010, 1100), each(-3 * ms, 3 * ms))
+  (at, amount) = (each(900, 990, 1010, 1100), each(-5 * ms, 5 * ms))
 
   // This many probes before the forward step, and this many after it, find the queue empty.
   (before, after) = each((1, 1), (3, 3), (1000, 3), (3, 1000))

@@ -130,8 +130,17 @@ test "a reset on a link that's half busy is paired, and listed at its moment" {
   expect (outcome.forward.wrong() + outcome.backward.wrong()).all(i => 998 <= i <= 1001)
 }
 
-test "steps that each show clearly are one reset up to half a window apart, and no further" {
-  (apart, is_reset) = each((-20, false), (-16, true), (16, true), (20, false))
+test "steps that each show clearly are one reset a probe apart, and not much further" {
+  (apart, is_reset) = each(
+    (-20, false),
+    (-16, false),
+    (-3, false),
+    (-1, true),
+    (1, true),
+    (3, false),
+    (16, false),
+    (20, false),
+  )
   outcome = formulas.run(
     _ => 0,
     i => if i < 1000 { 0 } else { 5 * ms },
