@@ -35,7 +35,7 @@ func TestTheLibraryHasNothingThatGoLeavesOut(t *testing.T) {
 	}
 
 	for name, want := range map[string][]string{
-		"Cause":   {"start", "drift_change", "route_change", "clock_reset"},
+		"Cause":   {"start", "drift_change", "route_change", "clock_reset", "clock_jump"},
 		"Problem": {"sizes_differ", "overflow"},
 		"Options": {"min_step", "match_tolerance", "max_round_trip", "window", "max_drift_ppm"},
 		"Report":  {"forward", "backward"},
@@ -85,5 +85,23 @@ func TestEveryCauseAndFieldReachesGo(t *testing.T) {
 	}
 	if err != nil || !slices.Equal(report.Forward, wantForward) || !slices.Equal(report.Backward, wantBackward) {
 		t.Errorf("got %+v, %v", report, err)
+	}
+}
+
+func TestAClockJumpNamesNoMirror(t *testing.T) {
+	const ms = time.Millisecond
+	level := func(int) time.Duration { return 10 * ms }
+	forward, _ := probes(600, stepped(level, 300, 103*ms))
+	backward, _ := probes(600, stepped(level, 300, -100*ms))
+	report, err := Correct(forward, backward, DefaultOptions())
+	if err != nil {
+		t.Fatal(err)
+	}
+	want := []Segment{
+		{300, 600, forward.Sent[300], 113 * ms, 0, "clock jump", 103 * ms, -1},
+		{300, 600, forward.Sent[300], -90 * ms, 0, ClockJump, -100 * ms, -1},
+	}
+	if !slices.Equal(slices.Concat(report.Forward[1:], report.Backward[1:]), want) {
+		t.Errorf("got %+v", report)
 	}
 }

@@ -89,6 +89,7 @@ const (
 	DriftChange Cause = "drift change" // The floor bent, or moved by less than a step.
 	RouteChange Cause = "route change" // The floor stepped, and the other direction's didn't mirror it.
 	ClockReset  Cause = "clock reset"  // Both floors stepped at once, by opposite amounts.
+	ClockJump   Cause = "clock jump"   // A step too large for a route, whose two shifts don't match.
 )
 
 var causes = [...]Cause{
@@ -96,6 +97,7 @@ var causes = [...]Cause{
 	C.undrift_Cause_drift_change: DriftChange,
 	C.undrift_Cause_route_change: RouteChange,
 	C.undrift_Cause_clock_reset:  ClockReset,
+	C.undrift_Cause_clock_jump:   ClockJump,
 }
 
 // A Segment is a run of probes that lie above one line.

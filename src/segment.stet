@@ -17,6 +17,8 @@ pub type Cause =
   | route_change
   // The floor stepped, and so did that of the other direction's segment with this index.
   | clock_reset(Size)
+  // A clock stepped by more than a route could, and the two directions' shifts don't match.
+  | clock_jump
 
 // The probes from index `from` up to, but not including, `to`. `shift` is how far the floor jumped
 // from the previous segment's, and is 0 for the first.

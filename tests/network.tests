@@ -124,9 +124,11 @@ pub fn Outcome.has_only_drift_changes(self) -> Bool {
   (forward + backward).all(cause => cause is :drift_change)
 }
 
-// Returns the indexes of the corrected delays that are over 1 ms from the true queueing.
-pub fn Probes.wrong(self) -> List<Int> {
-  List.filled_by(@queueing.size, i => i).filter(i => (@received[i] - @queueing[i]).abs() > ms)
+// Returns the indexes of the corrected delays that are further than this from the true queueing.
+pub fn Probes.wrong(self, tolerance: Int = ms) -> List<Int> {
+  List
+    .filled_by(@queueing.size, i => i)
+    .filter(i => (@received[i] - @queueing[i]).abs() > tolerance)
 }
 
 fn Probes.worst_error(self) -> Int {
