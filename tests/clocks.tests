@@ -1,8 +1,10 @@
 // Steps that are larger than the round trip on their slower side, and so can only be a clock's.
 
+import random
 import ./formulas { probes, step }
-import ./network { Outcome }
-import /src/traces { ms }
+import ./network { Congestion, Event, Network, Outage, Outcome, Part }
+import /src/segment { Cause }
+import /src/traces { ms, second }
 
 fn congested(i: Int) -> Int { (5 + i * i % 67) * ms }
 fn congested_to_the_end(i: Int) -> Int { step(i, 1400, congested(i)) }
@@ -41,4 +43,95 @@ test "a large step is a route change if the round trip falls with it" {
   expect outcome.causes() == ([], [:route_change])
   expect outcome.shifts() == ([], [(1700, -128 * ms)])
   expect outcome.worst_error <= ms
+}
+
+test "a step is a clock's just if it exceeds the round trip by more than the smallest step" {
+  (fall, is_clocks) = each((21 * ms, false), (21 * ms + 1, true))
+  rise = fall + each(-7 * ms, 7 * ms, 500 * ms)
+  (rising, falling) =
+    (probes(i => step(i, 1000, rise), _ => 0), probes(i => step(i, 1000, -fall), _ => 0))
+  outcome = if each(false, true) {
+    network.outcome(rising, falling)
+  } else {
+    network.outcome(falling, rising)
+  }
+
+  cause: Cause = if is_clocks { :clock_jump } else { :route_change }
+  expect outcome.causes() == ([cause], [cause])
+}
+
+// The simulated round trip is 40 ms.
+fn any_clock_step(edit rng: random.Rng, time: Int) -> Event {
+  part: Part = if rng.chance(0.5) { :near_clock } else { :far_clock }
+  size = rng.between(60 * ms, [80 * ms, 300 * ms, 3600 * second][rng.below(3)])
+  Event { time, part, amount: size * (rng.below(2) * 2 - 1) }
+}
+
+// It covers this period, and may reach either end of the batch.
+fn congestion_around(edit rng: random.Rng, from: Int, to: Int) -> Congestion {
+  Congestion {
+    from: if rng.chance(0.5) { 0 } else { from - rng.between(20, 100) * second },
+    to: if rng.chance(0.5) { 1000 * second } else { to + rng.between(20, 100) * second },
+  }
+}
+
+test "no route change is larger than the round trip, whatever spoils a clock's two shifts" {
+  seed = each(0..300)
+  var rng = random.new(seed)
+  time = rng.between(200 * second, 800 * second)
+  var hosts = Network {
+    seed,
+    events: [any_clock_step(edit rng, time)],
+    has_random_gaps: rng.chance(0.5),
+  }
+
+  if rng.chance(0.5) {
+    hosts.events.push(Event { time, part: :forward_route, amount: -3 * ms })
+  }
+
+  if rng.chance(0.5) { hosts.congestion = congestion_around(edit rng, time, time) }
+  if rng.chance(0.5) {
+    hosts.backward_congestion = congestion_around(edit rng, time, time)
+  }
+
+  // Congestion adds a little over 5 ms each way to the shortest round trip.
+  report = hosts.run().report
+  for segment in report.forward + report.backward {
+    expect segment.cause is not :route_change or segment.shift.abs() <= 52 * ms
+  }
+}
+
+test "a route change of any size isn't a clock's, though a clock steps before or after it" {
+  seed = each(0..300)
+  var rng = random.new(seed)
+  interval = [ms, 10 * ms, second, 60 * second][rng.below(4)]
+  size = rng.between(2 * ms, min(30 * interval, 500 * ms))
+  var clock = any_clock_step(edit rng, [250, 750][rng.below(2)] * interval)
+
+  // A probe from each side of a reset that's as large as the round trip makes one of about 0.
+  if rng.chance(0.5) { clock.amount = 40 * ms * clock.amount.sign() }
+  events = [
+    Event { time: -1, part: :backward_route, amount: size },
+    Event { time: 500 * interval, part: :backward_route, amount: size * (rng.below(2) * 2 - 1) },
+    clock,
+  ]
+  (forward, backward) = Network { seed, interval, events, duration: 1000 * interval }.run().causes()
+  expect not (forward + backward).has(:clock_jump)
+  expect forward.size == 1 and backward.size == 2 and backward.has(:route_change)
+}
+
+test "a level that begins suddenly and drains to a short round trip isn't a clock's" {
+  outcome = formulas.run(_ => 0, i => step(i, 700, max(1300 - i, 0) * 100_000), _ => 0)
+  (forward, backward) = outcome.causes()
+  expect not forward.has(:clock_jump) and backward.is_empty()
+}
+
+test "a step is a route change if no probe arrived the other way on its slower side" {
+  (amount, from, to) = each((128 * ms, 495, 1000), (-128 * ms, 0, 505))
+  outcome = Network {
+    events: [Event { time: 500 * second, part: :far_clock, amount }],
+    outages: [Outage { route: :backward_route, from: from * second, to: to * second }],
+  }.run()
+
+  expect outcome.causes() == ([:route_change], [])
 }
