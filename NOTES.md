@@ -28,6 +28,8 @@
     both ways on each side of it.
 12. Two steps that each show clearly are never one reset unless one moment, give or take
     `MaxRoundTrip`, could have caused both.
+13. No route change is larger, by more than the smallest step, than the round trip on its slower side,
+    where probes arrived both ways to show it.
 
 README.md gives the cases in which the timings can't settle rules 7 to 11.
 
@@ -39,8 +41,13 @@ README.md gives the cases in which the timings can't settle rules 7 to 11.
 - A long, perfectly steady queue is a route change if it begins suddenly, or out of noisy congestion,
   even if it later drains gradually. A level that's reached gradually is queueing, however long it
   stands.
-- A step that the other direction can't confirm is a route change, even if the other direction has no
-  probes at that time.
+- A step that the other direction can't confirm is a route change, unless it's too large for one.
+- A step that's too large for a route is a clock jump, and so is the opposite step at that moment. If
+  their shifts match, they're a clock reset instead. A clock jump names no mirror.
+- A step's slower side lasts until the direction's next step. Its round trip is the shortest that shows
+  there, unless that's only short because the new level drained away.
+- Where noise has raised the smallest step, a step that exceeds the round trip by less can still be a
+  clock's. It takes a quarter of the shift, plus the least queueing beside it on its faster side.
 - A path is quiet when at least half of its round trips stay within a quarter of the smallest step of
   one level, for 32 probes or half of the batch. If noise has raised the smallest step, it takes 160.
 - A clock's tick of up to 1 ms, or up to `MinStep` if that's more, is noticed from the receive times if

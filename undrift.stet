@@ -1,5 +1,6 @@
 // Removes clock drift and sudden steps from one-way delay measurements.
 
+import ./src/clocks
 import ./src/direction
 import ./src/ends
 import ./src/gaps
@@ -79,11 +80,11 @@ export fn correct(
   }
 
   claim if succeeds {
-    segment.have_fitting_causes(result.forward, options.min_step)
+    segment.have_fitting_causes(result.forward, options.min_step, options.min_step)
   }
 
   claim if succeeds {
-    segment.have_fitting_causes(result.backward, options.min_step)
+    segment.have_fitting_causes(result.backward, options.min_step, options.min_step)
   }
 
   claim if succeeds {
@@ -173,6 +174,7 @@ export fn correct(
     spanned.add_hidden_resets(edit backward, forward, options)
     moments.align(edit forward, edit backward, options)
     gaps.agree(edit forward, edit backward, options)
+    clocks.mark(edit forward, edit backward)
     (forward_segments, backward_segments) = resets.marked(forward, backward, options)
     proof rules.floors_are_beneath(forward_sent, forward_received, forward.points, forward_segments)
     proof rules.floors_are_beneath(

@@ -11,12 +11,14 @@ import ./quiet { RoundTrips }
 import ./segment { Segment }
 import ./slews
 import ./ticks
-import ./timeline
+import ./timeline { are_ranks }
 
-// `count` includes the lost probes.
+// `count` includes the lost probes. `ranks` has the number of the other direction's points that
+// came before each of ours.
 pub type Direction {
   pub readonly count: Size,
   pub readonly points: List<Point>,
+  pub readonly ranks: List<Size>,
   pub readonly resolution: Resolution,
   pub readonly limit: DriftLimit,
   pub readonly max_round_trip: Nanoseconds,
@@ -29,7 +31,7 @@ pub type Direction {
   claim if are_ordinary(@points, @limit) { segment.have_ordinary_floors(@segments) }
   claim segment.are_of(@segments, @points, @pieces)
   claim segment.have_true_shifts(@segments, @points, @pieces, @max_round_trip)
-  claim segment.have_fitting_causes(@segments, @resolution.step)
+  claim segment.have_fitting_causes(@segments, @resolution.step, @resolution.quiet_step)
 
 pub spec fn Direction.is_of(self, sent: [Int], received: [Int]) -> Bool {
   @count == sent.size
@@ -40,9 +42,14 @@ pub spec fn Direction.is_of(self, sent: [Int], received: [Int]) -> Bool {
 pub spec fn Direction.has_probes_of(self, other: Direction) -> Bool {
   @count == other.count
     and @points == other.points
+    and @ranks == other.ranks
     and @resolution == other.resolution
     and @limit == other.limit
     and @max_round_trip == other.max_round_trip
+}
+
+pub spec fn Direction.faces(self, other: Direction) -> Bool {
+  are_ranks(@ranks, @points, other.points) and are_ranks(other.ranks, other.points, @points)
 }
 
 pub spec fn Direction.is_ordinary(self) -> Bool { are_ordinary(@points, @limit) }
@@ -68,26 +75,41 @@ pub fn measure(
   }
 
   claim if succeeds {
-    min(result.0.resolution.step, result.1.resolution.step) >= options.min_step
+    min(result.0.resolution.quiet_step, result.1.resolution.quiet_step) >= options.min_step
   }
 
   claim if succeeds { result.0.is_of(forward_sent, forward_received) }
   claim if succeeds { result.1.is_of(backward_sent, backward_received) }
+  claim if succeeds { result.0.faces(result.1) }
 
   forward_points = probes.arrived(forward_sent, forward_received)
   backward_points = probes.arrived(backward_sent, backward_received)
-  (forward, backward) = layouts(forward_points, backward_points, options)
+  forward_ranks = timeline.ranks(forward_points, backward_points, options)
+  backward_ranks = timeline.ranks(backward_points, forward_points, options)
+  (forward, backward) =
+    layouts(forward_points, forward_ranks, backward_points, backward_ranks, options)
   (
-    Direction.new(forward_sent.size, forward_points, forward, options.max_round_trip),
-    Direction.new(backward_sent.size, backward_points, backward, options.max_round_trip),
+    Direction.new(
+      forward_sent.size, forward_points, forward_ranks, forward, options.max_round_trip,
+    ),
+    Direction.new(
+      backward_sent.size, backward_points, backward_ranks, backward, options.max_round_trip,
+    ),
   )
 }
 
 type Layout { resolution: Resolution, limit: DriftLimit, pieces: List<Piece> }
   claim keep_to(@pieces, @limit)
 
-fn layouts(forward_points: [Point], backward_points: [Point], options: Options) -> (Layout, Layout)
-    fails Overflow {
+fn layouts(
+  forward_points: [Point],
+  forward_ranks: [Size],
+  backward_points: [Point],
+  backward_ranks: [Size],
+  options: Options,
+) -> (Layout, Layout) fails Overflow {
+  proved require are_ranks(forward_ranks, forward_points, backward_points)
+  proved require are_ranks(backward_ranks, backward_points, forward_points)
   claim if succeeds { result.0.limit == options.drift_limit() == result.1.limit }
   claim if are_ordinary(forward_points, options.drift_limit())
       and are_ordinary(backward_points, 0) {
@@ -95,14 +117,12 @@ fn layouts(forward_points: [Point], backward_points: [Point], options: Options) 
   }
 
   claim if succeeds {
-    min(result.0.resolution.step, result.1.resolution.step) >= options.min_step
+    min(result.0.resolution.quiet_step, result.1.resolution.quiet_step) >= options.min_step
   }
 
   claim if succeeds { share_out(result.0.pieces, forward_points.size) }
   claim if succeeds { share_out(result.1.pieces, backward_points.size) }
 
-  forward_ranks = timeline.ranks(forward_points, backward_points, options)
-  backward_ranks = timeline.ranks(backward_points, forward_points, options)
   forward_trips = RoundTrips.new(forward_points, backward_points, forward_ranks)
   backward_trips = RoundTrips.new(backward_points, forward_points, backward_ranks)
   forward_tick = ticks.shown(forward_points, backward_points, options)
@@ -172,6 +192,7 @@ fn layout(take survey: Survey, floors: [Size], leaps: [Size], most_queued: [F64]
 fn Direction.new(
   count: Size,
   take points: List<Point>,
+  take ranks: List<Size>,
   take layout: Layout,
   max_round_trip: Nanoseconds,
 ) -> Direction fails Overflow {
@@ -182,11 +203,13 @@ fn Direction.new(
 
   claim if are_ordinary(old points, old layout.limit) { succeeds }
   claim if succeeds { result.count == count and result.points == old points }
-  claim if succeeds { result.max_round_trip == max_round_trip }
+  claim if succeeds {
+    result.ranks == old ranks and result.max_round_trip == max_round_trip
+  }
 
   Layout { resolution, limit, pieces } = take layout
   segments = segment.of_pieces(points, count, pieces, resolution, max_round_trip)
-  Direction { count, points, resolution, limit, max_round_trip, pieces, segments }
+  Direction { count, points, ranks, resolution, limit, max_round_trip, pieces, segments }
 }
 
 // Returns a copy in which the piece with this index ends early, and a new one starts at point `at`.
@@ -228,4 +251,33 @@ pub fn Direction.is_clear(self, index: Size) -> Bool {
   index > 0
     and @resolution.is_on(@segments[index - 1].floor, @points[at - 1])
     and @resolution.is_on(@segments[index].floor, @points[at])
+}
+
+// Returns whether the segment with this index begins with a shift that's large enough to be a clock
+// jump.
+pub fn Direction.has_step(self, index: Size) -> Bool {
+  require index < @segments.size
+  claim if result { index > 0 }
+
+  i128(@segments[index].shift).abs() > @resolution.quiet_step
+}
+
+// Returns the point at which the last step before this segment's came, and the next one after it,
+// or else the ends of the batch.
+pub fn Direction.around(self, index: Size) -> (Size, Size) {
+  require 0 < index < @segments.size
+  claim result.0 < @pieces[index].from < result.1 <= @points.size
+
+  var first = index - 1, last = index
+  while first > 0 and not @has_step(first) { first -= 1 }
+  while last + 1 < @segments.size and not @has_step(last + 1) { last += 1 }
+  (@pieces[first].from, end_of(@pieces, last, @points.size))
+}
+
+// Returns the index of the piece that holds point `at`.
+pub fn Direction.piece_at(self, at: Size) -> Size {
+  require at < @points.size
+  claim result < @pieces.size and @pieces[result].from <= at < end_of(@pieces, result, @points.size)
+
+  @pieces.partition_point(piece => piece.from <= at) - 1
 }

@@ -19,8 +19,15 @@ pub type Timer = either | sender | receiver
 
 // A run of points that starts at `from`, and ends where the next piece starts. Its drift is that
 // of the plateau that it holds, or of one beside it. `is_bend` says that it's known to begin with
-// no step, and `timed_by` is for the gap before it.
-pub data Piece { from: Size, drift: Drift, is_bend: Bool = false, timed_by: Timer = :either }
+// no step, `is_clocks` that its step is known to be a clock's, and `timed_by` is for the gap before
+// it.
+pub data Piece {
+  from: Size,
+  drift: Drift,
+  is_bend: Bool = false,
+  is_clocks: Bool = false,
+  timed_by: Timer = :either,
+}
 
 // Each piece starts after the one before, at a point from `first` up to `end`.
 spec fn start_in(pieces: [Piece], first: Int, end: Int) -> Bool {

@@ -63,10 +63,14 @@ type Roughness = i128 where -(1 << 70) <= it <= 1 << 70
 pub data Resolution {
   step: Wide,
 
+  // What that would be with no noise. It's enough for a step that the round trip shows to be a
+  // clock's.
+  quiet_step: Wide,
+
   // How near every part of a steady window comes to its line. This is tighter than the band, so
   // that the window has room to share a line with others.
   steadiness: Wide,
-} where step >= 0
+} where 0 <= quiet_step <= step
 
 // A point that's within this distance of a floor is on it.
 pub fn Resolution.band(self) -> i128 { @step / 2 }
@@ -103,7 +107,7 @@ pub fn resolution(
 ) -> Resolution fails Overflow {
   proved require trips.count() == points.size
   claim if are_ordinary(points, options.drift_limit()) { succeeds }
-  claim if succeeds { result.step >= options.min_step }
+  claim if succeeds { result.quiet_step >= options.min_step }
 
   var samples = List<Roughness>()
   for i in 0..points.size / options.window {
@@ -123,7 +127,8 @@ pub fn resolution(
   samples.sort()
   noise = if samples.is_empty() { 0 } else { samples[samples.size / 16] }
   step = max(options.min_step, noise * step_to_noise)
-  Resolution { step: max(step, quiet_step(tick, options)), steadiness: step / 8 + tick }
+  least = quiet_step(tick, options)
+  Resolution { step: max(step, least), quiet_step: least, steadiness: step / 8 + tick }
 }
 
 // Returns a window's roughness, as it would be without the clocks' rounding. That makes an idle

@@ -134,7 +134,11 @@ pub fn marked(
   backward: Direction,
   options: Options,
 ) -> (List<Segment>, List<Segment>) {
-  claim have_a_step(result.0, result.1, min(forward.resolution.step, backward.resolution.step))
+  claim have_a_step(
+    result.0,
+    result.1,
+    min(forward.resolution.quiet_step, backward.resolution.quiet_step),
+  )
   claim differ_only_by_resets(result.0, forward.segments)
   claim differ_only_by_resets(result.1, backward.segments)
   claim are_paired(result.0, result.1, options.match_tolerance)
@@ -176,7 +180,11 @@ fn paired(
   options: Options,
 ) -> (List<Segment>, List<Segment>) {
   require our_timings.size == forward.segments.size, their_timings.size == backward.segments.size
-  claim have_a_step(result.0, result.1, min(forward.resolution.step, backward.resolution.step))
+  claim have_a_step(
+    result.0,
+    result.1,
+    min(forward.resolution.quiet_step, backward.resolution.quiet_step),
+  )
   claim overlap(result.0, our_timings, their_timings)
   claim differ_only_by_resets(result.0, forward.segments)
   claim differ_only_by_resets(result.1, backward.segments)
@@ -222,7 +230,7 @@ pub fn is_reset(ours: Direction, i: Size, theirs: Direction, j: Size, options: O
 
 // Only one has to be a step by itself, since the other's path may be noisier.
 fn are_mirrored(ours: Segment, theirs: Segment, options: Options) -> Bool {
-  (ours.cause is :route_change or theirs.cause is :route_change)
+  (ours.cause is :route_change | :clock_jump or theirs.cause is :route_change | :clock_jump)
     and ours.shift.sign() * theirs.shift.sign() == -1
     and (i128(ours.shift) + theirs.shift).abs() <= options.match_tolerance
 }

@@ -127,11 +127,13 @@ spec fn is_drift(amount: Int, gap: Int, before: Line, after: Line) -> Bool {
     or -unit_drift <= 2 * (amount * unit_drift - gap * after.drift) <= unit_drift
 }
 
-// Only the first is a start, and a route change is no smaller than a step.
-pub spec fn have_fitting_causes(segments: [Segment], step: Int) -> Bool {
+// Only the first is a start, a route change is no smaller than a step, and a clock jump no smaller
+// than a quiet path's.
+pub spec fn have_fitting_causes(segments: [Segment], step: Int, quiet_step: Int) -> Bool {
   every i, segment in segments {
     (segment.cause is :start) == (i == 0)
       and (i > 0 or segment.shift == 0)
+      and (segment.cause is not :clock_jump or segment.shift.abs() > quiet_step)
       and if segment.cause is :route_change { segment.shift.abs() >= max(step, 1) } else { true }
   }
 }
@@ -154,7 +156,10 @@ pub fn of_pieces(
     and every piece in pieces { is_gentle(piece.drift) }
   claim if are_all_ordinary { succeeds and have_ordinary_floors(result) }
   claim if succeeds { have_true_shifts(result, points, pieces, max_round_trip) }
-  claim if succeeds { have_fitting_causes(result, resolution.step) }
+  claim if succeeds {
+    have_fitting_causes(result, resolution.step, resolution.quiet_step)
+  }
+
   claim if succeeds { are_of(result, points, pieces) }
   claim if succeeds { are_sound(result, points, count) }
 
@@ -198,12 +203,17 @@ pub fn of_pieces(
       )
     }
 
-    is_step = shift != 0 and i128(shift).abs() >= resolution.step
-    cause: Cause = if is_step { :route_change } else { :drift_change }
+    cause = cause_of(shift, piece, resolution)
     segments.push(Segment { from: previous.to, to, floor, cause, shift })
   }
 
   segments
+}
+
+fn cause_of(shift: Int, piece: Piece, resolution: Resolution) -> Cause {
+  size = i128(shift).abs()
+  if piece.is_clocks and size > resolution.quiet_step { return :clock_jump }
+  if size > 0 and size >= resolution.step { :route_change } else { :drift_change }
 }
 
 // Returns the change from one floor at `last_time` to the start of the next, less the drift
