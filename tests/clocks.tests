@@ -25,6 +25,18 @@ test "a fall of 128 ms in congestion isn't a route change on a path of 20 ms" {
   expect_jump(outcome, 1700, -128 * ms)
 }
 
+test "a clock's step is removed though congestion hides it to the end of the batch" {
+  amount = each(128 * ms, 40 * ms, -40 * ms)
+  expect_jump(formulas.run(i => step(i, 1700, amount), congested_to_the_end, _ => 0), 1700, amount)
+}
+
+test "a clock's step is removed though congestion hides it from the start of the batch" {
+  amount = each(-128 * ms, -40 * ms, 128 * ms, 40 * ms)
+  outcome =
+    formulas.run(i => step(i, 300, amount), i => if i < 600 { congested(i) } else { 0 }, _ => 0)
+  expect_jump(outcome, 300, amount)
+}
+
 test "a clock's step that comes with a route change is a clock jump each way" {
   outcome = network.outcome(
     probes(i => step(i, 1000, 103 * ms), _ => 0),
