@@ -113,6 +113,61 @@ test "no route change is larger than the round trip, whatever spoils a clock's t
   }
 }
 
+// Each of the clocks' steps is listed in both directions, and only the probes nearest to one are
+// out by more than a hidden floor's least queueing.
+fn expect_removed(hosts: Network, probes_astray: Int) {
+  outcome = hosts.run()
+  times = hosts.events.map(event => event.time / hosts.interval)
+  for segments in [outcome.report.forward, outcome.report.backward] {
+    expect segments.size == times.size + 1
+    for i, segment in segments[1..] {
+      expect segment.cause is :clock_jump | :clock_reset(_)
+      expect (segment.from - times[i]).abs() <= probes_astray
+    }
+  }
+
+  for i in outcome.forward.wrong(10 * ms) + outcome.backward.wrong(10 * ms) {
+    expect times.any(time => (i - time).abs() <= probes_astray)
+  }
+}
+
+// From one to three steps, which may undo or repeat each other.
+fn any_clock_steps(edit rng: random.Rng) -> List<Event> {
+  var events = List<Event>(), time = 150 * second
+  for _ in 0..rng.between(1, 3) {
+    time += rng.between(80 * second, 220 * second)
+    var event = any_clock_step(edit rng, time)
+    if events.last() is some(last) and rng.chance(0.5) { event.amount = last.amount }
+    events.push(event)
+  }
+
+  events
+}
+
+test "steps that are too large for a route are removed from a congested direction" {
+  seed = each(0..400)
+  var rng = random.new(seed)
+  var hosts = Network { seed, events: any_clock_steps(edit rng), loss: 0.0 }
+  congestion =
+    congestion_around(edit rng, hosts.events[0].time, hosts.events[hosts.events.size - 1].time)
+  if rng.chance(0.5) {
+    hosts.congestion = congestion
+  } else {
+    hosts.backward_congestion = congestion
+  }
+
+  expect_removed(hosts, probes_astray: 2)
+}
+
+test "a hidden half is listed at its moment, though the congestion begins there and cancels its jump" {
+  outcome = formulas.run(
+    i => step(i, 1700, -40 * ms),
+    i => step(i, 1700, if i < 1750 { (43 + i * i % 11) * ms } else { congested(i) }),
+    _ => 0,
+  )
+  expect_jump(outcome, 1700, -40 * ms)
+}
+
 test "a route change of any size isn't a clock's, though a clock steps before or after it" {
   seed = each(0..300)
   var rng = random.new(seed)
