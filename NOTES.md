@@ -30,6 +30,7 @@
     `MaxRoundTrip`, could have caused both.
 13. No route change is larger, by more than the smallest step, than the round trip on its slower side,
     where probes arrived both ways to show it.
+14. A step that's too large for a route is removed from both directions.
 
 README.md gives the cases in which the timings can't settle rules 7 to 11.
 
@@ -74,7 +75,10 @@ README.md gives the cases in which the timings can't settle rules 7 to 11.
   of the smallest step of their floors. Lost probes only widen the time in which it could have come.
 - A reset's two clear halves each stay at their own probe, since moving one would invent queueing.
 - A half is only moved, or added, where its direction's delays jump by half of the shift, unless they
-  jump that much in more than one probe of eight.
+  jump that much in more than one probe of eight, or the step is too large for a route.
+- If congestion hides the floor beside a clock's step, the least queueing there is taken for the floor.
+- A clock jump is listed in just one direction if the other's delays rule out the opposite step, or it
+  has no probes on one side of that moment.
 - Mirrored steps that stay listed over half a window apart, plus `MaxRoundTrip`, aren't a reset.
 - A drift change at the corner of a slew has a shift of 0.
 - A few probes between a slew's corner and a step may get a segment of their own.

@@ -168,6 +168,8 @@ export fn correct(
   (report, forward_delays, backward_delays) = {
     var (forward, backward) =
       direction.measure(forward_sent, forward_received, backward_sent, backward_received, options)
+    clocks.place_halves(edit forward, backward, options)
+    clocks.place_halves(edit backward, forward, options)
     ends.add_hidden_resets(edit forward, backward, options)
     ends.add_hidden_resets(edit backward, forward, options)
     spanned.add_hidden_resets(edit forward, backward, options)

@@ -1,13 +1,21 @@
 // A step that's too large for a route is a clock's, so the other direction has the opposite step at
-// that moment. This finds that *half*.
+// that moment. This finds that *half*, and adds it if congestion has hidden it.
 
+import ./cuts { Cut }
 import ./direction { Direction }
-import ./line { Line, Overflow, Point, Wide }
+import ./line { Drift, Line, Overflow, Point, Wide, drift_between }
+import ./options { Options }
+import ./piece { end_of, keep_to, share_out }
 import ./routes
 import ./timeline { moment }
 
 // The search for a half may go this many points past the steps beside it.
 const overrun = 64
+
+// A hidden floor is read from this many points, and more where there's more doubt about its step's
+// place.
+const least_sample = 64
+const sample_to_doubt = 4
 
 // Makes a clock jump of each step that's too large for a route, and of its other half.
 pub fn mark(edit forward: Direction, edit backward: Direction) fails Overflow {
@@ -16,20 +24,74 @@ pub fn mark(edit forward: Direction, edit backward: Direction) fails Overflow {
   claim forward.has_probes_of(old forward), backward.has_probes_of(old backward)
 
   var ours = forward.pieces, theirs = backward.pieces
-  for i in 0..ours.size {
-    step = ClockStep.of(forward, i, backward) else continue
-    ours[i].is_clocks = true
-    if step.listed_half(backward) is some(j) { theirs[j].is_clocks = true }
-  }
-
-  for j in 0..theirs.size {
-    step = ClockStep.of(backward, j, forward) else continue
-    theirs[j].is_clocks = true
-    if step.listed_half(forward) is some(i) { ours[i].is_clocks = true }
+  for (our_half, their_half) in steps(forward, backward) {
+    if our_half is some(i) { ours[i].is_clocks = true }
+    if their_half is some(j) { theirs[j].is_clocks = true }
   }
 
   forward.set_pieces(ours)
   backward.set_pieces(theirs)
+}
+
+// Returns the segments, forward and backward, that begin with each step that's too large for a
+// route. A step that both directions show to be that large comes twice.
+pub fn steps(forward: Direction, backward: Direction) -> List<(Size?, Size?)> {
+  proved require forward.faces(backward)
+  claim every pair in result {
+    is_later_segment(pair.0, forward) and is_later_segment(pair.1, backward)
+  }
+
+  var found = List<(Size?, Size?)>()
+  for i in 0..forward.segments.size {
+    if ClockStep.of(forward, i, backward) is some(step) {
+      found.push((i, step.listed_half(backward)))
+    }
+  }
+
+  for j in 0..backward.segments.size {
+    if ClockStep.of(backward, j, forward) is some(step) {
+      found.push((step.listed_half(forward), j))
+    }
+  }
+
+  found
+}
+
+spec fn is_later_segment(index: Size?, direction: Direction) -> Bool {
+  if index is some(i) { 0 < i < direction.segments.size } else { true }
+}
+
+// Gives us a half for each of their steps that's too large for a route, unless we list one that
+// matches.
+pub fn place_halves(edit ours: Direction, theirs: Direction, options: Options) fails Overflow {
+  proved require ours.faces(theirs), ours.limit == theirs.limit
+  claim if ours.is_ordinary() { succeeds }
+  claim ours.has_probes_of(old ours)
+
+  var pieces = copy ours.pieces, halves = List<Cut>()
+  for j in 0..theirs.segments.size {
+    step = ClockStep.of(theirs, j, ours) else continue
+    var at = step.place_for_half(ours.points, options) else continue
+    if step.listed_half(ours) is some(i) {
+      if (i128(ours.segments[i].shift) + step.shift).abs() <= options.match_tolerance { continue }
+
+      // It's only moved past low points that sink its high floor.
+      high = if step.shift > 0 { i - 1 } else { i }
+      if pieces[high].from < at < end_of(pieces, high, ours.points.size) { pieces[i].from = at }
+      at = pieces[i].from
+    } else if step.stray_half(ours, at) is some(i)
+        and pieces[i - 1].from < at < end_of(pieces, i, ours.points.size) {
+      pieces[i].from = at
+    }
+
+    halves.push(Cut {
+      at,
+      drift_before: -theirs.pieces[j - 1].drift,
+      drift_after: -theirs.pieces[j].drift,
+    })
+  }
+
+  ours.set_pieces(cuts.made(pieces, ours.points, halves, ours.limit))
 }
 
 // One of their steps, and where it is among our points. Ours passed it at a point from `early` to
@@ -57,10 +119,10 @@ fn ClockStep.of(theirs: Direction, index: Size, ours: Direction) -> ClockStep? {
   to = if end == theirs.points.size { ours.points.size } else { theirs.ranks[end - 1] }
 
   // The two directions pass a clock up to a round trip apart, and the step shifts their moments.
-  opposite = ours.points[min(theirs.ranks[at], ours.points.size - 1)]
-  round_trip = (i128(theirs.points[at].delay) + opposite.delay).abs()
-  slack = min(round_trip + i128(shift).abs(), 2 * i128(theirs.max_round_trip))
   beside = theirs.points[at - 1..at + 1]
+  opposite = ours.points[min(theirs.ranks[at], ours.points.size - 1)]
+  round_trip = (i128(beside[1].delay) + opposite.delay).abs()
+  slack = min(round_trip + i128(shift).abs(), 2 * i128(theirs.max_round_trip))
   var early = theirs.ranks[at - 1], late = theirs.ranks[at]
   while early > max(from - overrun, 0) and is_near(ours.points[early - 1], beside, slack) {
     early -= 1
@@ -70,10 +132,14 @@ fn ClockStep.of(theirs: Direction, index: Size, ours: Direction) -> ClockStep? {
     late += 1
   }
 
+  // If the sender's clock was the one that jumped, a floor is off by that much drift on the other
+  // side.
+  (before, after) = (theirs.segments[index - 1].floor, theirs.segments[index].floor)
+  drift = drift_between(before.drift, 0, shift).abs() + drift_between(after.drift, 0, shift).abs()
   ClockStep {
     shift,
-    high_floor: theirs.segments[if shift > 0 { index } else { index - 1 }].floor,
-    margin: theirs.resolution.quiet_step,
+    high_floor: if shift > 0 { after } else { before },
+    margin: theirs.resolution.quiet_step + drift,
     from: min(from, early),
     early,
     late,
@@ -116,7 +182,10 @@ fn ClockStep.listed_half(self, ours: Direction) -> Size? {
   var best: Size? = none, least = i128.max_value()
   for i in ours.pieces.partition_point(piece => piece.from < min(edge, @early))..ours.pieces.size {
     if ours.pieces[i].from > max(edge, @late) { break }
-    if ours.is_clear(i) and not @early <= ours.pieces[i].from <= @late { continue }
+
+    // On a noisy path, a queued point can be on its floor too.
+    is_known = ours.is_clear(i) and ours.resolution.step == ours.resolution.quiet_step
+    if is_known and not @early <= ours.pieces[i].from <= @late { continue }
     shift = ours.segments[i].shift
     mismatch = (i128(shift) + @shift).abs()
     if ours.has_step(i) and shift.sign() != @shift.sign() and mismatch < least {
@@ -125,4 +194,59 @@ fn ClockStep.listed_half(self, ours: Direction) -> Size? {
   }
 
   best
+}
+
+// One queued point's jump can pass for a step's. Returns the index of the segment that begins with
+// our half, if that's listed on the high side of point `at` with nothing under its high floor in
+// between.
+fn ClockStep.stray_half(self, ours: Direction, at: Size) -> Size? {
+  claim if result is some(i) { 0 < i < ours.segments.size }
+
+  if at >= ours.points.size { return none }
+  i = ours.piece_at(at) + Int(@shift < 0)
+  if not 0 < i < ours.segments.size or ours.segments[i].shift.sign() != -@shift.sign() {
+    return none
+  }
+
+  listed = ours.pieces[i].from
+  high_floor = ours.segments[if @shift > 0 { i - 1 } else { i }].floor
+  between = ours.points[min(at, listed)..max(at, listed)]
+  if @from < listed < @to and between.all(point => high_floor.height(point) >= 0) {
+    i
+  } else {
+    none
+  }
+}
+
+// Returns the point at which to list our half, unless our delays rule one out. As with any step, a
+// rise is put as early as it could have come, and a fall as late, so that no point sinks the high
+// floor.
+fn ClockStep.place_for_half(self, points: [Point], options: Options) -> Size? {
+  require @to <= points.size
+
+  edge = try @low_edge(points)
+  if edge == 0 or edge == points.size { return none }
+
+  // Each sample stops well short of the step beside it, and has a point even at an end of the
+  // batch.
+  (early, late) = (max(@early, 1), min(@late, points.size - 1))
+  size = least_sample + sample_to_doubt * (@late - @early)
+  before = points[min((@from + early) / 2, early - 1)..early].last_items(size)
+  after = points[late..max((late + @to) / 2, late + 1)].first_items(size)
+  (high, low) = if @shift > 0 { (before, after) } else { (after, before) }
+  if high.any(point => @is_low(point)) { return none }
+
+  // No queue can hide a step this large.
+  rise = i128(@shift).abs()
+  if rise > options.max_round_trip { return edge }
+
+  // A short sample may be far above the high floor, but that's no more than the shift above the low
+  // one. A point that's only just under it is likelier to be on it than to have queued for so long.
+  level = Line { time: high[0].time, delay: 0, drift: -@high_floor.drift }
+  floor = min(level.clearance(high), level.clearance(low) + rise) - max(@margin / 2, rise / 16)
+  if @shift > 0 {
+    early + (points[early..edge].find_where(point => level.height(point) < floor) else edge - early)
+  } else {
+    edge + (points[edge..late].find_last_where(point => level.height(point) < floor) else -1) + 1
+  }
 }

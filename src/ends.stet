@@ -8,16 +8,26 @@ import ./direction { Direction }
 import ./line { Overflow }
 import ./options { Options }
 import ./resets { is_reset }
+import ./routes
 import ./segment { Segment }
 
 // Splits our first and last segments, wherever that mirrors a step of theirs that has no match yet.
+// One that's too large for a route has been given its half already, whether or not they match.
 pub fn add_hidden_resets(edit ours: Direction, theirs: Direction, options: Options) fails Overflow {
+  proved require ours.faces(theirs)
   claim if ours.is_ordinary() { succeeds }
   claim ours.has_probes_of(old ours)
 
   if ours.segments.is_empty() or theirs.segments.size < 2 { return }
-  if with_raised_start(ours, theirs, options) is some(split) { ours = split }
-  if with_raised_end(ours, theirs, options) is some(split) { ours = split }
+  if not routes.is_too_large(theirs, 1, ours)
+      and with_raised_start(ours, theirs, options) is some(split) {
+    ours = split
+  }
+
+  if not routes.is_too_large(theirs, theirs.segments.size - 1, ours)
+      and with_raised_end(ours, theirs, options) is some(split) {
+    ours = split
+  }
 }
 
 fn with_raised_start(ours: Direction, theirs: Direction, options: Options) -> Direction?

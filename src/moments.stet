@@ -4,6 +4,7 @@
 // direction lists a rise as early as it could have come, and a fall as late. A reset is a rise one
 // way and a fall the other, so it came between the two.
 
+import ./clocks
 import ./direction { Direction }
 import ./jumps
 import ./line { Line, Overflow, Point }
@@ -14,27 +15,53 @@ import ./resets
 import ./timeline { moment }
 
 pub fn align(edit forward: Direction, edit backward: Direction, options: Options) fails Overflow {
+  proved require forward.faces(backward)
   claim if forward.is_ordinary() and backward.is_ordinary() { succeeds }
   claim forward.has_probes_of(old forward), backward.has_probes_of(old backward)
 
-  // Until it's in place, a half may have points that sink its floor by as much as a band.
-  tolerance = options.match_tolerance + max(forward.resolution.band(), backward.resolution.band())
-  loose = Options { ..options, match_tolerance: Int.of(tolerance) else Int.max_value() }
-  segments = resets.suspected(forward, backward, loose)
-
+  finer = forward.resolution.finer(backward.resolution)
   var ours = forward.pieces, theirs = backward.pieces
-  for i, segment in segments {
-    :clock_reset(j) = segment.cause else continue
-    (our_half, their_half) = (Half(forward, ours, i), Half(backward, theirs, j))
-    if segment.shift > 0 {
-      (ours[i].from, theirs[j].from) = aligned(our_half, their_half)
+  for (i, j, is_certain) in pairs(forward, backward, options) {
+    var (our_half, their_half) = (Half(forward, ours, i), Half(backward, theirs, j))
+    if is_certain {
+      (our_half.resolution, their_half.resolution) = (finer, finer)
+    }
+
+    if our_half.shift > 0 {
+      (ours[i].from, theirs[j].from) = aligned(our_half, their_half, is_certain)
     } else {
-      (theirs[j].from, ours[i].from) = aligned(their_half, our_half)
+      (theirs[j].from, ours[i].from) = aligned(their_half, our_half, is_certain)
     }
   }
 
   forward.set_pieces(ours)
   backward.set_pieces(theirs)
+}
+
+// Returns the two segments that begin with each clock's step, and whether it's too large to be
+// anything else.
+fn pairs(forward: Direction, backward: Direction, options: Options) -> List<(Size, Size, Bool)> {
+  proved require forward.faces(backward)
+  claim every pair in result {
+    0 < pair.0 < forward.segments.size and 0 < pair.1 < backward.segments.size
+  }
+
+  var found = List<(Size, Size, Bool)>()
+  for (ours, theirs) in clocks.steps(forward, backward) {
+    if ours is some(i) and theirs is some(j) { found.push((i, j, true)) }
+  }
+
+  // Until it's in place, a half may have points that sink its floor by as much as a band.
+  tolerance = options.match_tolerance + max(forward.resolution.band(), backward.resolution.band())
+  loose = Options { ..options, match_tolerance: Int.of(tolerance) else Int.max_value() }
+  (our_halves, their_halves) =
+    (Set.of(found.map(pair => pair.0)), Set.of(found.map(pair => pair.1)))
+  for i, segment in resets.suspected(forward, backward, loose) {
+    :clock_reset(j) = segment.cause else continue
+    if not our_halves.has(i) and not their_halves.has(j) { found.push((i, j, false)) }
+  }
+
+  found
 }
 
 // The points of the two pieces that meet at a step. The second begins at point `at`.
@@ -76,7 +103,7 @@ fn Half.on_floor(self, points: [Point]) -> List<Point> {
 spec fn Half.has_room(self, at: Int) -> Bool { @at - @before.size < at < @at + @after.size }
 
 // Returns the points at which the rise and the fall should be listed.
-fn aligned(rise: Half, fall: Half) -> (Size, Size) {
+fn aligned(rise: Half, fall: Half, is_certain: Bool) -> (Size, Size) {
   claim rise.has_room(result.0) and fall.has_room(result.1)
 
   // The two directions pass a clock up to a round trip apart, and the reset shifts their moments.
@@ -94,7 +121,7 @@ fn aligned(rise: Half, fall: Half) -> (Size, Size) {
 
   (rise_at, fall_at) =
     (rise.at + rise.hidden(rise.until(time)), fall.at - fall.hidden(fall.since(time)))
-  if rise.may_move_to(rise_at) and fall.may_move_to(fall_at) {
+  if is_certain or (rise.may_move_to(rise_at) and fall.may_move_to(fall_at)) {
     (rise_at, fall_at)
   } else {
     (rise.at, fall.at)

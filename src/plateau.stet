@@ -72,6 +72,11 @@ pub data Resolution {
   steadiness: Wide,
 } where 0 <= quiet_step <= step
 
+// Congestion that fills the batch makes a path seem noisier than it is.
+pub fn Resolution.finer(self, other: Resolution) -> Resolution {
+  if @step < other.step { self } else { other }
+}
+
 // A point that's within this distance of a floor is on it.
 pub fn Resolution.band(self) -> i128 { @step / 2 }
 

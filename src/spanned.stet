@@ -9,7 +9,6 @@ import ./line { Line, Overflow, Point, beneath }
 import ./options { Options }
 import ./piece { Piece, end_of, keep_to, share_out }
 import ./plateau { Resolution }
-import ./timeline
 
 // Any line beneath congestion touches a point, but only a floor has this many on it in a row.
 const in_a_row = 8
@@ -20,20 +19,14 @@ const margin = 4
 // Splits each of our pieces whose floor is hidden at just one of their steps, if with their drift
 // it mirrors that step.
 pub fn add_hidden_resets(edit ours: Direction, theirs: Direction, options: Options) fails Overflow {
-  proved require ours.limit == theirs.limit
+  proved require ours.faces(theirs), ours.limit == theirs.limit
   claim if ours.is_ordinary() { succeeds }
   claim ours.has_probes_of(old ours)
 
   if theirs.segments.all(segment => segment.cause is not :route_change) { return }
 
-  // Congestion that fills the batch makes our path seem noisier than it is.
-  resolution = if ours.resolution.step < theirs.resolution.step {
-    ours.resolution
-  } else {
-    theirs.resolution
-  }
-
-  ranks = timeline.ranks(theirs.points, ours.points, options)
+  resolution = ours.resolution.finer(theirs.resolution)
+  ranks = theirs.ranks
 
   var pieces = List<Piece>(), next = 1
   for i, piece in ours.pieces {

@@ -119,8 +119,9 @@ fn expect_removed(hosts: Network, probes_astray: Int) {
   outcome = hosts.run()
   times = hosts.events.map(event => event.time / hosts.interval)
   for segments in [outcome.report.forward, outcome.report.backward] {
-    expect segments.size == times.size + 1
-    for i, segment in segments[1..] {
+    steps = segments.filter(segment => segment.shift.abs() >= ms)
+    expect steps.size == times.size
+    for i, segment in steps {
       expect segment.cause is :clock_jump | :clock_reset(_)
       expect (segment.from - times[i]).abs() <= probes_astray
     }
