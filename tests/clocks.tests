@@ -160,6 +160,16 @@ test "steps that are too large for a route are removed from a congested directio
   expect_removed(hosts, probes_astray: 2)
 }
 
+test "a clock's step is removed though congestion hides it in both directions" {
+  outcome = formulas.run(
+    i => step(i, 1000, 128 * ms),
+    i => step(i, 700, congested(i)),
+    i => if i < 1300 { congested(i) } else { 0 },
+  )
+  expect outcome.causes() == ([:clock_reset(1)], [:clock_reset(1)])
+  expect outcome.worst_error <= 6 * ms
+}
+
 test "a hidden half is listed at its moment, though the congestion begins there and cancels its jump" {
   outcome = formulas.run(
     i => step(i, 1700, -40 * ms),
