@@ -115,7 +115,7 @@ test "no route change is larger than the round trip, whatever spoils a clock's t
 
 // Each of the clocks' steps is listed in both directions, and only the probes nearest to one are
 // out by more than a hidden floor's least queueing.
-fn expect_removed(hosts: Network, probes_astray: Int) {
+fn expect_removed(hosts: Network) {
   outcome = hosts.run()
   times = hosts.events.map(event => event.time / hosts.interval)
   for segments in [outcome.report.forward, outcome.report.backward] {
@@ -123,12 +123,12 @@ fn expect_removed(hosts: Network, probes_astray: Int) {
     expect steps.size == times.size
     for i, segment in steps {
       expect segment.cause is :clock_jump | :clock_reset(_)
-      expect (segment.from - times[i]).abs() <= probes_astray
+      expect (segment.from - times[i]).abs() <= 2
     }
   }
 
   for i in outcome.forward.wrong(10 * ms) + outcome.backward.wrong(10 * ms) {
-    expect times.any(time => (i - time).abs() <= probes_astray)
+    expect times.any(time => (i - time).abs() <= 2)
   }
 }
 
@@ -157,7 +157,7 @@ test "steps that are too large for a route are removed from a congested directio
     hosts.backward_congestion = congestion
   }
 
-  expect_removed(hosts, probes_astray: 2)
+  expect_removed(hosts)
 }
 
 test "a clock's step is removed though congestion hides it in both directions" {
@@ -168,6 +168,16 @@ test "a clock's step is removed though congestion hides it in both directions" {
   )
   expect outcome.causes() == ([:clock_reset(1)], [:clock_reset(1)])
   expect outcome.worst_error <= 6 * ms
+}
+
+test "steps that are too large for a route are removed, wherever both directions are congested" {
+  seed = each(0..400)
+  var rng = random.new(seed)
+  events = any_clock_steps(edit rng)
+  (from, to) = (events[0].time, events[events.size - 1].time)
+  congestion = congestion_around(edit rng, from, to)
+  backward_congestion = congestion_around(edit rng, from, to)
+  expect_removed(Network { seed, events, congestion, backward_congestion, loss: 0.0 })
 }
 
 test "a hidden half is listed at its moment, though the congestion begins there and cancels its jump" {
