@@ -78,7 +78,7 @@ func TestARouteChange(t *testing.T) {
 
 func TestAClockResetNeedsMatchingShifts(t *testing.T) {
 	const ms = time.Millisecond
-	for tolerance, want := range map[time.Duration]Cause{ms: ClockReset, ms - 1: RouteChange} {
+	for tolerance, want := range map[time.Duration]Cause{ms: ClockReset, ms - 1: ClockJump} {
 		forward, _ := probes(600, stepped(stepped(outbound, 150, 3*ms), 300, 20*ms))
 		// The far clock is 2 s ahead, so at that moment it's sending its probe number 320.
 		backward, _ := probes(600, stepped(inbound, 320, -21*ms))
@@ -89,7 +89,7 @@ func TestAClockResetNeedsMatchingShifts(t *testing.T) {
 			t.Fatalf("got %+v, %v", report, err)
 		}
 		ours, theirs := report.Forward[2], report.Backward[1]
-		mirrors := map[Cause][2]int{ClockReset: {1, 2}, RouteChange: {-1, -1}}[want]
+		mirrors := map[Cause][2]int{ClockReset: {1, 2}, ClockJump: {-1, -1}}[want]
 		if ours.Cause != want || theirs.Cause != want || [2]int{ours.Mirror, theirs.Mirror} != mirrors {
 			t.Errorf("with a tolerance of %v, got %+v and %+v", tolerance, ours, theirs)
 		}
