@@ -1,7 +1,7 @@
 // Removes clock drift and sudden steps from one-way delay measurements.
 
 import ./src/clocks
-import ./src/direction
+import ./src/direction { Direction }
 import ./src/ends
 import ./src/gaps
 import ./src/line { Overflow }
@@ -168,15 +168,7 @@ export fn correct(
   (report, forward_delays, backward_delays) = {
     var (forward, backward) =
       direction.measure(forward_sent, forward_received, backward_sent, backward_received, options)
-    clocks.place_halves(edit forward, backward, options)
-    clocks.place_halves(edit backward, forward, options)
-    ends.add_hidden_resets(edit forward, backward, options)
-    ends.add_hidden_resets(edit backward, forward, options)
-    spanned.add_hidden_resets(edit forward, backward, options)
-    spanned.add_hidden_resets(edit backward, forward, options)
-    moments.align(edit forward, edit backward, options)
-    gaps.agree(edit forward, edit backward, options)
-    clocks.mark(edit forward, edit backward)
+    reconcile(edit forward, edit backward, options)
     (forward_segments, backward_segments) = resets.marked(forward, backward, options)
     proof rules.floors_are_beneath(forward_sent, forward_received, forward.points, forward_segments)
     proof rules.floors_are_beneath(
@@ -220,4 +212,20 @@ export fn correct(
   forward_received.copy_from(forward_delays)
   backward_received.copy_from(backward_delays)
   report
+}
+
+// Has the two directions list each of the clocks' steps alike.
+fn reconcile(edit forward: Direction, edit backward: Direction, options: Options) fails Overflow {
+  proved require forward.faces(backward), forward.limit == backward.limit
+  claim if forward.is_ordinary() and backward.is_ordinary() { succeeds }
+  claim forward.has_probes_of(old forward), backward.has_probes_of(old backward)
+
+  clocks.add_hidden_steps(edit forward, edit backward, options)
+  ends.add_hidden_resets(edit forward, backward, options)
+  ends.add_hidden_resets(edit backward, forward, options)
+  spanned.add_hidden_resets(edit forward, backward, options)
+  spanned.add_hidden_resets(edit backward, forward, options)
+  moments.align(edit forward, edit backward, options)
+  gaps.agree(edit forward, edit backward, options)
+  clocks.mark(edit forward, edit backward)
 }

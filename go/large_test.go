@@ -120,3 +120,29 @@ func TestTheWindowHardlyChangesTheTime(t *testing.T) {
 		}
 	}
 }
+
+// The forward link is congested for all but the first 1000 probes, and the clock steps every 2000.
+func TestADayOfStepsThatCongestionHides(t *testing.T) {
+	const ms = int64(time.Millisecond)
+	forward := Probes{make([]int64, million), make([]int64, million)}
+	backward := Probes{make([]int64, million), make([]int64, million)}
+	want := make([]int64, million)
+	for i := range int64(million) {
+		if i >= 1000 {
+			want[i] = (5 + i*i%67) * ms
+		}
+		sent, clock := epoch+i*int64(time.Second), i/2000%2*128*ms
+		forward.Sent[i], forward.Received[i] = sent, sent+10*ms+clock+want[i]
+		backward.Sent[i], backward.Received[i] = sent, sent+10*ms-clock
+	}
+
+	report := timed(t, forward, backward)
+	if len(report.Forward) != million/2000 || len(report.Backward) != million/2000 {
+		t.Error("a step is missing, or is listed twice")
+	}
+	for i, delay := range forward.Received {
+		if max(delay-want[i], want[i]-delay, backward.Received[i]) > 6*ms {
+			t.Fatalf("probe %d waited %d and %d, not %d and 0", i, delay, backward.Received[i], want[i])
+		}
+	}
+}

@@ -8,6 +8,11 @@ import ./options { Options }
 import ./piece { end_of, keep_to, share_out }
 import ./routes
 import ./timeline { moment }
+import ./unseen
+
+// One hidden step can hide another, so the search is repeated while it finds any, up to this many
+// times.
+const most_rounds = 4
 
 // The search for a half may go this many points past the steps beside it.
 const overrun = 64
@@ -16,6 +21,23 @@ const overrun = 64
 // place.
 const least_sample = 64
 const sample_to_doubt = 4
+
+// Has both directions list each step that's too large for a route.
+pub fn add_hidden_steps(edit forward: Direction, edit backward: Direction, options: Options)
+    fails Overflow {
+  proved require forward.faces(backward), forward.limit == backward.limit
+  claim if forward.is_ordinary() and backward.is_ordinary() { succeeds }
+  claim forward.has_probes_of(old forward), backward.has_probes_of(old backward)
+
+  for _ in 0..most_rounds {
+    count = forward.pieces.size + backward.pieces.size
+    place_halves(edit forward, backward, options)
+    place_halves(edit backward, forward, options)
+    unseen.add_falls(edit forward, backward)
+    unseen.add_falls(edit backward, forward)
+    if forward.pieces.size + backward.pieces.size == count { break }
+  }
+}
 
 // Makes a clock jump of each step that's too large for a route, and of its other half.
 pub fn mark(edit forward: Direction, edit backward: Direction) fails Overflow {
@@ -63,7 +85,7 @@ spec fn is_later_segment(index: Size?, direction: Direction) -> Bool {
 
 // Gives us a half for each of their steps that's too large for a route, unless we list one that
 // matches.
-pub fn place_halves(edit ours: Direction, theirs: Direction, options: Options) fails Overflow {
+fn place_halves(edit ours: Direction, theirs: Direction, options: Options) fails Overflow {
   proved require ours.faces(theirs), ours.limit == theirs.limit
   claim if ours.is_ordinary() { succeeds }
   claim ours.has_probes_of(old ours)
@@ -204,7 +226,9 @@ fn ClockStep.stray_half(self, ours: Direction, at: Size) -> Size? {
 
   if at >= ours.points.size { return none }
   i = ours.piece_at(at) + Int(@shift < 0)
-  if not 0 < i < ours.segments.size or ours.segments[i].shift.sign() != -@shift.sign() {
+  if not 0 < i < ours.segments.size
+      or ours.pieces[i].is_clocks
+      or ours.segments[i].shift.sign() != -@shift.sign() {
     return none
   }
 
@@ -225,7 +249,7 @@ fn ClockStep.place_for_half(self, points: [Point], options: Options) -> Size? {
   require @to <= points.size
 
   edge = try @low_edge(points)
-  if edge == 0 or edge == points.size { return none }
+  if min(edge, @late) == 0 or max(edge, @early) == points.size { return none }
 
   // Each sample stops well short of the step beside it, and has a point even at an end of the
   // batch.

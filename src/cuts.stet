@@ -57,7 +57,7 @@ fn split(pieces: [Piece], count: Size, cuts: [Cut], limit: DriftLimit) -> List<P
 
       if cut.at >= end { break }
       if cut.at > parts[parts.size - 1].from {
-        parts.push(Piece { from: cut.at, drift: whole.drift })
+        parts.push(Piece { from: cut.at, drift: whole.drift, is_clocks: true })
       }
     }
   }

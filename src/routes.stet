@@ -16,7 +16,8 @@ pub fn is_too_large(ours: Direction, index: Size, theirs: Direction) -> Bool {
   proved require ours.faces(theirs)
   claim if result { index > 0 and theirs.points.size > 0 }
 
-  if not ours.has_step(index) { return false }
+  if not ours.has_step(index) or theirs.points.is_empty() { return false }
+  if ours.pieces[index].is_clocks { return true }
   (at, shift) = (ours.pieces[index].from, ours.segments[index].shift)
   (start, end) = ours.around(index)
   (from, to) = if shift > 0 { (at, end) } else { (start, at) }
@@ -70,11 +71,14 @@ fn doubt(direction: Direction, index: Size) -> i128 {
     )
   }
 
+  // It takes more to make a step of a shift that would otherwise pass for noise.
+  spare = i128(shift).abs() / if direction.segments[index].cause is :drift_change { 4 } else { 32 }
+
   // A noisy path's drift can't be trusted, so each point is allowed the fastest.
   var least: i128 = direction.resolution.step
   for point in beside {
     height = point.delay + drift_between(direction.limit, point.time, time).abs() - floor.at(time)
-    least = min(least, height + i128(shift).abs() / 4)
+    least = min(least, height + spare)
   }
 
   max(least, direction.resolution.quiet_step)

@@ -3,6 +3,7 @@
 import random
 import ./formulas { probes, step }
 import ./network { Congestion, Event, Network, Outage, Outcome, Part }
+import /undrift { lost }
 import /src/segment { Cause }
 import /src/traces { ms, second }
 
@@ -119,7 +120,7 @@ fn expect_removed(hosts: Network) {
   outcome = hosts.run()
   times = hosts.events.map(event => event.time / hosts.interval)
   for segments in [outcome.report.forward, outcome.report.backward] {
-    steps = segments.filter(segment => segment.shift.abs() >= ms)
+    steps = segments[1..].filter(segment => segment.cause is not :drift_change)
     expect steps.size == times.size
     for i, segment in steps {
       expect segment.cause is :clock_jump | :clock_reset(_)
@@ -222,4 +223,17 @@ test "a step is a route change if no probe arrived the other way on its slower s
   }.run()
 
   expect outcome.causes() == ([:route_change], [])
+}
+
+test "a direction whose probes all came before a clock's step gets no half" {
+  var forward = probes(_ => 0, congested_to_the_end)
+  for i in each(1680..1690)..2000 { (forward.received[i], forward.queueing[i]) = (lost, lost) }
+  outcome = network.outcome(forward, probes(i => step(i, 1700, -40 * ms), _ => 0))
+  expect outcome.causes() == ([], [:clock_jump])
+  expect outcome.worst_error == 0
+}
+
+test "a slew at twice the drift limit isn't cut into a staircase of jumps" {
+  report = formulas.run(i => (i - 1000).clamp(0, 200) * 2 * ms, _ => 0, _ => 0).report
+  expect max(report.forward.size, report.backward.size) <= 2
 }
