@@ -5,6 +5,9 @@
   floor by chance, and make the hidden half of a reset look clear at the wrong moment, so rules 9 and 12
   clash. If the three probes on a step's lower side are on their floor, and the three on its higher side
   aren't all, it may still be moved to the other direction's step and paired. No other clear step is.
+- **Which smallest step do rules 13 and 14 use on a noisy path?** Congestion that fills a batch can raise
+  it to 100 ms, which would let a clock's 128 ms pass. So the raised one is always enough, and less will do,
+  down to a quiet path's, where the probes beside the step bear out its lower floor.
 
 ## Rules that must always hold
 1. A corrected delay is a whole number of nanoseconds, and is never negative.
@@ -32,12 +35,13 @@
     where probes arrived both ways to show it.
 14. A step that's too large for a route is removed from both directions.
 
-README.md gives the cases in which the timings can't settle rules 7 to 11.
+README.md gives the cases in which the timings can't settle rules 7 to 14.
 
 ## Other rules
 - A lost probe is marked by a receive time of the lowest 64-bit integer, since 0 and -1 are possible
   clock readings. Only the receive times are rewritten.
-- A slew needn't be followed through congestion or heavy jitter, and can come back as queueing.
+- A slew needn't be followed through congestion or heavy jitter. It can come back as queueing and a
+  step, which is a clock jump if it's too large for a route.
 - The default drift limit is 1000 ppm, for NTP, and doesn't cover faster slews.
 - A long, perfectly steady queue is a route change if it begins suddenly, or out of noisy congestion,
   even if it later drains gradually. A level that's reached gradually is queueing, however long it
@@ -47,8 +51,6 @@ README.md gives the cases in which the timings can't settle rules 7 to 11.
   their shifts match, they're a clock reset instead. A clock jump names no mirror.
 - A step's slower side lasts until the direction's next step. Its round trip is the shortest that shows
   there, unless that's only short because the new level drained away.
-- Where noise has raised the smallest step, a step that exceeds the round trip by less can still be a
-  clock's. It takes a quarter of the shift, plus the least queueing beside it on its faster side.
 - A path is quiet when at least half of its round trips stay within a quarter of the smallest step of
   one level, for 32 probes or half of the batch. If noise has raised the smallest step, it takes 160.
 - A clock's tick of up to 1 ms, or up to `MinStep` if that's more, is noticed from the receive times if
@@ -87,7 +89,7 @@ README.md gives the cases in which the timings can't settle rules 7 to 11.
 - Any other rise that lasts under a window is queueing, unless it's at an end of the batch and mirrors
   a step in the other direction. So a clock that jumps by a few milliseconds and soon jumps back may
   show as two route changes one way, and as queueing the other.
-- A direction with too few probes for a window is one segment, unless it shows a slew or a reset.
+- A direction with too few probes for a window is one segment, unless it shows a slew or a clock's step.
 - On a noisy path the smallest step is 12 times the unevenness of its quietest windows, if that's more
   than `MinStep`. A slew doesn't count as unevenness. In a reset, only one direction's shift has to
   be that large.

@@ -61,7 +61,18 @@ func main() {
 `Correct` overwrites each `Received` with queueing, and lists each direction's segments: their
 probes, their floor and drift, and the shift and cause that began them. The directions may differ in
 length, and one may be empty. A `Received` can't overlap any other slice. After an error nothing has
-changed. A million probes each way take 0.5 to 3 s, and about 170 MB. Wild times can double both.
+changed. A million probes each way take 0.5 to 3 s, and about 170 MB. Random times take 6 s and 510 MB.
+
+| Cause | Meaning |
+|-|-|
+| `Start` | It's the direction's first segment |
+| `DriftChange` | The floor bent, or moved by less than a step |
+| `ClockReset` | Both directions stepped at one moment, by matching amounts in opposite senses. `Mirror` names the other's segment |
+| `ClockJump` | The step is too large for a route, but the two shifts don't match. It names no mirror |
+| `RouteChange` | Any other step |
+
+A step is too large for a route if it exceeds the round trip on its slower side, with as little queueing
+as shows there, by more than the smallest step.
 
 | Option | Default | Meaning |
 |-|-|-|
@@ -76,7 +87,7 @@ Some hosts and paths need other options:
 - **A coarse clock.** A tick of up to 1 ms is noticed, if it's a whole number of nanoseconds or a binary
   fraction such as 1/1024 s. The smallest step then becomes four ticks or more, and corrected delays are
   good to about two ticks. Set `MatchTolerance` to two ticks, or a reset may be listed as two route
-  changes. For a longer tick, also set `MinStep` to it. For an uneven one, such as 1/300 s, set `MinStep`
+  changes or clock jumps. For a longer tick, also set `MinStep` to it. For an uneven one, such as 1/300 s, set `MinStep`
   to four ticks.
 - **A jittery path.** If probes typically wait over 0.2 ms, set `MinStep` to six times that wait.
   Otherwise a slew may be missed, and all of it reported as queueing. At 0.5 ms, 3 in 10 are.
@@ -98,7 +109,10 @@ Some hosts and paths need other options:
    a clock's, and a line that leaves many probes above it is fitted again (src/ceilings.stet).
 6. The probes between plateaus are shared out, which places each step (src/piece.stet), and each
    piece becomes a segment (src/segment.stet).
-7. Steps that mirror each other at the same moment are clock resets (src/resets.stet), when both are
+7. A step that's too large for a route is a clock's (src/routes.stet), so the other direction is given
+   the opposite step (src/clocks.stet, src/cuts.stet). One that congestion hides both ways is found by
+   the impossible round trips across it (src/unseen.stet).
+8. Steps that mirror each other at the same moment are clock resets (src/resets.stet), when both are
    measured by one clock (src/gaps.stet). A half that's hidden is looked for where the other direction
    shows it (src/ends.stet, src/spanned.stet), and is listed at that moment (src/moments.stet), unless
    its own delays rule that out (src/jumps.stet).
@@ -121,15 +135,25 @@ new steady level is a route change, and a rise that lasts less than a window is 
 There are other limits too:
 
 - A queue that jumps to one level and stays there looks like a route change.
-- **A slew during congestion** isn't followed. Up to all of it is reported as queueing, and then as a step.
+- **A slew during congestion** isn't followed. Up to all of it is reported as queueing, and then as a step,
+  which may be a clock jump in that direction alone.
 - **A step with no steady window on one side,** as in a short batch, beside another step, or in
-  congestion that lasts to an end of the batch, may be left in the delays. A reset is still removed if
-  it's over about three round trips, counting their queueing, and usually if it's much smaller. That
-  needs probes to have arrived both ways between it and any other reset.
+  congestion that lasts to an end of the batch, may be left in the delays unless it's too large for a
+  route. On a quiet path, a much smaller reset is usually removed too.
+- **A step is only known to be too large for a route if probes arrived the other way on its slower
+  side,** before the next step. If none did, or it doesn't exceed that round trip by more than the smallest
+  step, it's a route change unless the other direction matches it, and a hidden half stays as queueing.
+  Queueing that never lets up on that side counts as part of the round trip.
 - If congestion hides the floor on one side of a reset, the least queueing there is taken for the floor.
-  The two shifts then differ, so they're listed as route changes. That also happens if the halves can't
-  be brought to one moment, which is under 1 in 200 of the resets that congestion hides.
-- A probe that overtakes another during a reset adds two false route changes.
+  The two shifts then differ, so they're listed as clock jumps, or as route changes if they're small
+  enough. That also happens if the halves can't be brought to one moment, which is under 1 in 200 of the
+  resets that congestion hides.
+- **A step that's too large for a route can still be missed or misplaced** if both directions are
+  congested. With steps of 35 to 900 ms on a round trip of 20 ms, that left false queueing in 1 batch in
+  25 where both were congested throughout, or through several steps, and up to 1 in 500 otherwise. With one
+  direction congested it was none in 4000, but 1 in 125 for batches of 60 probes, and 1 in 40 at 1 kHz,
+  where a half can be listed a round trip from its moment.
+- A probe that overtakes another during a reset adds two false steps, which are usually clock jumps.
 - A reset in a long gap may pass for drift, in one direction or both, if the clocks could have drifted
   that far. Of resets under 1 s, that's 1 in 100 in a 17-minute outage, 4 in 10 in three hours, and 1 in
   8 between bursts of probes that are a minute apart. The delays are nearly always still right.
@@ -144,7 +168,8 @@ There are other limits too:
   those are 1 in 4 and 1 in 14, and such a probe can be out by the whole of a route change.
 - On a link whose queue seldom empties, 80% busy or more in simulation, some queueing is taken for drift
   and some resets for route changes. At 90%, 1 batch in 16 has a delay that's out by over 20 ms, either
-  way, and 1 in 25 has a false route change. A change in a clock's rate may be missed there too.
+  way, and 1 in 25 has a false route change. If the round trip is 20 ms or less, about 1 in 125 has a
+  false clock jump. A change in a clock's rate may be missed there too.
 - A queued probe that lands on the other floor can make a step look clear at the wrong probe. On a busy
   link, that leaves about 1 small reset in 400 listed as two route changes.
 - On a busy link, opposite route changes of one size can pass for a reset if they're no larger than the
@@ -170,7 +195,8 @@ src/rules.stet):
 - A shift that isn't 0 is the jump between the two segments' lines, from the last probe that arrived
   in one to the first in the next, less what one of those lines drifts in between. If just one
   host's clock went back there by more than `MaxRoundTrip`, that time is by the other's, and otherwise
-  it's by either. A route change's shift is never 0, and is at least `MinStep`.
+  it's by either. A route change's shift is never 0, and is at least `MinStep`. A clock jump's is
+  more than that.
 - Each clock reset names a segment of the other direction that names it back. Their shifts have opposite
   signs, their sizes match within the tolerance, and one is at least `MinStep`.
 - A reset's halves are listed near each other. By both clocks, neither is after the other by more than a
@@ -192,6 +218,8 @@ a queue as steps, so finding the right segments is only tested.
   as drift, and that a reset's halves are within two probes of the moment that one direction shows.
   These are tested on simulated hosts whose true queueing is known, with even and random gaps, fine
   and coarse clocks, and idle and busy links, and not yet on recorded traffic.
+- That no route change is too large for a route, that such a step is removed from both directions, and
+  that a real route change isn't called a clock jump.
 - That times before 0 or a higher drift limit don't overflow either. Random times within about nine
   years of the clocks' zero are all accepted, with any options.
 - The Go package: that it passes on every option, field, cause and error, calls at the same time, and a
