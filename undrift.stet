@@ -179,6 +179,8 @@ export fn correct(
     // The prover can do without this one, but it's the same argument as for the forward direction.
     proof rules.shifts_are_true(backward_sent, backward_received, backward, backward_segments)
     proof rules.drifts_are_limited(forward, forward_segments, options)
+
+    // This one is also kept only to match the forward direction.
     proof rules.drifts_are_limited(backward, backward_segments, options)
     proof rules.resets_are_together(
       forward_segments, forward_sent, forward_received, forward, backward_segments, backward_sent,

@@ -3,9 +3,9 @@
 
 import ./cuts { Cut }
 import ./direction { Direction }
-import ./line { Drift, Line, Overflow, Point, Wide, drift_between }
+import ./line { Line, Overflow, Point, Wide, drift_between }
 import ./options { Options }
-import ./piece { end_of, keep_to, share_out }
+import ./piece { end_of }
 import ./routes
 import ./timeline { moment }
 import ./unseen

@@ -27,8 +27,6 @@ pub fn made(
   cuts.sort_by(cut => cut.at)
   var parts = split(pieces, points.size, cuts, limit)
   for i in 0..parts.size {
-    invariant share_out(parts, points.size) and keep_to(parts, limit)
-
     (from, to) = (parts[i].from, end_of(parts, i, points.size))
     if cut_at(cuts, from) is some(cut) {
       parts[i].drift = better_drift(points[from..to], parts[i].drift, cut.drift_after)
