@@ -152,7 +152,8 @@ There are other limits too:
   congested. With steps of 35 to 900 ms on a round trip of 20 ms, that left false queueing in 1 batch in
   25 where both were congested throughout, or through several steps, and up to 1 in 500 otherwise. With one
   direction congested it was none in 4000, but 1 in 125 for batches of 60 probes, and 1 in 40 at 1 kHz,
-  where a half can be listed a round trip from its moment.
+  where a half can be listed a round trip from its moment. Those rates leave out a queue that wanders by
+  tens of milliseconds for a whole batch. That tilts the floors, and a step in it is often misjudged.
 - A probe that overtakes another during a reset adds two false steps, which are usually clock jumps.
 - A reset in a long gap may pass for drift, in one direction or both, if the clocks could have drifted
   that far. Of resets under 1 s, that's 1 in 100 in a 17-minute outage, 4 in 10 in three hours, and 1 in
