@@ -4,8 +4,6 @@
 import ./network { Outcome, Probes }
 import /src/traces { ms, second }
 
-const count = 2000
-
 // `clock` is the far clock's error at each probe, and the others are the true queueing.
 pub fn run(clock: fn(Int) -> Int, forward: fn(Int) -> Int, backward: fn(Int) -> Int) -> Outcome {
   network.outcome(probes(clock, forward), probes(i => -clock(i), backward))
@@ -17,6 +15,7 @@ pub fn probes(
   queueing: fn(Int) -> Int,
   interval: Int = second,
   start: Int = 0,
+  count: Size = 2000,
 ) -> Probes {
   sent = List.filled_by(count, i => start + i * interval)
   Probes {
