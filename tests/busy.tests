@@ -1,10 +1,12 @@
 // One direction is busy for a whole batch, while the other is idle.
 
+import random
 import ./formulas { probes, step }
-import ./network { Outcome }
+import ./network { Backlog, Event, Network, Outcome, Part, Probes }
+import /undrift { lost }
 import /src/line { unit_drift }
 import /src/segment { Segment }
-import /src/traces { ms }
+import /src/traces { ms, second, wait }
 
 const us = 1000
 
@@ -91,4 +93,58 @@ test "if each direction keeps to a line, each has its own drift" {
   expect_drift(outcome.report.forward, 85)
   expect_drift(outcome.report.backward, -35)
   expect outcome.worst_error <= 10 * us
+}
+
+// A bulk transfer's queue, which only ever builds gradually. It may never empty, and may be noisy.
+fn any_transfer(edit rng: random.Rng, count: Size) -> List<Int> {
+  (depth, period) = (rng.between(4 * ms, 60 * ms), rng.between(16, 400))
+  (base, phase) = (if rng.chance(0.5) { 0 } else { rng.below(20 * ms) }, rng.below(period))
+  noise = if rng.chance(0.5) { 0 } else { rng.below(depth / 16) }
+  var shape = rng.below(4), level = rng.below(depth)
+  List.filled_by(count, i => {
+    at = (i + phase) % period
+    level = (level + rng.between(-depth, depth) / 20).clamp(0, depth)
+    base + wait(edit rng, noise) + match shape {
+      0 => depth * at / period                       // It empties at once.
+      1 => depth * (2 * at - period).abs() / period  // It drains as it filled.
+      2 => if i < period { depth * i / period } else { min(2 * depth * at / period, depth) }
+      else => level  // It wanders.
+    }
+  })
+}
+
+// One direction has a transfer for the whole batch, or for all but a while.
+fn busy_hosts(seed: Int) -> Network {
+  var rng = random.new(seed)
+  route: Part = if rng.chance(0.5) { :forward_route } else { :backward_route }
+  var waits = any_transfer(edit rng, 600)
+  if rng.chance(0.3) { waits.truncate(rng.between(450, 600)) }
+  Network {
+    seed,
+    duration: 600 * second,
+    has_random_gaps: rng.chance(0.3),
+    drift_ppm: rng.between(-200, 200),
+    backlog: Backlog { route, waits },
+  }
+}
+
+// Returns how far the corrected delays are from the queueing, beyond any that never let up.
+fn worst_error(probes: Probes) -> Int {
+  least = probes.queueing.filter(wait => wait != lost).min() else 0
+  var worst = 0
+  for i, truth in probes.queueing {
+    if truth != lost {
+      worst = max(worst, (probes.received[i] - truth + least).abs())
+    }
+  }
+
+  worst
+}
+
+test "whatever a transfer's queue does, it's kept and begins no segment, if the other way is idle" {
+  hosts = busy_hosts(each(0..1000))
+  outcome = hosts.run()
+  expect outcome.causes() == ([], [])
+  expect_drifts(outcome, hosts.drift_ppm, tolerance: 0.1)
+  expect max(worst_error(outcome.forward), worst_error(outcome.backward)) <= 50 * us
 }

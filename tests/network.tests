@@ -35,6 +35,9 @@ fn portion(amount: Int, elapsed: Int, duration: Int) -> Int {
   if elapsed >= duration { amount } else { Int(i128(amount) * elapsed / duration) }
 }
 
+// How long a route's probes wait during each interval between probes, from the first on.
+pub data Backlog { route: Part, waits: List<Int> }
+
 pub data Network {
   seed: Int = 1,
   duration: Int = 1000 * second,
@@ -59,6 +62,7 @@ pub data Network {
   loss: F64 = 0.02,
   events: List<Event> = [],
   queues: List<Queue> = [],
+  backlog: Backlog = Backlog { route: :forward_route, waits: [] },
   outages: List<Outage> = [],
   congestion: Congestion = Congestion { from: 0, to: 0 },
   backward_congestion: Congestion = Congestion { from: 0, to: 0 },
@@ -149,6 +153,7 @@ fn Network.probes(self, sender: Part, route: Part, receiver: Part) -> Probes {
 
     var queueing = backlog + wait(edit rng, @mean_wait)
     queueing += @queues.sum(queue => if queue.route == route { queue.wait(time) } else { 0 })
+    if @backlog.route == route { queueing += @backlog.waits.get(time / @interval) else 0 }
     if congestion.from <= time < congestion.to {
       queueing += congestion.least + wait(edit rng, 10 * ms)
     }
