@@ -4,6 +4,7 @@ import ./src/clocks
 import ./src/direction { Direction }
 import ./src/ends
 import ./src/gaps
+import ./src/idle
 import ./src/line { Overflow }
 import ./src/moments
 import ./src/options { Options }
@@ -169,6 +170,10 @@ export fn correct(
     var (forward, backward) =
       direction.measure(forward_sent, forward_received, backward_sent, backward_received, options)
     reconcile(edit forward, edit backward, options)
+    if idle.share_drift(edit forward, edit backward, options) {
+      reconcile(edit forward, edit backward, options)
+    }
+
     (forward_segments, backward_segments) = resets.marked(forward, backward, options)
     proof rules.floors_are_beneath(forward_sent, forward_received, forward.points, forward_segments)
     proof rules.floors_are_beneath(

@@ -1,14 +1,10 @@
 import ./options { Options }
-import ./plateau
 import ./traces { alone, drifting, ms, waits }
 
-// Returns the borders among 1000 delays that drift by 40 ppm, if `extra` is added to each.
+// Returns the borders among 1000 delays, if `extra` is added to each.
 fn found(extra: fn(Int) -> Int) -> List<Border> {
-  points = drifting(1000, extra)
-  resolution = alone(points).resolution
-  drift = Options { max_drift_ppm: 40 }.drift_limit()
-  windows = plateau.steady_windows(points, 0, resolution, Options {}, drift)
-  borders(List.filled_by(1000, i => F64(20 * ms + extra(i))), windows, resolution, 32)
+  resolution = alone(drifting(1000, extra)).resolution
+  borders(List.filled_by(1000, i => F64(20 * ms + extra(i))), resolution, Options {})
 }
 
 fn steps(extra: fn(Int) -> Int) -> List<Int> { found(extra).map(border => border.at) }

@@ -337,15 +337,12 @@ fn is_steady(window: [Point], floor: Line, resolution: Resolution) -> Bool {
     or 4 * window.count(point => resolution.is_on(floor, point)) >= 3 * window.size
 }
 
-// Each window's line is the best fit, unless the drift is known.
-pub fn steady_windows(
+fn steady_windows(
   points: [Point],
   start: Size,
   resolution: Resolution,
   options: Options,
-  known: Drift? = none,
 ) -> List<Plateau> fails Overflow {
-  proved require (known else 0).abs() <= options.drift_limit()
   claim if succeeds { keep_to(result, options.drift_limit()) }
   claim if are_ordinary(points, options.drift_limit()) { succeeds }
   claim if succeeds {
@@ -357,12 +354,7 @@ pub fn steady_windows(
     invariant every window in windows { start <= window.from and window.to <= from }
 
     to = from + options.window
-    floor = if known is some(drift) {
-      line.beneath(points[from..to], drift)
-    } else {
-      fit(points[from..to], options.drift_limit())
-    }
-
+    floor = fit(points[from..to], options.drift_limit())
     if is_steady(points[from..to], floor, resolution) {
       windows.push(Plateau { from, to, floor, windows: 1 })
       from = to
