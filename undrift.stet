@@ -170,10 +170,6 @@ export fn correct(
     var (forward, backward) =
       direction.measure(forward_sent, forward_received, backward_sent, backward_received, options)
     reconcile(edit forward, edit backward, options)
-    if idle.share_drift(edit forward, edit backward, options) {
-      reconcile(edit forward, edit backward, options)
-    }
-
     (forward_segments, backward_segments) = resets.marked(forward, backward, options)
     proof rules.floors_are_beneath(forward_sent, forward_received, forward.points, forward_segments)
     proof rules.floors_are_beneath(
@@ -233,6 +229,10 @@ fn reconcile(edit forward: Direction, edit backward: Direction, options: Options
   spanned.add_hidden_resets(edit forward, backward, options)
   spanned.add_hidden_resets(edit backward, forward, options)
   moments.align(edit forward, edit backward, options)
+  if idle.share_drift(edit forward, edit backward, options) {
+    moments.align(edit forward, edit backward, options)
+  }
+
   gaps.agree(edit forward, edit backward, options)
   clocks.mark(edit forward, edit backward)
 }

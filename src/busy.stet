@@ -318,11 +318,17 @@ fn Trace.dip_end(self, at: Size, floor: F64) -> Size? {
     if @delays[next] < low + @band { end = next + 1 }
   }
 
-  highest = @least(at, end) + @band
-  is_flat = max(@least(at, at + step_sides), @least(end - step_sides, end)) <= highest
-  is_over = (@least(end, end + step_sides) >= floor - @band and @stays(end, floor))
-    or @jumps_in(end, end).any(jump => jump.early > (floor - low) / 4.0 and @stands_out(jump))
-  if is_flat and is_over and end - at <= 2 * @window { end } else { none }
+  // Rough congestion can stay near a level by chance.
+  after = @least(end, end + @window)
+  is_calm = @is_steady(end, after) or @roughness(end + @window / 2, @window / 2) <= @step
+  if end + @window > @delays.size and after < floor - @band {
+    end = @delays.size
+  } else if after <= low + @least_step or not (is_calm and @stays(end, after)) {
+    return none
+  }
+
+  is_flat = max(low, @least(end - step_sides, end)) <= @least(at, end) + @band
+  if is_flat and end - at <= 2 * @window { end } else { none }
 }
 
 // Returns whether the points just before point `at` come down to a level.

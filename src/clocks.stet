@@ -116,6 +116,25 @@ fn place_halves(edit ours: Direction, theirs: Direction, options: Options) fails
   ours.set_pieces(cuts.made(pieces, ours.points, halves, ours.limit))
 }
 
+// Returns the first and last of our points that could begin a half of their step, whatever its
+// size.
+pub fn room_for_half(theirs: Direction, index: Size, ours: Direction) -> (Size, Size) {
+  require 0 < index < theirs.segments.size, ours.points.size > 0
+  proved require theirs.faces(ours)
+  claim result.0 <= result.1 <= ours.points.size
+
+  step = ClockStep(theirs, index, ours)
+  (step.early, step.late)
+}
+
+// Returns the point at which to list our half of their step, if that's too large for a route.
+pub fn place_of_half(theirs: Direction, index: Size, ours: Direction, options: Options) -> Size? {
+  require index < theirs.segments.size
+  proved require theirs.faces(ours)
+
+  (try ClockStep.of(theirs, index, ours)).place_for_half(ours.points, options)
+}
+
 // One of their steps, and where it is among our points. Ours passed it at a point from `early` to
 // `late`, and the steps beside it at about `from` and `to`.
 type ClockStep {
@@ -134,7 +153,14 @@ fn ClockStep.of(theirs: Direction, index: Size, ours: Direction) -> ClockStep? {
   proved require theirs.faces(ours)
   claim if result is some(step) { index > 0 and step.to <= ours.points.size }
 
-  if not routes.is_too_large(theirs, index, ours) { return none }
+  if routes.is_too_large(theirs, index, ours) { ClockStep(theirs, index, ours) } else { none }
+}
+
+fn ClockStep.new(theirs: Direction, index: Size, ours: Direction) -> ClockStep {
+  require 0 < index < theirs.segments.size, ours.points.size > 0
+  proved require theirs.faces(ours)
+  claim result.to <= ours.points.size
+
   (at, shift) = (theirs.pieces[index].from, theirs.segments[index].shift)
   (start, end) = theirs.around(index)
   from = if start == 0 { 0 } else { theirs.ranks[start] }

@@ -1,11 +1,13 @@
 // If just one direction is idle, it shows all that the clocks do. So it gives the other its drift,
 // and whatever else the other's delays do is queueing or a change of route.
 
-import ./busy
+import ./busy { Border }
 import ./direction { Direction }
-import ./line { Drift, Line, Overflow, Point, beneath, difference }
+import ./halves { Half }
+import ./line { Drift, Line, Overflow, beneath }
 import ./options { Options, window_parts }
-import ./piece { Piece, keep_to, share_out }
+import ./piece { Piece, end_of, keep_to, share_out }
+import ./resets
 
 // Most of the points have to be on the line in every run of this many windows. A rise that lasts
 // under a window then leaves a direction idle.
@@ -15,22 +17,58 @@ const stretch_windows = 2
 // after.
 const points_per_unmatched = 8
 
+// A queue that fills evenly and empties at once looks like a clock that drifts and is set back. So
+// only this many steps are taken for a clock's with no sign of them in the other direction.
+const most_hidden = 2
+
 // Lays out both directions again if just one is idle, and returns whether it did.
 pub fn share_drift(edit forward: Direction, edit backward: Direction, options: Options) -> Bool
     fails Overflow {
-  match (idle_line(forward, options), idle_line(backward, options)) {
-    (some(floor), none) => lead(edit forward, floor, edit backward, options)
-    (none, some(floor)) => lead(edit backward, floor, edit forward, options)
+  match (as_idle(forward, backward, options), as_idle(backward, forward, options)) {
+    (some(runs), none) => lead(edit forward, runs, edit backward, options)
+    (none, some(runs)) => lead(edit backward, runs, edit forward, options)
     else => false
   }
 }
 
-// Returns the line beneath a direction, if it's idle.
-fn idle_line(ours: Direction, options: Options) -> Line? fails Overflow {
-  if ours.points.is_empty() { return none }
-  floor = line.fit(ours.points, ours.limit)
-  heights = ours.points.map(point => F64(floor.height(point)))
-  if keep_to_a_level(heights, 0.0, options) { floor } else { none }
+// An idle direction's points from `from` up to its next step. All of its runs share one drift.
+type Run { from: Size, floor: Line, half: Half? }
+
+// Returns our runs if we're idle.
+fn as_idle(ours: Direction, theirs: Direction, options: Options) -> List<Run>? fails Overflow {
+  if ours.points.is_empty() or theirs.points.is_empty() { return none }
+
+  // Each run's first segment, and its points.
+  var spans = List<(Size, Size, Size)>()
+  for i, segment in ours.segments {
+    end = end_of(ours.pieces, i, ours.points.size)
+    if edit spans.last() is some(last) and i128(segment.shift).abs() <= ours.resolution.band() {
+      last.2 = end
+    } else {
+      spans.push((i, ours.pieces[i].from, end))
+    }
+  }
+
+  // Any points lie on a line, if they're few enough.
+  if (spans.size - 1) * window_parts > ours.points.size { return none }
+  longest = try spans.max_by(((_, from, to)) => to - from)
+  drift = line.fit(ours.points[longest.1..longest.2], ours.limit).drift
+  paired = resets.marked(ours, theirs, options).0
+
+  // `moved` is how far the floor has been moved by steps that aren't a clock's.
+  var runs = List<Run>(), heights = List<F64>(), moved = 0.0, base = 0.0, hidden = 0
+  for (i, from, to) in spans {
+    half: Half? = if i > 0 { Half(ours, i, paired[i].cause, drift, theirs, options) } else { none }
+    if half is some(found) and found.sighting is :absent { moved -= F64(found.shift) }
+    if half is some(found) and found.sighting is :hidden { hidden += 1 }
+    if hidden > most_hidden { return none }
+    if i == longest.0 { base = moved }
+    floor = beneath(ours.points[from..to], drift)
+    for point in ours.points[from..to] { heights.push(F64(floor.height(point)) + moved) }
+    runs.push(Run { from, floor, half })
+  }
+
+  if keep_to_a_level(heights, base, options) { runs } else { none }
 }
 
 // Returns whether, all through the heights, most are within half of the smallest step of one level.
@@ -62,29 +100,57 @@ fn covers(idle: Direction, other: Direction) -> Bool {
     and other.points.size - idle.ranks[idle.points.size - 1] <= most
 }
 
-fn lead(edit idle: Direction, floor: Line, edit other: Direction, options: Options) -> Bool
+// Lays out the idle direction by its runs, and the other by it, unless those don't show all that
+// the clocks did.
+fn lead(edit idle: Direction, runs: [Run], edit other: Direction, options: Options) -> Bool
     fails Overflow {
   // A brief slew leaves a direction idle, but where the path is quiet it's followed all the same.
-  if other.points.is_empty()
-      or not covers(idle, other)
-      or (idle.pieces + other.pieces).any(piece => piece.is_bend) {
-    return false
+  is_slewed = (idle.pieces + other.pieces).any(piece => piece.is_bend)
+  found = runs.filter_map(run => run.half)
+  if is_slewed or not covers(idle, other) or found.any(half => half.is_overtaken) { return false }
+
+  // A round trip of less than no time was made across a step that they don't have.
+  trips = round_trips(runs, other)
+  if trips.any(trip => trip < -F64(other.resolution.quiet_step)) { return false }
+
+  drift = runs[0].floor.drift
+  divide(edit idle, runs.map(run => Border { at: run.from }), drift)
+  changes = busy.borders(trips, other.resolution, options)
+  placed = found.filter(half => half.is_placed)
+  divide(edit other, changes + placed.map(half => Border { at: half.at }), -drift)
+
+  // If the queue never empties on one side of a small step, a segment would erase more than that.
+  kept = placed.filter(half => half.is_certain or half.is_borne_out(other))
+  divide(edit other, changes + kept.map(half => Border { at: half.at }), -drift)
+  true
+}
+
+// Returns the round trip that each of the other direction's points makes with the idle one's floor.
+// That leaves out the clocks, apart from any step whose half has no place.
+fn round_trips(runs: [Run], other: Direction) -> List<F64> {
+  var trips = List<F64>(), unplaced = 0.0
+  for i, run in runs {
+    if run.half is some(half) and not half.is_placed { unplaced += F64(half.shift) }
+    to = runs.get(i + 1)?.half?.at else other.points.size
+    for at in trips.size..min(to, other.points.size) {
+      // Its arrival was timed by the clock that sends the idle direction's probes.
+      point = other.points[at]
+      trips.push(F64(run.floor.at(Int(point.arrival())) + point.delay) + unplaced)
+    }
   }
 
-  if idle.segments.any(segment => i128(segment.shift).abs() > idle.resolution.band()) {
-    return false
-  }
+  trips
+}
 
-  drift = -floor.drift
-  trips = other.points.map(point => F64(floor.at(Int(point.arrival())) + point.delay))
+// Gives the direction a piece from each border, and no others.
+fn divide(edit direction: Direction, take borders: List<Border>, drift: Drift) fails Overflow {
+  borders.sort_by(border => (border.at, border.is_bend))
   var pieces: List<Piece> = [Piece { from: 0, drift }]
-  for border in busy.borders(trips, other.resolution, options) {
-    if pieces[pieces.size - 1].from < border.at < other.points.size {
+  for border in borders {
+    if pieces[pieces.size - 1].from < border.at < direction.points.size {
       pieces.push(Piece { from: border.at, drift, is_bend: border.is_bend })
     }
   }
 
-  idle.set_pieces([Piece { from: 0, drift: floor.drift }])
-  other.set_pieces(pieces)
-  true
+  direction.set_pieces(pieces)
 }

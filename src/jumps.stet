@@ -3,13 +3,13 @@
 import ./line { Line, Point, Wide }
 
 // A queue is judged by this many points on each side of a place.
-const around = 32
+pub const around = 32
 
 // A jump may be this many points from where the other direction puts it.
 const nearby = 3
 
 // Delays are too rough to rule a step out if they jump more than once in this many points.
-const points_per_jump = 8
+pub const points_per_jump = 8
 
 // Returns whether the floor could have shifted at about point `at`. It couldn't if the delays there
 // seldom jump by half as much, and don't at that point.

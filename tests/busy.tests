@@ -6,7 +6,7 @@ import ./network { Backlog, Event, Network, Outcome, Part, Probes }
 import /undrift { lost }
 import /src/line { unit_drift }
 import /src/segment { Segment }
-import /src/traces { ms, second, wait }
+import /src/traces { ms, second, wait, waits }
 
 const us = 1000
 
@@ -118,7 +118,13 @@ fn busy_hosts(seed: Int) -> Network {
   var rng = random.new(seed)
   route: Part = if rng.chance(0.5) { :forward_route } else { :backward_route }
   var waits = any_transfer(edit rng, 600)
-  if rng.chance(0.3) { waits.truncate(rng.between(450, 600)) }
+  if rng.chance(0.3) {
+    // A level that the queue never went under, and that then ended at once, would be a route's.
+    waits.truncate(rng.between(450, 600))
+    least = waits.min() else 0
+    waits = waits.map(each => each - least)
+  }
+
   Network {
     seed,
     duration: 600 * second,
@@ -128,11 +134,13 @@ fn busy_hosts(seed: Int) -> Network {
   }
 }
 
-// Returns how far the corrected delays are from the queueing, beyond any that never let up.
-fn worst_error(probes: Probes) -> Int {
-  least = probes.queueing.filter(wait => wait != lost).min() else 0
+// Returns how far the corrected delays from `from` up to `to` are from the queueing, beyond any
+// that never let up.
+fn worst_error(probes: Probes, from: Size, to: Size) -> Int {
+  least = probes.queueing[from..to].filter(wait => wait != lost).min() else 0
   var worst = 0
-  for i, truth in probes.queueing {
+  for i in from..to {
+    truth = probes.queueing[i]
     if truth != lost {
       worst = max(worst, (probes.received[i] - truth + least).abs())
     }
@@ -141,10 +149,75 @@ fn worst_error(probes: Probes) -> Int {
   worst
 }
 
+fn worst_errors(outcome: Outcome) -> Int {
+  [outcome.forward, outcome.backward].map(each => worst_error(each, 0, each.sent.size)).max() else 0
+}
+
 test "whatever a transfer's queue does, it's kept and begins no segment, if the other way is idle" {
   hosts = busy_hosts(each(0..1000))
   outcome = hosts.run()
   expect outcome.causes() == ([], [])
   expect_drifts(outcome, hosts.drift_ppm, tolerance: 0.1)
-  expect max(worst_error(outcome.forward), worst_error(outcome.backward)) <= 50 * us
+  expect worst_errors(outcome) <= 50 * us
+}
+
+test "a clock's step is removed wherever it falls in a queue that empties every minute" {
+  (at, amount) =
+    (each(60, 61, 119, 120, 299, 300, 301, 333, 539), each(-1, 1) * each(3, 15, 45, 128, 900) * ms)
+  outcome = run(sawtooth, i => step(i, at, amount), _ => 0)
+  expect outcome.causes() == ([:clock_reset(1)], [:clock_reset(1)])
+  expect_drifts(outcome, 35)
+  expect outcome.report.forward[1].from == at and outcome.report.backward[1].from == at
+  expect outcome.worst_error <= 10 * us
+}
+
+test "a large step is removed from any transfer, whose queue is kept on both sides of it" {
+  seed = each(0..400)
+  var rng = random.stream(seed, 9), hosts = Network { ..busy_hosts(seed), has_random_gaps: false }
+  part: Part = if rng.chance(0.5) { :near_clock } else { :far_clock }
+  amount = rng.between(200 * ms, [300 * ms, 3600 * second][rng.below(2)]) * (rng.below(2) * 2 - 1)
+  time = rng.between(5, 595)
+  hosts.events = [Event { time: time * second, part, amount }]
+  outcome = hosts.run()
+  expect_drifts(outcome, hosts.drift_ppm, tolerance: 0.1)
+  for (segments, probes) in [
+    (outcome.report.forward, outcome.forward),
+    (outcome.report.backward, outcome.backward),
+  ] {
+    expect segments.size == 2 and segments[1].cause is :clock_reset(_) | :clock_jump
+    expect (segments[1].from - time).abs() <= 2
+    for segment in segments {
+      expect worst_error(probes, segment.from, segment.to) <= 50 * us
+    }
+  }
+}
+
+test "a small reset in any transfer is removed, or else stays, and the queue is kept either way" {
+  seed = each(0..400)
+  var rng = random.stream(seed, 9), hosts = busy_hosts(seed)
+  amount = rng.between(2 * ms, 30 * ms) * (rng.below(2) * 2 - 1)
+  time = rng.between(5, 595)
+  hosts.events = [Event { time: time * second, part: :far_clock, amount }]
+  outcome = hosts.run()
+  expect_drifts(outcome, hosts.drift_ppm, tolerance: 0.1)
+  expect max(outcome.report.forward.size, outcome.report.backward.size) <= 2
+  expect worst_errors(outcome) <= amount.abs() + 50 * us
+}
+
+test "a direction whose route changes isn't idle, so each has its own drift" {
+  outcome = network.outcome(
+    probes(i => 35 * us * i, i => 50 * us * i + 100 * us * (i % 2 * 20), count: 600),
+    probes(i => -35 * us * i + step(i, 300, 15 * ms), _ => 0, count: 600),
+  )
+  expect outcome.causes() == ([], [:route_change])
+  expect_drift(outcome.report.forward, 85)
+}
+
+test "nor is one whose own queue empties at once, though the other is too rough to deny a step" {
+  noise = waits(each(0..10), 600, 10 * ms)
+  outcome = network.outcome(
+    probes(i => 35 * us * i, sawtooth, count: 600),
+    probes(i => -35 * us * i, i => noise[i], count: 600),
+  )
+  expect_drift(outcome.report.backward.first_items(1), -35, tolerance: 100.0)
 }

@@ -1,0 +1,189 @@
+// Looks in a busy direction for the opposite of a step that an idle one shows. If that *half* is
+// plainly not there, the step isn't a clock's.
+
+import arrays
+import ./clocks
+import ./direction { Direction }
+import ./jumps { around, points_per_jump }
+import ./line { Drift, Line, Point, Wide }
+import ./options { Options }
+import ./plateau { step_sides }
+import ./routes
+import ./segment { Cause }
+
+// What a queue shows of a shift that's expected at some moment.
+pub type Sighting =
+  // It jumps at this point, and is smooth around it.
+  | plain(Size)
+  // It jumps at this point, as it seldom does.
+  | likely(Size)
+  // It's too rough for that, but its lowest points move with the shift.
+  | blurred
+  // It's too rough to tell.
+  | hidden
+  | absent
+
+// A rough queue's lowest points are taken from runs of this many.
+const run = 16
+
+// The busy direction's delays move by `shift` from point `at` on, if the step is a clock's.
+pub data Half {
+  shift: Wide,
+  sighting: Sighting,
+  at: Size,
+
+  // Otherwise `at` is only about the step's moment.
+  is_placed: Bool,
+
+  // The step is too large for a route.
+  is_certain: Bool,
+
+  // Probes from either side of the step are out of order, so no one point divides them.
+  is_overtaken: Bool,
+}
+
+// Returns their half of the step that begins our segment with this index, if we drift at this rate.
+// `cause` says whether it's already paired.
+pub fn Half.new(
+  ours: Direction,
+  index: Size,
+  cause: Cause,
+  drift: Drift,
+  theirs: Direction,
+  options: Options,
+) -> Half {
+  require 0 < index < ours.segments.size, theirs.points.size > 0
+  proved require ours.faces(theirs)
+
+  shift = -i128(ours.segments[index].shift)
+  (early, late) = clocks.room_for_half(ours, index, theirs)
+  is_certain = routes.is_too_large(ours, index, theirs)
+  is_overtaken = is_certain and steps_like(shift, theirs, early, late) > 2
+  level = Line { time: theirs.points[0].time, delay: 0, drift: -drift }
+  var sighting = look(theirs.points, early, late, shift, level)
+
+  // All of their points may be on one side of it.
+  if sighting is :absent and early == 0 { sighting = :plain(0) }
+  if sighting is :absent and late == theirs.points.size { sighting = :plain(late) }
+
+  // A queue of ours that empties soon after a clock's step may be listed as part of it.
+  own = Line { time: ours.points[0].time, delay: 0, drift }
+  from = ours.pieces[index].from
+  if [1, step_sides].all(
+    count => 2 * (move(ours.points, from, from, count, own) + shift).abs() > shift.abs()
+  ) {
+    sighting = :absent
+  }
+
+  // A queue's own jump can pass for the step's, but it mustn't leave a point to sink the high
+  // floor.
+  var place = clocks.place_of_half(ours, index, theirs, options)
+  if sighting is :plain(at) {
+    place = at
+  } else if cause is :clock_reset(j) and theirs.pieces.get(j) is some(piece) {
+    (sighting, place) = (:likely(piece.from), piece.from)
+  } else if sighting is :likely(at) {
+    place = if shift > 0 { max(at, place else at) } else { min(at, place else at) }
+  }
+
+  Half {
+    shift,
+    sighting,
+    at: place else early,
+    is_placed: place is not none,
+    is_certain,
+    is_overtaken,
+  }
+}
+
+// Returns whether the direction has a segment at this half, with about its shift.
+pub fn Half.is_borne_out(self, direction: Direction) -> Bool {
+  @at < direction.points.size
+    and 2 * (direction.segments[direction.piece_at(@at)].shift - @shift).abs() < @shift.abs()
+}
+
+// Returns how many steps of about this size, up or down, are listed at the points from `early` to
+// `late`.
+fn steps_like(shift: Wide, direction: Direction, early: Size, late: Size) -> Int {
+  from = direction.pieces.partition_point(piece => piece.from < early)
+  count = direction.pieces[from..].partition_point(piece => piece.from <= late)
+  direction.segments[from..from + count].count(
+    segment => 2 * (i128(segment.shift).abs() - shift.abs()).abs() < shift.abs()
+  )
+}
+
+// Looks for a shift that would begin at a point from `early` to `late`.
+fn look(points: [Point], early: Size, late: Size, shift: Wide, level: Line) -> Sighting {
+  require early <= late <= points.size
+
+  if is_smooth(points, early, late, shift.abs() / 2, level) {
+    is_plain = is_smooth(points, early, late, shift.abs() / 8, level)
+    if best_jump(points, early, late, shift, level) is some(at) {
+      return if is_plain { :plain(at) } else { :likely(at) }
+    }
+
+    if is_plain { return :absent }
+  }
+
+  if is_rough(early, late, run, shift.abs() / 4, at => move(points, at, at, run, level)) {
+    return :hidden
+  }
+
+  if 4 * move(points, early, late, run, level) * shift.sign() >= shift.abs() {
+    :blurred
+  } else {
+    :absent
+  }
+}
+
+// Returns the point from `early` to `late` at which a smooth queue's jump is most like the shift.
+fn best_jump(points: [Point], early: Size, late: Size, shift: Wide, level: Line) -> Size? {
+  var best: Size? = none, least = i128.max_value()
+  for at in early..=late {
+    size = jump(points, at, level)
+    error = (size - shift).abs()
+    if error >= least or 16 * size.abs() < shift.abs() { continue }
+
+    // The queue may have emptied at that moment, and cancelled most of the shift or reversed it.
+    is_spike =
+      [at - 1, at + 1].any(next => 2 * (jump(points, next, level) + size).abs() < size.abs())
+    if 2 * error < shift.abs()
+        or (not is_spike and is_smooth(points, at, at, size.abs() / 4, level)) {
+      (best, least) = (at, error)
+    }
+  }
+
+  best
+}
+
+// Returns how far the delays jump at a point, beyond the slope beside it.
+fn jump(points: [Point], at: Int, level: Line) -> i128 {
+  [before, own, after, later] =
+    arrays.map([-1, 0, 1, 2], k => move(points, at + k, at + k, 1, level))
+  own - later.clamp(min(before, after), max(before, after))
+}
+
+fn is_smooth(points: [Point], early: Size, late: Size, least: i128, level: Line) -> Bool {
+  not is_rough(early, late, 1, least, at => jump(points, at, level))
+}
+
+// Returns how far the lowest of the points from `to` on is above the lowest of those before `from`,
+// given this many of each. That's 0 if there are none.
+fn move(points: [Point], from: Int, to: Int, count: Size, level: Line) -> i128 {
+  if not 0 < from <= to < points.size or count == 0 { return 0 }
+  level.clearance(points[to..].first_items(count))
+    - level.clearance(points[..from].last_items(count))
+}
+
+// Returns whether the delays often change by `least` or more, at places that are `stride` apart on
+// either side of those from `early` to `late`.
+fn is_rough(early: Size, late: Size, stride: Size, least: i128, change: fn(Int) -> i128) -> Bool {
+  sides = if stride == 1 { around } else { points_per_jump / 2 }
+  var jumps = 0
+  for i in 1..=sides {
+    jumps += Int(change(early - i * stride).abs() >= least)
+      + Int(change(late + i * stride).abs() >= least)
+  }
+
+  jumps * points_per_jump > 2 * sides
+}
