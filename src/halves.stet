@@ -66,6 +66,11 @@ pub fn Half.new(
   if sighting is :absent and early == 0 { sighting = :plain(0) }
   if sighting is :absent and late == theirs.points.size { sighting = :plain(late) }
 
+  // The queue may have emptied by just as much at that moment.
+  if sighting is :absent and is_certain and floors_mirror(ours, index, theirs, level, options) {
+    sighting = :likely(if shift > 0 { late } else { early })
+  }
+
   // A queue of ours that empties soon after a clock's step may be listed as part of it.
   own = Line { time: ours.points[0].time, delay: 0, drift }
   from = ours.pieces[index].from
@@ -100,6 +105,35 @@ pub fn Half.new(
 pub fn Half.is_borne_out(self, direction: Direction) -> Bool {
   @at < direction.points.size
     and 2 * (direction.segments[direction.piece_at(@at)].shift - @shift).abs() < @shift.abs()
+}
+
+// Returns whether their queue empties more than once on each side of our step, to floors that
+// mirror it.
+fn floors_mirror(
+  ours: Direction,
+  index: Size,
+  theirs: Direction,
+  level: Line,
+  options: Options,
+) -> Bool {
+  require 0 < index < ours.segments.size
+  proved require ours.faces(theirs)
+
+  (from, to) = ours.around(index)
+  at = ours.pieces[index].from
+  before =
+    floor_of(theirs.points[ours.ranks[from]..ours.ranks[at - 1]], level, options) else return false
+  after =
+    floor_of(theirs.points[ours.ranks[at]..ours.ranks[to - 1]], level, options) else return false
+  (after - before + ours.segments[index].shift).abs() <= options.match_tolerance
+}
+
+// Returns the height that both halves of the points come down to, if they agree.
+fn floor_of(points: [Point], level: Line, options: Options) -> Wide? {
+  if points.size < 2 { return none }
+  (early, late) =
+    (level.clearance(points[..points.size / 2]), level.clearance(points[points.size / 2..]))
+  if (late - early).abs() <= options.match_tolerance { min(early, late) } else { none }
 }
 
 // Returns how many steps of about this size, up or down, are listed at the points from `early` to

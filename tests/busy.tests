@@ -221,3 +221,11 @@ test "nor is one whose own queue empties at once, though the other is too rough 
   )
   expect_drift(outcome.report.backward.first_items(1), -35, tolerance: 100.0)
 }
+
+test "a clock's step is removed though the queue empties by as much at that moment" {
+  amount = each(29_500, 30_000, 30_500) * us
+  outcome = run(sawtooth, i => step(i, 300, amount), _ => 0)
+  expect outcome.causes() == ([:clock_reset(1)], [:clock_reset(1)])
+  expect_drifts(outcome, 35)
+  expect outcome.forward.wrong(10 * us).all(i => 298 <= i <= 301)
+}
