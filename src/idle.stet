@@ -2,6 +2,7 @@
 // and whatever else the other's delays do is queueing or a change of route.
 
 import ./busy { Border }
+import ./cuts { Cut }
 import ./direction { Direction }
 import ./halves { Half }
 import ./line { Drift, Line, Overflow, beneath }
@@ -20,6 +21,9 @@ const points_per_unmatched = 8
 // A queue that fills evenly and empties at once looks like a clock that drifts and is set back. So
 // only this many steps are taken for a clock's with no sign of them in the other direction.
 const most_hidden = 2
+
+// Up to this many brief rises in the idle direction are found to be a clock's.
+const most_rises = 4
 
 // Lays out both directions again if just one is idle, and returns whether it did.
 pub fn share_drift(edit forward: Direction, edit backward: Direction, options: Options) -> Bool
@@ -102,8 +106,15 @@ fn covers(idle: Direction, other: Direction) -> Bool {
 
 // Lays out the idle direction by its runs, and the other by it, unless those don't show all that
 // the clocks did.
-fn lead(edit idle: Direction, runs: [Run], edit other: Direction, options: Options) -> Bool
-    fails Overflow {
+fn lead(
+  edit idle: Direction,
+  runs: [Run],
+  edit other: Direction,
+  options: Options,
+  tries: Size = most_rises,
+) -> Bool fails Overflow {
+  decreases tries
+
   // A brief slew leaves a direction idle, but where the path is quiet it's followed all the same.
   is_slewed = (idle.pieces + other.pieces).any(piece => piece.is_bend)
   found = runs.filter_map(run => run.half)
@@ -111,7 +122,14 @@ fn lead(edit idle: Direction, runs: [Run], edit other: Direction, options: Optio
 
   // A round trip of less than no time was made across a step that they don't have.
   trips = round_trips(runs, other)
-  if trips.any(trip => trip < -F64(other.resolution.quiet_step)) { return false }
+  if trips.find_where(trip => trip < -F64(other.resolution.quiet_step)) is some(at) {
+    if tries == 0 { return false }
+    var split = with_rise(idle, other.ranks[at]) else return false
+    more = as_idle(split, other, options) else return false
+    if not lead(edit split, more, edit other, options, tries - 1) { return false }
+    idle = split
+    return true
+  }
 
   drift = runs[0].floor.drift
   divide(edit idle, runs.map(run => Border { at: run.from }), drift)
@@ -123,6 +141,28 @@ fn lead(edit idle: Direction, runs: [Run], edit other: Direction, options: Optio
   kept = placed.filter(half => half.is_certain or half.is_borne_out(other))
   divide(edit other, changes + kept.map(half => Border { at: half.at }), -drift)
   true
+}
+
+// A clock's step can pass for queueing if it raises the delays for under a window. Returns a copy
+// in which the raised points beside point `near` have a piece of their own.
+fn with_rise(direction: Direction, near: Size) -> Direction? fails Overflow {
+  for at in max(near - 1, 0)..min(near + 1, direction.points.size) {
+    i = direction.piece_at(at)
+    (start, points, floor) =
+      (direction.pieces[i].from, direction.points_in(i), direction.segments[i].floor)
+    if direction.resolution.is_on(floor, direction.points[at]) { continue }
+
+    is_low = points.map(point => 2 * floor.height(point) < floor.height(direction.points[at]))
+    from = start + (is_low[..at - start].find_last_where(low => low) else -1) + 1
+    to = at + (is_low[at - start..].find(true) else start + points.size - at)
+    ends =
+      [from, to].map(end => Cut { at: end, drift_before: floor.drift, drift_after: floor.drift })
+    var split = direction
+    split.set_pieces(cuts.made(direction.pieces, direction.points, ends, direction.limit))
+    return split
+  }
+
+  none
 }
 
 // Returns the round trip that each of the other direction's points makes with the idle one's floor.

@@ -229,3 +229,21 @@ test "a clock's step is removed though the queue empties by as much at that mome
   expect_drifts(outcome, 35)
   expect outcome.forward.wrong(10 * us).all(i => 298 <= i <= 301)
 }
+
+test "a large step is removed though it's under a window from an end, or from the next step" {
+  (from, to) = each((3, 600), (20, 600), (575, 600), (597, 600), (310, 325))
+  amount = each(-1, 1) * each(60, 128) * ms
+  outcome = run(sawtooth, i => step(i, from, amount) - step(i, to, amount), _ => 0)
+  expect_drifts(outcome, 35)
+  for (segments, probes) in [
+    (outcome.report.forward, outcome.forward),
+    (outcome.report.backward, outcome.backward),
+  ] {
+    expect segments.map(segment => Int(segment.to))
+      == if to < 600 { [from, to, 600] } else { [from, 600] }
+    expect segments[1..].all(segment => segment.cause is :clock_reset(_) | :clock_jump)
+    for segment in segments {
+      expect worst_error(probes, segment.from, segment.to) <= 10 * us
+    }
+  }
+}
