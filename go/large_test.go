@@ -146,3 +146,31 @@ func TestADayOfStepsThatCongestionHides(t *testing.T) {
 		}
 	}
 }
+
+// The forward queue is busy all day, and the clock steps every 100,000 probes.
+func TestADayOfOneBusyDirection(t *testing.T) {
+	const µs = int64(time.Microsecond)
+	for name, queue := range map[string]func(int64) int64{
+		"it empties every minute": func(i int64) int64 { return i % 60 * 500 * µs },
+		"it moves very slowly":    func(i int64) int64 { return max(i%100_000-50_000, 50_000-i%100_000) * 2 * µs },
+		"it's noisy too":          func(i int64) int64 { return i%670*50*µs + i*i%67*100*µs },
+	} {
+		forward := Probes{make([]int64, million), make([]int64, million)}
+		backward := Probes{make([]int64, million), make([]int64, million)}
+		for i := range int64(million) {
+			sent, clock := epoch+i*int64(time.Second), i/100_000%2*900_000*µs
+			forward.Sent[i], forward.Received[i] = sent, sent+10_000*µs+clock+queue(i)
+			backward.Sent[i], backward.Received[i] = sent, sent+10_000*µs-clock
+		}
+
+		report := timed(t, forward, backward)
+		if len(report.Forward) != 10 || len(report.Backward) != 10 {
+			t.Errorf("%s: a step is missing, or is false", name)
+		}
+		for i, delay := range forward.Received {
+			if delay != queue(int64(i)) || backward.Received[i] != 0 {
+				t.Fatalf("%s: probe %d waited %d and %d", name, i, delay, backward.Received[i])
+			}
+		}
+	}
+}

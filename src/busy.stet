@@ -138,8 +138,9 @@ fn Walk.begin(edit self, at: Size, hold: Hold) {
 // Returns where the floor stepped up to the hold, unless the delays got there by queueing.
 fn Walk.rise_to(self, trace: Trace, hold: Hold) -> Size? {
   shift = hold.level - @lowest()
-  if shift <= trace.least_step { return none }
-  edge = try @above_since(hold.level - trace.band)
+  if shift <= trace.band { return none }
+  edge = try @above_since(hold.level - trace.margin(shift))
+  if not trace.is_enough(edge, @lowest(), hold.level) { return none }
 
   // If the batch begins in a climb, there's no telling how long that took.
   if edge <= 2 * step_sides and trace.move(edge, 1) < 0.75 * shift { return none }
@@ -165,9 +166,14 @@ fn Walk.rise_to(self, trace: Trace, hold: Hold) -> Size? {
 // Returns where the floor stepped down to the hold, unless that was a queue's emptying. If there's
 // been no border yet, the higher level may be a queue that the batch began in.
 fn Trace.fall(self, floor: Floor, hold: Hold, is_first: Bool) -> Size? {
-  (edge, high) = (try floor.left_at, floor.hold)
+  (left_at, high) = (try floor.left_at, floor.hold)
   shift = hold.level - high.level
-  if -shift <= @least_step { return none }
+  var edge = left_at
+  for at in reverse max(left_at - @window, 0)..left_at {
+    if @least(at, at + 1) < high.level - @margin(shift) { edge = at }
+  }
+
+  if not @is_enough(edge, high.level, hold.level) { return none }
 
   // In noise, a slow queue can pass for a floor for a window or two.
   long = convincing_windows * @window
@@ -211,6 +217,8 @@ type Trace {
   jumps: List<Jump>,
   window: Size,
   step: F64,
+
+  // A point that's this far under a level has left it.
   band: F64,
   is_noisy: Bool,
 
@@ -242,7 +250,7 @@ fn Trace.new(delays: [F64], resolution: Resolution, options: Options) -> Trace {
     jumps,
     window: min(options.window, delays.size),
     step,
-    band: step / 2.0,
+    band: 0.4 * step,
     is_noisy: step > min_step,
     least_step: 0.875 * step,
     steadiness: F64(resolution.quiet_step)
@@ -303,7 +311,23 @@ fn Trace.is_steady(self, at: Size, level: F64) -> Bool {
   @all_reach(at, window_parts, part, level + @steadiness)
     or (@is_noisy
       and @all_reach(at, window_parts, part, level + @step / 4.0)
-      and @all_reach(at, window_parts, part, level + @roughness(at + half, half) / 2.0))
+      and (@all_reach(at, 4, half, level + @steadiness)
+        or @all_reach(at, window_parts, part, level + @roughness(at + half, half) / 2.0)))
+}
+
+// Returns how far under the higher of two levels a point can be, and still belong to it.
+fn Trace.margin(self, shift: F64) -> F64 { min(@band, shift.abs() / 4.0) }
+
+// Returns whether a move at point `at`, from one level to another, is large enough for a border.
+// One that's under a step has to be between levels that are closely kept to.
+fn Trace.is_enough(self, at: Size, before: F64, after: F64) -> Bool {
+  size = (after - before).abs()
+  windows = if @is_noisy { convincing_windows } else { 1 }
+  size > @least_step
+    or (size > @band
+      and at >= windows * @window
+      and @all_reach(at - windows * @window, windows, @window, before + size / 4.0)
+      and @all_reach(at, windows, @window, after + size / 4.0))
 }
 
 // Returns the point after a brief dip under a floor, if one begins at once at point `at`, and ends
@@ -318,17 +342,22 @@ fn Trace.dip_end(self, at: Size, floor: F64) -> Size? {
     if @delays[next] < low + @band { end = next + 1 }
   }
 
-  // Rough congestion can stay near a level by chance.
+  is_flat = max(low, @least(end - step_sides, end)) <= @least(at, end) + @band
+  if not is_flat or end - at > 2 * @window { return none }
+
+  // A rise that lasts under a window is queueing, but if it's gradual, the dip was an emptying.
   after = @least(end, end + @window)
-  is_calm = @is_steady(end, after) or @roughness(end + @window / 2, @window / 2) <= @step
-  if end + @window > @delays.size and after < floor - @band {
-    end = @delays.size
-  } else if after <= low + @least_step or not (is_calm and @stays(end, after)) {
-    return none
+  if end + @window > @delays.size {
+    return if end + step_sides >= @delays.size or after >= floor - @band {
+      @delays.size
+    } else {
+      none
+    }
   }
 
-  is_flat = max(low, @least(end - step_sides, end)) <= @least(at, end) + @band
-  if is_flat and end - at <= 2 * @window { end } else { none }
+  // Rough congestion can stay near a level by chance.
+  is_calm = @is_steady(end, after) or @roughness(end + @window / 2, @window / 2) <= @step
+  if after > low + @least_step and is_calm and @stays(end, after) { end } else { none }
 }
 
 // Returns whether the points just before point `at` come down to a level.

@@ -44,5 +44,5 @@ test "in rough congestion, a rise is put as early as it could have come, and a f
 
 test "a level that began with a step ends with a bend if it drains away" {
   expect found(i => during(i, 300, 700, min(700 - i, 90) * 100_000))
-    == [Border { at: 300 }, Border { at: 616, is_bend: true }]
+    == [Border { at: 300 }, Border { at: 615, is_bend: true }]
 }

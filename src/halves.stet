@@ -80,15 +80,19 @@ pub fn Half.new(
     sighting = :absent
   }
 
-  // A queue's own jump can pass for the step's, but it mustn't leave a point to sink the high
-  // floor.
-  var place = clocks.place_of_half(ours, index, theirs, options)
+  var place: Size? = none
   if sighting is :plain(at) {
     place = at
   } else if cause is :clock_reset(j) and theirs.pieces.get(j) is some(piece) {
     (sighting, place) = (:likely(piece.from), piece.from)
-  } else if sighting is :likely(at) {
-    place = if shift > 0 { max(at, place else at) } else { min(at, place else at) }
+  } else {
+    place = clocks.place_of_half(ours, index, theirs, options)
+
+    // A queue's own jump can pass for the step's, but it mustn't leave a point to sink the high
+    // floor.
+    if sighting is :likely(at) {
+      place = if shift > 0 { max(at, place else at) } else { min(at, place else at) }
+    }
   }
 
   Half {

@@ -8,6 +8,7 @@ import ./halves { Half }
 import ./line { Drift, Line, Overflow, beneath }
 import ./options { Options, window_parts }
 import ./piece { Piece, end_of, keep_to, share_out }
+import ./plateau { Resolution, step_to_tick }
 import ./resets
 
 // Most of the points have to be on the line in every run of this many windows. A rise that lasts
@@ -72,15 +73,17 @@ fn as_idle(ours: Direction, theirs: Direction, options: Options) -> List<Run>? f
     runs.push(Run { from, floor, half })
   }
 
-  if keep_to_a_level(heights, base, options) { runs } else { none }
+  if keep_to_a_level(heights, base, ours.resolution, options) { runs } else { none }
 }
 
 // Returns whether, all through the heights, most are within half of the smallest step of one level.
-fn keep_to_a_level(heights: [F64], floor: F64, options: Options) -> Bool {
+fn keep_to_a_level(heights: [F64], floor: F64, resolution: Resolution, options: Options) -> Bool {
   require heights.size > 0
 
   stretch = min(stretch_windows * min(options.window, heights.size), heights.size)
-  half = F64(options.min_step) / 2.0
+
+  // A coarse clock's rounding can move a delay by a tick.
+  half = max(F64(options.min_step) / 2.0, F64(resolution.quiet_step / step_to_tick))
 
   // That's usually just above the floor, but a few low points can leave the floor far under it.
   median = heights[..stretch].sorted_by(height => height)[stretch / 2]

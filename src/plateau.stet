@@ -12,7 +12,7 @@ import ./quiet { RoundTrips }
 const step_to_noise = 12
 
 // Each clock's rounding can move a delay by a tick, and half a step has to hold both.
-const step_to_tick = 4
+pub const step_to_tick = 4
 
 // A long queue can be steady for a window or two by chance, but seldom for this many.
 pub const convincing_windows = 4

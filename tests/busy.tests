@@ -247,3 +247,27 @@ test "a large step is removed though it's under a window from an end, or from th
     }
   }
 }
+
+test "a step is removed from a noisy direction, though the noise makes it too small to be listed" {
+  amount = each(-10 * ms, 10 * ms)
+  outcome = run(i => 100 * us * (i * i % 67), _ => 0, i => step(i, 300, amount))
+  expect outcome.shifts().0.size == 1 and outcome.worst_error <= 10 * us
+}
+
+test "a level holds if a queue empties to it every few probes" {
+  period = each(2, 3, 5, 8, 10)
+  outcome = run(i => 300 * us * (i % period), _ => 0, i => step(i, 300, 50 * ms))
+  expect outcome.causes() == ([:route_change], []) and outcome.worst_error <= 10 * us
+}
+
+test "a coarse clock's rounding leaves a direction idle" {
+  hosts = Network {
+    ..busy_hosts(each(0..100)),
+    near_tick: ms,
+    far_tick: ms,
+    drift_ppm: each(5, 35),
+  }
+
+  outcome = hosts.run()
+  expect outcome.causes() == ([], []) and worst_errors(outcome) < 2_500_000
+}
