@@ -39,7 +39,8 @@ data Hold { from: Size, to: Size, level: F64 }
 // A hold that's on the floor. `left_at` is the first point after it that's under it.
 data Floor { hold: Hold, left_at: Size? = none }
 
-data Low { at: Size, level: F64 }
+// The point just before `next`, and its delay.
+data Low { next: Size, level: F64 }
 
 // The borders so far, and what's known of the points since the last.
 type Walk {
@@ -62,7 +63,7 @@ fn Walk.lowest(self) -> F64 { @lows.first()?.level else F64.infinity() }
 
 // Returns the point after the last one that was under a level.
 fn Walk.above_since(self, level: F64) -> Size? {
-  (try @lows[..@lows.partition_point(low => low.level < level)].last()).at + 1
+  (try @lows[..@lows.partition_point(low => low.level < level)].last()).next
 }
 
 // Takes in the points from `from` up to `to`.
@@ -88,7 +89,7 @@ fn Walk.pass(edit self, trace: Trace, from: Size, to: Size) {
     }
 
     while @lows.last() is some(low) and low.level >= level { _ = @lows.pop() }
-    @lows.push(Low { at, level })
+    @lows.push(Low { next: at + 1, level })
   }
 }
 
@@ -131,7 +132,7 @@ fn Walk.begin(edit self, at: Size, hold: Hold) {
   // The step may be what undid the last one.
   if @borders.last() is some(last) and last.is_bend and last.at >= at { _ = @borders.pop() }
   @borders.push(Border { at })
-  @lows.retain(low => low.at >= at)
+  @lows.retain(low => low.next > at)
   (@floors, @undone_at) = ([Floor { hold }], none)
 }
 
@@ -385,7 +386,9 @@ fn Trace.all_reach(self, at: Size, parts: Size, size: Size, level: F64) -> Bool 
 }
 
 // Returns how far the lowest of this many points moves at point `at`.
-fn Trace.move(self, at: Int, sides: Size) -> F64 { @least(at, at + sides) - @least(at - sides, at) }
+fn Trace.move(self, at: Size, sides: Size) -> F64 {
+  @least(at, at + sides) - @least(at - sides, at)
+}
 
 // Returns whether half of a shift comes within a few points, beside point `at`. Noise can make a
 // slow climb jump too, so it then takes more, and more points have to keep to the higher side.
@@ -411,7 +414,7 @@ fn Trace.roughness(self, at: Size, sides: Size = around) -> F64 {
 // Returns whether congestion at point `at` is rough enough to hide a step to or from a hold, or to
 // blur one that shows there. Noise that the hold has too doesn't count.
 fn Trace.may_hide(self, at: Size, shift: F64, hold: Hold) -> Bool {
-  own = @roughness(hold.from + @window / 2, @window / 2)
+  own = @roughness(min(hold.from + @window / 2, hold.to), @window / 2)
   unseen = min(shift.abs(), (@move(at, step_sides) - shift).abs())
   unseen < jump_to_roughness * (@roughness(at) - max(@step, 3.0 * own))
 }

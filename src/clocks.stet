@@ -116,17 +116,6 @@ fn place_halves(edit ours: Direction, theirs: Direction, options: Options) fails
   ours.set_pieces(cuts.made(pieces, ours.points, halves, ours.limit))
 }
 
-// Returns the first and last of our points that could begin a half of their step, whatever its
-// size.
-pub fn room_for_half(theirs: Direction, index: Size, ours: Direction) -> (Size, Size) {
-  require 0 < index < theirs.segments.size, ours.points.size > 0
-  proved require theirs.faces(ours)
-  claim result.0 <= result.1 <= ours.points.size
-
-  step = ClockStep(theirs, index, ours)
-  (step.early, step.late)
-}
-
 // Returns the point at which to list our half of their step, if that's too large for a route.
 pub fn place_of_half(theirs: Direction, index: Size, ours: Direction, options: Options) -> Size? {
   require index < theirs.segments.size
@@ -153,13 +142,31 @@ fn ClockStep.of(theirs: Direction, index: Size, ours: Direction) -> ClockStep? {
   proved require theirs.faces(ours)
   claim if result is some(step) { index > 0 and step.to <= ours.points.size }
 
-  if routes.is_too_large(theirs, index, ours) { ClockStep(theirs, index, ours) } else { none }
+  if not routes.is_too_large(theirs, index, ours) { return none }
+  shift = theirs.segments[index].shift
+  (from, early, late, to) = room_for_half(theirs, index, ours)
+
+  // If the sender's clock was the one that jumped, a floor is off by that much drift on the other
+  // side.
+  (before, after) = (theirs.segments[index - 1].floor, theirs.segments[index].floor)
+  drift = drift_between(before.drift, 0, shift).abs() + drift_between(after.drift, 0, shift).abs()
+  ClockStep {
+    shift,
+    high_floor: if shift > 0 { after } else { before },
+    margin: theirs.resolution.quiet_step + drift,
+    from,
+    early,
+    late,
+    to,
+  }
 }
 
-fn ClockStep.new(theirs: Direction, index: Size, ours: Direction) -> ClockStep {
+// Returns where one of their steps is among our points, as a ClockStep's `from`, `early`, `late`
+// and `to`.
+pub fn room_for_half(theirs: Direction, index: Size, ours: Direction) -> (Size, Size, Size, Size) {
   require 0 < index < theirs.segments.size, ours.points.size > 0
   proved require theirs.faces(ours)
-  claim result.to <= ours.points.size
+  claim result.0 <= result.1 <= result.2 <= result.3 <= ours.points.size
 
   (at, shift) = (theirs.pieces[index].from, theirs.segments[index].shift)
   (start, end) = theirs.around(index)
@@ -180,19 +187,7 @@ fn ClockStep.new(theirs: Direction, index: Size, ours: Direction) -> ClockStep {
     late += 1
   }
 
-  // If the sender's clock was the one that jumped, a floor is off by that much drift on the other
-  // side.
-  (before, after) = (theirs.segments[index - 1].floor, theirs.segments[index].floor)
-  drift = drift_between(before.drift, 0, shift).abs() + drift_between(after.drift, 0, shift).abs()
-  ClockStep {
-    shift,
-    high_floor: if shift > 0 { after } else { before },
-    margin: theirs.resolution.quiet_step + drift,
-    from: min(from, early),
-    early,
-    late,
-    to: max(to, late),
-  }
+  (min(from, early), early, late, max(to, late))
 }
 
 fn is_near(point: Point, others: [Point], slack: i128) -> Bool {

@@ -11,6 +11,9 @@ import ./plateau { step_sides }
 import ./routes
 import ./segment { Cause }
 
+// The difference between two heights, which leaves room to add a few.
+type Move = i128 where -(1 << 70) <= it <= 1 << 70
+
 // What a queue shows of a shift that's expected at some moment.
 pub type Sighting =
   // It jumps at this point, and is smooth around it.
@@ -56,7 +59,7 @@ pub fn Half.new(
   proved require ours.faces(theirs)
 
   shift = -i128(ours.segments[index].shift)
-  (early, late) = clocks.room_for_half(ours, index, theirs)
+  (_, early, late, _) = clocks.room_for_half(ours, index, theirs)
   is_certain = routes.is_too_large(ours, index, theirs)
   is_overtaken = is_certain and steps_like(shift, theirs, early, late) > 2
   level = Line { time: theirs.points[0].time, delay: 0, drift: -drift }
@@ -72,13 +75,7 @@ pub fn Half.new(
   }
 
   // A queue of ours that empties soon after a clock's step may be listed as part of it.
-  own = Line { time: ours.points[0].time, delay: 0, drift }
-  from = ours.pieces[index].from
-  if [1, step_sides].all(
-    count => 2 * (move(ours.points, from, from, count, own) + shift).abs() > shift.abs()
-  ) {
-    sighting = :absent
-  }
+  if not is_whole(ours, index, drift) { sighting = :absent }
 
   var place: Size? = none
   if sighting is :plain(at) {
@@ -109,6 +106,17 @@ pub fn Half.new(
 pub fn Half.is_borne_out(self, direction: Direction) -> Bool {
   @at < direction.points.size
     and 2 * (direction.segments[direction.piece_at(@at)].shift - @shift).abs() < @shift.abs()
+}
+
+// Returns whether our own delays jump by about the shift that's listed for a segment.
+fn is_whole(ours: Direction, index: Size, drift: Drift) -> Bool {
+  require index < ours.segments.size
+
+  (at, shift) = (ours.pieces[index].from, i128(ours.segments[index].shift))
+  level = Line { time: ours.points[at].time, delay: 0, drift }
+  (alone, lasting) =
+    (move(ours.points, at, at, 1, level), move(ours.points, at, at, step_sides, level))
+  2 * min((alone - shift).abs(), (lasting - shift).abs()) <= shift.abs()
 }
 
 // Returns whether their queue empties more than once on each side of our step, to floors that
@@ -195,7 +203,8 @@ fn best_jump(points: [Point], early: Size, late: Size, shift: Wide, level: Line)
 }
 
 // Returns how far the delays jump at a point, beyond the slope beside it.
-fn jump(points: [Point], at: Int, level: Line) -> i128 {
+fn jump(points: [Point], at: Int, level: Line) -> Wide {
+  if not 0 < at < points.size { return 0 }
   [before, own, after, later] =
     arrays.map([-1, 0, 1, 2], k => move(points, at + k, at + k, 1, level))
   own - later.clamp(min(before, after), max(before, after))
@@ -207,7 +216,7 @@ fn is_smooth(points: [Point], early: Size, late: Size, least: i128, level: Line)
 
 // Returns how far the lowest of the points from `to` on is above the lowest of those before `from`,
 // given this many of each. That's 0 if there are none.
-fn move(points: [Point], from: Int, to: Int, count: Size, level: Line) -> i128 {
+fn move(points: [Point], from: Int, to: Int, count: Size, level: Line) -> Move {
   if not 0 < from <= to < points.size or count == 0 { return 0 }
   level.clearance(points[to..].first_items(count))
     - level.clearance(points[..from].last_items(count))
@@ -215,7 +224,7 @@ fn move(points: [Point], from: Int, to: Int, count: Size, level: Line) -> i128 {
 
 // Returns whether the delays often change by `least` or more, at places that are `stride` apart on
 // either side of those from `early` to `late`.
-fn is_rough(early: Size, late: Size, stride: Size, least: i128, change: fn(Int) -> i128) -> Bool {
+fn is_rough(early: Size, late: Size, stride: Size, least: i128, change: fn(Int) -> Wide) -> Bool {
   sides = if stride == 1 { around } else { points_per_jump / 2 }
   var jumps = 0
   for i in 1..=sides {

@@ -7,7 +7,7 @@ import ./direction { Direction }
 import ./halves { Half }
 import ./line { Drift, Line, Overflow, beneath }
 import ./options { Options, window_parts }
-import ./piece { Piece, end_of, keep_to, share_out }
+import ./piece { Piece, end_of, share_out }
 import ./plateau { Resolution, step_to_tick }
 import ./resets
 
@@ -29,6 +29,10 @@ const most_rises = 4
 // Lays out both directions again if just one is idle, and returns whether it did.
 pub fn share_drift(edit forward: Direction, edit backward: Direction, options: Options) -> Bool
     fails Overflow {
+  proved require forward.faces(backward), forward.limit == backward.limit
+  claim if forward.is_ordinary() and backward.is_ordinary() { succeeds }
+  claim forward.has_probes_of(old forward), backward.has_probes_of(old backward)
+
   match (as_idle(forward, backward, options), as_idle(backward, forward, options)) {
     (some(runs), none) => lead(edit forward, runs, edit backward, options)
     (none, some(runs)) => lead(edit backward, runs, edit forward, options)
@@ -39,41 +43,69 @@ pub fn share_drift(edit forward: Direction, edit backward: Direction, options: O
 // An idle direction's points from `from` up to its next step. All of its runs share one drift.
 type Run { from: Size, floor: Line, half: Half? }
 
+spec fn keep_to(runs: [Run], limit: Int) -> Bool {
+  runs.size > 0 and every run in runs { run.floor.drift.abs() <= limit }
+}
+
 // Returns our runs if we're idle.
 fn as_idle(ours: Direction, theirs: Direction, options: Options) -> List<Run>? fails Overflow {
+  proved require ours.faces(theirs)
+  claim if ours.is_ordinary() { succeeds }
+  claim if succeeds and result is some(runs) { keep_to(runs, ours.limit) }
+
   if ours.points.is_empty() or theirs.points.is_empty() { return none }
 
-  // Each run's first segment, and its points.
-  var spans = List<(Size, Size, Size)>()
-  for i, segment in ours.segments {
-    end = end_of(ours.pieces, i, ours.points.size)
-    if edit spans.last() is some(last) and i128(segment.shift).abs() <= ours.resolution.band() {
-      last.2 = end
-    } else {
-      spans.push((i, ours.pieces[i].from, end))
-    }
-  }
-
   // Any points lie on a line, if they're few enough.
+  spans = spans_of(ours)
   if (spans.size - 1) * window_parts > ours.points.size { return none }
-  longest = try spans.max_by(((_, from, to)) => to - from)
-  drift = line.fit(ours.points[longest.1..longest.2], ours.limit).drift
+  longest = try spans.max_by(span => span.to - span.from)
+  drift = line.fit(ours.points[longest.from..longest.to], ours.limit).drift
   paired = resets.marked(ours, theirs, options).0
 
   // `moved` is how far the floor has been moved by steps that aren't a clock's.
   var runs = List<Run>(), heights = List<F64>(), moved = 0.0, base = 0.0, hidden = 0
-  for (i, from, to) in spans {
+  for done, span in spans {
+    invariant runs.size == done and (done == 0 or heights.size > 0)
+    invariant every run in runs { run.floor.drift == drift }
+
+    (i, from, to) = (span.segment, span.from, span.to)
     half: Half? = if i > 0 { Half(ours, i, paired[i].cause, drift, theirs, options) } else { none }
     if half is some(found) and found.sighting is :absent { moved -= F64(found.shift) }
     if half is some(found) and found.sighting is :hidden { hidden += 1 }
     if hidden > most_hidden { return none }
-    if i == longest.0 { base = moved }
+    if i == longest.segment { base = moved }
     floor = beneath(ours.points[from..to], drift)
     for point in ours.points[from..to] { heights.push(F64(floor.height(point)) + moved) }
     runs.push(Run { from, floor, half })
   }
 
   if keep_to_a_level(heights, base, ours.resolution, options) { runs } else { none }
+}
+
+// The points from one step up to the next. The first of them are in this segment.
+data Span { segment: Size, from: Size, to: Size }
+
+fn spans_of(direction: Direction) -> List<Span> {
+  claim every span in result {
+    span.segment < direction.segments.size and span.from < span.to <= direction.points.size
+  }
+
+  var spans = List<Span>()
+  for i, segment in direction.segments {
+    var span = Span {
+      segment: i,
+      from: direction.pieces[i].from,
+      to: end_of(direction.pieces, i, direction.points.size),
+    }
+
+    if i128(segment.shift).abs() <= direction.resolution.band() and spans.pop() is some(last) {
+      span = Span { ..last, to: max(last.to, span.to) }
+    }
+
+    spans.push(span)
+  }
+
+  spans
 }
 
 // Returns whether, all through the heights, most are within half of the smallest step of one level.
@@ -101,6 +133,8 @@ fn keep_to_a_level(heights: [F64], floor: F64, resolution: Resolution, options: 
 
 // Returns whether the idle direction has enough points to show the clocks for all of the other's.
 fn covers(idle: Direction, other: Direction) -> Bool {
+  proved require idle.faces(other)
+
   most = other.points.size / points_per_unmatched
   idle.points.size >= window_parts
     and idle.ranks[0] <= most
@@ -111,28 +145,20 @@ fn covers(idle: Direction, other: Direction) -> Bool {
 // the clocks did.
 fn lead(
   edit idle: Direction,
-  runs: [Run],
+  take listed: List<Run>,
   edit other: Direction,
   options: Options,
-  tries: Size = most_rises,
 ) -> Bool fails Overflow {
-  decreases tries
+  proved require idle.faces(other), idle.limit == other.limit, keep_to(listed, idle.limit)
+  claim if idle.is_ordinary() and other.is_ordinary() { succeeds }
+  claim idle.has_probes_of(old idle), other.has_probes_of(old other)
 
   // A brief slew leaves a direction idle, but where the path is quiet it's followed all the same.
   is_slewed = (idle.pieces + other.pieces).any(piece => piece.is_bend)
+  if is_slewed or not covers(idle, other) { return false }
+  (runs, trips) = with_every_step(idle, listed, other, options) else return false
   found = runs.filter_map(run => run.half)
-  if is_slewed or not covers(idle, other) or found.any(half => half.is_overtaken) { return false }
-
-  // A round trip of less than no time was made across a step that they don't have.
-  trips = round_trips(runs, other)
-  if trips.find_where(trip => trip < -F64(other.resolution.quiet_step)) is some(at) {
-    if tries == 0 { return false }
-    var split = with_rise(idle, other.ranks[at]) else return false
-    more = as_idle(split, other, options) else return false
-    if not lead(edit split, more, edit other, options, tries - 1) { return false }
-    idle = split
-    return true
-  }
+  if found.any(half => half.is_overtaken) { return false }
 
   drift = runs[0].floor.drift
   divide(edit idle, runs.map(run => Border { at: run.from }), drift)
@@ -142,30 +168,63 @@ fn lead(
 
   // If the queue never empties on one side of a small step, a segment would erase more than that.
   kept = placed.filter(half => half.is_certain or half.is_borne_out(other))
-  divide(edit other, changes + kept.map(half => Border { at: half.at }), -drift)
+  if kept.size < placed.size {
+    divide(edit other, changes + kept.map(half => Border { at: half.at }), -drift)
+  }
+
   true
 }
 
-// A clock's step can pass for queueing if it raises the delays for under a window. Returns a copy
-// in which the raised points beside point `near` have a piece of their own.
-fn with_rise(direction: Direction, near: Size) -> Direction? fails Overflow {
-  for at in max(near - 1, 0)..min(near + 1, direction.points.size) {
-    i = direction.piece_at(at)
-    (start, points, floor) =
-      (direction.pieces[i].from, direction.points_in(i), direction.segments[i].floor)
-    if direction.resolution.is_on(floor, direction.points[at]) { continue }
+// A round trip of less than no time was made across a step that the runs don't have. Returns runs
+// that leave no such trip, if they can be found, and the round trips with them.
+fn with_every_step(
+  idle: Direction,
+  take listed: List<Run>,
+  other: Direction,
+  options: Options,
+) -> (List<Run>, List<F64>)? fails Overflow {
+  proved require idle.faces(other), keep_to(listed, idle.limit)
+  claim if idle.is_ordinary() { succeeds }
+  claim if succeeds and result is some((runs, _)) { keep_to(runs, idle.limit) }
 
-    is_low = points.map(point => 2 * floor.height(point) < floor.height(direction.points[at]))
-    from = start + (is_low[..at - start].find_last_where(low => low) else -1) + 1
-    to = at + (is_low[at - start..].find(true) else start + points.size - at)
-    ends =
-      [from, to].map(end => Cut { at: end, drift_before: floor.drift, drift_after: floor.drift })
-    var split = direction
-    split.set_pieces(cuts.made(direction.pieces, direction.points, ends, direction.limit))
-    return split
+  least = -F64(other.resolution.quiet_step)
+  var runs = listed, trips = round_trips(runs, other)
+  if trips.all(trip => trip >= least) { return (runs, trips) }
+
+  var split = copy idle
+  for _ in 0..most_rises {
+    invariant split.has_probes_of(idle) and keep_to(runs, idle.limit)
+
+    at = trips.find_where(trip => trip < least) else break
+    cut_rise(edit split, try other.ranks.get(at))
+    runs = try as_idle(split, other, options)
+    trips = round_trips(runs, other)
   }
 
-  none
+  if trips.all(trip => trip >= least) { (runs, trips) } else { none }
+}
+
+// A clock's step can pass for queueing if it raises the delays for under a window. This gives any
+// raised points beside point `near` a piece of their own.
+fn cut_rise(edit direction: Direction, near: Size) fails Overflow {
+  claim if direction.is_ordinary() { succeeds }
+  claim direction.has_probes_of(old direction)
+
+  for at in max(near - 1, 0)..min(near + 1, direction.points.size) {
+    (points, floor) = (direction.points, direction.segments[direction.piece_at(at)].floor)
+    if direction.resolution.is_on(floor, points[at]) { continue }
+
+    half = floor.height(points[at]) / 2
+    from = (points[..at].find_last_where(point => floor.height(point) < half) else -1) + 1
+    to = at + (points[at..].find_where(point => floor.height(point) < half) else points.size - at)
+    drift = direction.pieces[direction.piece_at(at)].drift
+    ends: List<Cut> = [
+      Cut { at: from, drift_before: drift, drift_after: drift },
+      Cut { at: to, drift_before: drift, drift_after: drift },
+    ]
+    direction.set_pieces(cuts.made(direction.pieces, points, ends, direction.limit))
+    return
+  }
 }
 
 // Returns the round trip that each of the other direction's points makes with the idle one's floor.
@@ -187,9 +246,17 @@ fn round_trips(runs: [Run], other: Direction) -> List<F64> {
 
 // Gives the direction a piece from each border, and no others.
 fn divide(edit direction: Direction, take borders: List<Border>, drift: Drift) fails Overflow {
+  proved require drift.abs() <= direction.limit
+  claim if direction.is_ordinary() { succeeds }
+  claim direction.has_probes_of(old direction)
+
+  if direction.points.is_empty() { return }
   borders.sort_by(border => (border.at, border.is_bend))
   var pieces: List<Piece> = [Piece { from: 0, drift }]
   for border in borders {
+    invariant pieces.size > 0 and share_out(pieces, direction.points.size)
+    invariant piece.keep_to(pieces, direction.limit)
+
     if pieces[pieces.size - 1].from < border.at < direction.points.size {
       pieces.push(Piece { from: border.at, drift, is_bend: border.is_bend })
     }
