@@ -340,6 +340,7 @@ fn Trace.dip_end(self, at: Size, floor: F64) -> Size? {
   var end = at + 1
   low = @least(at, at + step_sides)
   for next in at + 1..min(at + 3 * @window, @delays.size) {
+    if next - end >= @window { break }
     if @delays[next] < low + @band { end = next + 1 }
   }
 

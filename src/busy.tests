@@ -18,7 +18,13 @@ test "a sudden step to a level that holds is a border, however brief a lower lev
   expect steps(i => during(i, 400, to, amount)) == [400, to]
 }
 
-test "a rise that lasts under a window isn't" {
+test "two dips are each a piece if there's a window between them, and otherwise share one" {
+  expect steps(i => during(i, 400, 405, -5 * ms) + during(i, 470, 475, -5 * ms))
+    == [400, 405, 470, 475]
+  expect steps(i => during(i, 400, 405, -5 * ms) + during(i, 420, 425, -5 * ms)) == [400, 425]
+}
+
+test "a rise that lasts under a window is no border" {
   expect steps(i => during(i, 400, 420, 5 * ms)) == []
 }
 
