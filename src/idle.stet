@@ -64,6 +64,7 @@ fn as_idle(ours: Direction, theirs: Direction, options: Options) -> List<Run>? f
 
   // `moved` is how far the floor has been moved by steps that aren't a clock's.
   var runs = List<Run>(), heights = List<F64>(), moved = 0.0, base = 0.0, hidden = 0
+  heights.reserve(ours.points.size)
   for done, span in spans {
     invariant runs.size == done and (done == 0 or heights.size > 0)
     invariant every run in runs { run.floor.drift == drift }
@@ -231,6 +232,7 @@ fn cut_rise(edit direction: Direction, near: Size) fails Overflow {
 // That leaves out the clocks, apart from any step whose half has no place.
 fn round_trips(runs: [Run], other: Direction) -> List<F64> {
   var trips = List<F64>(), unplaced = 0.0
+  trips.reserve(other.points.size)
   for i, run in runs {
     if run.half is some(half) and not half.is_placed { unplaced += F64(half.shift) }
     to = runs.get(i + 1)?.half?.at else other.points.size

@@ -271,3 +271,17 @@ test "a coarse clock's rounding leaves a direction idle" {
   outcome = hosts.run()
   expect outcome.causes() == ([], []) and worst_errors(outcome) < 2_500_000
 }
+
+test "a direction isn't idle if it's congested for a window, or stops well before the other" {
+  (congested, count, is_idle) =
+    each((31, 600, true), (32, 600, false), (0, 530, true), (0, 500, false))
+  outcome = network.outcome(
+    probes(i => 35 * us * i, i => 50 * us * i + 2 * ms * (i % 3), count: 600),
+    probes(
+      i => -35 * us * i,
+      i => if 200 <= i < 200 + congested { (5 + i * i % 37) * ms } else { 0 },
+      count: count,
+    ),
+  )
+  expect_drift(outcome.report.forward, if is_idle { 35 } else { 85 })
+}

@@ -129,10 +129,10 @@ test "a route change is found at its probe while a queue builds or drains" {
 // limits here are today's counts, so that they can't grow unnoticed.
 test "a step within a gradual queue is usually right, and spoils nothing outside the queue" {
   (part, most_wrong) = each(
-    (Part.forward_route, 14),
+    (Part.forward_route, 0),
     (Part.backward_route, 3),
-    (Part.near_clock, 5),
-    (Part.far_clock, 8),
+    (Part.near_clock, 3),
+    (Part.far_clock, 3),
   )
   is_reset = part is :near_clock | :far_clock
   var wrong = 0
