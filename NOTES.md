@@ -1,13 +1,11 @@
 # Notes
 
 ## Open questions
-- **Is a step clear if it's at the very edge of congestion?** A queued probe there can land on the higher
-  floor by chance, and make the hidden half of a reset look clear at the wrong moment, so rules 9 and 12
-  clash. If the three probes on a step's lower side are on their floor, and the three on its higher side
-  aren't all, it may still be moved to the other direction's step and paired. No other clear step is.
-- **Which smallest step do rules 13 and 14 use on a noisy path?** Congestion that fills a batch can raise
-  it to 100 ms, which would let a clock's 128 ms pass. So the raised one is always enough, and less will do,
-  down to a quiet path's, where the probes beside the step bear out its lower floor.
+- **Should a direction with a route change count as idle?** By the rule it doesn't, so a busy direction
+  opposite it is judged by itself, and its queue may be erased. That's kept where the busy direction shows
+  that the step wasn't mirrored. Where it's too rough to tell, the step is taken for a clock's, twice at most.
+- **Should a queue that grows evenly for a whole batch give the drift?** It keeps to one line, so it's idle.
+  If the other direction isn't, that one is given the wrong drift, and the difference becomes its queueing.
 
 ## Rules that must always hold
 1. A corrected delay is a whole number of nanoseconds, and is never negative.
@@ -30,16 +28,32 @@
 11. A reset that's larger than a few round trips is never reported as queueing, if probes arrived
     both ways on each side of it.
 12. Two steps that each show clearly are never one reset unless one moment, give or take
-    `MaxRoundTrip`, could have caused both.
+    `MaxRoundTrip`, could have caused both. The exception is a step at the very edge of congestion, where a
+    queued probe can land on the higher floor. If the three probes on its lower side are on their floor, and
+    the three on its higher side aren't all, it may still be moved to the other direction's step and paired.
 13. No route change is larger, by more than the smallest step, than the round trip on its slower side,
     where probes arrived both ways to show it.
-14. A step that's too large for a route is removed from both directions.
+14. A step that's too large for a route is removed from both directions. Here and in rule 13, a smallest
+    step that noise has raised is always enough. Less will do, down to a quiet path's, where the probes
+    beside the step bear out its lower floor.
+15. While just one direction is idle, the other drifts at the opposite rate, and its queueing isn't
+    removed as drift, however long it lasts.
+16. The filling and emptying of a gradual queue there is never listed as a step, in either direction.
 
-README.md gives the cases in which the timings can't settle rules 7 to 14.
+README.md gives the cases in which the timings can't settle rules 7 to 16.
 
 ## Other rules
 - A lost probe is marked by a receive time of the lowest 64-bit integer, since 0 and -1 are possible
   clock readings. Only the receive times are rewritten.
+- A brief slew that's followed on a quiet path keeps the idle direction from giving the drift, so that
+  rule 8 holds.
+- A direction that's steeper than the drift limit isn't idle, however straight it is.
+- While one direction is idle, a level in the other that begins suddenly, holds, and then drains gradually
+  is a route change, followed by a drift change with a shift of 0. The draining is queueing.
+- While one direction is idle, a move of under a step in the other begins a segment only if the levels on
+  both sides hold, for a window, or for four if noise has raised the smallest step.
+- A small reset is removed from a busy direction only if its shift there comes out within half of the idle
+  direction's.
 - A slew needn't be followed through congestion or heavy jitter. It can come back as queueing and a
   step, which is a clock jump if it's too large for a route.
 - The default drift limit is 1000 ppm, for NTP, and doesn't cover faster slews.

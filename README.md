@@ -82,6 +82,12 @@ as shows there, by more than the smallest step.
 | `Window` | 32 | How many probes have to arrive at a steady level for it to be a floor. At least 8 |
 | `MaxDriftPPM` | 1000 | The fastest that the clocks can drift apart |
 
+A direction is *idle* if, all through the batch, most of its probes are within half of `MinStep` of one
+line, apart from a clock's steps. If just one is idle, the other drifts at the opposite rate, and what its
+delays do beyond that is queueing, however long it lasts. A queue that builds gradually then begins no
+segment, even if it empties at once. A sudden step to a level that holds is still a route change, and a
+clock's steps are still removed from both directions.
+
 Some hosts and paths need other options:
 
 - **A coarse clock.** A tick of up to 1 ms is noticed, if it's a whole number of nanoseconds or a binary
@@ -116,10 +122,38 @@ Some hosts and paths need other options:
    measured by one clock (src/gaps.stet). A half that's hidden is looked for where the other direction
    shows it (src/ends.stet, src/spanned.stet), and is listed at that moment (src/moments.stet), unless
    its own delays rule that out (src/jumps.stet).
+9. If just one direction is idle, it gives the drift for both, and they're laid out again (src/idle.stet).
+   The busy one then has a segment only at a clock's step (src/halves.stet), or at a sudden step to a level
+   that holds (src/busy.stet).
 
 ## Limits
 
-Timings alone can't settle everything. Give it a few hundred probes or more at a time. In these cases
+Timings alone can't settle everything. Give it a few hundred probes or more at a time. All of the rates
+here are from simulated hosts.
+
+### If just one direction is idle
+
+- **"All through the batch"** means in every two windows of probes in a row, so a window of congestion is too
+  much. It takes eight probes, and no more than an eighth of the other direction's may come before its first,
+  or after its last. With a coarse clock, a probe may be a tick from the line.
+- **If the queue never empties, the least queueing is taken for the floor.** That's so on each side of a
+  clock's step too, and its two shifts then differ.
+- **A route change or a small reset that the queue hides may stay in the delays,** as queueing on its higher
+  side. A route change of any size is hidden if no level holds for a window after it, and a fall also if none
+  held before it. The idle direction lists such a reset as a route change.
+- A queue that's standing when the batch begins, and then empties at once, looks like a route change. With
+  transfers that start and stop, about 1 batch in 600 has a false step, and under 1 in 2000 if they don't.
+- A queue that grows evenly for the whole batch keeps to one line, so its direction counts as idle. If the
+  other isn't, it's given the wrong drift. That also happens to 1 in 170 batches that are busy both ways,
+  mostly where one queue grows evenly and empties just once or twice, which passes for a clock's steps.
+- The idle direction doesn't give the drift if it has a route change, if over two of its steps show no sign
+  in the other, if a slew is followed, or if a probe overtakes another at a clock's step. Up to 1 in 140
+  batches with a reset are missed too, as when it's near an end. The limits below then apply.
+
+### Otherwise
+
+If both directions are idle, or neither is, or one is empty, a queue is only known by a floor beside it.
+One that lasts the whole batch may be erased, and its emptying listed as steps. In these cases
 each direction is judged by itself, so a steady slope within the drift limit is removed as drift, a
 new steady level is a route change, and a rise that lasts less than a window is queueing:
 
@@ -128,11 +162,11 @@ new steady level is a route change, and a rise that lasts less than a window is 
   reset with no steady window on one side is reported as queueing, however large.
 - **A slew covers under eight probes.** It may still be followed, but may be listed as a step. So may
   the part of a slew that's cut off by a real step, and a reset there may be called a route change.
-- **The two directions' drifts disagree for the whole batch.** Each is removed. That includes a queue
+- **Each direction keeps to one line, but their drifts disagree.** Each is removed. That includes a queue
   that grows so slowly, and for so much of the batch, that the floor before or after it stays within
   half a step of the same line.
 
-There are other limits too:
+### Other limits
 
 - A queue that jumps to one level and stays there looks like a route change.
 - **A slew during congestion** isn't followed. Up to all of it is reported as queueing, and then as a step,
@@ -153,7 +187,8 @@ There are other limits too:
   25 where both were congested throughout, or through several steps, and up to 1 in 500 otherwise. With one
   direction congested it was none in 4000, but 1 in 125 for batches of 60 probes, and 1 in 40 at 1 kHz,
   where a half can be listed a round trip from its moment. Those rates leave out a queue that wanders by
-  tens of milliseconds for a whole batch. That tilts the floors, and a step in it is often misjudged.
+  tens of milliseconds for a whole batch. Unless the other direction is idle, that tilts the floors, and a
+  step in it is often misjudged.
 - A probe that overtakes another during a reset adds two false steps, which are usually clock jumps.
 - A reset in a long gap may pass for drift, in one direction or both, if the clocks could have drifted
   that far. Of resets under 1 s, that's 1 in 100 in a 17-minute outage, 4 in 10 in three hours, and 1 in
@@ -161,13 +196,13 @@ There are other limits too:
 - Slews are followed where probes typically wait less than about a sixth of the smallest step. With
   random gaps between probes, under 1 in 1000 still gets a false step or a few milliseconds of
   queueing. With coarse clocks, about 1 in 30 does, nearly always a slew of under 12 ticks in all.
-- **A step within a gradual queue** goes wrong about 1 time in 8 if it's a route change in the
-  queue's own direction, and up to 1 in 20 otherwise. It's then misplaced or misjudged, and some or
-  all of that queue may be erased.
+- **A step within a gradual queue** goes wrong up to 1 time in 30 if the other direction is otherwise idle.
+  If it isn't, that's about 1 in 8 for a route change in the queue's own direction, and up to 1 in 20 for
+  any other. It's then misplaced or misjudged, and some or all of that queue may be erased.
 - **A step within four probes of a slew's corner** is misjudged about 1 time in 15, mostly as a reset
   that's left unpaired, and 1 time in 50 a probe or two beside it is out by over 1 ms. With random gaps
   those are 1 in 4 and 1 in 14, and such a probe can be out by the whole of a route change.
-- On a link whose queue seldom empties, 80% busy or more in simulation, some queueing is taken for drift
+- On a link whose queues seldom empty either way, 80% busy or more, some queueing is taken for drift
   and some resets for route changes. At 90%, 1 batch in 16 has a delay that's out by over 20 ms, either
   way, and 1 in 25 has a false route change. If the round trip is 20 ms or less, about 1 in 125 has a
   false clock jump. A change in a clock's rate may be missed there too.
@@ -175,8 +210,6 @@ There are other limits too:
   link, that leaves about 1 small reset in 400 listed as two route changes.
 - On a busy link, opposite route changes of one size can pass for a reset if they're no larger than the
   queue's own jumps. At 80% load and 42 s apart, that's 1 pair in 10 for 3 ms, and 1 in 100 for 10 ms.
-
-All of these rates are from simulated hosts.
 
 ## What's proved
 
@@ -219,6 +252,8 @@ a queue as steps, so finding the right segments is only tested.
   as drift, and that a reset's halves are within two probes of the moment that one direction shows.
   These are tested on simulated hosts whose true queueing is known, with even and random gaps, fine
   and coarse clocks, and idle and busy links, and not yet on recorded traffic.
+- That a direction is found to be idle, that the other then drifts at the opposite rate and keeps its queue,
+  and that the queue's filling and emptying aren't listed as steps.
 - That no route change is too large for a route, that such a step is removed from both directions, and
   that a real route change isn't called a clock jump.
 - That times before 0 or a higher drift limit don't overflow either. Random times within about nine
