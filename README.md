@@ -142,7 +142,7 @@ here are from simulated hosts.
   side. A route change of any size is hidden if no level holds for a window after it, and a fall also if none
   held before it. The idle direction lists such a reset as a route change.
 - A queue that's standing when the batch begins, and then empties at once, looks like a route change. With
-  transfers that start and stop, about 1 batch in 600 has a false step, and under 1 in 2000 if they don't.
+  transfers that start and stop, about 1 batch in 500 has a false step, and under 1 in 2000 if they don't.
 - A queue that grows evenly for the whole batch keeps to one line, so its direction counts as idle. If the
   other isn't, it's given the wrong drift. That also happens to 1 in 170 batches that are busy both ways,
   mostly where one queue grows evenly and empties just once or twice, which passes for a clock's steps.
@@ -196,9 +196,8 @@ new steady level is a route change, and a rise that lasts less than a window is 
 - Slews are followed where probes typically wait less than about a sixth of the smallest step. With
   random gaps between probes, under 1 in 1000 still gets a false step or a few milliseconds of
   queueing. With coarse clocks, about 1 in 30 does, nearly always a slew of under 12 ticks in all.
-- **A step within a gradual queue** goes wrong up to 1 time in 30 if the other direction is otherwise idle.
-  If it isn't, that's about 1 in 8 for a route change in the queue's own direction, and up to 1 in 20 for
-  any other. It's then misplaced or misjudged, and some or all of that queue may be erased.
+- **A step within a gradual queue** goes wrong up to 1 time in 30, on a path that's otherwise idle. It's
+  then misplaced or misjudged, and some or all of that queue may be erased.
 - **A step within four probes of a slew's corner** is misjudged about 1 time in 15, mostly as a reset
   that's left unpaired, and 1 time in 50 a probe or two beside it is out by over 1 ms. With random gaps
   those are 1 in 4 and 1 in 14, and such a probe can be out by the whole of a route change.

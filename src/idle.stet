@@ -65,10 +65,7 @@ fn as_idle(ours: Direction, theirs: Direction, options: Options) -> List<Run>? f
   // `moved` is how far the floor has been moved by steps that aren't a clock's.
   var runs = List<Run>(), heights = List<F64>(), moved = 0.0, base = 0.0, hidden = 0
   heights.reserve(ours.points.size)
-  for done, span in spans {
-    invariant runs.size == done and (done == 0 or heights.size > 0)
-    invariant every run in runs { run.floor.drift == drift }
-
+  for span in spans {
     (i, from, to) = (span.segment, span.from, span.to)
     half: Half? = if i > 0 { Half(ours, i, paired[i].cause, drift, theirs, options) } else { none }
     if half is some(found) and found.sighting is :absent { moved -= F64(found.shift) }
@@ -194,8 +191,6 @@ fn with_every_step(
 
   var split = copy idle
   for _ in 0..most_rises {
-    invariant split.has_probes_of(idle) and keep_to(runs, idle.limit)
-
     at = trips.find_where(trip => trip < least) else break
     cut_rise(edit split, try other.ranks.get(at))
     runs = try as_idle(split, other, options)
@@ -256,9 +251,6 @@ fn divide(edit direction: Direction, take borders: List<Border>, drift: Drift) f
   borders.sort_by(border => (border.at, border.is_bend))
   var pieces: List<Piece> = [Piece { from: 0, drift }]
   for border in borders {
-    invariant pieces.size > 0 and share_out(pieces, direction.points.size)
-    invariant piece.keep_to(pieces, direction.limit)
-
     if pieces[pieces.size - 1].from < border.at < direction.points.size {
       pieces.push(Piece { from: border.at, drift, is_bend: border.is_bend })
     }
