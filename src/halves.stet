@@ -1,7 +1,6 @@
 // Looks in a busy direction for the opposite of a step that an idle one shows. If that *half* is
 // plainly not there, the step isn't a clock's.
 
-import arrays
 import ./clocks
 import ./direction { Direction }
 import ./jumps { around, points_per_jump }
@@ -205,10 +204,12 @@ fn best_jump(points: [Point], early: Size, late: Size, shift: Wide, level: Line)
 // Returns how far the delays jump at a point, beyond the slope beside it.
 fn jump(points: [Point], at: Int, level: Line) -> Wide {
   if not 0 < at < points.size { return 0 }
-  [before, own, after, later] =
-    arrays.map([-1, 0, 1, 2], k => move(points, at + k, at + k, 1, level))
-  own - later.clamp(min(before, after), max(before, after))
+  (before, after) = (rise(points, at - 1, level), rise(points, at + 1, level))
+  slope = rise(points, at + 2, level).clamp(min(before, after), max(before, after))
+  rise(points, at, level) - slope
 }
+
+fn rise(points: [Point], at: Int, level: Line) -> Move { move(points, at, at, 1, level) }
 
 fn is_smooth(points: [Point], early: Size, late: Size, least: i128, level: Line) -> Bool {
   not is_rough(early, late, 1, least, at => jump(points, at, level))
