@@ -144,7 +144,7 @@ fn Walk.rise_to(self, trace: Trace, hold: Hold) -> Size? {
   if not trace.is_enough(edge, @lowest(), hold.level) { return none }
 
   // If the batch begins in a climb, there's no telling how long that took.
-  if edge <= 2 * step_sides and trace.move(edge, 1) < 0.75 * shift { return none }
+  if edge <= 4 * step_sides and trace.move(edge, 1) < 0.75 * shift { return none }
 
   // It may have come in two steps, with too few points between them for a floor.
   start = try @above_since(@lowest() + trace.band)

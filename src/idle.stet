@@ -23,6 +23,9 @@ const points_per_unmatched = 8
 // only this many steps are taken for a clock's with no sign of them in the other direction.
 const most_hidden = 2
 
+// A slew is looked for in this many points on each side of a bend.
+const beside_bend = 8
+
 // Up to this many brief rises in the idle direction are found to be a clock's.
 const most_rises = 4
 
@@ -139,6 +142,20 @@ fn covers(idle: Direction, other: Direction) -> Bool {
     and other.points.size - idle.ranks[idle.points.size - 1] <= most
 }
 
+// A brief slew leaves a direction idle, but where the path is quiet it's followed all the same. A
+// bend that only the other direction lists is the foot of a queue, unless the idle one moves there.
+fn is_slewed(idle: Direction, other: Direction) -> Bool {
+  proved require idle.faces(other)
+
+  idle.pieces.any(piece => piece.is_bend) or other.pieces.any(piece => {
+    near = other.ranks[piece.from]
+    piece.is_bend
+      and (any at in max(near - beside_bend, 0)..min(near + beside_bend, idle.points.size) {
+        not idle.resolution.is_on(idle.segments[idle.piece_at(at)].floor, idle.points[at])
+      })
+  })
+}
+
 // Lays out the idle direction by its runs, and the other by it, unless those don't show all that
 // the clocks did.
 fn lead(
@@ -151,9 +168,7 @@ fn lead(
   claim if idle.is_ordinary() and other.is_ordinary() { succeeds }
   claim idle.has_probes_of(old idle), other.has_probes_of(old other)
 
-  // A brief slew leaves a direction idle, but where the path is quiet it's followed all the same.
-  is_slewed = (idle.pieces + other.pieces).any(piece => piece.is_bend)
-  if is_slewed or not covers(idle, other) { return false }
+  if is_slewed(idle, other) or not covers(idle, other) { return false }
   (runs, trips) = with_every_step(idle, listed, other, options) else return false
   found = runs.filter_map(run => run.half)
   if found.any(half => half.is_overtaken) { return false }

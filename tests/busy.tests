@@ -285,3 +285,8 @@ test "a direction isn't idle if it's congested for a window, or stops well befor
   )
   expect_drift(outcome.report.forward, if is_idle { 35 } else { 85 })
 }
+
+test "a queue that's just beginning when the batch ends isn't a slew, which would spoil the rest" {
+  (from, slope) = (each(584..592), each(70, 90, 110))
+  expect_kept(i => if i < 420 { sawtooth(i) } else { max(i - from, 0) * slope * us })
+}
