@@ -1,11 +1,7 @@
 # Notes
 
 ## Open questions
-- **Should a direction with a route change count as idle?** By the rule it doesn't, so a busy direction
-  opposite it is judged by itself, and its queue may be erased. That's kept where the busy direction shows
-  that the step wasn't mirrored. Where it's too rough to tell, the step is taken for a clock's, twice at most.
-- **Should a queue that grows evenly for a whole batch give the drift?** It keeps to one line, so it's idle.
-  If the other direction isn't, that one is given the wrong drift, and the difference becomes its queueing.
+None.
 
 ## Rules that must always hold
 1. A corrected delay is a whole number of nanoseconds, and is never negative.
@@ -15,7 +11,8 @@
 4. A call that fails, by overflow or otherwise, leaves every array unchanged. No call panics, and
    ordinary times never overflow.
 5. Queueing isn't erased or invented: a corrected delay is exactly the probe's height above the line
-   of its segment, and that line touches the segment's lowest probe.
+   of its segment, and that line touches the segment's lowest probe. In a series, a floor that's carried
+   from earlier probes needn't touch any.
 6. Every probe that arrived is in exactly one of the listed segments.
 7. Queueing that builds gradually in one direction, while the other's floor keeps to its line, isn't
    removed as drift. Neither it nor its draining begins a segment.
@@ -39,14 +36,28 @@
 15. While just one direction is idle, the other drifts at the opposite rate, and its queueing isn't
     removed as drift, however long it lasts.
 16. The filling and emptying of a gradual queue there is never listed as a step, in either direction.
+17. In a series, a queue that builds gradually from a known floor is kept for as long as the other direction
+    stays idle, however the series is cut into batches. If queues hide both floors, they go on at their last
+    drifts.
+18. A series never lists one step twice in a direction, and never revises a delay that it returned.
+19. Rules 1, 2, 4, 5 and 6 hold whatever the history. One that's cut short or damaged is refused, and no call
+    alters the one that it's given.
+20. With the default options, a history is at most 100 kB.
+21. Starting afresh gives exactly the answer for a batch by itself. It happens if the history is empty or was
+    made with other options, or if either direction's first probe to arrive is, by both of its times, over an
+    hour after that direction's last, or over `MaxRoundTrip` before it.
 
-README.md gives the cases in which the timings can't settle rules 7 to 16.
+README.md gives the cases in which the timings can't settle rules 7 to 18.
 
 ## Other rules
 - A lost probe is marked by a receive time of the lowest 64-bit integer, since 0 and -1 are possible
   clock readings. Only the receive times are rewritten.
 - A brief slew that's followed on a quiet path keeps the idle direction from giving the drift, so that
   rule 8 holds.
+- A direction with a route change isn't idle, so a busy direction opposite it is judged by itself. Where
+  that's too rough to show that the step wasn't mirrored, it's taken for a clock's, twice at most.
+- A queue that grows evenly for a whole batch keeps to one line, so its direction is idle. If the other isn't,
+  that one is given its drift.
 - A direction that's steeper than the drift limit isn't idle, however straight it is.
 - While one direction is idle, a level in the other that begins suddenly, holds, and then drains gradually
   is a route change, followed by a drift change with a shift of 0. The draining is queueing.
