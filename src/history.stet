@@ -1,0 +1,58 @@
+// What one batch of a series leaves for the next, and how that's kept as bytes.
+
+import bytes { Bytes }
+import crc { crc32 }
+import ./line { Point }
+import ./options { Options }
+
+// This many windows of each direction's latest points are kept, to judge the next batch with.
+pub const kept_windows = 12
+
+// A series starts afresh after a longer silence than this.
+const hour = 3_600_000_000_000
+
+const checksum_size = 4
+
+// What's kept of one direction. A point's index is its place in `points`.
+pub data Past { points: List<Point> = [] }
+
+pub data History { options: Options, forward: Past = Past {}, backward: Past = Past {} }
+
+History is Bytes
+
+pub fn History.saved(self) -> List<u8> {
+  var saved = bytes.encode(self)
+  saved.put_le32(crc32(0, saved))
+  saved
+}
+
+// Returns none if the bytes are cut short or damaged.
+pub fn History.of(saved: [u8]) -> History? {
+  if saved.size < checksum_size { return none }
+  body = saved[..saved.size - checksum_size]
+  if saved.le32(body.size) != crc32(0, body) { return none }
+  bytes.try_decode<History>(body)
+}
+
+// Returns whether a batch with these points follows on from the history. Otherwise it starts
+// afresh.
+pub fn History.leads_to(self, forward: [Point], backward: [Point], options: Options) -> Bool {
+  @options == options
+    and not (@forward.points.is_empty() and @backward.points.is_empty())
+    and @forward.leads_to(forward, options)
+    and @backward.leads_to(backward, options)
+}
+
+// A reset only moves one of a probe's two times.
+fn Past.leads_to(self, points: [Point], options: Options) -> Bool {
+  last = @points.last() else return true
+  first = points.first() else return true
+  (senders, receivers) = (i128(first.time) - last.time, first.arrival() - last.arrival())
+  min(senders, receivers) <= hour and max(senders, receivers) >= -options.max_round_trip
+}
+
+// Returns the points to keep, numbered from 0.
+pub fn latest(points: [Point], options: Options) -> List<Point> {
+  kept = points.last_items(kept_windows * min(options.window, points.size))
+  List.filled_by(kept.size, index => Point { ..kept[index], index })
+}
