@@ -4,6 +4,7 @@ import ./src/clocks
 import ./src/direction { Direction }
 import ./src/ends
 import ./src/gaps
+import ./src/history { History, Past }
 import ./src/idle
 import ./src/line { Overflow }
 import ./src/moments
@@ -20,7 +21,7 @@ export const lost = probes.lost
 // A line's drift is a fraction of this.
 export const unit_drift = line.unit_drift
 
-pub type Problem = sizes_differ | overflow
+pub type Problem = sizes_differ | overflow | damaged_history
 
 // Each direction's segments, in order. A direction in which nothing arrived has none.
 pub data Report { forward: List<Segment>, backward: List<Segment> }
@@ -42,6 +43,7 @@ export fn correct(
   claim never panics
   claim terminates
   claim (fails :sizes_differ) == not sizes_agree
+  claim never (fails :damaged_history)
   claim if are_ordinary(forward_sent, old forward_received)
       and are_ordinary(backward_sent, old backward_received)
       and options.max_drift_ppm <= 10_000 {
@@ -215,6 +217,41 @@ export fn correct(
   forward_received.copy_from(forward_delays)
   backward_received.copy_from(backward_delays)
   report
+}
+
+// A batch's report, and the history to give with the next batch.
+pub data Continuation { report: Report, history: List<u8> }
+
+// Corrects a batch as `correct` does, but as the next in a series. `saved` is the history that the
+// last batch returned, or is empty for the first.
+export fn correct_next(
+  forward_sent: [Int],
+  edit forward_received: [Int],
+  backward_sent: [Int],
+  edit backward_received: [Int],
+  saved: [u8],
+  options: Options = Options {},
+) -> Continuation fails Problem {
+  if forward_sent.size != forward_received.size or backward_sent.size != backward_received.size {
+    fail Problem.sizes_differ
+  }
+
+  if not saved.is_empty() and History.of(saved) is none { fail Problem.damaged_history }
+  next = History {
+    options,
+    forward: Past {
+      points: history.latest(probes.arrived(forward_sent, forward_received), options),
+    },
+    backward: Past {
+      points: history.latest(probes.arrived(backward_sent, backward_received), options),
+    },
+  } catch Overflow(_) {
+    fail Problem.overflow
+  }
+
+  report =
+    correct(forward_sent, edit forward_received, backward_sent, edit backward_received, options)
+  Continuation { report, history: next.saved() }
 }
 
 // Has the two directions list each of the clocks' steps alike.

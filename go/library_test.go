@@ -35,12 +35,13 @@ func TestTheLibraryHasNothingThatGoLeavesOut(t *testing.T) {
 	}
 
 	for name, want := range map[string][]string{
-		"Cause":   {"start", "drift_change", "route_change", "clock_reset", "clock_jump"},
-		"Problem": {"sizes_differ", "overflow"},
-		"Options": {"min_step", "match_tolerance", "max_round_trip", "window", "max_drift_ppm"},
-		"Report":  {"forward", "backward"},
-		"Segment": {"from", "to", "floor", "cause", "shift"},
-		"Line":    {"time", "delay", "drift"},
+		"Cause":        {"start", "drift_change", "route_change", "clock_reset", "clock_jump"},
+		"Problem":      {"sizes_differ", "overflow", "damaged_history"},
+		"Continuation": {"report", "history"},
+		"Options":      {"min_step", "match_tolerance", "max_round_trip", "window", "max_drift_ppm"},
+		"Report":       {"forward", "backward"},
+		"Segment":      {"from", "to", "floor", "cause", "shift"},
+		"Line":         {"time", "delay", "drift"},
 	} {
 		if !slices.Equal(got[name], want) {
 			t.Errorf("the library's %s has %v, and undrift.go knows %v", name, got[name], want)

@@ -11,10 +11,13 @@ package undrift
 // // Go sees a union as bytes. Reading each member by name lets the C compiler check its type.
 // static undrift_Report report_of(const undrift_ReportOrProblem *result) { return result->ok; }
 // static undrift_Problem problem_of(const undrift_ReportOrProblem *result) { return result->failed; }
+// static undrift_Continuation continuation_of(const undrift_ContinuationOrProblem *result) { return result->ok; }
+// static undrift_Problem next_problem_of(const undrift_ContinuationOrProblem *result) { return result->failed; }
 // static int64_t mirror_of(const undrift_Cause *cause) { return cause->clock_reset; }
 import "C"
 
 import (
+	"bytes"
 	_ "embed"
 	"errors"
 	"fmt"
@@ -44,6 +47,8 @@ var (
 	ErrSizesDiffer = errors.New("undrift: send and receive times differ in number")
 	// ErrOverflow means that a result, or a difference between two times, doesn't fit in 64 bits.
 	ErrOverflow = errors.New("undrift: arithmetic overflow")
+	// ErrDamagedHistory means that the history given to CorrectNext was cut short or damaged.
+	ErrDamagedHistory = errors.New("undrift: history is cut short or damaged")
 	// ErrStopped means that an option is out of range, a Received overlaps another slice, or the
 	// library couldn't go on. The error that wraps it says which.
 	ErrStopped = errors.New("undrift: call stopped")
@@ -119,6 +124,55 @@ type Report struct {
 // Correct replaces each receive time with the nanoseconds that the probe spent queueing.
 // If it returns an error, no slice has changed. Calls on separate slices may run at the same time.
 func Correct(forward, backward Probes, options Options) (Report, error) {
+	var report Report
+	err := withHeap(func(heap *C.undrift_Heap) error {
+		settings := options.settings()
+		var result C.undrift_ReportOrProblem
+		status := C.undrift_try_correct(heap,
+			readable(forward.Sent), writable(forward.Received),
+			readable(backward.Sent), writable(backward.Received),
+			&settings, &result)
+		if status != C.undrift_RETURNED {
+			return stopped()
+		}
+		if result.kind == C.undrift_ReportOrProblem_failed {
+			return problems[C.problem_of(&result)]
+		}
+		report = copied(C.report_of(&result))
+		return nil
+	})
+	return report, err
+}
+
+// CorrectNext is Correct for the next batch in a series. Pass it the history that the last batch
+// returned, or nil for the first. It returns the next history, which can be stored and used after a
+// restart. It never alters the one that it's given, and returns that one with any error.
+func CorrectNext(forward, backward Probes, history []byte, options Options) (Report, []byte, error) {
+	var report Report
+	err := withHeap(func(heap *C.undrift_Heap) error {
+		settings := options.settings()
+		saved := C.undrift_Bytes{data: (*C.uint8_t)(unsafe.SliceData(history)), size: C.size_t(len(history))}
+		var result C.undrift_ContinuationOrProblem
+		status := C.undrift_try_correct_next(heap,
+			readable(forward.Sent), writable(forward.Received),
+			readable(backward.Sent), writable(backward.Received),
+			saved, &settings, &result)
+		if status != C.undrift_RETURNED {
+			return stopped()
+		}
+		if result.kind == C.undrift_ContinuationOrProblem_failed {
+			return problems[C.next_problem_of(&result)]
+		}
+		next := C.continuation_of(&result)
+		report = copied(next.report)
+		history = bytes.Clone(unsafe.Slice((*byte)(next.history.data), next.history.size))
+		return nil
+	})
+	return report, history, err
+}
+
+// withHeap makes a call with a heap of its own, which is freed afterward.
+func withHeap(call func(*C.undrift_Heap) error) error {
 	// The reason that a call stopped is kept for each thread.
 	runtime.LockOSThread()
 	defer runtime.UnlockOSThread()
@@ -126,37 +180,31 @@ func Correct(forward, backward Probes, options Options) (Report, error) {
 	// The library keeps pointers to its heap, so that can't be in Go's memory.
 	heap := (*C.undrift_Heap)(C.calloc(1, C.sizeof_undrift_Heap))
 	if heap == nil {
-		return Report{}, fmt.Errorf("%w: out of memory", ErrStopped)
+		return fmt.Errorf("%w: out of memory", ErrStopped)
 	}
 	defer C.free(unsafe.Pointer(heap))
 	defer C.undrift_free_heap(heap)
+	return call(heap)
+}
 
-	settings := C.undrift_Options{
+func stopped() error {
+	return fmt.Errorf("%w: %s", ErrStopped, C.GoString(C.undrift_stopped()))
+}
+
+func (options Options) settings() C.undrift_Options {
+	return C.undrift_Options{
 		min_step:        C.int64_t(options.MinStep),
 		match_tolerance: C.int64_t(options.MatchTolerance),
 		max_round_trip:  C.int64_t(options.MaxRoundTrip),
 		window:          C.int64_t(options.Window),
 		max_drift_ppm:   C.int64_t(options.MaxDriftPPM),
 	}
-	var result C.undrift_ReportOrProblem
-	status := C.undrift_try_correct(heap,
-		readable(forward.Sent), writable(forward.Received),
-		readable(backward.Sent), writable(backward.Received),
-		&settings, &result)
-	if status != C.undrift_RETURNED {
-		return Report{}, fmt.Errorf("%w: %s", ErrStopped, C.GoString(C.undrift_stopped()))
-	}
-
-	if result.kind == C.undrift_ReportOrProblem_failed {
-		return Report{}, problems[C.problem_of(&result)]
-	}
-	report := C.report_of(&result)
-	return Report{segments(report.forward), segments(report.backward)}, nil
 }
 
 var problems = [...]error{
-	C.undrift_Problem_sizes_differ: ErrSizesDiffer,
-	C.undrift_Problem_overflow:     ErrOverflow,
+	C.undrift_Problem_sizes_differ:    ErrSizesDiffer,
+	C.undrift_Problem_overflow:        ErrOverflow,
+	C.undrift_Problem_damaged_history: ErrDamagedHistory,
 }
 
 func readable(times []int64) C.undrift_IntSlice {
@@ -165,6 +213,10 @@ func readable(times []int64) C.undrift_IntSlice {
 
 func writable(times []int64) C.undrift_MutableIntSlice {
 	return C.undrift_MutableIntSlice(readable(times))
+}
+
+func copied(report C.undrift_Report) Report {
+	return Report{segments(report.forward), segments(report.backward)}
 }
 
 // segments copies a list out of the library's heap.

@@ -1,0 +1,79 @@
+package undrift
+
+import (
+	"errors"
+	"math"
+	"reflect"
+	"slices"
+	"testing"
+	"time"
+)
+
+// standing is a queue that builds from probe 300, and doesn't empty until 3300.
+func standing(i int) time.Duration {
+	switch {
+	case i < 300 || i >= 3300:
+		return 0
+	case i < 330:
+		return time.Duration(i-300) * time.Millisecond / 2
+	}
+	return time.Duration(30+i%30) * time.Millisecond / 2
+}
+
+// batch makes a probe each second, each way, for clocks that drift by 35 ppm.
+func batch(from, to int, queue func(int) time.Duration) (forward, backward Probes) {
+	for i := from; i < to; i++ {
+		sent, clock := time.Duration(i)*time.Second, time.Duration(i)*35*time.Microsecond
+		forward.Sent = append(forward.Sent, int64(sent))
+		forward.Received = append(forward.Received, int64(sent+10*time.Millisecond+clock+queue(i)))
+		backward.Sent = append(backward.Sent, int64(sent))
+		backward.Received = append(backward.Received, int64(sent+10*time.Millisecond-clock))
+	}
+	return forward, backward
+}
+
+func TestAnEmptyHistoryGivesCorrectsAnswer(t *testing.T) {
+	forward, backward := batch(0, 700, standing)
+	wantForward, wantBackward := batch(0, 700, standing)
+	want, _ := Correct(wantForward, wantBackward, DefaultOptions())
+	report, history, err := CorrectNext(forward, backward, nil, DefaultOptions())
+	if err != nil || len(history) == 0 || !reflect.DeepEqual(report, want) ||
+		!slices.Equal(forward.Received, wantForward.Received) || !slices.Equal(backward.Received, wantBackward.Received) {
+		t.Errorf("got %+v, %v", report, err)
+	}
+}
+
+func TestAnErrorChangesNeitherTheBatchNorItsHistory(t *testing.T) {
+	forward, backward := batch(0, 60, standing)
+	_, good, _ := CorrectNext(forward, backward, nil, DefaultOptions())
+	cases := []struct {
+		name  string
+		spoil func(backward *Probes, history *[]byte, options *Options)
+		want  error
+	}{
+		{"cut short", func(_ *Probes, h *[]byte, _ *Options) { *h = (*h)[:len(*h)-1] }, ErrDamagedHistory},
+		{"changed", func(_ *Probes, h *[]byte, _ *Options) { (*h)[99]++ }, ErrDamagedHistory},
+		{"overflow", func(b *Probes, _ *[]byte, _ *Options) { b.Sent[59] = math.MinInt64 }, ErrOverflow},
+		{"sizes", func(b *Probes, _ *[]byte, _ *Options) { b.Sent = b.Sent[1:] }, ErrSizesDiffer},
+		{"window", func(_ *Probes, _ *[]byte, o *Options) { o.Window = 7 }, ErrStopped},
+		{"overlap", func(b *Probes, _ *[]byte, _ *Options) { b.Sent = b.Received }, ErrStopped},
+	}
+	for _, c := range cases {
+		t.Run(c.name, func(t *testing.T) {
+			forward, backward := batch(60, 120, standing)
+			history, options := slices.Clone(good), DefaultOptions()
+			c.spoil(&backward, &history, &options)
+			all := func() []int64 {
+				return slices.Concat(forward.Sent, forward.Received, backward.Sent, backward.Received)
+			}
+			before, given := all(), slices.Clone(history)
+			_, next, err := CorrectNext(forward, backward, history, options)
+			if !errors.Is(err, c.want) {
+				t.Errorf("got %v, want %v", err, c.want)
+			}
+			if !slices.Equal(all(), before) || !slices.Equal(history, given) || !slices.Equal(next, given) {
+				t.Error("a slice changed")
+			}
+		})
+	}
+}
