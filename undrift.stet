@@ -1,10 +1,11 @@
 // Removes clock drift and sudden steps from one-way delay measurements.
 
+import ./src/carry
 import ./src/clocks
 import ./src/direction { Direction }
 import ./src/ends
 import ./src/gaps
-import ./src/history { History, Past }
+import ./src/history { History }
 import ./src/idle
 import ./src/line { Overflow }
 import ./src/moments
@@ -236,22 +237,65 @@ export fn correct_next(
     fail Problem.sizes_differ
   }
 
-  if not saved.is_empty() and History.of(saved) is none { fail Problem.damaged_history }
-  next = History {
-    options,
-    forward: Past {
-      points: history.latest(probes.arrived(forward_sent, forward_received), options),
-    },
-    backward: Past {
-      points: history.latest(probes.arrived(backward_sent, backward_received), options),
-    },
+  var history = History { options }
+  if not saved.is_empty() {
+    history = History.of(saved) else fail Problem.damaged_history
+  }
+
+  // Everything that can fail comes before the first write.
+  (report, next, forward_delays, backward_delays) = {
+    (report, next) =
+      judge(forward_sent, forward_received, backward_sent, backward_received, history, options)
+    forward_queueing = probes.queueing(forward_sent, forward_received, report.forward)
+    backward_queueing = probes.queueing(backward_sent, backward_received, report.backward)
+    (report, next.saved(), forward_queueing, backward_queueing)
   } catch Overflow(_) {
     fail Problem.overflow
   }
 
-  report =
-    correct(forward_sent, edit forward_received, backward_sent, edit backward_received, options)
-  Continuation { report, history: next.saved() }
+  forward_received.copy_from(forward_delays)
+  backward_received.copy_from(backward_delays)
+  Continuation { report, history: next }
+}
+
+// Returns the segments of a batch in a series, and the history after it.
+fn judge(
+  forward_sent: [Int],
+  forward_received: [Int],
+  backward_sent: [Int],
+  backward_received: [Int],
+  take history: History,
+  options: Options,
+) -> (Report, History) fails Overflow {
+  require forward_sent.size == forward_received.size, backward_sent.size == backward_received.size
+
+  forward_points = probes.arrived(forward_sent, forward_received)
+  backward_points = probes.arrived(backward_sent, backward_received)
+  is_afresh = not history.leads_to(forward_points, backward_points, options)
+  if is_afresh { history = History { options } }
+
+  (our_sent, our_received) = history.forward.joined(forward_sent, forward_received)
+  (their_sent, their_received) = history.backward.joined(backward_sent, backward_received)
+  var (forward, backward) =
+    direction.measure(our_sent, our_received, their_sent, their_received, options)
+  reconcile(edit forward, edit backward, options)
+  (ours, theirs) = carry.follow(forward, backward, history)
+  (forward_segments, backward_segments) = if is_afresh {
+    resets.marked(forward, backward, options)
+  } else {
+    (
+      ours.course(history.forward).segments(forward_points, forward_sent.size, options),
+      theirs.course(history.backward).segments(backward_points, backward_sent.size, options),
+    )
+  }
+
+  next = History {
+    options,
+    forward: ours.past(history.forward, forward_segments),
+    backward: theirs.past(history.backward, backward_segments),
+  }
+
+  (Report { forward: forward_segments, backward: backward_segments }, next)
 }
 
 // Has the two directions list each of the clocks' steps alike.

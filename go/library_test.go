@@ -35,7 +35,7 @@ func TestTheLibraryHasNothingThatGoLeavesOut(t *testing.T) {
 	}
 
 	for name, want := range map[string][]string{
-		"Cause":        {"start", "drift_change", "route_change", "clock_reset", "clock_jump"},
+		"Cause":        {"start", "drift_change", "route_change", "clock_reset", "clock_jump", "continued"},
 		"Problem":      {"sizes_differ", "overflow", "damaged_history"},
 		"Continuation": {"report", "history"},
 		"Options":      {"min_step", "match_tolerance", "max_round_trip", "window", "max_drift_ppm"},

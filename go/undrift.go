@@ -95,6 +95,7 @@ const (
 	RouteChange Cause = "route change" // The floor stepped, and the other direction's didn't mirror it.
 	ClockReset  Cause = "clock reset"  // Both floors stepped at once, by opposite amounts.
 	ClockJump   Cause = "clock jump"   // A step too large for a route, whose two shifts don't match.
+	Continued   Cause = "continued"    // It's first in a batch of a series, and carries on the floor before it.
 )
 
 var causes = [...]Cause{
@@ -103,6 +104,7 @@ var causes = [...]Cause{
 	C.undrift_Cause_route_change: RouteChange,
 	C.undrift_Cause_clock_reset:  ClockReset,
 	C.undrift_Cause_clock_jump:   ClockJump,
+	C.undrift_Cause_continued:    Continued,
 }
 
 // A Segment is a run of probes that lie above one line.

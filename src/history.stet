@@ -2,7 +2,8 @@
 
 import bytes { Bytes }
 import crc { crc32 }
-import ./line { Point }
+import ./course { Listed, Step }
+import ./line { Line, Point }
 import ./options { Options }
 
 // This many windows of each direction's latest points are kept, to judge the next batch with.
@@ -13,8 +14,37 @@ const hour = 3_600_000_000_000
 
 const checksum_size = 4
 
+// A step by which a floor was moved, at point `at`. That's negative once the point has been
+// dropped.
+pub data Taken { at: Int, shift: Int }
+
+// What's known of a direction as of point `at`.
+pub data Footing {
+  at: Size = 0,
+  floor: Line = Line { time: 0, delay: 0, drift: 0 },
+
+  // Its last step.
+  taken: Taken? = none,
+}
+
 // What's kept of one direction. A point's index is its place in `points`.
-pub data Past { points: List<Point> = [] }
+pub data Past {
+  points: List<Point> = [],
+  footing: Footing = Footing {},
+
+  // The floor of the last segment that was listed, and a step that has been found since.
+  floor: Line? = none,
+  unlisted: Step? = none,
+} where footing.at <= points.size
+
+pub fn Past.listed(self) -> Listed? {
+  Listed { floor: try @floor, time: (try @points.last()).time }
+}
+
+// Returns the send and receive times of the points that were kept, and then those of a batch.
+pub fn Past.joined(self, sent: [Int], received: [Int]) -> (List<Int>, List<Int>) {
+  (@points.map(point => point.time) + sent, @points.map(point => Int(point.arrival())) + received)
+}
 
 pub data History { options: Options, forward: Past = Past {}, backward: Past = Past {} }
 

@@ -19,6 +19,8 @@ pub type Cause =
   | clock_reset(Size)
   // A clock stepped by more than a route could, and the two directions' shifts don't match.
   | clock_jump
+  // It's the first of a batch in a series, and carries on the floor before it.
+  | continued
 
 // The probes from index `from` up to, but not including, `to`. `shift` is how far the floor jumped
 // from the previous segment's, and is 0 for the first.
@@ -132,6 +134,7 @@ spec fn is_drift(amount: Int, gap: Int, before: Line, after: Line) -> Bool {
 pub spec fn have_fitting_causes(segments: [Segment], step: Int, quiet_step: Int) -> Bool {
   every i, segment in segments {
     (segment.cause is :start) == (i == 0)
+      and segment.cause is not :continued
       and (i > 0 or segment.shift == 0)
       and (segment.cause is not :clock_jump or segment.shift.abs() > quiet_step)
       and if segment.cause is :route_change { segment.shift.abs() >= max(step, 1) } else { true }
@@ -218,7 +221,7 @@ fn cause_of(shift: Int, piece: Piece, resolution: Resolution) -> Cause {
 
 // Returns the change from one floor at `last_time` to the start of the next, less the drift
 // between.
-fn jump(
+pub fn jump(
   before: Line,
   last_time: Int,
   after: Line,

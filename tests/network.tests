@@ -141,7 +141,7 @@ fn Probes.worst_error(self) -> Int {
   worst
 }
 
-fn Network.probes(self, sender: Part, route: Part, receiver: Part) -> Probes {
+pub fn Network.probes(self, sender: Part, route: Part, receiver: Part) -> Probes {
   var rng = random.stream(@seed, Int(route)), probes = Probes {}
   phase = rng.below(@interval)
   congestion = if route is :forward_route { @congestion } else { @backward_congestion }
