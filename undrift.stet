@@ -2,6 +2,7 @@
 
 import ./src/carry
 import ./src/clocks
+import ./src/course
 import ./src/direction { Direction }
 import ./src/ends
 import ./src/gaps
@@ -283,9 +284,10 @@ fn judge(
   (forward_segments, backward_segments) = if is_afresh {
     resets.marked(forward, backward, options)
   } else {
-    (
-      ours.course(history.forward).segments(forward_points, forward_sent.size, options),
-      theirs.course(history.backward).segments(backward_points, backward_sent.size, options),
+    course.paired(
+      ours.course(history.forward).listing(forward_points, forward_sent.size, options),
+      theirs.course(history.backward).listing(backward_points, backward_sent.size, options),
+      options,
     )
   }
 

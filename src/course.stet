@@ -4,10 +4,12 @@ import ./line { Line, Overflow, Point, Wide, narrow }
 import ./options { Options }
 import ./piece { Piece, Timer, end_of }
 import ./plateau { Resolution }
+import ./resets
 import ./segment { Cause, Segment }
 
-// A step that hasn't been listed yet. `cause` is what to call it if it isn't half of a reset.
-pub data Step { cause: Cause, timed_by: Timer = :either }
+// A step that hasn't been listed yet. `cause` is what to call it if it isn't half of a reset. The
+// two halves of a clock's step have the same number for their `crossing`.
+pub data Step { cause: Cause, timed_by: Timer = :either, crossing: Size? = none }
 
 // The floor from point `from` on, and the step to it if there was one.
 pub data Stretch { from: Size, floor: Line, step: Step? = none }
@@ -18,13 +20,34 @@ pub data Listed { floor: Line, time: Int }
 // A direction's stretches, in order. Those from 0 began before the batch, or with it.
 pub data Course { stretches: List<Stretch>, listed: Listed?, resolution: Resolution }
 
+// Returns both directions' segments, with each clock's step marked as a reset if it's listed in
+// both and its shifts match.
+pub fn paired(
+  take forward: Listing,
+  take backward: Listing,
+  options: Options,
+) -> (List<Segment>, List<Segment>) {
+  var ours = take forward.segments, theirs = take backward.segments
+  for crossing, i in forward.halves {
+    j = backward.halves.get(crossing) else continue
+    if resets.are_mirrored(ours[i], theirs[j], options) {
+      (ours[i].cause, theirs[j].cause) = (:clock_reset(j), :clock_reset(i))
+    }
+  }
+
+  (ours, theirs)
+}
+
+// A direction's segments, and the index of the one that begins at each crossing.
+pub data Listing { segments: List<Segment>, halves: Map<Size, Size> }
+
 // Returns segments that cover all `count` probes of a batch, of which these points arrived.
-pub fn Course.segments(self, points: [Point], count: Size, options: Options) -> List<Segment>
+pub fn Course.listing(self, points: [Point], count: Size, options: Options) -> Listing
     fails Overflow {
   stretches = @distinct(points)
   pieces = stretches.map(stretch => Piece { from: stretch.from, drift: stretch.floor.drift })
   var segments = segment.of_pieces(points, count, pieces, @resolution, options.max_round_trip)
-  var before = @listed
+  var before = @listed, halves = Map<Size, Size>()
   for i, stretch in stretches {
     edit segment = segments[i]
     segment.floor.delay = narrow(min(segment.floor.delay, stretch.floor.at(segment.floor.time)))
@@ -32,17 +55,21 @@ pub fn Course.segments(self, points: [Point], count: Size, options: Options) -> 
       (segment.cause, segment.shift) = @border(listed, segment.floor, stretch.step, i == 0, options)
     }
 
+    if stretch.step?.crossing is some(crossing) { halves[crossing] = i }
     before = Listed { floor: segment.floor, time: points[end_of(pieces, i, points.size) - 1].time }
   }
 
-  segments
+  Listing { segments, halves }
 }
 
 // Returns the stretches that have some of the points, less those that keep to the floor before.
 fn Course.distinct(self, points: [Point]) -> List<Stretch> {
   var kept = List<Stretch>(), step: Step? = none
   for i, stretch in @stretches {
-    step = stretch.step else step
+    if step?.crossing is none or stretch.step?.crossing is not none {
+      step = stretch.step else step
+    }
+
     to = min(@stretches.get(i + 1)?.from else points.size, points.size)
     if stretch.from >= to { continue }
     if step is none

@@ -15,8 +15,9 @@ const hour = 3_600_000_000_000
 const checksum_size = 4
 
 // A step by which a floor was moved, at point `at`. That's negative once the point has been
-// dropped.
-pub data Taken { at: Int, shift: Int }
+// dropped. It's
+// matched once the other direction has taken the opposite step.
+pub data Taken { at: Int, shift: Int, is_certain: Bool, is_matched: Bool }
 
 // What's known of a direction as of point `at`.
 pub data Footing {

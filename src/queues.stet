@@ -251,7 +251,7 @@ fn Comparison.stands_alone(
 
 // Returns the largest sudden rise on the way from one point to another, which may be an earlier
 // one.
-fn largest_jump(points: [Point], from: Size, to: Size, floor: Line) -> Wide {
+pub fn largest_jump(points: [Point], from: Size, to: Size, floor: Line) -> Wide {
   // A jump has a point on each side.
   var largest: Wide = 0
   for cut in max(min(from, to), 1)..min(max(from, to) + 1, points.size) {

@@ -229,7 +229,7 @@ pub fn is_reset(ours: Direction, i: Size, theirs: Direction, j: Size, options: O
 }
 
 // Only one has to be a step by itself, since the other's path may be noisier.
-fn are_mirrored(ours: Segment, theirs: Segment, options: Options) -> Bool {
+pub fn are_mirrored(ours: Segment, theirs: Segment, options: Options) -> Bool {
   (ours.cause is :route_change | :clock_jump or theirs.cause is :route_change | :clock_jump)
     and ours.shift.sign() * theirs.shift.sign() == -1
     and (i128(ours.shift) + theirs.shift).abs() <= options.match_tolerance

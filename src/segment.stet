@@ -251,7 +251,12 @@ pub fn went_back(gap: Wide, max_round_trip: Nanoseconds) -> Bool { gap < -max_ro
 
 // Returns the time between two probes. If a clock plainly jumped, its gap includes time that never
 // passed.
-fn true_gap(senders: Wide, receivers: Wide, timed_by: Timer, max_round_trip: Nanoseconds) -> i128 {
+pub fn true_gap(
+  senders: Wide,
+  receivers: Wide,
+  timed_by: Timer,
+  max_round_trip: Nanoseconds,
+) -> i128 {
   if went_back(senders, max_round_trip) != went_back(receivers, max_round_trip) {
     return max(senders, receivers)
   }

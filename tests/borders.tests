@@ -2,6 +2,7 @@
 
 import ./formulas { step }
 import ./series { Entry, Series, expect_entries, nothing }
+import /src/segment { Cause }
 import /src/traces { ms }
 
 test "a rise that's too near a batch's end is queueing there, and begins the next" {
@@ -25,4 +26,57 @@ test "a route change is listed once, by the first batch that can tell, wherever 
   expect listed.cause is :route_change and listed.shift == amount
   expect series.wrong() == (List.filled_by(listed.at - at, i => at + i), [])
   expect series.backward.changes() == []
+}
+
+test "a reset between two batches begins the later one, and each half names the other" {
+  var series = Series.of(nothing, nothing, i => step(i, 600, 5 * ms), nothing)
+  series.run()
+  expect series.wrong() == ([], [])
+  expect_entries(series.forward.changes(), [
+    Entry { at: 600, cause: :clock_reset(0), shift: 5 * ms },
+  ])
+  expect_entries(series.backward.changes(), [
+    Entry { at: 600, cause: :clock_reset(0), shift: -5 * ms },
+  ])
+  expect series.forward.entries.size == 60 and series.backward.entries.size == 60
+}
+
+test "a reset on an idle path is listed once, at its own probe, wherever it comes" {
+  (at, size) = (each(300, 301, 303, 330, 356, 359), each(1, 7, 60))
+  amount = each(-1, 1) * each(2, 128, 5000) * ms
+  var series = Series.of(nothing, nothing, i => step(i, at, amount), nothing, count: 800)
+  series.run(size)
+  cause: Cause = :clock_reset(Size(Int(at % size != 0)))
+  expect series.wrong() == ([], [])
+  expect_entries(series.forward.changes(), [Entry { at, cause, shift: amount }])
+  expect_entries(series.backward.changes(), [Entry { at, cause, shift: -amount }])
+}
+
+test "halves that are listed in different reports have the causes of unmatched steps" {
+  (amount, cause) = each((5 * ms, Cause.route_change), (128 * ms, Cause.clock_jump))
+  shift = each(-1, 1) * amount
+  var series = Series.of(nothing, nothing, i => step(i, 600, shift), nothing, count: 1200)
+  series.run(to: 540)
+  _ = series.give(600, 660)
+  _ = series.give(660, 660)
+  series.run()
+  expect series.wrong() == ([], [])
+  expect_entries(series.forward.changes(), [Entry { at: 600, cause, shift }])
+
+  // It can only be known to be too large for a route if its slower side came first.
+  first: Cause = if shift > 0 { cause } else { :route_change }
+  expect_entries(series.backward.changes(), [Entry { at: 600, cause: first, shift: -shift }])
+}
+
+test "a step that's found while nothing arrives in its direction is listed when something does" {
+  var series = Series.of(nothing, nothing, i => step(i, 595, 5 * ms), nothing, count: 1200)
+  series.run(to: 540)
+  _ = series.give(600, 590)
+  _ = series.give(600, 660)
+  series.run()
+  expect series.wrong() == ([595, 596, 597, 598, 599], [])
+  expect_entries(series.forward.changes(), [Entry { at: 600, cause: :route_change, shift: 5 * ms }])
+  expect_entries(series.backward.changes(), [
+    Entry { at: 595, cause: :route_change, shift: -5 * ms },
+  ])
 }
