@@ -1,43 +1,50 @@
-// Finds the clocks' steps in a layout, and where each direction crossed them.
+// Lists the steps in a layout that may be a clock's, and where each direction crossed them.
 
 import ./clocks
 import ./direction { Direction }
 import ./options { Options }
 import ./resets
 
-// A direction crossed a step at point `at`. `segment` is the one that its layout begins there.
-pub data Place { at: Size, segment: Size? }
+// A direction crossed a step at point `at`. Its layout's segment with this index begins there.
+pub data Place { at: Size, segment: Size }
 
-// `is_certain` says that the step is too large for a route.
-pub data Crossing { forward: Place?, backward: Place?, is_certain: Bool }
+// `is_certain` says that the step is too large for a route, and `is_reset` that its shifts match.
+pub data Crossing { forward: Place?, backward: Place?, is_certain: Bool, is_reset: Bool }
 
 // Returns the steps in order.
 pub fn of(forward: Direction, backward: Direction, options: Options) -> List<Crossing> {
   proved require forward.faces(backward)
 
-  var found = List<Crossing>(), ours = Set<Size>(), theirs = Set<Size>()
-  var pairs = List<(Size?, Size?, Bool)>()
   large = clocks.steps(forward, backward)
   (our_large, their_large) =
     (Set.of(large.filter_map(pair => pair.0)), Set.of(large.filter_map(pair => pair.1)))
+  var pairs = List<(Size?, Size?, Bool)>()
   for i, segment in resets.marked(forward, backward, options).0 {
-    if segment.cause is :clock_reset(j) {
-      pairs.push((i, j, our_large.has(i) or their_large.has(j)))
-    }
+    if segment.cause is :clock_reset(j) { pairs.push((i, j, true)) }
   }
 
-  for (i, j) in large { pairs.push((i, j, true)) }
-  for (i, j, is_certain) in pairs {
+  for (i, j) in large { pairs.push((i, j, false)) }
+  for i in 0..forward.segments.size {
+    if forward.has_step(i) { pairs.push((i, none, false)) }
+  }
+
+  for j in 0..backward.segments.size {
+    if backward.has_step(j) { pairs.push((none, j, false)) }
+  }
+
+  var found = List<Crossing>(), ours = Set<Size>(), theirs = Set<Size>()
+  for (i, j, is_reset) in pairs {
     crossing = Crossing {
       forward: unused(forward, i, edit ours),
       backward: unused(backward, j, edit theirs),
-      is_certain,
+      is_certain: our_large.has(i else 0) or their_large.has(j else 0),
+      is_reset,
     }
 
     if crossing.forward is not none or crossing.backward is not none { found.push(crossing) }
   }
 
-  found.sort_by(crossing => crossing.ends(forward, backward))
+  found.sort_by(crossing => crossing.forward?.at else backward.ranks[crossing.backward?.at else 0])
   found
 }
 
@@ -49,10 +56,19 @@ fn unused(direction: Direction, index: Size?, edit used: Set<Size>) -> Place? {
   Place { at: direction.pieces[segment].from, segment }
 }
 
-// Returns the point in each direction that comes just after the step, even if it shows no half.
+// Returns the earliest point at which each direction can have crossed, even if it lists no half.
 pub fn Crossing.ends(self, forward: Direction, backward: Direction) -> (Size, Size) {
   (
-    @forward?.at else backward.ranks.get(@backward?.at else 0) else 0,
-    @backward?.at else forward.ranks.get(@forward?.at else 0) else 0,
+    @earliest(forward, @forward, backward, @backward),
+    @earliest(backward, @backward, forward, @forward),
   )
+}
+
+fn Crossing.earliest(self, ours: Direction, own: Place?, theirs: Direction, other: Place?) -> Size {
+  listed = own?.at else ours.points.size
+  if other is some(place) and not (@is_certain and own is not none) and ours.points.size > 0 {
+    return min(listed, clocks.room_for_half(theirs, place.segment, ours).1)
+  }
+
+  listed
 }

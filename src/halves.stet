@@ -201,6 +201,43 @@ fn best_jump(points: [Point], early: Size, late: Size, shift: Wide, level: Line)
   best
 }
 
+// Returns how far a queue jumps at a point, if it seldom jumps by a quarter as much.
+pub fn plain_jump(points: [Point], at: Size, level: Line) -> Wide? {
+  size = jump(points, at, level)
+  if is_smooth(points, at, at, size.abs() / 4, level) { size } else { none }
+}
+
+// Returns the point from `early` to `late` at which a queue shifts by about this much. It does if
+// it plainly jumps so, or if its lowest points keep to a level until then, and the next window's
+// don't.
+pub fn place_in_queue(
+  points: [Point],
+  early: Size,
+  late: Size,
+  shift: Wide,
+  level: Line,
+  window: Size,
+) -> Size? {
+  require early <= late <= points.size
+
+  tolerance = shift.abs() / 4
+  sighting = look(points, early, late, shift, level)
+  if sighting is :absent { return none }
+  var place = if shift > 0 { late } else { early }
+  if sighting is :plain(at) | :likely(at) {
+    if (jump(points, at, level) - shift).abs() <= tolerance { return at }
+    place = at
+  }
+
+  if early / 2 < window or points.size - late < window { return none }
+  before = move(points, early - window, early - window, window, level)
+  if max(before.abs(), (move(points, early, late, window, level) - shift).abs()) <= tolerance {
+    place
+  } else {
+    none
+  }
+}
+
 // Returns how far the delays jump at a point, beyond the slope beside it.
 fn jump(points: [Point], at: Int, level: Line) -> Wide {
   if not 0 < at < points.size { return 0 }

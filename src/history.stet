@@ -24,6 +24,9 @@ pub data Footing {
   at: Size = 0,
   floor: Line = Line { time: 0, delay: 0, drift: 0 },
 
+  // Otherwise the floor is just the layout's, and may be a queue that's filling or draining.
+  is_known: Bool = false,
+
   // Its last step.
   taken: Taken? = none,
 }

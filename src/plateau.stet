@@ -87,6 +87,10 @@ pub fn Resolution.is_on(self, floor: Line, point: Point) -> Bool {
   floor.height(point).abs() <= @band()
 }
 
+pub fn Resolution.count_on(self, floor: Line, points: [Point]) -> Size {
+  points.count(point => @is_on(floor, point))
+}
+
 // A segment's line may have sunk by a band, to pass beneath a point that isn't really its own.
 pub fn Resolution.is_near(self, floor: Line, point: Point) -> Bool {
   floor.height(point) <= @band() + @jitter()

@@ -3,31 +3,42 @@
 // Those are laid out together, as a batch by itself would be. The layout can't see further back, so
 // its floors and steps are only proposals.
 
+import ./clocks
 import ./course { Course, Step, Stretch }
 import ./crossings { Place }
 import ./direction { Direction }
+import ./halves
 import ./history { Footing, Past, Taken }
-import ./line { Line, Overflow, Point, drift_between, narrow }
+import ./lead { View, is_gentle, raised }
+import ./line { Line, Overflow, Point, Wide, drift_between, narrow }
 import ./options { Options, window_parts }
 import ./piece { Timer, end_of }
 import ./plateau { Resolution, step_sides }
 import ./queues { largest_jump }
 import ./segment { Segment }
 
+// A proposed floor is judged by at least this many windows, if it lasts that long.
+const outlook_windows = 6
+
 pub type Track {
   pub readonly direction: read Direction,
   pub readonly resolution: Resolution,
-  options: Options,
+  pub readonly options: Options,
+
+  // The best line for each of the layout's segments.
+  lines: List<Line>,
 
   // How far it has been followed, and where the next batch is to take it up.
   pub readonly now: Footing,
   kept: Footing,
   stretches: List<Stretch>,
 
+  start: Size,
+
   // Any step that the layout has up to this point has been taken already.
   done_to: Int,
 
-  // There's been a step since `kept` was set.
+  // There's been a step, or the floor has become known, since `kept` was set.
   pub readonly has_news: Bool = false,
 }
 
@@ -36,22 +47,37 @@ pub fn Track.new(
   past: Past,
   resolution: Resolution,
   options: Options,
-) -> Track {
+) -> Track fails Overflow {
   from direction
 
   Track {
     direction,
     resolution,
     options,
+    lines: List.filled_by(
+      direction.segments.size,
+      i => best_line(direction, i, resolution, options),
+    ),
     now: past.footing,
     kept: past.footing,
     stretches: [Stretch { from: 0, floor: past.footing.floor, step: past.unlisted }],
+    start: past.footing.at,
     done_to: if past.footing.taken is some(taken) {
       found_again(direction, taken, past.footing.at, options)
     } else {
       0
     },
   }
+}
+
+// A steady queue can pass for idle, and give the other direction its drift. So a segment that keeps
+// to a line of its own has that one.
+fn best_line(direction: Direction, index: Size, resolution: Resolution, options: Options) -> Line
+    fails Overflow {
+  (points, floor) = (direction.points_in(index), direction.segments[index].floor)
+  if points.size < options.window { return floor }
+  own = line.fit(points, direction.limit)
+  if 2 * resolution.count_on(own, points) > points.size { own } else { floor }
 }
 
 // Returns where the layout has a step that was taken earlier, if that's later than it was then.
@@ -88,50 +114,197 @@ fn Track.proposed(self) -> Segment? {
   }
 }
 
-// Takes the layout's floor for the next point, and any new step to it.
-pub fn Track.adopt(edit self) {
-  segment = @proposed() else return
-  piece = @direction.pieces[@direction.piece_at(@now.at)]
-  @now.floor = segment.floor
-  if piece.from == @now.at > @done_to and segment.cause is :route_change | :clock_jump {
-    @take(segment.shift, Step { cause: segment.cause, timed_by: piece.timed_by })
+// Returns what shows from the next point up to `to`. A floor that isn't known tells nothing.
+pub fn Track.view(self, to: Size, other: Track) -> View {
+  from self, other
+
+  (from, points) = (@now.at, @direction.points)
+  end = max(to, min(@next_border(), from + outlook_windows * min(@options.window, points.size)))
+  ranks = @direction.ranks[from..end]
+  View {
+    points: if @now.is_known { points[from..to] } else { [] },
+    floor: @now.floor,
+    proposed: if from < points.size { @lines[@direction.piece_at(from)] } else { @now.floor },
+    resolution: @resolution,
+    ahead: points[from..end],
+    opposite: if other.now.is_known and ranks.size > 0 {
+      other.direction.points[ranks[0]..ranks[ranks.size - 1]]
+    } else {
+      []
+    },
   }
 }
 
-// Returns whether a step at this place is still to be taken.
-pub fn Track.is_before(self, place: Place) -> Bool {
-  @done_to < place.at < @direction.points.size and @now.at - place.at < step_sides
+// Gives it this floor from the next point on, or else the layout's if its own isn't known.
+pub fn Track.set_floor(edit self, floor: Line) {
+  @now.floor = if @now.is_known { floor } else { @proposed()?.floor else @now.floor }
 }
 
-// Returns the step that was taken at about this place, if the other direction hasn't matched it.
-pub fn Track.unmatched(self, place: Place) -> Taken? {
+// A floor becomes known once it has a window of points, and drifts as the other direction's says.
+// With no floor to compare it with, it has to show by itself.
+pub fn Track.learn(edit self, to: Size, opposite: Line?) {
+  points = @direction.points[@now.at..to]
+  if @now.is_known or points.size < @options.window { return }
+  @now.is_known = if opposite is some(other) {
+    (first, last) = (points[0].time, points[points.size - 1].time)
+    (drift_between(@now.floor.drift, first, last) + drift_between(other.drift, first, last)).abs()
+      <= @resolution.steadiness
+  } else {
+    lead.shows(@now.floor, points, @resolution)
+  }
+
+  @has_news = @has_news or @now.is_known
+}
+
+// Takes a step that's ours alone, if the layout's floor for the next point is a step away. It's
+// looked for at the start of each of the layout's segments, and where the batch took the floor up.
+pub fn Track.settle(edit self) fails Overflow {
+  segment = @proposed() else return
+  index = @direction.piece_at(@now.at)
+  piece = @direction.pieces[index]
+  if piece.from != @now.at and @now.at != @start { return }
+  is_border = piece.from == @now.at > @done_to
+  step = Step {
+    cause: if is_border and segment.cause != :drift_change { segment.cause } else { :route_change },
+    timed_by: if is_border { piece.timed_by } else { :either },
+  }
+
+  if not @now.is_known {
+    @now.floor = segment.floor
+    if is_border and segment.cause != :drift_change { @take(segment.shift, step) }
+    return
+  }
+
+  points = @direction.points[@now.at..@next_border()]
+  gap = segment.floor.at(points[0].time) - @now.floor.at(points[0].time)
+  shift = if gap < 0 { @fall(gap, points, is_border) } else { @rise(gap, points, is_border) }
+  if shift is some(amount) {
+    @now.floor = raised(@now.floor, amount)
+    @take(narrow(amount), step)
+  }
+}
+
+// Returns how far the floor fell, if the points go under it at once. A gradual fall is a clock's
+// slew, or the draining of a queue that was taken for the floor.
+fn Track.fall(self, gap: i128, points: [Point], is_border: Bool) -> i128? {
+  shift = max(gap, @now.floor.clearance(points))
+  under = @now.at + try points.find_where(point => @resolution.is_under(@now.floor, point))
+
+  // A step may have been measured by its first few points, if they were queued.
+  is_same_step =
+    not is_border and @now.taken is some(taken) and i128(under) - taken.at <= @options.window
+  if shift < -@resolution.band() and not is_same_step and @is_sudden(under, shift, @now.floor) {
+    shift
+  } else {
+    none
+  }
+}
+
+// Returns how far the floor rose, if it did so at once, to a level that holds.
+fn Track.rise(self, gap: i128, points: [Point], is_border: Bool) -> i128? {
+  index = @direction.piece_at(@now.at)
+  segment = @direction.segments[index]
+  if gap <= @resolution.band() or not is_gentle(segment.floor, @now.floor) { return none }
+  if not is_border or segment.shift <= @resolution.band() { return none }
+  reached = @now.at + try points.find_where(point => @resolution.is_on(segment.floor, point))
+  jump = largest_jump(@direction.points, max(@now.at - step_sides, 0), reached + 1, @now.floor)
+  if 2 * jump < gap { return none }
+
+  // A queue that was standing before the step is still there.
+  before = @direction.points_in(index - 1).last_items(@options.window)
+  floor = @direction.segments[index - 1].floor
+  if 2 * @resolution.count_on(floor, before) > before.size and 2 * segment.shift > gap {
+    min(gap, segment.shift)
+  } else {
+    gap
+  }
+}
+
+// Returns whether a step at point `at` is still to be taken.
+pub fn Track.is_before(self, at: Size) -> Bool {
+  @done_to < at < @direction.points.size and @now.at - at <= step_sides
+}
+
+// Returns the step that was taken at about point `at`, if the other direction hasn't matched it.
+pub fn Track.unmatched(self, at: Size) -> Taken? {
   taken = try @now.taken
-  is_here = place.at == @done_to or (i128(place.at) - taken.at).abs() <= @options.window
+  is_here = at == @done_to or (i128(at) - taken.at).abs() <= @options.window
   if is_here and not taken.is_matched { taken } else { none }
+}
+
+// Returns whether the last step is unmatched.
+pub fn Track.is_owed(self) -> Bool { @now.taken?.is_matched == false }
+
+// Returns whether the last step is unmatched, and is longer than any round trip.
+pub fn Track.has_leapt(self) -> Bool {
+  @now.taken is some(taken)
+    and not taken.is_matched
+    and i128(taken.shift).abs() > @options.max_round_trip
 }
 
 pub fn Track.match_step(edit self) {
   if edit @now.taken is some(taken) { taken.is_matched = true }
 }
 
-// What the layout shows of a step. `on_floor` counts the points beside it that are on their floors.
-pub data Sight { shift: Int, step: Step, on_floor: Size, is_sudden: Bool }
+// What we show of a step.
+pub data Sight {
+  place: Place,
+  shift: Int,
+  step: Step,
 
-pub fn Track.sight(self, place: Place?) -> Sight? {
-  index = try place?.segment
-  (before, after) = (@direction.segments[index - 1], @direction.segments[index])
-  piece = @direction.pieces[index]
+  // We were on the carried floor before it, and keep to the layout's after it.
+  is_clear: Bool,
+
+  // How many of the points beside it are on the layout's floors, which may be a queue's levels.
+  on_floors: Size,
+  is_sudden: Bool,
+
+  // How far a smooth queue jumps there.
+  jump: Wide?,
+
+  // How far above the carried floor the lowest point is, in the window after it.
+  least: i128,
+}
+
+// Returns what we show at a place. The layout's choice of a clock for the gap is only good in a
+// reset.
+pub fn Track.sight(self, found: Place?, is_reset: Bool) -> Sight? fails Overflow {
+  place = try found
+  (before, after) = (@direction.segments[place.segment - 1], @direction.segments[place.segment])
+  timed_by = if is_reset { @direction.pieces[place.segment].timed_by } else { :either }
+  earlier = @direction.points[..place.at].last_items(@options.window)
+  later = @direction.points_in(place.segment).first_items(@options.window)
+  last = earlier[earlier.size - 1]
+  shift = segment.jump(
+    before.floor, last.time, after.floor, before.floor.drift, timed_by, @options.max_round_trip,
+  )
+  on_new = @resolution.count_on(after.floor, later)
+  was_on_floor =
+    @unmatched(place.at) is not none or 2 * @resolution.count_on(@now.floor, earlier) > earlier.size
   Sight {
-    shift: after.shift,
-    step: Step { cause: after.cause, timed_by: piece.timed_by },
-    on_floor: @count_on(before.floor, @direction.points_in(index - 1).last_items(@options.window))
-      + @count_on(after.floor, @direction.points_in(index).first_items(@options.window)),
-    is_sudden: @is_sudden(piece.from, after.shift, before.floor),
+    place,
+    shift,
+    step: Step { cause: after.cause, timed_by },
+    is_clear: not @now.is_known or (was_on_floor and 2 * on_new > later.size),
+    on_floors: @resolution.count_on(before.floor, earlier) + on_new,
+    is_sudden: @is_sudden(place.at, shift, before.floor),
+    jump: halves.plain_jump(@direction.points, place.at, @now.floor),
+    least: @now.floor.clearance(later),
   }
 }
 
-fn Track.count_on(self, floor: Line, points: [Point]) -> Size {
-  points.count(point => @resolution.is_on(floor, point))
+// Returns where our queue shows the opposite of the other direction's step, if it does.
+pub fn Track.hidden_half(self, other: Track, sight: Sight, shift: Wide) -> Size? {
+  if @direction.points.is_empty() { return none }
+  (_, early, late, _) = clocks.room_for_half(other.direction, sight.place.segment, @direction)
+  halves.place_in_queue(
+    @direction.points,
+    early,
+    late,
+    shift,
+    @now.floor,
+    min(@options.window, @direction.points.size),
+  )
 }
 
 // Returns whether half of a shift comes within a few points, beside point `at`. The last few may be
@@ -153,8 +326,9 @@ fn Track.is_sudden(self, at: Size, shift: i128, floor: Line) -> Bool {
       }))
 }
 
-// Moves the floor by a step at the next point.
-pub fn Track.step_by(edit self, shift: i128, step: Step) fails Overflow {
+// Moves the floor by a step at point `at`, or at the next if that one has been passed.
+pub fn Track.step_by(edit self, at: Size, shift: i128, step: Step) fails Overflow {
+  if at > @now.at { @pass(at) }
   next = @direction.points.get(@now.at) else return
   last = @direction.points[max(@now.at - 1, 0)]
   senders = i128(next.time) - last.time
@@ -178,15 +352,23 @@ fn Track.take(edit self, shift: Int, step: Step) {
 }
 
 // Has the next batch take the floor up from about point `at`, but not after point `to`.
-pub fn Track.keep(edit self, at: Int, to: Size) {
-  @kept = Footing { ..@now, at: at.clamp(@now.at, to) }
+pub fn Track.keep(edit self, at: Size, to: Size) fails Overflow {
+  @kept = @passed(at.clamp(@now.at, to))
   @has_news = false
 }
 
 // Passes the points up to `to`.
-pub fn Track.pass(edit self, to: Size) {
-  @stretches.push(Stretch { from: @now.at, floor: @now.floor })
-  @now.at = to
+pub fn Track.pass(edit self, to: Size) fails Overflow {
+  from = @now.at
+  @now = @passed(to)
+  @stretches.push(Stretch { from, floor: @now.floor })
+}
+
+// Returns the footing at point `to`. Any lower points on the way bring the floor down.
+fn Track.passed(self, to: Size) -> Footing fails Overflow {
+  points = @direction.points[@now.at..to]
+  if points.is_empty() { return @now }
+  Footing { ..@now, at: to, floor: raised(@now.floor, min(@now.floor.clearance(points), 0)) }
 }
 
 // Returns its course through the batch that followed the past.

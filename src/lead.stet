@@ -1,0 +1,156 @@
+// Decides how two known floors go on through a stretch that has no steps.
+//
+// Only the clocks move a floor there, and they take from one what they add to the other. So a
+// direction that shows its floor *leads*, and the other's floor mirrors it. If neither does, both
+// go on as they were.
+
+import ./line { Line, Overflow, Point, drift_between, narrow, unit_drift }
+import ./options { Options }
+import ./plateau { Resolution, convincing_windows }
+
+const ppm = unit_drift / 1_000_000
+
+// A clock's rate can change by this much with nothing to confirm it. Any faster rise is a queue's.
+const gentle_change = 15 * ppm
+
+// A line shows as a floor if one point in this many is on it.
+const points_per_sight = 8
+
+// One direction's points in the stretch, the floor that was carried to them, and the one that the
+// layout proposes.
+pub data View {
+  points: [Point],
+  floor: Line,
+  proposed: Line,
+  resolution: Resolution,
+
+  // The stretch may be brief. These go on toward the end of the proposed floor, in both directions.
+  ahead: [Point],
+  opposite: [Point],
+}
+
+// Returns each direction's floor.
+pub fn floors(ours: View, theirs: View, options: Options) -> (Line, Line) fails Overflow {
+  (our_bid, their_bid) = (ours.bid(theirs, options), theirs.bid(ours, options))
+  if min(Int(our_bid.grounds), Int(their_bid.grounds)) > Int(Grounds.gentle)
+      and are_quiet(ours, theirs) {
+    return (ours.proposed, theirs.proposed)
+  }
+
+  if (Int(our_bid.grounds), our_bid.doubt) <= (Int(their_bid.grounds), their_bid.doubt) {
+    (our_bid.floor, theirs.following(ours, our_bid.floor))
+  } else {
+    (ours.following(theirs, their_bid.floor), their_bid.floor)
+  }
+}
+
+// The grounds for leading, from the best down.
+type Grounds = gentle_to_the_end | gentle | steep | pushed | unmoved
+
+// The floor that a direction would lead with. Of two with the same grounds, the less doubtful
+// leads.
+data Bid { floor: Line, grounds: Grounds, doubt: i128 = 0 }
+
+fn View.bid(self, other: View, options: Options) -> Bid fails Overflow {
+  if @points.is_empty() { return Bid { floor: @floor, grounds: :unmoved, doubt: 1 } }
+  (start, end) = @gaps(@floor)
+  is_shown = @shows(@points)
+  if is_shown and start.abs() <= @resolution.step {
+    (doubt, echo) = (start.abs() + end.abs(), @echo(other))
+    if is_gentle(@proposed, @floor) and echo is not :denied {
+      lately = @points.last_items(2 * min(options.window, @points.size))
+      return Bid {
+        floor: @proposed,
+        grounds: if @shows(lately) { :gentle_to_the_end } else { :gentle },
+        doubt,
+      }
+    }
+
+    if echo is :confirmed and @ahead.size / convincing_windows >= options.window {
+      return Bid { floor: @proposed, grounds: :steep, doubt }
+    }
+  }
+
+  // Queueing can't put a point under its floor, so the clocks have moved.
+  least = @floor.clearance(@points)
+  if least >= 0 { return Bid { floor: @floor, grounds: :unmoved } }
+  is_trusted =
+    is_shown or (not other.points.is_empty() and is_gentle(@proposed, opposite(other.proposed)))
+  floor = if is_trusted and least < -@resolution.band() { @proposed } else { raised(@floor, least) }
+  Bid { floor, grounds: :pushed, doubt: least }
+}
+
+type Echo = confirmed | denied | unclear
+
+// Returns what the other direction's lowest points show of a rise in our floor. If it's a clock's,
+// they fall as much. With no points to tell, it's taken for drift, as in a batch by itself.
+fn View.echo(self, other: View) -> Echo {
+  if other.points.is_empty() and @opposite.is_empty() { return :confirmed }
+  [first, .., last] = @ahead else return :unclear
+  rise = drift_between(@proposed.drift, first.time, last.time)
+    - drift_between(@floor.drift, first.time, last.time)
+  if @opposite.size < 2 or rise <= 0 { return :unclear }
+  half = @opposite.size / 2
+  fall = other.floor.clearance(@opposite[..half]) - other.floor.clearance(@opposite[half..])
+  if 4 * fall.abs() < rise { return :denied }
+  if 2 * (2 * fall - rise).abs() < rise { :confirmed } else { :unclear }
+}
+
+// Returns whether both directions show floors that make the round trip which was carried, so that
+// neither is a queue.
+fn are_quiet(ours: View, theirs: View) -> Bool fails Overflow {
+  if ours.points.is_empty() or theirs.points.is_empty() { return false }
+  (start, end) = theirs.gaps(theirs.mirrored(ours, ours.proposed))
+  (our_drift, their_drift) = (i128(ours.proposed.drift), i128(theirs.proposed.drift))
+  max(start.abs(), end.abs()) <= theirs.resolution.step
+    and (our_drift + their_drift).abs()
+      <= max(gentle_change, (our_drift - ours.floor.drift).abs() / 2)
+    and ours.shows(ours.points)
+    and theirs.shows(theirs.points)
+}
+
+// Returns our floor, if the leader's moves to this line. We keep our own if it's level with the
+// mirrored one and hardly higher, or else small errors would add up as queueing.
+fn View.following(self, leader: View, line: Line) -> Line fails Overflow {
+  floor = @mirrored(leader, line)
+  if @points.is_empty() { return floor }
+
+  // Each clock times its own probes, so two drifts are only opposite to within their square.
+  slack = ppm / 10 + 2 * i128(floor.drift) * floor.drift / unit_drift
+  is_level = (i128(@proposed.drift) - floor.drift).abs() <= slack
+    and @gaps(floor).0.abs() <= @resolution.band()
+    and 2 * @resolution.count_on(@proposed, @points) > @points.size
+  if is_level { @proposed } else { floor }
+}
+
+fn View.mirrored(self, leader: View, line: Line) -> Line fails Overflow {
+  point = leader.points.first() else return @floor
+
+  // Its arrival was timed by the clock that sends ours.
+  (time, move) = (Int(point.arrival()), line.at(point.time) - leader.floor.at(point.time))
+  Line { time, delay: narrow(@floor.at(time) - move), drift: -line.drift }
+}
+
+// Returns how far the proposed floor is above a line, at our first point and at our last.
+fn View.gaps(self, line: Line) -> (i128, i128) {
+  require @points.size > 0
+
+  (first, last) = (@points[0].time, @points[@points.size - 1].time)
+  (@proposed.at(first) - line.at(first), @proposed.at(last) - line.at(last))
+}
+
+fn View.shows(self, points: [Point]) -> Bool { shows(@proposed, points, @resolution) }
+
+pub fn shows(floor: Line, points: [Point], resolution: Resolution) -> Bool {
+  points_per_sight * resolution.count_on(floor, points) >= points.size
+}
+
+pub fn is_gentle(line: Line, before: Line) -> Bool {
+  (i128(line.drift) - before.drift).abs() <= gentle_change
+}
+
+fn opposite(line: Line) -> Line { Line { ..line, drift: -line.drift } }
+
+pub fn raised(line: Line, rise: i128) -> Line fails Overflow {
+  Line { ..line, delay: narrow(line.delay + rise) }
+}

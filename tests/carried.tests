@@ -1,0 +1,92 @@
+// Queues that last through several batches of a series.
+
+import ./formulas { step }
+import ./series { Entry, Series, expect_entries, growing, nothing, standing, us }
+import /src/segment { Cause }
+import /src/traces { ms }
+
+test "a standing queue is kept, either way and however the series is cut" {
+  var series = Series.of(standing, nothing, nothing, nothing)
+  if each(false, true) { series = series.swapped() }
+  series.run(to: 300)
+  series.run(each(1, 60, 3300))
+  series.expect_carried()
+}
+
+test "a batch in which nothing arrived has no segments, and the floors are kept for later" {
+  var series = Series.of(standing, nothing, nothing, nothing)
+  (is_forward_lost, is_backward_lost) = each((true, true), (true, false), (false, true))
+  to = each(960, 2400)
+  if is_forward_lost { series.forward.lose(900, to) }
+  if is_backward_lost { series.backward.lose(900, to) }
+  series.run(to: 900)
+  report = series.give(960, 960)
+  expect report.forward.is_empty() == is_forward_lost
+  expect report.backward.is_empty() == is_backward_lost
+  series.run()
+  series.expect_carried()
+}
+
+test "a queue that grows evenly and then stays is kept, however slowly it grows" {
+  (slowness, size) = (each(1, 10, 50), each(1, 60, 3300))
+  var series = Series.of(i => growing(i) / slowness, nothing, nothing, nothing, count: 1500)
+  series.run(to: 300)
+  series.run(size)
+  series.expect_carried()
+}
+
+test "the idle direction gives the drift for both, even as the rate changes" {
+  change = each(-2, 2) * us
+  queue = each(standing, growing)
+  var series = Series.of(queue, nothing, i => change * max(i - 1800, 0), nothing)
+  series.run(to: 300)
+  series.run(each(7, 60, 3300))
+  expect series.wrong(ms) == ([], [])
+  expect series.forward.steps() + series.backward.steps() == []
+}
+
+test "if queues hide both floors, they go on at their last drifts" {
+  (forward, backward) = (each(standing, growing), each(standing, growing))
+  (lag, slowness) = (each(0, 215, 700), each(1, 3))
+  var series = Series.of(forward, i => backward(i - lag) / slowness, nothing, nothing)
+  series.run(to: 300)
+  series.run(each(13, 60, 3300))
+  series.expect_carried()
+}
+
+test "a queue is measured from the floor before it, though nothing is sent the other way" {
+  var series = Series.of(standing, nothing, nothing, nothing)
+  for to in 60..=3600 by 60 { _ = series.give(to, 0) }
+  expect series.forward.probes.wrong(10 * us) == [] and series.forward.changes() == []
+}
+
+test "a series that begins in a queue takes the least queueing for the floor, until it's lower" {
+  var series = Series.of(i => standing(i + 2400), nothing, nothing, nothing, count: 1800)
+  for i in 0..900 { series.forward.probes.queueing[i] -= 15 * ms }
+  series.run()
+  expect series.wrong() == ([], []) and series.backward.changes() == []
+  expect_entries(series.forward.changes(), [
+    Entry { at: 900, cause: :route_change, shift: -15 * ms },
+  ])
+}
+
+test "a clock's step moves a floor that a queue hides by the opposite of the idle one's shift" {
+  (at, amount, size) =
+    (each(1240, 1200, 1229, 1259), each(-1, 1) * each(128, 5000) * ms, each(7, 60))
+  var series = Series.of(standing, nothing, i => step(i, at, amount), nothing, count: 2000)
+  series.run(size)
+  cause: Cause = :clock_reset(Size(Int(at % size != 0)))
+  expect series.wrong() == ([], [])
+  expect_entries(series.forward.changes(), [Entry { at, cause, shift: amount }])
+  expect_entries(series.backward.changes(), [Entry { at, cause, shift: -amount }])
+}
+
+test "a route change in the idle direction leaves the other's queue as it was" {
+  (amount, queue) = (each(-3, 3) * ms, each(standing, growing))
+  var series = Series.of(nothing, queue, nothing, i => step(i, 1220, amount), count: 2000)
+  series.run()
+  expect series.wrong() == ([], []) and series.backward.changes() == []
+  expect_entries(series.forward.changes(), [
+    Entry { at: 1220, cause: :route_change, shift: amount },
+  ])
+}
