@@ -180,8 +180,8 @@ fn follow_to(
 fn choose_floors(edit forward: Track, forward_end: Size, edit backward: Track, backward_end: Size)
     fails Overflow {
   (has_forward, has_backward) = (forward.now.at < forward_end, backward.now.at < backward_end)
-  if has_forward { forward.settle() }
-  if has_backward { backward.settle() }
+  if has_forward { settle(edit forward, edit backward) }
+  if has_backward { settle(edit backward, edit forward) }
   (ours, theirs) = lead.floors(
     forward.view(forward_end, backward),
     backward.view(backward_end, forward),
@@ -197,6 +197,11 @@ fn choose_floors(edit forward: Track, forward_end: Size, edit backward: Track, b
 
   forward.learn(forward_end, if has_backward { backward.now.floor } else { none })
   backward.learn(backward_end, if has_forward { forward.now.floor } else { none })
+}
+
+fn settle(edit ours: Track, edit theirs: Track) fails Overflow {
+  shift = ours.settle()
+  if shift < 0 { theirs.suspect(-F64(shift)) }
 }
 
 // Returns where a stretch from point `from` ends, if the other direction's ends at our point `at`.

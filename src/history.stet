@@ -5,6 +5,7 @@ import crc { crc32 }
 import ./course { Listed, Step }
 import ./line { Line, Point }
 import ./options { Options }
+import ./rises { Rises }
 
 // This many windows of each direction's latest points are kept, to judge the next batch with.
 pub const kept_windows = 12
@@ -29,6 +30,7 @@ pub data Footing {
 
   // Its last step.
   taken: Taken? = none,
+  rises: Rises = Rises {},
 }
 
 // What's kept of one direction. A point's index is its place in `points`.

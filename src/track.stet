@@ -15,6 +15,7 @@ import ./options { Options, window_parts }
 import ./piece { Timer, end_of }
 import ./plateau { Resolution, step_sides }
 import ./queues { largest_jump }
+import ./rises { Rises }
 import ./segment { Segment }
 
 // A proposed floor is judged by at least this many windows, if it lasts that long.
@@ -158,11 +159,12 @@ pub fn Track.learn(edit self, to: Size, opposite: Line?) {
 
 // Takes a step that's ours alone, if the layout's floor for the next point is a step away. It's
 // looked for at the start of each of the layout's segments, and where the batch took the floor up.
-pub fn Track.settle(edit self) fails Overflow {
-  segment = @proposed() else return
+// Returns the shift, or 0.
+pub fn Track.settle(edit self) -> Int fails Overflow {
+  segment = @proposed() else return 0
   index = @direction.piece_at(@now.at)
   piece = @direction.pieces[index]
-  if piece.from != @now.at and @now.at != @start { return }
+  if piece.from != @now.at and @now.at != @start { return 0 }
   is_border = piece.from == @now.at > @done_to
   step = Step {
     cause: if is_border and segment.cause != :drift_change { segment.cause } else { :route_change },
@@ -172,17 +174,32 @@ pub fn Track.settle(edit self) fails Overflow {
   if not @now.is_known {
     @now.floor = segment.floor
     if is_border and segment.cause != :drift_change { @take(segment.shift, step) }
-    return
+    return 0
   }
 
-  points = @direction.points[@now.at..@next_border()]
-  gap = segment.floor.at(points[0].time) - @now.floor.at(points[0].time)
-  shift = if gap < 0 { @fall(gap, points, is_border) } else { @rise(gap, points, is_border) }
-  if shift is some(amount) {
-    @now.floor = raised(@now.floor, amount)
-    @take(narrow(amount), step)
+  (points, level) = (@direction.points[@now.at..@next_border()], @lines[index])
+  gap = level.at(points[0].time) - @now.floor.at(points[0].time)
+  var shift: i128? = none
+  if gap < 0 {
+    shift = @fall(gap, points, is_border)
+  } else if gap > @resolution.band() and is_gentle(level, @now.floor) {
+    if is_border { shift = @listed_rise(gap, points, index) }
+    if shift is none and @has_hidden_rise(gap, points, level) { shift = gap }
   }
+
+  amount = narrow(shift else return 0)
+  @now.floor = raised(@now.floor, amount)
+  @now.rises = Rises {
+    earlier: F64(@now.floor.height(points[0])),
+    last: F64(@now.floor.height(points[0])),
+  }
+
+  @take(amount, step)
+  amount
 }
+
+// The other direction's floor has fallen. If that was a clock's step, a queue hides our half.
+pub fn Track.suspect(edit self, rise: F64) { @now.rises.add(rise, rise, @resolution) }
 
 // Returns how far the floor fell, if the points go under it at once. A gradual fall is a clock's
 // slew, or the draining of a queue that was taken for the floor.
@@ -200,12 +217,11 @@ fn Track.fall(self, gap: i128, points: [Point], is_border: Bool) -> i128? {
   }
 }
 
-// Returns how far the floor rose, if it did so at once, to a level that holds.
-fn Track.rise(self, gap: i128, points: [Point], is_border: Bool) -> i128? {
-  index = @direction.piece_at(@now.at)
+// Returns how far the floor rose where the layout's segment with this index begins, if it did so at
+// once.
+fn Track.listed_rise(self, gap: i128, points: [Point], index: Size) -> i128? {
   segment = @direction.segments[index]
-  if gap <= @resolution.band() or not is_gentle(segment.floor, @now.floor) { return none }
-  if not is_border or segment.shift <= @resolution.band() { return none }
+  if segment.shift <= @resolution.band() { return none }
   reached = @now.at + try points.find_where(point => @resolution.is_on(segment.floor, point))
   jump = largest_jump(@direction.points, max(@now.at - step_sides, 0), reached + 1, @now.floor)
   if 2 * jump < gap { return none }
@@ -218,6 +234,30 @@ fn Track.rise(self, gap: i128, points: [Point], is_border: Bool) -> i128? {
   } else {
     gap
   }
+}
+
+// Returns whether the points hold at a level that's this far above the floor, and an earlier jump
+// accounts for that. If none does, it's a queue that stands there.
+fn Track.has_hidden_rise(edit self, gap: i128, points: [Point], level: Line) -> Bool {
+  held = @first_hold(points, level) else return false
+  var rises = copy @now.rises
+  rises.pass(@direction.points, @now.at, @now.at + held, @now.floor, @resolution)
+  if rises.explain(F64(gap), @resolution) { return true }
+  @now.rises.stood = F64(gap)
+  false
+}
+
+// Returns where the first window ends in which every part comes down to a level.
+fn Track.first_hold(self, points: [Point], level: Line) -> Size? {
+  part = @options.window / window_parts
+  var steady = 0
+  for i in 0..points.size / part {
+    is_low = level.clearance(points[i * part..(i + 1) * part]) <= @resolution.steadiness
+    steady = if is_low { steady + 1 } else { 0 }
+    if steady == window_parts { return (i + 1) * part }
+  }
+
+  none
 }
 
 // Returns whether a step at point `at` is still to be taken.
@@ -368,7 +408,14 @@ pub fn Track.pass(edit self, to: Size) fails Overflow {
 fn Track.passed(self, to: Size) -> Footing fails Overflow {
   points = @direction.points[@now.at..to]
   if points.is_empty() { return @now }
-  Footing { ..@now, at: to, floor: raised(@now.floor, min(@now.floor.clearance(points), 0)) }
+  var footing = Footing {
+    ..@now,
+    at: to,
+    floor: raised(@now.floor, min(@now.floor.clearance(points), 0)),
+  }
+
+  footing.rises.pass(@direction.points, @now.at, to, footing.floor, @resolution)
+  footing
 }
 
 // Returns its course through the batch that followed the past.

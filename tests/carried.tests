@@ -90,3 +90,33 @@ test "a route change in the idle direction leaves the other's queue as it was" {
     Entry { at: 1220, cause: :route_change, shift: amount },
   ])
 }
+
+test "a route change that a queue hid is listed once the queue has gone" {
+  (amount, size) = (each(-3, 3, 8) * ms, each(7, 60))
+  var series = Series.of(
+    i => standing(i + 2100 * Int(i >= 900)),
+    nothing,
+    nothing,
+    i => step(i, 500, amount),
+    count: 1800,
+  )
+  series.run(size)
+  [listed] = series.forward.changes() else panic("there isn't one change")
+  expect 1190 <= listed.at <= 1260 and listed.cause is :route_change
+  expect (listed.shift - amount).abs() <= 10 * us
+  expect series.wrong().0.all(i => 500 <= i < listed.at) and series.wrong().1 == []
+}
+
+test "a queue is kept if it drains to a level and stays there, or has bursts on top" {
+  (level, burst) = (each(2, 15) * ms, each(0, 2, 15) * ms)
+  var series = Series.of(
+    i => max(min(growing(i), 30 * ms - 100 * us * (i - 1000)), step(i, 900, level))
+      + burst * Int(i > 1600 and i % 100 < 10) * (1 + i % 2),
+    nothing,
+    nothing,
+    nothing,
+    count: 2400,
+  )
+  series.run()
+  series.expect_carried()
+}

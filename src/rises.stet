@@ -1,0 +1,114 @@
+// Remembers the jumps in a queue that may have been a route's.
+//
+// A queue can hide a longer route until long after its points have been dropped. When it empties,
+// it then holds at the height of that jump. One that only built gradually is kept, wherever it
+// holds.
+
+import ./line { Line, Point, difference }
+import ./plateau { Resolution, step_sides }
+
+// Only this many of the lowest ranges are kept.
+const most_ranges = 16
+
+// A queue's slope carries across a gap that's up to this many times as long as the one beside it.
+const longest_gap = 8.0
+
+pub data Range { least: F64, most: F64 }
+
+pub data Rises {
+  // The heights above the floor that a route may account for, in order.
+  ranges: List<Range> = [],
+
+  // The heights of the last two points that were passed.
+  earlier: F64 = 0.0,
+  last: F64 = 0.0,
+
+  // A height at which the queue has stood, so that no later jump is needed to account for it.
+  stood: F64? = none,
+}
+
+// Returns whether a level that holds at this height is a new floor.
+pub fn Rises.explain(self, height: F64, resolution: Resolution) -> Bool {
+  if @stood is some(level) and (level - height).abs() <= F64(resolution.band()) { return false }
+  @ranges.any(range => range.least <= height <= range.most)
+}
+
+// Takes in the points from `from` up to `to`.
+pub fn Rises.pass(
+  edit self,
+  points: [Point],
+  from: Size,
+  to: Size,
+  floor: Line,
+  resolution: Resolution,
+) {
+  require to <= points.size
+
+  (band, step) = (F64(resolution.band()), F64(resolution.step))
+  for at in from..to {
+    height = F64(floor.height(points[at]))
+    if height - @last > band { @note_jump(points, at, floor, resolution) }
+
+    // No floor is above a later point.
+    if @ranges.last() is some(highest) and highest.most > height + band {
+      for edit range in @ranges { range.most = min(range.most, height + band) }
+      @ranges.retain(range => range.least < range.most and range.most > step)
+    }
+
+    if @stood is some(level) and height < level - step { @stood = none }
+    (@earlier, @last) = (@last, height)
+  }
+}
+
+fn Rises.note_jump(edit self, points: [Point], at: Size, floor: Line, resolution: Resolution) {
+  require at < points.size
+
+  after = points[at..].first_items(step_sides)
+  heights = after.map(point => F64(floor.height(point)))
+  (rise, reached) = (heights[0] - @last, F64(floor.clearance(after)))
+
+  // A queue that's filling rises about as fast before this point, or after it.
+  before = (@last - @earlier) * gap_ratio(points, at, at - 1)
+  next = if heights is [first, second, third] {
+    min(
+      (second - first) * gap_ratio(points, at, at + 1),
+      (third - second) * gap_ratio(points, at, at + 2),
+    )
+  } else {
+    0.0
+  }
+
+  slope = max(max(before, next), 0.0)
+  jump = reached - @last
+  if jump <= F64(resolution.band()) or (2.0 * slope > rise and slope < 4.0 * rise) { return }
+  @add(jump - min(slope, jump / 2.0), jump, resolution)
+
+  // A level that's at least half due to a jump was reached at once.
+  if 2.0 * @last <= reached { @add(2.0 * @last, reached, resolution) }
+}
+
+// Returns the gap before point `at`, as a multiple of the gap before another, if that's over 1.
+fn gap_ratio(points: [Point], at: Size, other: Int) -> F64 {
+  if not (0 < at < points.size and 0 < other < points.size) { return 1.0 }
+  own = difference(points[at - 1].time, points[at].time)
+  beside = difference(points[other - 1].time, points[other].time)
+  if beside > 0.0 { (own / beside).clamp(1.0, longest_gap) } else { 1.0 }
+}
+
+// Notes that a route may have risen by these amounts, give or take a step.
+pub fn Rises.add(edit self, least: F64, most: F64, resolution: Resolution) {
+  var joined = Range { least: least - F64(resolution.step), most: most + F64(resolution.step) }
+  var apart = List<Range>()
+  for range in @ranges {
+    if range.most < joined.least or range.least > joined.most {
+      apart.push(range)
+    } else {
+      joined = Range { least: min(range.least, joined.least), most: max(range.most, joined.most) }
+    }
+  }
+
+  apart.push(joined)
+  apart.sort_by(range => range.least)
+  apart.truncate(most_ranges)
+  @ranges = apart
+}
