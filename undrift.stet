@@ -293,6 +293,7 @@ fn judge(
 
   next = History {
     options,
+    least_step: ours.resolution.step,
     forward: ours.past(history.forward, forward_segments),
     backward: theirs.past(history.backward, backward_segments),
   }

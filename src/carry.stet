@@ -3,16 +3,16 @@
 // The latest points may look different once more have come. So each batch goes over them again,
 // from a *footing* that's several windows back, or at the last step if that's later.
 
-import ./course { Step }
 import ./crossings { Crossing, Place }
 import ./direction { Direction }
 import ./history { History, kept_windows }
-import ./lead
-import ./line { Overflow, Wide }
+import ./lead { Choice }
+import ./line { Overflow }
+import ./lone { Move }
 import ./options { Options }
-import ./piece { Timer }
 import ./plateau { Resolution, step_sides }
-import ./track { Sight, Track }
+import ./sights
+import ./track { Track }
 
 // Follows both directions to their ends. Their points are the history's and then the batch's.
 pub fn follow(forward: Direction, backward: Direction, history: History) -> (Track, Track)
@@ -20,7 +20,7 @@ pub fn follow(forward: Direction, backward: Direction, history: History) -> (Tra
   from forward, backward
 
   // A few hundred points may all be congested, which would make the path seem noisy.
-  step = max(forward.resolution.quiet_step, backward.resolution.quiet_step)
+  step = max(max(forward.resolution.quiet_step, backward.resolution.quiet_step), history.least_step)
   resolution = Resolution { step, quiet_step: step, steadiness: step / 8 }
   var ours = Track(forward, history.forward, resolution, history.options)
   var theirs = Track(backward, history.backward, resolution, history.options)
@@ -51,90 +51,10 @@ fn cross(
   }
 
   follow_to(edit forward, our_end, edit backward, their_end, settled)
-  ours = forward.sight(crossing.forward, crossing.is_reset)
-  theirs = backward.sight(crossing.backward, crossing.is_reset)
-  if ours is some(sight) and clarity(forward, ours) >= clarity(backward, theirs) {
-    lead_across(edit forward, sight, edit backward, theirs, crossing.is_certain, number)
-  } else if theirs is some(sight) {
-    lead_across(edit backward, sight, edit forward, ours, crossing.is_certain, number)
-  }
+  sights.cross(edit forward, edit backward, crossing, number)
 }
 
 fn is_before(track: Track, place: Place?) -> Bool { track.is_before(place?.at else 0) }
-
-fn clarity(track: Track, seen: Sight?) -> (Bool, Bool, Size) {
-  sight = seen else return (false, false, 0)
-  (sight.is_clear, track.is_before(sight.place.at), sight.on_floors)
-}
-
-// Moves both floors by what we show of a step, since ours is the clearer sight. Either half may
-// have been taken in an earlier batch.
-fn lead_across(
-  edit ours: Track,
-  sight: Sight,
-  edit theirs: Track,
-  other: Sight?,
-  is_certain: Bool,
-  number: Size,
-) fails Overflow {
-  var shift = clocks_shift(sight, other, is_certain) else return
-  is_new = ours.is_before(sight.place.at)
-  if not is_new {
-    taken = ours.unmatched(sight.place.at) else return
-    if taken.shift.sign() != shift.sign() { return }
-    shift = taken.shift
-  }
-
-  // The layout may pair a small step with any turn of a queue.
-  var (at, opposite) = (other?.place.at, -shift)
-  if other is some(half) and half.is_clear {
-    opposite = half.shift
-  } else if sight.is_clear and not is_certain {
-    at = theirs.hidden_half(ours, sight, opposite) else return
-  }
-
-  step = Step {
-    ..sight.step,
-    cause: if is_certain { :clock_jump } else { sight.step.cause },
-    crossing: number,
-  }
-
-  if is_new { ours.step_by(sight.place.at, shift, step) }
-  place = at else return
-  if theirs.unmatched(place)?.shift.sign() != Int(opposite.sign()) {
-    if not theirs.is_before(place) { return }
-    theirs.step_by(place, opposite, Step { ..step, timed_by: other_clock(step.timed_by) })
-  }
-
-  ours.match_step()
-  theirs.match_step()
-}
-
-// Returns the shift at a step that may be a clock's. Where both floors are hidden, the layout may
-// have taken a queue's turn for a step. It then takes a fall under the floor, or two plain jumps.
-fn clocks_shift(sight: Sight, other: Sight?, is_certain: Bool) -> Wide? {
-  if sight.is_clear {
-    return if sight.is_sudden or is_certain { sight.shift } else { none }
-  }
-
-  half = try other
-  shift = [sight.jump, half.jump.map(jump => -jump)]
-      .filter_map(jump => jump)
-      .first_where(jump => 2 * (jump - sight.shift).abs() < i128(sight.shift).abs())
-    else sight.shift
-  (rise, fall) = if shift > 0 { (sight, half) } else { (half, sight) }
-  are_plain = rise.jump is some(up)
-    and fall.jump is some(down)
-    and 8 * (up + down).abs() < shift.abs() < 2 * up
-  is_under = 8 * fall.least < -shift.abs() and 2 * rise.least > shift.abs()
-  if are_plain or is_under { shift } else { none }
-}
-
-table other_clock(timer: Timer) -> Timer {
-  :either   => :either
-  :sender   => :receiver
-  :receiver => :sender
-}
 
 // Returns our point at which either direction has half of what it keeps still to come.
 fn settled_to(ours: Direction, theirs: Direction, options: Options) -> Size {
@@ -162,7 +82,8 @@ fn follow_to(
       ours = beside(backward.direction.ranks[theirs], forward.now.at, ours)
     }
 
-    choose_floors(edit forward, ours, edit backward, theirs)
+    (ours, theirs) =
+      choose_floors(edit forward, edit backward, (ours, theirs), (forward_end, backward_end))
     if forward.now.at < settled.0
         or backward.now.at < settled.1
         or forward.has_news
@@ -176,32 +97,77 @@ fn follow_to(
   }
 }
 
-// Gives each direction its floor for the stretch up to a point.
-fn choose_floors(edit forward: Track, forward_end: Size, edit backward: Track, backward_end: Size)
-    fails Overflow {
-  (has_forward, has_backward) = (forward.now.at < forward_end, backward.now.at < backward_end)
-  if has_forward { settle(edit forward, edit backward) }
-  if has_backward { settle(edit backward, edit forward) }
-  (ours, theirs) = lead.floors(
-    forward.view(forward_end, backward),
-    backward.view(backward_end, forward),
-    forward.options,
-  )
+// Gives each direction its floor for a stretch, and returns where that ends. It's cut short by a
+// fall.
+fn choose_floors(
+  edit forward: Track,
+  edit backward: Track,
+  stretch: (Size, Size),
+  ends: (Size, Size),
+) -> (Size, Size) fails Overflow {
+  var (ours, theirs) = stretch
+  (has_forward, has_backward) = (forward.now.at < ours, backward.now.at < theirs)
+  if has_forward { take_rise(edit forward, edit backward) }
+  if has_backward { take_rise(edit backward, edit forward) }
 
-  // A floor can't be moved by a clock that has since been set far from the one that it was timed
-  // by.
-  if has_forward or (forward.now.is_known and not backward.has_leapt()) { forward.set_floor(ours) }
-  if has_backward or (backward.now.is_known and not forward.has_leapt()) {
-    backward.set_floor(theirs)
+  var choice = choose(forward, ours, backward, theirs)
+  if choice.is_led { set_floors(edit forward, edit backward, choice) }
+  our_fall = lone.fall(forward, ours, ends.0, choice.is_led or not has_backward)
+  their_fall = lone.fall(backward, theirs, ends.1, choice.is_led or not has_forward)
+  if our_fall is some(fall) {
+    (ours, theirs) = take_fall(edit forward, fall, edit backward, (ours, theirs))
   }
 
-  forward.learn(forward_end, if has_backward { backward.now.floor } else { none })
-  backward.learn(backward_end, if has_forward { forward.now.floor } else { none })
+  if their_fall is some(fall) and fall.at < theirs {
+    (theirs, ours) = take_fall(edit backward, fall, edit forward, (theirs, ours))
+  }
+
+  if our_fall is not none or their_fall is not none {
+    choice = choose(forward, ours, backward, theirs)
+  }
+
+  set_floors(edit forward, edit backward, choice)
+  forward.confirm(ours)
+  backward.confirm(theirs)
+  forward.learn(ours, if backward.now.at < theirs { backward.now.floor } else { none })
+  backward.learn(theirs, if forward.now.at < ours { forward.now.floor } else { none })
+  (ours, theirs)
 }
 
-fn settle(edit ours: Track, edit theirs: Track) fails Overflow {
-  shift = ours.settle()
-  if shift < 0 { theirs.suspect(-F64(shift)) }
+fn choose(forward: Track, ours: Size, backward: Track, theirs: Size) -> Choice fails Overflow {
+  lead.choose(forward.view(ours, backward), backward.view(theirs, forward), forward.options)
+}
+
+fn set_floors(edit forward: Track, edit backward: Track, choice: Choice) {
+  forward.set_floor(choice.floors.0)
+  backward.set_floor(choice.floors.1)
+}
+
+// A floor that isn't known yet takes any step of the layout's.
+fn take_rise(edit ours: Track, edit theirs: Track) fails Overflow {
+  if not ours.has_new_proposal() { return }
+  found = if ours.now.is_known { lone.rise(edit ours) } else { lone.listed(ours) }
+  if found is some(move) { take_move(edit ours, move, edit theirs) }
+}
+
+// Takes a fall if it's at the start of a stretch, and otherwise ends the stretch there.
+fn take_fall(
+  edit ours: Track,
+  fall: Move,
+  edit theirs: Track,
+  stretch: (Size, Size),
+) -> (Size, Size) fails Overflow {
+  if fall.at > ours.now.at {
+    return (fall.at, ours.direction.ranks[fall.at].clamp(theirs.now.at, stretch.1))
+  }
+
+  take_move(edit ours, fall, edit theirs)
+  stretch
+}
+
+fn take_move(edit ours: Track, move: Move, edit theirs: Track) fails Overflow {
+  ours.move_by(move.shift, move.step, move.is_partial)
+  if move.shift < 0 { theirs.suspect(-F64(move.shift)) }
 }
 
 // Returns where a stretch from point `from` ends, if the other direction's ends at our point `at`.

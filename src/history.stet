@@ -3,7 +3,7 @@
 import bytes { Bytes }
 import crc { crc32 }
 import ./course { Listed, Step }
-import ./line { Line, Point }
+import ./line { Line, Point, Wide }
 import ./options { Options }
 import ./rises { Rises }
 
@@ -17,8 +17,9 @@ const checksum_size = 4
 
 // A step by which a floor was moved, at point `at`. That's negative once the point has been
 // dropped. It's
-// matched once the other direction has taken the opposite step.
-pub data Taken { at: Int, shift: Int, is_certain: Bool, is_matched: Bool }
+// matched once the other direction has taken the opposite step, and partial while a queue hides its
+// true size.
+pub data Taken { at: Int, shift: Int, is_certain: Bool, is_matched: Bool, is_partial: Bool }
 
 // What's known of a direction as of point `at`.
 pub data Footing {
@@ -52,7 +53,15 @@ pub fn Past.joined(self, sent: [Int], received: [Int]) -> (List<Int>, List<Int>)
   (@points.map(point => point.time) + sent, @points.map(point => Int(point.arrival())) + received)
 }
 
-pub data History { options: Options, forward: Past = Past {}, backward: Past = Past {} }
+pub data History {
+  options: Options,
+
+  // The smallest step that a coarse clock has called for. Its rounding may not show for a long
+  // time.
+  least_step: Wide = 0,
+  forward: Past = Past {},
+  backward: Past = Past {},
+}
 
 History is Bytes
 
@@ -85,6 +94,11 @@ fn Past.leads_to(self, points: [Point], options: Options) -> Bool {
   first = points.first() else return true
   (senders, receivers) = (i128(first.time) - last.time, first.arrival() - last.arrival())
   min(senders, receivers) <= hour and max(senders, receivers) >= -options.max_round_trip
+}
+
+// Returns whether a point is over an hour after the other direction's last, by both clocks.
+pub fn is_long_after(point: Point, opposite: Point) -> Bool {
+  min(point.time - opposite.arrival(), point.arrival() - opposite.time) > hour
 }
 
 // Returns the points to keep, numbered from 0.

@@ -24,24 +24,34 @@ pub data View {
   proposed: Line,
   resolution: Resolution,
 
+  // Its last step is unmatched, and is longer than any round trip.
+  has_leapt: Bool,
+
+  // The other direction has no floor to go back to.
+  is_alone: Bool,
+
   // The stretch may be brief. These go on toward the end of the proposed floor, in both directions.
   ahead: [Point],
   opposite: [Point],
 }
 
-// Returns each direction's floor.
-pub fn floors(ours: View, theirs: View, options: Options) -> (Line, Line) fails Overflow {
+// Each direction's floor. They're led if a floor that shows says what the clocks did.
+pub data Choice { floors: (Line, Line), is_led: Bool }
+
+pub fn choose(ours: View, theirs: View, options: Options) -> Choice fails Overflow {
   (our_bid, their_bid) = (ours.bid(theirs, options), theirs.bid(ours, options))
-  if min(Int(our_bid.grounds), Int(their_bid.grounds)) > Int(Grounds.gentle)
-      and are_quiet(ours, theirs) {
-    return (ours.proposed, theirs.proposed)
+  best = min(Int(our_bid.grounds), Int(their_bid.grounds))
+  if best > Int(Grounds.gentle) and are_quiet(ours, theirs) {
+    return Choice { floors: (ours.proposed, theirs.proposed), is_led: true }
   }
 
-  if (Int(our_bid.grounds), our_bid.doubt) <= (Int(their_bid.grounds), their_bid.doubt) {
+  floors = if (Int(our_bid.grounds), our_bid.doubt) <= (Int(their_bid.grounds), their_bid.doubt) {
     (our_bid.floor, theirs.following(ours, our_bid.floor))
   } else {
     (ours.following(theirs, their_bid.floor), their_bid.floor)
   }
+
+  Choice { floors, is_led: best <= Int(Grounds.steep) }
 }
 
 // The grounds for leading, from the best down.
@@ -83,9 +93,9 @@ fn View.bid(self, other: View, options: Options) -> Bid fails Overflow {
 type Echo = confirmed | denied | unclear
 
 // Returns what the other direction's lowest points show of a rise in our floor. If it's a clock's,
-// they fall as much. With no points to tell, it's taken for drift, as in a batch by itself.
+// they fall as much. With no floor to tell by, it's taken for drift, as in a batch by itself.
 fn View.echo(self, other: View) -> Echo {
-  if other.points.is_empty() and @opposite.is_empty() { return :confirmed }
+  if @is_alone { return :confirmed }
   [first, .., last] = @ahead else return :unclear
   rise = drift_between(@proposed.drift, first.time, last.time)
     - drift_between(@floor.drift, first.time, last.time)
@@ -112,6 +122,8 @@ fn are_quiet(ours: View, theirs: View) -> Bool fails Overflow {
 // Returns our floor, if the leader's moves to this line. We keep our own if it's level with the
 // mirrored one and hardly higher, or else small errors would add up as queueing.
 fn View.following(self, leader: View, line: Line) -> Line fails Overflow {
+  // Our floor can't be timed by a clock that has been set far from it since our last point.
+  if @points.is_empty() and leader.has_leapt { return @floor }
   floor = @mirrored(leader, line)
   if @points.is_empty() { return floor }
 

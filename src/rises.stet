@@ -4,6 +4,7 @@
 // it then holds at the height of that jump. One that only built gradually is kept, wherever it
 // holds.
 
+import ./halves
 import ./line { Line, Point, difference }
 import ./plateau { Resolution, step_sides }
 
@@ -13,7 +14,8 @@ const most_ranges = 16
 // A queue's slope carries across a gap that's up to this many times as long as the one beside it.
 const longest_gap = 8.0
 
-pub data Range { least: F64, most: F64 }
+// A jump is plain if it stands out from those around it, or leaves the floor.
+pub data Range { least: F64, most: F64, is_plain: Bool }
 
 pub data Rises {
   // The heights above the floor that a route may account for, in order.
@@ -27,10 +29,10 @@ pub data Rises {
   stood: F64? = none,
 }
 
-// Returns whether a level that holds at this height is a new floor.
-pub fn Rises.explain(self, height: F64, resolution: Resolution) -> Bool {
-  if @stood is some(level) and (level - height).abs() <= F64(resolution.band()) { return false }
-  @ranges.any(range => range.least <= height <= range.most)
+// Returns whether a jump that accounts for a level at this height is plain, if there is one.
+pub fn Rises.explain(self, height: F64, resolution: Resolution) -> Bool? {
+  if @stood is some(level) and (level - height).abs() <= F64(resolution.band()) { return none }
+  @ranges.filter(range => range.least <= height <= range.most).map(range => range.is_plain).max()
 }
 
 // Takes in the points from `from` up to `to`.
@@ -50,7 +52,7 @@ pub fn Rises.pass(
     if height - @last > band { @note_jump(points, at, floor, resolution) }
 
     // No floor is above a later point.
-    if @ranges.last() is some(highest) and highest.most > height + band {
+    if @ranges.any(range => range.most > height + band) {
       for edit range in @ranges { range.most = min(range.most, height + band) }
       @ranges.retain(range => range.least < range.most and range.most > step)
     }
@@ -81,10 +83,13 @@ fn Rises.note_jump(edit self, points: [Point], at: Size, floor: Line, resolution
   slope = max(max(before, next), 0.0)
   jump = reached - @last
   if jump <= F64(resolution.band()) or (2.0 * slope > rise and slope < 4.0 * rise) { return }
-  @add(jump - min(slope, jump / 2.0), jump, resolution)
+  is_plain = halves.plain_jump(points, at, floor) is not none
+  @add(jump - min(slope, jump / 2.0), jump, is_plain, resolution)
 
   // A level that's at least half due to a jump was reached at once.
-  if 2.0 * @last <= reached { @add(2.0 * @last, reached, resolution) }
+  if 2.0 * @last <= reached {
+    @add(2.0 * @last, reached, is_plain or @last <= F64(resolution.band()), resolution)
+  }
 }
 
 // Returns the gap before point `at`, as a multiple of the gap before another, if that's over 1.
@@ -96,14 +101,23 @@ fn gap_ratio(points: [Point], at: Size, other: Int) -> F64 {
 }
 
 // Notes that a route may have risen by these amounts, give or take a step.
-pub fn Rises.add(edit self, least: F64, most: F64, resolution: Resolution) {
-  var joined = Range { least: least - F64(resolution.step), most: most + F64(resolution.step) }
+pub fn Rises.add(edit self, least: F64, most: F64, is_plain: Bool, resolution: Resolution) {
+  var joined = Range {
+    least: least - F64(resolution.step),
+    most: most + F64(resolution.step),
+    is_plain,
+  }
+
   var apart = List<Range>()
   for range in @ranges {
-    if range.most < joined.least or range.least > joined.most {
+    if range.is_plain != is_plain or range.most < joined.least or range.least > joined.most {
       apart.push(range)
     } else {
-      joined = Range { least: min(range.least, joined.least), most: max(range.most, joined.most) }
+      joined = Range {
+        least: min(range.least, joined.least),
+        most: max(range.most, joined.most),
+        is_plain,
+      }
     }
   }
 

@@ -3,11 +3,8 @@
 // Those are laid out together, as a batch by itself would be. The layout can't see further back, so
 // its floors and steps are only proposals.
 
-import ./clocks
 import ./course { Course, Step, Stretch }
-import ./crossings { Place }
 import ./direction { Direction }
-import ./halves
 import ./history { Footing, Past, Taken }
 import ./lead { View, is_gentle, raised }
 import ./line { Line, Overflow, Point, Wide, drift_between, narrow }
@@ -34,12 +31,13 @@ pub type Track {
   kept: Footing,
   stretches: List<Stretch>,
 
+  // Where this batch took it up.
   start: Size,
 
   // Any step that the layout has up to this point has been taken already.
   done_to: Int,
 
-  // There's been a step, or the floor has become known, since `kept` was set.
+  // A step has been taken or settled, or the floor has become known, since `kept` was set.
   pub readonly has_news: Bool = false,
 }
 
@@ -106,13 +104,27 @@ pub fn Track.next_border(self) -> Size {
   end_of(@direction.pieces, @direction.piece_at(@now.at), @direction.points.size)
 }
 
-// Returns the layout's segment for the next point.
-fn Track.proposed(self) -> Segment? {
-  if @now.at < @direction.points.size {
-    @direction.segments[@direction.piece_at(@now.at)]
-  } else {
-    none
-  }
+// Returns the points from the next one to the end of the layout's segment.
+pub fn Track.rest(self) -> [Point] { @direction.points[@now.at..@next_border()] }
+
+// Returns the layout's floor for the next point. It has none for a direction that has ended.
+pub fn Track.proposed(self) -> Line {
+  if @now.at == @direction.points.size { return @now.floor }
+  index = @direction.piece_at(@now.at)
+  if @now.is_known { @lines[index] } else { @direction.segments[index].floor }
+}
+
+// Returns the index of a segment that begins at the next point, unless its step has been taken.
+pub fn Track.border(self) -> Size? {
+  if not @done_to < @now.at < @direction.points.size { return none }
+  index = @direction.piece_at(@now.at)
+  if index > 0 and @direction.pieces[index].from == @now.at { index } else { none }
+}
+
+// Returns whether the layout's floor for the next point is yet to be compared with the carried one.
+pub fn Track.has_new_proposal(self) -> Bool {
+  @now.at < @direction.points.size
+    and (@now.at == @start or @direction.pieces[@direction.piece_at(@now.at)].from == @now.at)
 }
 
 // Returns what shows from the next point up to `to`. A floor that isn't known tells nothing.
@@ -125,8 +137,15 @@ pub fn Track.view(self, to: Size, other: Track) -> View {
   View {
     points: if @now.is_known { points[from..to] } else { [] },
     floor: @now.floor,
-    proposed: if from < points.size { @lines[@direction.piece_at(from)] } else { @now.floor },
+    proposed: @proposed(),
     resolution: @resolution,
+    has_leapt: @now.taken is some(taken)
+      and not taken.is_matched
+      and i128(taken.shift).abs() > @options.max_round_trip,
+    is_alone: not other.now.is_known
+      or (points.get(from) is some(point)
+        and other.direction.points.last() is some(last)
+        and history.is_long_after(point, last)),
     ahead: points[from..end],
     opposite: if other.now.is_known and ranks.size > 0 {
       other.direction.points[ranks[0]..ranks[ranks.size - 1]]
@@ -138,7 +157,17 @@ pub fn Track.view(self, to: Size, other: Track) -> View {
 
 // Gives it this floor from the next point on, or else the layout's if its own isn't known.
 pub fn Track.set_floor(edit self, floor: Line) {
-  @now.floor = if @now.is_known { floor } else { @proposed()?.floor else @now.floor }
+  @now.floor = if @now.is_known { floor } else { @proposed() }
+}
+
+// A step's size is settled once the floor after it has shown.
+pub fn Track.confirm(edit self, to: Size) {
+  points = @direction.points[@now.at..to]
+  if edit @now.taken is some(taken)
+      and taken.is_partial
+      and @resolution.count_on(@now.floor, points) >= max(@options.window, points.size / 8) {
+    (taken.is_partial, @has_news) = (false, true)
+  }
 }
 
 // A floor becomes known once it has a window of points, and drifts as the other direction's says.
@@ -157,108 +186,10 @@ pub fn Track.learn(edit self, to: Size, opposite: Line?) {
   @has_news = @has_news or @now.is_known
 }
 
-// Takes a step that's ours alone, if the layout's floor for the next point is a step away. It's
-// looked for at the start of each of the layout's segments, and where the batch took the floor up.
-// Returns the shift, or 0.
-pub fn Track.settle(edit self) -> Int fails Overflow {
-  segment = @proposed() else return 0
-  index = @direction.piece_at(@now.at)
-  piece = @direction.pieces[index]
-  if piece.from != @now.at and @now.at != @start { return 0 }
-  is_border = piece.from == @now.at > @done_to
-  step = Step {
-    cause: if is_border and segment.cause != :drift_change { segment.cause } else { :route_change },
-    timed_by: if is_border { piece.timed_by } else { :either },
-  }
-
-  if not @now.is_known {
-    @now.floor = segment.floor
-    if is_border and segment.cause != :drift_change { @take(segment.shift, step) }
-    return 0
-  }
-
-  (points, level) = (@direction.points[@now.at..@next_border()], @lines[index])
-  gap = level.at(points[0].time) - @now.floor.at(points[0].time)
-  var shift: i128? = none
-  if gap < 0 {
-    shift = @fall(gap, points, is_border)
-  } else if gap > @resolution.band() and is_gentle(level, @now.floor) {
-    if is_border { shift = @listed_rise(gap, points, index) }
-    if shift is none and @has_hidden_rise(gap, points, level) { shift = gap }
-  }
-
-  amount = narrow(shift else return 0)
-  @now.floor = raised(@now.floor, amount)
-  @now.rises = Rises {
-    earlier: F64(@now.floor.height(points[0])),
-    last: F64(@now.floor.height(points[0])),
-  }
-
-  @take(amount, step)
-  amount
-}
-
 // The other direction's floor has fallen. If that was a clock's step, a queue hides our half.
-pub fn Track.suspect(edit self, rise: F64) { @now.rises.add(rise, rise, @resolution) }
+pub fn Track.suspect(edit self, rise: F64) { @now.rises.add(rise, rise, true, @resolution) }
 
-// Returns how far the floor fell, if the points go under it at once. A gradual fall is a clock's
-// slew, or the draining of a queue that was taken for the floor.
-fn Track.fall(self, gap: i128, points: [Point], is_border: Bool) -> i128? {
-  shift = max(gap, @now.floor.clearance(points))
-  under = @now.at + try points.find_where(point => @resolution.is_under(@now.floor, point))
-
-  // A step may have been measured by its first few points, if they were queued.
-  is_same_step =
-    not is_border and @now.taken is some(taken) and i128(under) - taken.at <= @options.window
-  if shift < -@resolution.band() and not is_same_step and @is_sudden(under, shift, @now.floor) {
-    shift
-  } else {
-    none
-  }
-}
-
-// Returns how far the floor rose where the layout's segment with this index begins, if it did so at
-// once.
-fn Track.listed_rise(self, gap: i128, points: [Point], index: Size) -> i128? {
-  segment = @direction.segments[index]
-  if segment.shift <= @resolution.band() { return none }
-  reached = @now.at + try points.find_where(point => @resolution.is_on(segment.floor, point))
-  jump = largest_jump(@direction.points, max(@now.at - step_sides, 0), reached + 1, @now.floor)
-  if 2 * jump < gap { return none }
-
-  // A queue that was standing before the step is still there.
-  before = @direction.points_in(index - 1).last_items(@options.window)
-  floor = @direction.segments[index - 1].floor
-  if 2 * @resolution.count_on(floor, before) > before.size and 2 * segment.shift > gap {
-    min(gap, segment.shift)
-  } else {
-    gap
-  }
-}
-
-// Returns whether the points hold at a level that's this far above the floor, and an earlier jump
-// accounts for that. If none does, it's a queue that stands there.
-fn Track.has_hidden_rise(edit self, gap: i128, points: [Point], level: Line) -> Bool {
-  held = @first_hold(points, level) else return false
-  var rises = copy @now.rises
-  rises.pass(@direction.points, @now.at, @now.at + held, @now.floor, @resolution)
-  if rises.explain(F64(gap), @resolution) { return true }
-  @now.rises.stood = F64(gap)
-  false
-}
-
-// Returns where the first window ends in which every part comes down to a level.
-fn Track.first_hold(self, points: [Point], level: Line) -> Size? {
-  part = @options.window / window_parts
-  var steady = 0
-  for i in 0..points.size / part {
-    is_low = level.clearance(points[i * part..(i + 1) * part]) <= @resolution.steadiness
-    steady = if is_low { steady + 1 } else { 0 }
-    if steady == window_parts { return (i + 1) * part }
-  }
-
-  none
-}
+pub fn Track.note_standing(edit self, height: F64) { @now.rises.stood = height }
 
 // Returns whether a step at point `at` is still to be taken.
 pub fn Track.is_before(self, at: Size) -> Bool {
@@ -275,81 +206,13 @@ pub fn Track.unmatched(self, at: Size) -> Taken? {
 // Returns whether the last step is unmatched.
 pub fn Track.is_owed(self) -> Bool { @now.taken?.is_matched == false }
 
-// Returns whether the last step is unmatched, and is longer than any round trip.
-pub fn Track.has_leapt(self) -> Bool {
-  @now.taken is some(taken)
-    and not taken.is_matched
-    and i128(taken.shift).abs() > @options.max_round_trip
-}
-
 pub fn Track.match_step(edit self) {
   if edit @now.taken is some(taken) { taken.is_matched = true }
 }
 
-// What we show of a step.
-pub data Sight {
-  place: Place,
-  shift: Int,
-  step: Step,
-
-  // We were on the carried floor before it, and keep to the layout's after it.
-  is_clear: Bool,
-
-  // How many of the points beside it are on the layout's floors, which may be a queue's levels.
-  on_floors: Size,
-  is_sudden: Bool,
-
-  // How far a smooth queue jumps there.
-  jump: Wide?,
-
-  // How far above the carried floor the lowest point is, in the window after it.
-  least: i128,
-}
-
-// Returns what we show at a place. The layout's choice of a clock for the gap is only good in a
-// reset.
-pub fn Track.sight(self, found: Place?, is_reset: Bool) -> Sight? fails Overflow {
-  place = try found
-  (before, after) = (@direction.segments[place.segment - 1], @direction.segments[place.segment])
-  timed_by = if is_reset { @direction.pieces[place.segment].timed_by } else { :either }
-  earlier = @direction.points[..place.at].last_items(@options.window)
-  later = @direction.points_in(place.segment).first_items(@options.window)
-  last = earlier[earlier.size - 1]
-  shift = segment.jump(
-    before.floor, last.time, after.floor, before.floor.drift, timed_by, @options.max_round_trip,
-  )
-  on_new = @resolution.count_on(after.floor, later)
-  was_on_floor =
-    @unmatched(place.at) is not none or 2 * @resolution.count_on(@now.floor, earlier) > earlier.size
-  Sight {
-    place,
-    shift,
-    step: Step { cause: after.cause, timed_by },
-    is_clear: not @now.is_known or (was_on_floor and 2 * on_new > later.size),
-    on_floors: @resolution.count_on(before.floor, earlier) + on_new,
-    is_sudden: @is_sudden(place.at, shift, before.floor),
-    jump: halves.plain_jump(@direction.points, place.at, @now.floor),
-    least: @now.floor.clearance(later),
-  }
-}
-
-// Returns where our queue shows the opposite of the other direction's step, if it does.
-pub fn Track.hidden_half(self, other: Track, sight: Sight, shift: Wide) -> Size? {
-  if @direction.points.is_empty() { return none }
-  (_, early, late, _) = clocks.room_for_half(other.direction, sight.place.segment, @direction)
-  halves.place_in_queue(
-    @direction.points,
-    early,
-    late,
-    shift,
-    @now.floor,
-    min(@options.window, @direction.points.size),
-  )
-}
-
 // Returns whether half of a shift comes within a few points, beside point `at`. The last few may be
 // the start of a slew, so there it takes a jump from one point to the next.
-fn Track.is_sudden(self, at: Size, shift: i128, floor: Line) -> Bool {
+pub fn Track.is_sudden(self, at: Size, shift: i128, floor: Line) -> Bool {
   points = @direction.points
   (early, late) = (max(at - step_sides, 0), min(at + step_sides, points.size))
   jump = if shift > 0 {
@@ -366,8 +229,18 @@ fn Track.is_sudden(self, at: Size, shift: i128, floor: Line) -> Bool {
       }))
 }
 
+// Moves the floor to a level, by a step at the next point.
+pub fn Track.move_by(edit self, shift: i128, step: Step, is_partial: Bool) fails Overflow {
+  next = @direction.points.get(@now.at) else return
+  @now.floor = raised(@now.floor, shift)
+  height = F64(@now.floor.height(next))
+  @now.rises = Rises { earlier: height, last: height }
+  @take(narrow(shift), step, is_partial)
+}
+
 // Moves the floor by a step at point `at`, or at the next if that one has been passed.
-pub fn Track.step_by(edit self, at: Size, shift: i128, step: Step) fails Overflow {
+pub fn Track.step_by(edit self, at: Size, shift: i128, step: Step, is_partial: Bool)
+    fails Overflow {
   if at > @now.at { @pass(at) }
   next = @direction.points.get(@now.at) else return
   last = @direction.points[max(@now.at - 1, 0)]
@@ -375,16 +248,17 @@ pub fn Track.step_by(edit self, at: Size, shift: i128, step: Step) fails Overflo
   gap = segment.true_gap(senders, senders + shift, step.timed_by, @options.max_round_trip)
   delay = @now.floor.at(last.time) + drift_between(@now.floor.drift, 0, narrow(gap)) + shift
   @now.floor = Line { time: next.time, delay: narrow(delay), drift: @now.floor.drift }
-  @take(narrow(shift), step)
+  @take(narrow(shift), step, is_partial)
 }
 
 // Notes a step at the next point, to which the floor has been moved.
-fn Track.take(edit self, shift: Int, step: Step) {
+fn Track.take(edit self, shift: Int, step: Step, is_partial: Bool) {
   @now.taken = Taken {
     at: @now.at,
     shift,
     is_certain: step.cause is :clock_jump,
     is_matched: false,
+    is_partial,
   }
 
   (@done_to, @has_news) = (@now.at, true)

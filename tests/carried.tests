@@ -120,3 +120,25 @@ test "a queue is kept if it drains to a level and stays there, or has bursts on 
   series.run()
   series.expect_carried()
 }
+
+test "a shorter route that a queue reveals bit by bit is listed once" {
+  // The queue empties at once, to a little less each time.
+  var series = Series.of(
+    i => if i < 1500 { standing(i) - step(i, 900, 10 * ms) - step(i, 1200, 3 * ms) } else { 0 },
+    nothing,
+    nothing,
+    i => step(i, 600, -8 * ms),
+    count: 2000,
+  )
+  series.run(each(7, 60, 500))
+  expect series.forward.steps().map(entry => entry.cause) == [:route_change]
+  expect series.wrong().0.all(i => 600 <= i < 1500) and series.wrong().1 == []
+}
+
+test "a change of rate that both queues hid is no step, and is made up for when they empty" {
+  (lag, change) = (each(0, 100), each(-2, 2) * us)
+  var series = Series.of(standing, i => standing(i - lag), i => change * max(i - 1800, 0), nothing)
+  series.run()
+  expect series.forward.steps() + series.backward.steps() == []
+  expect (series.wrong(ms).0 + series.wrong(ms).1).all(i => 1800 < i < 3420)
+}

@@ -1,0 +1,136 @@
+// Finds the steps that one direction takes by itself, measured from its carried floor.
+
+import ./course { Step }
+import ./lead { is_gentle }
+import ./line { Line, Overflow, Point }
+import ./options { window_parts }
+import ./plateau { convincing_windows, step_sides }
+import ./queues { largest_jump }
+import ./track { Track }
+
+// The floor moves by `shift` at point `at`. If it falls out of a queue, it may have further to go.
+pub data Move { at: Size, shift: i128, step: Step, is_partial: Bool = false }
+
+// Returns the layout's step at the next point, unless that has been taken.
+pub fn listed(track: Track) -> Move? {
+  index = try track.border()
+  (segment, piece) = (track.direction.segments[index], track.direction.pieces[index])
+  if i128(segment.shift).abs() <= track.resolution.band() { return none }
+  Move {
+    at: piece.from,
+    shift: segment.shift,
+    step: Step { cause: segment.cause, timed_by: piece.timed_by },
+  }
+}
+
+// The layout's path may seem too noisy for a step that the carried floor shows.
+fn step_of(found: Move?) -> Step {
+  if found is some(move) and move.step.cause != :drift_change {
+    move.step
+  } else {
+    Step { cause: :route_change }
+  }
+}
+
+// Returns a rise at the next point, if the layout's floor is a level that holds, and that was
+// reached by a jump. Otherwise it's a queue that stands there.
+pub fn rise(edit track: Track) -> Move? {
+  (at, level, points) = (track.now.at, track.proposed(), copy track.rest())
+  first = try points.first()
+  gap = level.at(first.time) - track.now.floor.at(first.time)
+  if gap <= track.resolution.band() or not is_gentle(level, track.now.floor) { return none }
+
+  found = listed(track)
+  held = hold_end(track, level, 1)
+  is_floor = held is not none
+    or (points.size / 2 >= track.options.window and lead.shows(level, points, track.resolution))
+  if is_floor and (found?.shift else 0) > 0 and is_reached_at_once(track, level, gap) {
+    return Move { at, shift: gap - standing_before(track, gap), step: step_of(found) }
+  }
+
+  var rises = copy track.now.rises
+  rises.pass(track.direction.points, at, at + try held, track.now.floor, track.resolution)
+  is_plain = rises.explain(F64(gap), track.resolution) else {
+    track.note_standing(F64(gap))
+    return none
+  }
+
+  // A queue that wanders makes jumps of every size, and can hold for a window by chance.
+  if is_plain or hold_end(track, level, convincing_windows) is not none {
+    Move { at, shift: gap, step: step_of(found) }
+  } else {
+    none
+  }
+}
+
+// Returns where the rest of the layout's segment has first held at a level for this many windows.
+// In a window that holds, every part comes down to it.
+fn hold_end(track: Track, level: Line, windows: Size) -> Size? {
+  (points, part) = (track.rest(), track.options.window / window_parts)
+  var steady = 0
+  for i in 0..points.size / part {
+    is_low = level.clearance(points[i * part..(i + 1) * part]) <= track.resolution.steadiness
+    steady = if is_low { steady + 1 } else { 0 }
+    if steady / window_parts >= windows { return (i + 1) * part }
+  }
+
+  none
+}
+
+// Returns whether half of a rise comes within a few points, on the way from the next one to a
+// level.
+fn is_reached_at_once(track: Track, level: Line, gap: i128) -> Bool {
+  at = track.now.at
+  reached = track.rest().find_where(point => track.resolution.is_on(level, point)) else return false
+  2 * largest_jump(
+    track.direction.points,
+    max(at - step_sides, 0),
+    at + reached + 1,
+    track.now.floor,
+  ) >= gap
+}
+
+// Returns the depth of any queue that was standing before a rise, since it's still there.
+fn standing_before(track: Track, gap: i128) -> i128 {
+  index = track.border() else return 0
+  (before, floor) = (
+    track.direction.points_in(index - 1).last_items(track.options.window),
+    track.direction.segments[index - 1].floor,
+  )
+  last = before.last() else return 0
+  depth = floor.at(last.time) - track.now.floor.at(last.time)
+  is_standing = 2 * track.resolution.count_on(floor, before) > before.size
+  if is_standing and track.resolution.band() < depth and 2 * depth < gap { depth } else { 0 }
+}
+
+// Returns a fall at a point before `to`, if the points go under the floor at once. The lowest
+// before `end` gives its size. A gradual fall is a slew, or the draining of a queue that was taken
+// for the floor.
+//
+// If a queue empties to under its floor, that's only a step if the clocks are known not to have
+// moved.
+pub fn fall(track: Track, to: Size, end: Size, are_clocks_known: Bool) -> Move? {
+  (points, floor, resolution) = (track.direction.points, track.now.floor, track.resolution)
+  if not track.now.is_known or to <= track.now.at { return none }
+  under = track.now.at
+    + try points[track.now.at..to].find_where(point => resolution.is_under(floor, point))
+  gap = track.proposed().at(points[under].time) - floor.at(points[under].time)
+  shift = max(gap, floor.clearance(points[under..min(end, track.next_border())]))
+
+  // The layout may have seen a queue jump earlier.
+  found = listed(track)
+  is_listed = (found?.shift else 0) < 0 and track.is_sudden(track.now.at, shift, floor)
+  at = if is_listed { track.now.at } else { under }
+  if shift >= -resolution.band() or not track.is_sudden(at, shift, floor) { return none }
+
+  before = points[..at].last_items(track.options.window / 4)
+  is_partial = 2 * resolution.count_on(floor, before) < before.size
+  if is_partial and not are_clocks_known { return none }
+
+  // The last step may have been measured by points that were queued.
+  if track.now.taken is some(taken) and (is_partial or not is_listed) {
+    if taken.is_partial or i128(at) - taken.at <= track.options.window { return none }
+  }
+
+  Move { at, shift, step: step_of(if is_listed { found } else { none }), is_partial }
+}

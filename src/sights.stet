@@ -1,0 +1,173 @@
+// Moves both floors of a series at a clock's step, by what the direction with the clearer sight of
+// it shows. So a floor that a queue hides moves by the opposite of the idle direction's shift.
+
+import ./clocks
+import ./course { Step }
+import ./crossings { Crossing, Place }
+import ./halves
+import ./line { Overflow, Wide }
+import ./piece { Timer }
+import ./segment
+import ./track { Track }
+
+// Both directions have been followed up to the crossing. Nothing moves unless it's a clock's step.
+pub fn cross(edit forward: Track, edit backward: Track, crossing: Crossing, number: Size)
+    fails Overflow {
+  ours = Sight.of(forward, crossing.forward, crossing.is_reset)
+  theirs = Sight.of(backward, crossing.backward, crossing.is_reset)
+  if ours is some(sight) and clarity(forward, ours) >= clarity(backward, theirs) {
+    lead_across(edit forward, sight, edit backward, theirs, crossing.is_certain, number)
+  } else if theirs is some(sight) {
+    lead_across(edit backward, sight, edit forward, ours, crossing.is_certain, number)
+  }
+}
+
+// What we show of a step.
+data Sight {
+  place: Place,
+  shift: Int,
+  step: Step,
+
+  // We were on the carried floor before it, and keep to the layout's after it.
+  is_clear: Bool,
+
+  // How many of the points beside it are on the layout's floors, which may be a queue's levels.
+  on_floors: Size,
+  is_sudden: Bool,
+
+  // How far a smooth queue jumps there.
+  jump: Wide?,
+
+  // How far above the carried floor the lowest point is, in the window after it.
+  least: i128,
+}
+
+// Returns what we show at a place. The layout's choice of a clock for the gap is only good in a
+// reset.
+fn Sight.of(track: Track, found: Place?, is_reset: Bool) -> Sight? fails Overflow {
+  place = try found
+  (before, after) =
+    (track.direction.segments[place.segment - 1], track.direction.segments[place.segment])
+  timed_by = if is_reset { track.direction.pieces[place.segment].timed_by } else { :either }
+  earlier = track.direction.points[..place.at].last_items(track.options.window)
+  later = track.direction.points_in(place.segment).first_items(track.options.window)
+  last = earlier[earlier.size - 1]
+  shift = segment.jump(
+    before.floor, last.time, after.floor, before.floor.drift, timed_by,
+    track.options.max_round_trip,
+  )
+  on_new = track.resolution.count_on(after.floor, later)
+  was_on_floor = track.unmatched(place.at) is not none
+    or 2 * track.resolution.count_on(track.now.floor, earlier) > earlier.size
+  Sight {
+    place,
+    shift,
+    step: Step { cause: after.cause, timed_by },
+    is_clear: not track.now.is_known or (was_on_floor and 2 * on_new > later.size),
+    on_floors: track.resolution.count_on(before.floor, earlier) + on_new,
+    is_sudden: track.is_sudden(place.at, shift, before.floor),
+    jump: halves.plain_jump(track.direction.points, place.at, track.now.floor),
+    least: track.now.floor.clearance(later),
+  }
+}
+
+// Returns where our queue shows the opposite of the other direction's step, if it does.
+fn hidden_half(track: Track, other: Track, sight: Sight, shift: Wide) -> Size? {
+  if track.direction.points.is_empty() { return none }
+  (_, early, late, _) = clocks.room_for_half(other.direction, sight.place.segment, track.direction)
+  halves.place_in_queue(
+    track.direction.points,
+    early,
+    late,
+    shift,
+    track.now.floor,
+    min(track.options.window, track.direction.points.size),
+  )
+}
+
+fn clarity(track: Track, seen: Sight?) -> (Bool, Bool, Size) {
+  sight = seen else return (false, false, 0)
+  (sight.is_clear, track.is_before(sight.place.at), sight.on_floors)
+}
+
+// Moves both floors by what we show of a step, since ours is the clearer sight. Either half may
+// have been taken in an earlier batch.
+fn lead_across(
+  edit ours: Track,
+  sight: Sight,
+  edit theirs: Track,
+  other: Sight?,
+  is_certain: Bool,
+  number: Size,
+) fails Overflow {
+  var shift = clocks_shift(sight, other, is_certain) else return
+  is_new = ours.is_before(sight.place.at)
+  if not is_new {
+    taken = ours.unmatched(sight.place.at) else return
+    if taken.shift.sign() != shift.sign() { return }
+    shift = taken.shift
+  }
+
+  // The layout may pair a small step with any turn of a queue.
+  var (at, opposite) = (other?.place.at, -shift)
+  if other is some(half) and half.is_clear {
+    opposite = half.shift
+  } else if sight.is_clear and not is_certain {
+    at = hidden_half(theirs, ours, sight, opposite) else return
+  }
+
+  step = Step {
+    ..sight.step,
+    cause: if is_certain { :clock_jump } else { sight.step.cause },
+    crossing: number,
+  }
+
+  if is_new {
+    ours.step_by(sight.place.at, shift, step, not sight.is_clear)
+  }
+
+  place = at else return
+  if theirs.unmatched(place)?.shift.sign() != Int(opposite.sign()) {
+    if not theirs.is_before(place) { return }
+    theirs.step_by(
+      place,
+      opposite,
+      Step { ..step, timed_by: other_clock(step.timed_by) },
+      not sight.is_clear,
+    )
+  }
+
+  ours.match_step()
+  theirs.match_step()
+}
+
+// Returns the shift at a step that may be a clock's. Where both floors are hidden, the layout may
+// have taken a queue's turn for a step. It then takes a fall under the floor, or two plain jumps.
+fn clocks_shift(sight: Sight, other: Sight?, is_certain: Bool) -> Wide? {
+  if sight.is_clear {
+    return if sight.is_sudden or is_certain { sight.shift } else { none }
+  }
+
+  half = try other
+  shift = [sight.jump, half.jump.map(jump => -jump)]
+      .filter_map(jump => jump)
+      .first_where(jump => 2 * (jump - sight.shift).abs() < i128(sight.shift).abs())
+    else if 2 * (i128(sight.shift) + half.shift).abs() < i128(sight.shift).abs() {
+      (i128(sight.shift) - half.shift) / 2
+    } else {
+      sight.shift
+    }
+
+  (rise, fall) = if shift > 0 { (sight, half) } else { (half, sight) }
+  are_plain = rise.jump is some(up)
+    and fall.jump is some(down)
+    and 8 * (up + down).abs() < shift.abs() < 2 * up
+  is_under = 8 * fall.least < -shift.abs() and 2 * rise.least > shift.abs()
+  if are_plain or is_under { shift } else { none }
+}
+
+table other_clock(timer: Timer) -> Timer {
+  :either   => :either
+  :sender   => :receiver
+  :receiver => :sender
+}
