@@ -3,6 +3,7 @@
 import ./src/carry
 import ./src/clocks
 import ./src/course
+import ./src/crossings
 import ./src/direction { Direction }
 import ./src/ends
 import ./src/gaps
@@ -280,7 +281,12 @@ fn judge(
   var (forward, backward) =
     direction.measure(our_sent, our_received, their_sent, their_received, options)
   reconcile(edit forward, edit backward, options)
-  (ours, theirs) = carry.follow(forward, backward, history)
+  are_known = history.forward.footing.is_known and history.backward.footing.is_known
+  raised = (
+    are_known and crossings.propose_raised_end(edit forward, options),
+    are_known and crossings.propose_raised_end(edit backward, options),
+  )
+  (ours, theirs) = carry.follow(forward, backward, raised, history)
   (forward_segments, backward_segments) = if is_afresh {
     resets.marked(forward, backward, options)
   } else {

@@ -15,15 +15,20 @@ import ./sights
 import ./track { Track }
 
 // Follows both directions to their ends. Their points are the history's and then the batch's.
-pub fn follow(forward: Direction, backward: Direction, history: History) -> (Track, Track)
-    fails Overflow {
+// `raised` says which of them end in a segment that's only a proposal for a clock's step.
+pub fn follow(
+  forward: Direction,
+  backward: Direction,
+  raised: (Bool, Bool),
+  history: History,
+) -> (Track, Track) fails Overflow {
   from forward, backward
 
   // A few hundred points may all be congested, which would make the path seem noisy.
   step = max(max(forward.resolution.quiet_step, backward.resolution.quiet_step), history.least_step)
   resolution = Resolution { step, quiet_step: step, steadiness: step / 8 }
-  var ours = Track(forward, history.forward, resolution, history.options)
-  var theirs = Track(backward, history.backward, resolution, history.options)
+  var ours = Track(forward, raised.0, history.forward, resolution, history.options)
+  var theirs = Track(backward, raised.1, history.backward, resolution, history.options)
   settled =
     (settled_to(forward, backward, history.options), settled_to(backward, forward, history.options))
   for number, crossing in crossings.of(forward, backward, history.options) {
@@ -82,18 +87,21 @@ fn follow_to(
       ours = beside(backward.direction.ranks[theirs], forward.now.at, ours)
     }
 
-    (ours, theirs) =
+    (our_end, their_end, is_led) =
       choose_floors(edit forward, edit backward, (ours, theirs), (forward_end, backward_end))
+
+    // Lower points only shorten the round trip if it's known that the clocks didn't put them there.
+    may_sink = is_led or our_end == forward.now.at or their_end == backward.now.at
     if forward.now.at < settled.0
         or backward.now.at < settled.1
         or forward.has_news
         or backward.has_news {
-      forward.keep(settled.0, ours)
-      backward.keep(settled.1, theirs)
+      forward.keep(settled.0, our_end, may_sink)
+      backward.keep(settled.1, their_end, may_sink)
     }
 
-    forward.pass(ours)
-    backward.pass(theirs)
+    forward.pass(our_end, may_sink)
+    backward.pass(their_end, may_sink)
   }
 }
 
@@ -104,7 +112,7 @@ fn choose_floors(
   edit backward: Track,
   stretch: (Size, Size),
   ends: (Size, Size),
-) -> (Size, Size) fails Overflow {
+) -> (Size, Size, Bool) fails Overflow {
   var (ours, theirs) = stretch
   (has_forward, has_backward) = (forward.now.at < ours, backward.now.at < theirs)
   if has_forward { take_rise(edit forward, edit backward) }
@@ -123,15 +131,19 @@ fn choose_floors(
   }
 
   if our_fall is not none or their_fall is not none {
+    if forward.now.at < ours { take_owed(edit forward, edit backward) }
+    if backward.now.at < theirs { take_owed(edit backward, edit forward) }
     choice = choose(forward, ours, backward, theirs)
   }
 
   set_floors(edit forward, edit backward, choice)
+  forward.set_bound(choice.are_forced.0, backward, theirs)
+  backward.set_bound(choice.are_forced.1, forward, ours)
   forward.confirm(ours)
   backward.confirm(theirs)
   forward.learn(ours, if backward.now.at < theirs { backward.now.floor } else { none })
   backward.learn(theirs, if forward.now.at < ours { forward.now.floor } else { none })
-  (ours, theirs)
+  (ours, theirs, choice.is_led)
 }
 
 fn choose(forward: Track, ours: Size, backward: Track, theirs: Size) -> Choice fails Overflow {
@@ -145,9 +157,16 @@ fn set_floors(edit forward: Track, edit backward: Track, choice: Choice) {
 
 // A floor that isn't known yet takes any step of the layout's.
 fn take_rise(edit ours: Track, edit theirs: Track) fails Overflow {
+  take_owed(edit ours, edit theirs)
   if not ours.has_new_proposal() { return }
   found = if ours.now.is_known { lone.rise(edit ours) } else { lone.listed(ours) }
   if found is some(move) { take_move(edit ours, move, edit theirs) }
+}
+
+fn take_owed(edit ours: Track, edit theirs: Track) fails Overflow {
+  if ours.now.is_known and lone.owed(ours, theirs) is some(move) {
+    take_move(edit ours, move, edit theirs)
+  }
 }
 
 // Takes a fall if it's at the start of a stretch, and otherwise ends the stretch there.
@@ -165,9 +184,33 @@ fn take_fall(
   stretch
 }
 
+// Takes a step that's ours alone, or is the late half of the other direction's last.
 fn take_move(edit ours: Track, move: Move, edit theirs: Track) fails Overflow {
-  ours.move_by(move.shift, move.step, move.is_partial)
-  if move.shift < 0 { theirs.suspect(-F64(move.shift)) }
+  shift = ours.jump_of(move.shift, move.step)
+  is_late_half = theirs.may_be_matched_by(shift)
+  var step = move.step
+  if (is_late_half and theirs.now.taken?.is_certain == true) or is_too_large(ours, shift, theirs) {
+    step.cause = :clock_jump
+  }
+
+  ours.move_by(move.shift, step, move.is_partial)
+  if is_late_half {
+    theirs.complete(-shift)
+    ours.match_step()
+    theirs.match_step()
+  } else {
+    theirs.note_unmatched(shift, step.cause is :clock_jump)
+  }
+}
+
+// Returns whether a step at our next point would leave a round trip of less than no time, or end
+// one.
+fn is_too_large(ours: Track, shift: Int, theirs: Track) -> Bool {
+  point = ours.direction.points.get(ours.now.at) else return false
+  if not (ours.now.is_known and theirs.now.is_known) { return false }
+  trip = ours.now.floor.at(point.time) + theirs.now.floor.at(Int(point.arrival()))
+  least = -ours.resolution.step
+  (trip < least) != (trip + shift < least) or shift < -ours.options.max_round_trip
 }
 
 // Returns where a stretch from point `from` ends, if the other direction's ends at our point `at`.

@@ -2,7 +2,9 @@
 
 import ./clocks
 import ./direction { Direction }
-import ./options { Options }
+import ./line { Overflow }
+import ./options { Options, window_parts }
+import ./piece { Piece }
 import ./resets
 
 // A direction crossed a step at point `at`. Its layout's segment with this index begins there.
@@ -71,4 +73,32 @@ fn Crossing.earliest(self, ours: Direction, own: Place?, theirs: Direction, othe
   }
 
   listed
+}
+
+// A rise that's too near the end to be a floor may still be half of a clock's step. If its points
+// keep to a level, this gives it a segment, and returns true. That's only for the other direction
+// to confirm.
+pub fn propose_raised_end(edit direction: Direction, options: Options) -> Bool fails Overflow {
+  claim direction.has_probes_of(old direction)
+
+  if direction.segments.is_empty() { return false }
+  last = direction.segments.size - 1
+  (points, floor) = (direction.points_in(last), direction.segments[last].floor)
+  band = direction.resolution.quiet_step / 2
+  from = (points.find_last_where(point => floor.height(point) <= band) else return false) + 1
+  raised = points[from..]
+  if raised.is_empty() or raised.size - options.window > options.window / window_parts {
+    return false
+  }
+
+  level = floor.clearance(raised)
+  if level <= 2 * band
+      or 2 * raised.count(point => floor.height(point) <= level + band) <= raised.size {
+    return false
+  }
+
+  var pieces = direction.pieces
+  pieces.push(Piece { from: pieces[last].from + from, drift: pieces[last].drift })
+  direction.set_pieces(pieces)
+  true
 }

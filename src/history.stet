@@ -3,7 +3,7 @@
 import bytes { Bytes }
 import crc { crc32 }
 import ./course { Listed, Step }
-import ./line { Line, Point, Wide }
+import ./line { Drift, Line, Point, Wide }
 import ./options { Options }
 import ./rises { Rises }
 
@@ -29,9 +29,18 @@ pub data Footing {
   // Otherwise the floor is just the layout's, and may be a queue that's filling or draining.
   is_known: Bool = false,
 
+  // The floor was last moved by points that may be queued, so the true one may be lower.
+  is_bound: Bool = false,
+
+  // Its drift before any slew.
+  usual_drift: Drift = 0,
+
   // Its last step.
   taken: Taken? = none,
   rises: Rises = Rises {},
+
+  // The opposite of a step that the other direction has taken since our last point.
+  owed: Int? = none,
 }
 
 // What's kept of one direction. A point's index is its place in `points`.

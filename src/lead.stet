@@ -4,7 +4,7 @@
 // direction that shows its floor *leads*, and the other's floor mirrors it. If neither does, both
 // go on as they were.
 
-import ./line { Line, Overflow, Point, drift_between, narrow, unit_drift }
+import ./line { Drift, Line, Overflow, Point, drift_between, narrow, unit_drift }
 import ./options { Options }
 import ./plateau { Resolution, convincing_windows }
 
@@ -16,6 +16,9 @@ const gentle_change = 15 * ppm
 // A line shows as a floor if one point in this many is on it.
 const points_per_sight = 8
 
+// A queue's lowest points are compared in this many parts.
+const echo_parts = 4
+
 // One direction's points in the stretch, the floor that was carried to them, and the one that the
 // layout proposes.
 pub data View {
@@ -23,6 +26,8 @@ pub data View {
   floor: Line,
   proposed: Line,
   resolution: Resolution,
+
+  usual_drift: Drift,
 
   // Its last step is unmatched, and is longer than any round trip.
   has_leapt: Bool,
@@ -36,7 +41,8 @@ pub data View {
 }
 
 // Each direction's floor. They're led if a floor that shows says what the clocks did.
-pub data Choice { floors: (Line, Line), is_led: Bool }
+// A floor is forced if it moved by more than a gentle change, with nothing as sure from the other.
+pub data Choice { floors: (Line, Line), is_led: Bool, are_forced: (Bool, Bool) = (false, false) }
 
 pub fn choose(ours: View, theirs: View, options: Options) -> Choice fails Overflow {
   (our_bid, their_bid) = (ours.bid(theirs, options), theirs.bid(ours, options))
@@ -45,13 +51,14 @@ pub fn choose(ours: View, theirs: View, options: Options) -> Choice fails Overfl
     return Choice { floors: (ours.proposed, theirs.proposed), is_led: true }
   }
 
-  floors = if (Int(our_bid.grounds), our_bid.doubt) <= (Int(their_bid.grounds), their_bid.doubt) {
-    (our_bid.floor, theirs.following(ours, our_bid.floor))
+  is_led = best <= Int(Grounds.steep)
+  if (Int(our_bid.grounds), our_bid.doubt) <= (Int(their_bid.grounds), their_bid.doubt) {
+    floors = (our_bid.floor, theirs.following(ours, our_bid.floor))
+    Choice { floors, is_led, are_forced: (our_bid.is_forced(ours), false) }
   } else {
-    (ours.following(theirs, their_bid.floor), their_bid.floor)
+    floors = (ours.following(theirs, their_bid.floor), their_bid.floor)
+    Choice { floors, is_led, are_forced: (false, their_bid.is_forced(theirs)) }
   }
-
-  Choice { floors, is_led: best <= Int(Grounds.steep) }
 }
 
 // The grounds for leading, from the best down.
@@ -61,13 +68,19 @@ type Grounds = gentle_to_the_end | gentle | steep | pushed | unmoved
 // leads.
 data Bid { floor: Line, grounds: Grounds, doubt: i128 = 0 }
 
+fn Bid.is_forced(self, view: View) -> Bool {
+  @grounds is :steep or (@grounds is :pushed and @doubt < -view.resolution.steadiness)
+}
+
 fn View.bid(self, other: View, options: Options) -> Bid fails Overflow {
   if @points.is_empty() { return Bid { floor: @floor, grounds: :unmoved, doubt: 1 } }
   (start, end) = @gaps(@floor)
   is_shown = @shows(@points)
-  if is_shown and start.abs() <= @resolution.step {
+  if is_shown and start.abs() <= @resolution.step and @leaves_room(other, @floor) {
     (doubt, echo) = (start.abs() + end.abs(), @echo(other))
-    if is_gentle(@proposed, @floor) and echo is not :denied {
+    is_usual =
+      is_gentle(@proposed, @floor) or is_gentle(@proposed, Line { ..@floor, drift: @usual_drift })
+    if is_usual and echo is not :denied {
       lately = @points.last_items(2 * min(options.window, @points.size))
       return Bid {
         floor: @proposed,
@@ -84,10 +97,22 @@ fn View.bid(self, other: View, options: Options) -> Bid fails Overflow {
   // Queueing can't put a point under its floor, so the clocks have moved.
   least = @floor.clearance(@points)
   if least >= 0 { return Bid { floor: @floor, grounds: :unmoved } }
-  is_trusted =
-    is_shown or (not other.points.is_empty() and is_gentle(@proposed, opposite(other.proposed)))
-  floor = if is_trusted and least < -@resolution.band() { @proposed } else { raised(@floor, least) }
+  lowered = raised(@floor, least)
+  is_trusted = least < -@resolution.band()
+    and i128(@proposed.drift) - @floor.drift <= gentle_change
+    and (is_shown
+      or (not other.points.is_empty() and is_gentle(@proposed, opposite(other.proposed))))
+    and @leaves_room(other, lowered)
+  floor = if is_trusted { @proposed } else { lowered }
   Bid { floor, grounds: :pushed, doubt: least }
+}
+
+// Returns whether our proposed floor would leave the other's under its points, as well as another
+// would. If not, it's likelier tilted by congestion.
+fn View.leaves_room(self, other: View, instead: Line) -> Bool fails Overflow {
+  if other.points.is_empty() or @proposed == instead { return true }
+  room = min(other.mirrored(self, instead).clearance(other.points), 0)
+  other.mirrored(self, @proposed).clearance(other.points) >= room - @resolution.band()
 }
 
 type Echo = confirmed | denied | unclear
@@ -99,11 +124,25 @@ fn View.echo(self, other: View) -> Echo {
   [first, .., last] = @ahead else return :unclear
   rise = drift_between(@proposed.drift, first.time, last.time)
     - drift_between(@floor.drift, first.time, last.time)
-  if @opposite.size < 2 or rise <= 0 { return :unclear }
-  half = @opposite.size / 2
-  fall = other.floor.clearance(@opposite[..half]) - other.floor.clearance(@opposite[half..])
-  if 4 * fall.abs() < rise { return :denied }
-  if 2 * (2 * fall - rise).abs() < rise { :confirmed } else { :unclear }
+  if @opposite.size < echo_parts or rise <= 0 { return :unclear }
+  mirrored = Line { ..other.floor, drift: -@proposed.drift }
+  if 8 * spread(other.floor, @opposite) < rise { return :denied }
+  if 8 * spread(mirrored, @opposite) < rise { :confirmed } else { :unclear }
+}
+
+// Returns how far the lowest points in each part are from keeping to one level above a line. The
+// first part is left out, since a queue may be filling there.
+fn spread(line: Line, points: [Point]) -> i128 {
+  require points.size >= echo_parts
+
+  size = points.size / echo_parts
+  var least = line.clearance(points[points.size - size..]), most = least
+  for i in 1..echo_parts - 1 {
+    low = line.clearance(points[i * size..(i + 1) * size])
+    (least, most) = (min(least, low), max(most, low))
+  }
+
+  most - least
 }
 
 // Returns whether both directions show floors that make the round trip which was carried, so that

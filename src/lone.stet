@@ -23,6 +23,30 @@ pub fn listed(track: Track) -> Move? {
   }
 }
 
+// Returns the half of a step that the other direction took while we had no points to show it, if
+// the next ones do. They may be queued, so their own level wouldn't give its size.
+pub fn owed(track: Track, other: Track) -> Move? fails Overflow {
+  (shift, points) = (try track.now.owed, track.rest().first_items(track.options.window))
+  first = try points.first()
+  (old_floor, new_floor) = (track.now.floor, track.after_step(shift, :either))
+  (band, least) = (track.resolution.band(), new_floor.clearance(points))
+  if least < -band - i128(shift).abs() / 64
+      or (shift < 0 and not track.resolution.is_under(old_floor, first)) {
+    return none
+  }
+
+  // If the step came before our last point, there's no telling by which clock to read the old
+  // floor.
+  is_late = shift > track.options.max_round_trip and 2.0 * track.now.rises.last > F64(shift)
+  is_rough = is_late or (shift > 0 and other.now.taken?.is_partial == true)
+  Move {
+    at: track.now.at,
+    shift: new_floor.at(first.time) - old_floor.at(first.time) + if is_rough { least } else { 0 },
+    step: Step { cause: :route_change },
+    is_partial: true,
+  }
+}
+
 // The layout's path may seem too noisy for a step that the carried floor shows.
 fn step_of(found: Move?) -> Step {
   if found is some(move) and move.step.cause != :drift_change {
@@ -48,16 +72,35 @@ pub fn rise(edit track: Track) -> Move? {
     return Move { at, shift: gap - standing_before(track, gap), step: step_of(found) }
   }
 
+  // On a busy link no window holds, but a queue that keeps emptying leaves many points on its
+  // floor.
+  is_touched = points.size / convincing_windows >= track.options.window
+    and window_parts * points.count(point => level.height(point) <= track.resolution.steadiness)
+      >= points.size
+  if held is none and not is_touched { return none }
+
   var rises = copy track.now.rises
-  rises.pass(track.direction.points, at, at + try held, track.now.floor, track.resolution)
+  rises.pass(
+    track.direction.points,
+    at,
+    at + (held else track.options.window),
+    track.now.floor,
+    track.resolution,
+  )
   is_plain = rises.explain(F64(gap), track.resolution) else {
     track.note_standing(F64(gap))
     return none
   }
 
   // A queue that wanders makes jumps of every size, and can hold for a window by chance.
-  if is_plain or hold_end(track, level, convincing_windows) is not none {
-    Move { at, shift: gap, step: step_of(found) }
+  if is_plain or is_touched or hold_end(track, level, convincing_windows) is not none {
+    // A clock's step that queues hid both ways was only roughly measured.
+    is_same_step = track.now.taken is some(taken) and taken.is_partial and taken.is_matched
+    Move {
+      at,
+      shift: gap,
+      step: if is_same_step { Step { cause: :drift_change } } else { step_of(found) },
+    }
   } else {
     none
   }
@@ -125,7 +168,7 @@ pub fn fall(track: Track, to: Size, end: Size, are_clocks_known: Bool) -> Move? 
 
   before = points[..at].last_items(track.options.window / 4)
   is_partial = 2 * resolution.count_on(floor, before) < before.size
-  if is_partial and not are_clocks_known { return none }
+  if (is_partial or track.now.is_bound) and not are_clocks_known { return none }
 
   // The last step may have been measured by points that were queued.
   if track.now.taken is some(taken) and (is_partial or not is_listed) {

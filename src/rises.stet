@@ -52,9 +52,9 @@ pub fn Rises.pass(
     if height - @last > band { @note_jump(points, at, floor, resolution) }
 
     // No floor is above a later point.
-    if @ranges.any(range => range.most > height + band) {
-      for edit range in @ranges { range.most = min(range.most, height + band) }
-      @ranges.retain(range => range.least < range.most and range.most > step)
+    if @ranges.any(range => range.most > height + step) {
+      for edit range in @ranges { range.most = min(range.most, height + step) }
+      @ranges.retain(range => range.least < range.most and range.most > step + band)
     }
 
     if @stood is some(level) and height < level - step { @stood = none }
@@ -84,7 +84,8 @@ fn Rises.note_jump(edit self, points: [Point], at: Size, floor: Line, resolution
   jump = reached - @last
   if jump <= F64(resolution.band()) or (2.0 * slope > rise and slope < 4.0 * rise) { return }
   is_plain = halves.plain_jump(points, at, floor) is not none
-  @add(jump - min(slope, jump / 2.0), jump, is_plain, resolution)
+  doubt = jump / if is_plain { 8.0 } else { 2.0 }
+  @add(jump - max(min(slope, jump / 2.0), doubt), jump + doubt, is_plain, resolution)
 
   // A level that's at least half due to a jump was reached at once.
   if 2.0 * @last <= reached {

@@ -7,6 +7,7 @@ import ./crossings { Crossing, Place }
 import ./halves
 import ./line { Overflow, Wide }
 import ./piece { Timer }
+import ./plateau { step_sides }
 import ./segment
 import ./track { Track }
 
@@ -73,16 +74,22 @@ fn Sight.of(track: Track, found: Place?, is_reset: Bool) -> Sight? fails Overflo
 
 // Returns where our queue shows the opposite of the other direction's step, if it does.
 fn hidden_half(track: Track, other: Track, sight: Sight, shift: Wide) -> Size? {
-  if track.direction.points.is_empty() { return none }
+  (points, floor, band) = (track.direction.points, track.now.floor, track.resolution.band())
+  if points.is_empty() { return none }
+  window = min(track.options.window, points.size)
   (_, early, late, _) = clocks.room_for_half(other.direction, sight.place.segment, track.direction)
-  halves.place_in_queue(
-    track.direction.points,
-    early,
-    late,
-    shift,
-    track.now.floor,
-    min(track.options.window, track.direction.points.size),
-  )
+
+  // A point or two that are raised may just be queued.
+  is_brief = sight.shift > 0 and other.direction.points.size - sight.place.at < step_sides
+  if not is_brief and halves.place_in_queue(points, early, late, shift, floor, window) is some(at) {
+    return at
+  }
+
+  // Something has fallen if the points go under the floor.
+  after = points[early..].first_items(window + late - early)
+  if after.is_empty() or not shift - band <= floor.clearance(after) < -band { return none }
+  under = early + try after.find_where(point => track.resolution.is_under(floor, point))
+  if track.is_sudden(min(under, late), shift, floor) { early } else { none }
 }
 
 fn clarity(track: Track, seen: Sight?) -> (Bool, Bool, Size) {
@@ -126,15 +133,25 @@ fn lead_across(
     ours.step_by(sight.place.at, shift, step, not sight.is_clear)
   }
 
-  place = at else return
-  if theirs.unmatched(place)?.shift.sign() != Int(opposite.sign()) {
-    if not theirs.is_before(place) { return }
+  place = at else {
+    if is_new { theirs.note_unmatched(shift, is_certain) }
+    return
+  }
+
+  if theirs.unmatched(place)?.shift.sign() == Int(opposite.sign()) {
+    theirs.complete(opposite)
+  } else if theirs.is_before(place) {
     theirs.step_by(
       place,
       opposite,
       Step { ..step, timed_by: other_clock(step.timed_by) },
       not sight.is_clear,
     )
+
+    // If that was a mistake, the queue will empty onto the old floor.
+    if other?.is_clear != true { theirs.suspect(-F64(opposite)) }
+  } else {
+    return
   }
 
   ours.match_step()

@@ -23,7 +23,7 @@ pub type Track {
   pub readonly resolution: Resolution,
   pub readonly options: Options,
 
-  // The best line for each of the layout's segments.
+  // The best line for each of the layout's segments, apart from a raised end.
   lines: List<Line>,
 
   // How far it has been followed, and where the next batch is to take it up.
@@ -43,20 +43,19 @@ pub type Track {
 
 pub fn Track.new(
   direction: Direction,
+  has_raised_end: Bool,
   past: Past,
   resolution: Resolution,
   options: Options,
 ) -> Track fails Overflow {
   from direction
 
+  sure = direction.segments.size - Int(has_raised_end)
   Track {
     direction,
     resolution,
     options,
-    lines: List.filled_by(
-      direction.segments.size,
-      i => best_line(direction, i, resolution, options),
-    ),
+    lines: List.filled_by(sure, i => best_line(direction, i, resolution, options)),
     now: past.footing,
     kept: past.footing,
     stretches: [Stretch { from: 0, floor: past.footing.floor, step: past.unlisted }],
@@ -100,8 +99,14 @@ fn found_again(direction: Direction, taken: Taken, settled: Size, options: Optio
 
 // Returns the point at which the layout next begins a segment, or else the end.
 pub fn Track.next_border(self) -> Size {
-  if @now.at == @direction.points.size { return @now.at }
-  end_of(@direction.pieces, @direction.piece_at(@now.at), @direction.points.size)
+  index = @segment() else return @now.at
+  end_of(@direction.pieces[..@lines.size], index, @direction.points.size)
+}
+
+// Returns the index of the layout's segment for the next point, if there is one.
+fn Track.segment(self) -> Size? {
+  if @now.at == @direction.points.size { return none }
+  min(@direction.piece_at(@now.at), @lines.size - 1)
 }
 
 // Returns the points from the next one to the end of the layout's segment.
@@ -109,22 +114,19 @@ pub fn Track.rest(self) -> [Point] { @direction.points[@now.at..@next_border()] 
 
 // Returns the layout's floor for the next point. It has none for a direction that has ended.
 pub fn Track.proposed(self) -> Line {
-  if @now.at == @direction.points.size { return @now.floor }
-  index = @direction.piece_at(@now.at)
+  index = @segment() else return @now.floor
   if @now.is_known { @lines[index] } else { @direction.segments[index].floor }
 }
 
 // Returns the index of a segment that begins at the next point, unless its step has been taken.
 pub fn Track.border(self) -> Size? {
-  if not @done_to < @now.at < @direction.points.size { return none }
-  index = @direction.piece_at(@now.at)
-  if index > 0 and @direction.pieces[index].from == @now.at { index } else { none }
+  index = try @segment()
+  if index > 0 and @direction.pieces[index].from == @now.at > @done_to { index } else { none }
 }
 
 // Returns whether the layout's floor for the next point is yet to be compared with the carried one.
 pub fn Track.has_new_proposal(self) -> Bool {
-  @now.at < @direction.points.size
-    and (@now.at == @start or @direction.pieces[@direction.piece_at(@now.at)].from == @now.at)
+  @segment() is some(index) and (@now.at == @start or @direction.pieces[index].from == @now.at)
 }
 
 // Returns what shows from the next point up to `to`. A floor that isn't known tells nothing.
@@ -139,6 +141,7 @@ pub fn Track.view(self, to: Size, other: Track) -> View {
     floor: @now.floor,
     proposed: @proposed(),
     resolution: @resolution,
+    usual_drift: @now.usual_drift,
     has_leapt: @now.taken is some(taken)
       and not taken.is_matched
       and i128(taken.shift).abs() > @options.max_round_trip,
@@ -157,14 +160,32 @@ pub fn Track.view(self, to: Size, other: Track) -> View {
 
 // Gives it this floor from the next point on, or else the layout's if its own isn't known.
 pub fn Track.set_floor(edit self, floor: Line) {
+  // A slew's corners can leave a floor a little low.
+  if @now.is_known and not is_gentle(floor, @now.floor) {
+    @now.rises.add(F64(@resolution.step), F64(@resolution.step), false, @resolution)
+  }
+
   @now.floor = if @now.is_known { floor } else { @proposed() }
+  if not @now.is_known or is_gentle(floor, Line { ..floor, drift: @now.usual_drift }) {
+    @now.usual_drift = @now.floor.drift
+  }
 }
 
-// A step's size is settled once the floor after it has shown.
+// A forced floor is only a bound, until the other direction's shows in the points up to `to`.
+pub fn Track.set_bound(edit self, is_forced: Bool, other: Track, to: Size) {
+  points = other.direction.points[other.now.at..to]
+  @now.is_bound = is_forced
+    or (@now.is_bound
+      and (points.is_empty() or not lead.shows(other.now.floor, points, @resolution)))
+}
+
+// A step's size is settled once the floor after it has shown. That may still be a queue's level, so
+// a clock's step waits for its other half.
 pub fn Track.confirm(edit self, to: Size) {
   points = @direction.points[@now.at..to]
   if edit @now.taken is some(taken)
       and taken.is_partial
+      and (taken.is_matched or not taken.is_certain)
       and @resolution.count_on(@now.floor, points) >= max(@options.window, points.size / 8) {
     (taken.is_partial, @has_news) = (false, true)
   }
@@ -186,8 +207,26 @@ pub fn Track.learn(edit self, to: Size, opposite: Line?) {
   @has_news = @has_news or @now.is_known
 }
 
-// The other direction's floor has fallen. If that was a clock's step, a queue hides our half.
-pub fn Track.suspect(edit self, rise: F64) { @now.rises.add(rise, rise, true, @resolution) }
+// Notes that the floor may be higher by this much, under a queue.
+pub fn Track.suspect(edit self, rise: F64) {
+  if rise > 0.0 { @now.rises.add(rise, rise, true, @resolution) }
+}
+
+// The other direction has taken a step by itself. If that was a clock's, our half is still to show.
+pub fn Track.note_unmatched(edit self, shift: Wide, is_certain: Bool) {
+  @suspect(-F64(shift))
+  if is_certain or shift > 0 { @now.owed = Int.of(-shift) }
+}
+
+// Our last step has turned out to be half of a clock's step of this size. If it was a fall out of a
+// queue, the floor goes the rest of the way, which isn't listed as another.
+pub fn Track.complete(edit self, shift: Wide) fails Overflow {
+  edit taken = @now.taken else return
+  if taken.is_partial and shift < taken.shift < 0 {
+    @now.floor = raised(@now.floor, shift - taken.shift)
+    (taken.is_partial, @has_news) = (false, true)
+  }
+}
 
 pub fn Track.note_standing(edit self, height: F64) { @now.rises.stood = height }
 
@@ -205,6 +244,16 @@ pub fn Track.unmatched(self, at: Size) -> Taken? {
 
 // Returns whether the last step is unmatched.
 pub fn Track.is_owed(self) -> Bool { @now.taken?.is_matched == false }
+
+// Returns whether the other direction's step may be the rest of our last one. That has to be
+// recent, or else too large for a route.
+pub fn Track.may_be_matched_by(self, shift: Wide) -> Bool {
+  taken = @now.taken else return false
+  if taken.is_matched or shift.sign() != -taken.shift.sign() { return false }
+  if (i128(@now.at) - taken.at) / 2 <= @options.window and taken.is_partial { return true }
+  (taken.is_certain or shift.abs() > @options.max_round_trip)
+    and 2 * (shift + taken.shift).abs() < shift.abs()
+}
 
 pub fn Track.match_step(edit self) {
   if edit @now.taken is some(taken) { taken.is_matched = true }
@@ -229,25 +278,45 @@ pub fn Track.is_sudden(self, at: Size, shift: i128, floor: Line) -> Bool {
       }))
 }
 
+// Returns the size of a step that raises the floor's line by this much at the next point. They
+// differ if the sender's clock jumped, since the line drifts through that time too.
+pub fn Track.jump_of(self, rise: i128, step: Step) -> Int fails Overflow {
+  next = @direction.points.get(@now.at) else return narrow(rise)
+  last = @direction.points[max(@now.at - 1, 0)]
+  after = Line {
+    time: next.time,
+    delay: narrow(@now.floor.at(next.time) + rise),
+    drift: @now.floor.drift,
+  }
+
+  segment.jump(@now.floor, last.time, after, after.drift, step.timed_by, @options.max_round_trip)
+}
+
 // Moves the floor to a level, by a step at the next point.
 pub fn Track.move_by(edit self, shift: i128, step: Step, is_partial: Bool) fails Overflow {
   next = @direction.points.get(@now.at) else return
+  jump = @jump_of(shift, step)
   @now.floor = raised(@now.floor, shift)
   height = F64(@now.floor.height(next))
   @now.rises = Rises { earlier: height, last: height }
-  @take(narrow(shift), step, is_partial)
+  @take(jump, step, is_partial)
+}
+
+// Returns the floor that a step at the next point would leave.
+pub fn Track.after_step(self, shift: Wide, timed_by: Timer) -> Line fails Overflow {
+  next = @direction.points.get(@now.at) else return @now.floor
+  last = @direction.points[max(@now.at - 1, 0)]
+  senders = i128(next.time) - last.time
+  gap = segment.true_gap(senders, senders + shift, timed_by, @options.max_round_trip)
+  delay = @now.floor.at(last.time) + drift_between(@now.floor.drift, 0, narrow(gap)) + shift
+  Line { time: next.time, delay: narrow(delay), drift: @now.floor.drift }
 }
 
 // Moves the floor by a step at point `at`, or at the next if that one has been passed.
 pub fn Track.step_by(edit self, at: Size, shift: i128, step: Step, is_partial: Bool)
     fails Overflow {
-  if at > @now.at { @pass(at) }
-  next = @direction.points.get(@now.at) else return
-  last = @direction.points[max(@now.at - 1, 0)]
-  senders = i128(next.time) - last.time
-  gap = segment.true_gap(senders, senders + shift, step.timed_by, @options.max_round_trip)
-  delay = @now.floor.at(last.time) + drift_between(@now.floor.drift, 0, narrow(gap)) + shift
-  @now.floor = Line { time: next.time, delay: narrow(delay), drift: @now.floor.drift }
+  if at > @now.at { @pass(at, may_sink: false) }
+  @now.floor = @after_step(shift, step.timed_by)
   @take(narrow(shift), step, is_partial)
 }
 
@@ -261,34 +330,37 @@ fn Track.take(edit self, shift: Int, step: Step, is_partial: Bool) {
     is_partial,
   }
 
-  (@done_to, @has_news) = (@now.at, true)
+  (@done_to, @has_news, @now.owed) = (@now.at, true, none)
   @stretches.push(Stretch { from: @now.at, floor: @now.floor, step })
 }
 
 // Has the next batch take the floor up from about point `at`, but not after point `to`.
-pub fn Track.keep(edit self, at: Size, to: Size) fails Overflow {
-  @kept = @passed(at.clamp(@now.at, to))
+pub fn Track.keep(edit self, at: Size, to: Size, may_sink: Bool) fails Overflow {
+  @kept = @passed(at.clamp(@now.at, to), may_sink)
   @has_news = false
 }
 
 // Passes the points up to `to`.
-pub fn Track.pass(edit self, to: Size) fails Overflow {
+pub fn Track.pass(edit self, to: Size, may_sink: Bool) fails Overflow {
   from = @now.at
-  @now = @passed(to)
+  @now = @passed(to, may_sink)
   @stretches.push(Stretch { from, floor: @now.floor })
 }
 
-// Returns the footing at point `to`. Any lower points on the way bring the floor down.
-fn Track.passed(self, to: Size) -> Footing fails Overflow {
+// Returns the footing at point `to`. Lower points on the way may bring the floor down. A segment
+// that's listed passes beneath them either way.
+fn Track.passed(self, to: Size, may_sink: Bool) -> Footing fails Overflow {
   points = @direction.points[@now.at..to]
   if points.is_empty() { return @now }
+  floor = raised(@now.floor, min(@now.floor.clearance(points), 0))
   var footing = Footing {
     ..@now,
     at: to,
-    floor: raised(@now.floor, min(@now.floor.clearance(points), 0)),
+    owed: none,
+    floor: if may_sink { floor } else { @now.floor },
   }
 
-  footing.rises.pass(@direction.points, @now.at, to, footing.floor, @resolution)
+  footing.rises.pass(@direction.points, @now.at, to, floor, @resolution)
   footing
 }
 

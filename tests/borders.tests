@@ -1,7 +1,7 @@
 // Steps that come at or near the border between two batches of a series.
 
 import ./formulas { step }
-import ./series { Entry, Series, expect_entries, nothing }
+import ./series { Entry, Series, expect_entries, nothing, us }
 import /src/segment { Cause }
 import /src/traces { ms }
 
@@ -23,7 +23,7 @@ test "a route change is listed once, by the first batch that can tell, wherever 
   told = if amount > 0 { at + 31 } else { at }
   [listed] = series.forward.changes() else panic("there isn't one change")
   expect max(at, told / size * size) <= listed.at <= max(at, (told + 3) / size * size)
-  expect listed.cause is :route_change and listed.shift == amount
+  expect listed.cause is :route_change and (listed.shift - amount).abs() <= 10 * us
   expect series.wrong() == (List.filled_by(listed.at - at, i => at + i), [])
   expect series.backward.changes() == []
 }

@@ -142,3 +142,33 @@ test "a change of rate that both queues hid is no step, and is made up for when 
   expect series.forward.steps() + series.backward.steps() == []
   expect (series.wrong(ms).0 + series.wrong(ms).1).all(i => 1800 < i < 3420)
 }
+
+test "a small reset is removed from a queue, whether or not that takes it under its old floor" {
+  (at, amount, size) = (each(1225, 1240, 1255), each(-25, -20, -5, 5, 20) * ms, each(7, 60))
+  queue = each(standing, growing)
+  var series = Series.of(queue, nothing, i => step(i, at, amount), nothing, count: 1800)
+  series.run(size)
+  expect (series.wrong().0 + series.wrong().1).all(i => at <= i < at + 3)
+  for (side, shift) in [(series.forward, amount), (series.backward, -amount)] {
+    [listed] = side.changes() else panic("there isn't one change")
+    expect listed.cause is :clock_reset(_) and (listed.shift - shift).abs() <= 10 * us
+  }
+}
+
+test "a large step is removed from a queue, though one direction's probes are lost at the time" {
+  (amount, is_queue_lost) = (each(-128, 128) * ms, each(false, true))
+  var series = Series.of(standing, nothing, i => step(i, 1240, amount), nothing, count: 2400)
+  edit side = if is_queue_lost { series.forward } else { series.backward }
+  side.lose(1200, each(1260, 1800))
+  series.run()
+  expect (series.wrong().0 + series.wrong().1).all(i => 1240 <= i < 1860)
+  expect series.forward.steps().size == 1 and series.backward.steps().size == 1
+}
+
+test "a faster change of rate is followed if the queue's lowest points bear it out" {
+  (change, queue) = (each(-40, -10, 10, 40) * us, each(standing, growing))
+  var series = Series.of(queue, nothing, i => change * max(i - 1800, 0), nothing, count: 3000)
+  series.run()
+  expect series.forward.steps() + series.backward.steps() == []
+  expect (series.wrong(ms).0 + series.wrong(ms).1).all(i => 1800 < i < 2000)
+}
