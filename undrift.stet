@@ -266,15 +266,16 @@ fn judge(
   forward_received: [Int],
   backward_sent: [Int],
   backward_received: [Int],
-  take history: History,
+  history: History,
   options: Options,
 ) -> (Report, History) fails Overflow {
   require forward_sent.size == forward_received.size, backward_sent.size == backward_received.size
 
   forward_points = probes.arrived(forward_sent, forward_received)
   backward_points = probes.arrived(backward_sent, backward_received)
-  is_afresh = not history.leads_to(forward_points, backward_points, options)
-  if is_afresh { history = History { options } }
+  if not history.leads_to(forward_points, backward_points, options) {
+    return judge_afresh(forward_sent, forward_received, backward_sent, backward_received, options)
+  }
 
   (our_sent, our_received) = history.forward.joined(forward_sent, forward_received)
   (their_sent, their_received) = history.backward.joined(backward_sent, backward_received)
@@ -287,21 +288,37 @@ fn judge(
     are_known and crossings.propose_raised_end(edit backward, options),
   )
   (ours, theirs) = carry.follow(forward, backward, raised, history)
-  (forward_segments, backward_segments) = if is_afresh {
-    resets.marked(forward, backward, options)
-  } else {
-    course.paired(
-      ours.course(history.forward).listing(forward_points, forward_sent.size, options),
-      theirs.course(history.backward).listing(backward_points, backward_sent.size, options),
-      options,
-    )
-  }
-
-  next = History {
+  (forward_segments, backward_segments) = course.paired(
+    ours.course(history.forward).listing(forward_points, forward_sent.size, options),
+    theirs.course(history.backward).listing(backward_points, backward_sent.size, options),
     options,
-    least_step: ours.resolution.step,
-    forward: ours.past(history.forward, forward_segments),
-    backward: theirs.past(history.backward, backward_segments),
+  )
+  next = carry.history_after(history, ours, forward_segments, theirs, backward_segments)
+  (Report { forward: forward_segments, backward: backward_segments }, next)
+}
+
+// Returns the segments that `correct` would, and a history of this batch alone.
+fn judge_afresh(
+  forward_sent: [Int],
+  forward_received: [Int],
+  backward_sent: [Int],
+  backward_received: [Int],
+  options: Options,
+) -> (Report, History) fails Overflow {
+  require forward_sent.size == forward_received.size, backward_sent.size == backward_received.size
+
+  var (forward, backward) =
+    direction.measure(forward_sent, forward_received, backward_sent, backward_received, options)
+  reconcile(edit forward, edit backward, options)
+  (forward_segments, backward_segments) = resets.marked(forward, backward, options)
+
+  // Times that are too wild to carry a floor through mustn't cost the batch its answer.
+  empty = History { options }
+  next = {
+    (ours, theirs) = carry.follow(forward, backward, (false, false), empty)
+    carry.history_after(empty, ours, forward_segments, theirs, backward_segments)
+  } catch Overflow(_) {
+    copy empty
   }
 
   (Report { forward: forward_segments, backward: backward_segments }, next)

@@ -174,3 +174,70 @@ func TestADayOfOneBusyDirection(t *testing.T) {
 		}
 	}
 }
+
+// timedNext gives the probes as a short batch and then a long one, whose report it returns.
+func timedNext(t *testing.T, forward, backward Probes) Report {
+	const first = 100
+	_, history, err := CorrectNext(Probes{forward.Sent[:first], forward.Received[:first]},
+		Probes{backward.Sent[:first], backward.Received[:first]}, nil, DefaultOptions())
+	if err != nil {
+		t.Fatal(err)
+	}
+	start := time.Now()
+	report, history, err := CorrectNext(Probes{forward.Sent[first:], forward.Received[first:]},
+		Probes{backward.Sent[first:], backward.Received[first:]}, history, DefaultOptions())
+	if err != nil || len(history) > 100_000 {
+		t.Fatalf("got a history of %d bytes, and %v", len(history), err)
+	}
+	t.Logf("%d and %d segments in %v, with a history of %d bytes",
+		len(report.Forward), len(report.Backward), time.Since(start), len(history))
+	return report
+}
+
+// The forward queue never empties after probe 300, and the clock steps every 100,000 probes.
+func TestALongBatchUnderACarriedQueue(t *testing.T) {
+	queue := func(i int) time.Duration { return standing(min(i, 3000+i%30)) }
+	forward, backward := batch(0, million, queue)
+	for i := range million {
+		// The drift is taken out, so that each direction's probe i is still sent at one moment.
+		clock := int64(i/100_000%2)*int64(128*time.Millisecond) - int64(i)*35_000
+		forward.Received[i] += clock
+		backward.Received[i] -= clock
+	}
+	report := timedNext(t, forward, backward)
+	if len(report.Forward) != 10 || len(report.Backward) != 10 || report.Forward[9].Cause != ClockReset {
+		t.Error("a step is missing, or is false")
+	}
+	for i, delay := range forward.Received {
+		if (time.Duration(delay)-queue(i)).Abs() > 10*time.Microsecond || backward.Received[i] > 10_000 {
+			t.Fatalf("probe %d waited %d and %d", i, delay, backward.Received[i])
+		}
+	}
+}
+
+func TestALongBatchOfFlappingRoutesInASeries(t *testing.T) {
+	flapping := func(phase int) func(int) time.Duration {
+		return func(i int) time.Duration { return time.Duration(10+(i+phase)/200%2*5) * time.Millisecond }
+	}
+	forward, want := probes(million, flapping(0))
+	backward, _ := probes(million, flapping(100))
+	report := timedNext(t, forward, backward)
+	if len(report.Forward) != million/200 || !slices.Equal(forward.Received, want) {
+		t.Errorf("got %d segments", len(report.Forward))
+	}
+}
+
+// The first few hundred are ordinary, so that the floors are known and the series goes on.
+func TestAMillionRandomTimesInASeries(t *testing.T) {
+	random := rand.New(rand.NewSource(1))
+	forward, backward := batch(0, million, standing)
+	for _, times := range [][]int64{forward.Sent, forward.Received, backward.Sent, backward.Received} {
+		for i := 300; i < million; i++ {
+			times[i] = random.Int63n(epoch)
+		}
+	}
+	timedNext(t, forward, backward)
+	if slices.Min(forward.Received) != 0 {
+		t.Error("the least queueing isn't 0")
+	}
+}

@@ -1,10 +1,15 @@
 package undrift
 
 import (
+	"bytes"
 	"errors"
 	"math"
+	"os"
+	"os/exec"
+	"path/filepath"
 	"reflect"
 	"slices"
+	"sync"
 	"testing"
 	"time"
 )
@@ -75,5 +80,69 @@ func TestAnErrorChangesNeitherTheBatchNorItsHistory(t *testing.T) {
 				t.Error("a slice changed")
 			}
 		})
+	}
+}
+
+// follow gives these probes of a series in batches of 60, and checks that the standing queue is kept.
+func follow(t *testing.T, from, to int, history []byte) []byte {
+	for at := from; at < to; at += 60 {
+		forward, backward := batch(at, at+60, standing)
+		report, next, err := CorrectNext(forward, backward, history, DefaultOptions())
+		want := Continued
+		if at == 0 {
+			want = Start
+		}
+		if err != nil || len(report.Forward) != 1 || len(report.Backward) != 1 ||
+			report.Forward[0].Cause != want || report.Backward[0].Cause != want {
+			t.Errorf("from probe %d, got %+v, %v", at, report, err)
+		}
+		for i, delay := range forward.Received {
+			if (time.Duration(delay)-standing(at+i)).Abs() > 10*time.Microsecond || backward.Received[i] > 10_000 {
+				t.Errorf("probe %d waited %d and %d", at+i, delay, backward.Received[i])
+				return nil
+			}
+		}
+		history = next
+	}
+	return history
+}
+
+// This test runs itself again, as the second process.
+func TestAnotherProcessGoesOnFromAStoredHistory(t *testing.T) {
+	const variable = "UNDRIFT_TEST_HISTORY"
+	if path := os.Getenv(variable); path != "" {
+		history, err := os.ReadFile(path)
+		if err != nil {
+			t.Fatal(err)
+		}
+		follow(t, 1800, 3600, history)
+		return
+	}
+
+	path := filepath.Join(t.TempDir(), "history")
+	if err := os.WriteFile(path, follow(t, 0, 1800, nil), 0o600); err != nil {
+		t.Fatal(err)
+	}
+	second := exec.Command(os.Args[0], "-test.v", "-test.run=^"+t.Name()+"$")
+	second.Env = append(os.Environ(), variable+"="+path)
+	if output, err := second.CombinedOutput(); err != nil || !bytes.Contains(output, []byte("--- PASS")) {
+		t.Errorf("%v: %s", err, output)
+	}
+}
+
+func TestCallsAtTheSameTimeCanShareAHistory(t *testing.T) {
+	history := follow(t, 0, 660, nil)
+	given := slices.Clone(history)
+	var callers sync.WaitGroup
+	for range 8 {
+		callers.Add(1)
+		go func() {
+			defer callers.Done()
+			follow(t, 660, 1800, history)
+		}()
+	}
+	callers.Wait()
+	if !slices.Equal(history, given) {
+		t.Error("the history changed")
 	}
 }

@@ -11,6 +11,7 @@ import ./line { Overflow }
 import ./lone { Move }
 import ./options { Options }
 import ./plateau { Resolution, step_sides }
+import ./segment { Segment }
 import ./sights
 import ./track { Track }
 
@@ -37,6 +38,22 @@ pub fn follow(
 
   follow_to(edit ours, forward.points.size, edit theirs, backward.points.size, settled)
   (ours, theirs)
+}
+
+// Returns what to keep for the next batch, once this one's segments are listed.
+pub fn history_after(
+  before: History,
+  forward: Track,
+  forward_segments: [Segment],
+  backward: Track,
+  backward_segments: [Segment],
+) -> History {
+  History {
+    options: before.options,
+    least_step: forward.resolution.step,
+    forward: forward.past(before.forward, forward_segments),
+    backward: backward.past(before.backward, backward_segments),
+  }
 }
 
 // Follows both directions up to a step, and moves their floors there if it's a clock's.
@@ -106,7 +123,7 @@ fn follow_to(
 }
 
 // Gives each direction its floor for a stretch, and returns where that ends. It's cut short by a
-// fall.
+// step.
 fn choose_floors(
   edit forward: Track,
   edit backward: Track,
@@ -120,17 +137,19 @@ fn choose_floors(
 
   var choice = choose(forward, ours, backward, theirs)
   if choice.is_led { set_floors(edit forward, edit backward, choice) }
-  our_fall = lone.fall(forward, ours, ends.0, choice.is_led or not has_backward)
-  their_fall = lone.fall(backward, theirs, ends.1, choice.is_led or not has_forward)
-  if our_fall is some(fall) {
-    (ours, theirs) = take_fall(edit forward, fall, edit backward, (ours, theirs))
+  our_move = lone.comeback(forward, ours)
+    else lone.fall(forward, ours, ends.0, choice.is_led or not has_backward)
+  their_move = lone.comeback(backward, theirs)
+    else lone.fall(backward, theirs, ends.1, choice.is_led or not has_forward)
+  if our_move is some(move) {
+    (ours, theirs) = take_or_stop(edit forward, move, edit backward, (ours, theirs))
   }
 
-  if their_fall is some(fall) and fall.at < theirs {
-    (theirs, ours) = take_fall(edit backward, fall, edit forward, (theirs, ours))
+  if their_move is some(move) and move.at < theirs {
+    (theirs, ours) = take_or_stop(edit backward, move, edit forward, (theirs, ours))
   }
 
-  if our_fall is not none or their_fall is not none {
+  if our_move is not none or their_move is not none {
     if forward.now.at < ours { take_owed(edit forward, edit backward) }
     if backward.now.at < theirs { take_owed(edit backward, edit forward) }
     choice = choose(forward, ours, backward, theirs)
@@ -169,38 +188,30 @@ fn take_owed(edit ours: Track, edit theirs: Track) fails Overflow {
   }
 }
 
-// Takes a fall if it's at the start of a stretch, and otherwise ends the stretch there.
-fn take_fall(
+// Takes a step if it's at the start of a stretch, and otherwise ends the stretch there.
+fn take_or_stop(
   edit ours: Track,
-  fall: Move,
+  move: Move,
   edit theirs: Track,
   stretch: (Size, Size),
 ) -> (Size, Size) fails Overflow {
-  if fall.at > ours.now.at {
-    return (fall.at, ours.direction.ranks[fall.at].clamp(theirs.now.at, stretch.1))
+  var end = move.at
+  if move.at <= ours.now.at {
+    take_move(edit ours, move, edit theirs)
+    end = lone.comeback(ours, stretch.0)?.at else return stretch
   }
 
-  take_move(edit ours, fall, edit theirs)
-  stretch
+  (end, ours.direction.ranks[end].clamp(theirs.now.at, stretch.1))
 }
 
 // Takes a step that's ours alone, or is the late half of the other direction's last.
 fn take_move(edit ours: Track, move: Move, edit theirs: Track) fails Overflow {
   shift = ours.jump_of(move.shift, move.step)
-  is_late_half = theirs.may_be_matched_by(shift)
+  is_half_of_jump = theirs.may_be_matched_by(shift) and theirs.now.taken?.is_certain == true
   var step = move.step
-  if (is_late_half and theirs.now.taken?.is_certain == true) or is_too_large(ours, shift, theirs) {
-    step.cause = :clock_jump
-  }
-
+  if is_half_of_jump or is_too_large(ours, shift, theirs) { step.cause = :clock_jump }
   ours.move_by(move.shift, step, move.is_partial)
-  if is_late_half {
-    theirs.complete(-shift)
-    ours.match_step()
-    theirs.match_step()
-  } else {
-    theirs.note_unmatched(shift, step.cause is :clock_jump)
-  }
+  if move.ends_dip { ours.match_step() } else { ours.tell(edit theirs) }
 }
 
 // Returns whether a step at our next point would leave a round trip of less than no time, or end

@@ -61,14 +61,14 @@ fn unused(direction: Direction, index: Size?, edit used: Set<Size>) -> Place? {
 // Returns the earliest point at which each direction can have crossed, even if it lists no half.
 pub fn Crossing.ends(self, forward: Direction, backward: Direction) -> (Size, Size) {
   (
-    @earliest(forward, @forward, backward, @backward),
-    @earliest(backward, @backward, forward, @forward),
+    earliest(forward, @forward, backward, @backward),
+    earliest(backward, @backward, forward, @forward),
   )
 }
 
-fn Crossing.earliest(self, ours: Direction, own: Place?, theirs: Direction, other: Place?) -> Size {
+fn earliest(ours: Direction, own: Place?, theirs: Direction, other: Place?) -> Size {
   listed = own?.at else ours.points.size
-  if other is some(place) and not (@is_certain and own is not none) and ours.points.size > 0 {
+  if other is some(place) and ours.points.size > 0 {
     return min(listed, clocks.room_for_half(theirs, place.segment, ours).1)
   }
 

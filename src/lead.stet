@@ -4,7 +4,7 @@
 // direction that shows its floor *leads*, and the other's floor mirrors it. If neither does, both
 // go on as they were.
 
-import ./line { Drift, Line, Overflow, Point, drift_between, narrow, unit_drift }
+import ./line { Drift, DriftLimit, Line, Overflow, Point, drift_between, narrow, unit_drift }
 import ./options { Options }
 import ./plateau { Resolution, convincing_windows }
 
@@ -27,6 +27,7 @@ pub data View {
   proposed: Line,
   resolution: Resolution,
 
+  limit: DriftLimit,
   usual_drift: Drift,
 
   // Its last step is unmatched, and is longer than any round trip.
@@ -166,8 +167,7 @@ fn View.following(self, leader: View, line: Line) -> Line fails Overflow {
   floor = @mirrored(leader, line)
   if @points.is_empty() { return floor }
 
-  // Each clock times its own probes, so two drifts are only opposite to within their square.
-  slack = ppm / 10 + 2 * i128(floor.drift) * floor.drift / unit_drift
+  slack = ppm / 10 + 2 * square(floor.drift)
   is_level = (i128(@proposed.drift) - floor.drift).abs() <= slack
     and @gaps(floor).0.abs() <= @resolution.band()
     and 2 * @resolution.count_on(@proposed, @points) > @points.size
@@ -179,7 +179,10 @@ fn View.mirrored(self, leader: View, line: Line) -> Line fails Overflow {
 
   // Its arrival was timed by the clock that sends ours.
   (time, move) = (Int(point.arrival()), line.at(point.time) - leader.floor.at(point.time))
-  Line { time, delay: narrow(@floor.at(time) - move), drift: -line.drift }
+
+  // Each clock times its own probes, so the two drifts add up to as much as their square.
+  spare = (i128(@floor.drift) + leader.floor.drift).clamp(0, square(line.drift))
+  Line { time, delay: narrow(@floor.at(time) - move), drift: Int(min(spare - line.drift, @limit)) }
 }
 
 // Returns how far the proposed floor is above a line, at our first point and at our last.
@@ -199,6 +202,8 @@ pub fn shows(floor: Line, points: [Point], resolution: Resolution) -> Bool {
 pub fn is_gentle(line: Line, before: Line) -> Bool {
   (i128(line.drift) - before.drift).abs() <= gentle_change
 }
+
+fn square(drift: Drift) -> i128 { i128(drift) * drift / unit_drift }
 
 fn opposite(line: Line) -> Line { Line { ..line, drift: -line.drift } }
 

@@ -9,7 +9,13 @@ import ./queues { largest_jump }
 import ./track { Track }
 
 // The floor moves by `shift` at point `at`. If it falls out of a queue, it may have further to go.
-pub data Move { at: Size, shift: i128, step: Step, is_partial: Bool = false }
+pub data Move {
+  at: Size,
+  shift: i128,
+  step: Step,
+  is_partial: Bool = false,
+  ends_dip: Bool = false,
+}
 
 // Returns the layout's step at the next point, unless that has been taken.
 pub fn listed(track: Track) -> Move? {
@@ -38,7 +44,7 @@ pub fn owed(track: Track, other: Track) -> Move? fails Overflow {
   // If the step came before our last point, there's no telling by which clock to read the old
   // floor.
   is_late = shift > track.options.max_round_trip and 2.0 * track.now.rises.last > F64(shift)
-  is_rough = is_late or (shift > 0 and other.now.taken?.is_partial == true)
+  is_rough = is_late or other.now.taken?.is_partial == true
   Move {
     at: track.now.at,
     shift: new_floor.at(first.time) - old_floor.at(first.time) + if is_rough { least } else { 0 },
@@ -99,6 +105,7 @@ pub fn rise(edit track: Track) -> Move? {
     Move {
       at,
       shift: gap,
+      is_partial: gap > track.options.max_round_trip,
       step: if is_same_step { Step { cause: :drift_change } } else { step_of(found) },
     }
   } else {
@@ -176,4 +183,27 @@ pub fn fall(track: Track, to: Size, end: Size, are_clocks_known: Bool) -> Move? 
   }
 
   Move { at, shift, step: step_of(if is_listed { found } else { none }), is_partial }
+}
+
+// Returns where the points come back up, if our last step was a brief dip that left a round trip of
+// less than no time. That needs no level to hold, so the floor goes back to where it was under any
+// queue.
+pub fn comeback(track: Track, to: Size) -> Move? {
+  taken = try track.now.taken
+  if not taken.is_certain or taken.is_matched or taken.shift >= 0 { return none }
+  (points, floor, window) = (track.direction.points, track.now.floor, track.options.window)
+  least = -i128(taken.shift) - track.resolution.band()
+  for at in max(track.now.at, taken.at + 1)..to {
+    if (i128(at) - taken.at) / 2 > window { break }
+    if points[at..].first_items(window).all(point => floor.height(point) >= least) {
+      return Move {
+        at,
+        shift: -i128(taken.shift),
+        step: Step { cause: :clock_jump },
+        ends_dip: true,
+      }
+    }
+  }
+
+  none
 }

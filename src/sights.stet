@@ -5,7 +5,8 @@ import ./clocks
 import ./course { Step }
 import ./crossings { Crossing, Place }
 import ./halves
-import ./line { Overflow, Wide }
+import ./line { Line, Overflow, Point, Wide }
+import ./lone
 import ./piece { Timer }
 import ./plateau { step_sides }
 import ./segment
@@ -14,6 +15,7 @@ import ./track { Track }
 // Both directions have been followed up to the crossing. Nothing moves unless it's a clock's step.
 pub fn cross(edit forward: Track, edit backward: Track, crossing: Crossing, number: Size)
     fails Overflow {
+  if ends_dip(forward, crossing.forward) or ends_dip(backward, crossing.backward) { return }
   ours = Sight.of(forward, crossing.forward, crossing.is_reset)
   theirs = Sight.of(backward, crossing.backward, crossing.is_reset)
   if ours is some(sight) and clarity(forward, ours) >= clarity(backward, theirs) {
@@ -21,6 +23,11 @@ pub fn cross(edit forward: Track, edit backward: Track, crossing: Crossing, numb
   } else if theirs is some(sight) {
     lead_across(edit backward, sight, edit forward, ours, crossing.is_certain, number)
   }
+}
+
+fn ends_dip(track: Track, found: Place?) -> Bool {
+  found is some(place)
+    and lone.comeback(track, min(place.at + 1, track.direction.points.size)) is not none
 }
 
 // What we show of a step.
@@ -58,8 +65,9 @@ fn Sight.of(track: Track, found: Place?, is_reset: Bool) -> Sight? fails Overflo
     track.options.max_round_trip,
   )
   on_new = track.resolution.count_on(after.floor, later)
-  was_on_floor = track.unmatched(place.at) is not none
-    or 2 * track.resolution.count_on(track.now.floor, earlier) > earlier.size
+  since = earlier.last_items(max(place.at.saturating_sub(track.now.taken?.at else 0), 1))
+  was_on_floor = track.unmatched(place.at)?.is_partial == false
+    or 2 * track.resolution.count_on(track.now.floor, since) > since.size
   Sight {
     place,
     shift,
@@ -88,8 +96,18 @@ fn hidden_half(track: Track, other: Track, sight: Sight, shift: Wide) -> Size? {
   // Something has fallen if the points go under the floor.
   after = points[early..].first_items(window + late - early)
   if after.is_empty() or not shift - band <= floor.clearance(after) < -band { return none }
-  under = early + try after.find_where(point => track.resolution.is_under(floor, point))
-  if track.is_sudden(min(under, late), shift, floor) { early } else { none }
+  var place = max(early, 1)
+  for at in place + 1..min(late + 1, points.size) {
+    if drop(floor, points, at) > drop(floor, points, place) { place = at }
+  }
+
+  if place < points.size and track.is_sudden(place, shift, floor) { place } else { none }
+}
+
+fn drop(floor: Line, points: [Point], at: Size) -> i128 {
+  require 0 < at < points.size
+
+  floor.height(points[at - 1]) - floor.height(points[at])
 }
 
 fn clarity(track: Track, seen: Sight?) -> (Bool, Bool, Size) {
@@ -119,8 +137,13 @@ fn lead_across(
   var (at, opposite) = (other?.place.at, -shift)
   if other is some(half) and half.is_clear {
     opposite = half.shift
-  } else if sight.is_clear and not is_certain {
-    at = hidden_half(theirs, ours, sight, opposite) else return
+  } else if sight.is_clear {
+    has_room = other is some(half)
+      and 8 * (half.least - opposite) >= -opposite.abs()
+      and 2 * (half.shift - opposite).abs() < opposite.abs()
+    at = hidden_half(theirs, ours, sight, opposite)
+      else if is_certain and has_room { at } else { none }
+    if at is none and not is_certain { return }
   }
 
   step = Step {
@@ -134,7 +157,7 @@ fn lead_across(
   }
 
   place = at else {
-    if is_new { theirs.note_unmatched(shift, is_certain) }
+    if is_new { ours.tell(edit theirs) }
     return
   }
 

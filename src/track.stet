@@ -141,6 +141,7 @@ pub fn Track.view(self, to: Size, other: Track) -> View {
     floor: @now.floor,
     proposed: @proposed(),
     resolution: @resolution,
+    limit: @direction.limit,
     usual_drift: @now.usual_drift,
     has_leapt: @now.taken is some(taken)
       and not taken.is_matched
@@ -212,10 +213,19 @@ pub fn Track.suspect(edit self, rise: F64) {
   if rise > 0.0 { @now.rises.add(rise, rise, true, @resolution) }
 }
 
-// The other direction has taken a step by itself. If that was a clock's, our half is still to show.
-pub fn Track.note_unmatched(edit self, shift: Wide, is_certain: Bool) {
-  @suspect(-F64(shift))
-  if is_certain or shift > 0 { @now.owed = Int.of(-shift) }
+// We've just taken a step by ourselves. It may be the rest of the other direction's last. If not,
+// and it was a clock's, that one's half is still to show.
+pub fn Track.tell(edit self, edit other: Track) fails Overflow {
+  taken = @now.taken else return
+  shift = i128(taken.shift)
+  if other.may_be_matched_by(shift) {
+    other.complete(-shift)
+    other.match_step()
+    @match_step()
+  } else {
+    other.suspect(-F64(shift))
+    if taken.is_certain or shift > 0 { other.now.owed = Int.of(-shift) }
+  }
 }
 
 // Our last step has turned out to be half of a clock's step of this size. If it was a fall out of a
@@ -330,6 +340,9 @@ fn Track.take(edit self, shift: Int, step: Step, is_partial: Bool) {
     is_partial,
   }
 
+  // The floor is out by this much if the wrong clock was taken for the one that jumped.
+  doubt = F64(drift_between(@now.floor.drift, 0, shift).abs())
+  if doubt > F64(@resolution.step) { @now.rises.add(doubt, doubt, false, @resolution) }
   (@done_to, @has_news, @now.owed) = (@now.at, true, none)
   @stretches.push(Stretch { from: @now.at, floor: @now.floor, step })
 }
@@ -376,7 +389,6 @@ pub fn Track.course(self, past: Past) -> Course {
   }
 }
 
-// Returns what to keep for the next batch, once this one's segments are listed.
 pub fn Track.past(self, before: Past, segments: [Segment]) -> Past {
   points = history.latest(@direction.points, @options)
   dropped = @direction.points.size - points.size

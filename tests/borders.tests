@@ -45,7 +45,9 @@ test "a reset on an idle path is listed once, at its own probe, wherever it come
   (at, size) = (each(300, 301, 303, 330, 356, 359), each(1, 7, 60))
   amount = each(-1, 1) * each(2, 128, 5000) * ms
   var series = Series.of(nothing, nothing, i => step(i, at, amount), nothing, count: 800)
-  series.run(size)
+  if size == 1 { series.run(to: 240) }
+  series.run(size, to: 420)
+  series.run()
   cause: Cause = :clock_reset(Size(Int(at % size != 0)))
   expect series.wrong() == ([], [])
   expect_entries(series.forward.changes(), [Entry { at, cause, shift: amount }])

@@ -96,7 +96,7 @@ test "if each direction keeps to a line, each has its own drift" {
 }
 
 // A bulk transfer's queue, which only ever builds gradually. It may never empty, and may be noisy.
-fn any_transfer(edit rng: random.Rng, count: Size) -> List<Int> {
+pub fn any_transfer(edit rng: random.Rng, count: Size) -> List<Int> {
   (depth, period) = (rng.between(4 * ms, 60 * ms), rng.between(16, 400))
   (base, phase) = (if rng.chance(0.5) { 0 } else { rng.below(20 * ms) }, rng.below(period))
   noise = if rng.chance(0.5) { 0 } else { rng.below(depth / 16) }

@@ -35,6 +35,12 @@ test "a queue that grows evenly and then stays is kept, however slowly it grows"
   series.expect_carried()
 }
 
+test "a queue that grows evenly and then stays is kept for an hour of one-minute batches" {
+  var series = Series.of(growing, nothing, nothing, nothing)
+  series.run()
+  series.expect_carried()
+}
+
 test "the idle direction gives the drift for both, even as the rate changes" {
   change = each(-2, 2) * us
   queue = each(standing, growing)
@@ -73,7 +79,13 @@ test "a series that begins in a queue takes the least queueing for the floor, un
 test "a clock's step moves a floor that a queue hides by the opposite of the idle one's shift" {
   (at, amount, size) =
     (each(1240, 1200, 1229, 1259), each(-1, 1) * each(128, 5000) * ms, each(7, 60))
-  var series = Series.of(standing, nothing, i => step(i, at, amount), nothing, count: 2000)
+  var series = Series.of(
+    standing,
+    nothing,
+    i => step(i, at, amount),
+    nothing,
+    count: if size == 60 { 3600 } else { 1500 },
+  )
   series.run(size)
   cause: Cause = :clock_reset(Size(Int(at % size != 0)))
   expect series.wrong() == ([], [])
@@ -171,4 +183,15 @@ test "a faster change of rate is followed if the queue's lowest points bear it o
   series.run()
   expect series.forward.steps() + series.backward.steps() == []
   expect (series.wrong(ms).0 + series.wrong(ms).1).all(i => 1800 < i < 2000)
+}
+
+test "a probe that arrives impossibly early is a dip, and the floors go on as before" {
+  (at, early, size) = (each(599, 600, 630), each(70, 2000, 1_000_000_000) * ms, each(1, 60))
+  (forward, backward) = each((nothing, nothing), (standing, nothing), (nothing, standing))
+  var series = Series.of(forward, backward, nothing, nothing, count: 700)
+  series.forward.probes.received[at] -= early
+  series.run(to: 540)
+  series.run(size)
+  expect series.wrong().0.all(i => i == at) and series.wrong().1 == []
+  expect series.forward.steps().size == 2 and series.backward.changes() == []
 }

@@ -45,7 +45,7 @@ test "a step is found when most probes are lost" {
 }
 
 // Times are drawn from every scale up to 2^bits, in runs that make windows, steps and ties.
-fn hostile(edit rng: random.Rng, bits: Int) -> (List<Int>, List<Int>) {
+pub fn hostile(edit rng: random.Rng, bits: Int) -> (List<Int>, List<Int>) {
   var sent = List<Int>(), received = List<Int>()
   for _ in 0..rng.below(8) {
     (start, offset) = (any_scale(edit rng, bits), any_scale(edit rng, bits))
@@ -61,7 +61,7 @@ fn hostile(edit rng: random.Rng, bits: Int) -> (List<Int>, List<Int>) {
   (sent, received)
 }
 
-fn echoed(sent: [Int], received: [Int]) -> (List<Int>, List<Int>) {
+pub fn echoed(sent: [Int], received: [Int]) -> (List<Int>, List<Int>) {
   (copy received, List.filled_by(sent.size, i => if received[i] == lost { lost } else { sent[i] }))
 }
 

@@ -1,8 +1,11 @@
 // When a series goes on, starts afresh or fails.
 
+import random
+import ./correct as inputs { echoed, hostile }
 import ./series { Series, nothing, standing }
 import /undrift { correct, correct_next, lost }
 import /src/options { Options }
+import /src/segment { Segment }
 import /src/traces { ms, second }
 
 test "an idle path's floors carry on, in batches of any size" {
@@ -43,4 +46,118 @@ test "a direction in which nothing has arrived yet begins with a start" {
   series.run()
   series.expect_carried()
   expect series.forward.entries.map(entry => entry.at) == [120, 180]
+}
+
+test "a damaged history is refused, and the good one then gives the usual answer" {
+  var series = Series.of(standing, nothing, nothing, nothing, count: 720)
+  series.run(to: 660)
+  good = copy series.history
+  (sent, forward) = series.forward.batch(720)
+  backward = series.backward.batch(720).1
+  var ours = copy forward, theirs = copy backward, changed = copy good
+  expect correct_next(
+    sent,
+    edit ours,
+    sent,
+    edit theirs,
+    good[..good.size - 1],
+  ) fails :damaged_history
+  for at in 0..good.size {
+    changed[at] +%= u8(1 + at % 255)
+    expect correct_next(sent, edit ours, sent, edit theirs, changed) fails :damaged_history
+    changed[at] = good[at]
+  }
+
+  expect ours == forward and theirs == backward
+  series.run()
+  series.expect_carried()
+}
+
+fn expect_heights(delays: [Int], sent: [Int], received: [Int], segments: [Segment]) {
+  expect segments.is_empty() == received.all(time => time == lost)
+  for segment in segments {
+    for i in segment.from..segment.to {
+      height = i128(received[i]) - sent[i] - segment.floor.at(sent[i])
+      expect if received[i] == lost { delays[i] == lost } else { 0 <= delays[i] == height }
+    }
+  }
+}
+
+test "any series is corrected or left alone, and only huge times overflow" {
+  var rng = random.new(each(0..400)), history = List<u8>()
+  bits = each(20, 58, 63)
+  options = Options {
+    min_step: [0, ms, Int.max_value()][rng.below(3)],
+    match_tolerance: [0, ms, Int.max_value()][rng.below(3)],
+    max_round_trip: [0, second, Int.max_value()][rng.below(3)],
+    window: [8, 8, 13, 32, Int.max_value()][rng.below(5)],
+    max_drift_ppm: [0, 1_000, 1_000_000][rng.below(3)],
+  }
+
+  for _ in 0..3 {
+    (forward_sent, forward) = hostile(edit rng, bits)
+    (backward_sent, backward) = if rng.chance(0.5) {
+      echoed(forward_sent, forward)
+    } else {
+      hostile(edit rng, bits)
+    }
+
+    var (i, j) = (0, 0)
+    while i < forward.size or j < backward.size {
+      (our_end, their_end) =
+        (min(i + rng.below(60), forward.size), min(j + rng.below(60), backward.size))
+      (our_sent, their_sent) = (forward_sent[i..our_end], backward_sent[j..their_end])
+      (our_times, their_times) = (forward[i..our_end], backward[j..their_end])
+      (i, j) = (our_end, their_end)
+      var ours = copy our_times, theirs = copy their_times
+      next = correct_next(
+        our_sent,
+        edit ours,
+        their_sent,
+        edit theirs,
+        history,
+        options,
+      ) catch problem {
+        expect problem is :overflow and bits == 63
+        expect ours == our_times and theirs == their_times
+        continue
+      }
+
+      expect_heights(ours, our_sent, our_times, next.report.forward)
+      expect_heights(theirs, their_sent, their_times, next.report.backward)
+      history = next.history
+    }
+  }
+}
+
+test "starting afresh gives exactly the answer for a batch by itself, whatever its times" {
+  var rng = random.new(each(0..500))
+  bits = each(20, 58, 63)
+  (forward_sent, forward) = hostile(edit rng, bits)
+  (backward_sent, backward) = if rng.chance(0.5) {
+    echoed(forward_sent, forward)
+  } else {
+    hostile(edit rng, bits)
+  }
+
+  options = Options { window: 8 }
+  var ours = copy forward
+  var theirs = copy backward
+  var our_want = copy forward
+  var their_want = copy backward
+  want = correct(forward_sent, edit our_want, backward_sent, edit their_want, options) catch _ {
+    expect correct_next(
+      forward_sent,
+      edit ours,
+      backward_sent,
+      edit theirs,
+      [],
+      options,
+    ) fails :overflow
+    return
+  }
+
+  expect correct_next(forward_sent, edit ours, backward_sent, edit theirs, [], options).report
+    == want
+  expect ours == our_want and theirs == their_want
 }
