@@ -96,8 +96,8 @@ fn follow_to(
   settled: (Size, Size),
 ) fails Overflow {
   while forward.now.at < forward_end or backward.now.at < backward_end {
-    var ours = forward_end.clamp(forward.now.at, forward.next_border())
-    var theirs = backward_end.clamp(backward.now.at, backward.next_border())
+    var ours = forward_end.clamp(forward.now.at, forward.next_stop())
+    var theirs = backward_end.clamp(backward.now.at, backward.next_stop())
     if ours < forward_end and (theirs >= backward_end or forward.direction.ranks[ours] <= theirs) {
       theirs = beside(forward.direction.ranks[ours], backward.now.at, theirs)
     } else if theirs < backward_end {
@@ -132,8 +132,13 @@ fn choose_floors(
 ) -> (Size, Size, Bool) fails Overflow {
   var (ours, theirs) = stretch
   (has_forward, has_backward) = (forward.now.at < ours, backward.now.at < theirs)
-  if has_forward { take_rise(edit forward, edit backward) }
-  if has_backward { take_rise(edit backward, edit forward) }
+  if has_forward {
+    (ours, theirs) = take_rise(edit forward, edit backward, (ours, theirs))
+  }
+
+  if has_backward {
+    (theirs, ours) = take_rise(edit backward, edit forward, (theirs, ours))
+  }
 
   var choice = choose(forward, ours, backward, theirs)
   if choice.is_led { set_floors(edit forward, edit backward, choice) }
@@ -175,11 +180,14 @@ fn set_floors(edit forward: Track, edit backward: Track, choice: Choice) {
 }
 
 // A floor that isn't known yet takes any step of the layout's.
-fn take_rise(edit ours: Track, edit theirs: Track) fails Overflow {
+fn take_rise(edit ours: Track, edit theirs: Track, stretch: (Size, Size)) -> (Size, Size)
+    fails Overflow {
   take_owed(edit ours, edit theirs)
-  if not ours.has_new_proposal() { return }
-  found = if ours.now.is_known { lone.rise(edit ours) } else { lone.listed(ours) }
-  if found is some(move) { take_move(edit ours, move, edit theirs) }
+  if not ours.is_due() { return stretch }
+  move =
+    (if ours.now.is_known { lone.rise(edit ours) } else { lone.listed(ours) }) else return stretch
+  if move.at > ours.now.at { ours.look_again_at(move.at) }
+  if move.at < stretch.0 { take_or_stop(edit ours, move, edit theirs, stretch) } else { stretch }
 }
 
 fn take_owed(edit ours: Track, edit theirs: Track) fails Overflow {

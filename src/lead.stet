@@ -54,10 +54,10 @@ pub fn choose(ours: View, theirs: View, options: Options) -> Choice fails Overfl
 
   is_led = best <= Int(Grounds.steep)
   if (Int(our_bid.grounds), our_bid.doubt) <= (Int(their_bid.grounds), their_bid.doubt) {
-    floors = (our_bid.floor, theirs.following(ours, our_bid.floor))
+    floors = (our_bid.floor, theirs.following(ours, our_bid.floor, options))
     Choice { floors, is_led, are_forced: (our_bid.is_forced(ours), false) }
   } else {
-    floors = (ours.following(theirs, their_bid.floor), their_bid.floor)
+    floors = (ours.following(theirs, their_bid.floor, options), their_bid.floor)
     Choice { floors, is_led, are_forced: (false, their_bid.is_forced(theirs)) }
   }
 }
@@ -161,7 +161,7 @@ fn are_quiet(ours: View, theirs: View) -> Bool fails Overflow {
 
 // Returns our floor, if the leader's moves to this line. We keep our own if it's level with the
 // mirrored one and hardly higher, or else small errors would add up as queueing.
-fn View.following(self, leader: View, line: Line) -> Line fails Overflow {
+fn View.following(self, leader: View, line: Line, options: Options) -> Line fails Overflow {
   // Our floor can't be timed by a clock that has been set far from it since our last point.
   if @points.is_empty() and leader.has_leapt { return @floor }
   floor = @mirrored(leader, line)
@@ -169,6 +169,7 @@ fn View.following(self, leader: View, line: Line) -> Line fails Overflow {
 
   slack = ppm / 10 + 2 * square(floor.drift)
   is_level = (i128(@proposed.drift) - floor.drift).abs() <= slack
+    and @points.size >= options.window
     and @gaps(floor).0.abs() <= @resolution.band()
     and 2 * @resolution.count_on(@proposed, @points) > @points.size
   if is_level { @proposed } else { floor }

@@ -62,61 +62,81 @@ fn step_of(found: Move?) -> Step {
   }
 }
 
-// Returns a rise at the next point, if the layout's floor is a level that holds, and that was
-// reached by a jump. Otherwise it's a queue that stands there.
-pub fn rise(edit track: Track) -> Move? {
-  (at, level, points) = (track.now.at, track.proposed(), copy track.rest())
-  first = try points.first()
-  gap = level.at(first.time) - track.now.floor.at(first.time)
-  if gap <= track.resolution.band() or not is_gentle(level, track.now.floor) { return none }
+// Returns a rise in the rest of the layout's segment, to a level that holds and was reached by a
+// jump.
+pub fn rise(edit track: Track) -> Move? fails Overflow {
+  listed_rise(track) else hidden_rise(edit track)
+}
 
-  found = listed(track)
-  held = hold_end(track, level, 1)
-  is_floor = held is not none
+// Returns how far the layout's floor is above the carried one, if it's clearly so, and about
+// parallel.
+fn proposed_gap(track: Track) -> i128? {
+  (first, level) = (try track.rest().first(), track.proposed())
+  gap = level.at(first.time) - track.now.floor.at(first.time)
+  if gap > track.resolution.band() and is_gentle(level, track.now.floor) { gap } else { none }
+}
+
+fn listed_rise(track: Track) -> Move? {
+  (found, gap, level, points) =
+    (try listed(track), try proposed_gap(track), track.proposed(), track.rest())
+  is_floor = hold_end(track, points, level, 1) is not none
     or (points.size / 2 >= track.options.window and lead.shows(level, points, track.resolution))
-  if is_floor and (found?.shift else 0) > 0 and is_reached_at_once(track, level, gap) {
-    return Move { at, shift: gap - standing_before(track, gap), step: step_of(found) }
+  if found.shift < 0 or not (is_floor and is_reached_at_once(track, level, gap)) { return none }
+  Move { at: found.at, shift: gap - standing_before(track, gap), step: step_of(found) }
+}
+
+// Returns a rise that the layout doesn't have, at the jump that accounts for it if that's still to
+// be passed. If none does, the level is a queue that stands there.
+fn hidden_rise(edit track: Track) -> Move? fails Overflow {
+  (at, floor, resolution) = (track.now.at, track.now.floor, track.resolution)
+  from =
+    (track.rest().find_last_where(point => floor.height(point) <= resolution.band()) else -1) + 1
+  points = track.rest()[from..]
+  if points.size < track.options.window { return none }
+  level = if from == 0 and proposed_gap(track) is not none {
+    track.proposed()
+  } else {
+    line.beneath(points, floor.drift)
   }
+
+  gap = level.at(points[0].time) - floor.at(points[0].time)
 
   // On a busy link no window holds, but a queue that keeps emptying leaves many points on its
   // floor.
   is_touched = points.size / convincing_windows >= track.options.window
-    and window_parts * points.count(point => level.height(point) <= track.resolution.steadiness)
+    and window_parts * points.count(point => level.height(point) <= resolution.steadiness)
       >= points.size
-  if held is none and not is_touched { return none }
+  held = hold_end(track, points, level, 1)
+    else if is_touched { track.options.window } else { return none }
+  is_lasting = is_touched or hold_end(track, points, level, convincing_windows) is not none
 
   var rises = copy track.now.rises
-  rises.pass(
-    track.direction.points,
-    at,
-    at + (held else track.options.window),
-    track.now.floor,
-    track.resolution,
-  )
-  is_plain = rises.explain(F64(gap), track.resolution) else {
-    track.note_standing(F64(gap))
+  rises.pass(track.direction.points, at, at + from, floor, resolution)
+  var since = at + from
+  for next in at + from..at + from + held {
+    rises.pass(track.direction.points, next, next + 1, floor, resolution)
+    if not rises.explain(F64(gap), is_lasting, resolution) { since = next + 1 }
+  }
+
+  if since == at + from + held {
+    if is_lasting { track.note_standing(F64(gap)) }
     return none
   }
 
-  // A queue that wanders makes jumps of every size, and can hold for a window by chance.
-  if is_plain or is_touched or hold_end(track, level, convincing_windows) is not none {
-    // A clock's step that queues hid both ways was only roughly measured.
-    is_same_step = track.now.taken is some(taken) and taken.is_partial and taken.is_matched
-    Move {
-      at,
-      shift: gap,
-      is_partial: gap > track.options.max_round_trip,
-      step: if is_same_step { Step { cause: :drift_change } } else { step_of(found) },
-    }
-  } else {
-    none
+  // A clock's step that queues hid both ways was only roughly measured.
+  is_same_step = track.now.taken is some(taken) and taken.is_partial and taken.is_matched
+  Move {
+    at: since,
+    shift: gap,
+    step: if is_same_step { Step { cause: :drift_change } } else { step_of(listed(track)) },
+    is_partial: gap > track.options.max_round_trip,
   }
 }
 
-// Returns where the rest of the layout's segment has first held at a level for this many windows.
-// In a window that holds, every part comes down to it.
-fn hold_end(track: Track, level: Line, windows: Size) -> Size? {
-  (points, part) = (track.rest(), track.options.window / window_parts)
+// Returns where the points have first held at a level for this many windows. In a window that
+// holds, every part comes down to it.
+fn hold_end(track: Track, points: [Point], level: Line, windows: Size) -> Size? {
+  part = track.options.window / window_parts
   var steady = 0
   for i in 0..points.size / part {
     is_low = level.clearance(points[i * part..(i + 1) * part]) <= track.resolution.steadiness
@@ -179,7 +199,10 @@ pub fn fall(track: Track, to: Size, end: Size, are_clocks_known: Bool) -> Move? 
 
   // The last step may have been measured by points that were queued.
   if track.now.taken is some(taken) and (is_partial or not is_listed) {
-    if taken.is_partial or i128(at) - taken.at <= track.options.window { return none }
+    if (taken.is_partial and i128(taken.shift).abs() >= resolution.step)
+        or i128(at) - taken.at <= track.options.window {
+      return none
+    }
   }
 
   Move { at, shift, step: step_of(if is_listed { found } else { none }), is_partial }

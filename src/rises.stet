@@ -29,10 +29,12 @@ pub data Rises {
   stood: F64? = none,
 }
 
-// Returns whether a jump that accounts for a level at this height is plain, if there is one.
-pub fn Rises.explain(self, height: F64, resolution: Resolution) -> Bool? {
-  if @stood is some(level) and (level - height).abs() <= F64(resolution.band()) { return none }
-  @ranges.filter(range => range.least <= height <= range.most).map(range => range.is_plain).max()
+// Returns whether a jump accounts for a level at this height. A queue that wanders makes jumps of
+// every size, and can hold for a window by chance, so unless the level lasts, the jump has to be
+// plain.
+pub fn Rises.explain(self, height: F64, is_lasting: Bool, resolution: Resolution) -> Bool {
+  if @stood is some(level) and (level - height).abs() <= F64(resolution.band()) { return false }
+  @ranges.any(range => range.least <= height <= range.most and (range.is_plain or is_lasting))
 }
 
 // Takes in the points from `from` up to `to`.
@@ -81,15 +83,20 @@ fn Rises.note_jump(edit self, points: [Point], at: Size, floor: Line, resolution
   }
 
   slope = max(max(before, next), 0.0)
-  jump = reached - @last
-  if jump <= F64(resolution.band()) or (2.0 * slope > rise and slope < 4.0 * rise) { return }
+  if 2.0 * slope > rise and slope < 4.0 * rise { return }
+
+  // A jump that's soon undone is a brief wait, unless it's undone by the queue's emptying.
+  (band, is_emptied) = (F64(resolution.band()), reached < @last - F64(resolution.step))
+  jump = if is_emptied { rise } else { reached - @last }
+  if jump <= band { return }
   is_plain = halves.plain_jump(points, at, floor) is not none
+  if is_emptied and not is_plain { return }
   doubt = jump / if is_plain { 8.0 } else { 2.0 }
   @add(jump - max(min(slope, jump / 2.0), doubt), jump + doubt, is_plain, resolution)
 
   // A level that's at least half due to a jump was reached at once.
   if 2.0 * @last <= reached {
-    @add(2.0 * @last, reached, is_plain or @last <= F64(resolution.band()), resolution)
+    @add(2.0 * @last, reached, is_plain or @last <= band, resolution)
   }
 }
 

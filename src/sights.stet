@@ -41,6 +41,9 @@ data Sight {
 
   // How many of the points beside it are on the layout's floors, which may be a queue's levels.
   on_floors: Size,
+
+  // How far above the carried floor the last few points before it were.
+  queued: i128,
   is_sudden: Bool,
 
   // How far a smooth queue jumps there.
@@ -74,6 +77,7 @@ fn Sight.of(track: Track, found: Place?, is_reset: Bool) -> Sight? fails Overflo
     step: Step { cause: after.cause, timed_by },
     is_clear: not track.now.is_known or (was_on_floor and 2 * on_new > later.size),
     on_floors: track.resolution.count_on(before.floor, earlier) + on_new,
+    queued: track.now.floor.clearance(earlier.last_items(step_sides)).abs(),
     is_sudden: track.is_sudden(place.at, shift, before.floor),
     jump: halves.plain_jump(track.direction.points, place.at, track.now.floor),
     least: track.now.floor.clearance(later),
@@ -110,9 +114,9 @@ fn drop(floor: Line, points: [Point], at: Size) -> i128 {
   floor.height(points[at - 1]) - floor.height(points[at])
 }
 
-fn clarity(track: Track, seen: Sight?) -> (Bool, Bool, Size) {
-  sight = seen else return (false, false, 0)
-  (sight.is_clear, track.is_before(sight.place.at), sight.on_floors)
+fn clarity(track: Track, seen: Sight?) -> (Bool, Bool, Size, i128) {
+  sight = seen else return (false, false, 0, i128.min_value())
+  (sight.is_clear, track.is_before(sight.place.at), sight.on_floors, -sight.queued)
 }
 
 // Moves both floors by what we show of a step, since ours is the clearer sight. Either half may
@@ -136,7 +140,8 @@ fn lead_across(
   // The layout may pair a small step with any turn of a queue.
   var (at, opposite) = (other?.place.at, -shift)
   if other is some(half) and half.is_clear {
-    opposite = half.shift
+    // A smaller mismatch is likelier a queue that's just beginning.
+    if (half.shift - opposite).abs() > theirs.resolution.step { opposite = half.shift }
   } else if sight.is_clear {
     has_room = other is some(half)
       and 8 * (half.least - opposite) >= -opposite.abs()

@@ -31,8 +31,8 @@ pub type Track {
   kept: Footing,
   stretches: List<Stretch>,
 
-  // Where this batch took it up.
-  start: Size,
+  // A rise is looked for here, as well as at the start of each of the layout's segments.
+  due_at: Size,
 
   // Any step that the layout has up to this point has been taken already.
   done_to: Int,
@@ -59,7 +59,7 @@ pub fn Track.new(
     now: past.footing,
     kept: past.footing,
     stretches: [Stretch { from: 0, floor: past.footing.floor, step: past.unlisted }],
-    start: past.footing.at,
+    due_at: past.footing.at,
     done_to: if past.footing.taken is some(taken) {
       found_again(direction, taken, past.footing.at, options)
     } else {
@@ -124,9 +124,16 @@ pub fn Track.border(self) -> Size? {
   if index > 0 and @direction.pieces[index].from == @now.at > @done_to { index } else { none }
 }
 
-// Returns whether the layout's floor for the next point is yet to be compared with the carried one.
-pub fn Track.has_new_proposal(self) -> Bool {
-  @segment() is some(index) and (@now.at == @start or @direction.pieces[index].from == @now.at)
+// Returns whether a rise is to be looked for from the next point on.
+pub fn Track.is_due(self) -> Bool {
+  @segment() is some(index) and (@now.at == @due_at or @direction.pieces[index].from == @now.at)
+}
+
+pub fn Track.look_again_at(edit self, at: Size) { @due_at = at }
+
+// Returns the furthest that a stretch from the next point can go.
+pub fn Track.next_stop(self) -> Size {
+  if @now.at < @due_at { min(@due_at, @next_border()) } else { @next_border() }
 }
 
 // Returns what shows from the next point up to `to`. A floor that isn't known tells nothing.
@@ -234,6 +241,8 @@ pub fn Track.complete(edit self, shift: Wide) fails Overflow {
   edit taken = @now.taken else return
   if taken.is_partial and shift < taken.shift < 0 {
     @now.floor = raised(@now.floor, shift - taken.shift)
+    height = @now.rises.last - F64(shift - taken.shift)
+    @now.rises = Rises { earlier: height, last: height }
     (taken.is_partial, @has_news) = (false, true)
   }
 }

@@ -1,7 +1,8 @@
 // Steps that come at or near the border between two batches of a series.
 
+import random
 import ./formulas { step }
-import ./series { Entry, Series, expect_entries, nothing, us }
+import ./series { Entry, Series, expect_entries, growing, nothing, standing, us }
 import /src/segment { Cause }
 import /src/traces { ms }
 
@@ -81,4 +82,34 @@ test "a step that's found while nothing arrives in its direction is listed when 
   expect_entries(series.backward.changes(), [
     Entry { at: 595, cause: :route_change, shift: -5 * ms },
   ])
+}
+
+test "a step is listed just once, though the two directions' batches end at different times" {
+  var rng = random.new(each(0..60))
+  (at, most, skew) = (rng.between(200, 800), [3, 20, 120][rng.below(3)], [1, 4, 60][rng.below(3)])
+  (is_reset, amount) =
+    (rng.chance(0.5), (rng.below(2) * 2 - 1) * [3, 5, 20, 128][rng.below(4)] * ms)
+  queue = [nothing, standing, growing][rng.below(3)]
+  (clock, route) = if is_reset {
+    (amount, 0)
+  } else {
+    (0, min(amount.abs(), 8 * ms) * amount.sign())
+  }
+
+  var series = Series.of(
+    nothing,
+    i => if i < 1000 { queue(i) } else { 0 },
+    i => step(i, at, clock),
+    i => step(i, at, route),
+    count: 1300,
+  )
+  var to = 120
+  series.run(to: to)
+  while to < 1300 {
+    to += 1 + rng.below(if (to - at).abs() < 100 { most } else { 100 })
+    _ = series.give(to + rng.below(skew), to + rng.below(skew))
+  }
+
+  expect series.forward.steps().size == 1 and series.backward.steps().size == Int(is_reset)
+  expect (series.wrong(20 * us).0 + series.wrong(20 * us).1).all(i => at - 2 <= i < at + 130)
 }

@@ -41,6 +41,15 @@ test "a queue that grows evenly and then stays is kept for an hour of one-minute
   series.expect_carried()
 }
 
+test "a queue is kept wherever the first batch ends" {
+  (first, queue, size) =
+    (each(1, 2, 31, 301, 305, 312, 345, 500, 700, 1000), each(standing, growing), each(9, 60))
+  var series = Series.of(queue, nothing, nothing, nothing, count: 1300)
+  series.run(first, to: first)
+  series.run(size)
+  series.expect_carried()
+}
+
 test "the idle direction gives the drift for both, even as the rate changes" {
   change = each(-2, 2) * us
   queue = each(standing, growing)
@@ -194,4 +203,20 @@ test "a probe that arrives impossibly early is a dip, and the floors go on as be
   series.run(size)
   expect series.wrong().0.all(i => i == at) and series.wrong().1 == []
   expect series.forward.steps().size == 2 and series.backward.changes() == []
+}
+
+test "a longer route under a queue is listed no sooner than it came, even just before the queue drops" {
+  at = each(1109, 1198, 1215)
+  var series = Series.of(
+    i => if i < 1500 { standing(i) } else { 0 },
+    nothing,
+    nothing,
+    i => step(i, at, 5 * ms),
+    count: 2000,
+  )
+  series.run(to: 900)
+  series.run(each(60, 1100))
+  [listed] = series.forward.changes() else panic("there isn't one change")
+  expect at <= listed.at <= 1560 and listed.cause is :route_change
+  expect series.wrong().0.all(i => at <= i < listed.at)
 }
