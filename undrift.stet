@@ -235,19 +235,53 @@ export fn correct_next(
   saved: [u8],
   options: Options = Options {},
 ) -> Continuation fails Problem {
+  spec sizes_agree =
+    forward_sent.size == forward_received.size and backward_sent.size == backward_received.size
+
+  claim (fails :sizes_differ) == not sizes_agree
+  claim if fails {
+    forward_received == old forward_received and backward_received == old backward_received
+  }
+
+  claim if succeeds {
+    rules.is_lost_or_not_negative(forward_received, old forward_received)
+  }
+
+  claim if succeeds {
+    rules.is_lost_or_not_negative(backward_received, old backward_received)
+  }
+
+  claim if succeeds {
+    rules.is_corrected_in_series(
+      forward_received,
+      forward_sent,
+      old forward_received,
+      result.report.forward,
+    )
+  }
+
+  claim if succeeds {
+    rules.is_corrected_in_series(
+      backward_received,
+      backward_sent,
+      old backward_received,
+      result.report.backward,
+    )
+  }
+
+  claim if succeeds { is_fitting(result.report, options) }
+
   if forward_sent.size != forward_received.size or backward_sent.size != backward_received.size {
     fail Problem.sizes_differ
   }
 
-  var history = History { options }
-  if not saved.is_empty() {
-    history = History.of(saved) else fail Problem.damaged_history
-  }
+  var before = History { options }
+  if not saved.is_empty() { before = History.of(saved) else fail Problem.damaged_history }
 
   // Everything that can fail comes before the first write.
   (report, next, forward_delays, backward_delays) = {
     (report, next) =
-      judge(forward_sent, forward_received, backward_sent, backward_received, history, options)
+      judge(forward_sent, forward_received, backward_sent, backward_received, before, options)
     forward_queueing = probes.queueing(forward_sent, forward_received, report.forward)
     backward_queueing = probes.queueing(backward_sent, backward_received, report.backward)
     (report, next.saved(), forward_queueing, backward_queueing)
@@ -260,6 +294,17 @@ export fn correct_next(
   Continuation { report, history: next }
 }
 
+// A reset's halves are both in the report, and match. No floor is steeper than the caller allows,
+// and only a direction's first segment is a start, or carries a floor on.
+spec fn is_fitting(report: Report, options: Options) -> Bool {
+  resets.are_paired(report.forward, report.backward, options.match_tolerance)
+    and resets.are_paired(report.backward, report.forward, options.match_tolerance)
+    and rules.drift_within(report.forward, options.max_drift_ppm)
+    and rules.drift_within(report.backward, options.max_drift_ppm)
+    and course.begin_once(report.forward)
+    and course.begin_once(report.backward)
+}
+
 // Returns the segments of a batch in a series, and the history after it.
 fn judge(
   forward_sent: [Int],
@@ -270,6 +315,15 @@ fn judge(
   options: Options,
 ) -> (Report, History) fails Overflow {
   require forward_sent.size == forward_received.size, backward_sent.size == backward_received.size
+  claim if succeeds {
+    rules.are_floors(result.0.forward, forward_sent, forward_received)
+  }
+
+  claim if succeeds {
+    rules.are_floors(result.0.backward, backward_sent, backward_received)
+  }
+
+  claim if succeeds { is_fitting(result.0, options) }
 
   forward_points = probes.arrived(forward_sent, forward_received)
   backward_points = probes.arrived(backward_sent, backward_received)
@@ -293,6 +347,10 @@ fn judge(
     theirs.course(history.backward).listing(backward_points, backward_sent.size, options),
     options,
   )
+  proof rules.floors_are_beneath(forward_sent, forward_received, forward_points, forward_segments)
+  proof rules.floors_are_beneath(
+    backward_sent, backward_received, backward_points, backward_segments,
+  )
   next = carry.history_after(history, ours, forward_segments, theirs, backward_segments)
   (Report { forward: forward_segments, backward: backward_segments }, next)
 }
@@ -306,11 +364,26 @@ fn judge_afresh(
   options: Options,
 ) -> (Report, History) fails Overflow {
   require forward_sent.size == forward_received.size, backward_sent.size == backward_received.size
+  claim if succeeds {
+    rules.are_floors(result.0.forward, forward_sent, forward_received)
+  }
+
+  claim if succeeds {
+    rules.are_floors(result.0.backward, backward_sent, backward_received)
+  }
+
+  claim if succeeds { is_fitting(result.0, options) }
 
   var (forward, backward) =
     direction.measure(forward_sent, forward_received, backward_sent, backward_received, options)
   reconcile(edit forward, edit backward, options)
   (forward_segments, backward_segments) = resets.marked(forward, backward, options)
+  proof rules.floors_are_beneath(forward_sent, forward_received, forward.points, forward_segments)
+  proof rules.floors_are_beneath(
+    backward_sent, backward_received, backward.points, backward_segments,
+  )
+  proof rules.drifts_are_limited(forward, forward_segments, options)
+  proof rules.drifts_are_limited(backward, backward_segments, options)
 
   // Times that are too wild to carry a floor through mustn't cost the batch its answer.
   empty = History { options }

@@ -24,6 +24,7 @@ pub fn follow(
   history: History,
 ) -> (Track, Track) fails Overflow {
   from forward, backward
+  proved require forward.faces(backward)
 
   // A few hundred points may all be congested, which would make the path seem noisy.
   step = max(max(forward.resolution.quiet_step, backward.resolution.quiet_step), history.least_step)

@@ -17,20 +17,64 @@ pub data Stretch { from: Size, floor: Line, step: Step? = none }
 // The floor of the last segment that was listed, and the send time of its last point.
 pub data Listed { floor: Line, time: Int }
 
-// A direction's stretches, in order. Those from 0 began before the batch, or with it.
-pub data Course { stretches: List<Stretch>, listed: Listed?, resolution: Resolution }
+// A direction's stretches, in order. Those from 0 began before the batch, or with it, and `floor`
+// is from before them all.
+pub data Course { floor: Line, stretches: List<Stretch>, listed: Listed?, resolution: Resolution }
+
+// A direction's segments, and the index of the one that begins at each crossing.
+pub data Listing { segments: List<Segment>, halves: Map<Size, Size> }
+
+// The segments cover the probes, if any arrived, and none of the points is under its floor.
+pub spec fn are_beneath(segments: [Segment], points: [Point], count: Int) -> Bool {
+  segment.cover(segments, count)
+    and (segments.size == 0) == (points.size == 0)
+    and every each in segments { each.is_beneath(points) }
+}
+
+// Only the first is a start or carries a floor on, and it then has no shift.
+pub spec fn begin_once(segments: [Segment]) -> Bool {
+  every i, each in segments {
+    if each.cause is :start | :continued { i == 0 and each.shift == 0 }
+  }
+}
+
+spec fn differ_only_by_resets(a: [Segment], b: [Segment]) -> Bool {
+  a.size == b.size and every i in 0..a.size {
+    a[i].from == b[i].from
+      and a[i].to == b[i].to
+      and a[i].floor == b[i].floor
+      and a[i].shift == b[i].shift
+      and (a[i].cause == b[i].cause or a[i].cause is :clock_reset(_))
+  }
+}
 
 // Returns both directions' segments, with each clock's step marked as a reset if it's listed in
 // both and its shifts match.
 pub fn paired(
-  take forward: Listing,
-  take backward: Listing,
+  forward: Listing,
+  backward: Listing,
   options: Options,
 ) -> (List<Segment>, List<Segment>) {
-  var ours = take forward.segments, theirs = take backward.segments
+  proved require resets.has_no_resets(forward.segments, 0),
+    resets.has_no_resets(backward.segments, 0)
+  claim differ_only_by_resets(result.0, forward.segments)
+  claim differ_only_by_resets(result.1, backward.segments)
+  claim resets.are_paired(result.0, result.1, options.match_tolerance)
+  claim resets.are_paired(result.1, result.0, options.match_tolerance)
+
+  var ours = forward.segments, theirs = backward.segments
   for crossing, i in forward.halves {
+    invariant differ_only_by_resets(ours, forward.segments)
+    invariant differ_only_by_resets(theirs, backward.segments)
+    invariant resets.are_paired(ours, theirs, options.match_tolerance)
+    invariant resets.are_paired(theirs, ours, options.match_tolerance)
+
     j = backward.halves.get(crossing) else continue
-    if resets.are_mirrored(ours[i], theirs[j], options) {
+    if ours.get(i) is some(our_half)
+        and theirs.get(j) is some(their_half)
+        and our_half.cause is not :clock_reset(_)
+        and their_half.cause is not :clock_reset(_)
+        and resets.are_mirrored(our_half, their_half, options) {
       (ours[i].cause, theirs[j].cause) = (:clock_reset(j), :clock_reset(i))
     }
   }
@@ -38,25 +82,47 @@ pub fn paired(
   (ours, theirs)
 }
 
-// A direction's segments, and the index of the one that begins at each crossing.
-pub data Listing { segments: List<Segment>, halves: Map<Size, Size> }
-
 // Returns segments that cover all `count` probes of a batch, of which these points arrived.
 pub fn Course.listing(self, points: [Point], count: Size, options: Options) -> Listing
     fails Overflow {
-  stretches = @distinct(points)
-  pieces = stretches.map(stretch => Piece { from: stretch.from, drift: stretch.floor.drift })
-  var segments = segment.of_pieces(points, count, pieces, @resolution, options.max_round_trip)
-  var before = @listed, halves = Map<Size, Size>()
+  proved require segment.are_in_order(points, count)
+  claim if succeeds { are_beneath(result.segments, points, count) }
+  claim if succeeds {
+    resets.has_no_resets(result.segments, 0) and begin_once(result.segments)
+  }
+
+  claim if succeeds {
+    every each in result.segments { each.floor.drift.abs() <= options.drift_limit() }
+  }
+
+  (stretches, limit) = (@distinct(points), options.drift_limit())
+  pieces =
+    stretches.map(each => Piece { from: each.from, drift: each.floor.drift.clamp(-limit, limit) })
+
+  // Each of these touches its lowest point, so a carried floor can only be lower.
+  highest = segment.of_pieces(points, count, pieces, @resolution, options.max_round_trip)
+  var segments = List<Segment>(), before = @listed, halves = Map<Size, Size>()
   for i, stretch in stretches {
-    edit segment = segments[i]
-    segment.floor.delay = narrow(min(segment.floor.delay, stretch.floor.at(segment.floor.time)))
-    if before is some(listed) {
-      (segment.cause, segment.shift) = @border(listed, segment.floor, stretch.step, i == 0, options)
+    invariant segments.size == i and (i == 0 or before is not none)
+    invariant resets.has_no_resets(segments, 0) and begin_once(segments)
+    invariant every k, each in segments {
+      each.from == highest[k].from
+        and each.to == highest[k].to
+        and each.floor.drift == highest[k].floor.drift
+        and each.is_beneath(points)
     }
 
+    touching = highest[i].floor
+    floor = Line { ..touching, delay: narrow(min(touching.delay, stretch.floor.at(touching.time))) }
+    (cause, shift) = if before is some(listed) {
+      @border(listed, floor, stretch.step, i == 0, options)
+    } else {
+      (Cause.start, 0)
+    }
+
+    segments.push(Segment { ..highest[i], floor, cause, shift })
     if stretch.step?.crossing is some(crossing) { halves[crossing] = i }
-    before = Listed { floor: segment.floor, time: points[end_of(pieces, i, points.size) - 1].time }
+    before = Listed { floor, time: points[end_of(pieces, i, points.size) - 1].time }
   }
 
   Listing { segments, halves }
@@ -64,28 +130,51 @@ pub fn Course.listing(self, points: [Point], count: Size, options: Options) -> L
 
 // Returns the stretches that have some of the points, less those that keep to the floor before.
 fn Course.distinct(self, points: [Point]) -> List<Stretch> {
-  var kept = List<Stretch>(), step: Step? = none
+  claim (result.size == 0) == (points.size == 0) and (result.size == 0 or result[0].from == 0)
+  claim go_up(result, points.size)
+
+  if points.is_empty() { return [] }
+  var kept: List<Stretch> = [Stretch { from: 0, floor: @floor }]
   for i, stretch in @stretches {
-    if step?.crossing is none or stretch.step?.crossing is not none {
-      step = stretch.step else step
-    }
+    invariant kept.size > 0 and kept[0].from == 0 and go_up(kept, points.size)
 
-    to = min(@stretches.get(i + 1)?.from else points.size, points.size)
-    if stretch.from >= to { continue }
-    if step is none
-        and kept.last() is some(last)
-        and [points[stretch.from], points[to - 1]].all(
-          point => (last.floor.height(point) - stretch.floor.height(point)).abs()
-            <= @resolution.steadiness
-        ) {
-      continue
-    }
+    if stretch.from >= points.size { break }
+    (last, to) =
+      (kept[kept.size - 1], min(@stretches.get(i + 1)?.from else points.size, points.size))
+    if stretch.from <= last.from {
+      step = if last.step?.crossing is none or stretch.step?.crossing is not none {
+        stretch.step
+      } else {
+        none
+      }
 
-    kept.push(Stretch { ..stretch, step })
-    step = none
+      kept[kept.size - 1] = Stretch {
+        from: last.from,
+        floor: stretch.floor,
+        step: step else last.step,
+      }
+    } else if stretch.step is not none
+        or (stretch.from < to
+          and not @keeps_to(last.floor, stretch.floor, points[stretch.from..to])) {
+      kept.push(stretch)
+    }
   }
 
   kept
+}
+
+spec fn go_up(stretches: [Stretch], count: Int) -> Bool {
+  every i in 0..stretches.size {
+    stretches[i].from < count and every j in 0..i { stretches[j].from < stretches[i].from }
+  }
+}
+
+fn Course.keeps_to(self, before: Line, floor: Line, points: [Point]) -> Bool {
+  require points.size > 0
+
+  [points[0], points[points.size - 1]].all(
+    point => (before.height(point) - floor.height(point)).abs() <= @resolution.steadiness
+  )
 }
 
 // Returns the cause and the shift with which a floor follows the one before. A step's shift is
@@ -98,6 +187,9 @@ fn Course.border(
   is_first: Bool,
   options: Options,
 ) -> (Cause, Int) fails Overflow {
+  claim if succeeds { result.0 is not :start | :clock_reset(_) }
+  claim if succeeds and result.0 is :continued { is_first and result.1 == 0 }
+
   shift = segment.jump(
     before.floor,
     before.time,

@@ -7,8 +7,9 @@ import ./options { Options, window_parts }
 import ./piece { Piece }
 import ./resets
 
-// A direction crossed a step at point `at`. Its layout's segment with this index begins there.
-pub data Place { at: Size, segment: Size }
+// A direction crossed a step at point `at`. Its layout's segment with this index begins there. If
+// it's a clock's, the other direction crossed it at one of its points from `early` to `late`.
+pub data Place { at: Size, segment: Size, early: Size = 0, late: Size = 0 }
 
 // `is_certain` says that the step is too large for a route, and `is_reset` that its shifts match.
 pub data Crossing { forward: Place?, backward: Place?, is_certain: Bool, is_reset: Bool }
@@ -37,8 +38,8 @@ pub fn of(forward: Direction, backward: Direction, options: Options) -> List<Cro
   var found = List<Crossing>(), ours = Set<Size>(), theirs = Set<Size>()
   for (i, j, is_reset) in pairs {
     crossing = Crossing {
-      forward: unused(forward, i, edit ours),
-      backward: unused(backward, j, edit theirs),
+      forward: unused(forward, i, backward, edit ours),
+      backward: unused(backward, j, forward, edit theirs),
       is_certain: our_large.has(i else 0) or their_large.has(j else 0),
       is_reset,
     }
@@ -51,28 +52,25 @@ pub fn of(forward: Direction, backward: Direction, options: Options) -> List<Cro
 }
 
 // Returns the place at which a segment begins, unless an earlier crossing has it.
-fn unused(direction: Direction, index: Size?, edit used: Set<Size>) -> Place? {
+fn unused(ours: Direction, index: Size?, theirs: Direction, edit used: Set<Size>) -> Place? {
+  proved require ours.faces(theirs)
+
   segment = try index
   if used.has(segment) { return none }
   used.add(segment)
-  Place { at: direction.pieces[segment].from, segment }
+  at = ours.pieces[segment].from
+  if theirs.points.is_empty() { return Place { at, segment } }
+  (_, early, late, _) = clocks.room_for_half(ours, segment, theirs)
+  Place { at, segment, early, late }
 }
 
 // Returns the earliest point at which each direction can have crossed, even if it lists no half.
 pub fn Crossing.ends(self, forward: Direction, backward: Direction) -> (Size, Size) {
-  (
-    earliest(forward, @forward, backward, @backward),
-    earliest(backward, @backward, forward, @forward),
-  )
+  (earliest(forward, @forward, @backward), earliest(backward, @backward, @forward))
 }
 
-fn earliest(ours: Direction, own: Place?, theirs: Direction, other: Place?) -> Size {
-  listed = own?.at else ours.points.size
-  if other is some(place) and ours.points.size > 0 {
-    return min(listed, clocks.room_for_half(theirs, place.segment, ours).1)
-  }
-
-  listed
+fn earliest(ours: Direction, own: Place?, other: Place?) -> Size {
+  min(own?.at else ours.points.size, other?.early else ours.points.size)
 }
 
 // A rise that's too near the end to be a floor may still be half of a clock's step. If its points

@@ -123,7 +123,7 @@ pub spec fn differ_only_by_resets(a: [Segment], b: [Segment]) -> Bool {
   }
 }
 
-spec fn has_no_resets(segments: [Segment], from: Int) -> Bool {
+pub spec fn has_no_resets(segments: [Segment], from: Int) -> Bool {
   every i, segment in segments { i < from or segment.cause is not :clock_reset(_) }
 }
 

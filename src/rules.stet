@@ -1,5 +1,5 @@
-// What `correct` claims of its results, in terms of the caller's own arrays, and the lemmas that
-// get there from what's known of each direction.
+// What the two calls claim of their results, in terms of the caller's own arrays, and the lemmas
+// that get there from what's known of each direction.
 
 import ./direction { Direction }
 import ./line { Point, unit_drift }
@@ -22,6 +22,24 @@ pub spec fn is_corrected(delays: [Int], sent: [Int], received: [Int], segments: 
       probes.are_heights(delays, sent, received, each)
         and any i in each.from..each.to { delays[i] == 0 }
     }
+}
+
+// In a series, a floor needn't have a probe on it. There are segments just if a probe arrived.
+pub spec fn is_corrected_in_series(
+  delays: [Int],
+  sent: [Int],
+  received: [Int],
+  segments: [Segment],
+) -> Bool {
+  segment.cover(segments, received.size)
+    and (segments.size == 0) == (every time in received { time == lost })
+    and every each in segments { probes.are_heights(delays, sent, received, each) }
+}
+
+pub spec fn are_floors(segments: [Segment], sent: [Int], received: [Int]) -> Bool {
+  segment.cover(segments, received.size)
+    and (segments.size == 0) == (every time in received { time == lost })
+    and probes.are_above_floors(sent, received, segments)
 }
 
 // No floor is steeper than the caller allows, so a faster rise is never removed as drift.
@@ -241,7 +259,7 @@ pub proof fn floors_are_beneath(
 ) {
   require probes.are_arrivals(points, sent, received), segment.cover(segments, received.size)
   require segments.size > 0 or points.size == 0
-  require every each in segments { each.rests_on_floor(points) }
+  require every each in segments { each.is_beneath(points) }
   claim probes.are_above_floors(sent, received, segments)
 
   prove every i in 0..received.size {

@@ -51,11 +51,16 @@ pub proof fn one_holds(segments: [Segment], count: Int, index: Int) {
   if index < last.from { one_holds(segments[..segments.size - 1], last.from, index) }
 }
 
-// None of the segment's points is under its floor, and one is on it.
-pub spec fn Segment.rests_on_floor(self, points: [Point]) -> Bool {
-  (every point in points {
+// None of the segment's points is under its floor.
+pub spec fn Segment.is_beneath(self, points: [Point]) -> Bool {
+  every point in points {
     if @holds(point.index) { @floor.height(point) >= 0 }
-  }) and any point in points { @holds(point.index) and @floor.height(point) == 0 }
+  }
+}
+
+// And one is on it.
+pub spec fn Segment.rests_on_floor(self, points: [Point]) -> Bool {
+  @is_beneath(points) and any point in points { @holds(point.index) and @floor.height(point) == 0 }
 }
 
 pub spec fn are_sound(segments: [Segment], points: [Point], count: Int) -> Bool {

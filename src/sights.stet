@@ -1,7 +1,6 @@
 // Moves both floors of a series at a clock's step, by what the direction with the clearer sight of
 // it shows. So a floor that a queue hides moves by the opposite of the idle direction's shift.
 
-import ./clocks
 import ./course { Step }
 import ./crossings { Crossing, Place }
 import ./halves
@@ -89,7 +88,7 @@ fn hidden_half(track: Track, other: Track, sight: Sight, shift: Wide) -> Size? {
   (points, floor, band) = (track.direction.points, track.now.floor, track.resolution.band())
   if points.is_empty() { return none }
   window = min(track.options.window, points.size)
-  (_, early, late, _) = clocks.room_for_half(other.direction, sight.place.segment, track.direction)
+  (early, late) = (sight.place.early, sight.place.late)
 
   // A point or two that are raised may just be queued.
   is_brief = sight.shift > 0 and other.direction.points.size - sight.place.at < step_sides

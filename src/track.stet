@@ -389,6 +389,7 @@ fn Track.passed(self, to: Size, may_sink: Bool) -> Footing fails Overflow {
 // Returns its course through the batch that followed the past.
 pub fn Track.course(self, past: Past) -> Course {
   Course {
+    floor: past.footing.floor,
     stretches: @stretches.map(each => Stretch {
       ..each,
       from: max(each.from - past.points.size, 0),
