@@ -120,3 +120,24 @@ README.md gives the cases in which the timings can't settle rules 7 to 18.
   be that large.
 - A difference between two times or two delays that doesn't fit in 64 bits may be reported as an
   overflow, even if the results would fit.
+
+### In a series
+- A floor is known once it has a window of probes, and the other direction's drift is its opposite. If the other has
+  no probes then, it has to show by itself. Until it's known, the probes so far are judged as one batch.
+- A batch is judged with each direction's last 12 windows of probes, and the last six of those are judged again.
+- A floor's drift may rise by 15 ppm with nothing to confirm it. A faster rise is queueing, unless the round trip stays
+  level, the other direction's lowest probes bear it out for four windows, or the other has been silent for an hour or
+  has no known floor.
+- A first segment is continued if its floor is within half a step of the last one listed. Any other move that isn't a
+  step is a drift change, whose shift is 0 if it's a step or more.
+- A rise that a queue hid is listed once the queue has gone and the new level holds, if the delays once jumped by that
+  much. A level that no jump accounts for stays as queueing.
+- A fall that a queue reveals in stages is listed once, at the size that first showed. The rest of it, and one that's
+  revealed gradually, are drift changes.
+- A step that one direction takes alone is a clock jump if it falls by over `MaxRoundTrip`, or if the round trip is less
+  than no time on one side of it.
+- A step that's found while nothing arrives in its direction is listed when something does.
+- The smallest step that a coarse clock called for is kept for the rest of the series.
+- A history that holds no probes starts afresh. So does the batch after a first one whose times were too wild to carry.
+- A history that's cut to no bytes at all is an empty one, and isn't refused.
+- With any error, `CorrectNext` returns the history that it was given.

@@ -66,6 +66,7 @@ changed. A million probes each way take 0.5 to 3 s, and about 170 MB. Random tim
 | Cause | Meaning |
 |-|-|
 | `Start` | It's the direction's first segment |
+| `Continued` | It's first in a later batch of a series, and carries on the floor before it. Its shift is 0 |
 | `DriftChange` | The floor bent, or moved by less than a step |
 | `ClockReset` | Both directions stepped at one moment, by matching amounts in opposite senses. `Mirror` names the other's segment |
 | `ClockJump` | The step is too large for a route, but the two shifts don't match. It names no mirror |
@@ -100,6 +101,49 @@ Some hosts and paths need other options:
 - **A clock that's slewed fast,** as chrony can. Raise `MaxDriftPPM` above its rate, or seconds of slew
   may be reported as queueing.
 
+## Correct a series
+
+`Correct` starts from nothing, so it takes a queue that stands through a batch for the floor. `CorrectNext`
+also takes a *history*, and returns the next one, which carries the floors on. A daemon keeps one for each path:
+
+```go
+func watch(file string, batches <-chan [2]undrift.Probes) {
+	history, _ := os.ReadFile(file) // With no file it's empty, which starts a series.
+	options := undrift.DefaultOptions()
+	for batch := range batches {
+		report, next, err := undrift.CorrectNext(batch[0], batch[1], history, options)
+		if errors.Is(err, undrift.ErrDamagedHistory) {
+			log.Print("starting afresh: ", err)
+			report, next, err = undrift.CorrectNext(batch[0], batch[1], nil, options)
+		}
+		if err != nil {
+			log.Print("skipping a batch: ", err) // Nothing has changed, so the history is still good.
+			continue
+		}
+		publish(batch, report)
+		history = next
+		if err := os.WriteFile(file, history, 0o600); err != nil {
+			log.Print(err)
+		}
+	}
+}
+```
+
+A history is plain bytes, with a checksum. It holds each direction's last 12 windows of probes, so with the
+default options it's under 20 kB. A batch may have any number of probes, or none, and its segments count from its
+own first probe. A million each way take 1 to 3 s, and about 270 MB. Random times take 20 s and 600 MB.
+
+- **A queue that began earlier is measured from the floor before it,** which needn't touch any probe of the batch.
+  An idle direction gives the drift for both, and the size of a clock's step. If queues hide both floors, they go on
+  at their last drifts.
+- **A step is listed once,** by the first batch that can tell it from queueing. If it came earlier, it begins that
+  batch's first segment. Delays that were returned are never revised.
+- **A reset's halves are in one report.** Otherwise each is a route change or a clock jump.
+- **A direction in which nothing arrived** has no segments, and keeps its floor.
+- **A series starts afresh,** with exactly `Correct`'s answer, if the history is empty or was made with other options.
+  It also does if either direction's first probe to arrive is, by both of its times, over an hour after that
+  direction's last, or over `MaxRoundTrip` before it.
+
 ## How it works
 
 1. The best line beneath some delays is an edge of their lower convex hull (src/line.stet).
@@ -126,9 +170,19 @@ Some hosts and paths need other options:
    The busy one then has a segment only at a clock's step (src/halves.stet), or at a sudden step to a level
    that holds (src/busy.stet).
 
+In a series, all of that is done to the history's probes and the batch's together (src/history.stet), and its
+floors and steps are only proposals:
+
+10. Both carried floors are followed through the proposed segments (src/carry.stet, src/track.stet). A direction
+    that shows its floor leads, and the other mirrors it (src/lead.stet).
+11. At a clock's step, both move by what the clearer direction shows (src/crossings.stet, src/sights.stet).
+12. Any other step is measured from the carried floor (src/lone.stet). A jump in a queue is remembered, in case
+    the queue empties to that height (src/rises.stet).
+13. The floors that were followed become the batch's segments (src/course.stet).
+
 ## Limits
 
-Timings alone can't settle everything. Give it a few hundred probes or more at a time. All of the rates
+Timings alone can't settle everything. Give `Correct` a few hundred probes or more at a time. All of the rates
 here are from simulated hosts.
 
 ### If just one direction is idle
@@ -210,6 +264,31 @@ new steady level is a route change, and a rise that lasts less than a window is 
 - On a busy link, opposite route changes of one size can pass for a reset if they're no larger than the
   queue's own jumps. At 80% load and 42 s apart, that's 1 pair in 10 for 3 ms, and 1 in 100 for 10 ms.
 
+### In a series
+
+A series' first batch has all of the limits above, and later ones have those that don't come from a batch's being
+short. A series also has these:
+
+- **A floor is only carried once it's known.** That takes a window of probes, and a drift that the other direction
+  bears out. Until then, the probes so far are judged as one batch. So a series that begins in a queue takes the least
+  queueing for the floor, and lower probes may be listed as a route change.
+- **A rise takes a window to tell,** unless the other direction shows it as a clock's. Up to a window of probes can
+  therefore be returned with a route change in their delays. About 1 reset in 100 has its halves in different reports.
+- **A longer route under a queue stays in the delays until the queue has gone.** About 1 in 100 is never found, or 1 in 50
+  on a link that's 80% busy, and then stays as queueing until the series starts afresh. A shorter route that a queue reveals
+  bit by bit may be listed as drift changes. In all, 1 in 8 route changes under a transfer isn't listed as a step.
+- **A small reset under a queue** is left unpaired about 1 time in 10, or 1 in 4 in rough congestion, and 1 time in 14 it
+  leaves some delays wrong for a while. A route change in the idle direction passes for such a reset up to 1 time in 50.
+- With transfers that start and stop opposite an idle direction, up to 1 series in 300 has a false route change.
+- **Under a queue, an idle floor that steepens by over 15 ppm may be a queue too.** It's only followed if the busy
+  direction's lowest probes bear it out for four windows. So a slew or a sharp change of rate may show as queueing until
+  the queue empties, and 1 in 50 for longer. With no queue, about 1 slew in 50 gets a false step if the gaps are random.
+- **While queues hide both floors, the clocks aren't followed.** Any change in their rate is in the delays until a floor
+  shows, and a large step can be out by the least queueing. So can one that comes while the idle direction's probes are lost.
+- **A hidden floor slowly goes astray,** by up to the square of the drift, since each clock times its own probes. That's
+  0.1 ms a day at 35 ppm, and 3.5 ms at 200 ppm, for as long as the queue never empties.
+- A coarse clock's first tick is listed as a step about 1 time in 30, since its rounding hasn't shown yet.
+
 ## What's proved
 
 For every input to the Stet function that `Correct` calls, with its options in range (undrift.stet and
@@ -242,6 +321,20 @@ src/rules.stet):
 These hold of the segments that are listed. They'd hold too if a real step were reported as queueing, or
 a queue as steps, so finding the right segments is only tested.
 
+For every input to the function that `CorrectNext` calls, with any bytes at all for its history:
+
+- It fails for arrays of different sizes. A call that fails, for any reason, changes no array, and none can write to the
+  history that it's given.
+- A corrected delay is never negative. A lost probe stays lost, and no other becomes lost.
+- If any probe arrived, a direction's segments cover all of its probes, in order, and otherwise there are none. Only
+  the first can be a start or continued, and its shift is then 0.
+- A corrected delay is exactly the probe's delay less its segment's line, and no line is steeper than `MaxDriftPPM`.
+- Each clock reset names a segment of the other direction, in the same report, that names it back. Their shifts have
+  opposite signs, and their sizes match within the tolerance.
+
+These would hold too of a floor that's far too low, or of a call that refused every history. That the right floors are
+carried is only tested.
+
 ## What's only tested
 
 - That the lines are the best fit, that steps are found in the right places, that real resets are
@@ -257,6 +350,10 @@ a queue as steps, so finding the right segments is only tested.
   that a real route change isn't called a clock jump.
 - That times before 0 or a higher drift limit don't overflow either. Random times within about nine
   years of the clocks' zero are all accepted, with any options.
+- Of a series: that a queue is kept however the series is cut, that each step is listed once with its true shift, that
+  starting afresh gives `Correct`'s answer, and that a history stays small. That a good history is accepted and a damaged
+  one refused, though the checksum would let 1 in 4 billion random corruptions by. That `CorrectNext` ends and doesn't
+  panic, and that times within about nine years of the clocks' zero don't overflow.
 - The Go package: that it passes on every option, field, cause and error, calls at the same time, and a
   million probes each way.
 
