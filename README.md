@@ -323,6 +323,7 @@ a queue as steps, so finding the right segments is only tested.
 
 For every input to the function that `CorrectNext` calls, with any bytes at all for its history:
 
+- The call ends, and never panics, with the same exceptions.
 - It fails for arrays of different sizes. A call that fails, for any reason, changes no array, and none can write to the
   history that it's given.
 - A corrected delay is never negative. A lost probe stays lost, and no other becomes lost.
@@ -352,8 +353,8 @@ carried is only tested.
   years of the clocks' zero are all accepted, with any options.
 - Of a series: that a queue is kept however the series is cut, that each step is listed once with its true shift, that
   starting afresh gives `Correct`'s answer, and that a history stays small. That a good history is accepted and a damaged
-  one refused, though the checksum would let 1 in 4 billion random corruptions by. That `CorrectNext` ends and doesn't
-  panic, and that times within about nine years of the clocks' zero don't overflow.
+  one refused, though the checksum would let 1 in 4 billion random corruptions by. That times within about nine years of the
+  clocks' zero don't overflow.
 - The Go package: that it passes on every option, field, cause and error, calls at the same time, and a
   million probes each way.
 

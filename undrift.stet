@@ -238,6 +238,8 @@ export fn correct_next(
   spec sizes_agree =
     forward_sent.size == forward_received.size and backward_sent.size == backward_received.size
 
+  claim never panics
+  claim terminates
   claim (fails :sizes_differ) == not sizes_agree
   claim if fails {
     forward_received == old forward_received and backward_received == old backward_received

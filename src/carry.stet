@@ -24,6 +24,7 @@ pub fn follow(
   history: History,
 ) -> (Track, Track) fails Overflow {
   from forward, backward
+  require not raised.0 or forward.segments.size > 1, not raised.1 or backward.segments.size > 1
   proved require forward.faces(backward)
 
   // A few hundred points may all be congested, which would make the path seem noisy.
@@ -34,6 +35,8 @@ pub fn follow(
   settled =
     (settled_to(forward, backward, history.options), settled_to(backward, forward, history.options))
   for number, crossing in crossings.of(forward, backward, history.options) {
+    invariant ours.direction == forward and theirs.direction == backward
+
     cross(edit ours, edit theirs, crossing, number, settled)
   }
 
@@ -65,6 +68,9 @@ fn cross(
   number: Size,
   settled: (Size, Size),
 ) fails Overflow {
+  proved require forward.faces(backward), crossing.is_of(forward.direction, backward.direction)
+  claim forward.direction == old forward.direction, backward.direction == old backward.direction
+
   (our_end, their_end) = crossing.ends(forward.direction, backward.direction)
   if not (is_before(forward, crossing.forward)
       or is_before(backward, crossing.backward)
@@ -96,7 +102,19 @@ fn follow_to(
   backward_end: Size,
   settled: (Size, Size),
 ) fails Overflow {
+  require forward_end <= forward.direction.points.size,
+    backward_end <= backward.direction.points.size
+  proved require forward.faces(backward)
+  claim forward.direction == old forward.direction, backward.direction == old backward.direction
+
   while forward.now.at < forward_end or backward.now.at < backward_end {
+    invariant forward.direction == old forward.direction
+      and backward.direction == old backward.direction
+    decreases forward.direction.points.size
+      - forward.now.at
+      + backward.direction.points.size
+      - backward.now.at
+
     var ours = forward_end.clamp(forward.now.at, forward.next_stop())
     var theirs = backward_end.clamp(backward.now.at, backward.next_stop())
     if ours < forward_end and (theirs >= backward_end or forward.direction.ranks[ours] <= theirs) {
@@ -123,6 +141,13 @@ fn follow_to(
   }
 }
 
+// A stretch takes at least one direction further, and neither of them back, or past its limit.
+spec fn goes_on(ours: Track, theirs: Track, stretch: (Size, Size), limits: (Size, Size)) -> Bool {
+  ours.now.at <= stretch.0 <= limits.0 <= ours.direction.points.size
+    and theirs.now.at <= stretch.1 <= limits.1 <= theirs.direction.points.size
+    and (ours.now.at < stretch.0 or theirs.now.at < stretch.1)
+}
+
 // Gives each direction its floor for a stretch, and returns where that ends. It's cut short by a
 // step.
 fn choose_floors(
@@ -131,6 +156,10 @@ fn choose_floors(
   stretch: (Size, Size),
   ends: (Size, Size),
 ) -> (Size, Size, Bool) fails Overflow {
+  proved require forward.faces(backward), goes_on(forward, backward, stretch, stretch)
+  claim forward.stands_as(old forward), backward.stands_as(old backward)
+  claim if succeeds { goes_on(forward, backward, (result.0, result.1), stretch) }
+
   var (ours, theirs) = stretch
   (has_forward, has_backward) = (forward.now.at < ours, backward.now.at < theirs)
   if has_forward {
@@ -172,6 +201,8 @@ fn choose_floors(
 }
 
 fn choose(forward: Track, ours: Size, backward: Track, theirs: Size) -> Choice fails Overflow {
+  proved require forward.faces(backward), goes_on(forward, backward, (ours, theirs), (ours, theirs))
+
   lead.choose(forward.view(ours, backward), backward.view(theirs, forward), forward.options)
 }
 
@@ -183,6 +214,10 @@ fn set_floors(edit forward: Track, edit backward: Track, choice: Choice) {
 // A floor that isn't known yet takes any step of the layout's.
 fn take_rise(edit ours: Track, edit theirs: Track, stretch: (Size, Size)) -> (Size, Size)
     fails Overflow {
+  proved require ours.faces(theirs), goes_on(ours, theirs, stretch, stretch)
+  claim ours.stands_as(old ours), theirs.stands_as(old theirs)
+  claim if succeeds { goes_on(ours, theirs, result, stretch) }
+
   take_owed(edit ours, edit theirs)
   if not ours.is_due() { return stretch }
   move =
@@ -192,6 +227,8 @@ fn take_rise(edit ours: Track, edit theirs: Track, stretch: (Size, Size)) -> (Si
 }
 
 fn take_owed(edit ours: Track, edit theirs: Track) fails Overflow {
+  claim ours.stands_as(old ours), theirs.stands_as(old theirs)
+
   if ours.now.is_known and lone.owed(ours, theirs) is some(move) {
     take_move(edit ours, move, edit theirs)
   }
@@ -204,6 +241,11 @@ fn take_or_stop(
   edit theirs: Track,
   stretch: (Size, Size),
 ) -> (Size, Size) fails Overflow {
+  require move.at < stretch.0, ours.now.at < stretch.0
+  proved require ours.faces(theirs), goes_on(ours, theirs, stretch, stretch)
+  claim ours.stands_as(old ours), theirs.stands_as(old theirs)
+  claim if succeeds { goes_on(ours, theirs, result, stretch) }
+
   var end = move.at
   if move.at <= ours.now.at {
     take_move(edit ours, move, edit theirs)
@@ -215,6 +257,11 @@ fn take_or_stop(
 
 // Takes a step that's ours alone, or is the late half of the other direction's last.
 fn take_move(edit ours: Track, move: Move, edit theirs: Track) fails Overflow {
+  claim ours.stands_as(old ours), theirs.stands_as(old theirs)
+  claim if succeeds and ours.now.at < ours.direction.points.size {
+    ours.now.taken?.at == ours.now.at
+  }
+
   shift = ours.jump_of(move.shift, move.step)
   is_half_of_jump = theirs.may_be_matched_by(shift) and theirs.now.taken?.is_certain == true
   var step = move.step

@@ -11,12 +11,25 @@ import ./resets
 // it's a clock's, the other direction crossed it at one of its points from `early` to `late`.
 pub data Place { at: Size, segment: Size, early: Size = 0, late: Size = 0 }
 
+pub spec fn is_in(found: Place?, ours: Direction, theirs: Direction) -> Bool {
+  if found is some(place) {
+    0 < place.segment < ours.segments.size
+      and place.at == ours.pieces[place.segment].from
+      and place.early <= place.late <= theirs.points.size
+  }
+}
+
 // `is_certain` says that the step is too large for a route, and `is_reset` that its shifts match.
 pub data Crossing { forward: Place?, backward: Place?, is_certain: Bool, is_reset: Bool }
+
+pub spec fn Crossing.is_of(self, forward: Direction, backward: Direction) -> Bool {
+  is_in(@forward, forward, backward) and is_in(@backward, backward, forward)
+}
 
 // Returns the steps in order.
 pub fn of(forward: Direction, backward: Direction, options: Options) -> List<Crossing> {
   proved require forward.faces(backward)
+  claim every crossing in result { crossing.is_of(forward, backward) }
 
   large = clocks.steps(forward, backward)
   (our_large, their_large) =
@@ -37,6 +50,8 @@ pub fn of(forward: Direction, backward: Direction, options: Options) -> List<Cro
 
   var found = List<Crossing>(), ours = Set<Size>(), theirs = Set<Size>()
   for (i, j, is_reset) in pairs {
+    invariant every each in found { each.is_of(forward, backward) }
+
     crossing = Crossing {
       forward: unused(forward, i, backward, edit ours),
       backward: unused(backward, j, forward, edit theirs),
@@ -47,16 +62,19 @@ pub fn of(forward: Direction, backward: Direction, options: Options) -> List<Cro
     if crossing.forward is not none or crossing.backward is not none { found.push(crossing) }
   }
 
-  found.sort_by(crossing => crossing.forward?.at else backward.ranks[crossing.backward?.at else 0])
+  found.sort_by(
+    crossing => crossing.forward?.at else backward.ranks.get(crossing.backward?.at else 0) else 0
+  )
   found
 }
 
 // Returns the place at which a segment begins, unless an earlier crossing has it.
 fn unused(ours: Direction, index: Size?, theirs: Direction, edit used: Set<Size>) -> Place? {
   proved require ours.faces(theirs)
+  claim is_in(result, ours, theirs)
 
   segment = try index
-  if used.has(segment) { return none }
+  if not 0 < segment < ours.segments.size or used.has(segment) { return none }
   used.add(segment)
   at = ours.pieces[segment].from
   if theirs.points.is_empty() { return Place { at, segment } }
@@ -78,6 +96,7 @@ fn earliest(ours: Direction, own: Place?, other: Place?) -> Size {
 // to confirm.
 pub fn propose_raised_end(edit direction: Direction, options: Options) -> Bool fails Overflow {
   claim direction.has_probes_of(old direction)
+  claim if succeeds and result { direction.segments.size > 1 }
 
   if direction.segments.is_empty() { return false }
   last = direction.segments.size - 1

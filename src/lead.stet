@@ -4,7 +4,7 @@
 // direction that shows its floor *leads*, and the other's floor mirrors it. If neither does, both
 // go on as they were.
 
-import ./line { Drift, DriftLimit, Line, Overflow, Point, drift_between, narrow, unit_drift }
+import ./line { Drift, DriftLimit, Line, Overflow, Point, Wide, drift_between, narrow, unit_drift }
 import ./options { Options }
 import ./plateau { Resolution, convincing_windows }
 
@@ -208,6 +208,6 @@ fn square(drift: Drift) -> i128 { i128(drift) * drift / unit_drift }
 
 fn opposite(line: Line) -> Line { Line { ..line, drift: -line.drift } }
 
-pub fn raised(line: Line, rise: i128) -> Line fails Overflow {
+pub fn raised(line: Line, rise: Wide) -> Line fails Overflow {
   Line { ..line, delay: narrow(line.delay + rise) }
 }

@@ -2,7 +2,7 @@
 
 import ./course { Step }
 import ./lead { is_gentle }
-import ./line { Line, Overflow, Point }
+import ./line { Line, Overflow, Point, Wide }
 import ./options { window_parts }
 import ./plateau { convincing_windows, step_sides }
 import ./queues { largest_jump }
@@ -11,7 +11,7 @@ import ./track { Track }
 // The floor moves by `shift` at point `at`. If it falls out of a queue, it may have further to go.
 pub data Move {
   at: Size,
-  shift: i128,
+  shift: Wide,
   step: Step,
   is_partial: Bool = false,
   ends_dip: Bool = false,
@@ -70,7 +70,7 @@ pub fn rise(edit track: Track) -> Move? fails Overflow {
 
 // Returns how far the layout's floor is above the carried one, if it's clearly so, and about
 // parallel.
-fn proposed_gap(track: Track) -> i128? {
+fn proposed_gap(track: Track) -> Wide? {
   (first, level) = (try track.rest().first(), track.proposed())
   gap = level.at(first.time) - track.now.floor.at(first.time)
   if gap > track.resolution.band() and is_gentle(level, track.now.floor) { gap } else { none }
@@ -161,7 +161,9 @@ fn is_reached_at_once(track: Track, level: Line, gap: i128) -> Bool {
 }
 
 // Returns the depth of any queue that was standing before a rise, since it's still there.
-fn standing_before(track: Track, gap: i128) -> i128 {
+fn standing_before(track: Track, gap: Wide) -> Wide {
+  claim result == 0 or 0 < result < gap
+
   index = track.border() else return 0
   (before, floor) = (
     track.direction.points_in(index - 1).last_items(track.options.window),
@@ -180,12 +182,15 @@ fn standing_before(track: Track, gap: i128) -> i128 {
 // If a queue empties to under its floor, that's only a step if the clocks are known not to have
 // moved.
 pub fn fall(track: Track, to: Size, end: Size, are_clocks_known: Bool) -> Move? {
+  require to <= track.direction.points.size
+  claim if result is some(move) { track.now.at <= move.at < to }
+
   (points, floor, resolution) = (track.direction.points, track.now.floor, track.resolution)
   if not track.now.is_known or to <= track.now.at { return none }
   under = track.now.at
     + try points[track.now.at..to].find_where(point => resolution.is_under(floor, point))
   gap = track.proposed().at(points[under].time) - floor.at(points[under].time)
-  shift = max(gap, floor.clearance(points[under..min(end, track.next_border())]))
+  shift = max(gap, floor.clearance(points[under..max(min(end, track.next_border()), to)]))
 
   // The layout may have seen a queue jump earlier.
   found = listed(track)
@@ -212,11 +217,16 @@ pub fn fall(track: Track, to: Size, end: Size, are_clocks_known: Bool) -> Move? 
 // less than no time. That needs no level to hold, so the floor goes back to where it was under any
 // queue.
 pub fn comeback(track: Track, to: Size) -> Move? {
+  require to <= track.direction.points.size
+  claim if result is some(move) {
+    track.now.at <= move.at < to and (track.now.taken?.at else 0) < move.at
+  }
+
   taken = try track.now.taken
   if not taken.is_certain or taken.is_matched or taken.shift >= 0 { return none }
   (points, floor, window) = (track.direction.points, track.now.floor, track.options.window)
   least = -i128(taken.shift) - track.resolution.band()
-  for at in max(track.now.at, taken.at + 1)..to {
+  for at in max(track.now.at, min(taken.at, to) + 1)..to {
     if (i128(at) - taken.at) / 2 > window { break }
     if points[at..].first_items(window).all(point => floor.height(point) >= least) {
       return Move {

@@ -14,6 +14,9 @@ import ./track { Track }
 // Both directions have been followed up to the crossing. Nothing moves unless it's a clock's step.
 pub fn cross(edit forward: Track, edit backward: Track, crossing: Crossing, number: Size)
     fails Overflow {
+  proved require crossing.is_of(forward.direction, backward.direction)
+  claim forward.direction == old forward.direction, backward.direction == old backward.direction
+
   if ends_dip(forward, crossing.forward) or ends_dip(backward, crossing.backward) { return }
   ours = Sight.of(forward, crossing.forward, crossing.is_reset)
   theirs = Sight.of(backward, crossing.backward, crossing.is_reset)
@@ -42,19 +45,26 @@ data Sight {
   on_floors: Size,
 
   // How far above the carried floor the last few points before it were.
-  queued: i128,
+  queued: Wide,
   is_sudden: Bool,
 
   // How far a smooth queue jumps there.
   jump: Wide?,
 
   // How far above the carried floor the lowest point is, in the window after it.
-  least: i128,
+  least: Wide,
 }
 
 // Returns what we show at a place. The layout's choice of a clock for the gap is only good in a
 // reset.
 fn Sight.of(track: Track, found: Place?, is_reset: Bool) -> Sight? fails Overflow {
+  proved require if found is some(place) {
+    0 < place.segment < track.direction.segments.size
+      and place.at == track.direction.pieces[place.segment].from
+  }
+
+  claim if succeeds { result?.place == found }
+
   place = try found
   (before, after) =
     (track.direction.segments[place.segment - 1], track.direction.segments[place.segment])
@@ -85,6 +95,8 @@ fn Sight.of(track: Track, found: Place?, is_reset: Bool) -> Sight? fails Overflo
 
 // Returns where our queue shows the opposite of the other direction's step, if it does.
 fn hidden_half(track: Track, other: Track, sight: Sight, shift: Wide) -> Size? {
+  require sight.place.early <= sight.place.late <= track.direction.points.size
+
   (points, floor, band) = (track.direction.points, track.now.floor, track.resolution.band())
   if points.is_empty() { return none }
   window = min(track.options.window, points.size)
@@ -128,6 +140,9 @@ fn lead_across(
   is_certain: Bool,
   number: Size,
 ) fails Overflow {
+  require sight.place.early <= sight.place.late <= theirs.direction.points.size
+  claim ours.direction == old ours.direction, theirs.direction == old theirs.direction
+
   var shift = clocks_shift(sight, other, is_certain) else return
   is_new = ours.is_before(sight.place.at)
   if not is_new {

@@ -40,6 +40,15 @@ pub type Track {
   // A step has been taken or settled, or the floor has become known, since `kept` was set.
   pub readonly has_news: Bool = false,
 }
+  claim @now.at <= @direction.points.size and @kept.at <= @direction.points.size
+  claim @lines.size <= @direction.segments.size and (@lines.size > 0 or @direction.points.size == 0)
+
+pub spec fn Track.faces(self, other: Track) -> Bool { @direction.faces(other.direction) }
+
+// It's at the same point of the same direction.
+pub spec fn Track.stands_as(self, before: Track) -> Bool {
+  @direction == before.direction and @now.at == before.now.at
+}
 
 pub fn Track.new(
   direction: Direction,
@@ -49,15 +58,18 @@ pub fn Track.new(
   options: Options,
 ) -> Track fails Overflow {
   from direction
+  require not has_raised_end or direction.segments.size > 1
+  claim if succeeds { result.direction == direction }
 
   sure = direction.segments.size - Int(has_raised_end)
+  footing = Footing { ..past.footing, at: min(past.footing.at, direction.points.size) }
   Track {
     direction,
     resolution,
     options,
     lines: List.filled_by(sure, i => best_line(direction, i, resolution, options)),
-    now: past.footing,
-    kept: past.footing,
+    now: footing,
+    kept: footing,
     stretches: [Stretch { from: 0, floor: past.footing.floor, step: past.unlisted }],
     due_at: past.footing.at,
     done_to: if past.footing.taken is some(taken) {
@@ -72,6 +84,8 @@ pub fn Track.new(
 // to a line of its own has that one.
 fn best_line(direction: Direction, index: Size, resolution: Resolution, options: Options) -> Line
     fails Overflow {
+  require index < direction.segments.size
+
   (points, floor) = (direction.points_in(index), direction.segments[index].floor)
   if points.size < options.window { return floor }
   own = line.fit(points, direction.limit)
@@ -99,12 +113,21 @@ fn found_again(direction: Direction, taken: Taken, settled: Size, options: Optio
 
 // Returns the point at which the layout next begins a segment, or else the end.
 pub fn Track.next_border(self) -> Size {
+  claim @now.at <= result <= @direction.points.size
+  claim if @now.at < @direction.points.size { @now.at < result }
+
   index = @segment() else return @now.at
   end_of(@direction.pieces[..@lines.size], index, @direction.points.size)
 }
 
 // Returns the index of the layout's segment for the next point, if there is one.
 fn Track.segment(self) -> Size? {
+  claim (result is none) == (@now.at == @direction.points.size)
+  claim if result is some(index) {
+    index < @lines.size
+      and @now.at < end_of(@direction.pieces[..@lines.size], index, @direction.points.size)
+  }
+
   if @now.at == @direction.points.size { return none }
   min(@direction.piece_at(@now.at), @lines.size - 1)
 }
@@ -139,6 +162,8 @@ pub fn Track.next_stop(self) -> Size {
 // Returns what shows from the next point up to `to`. A floor that isn't known tells nothing.
 pub fn Track.view(self, to: Size, other: Track) -> View {
   from self, other
+  require @now.at <= to <= @direction.points.size
+  proved require @faces(other)
 
   (from, points) = (@now.at, @direction.points)
   end = max(to, min(@next_border(), from + outlook_windows * min(@options.window, points.size)))
@@ -181,6 +206,8 @@ pub fn Track.set_floor(edit self, floor: Line) {
 
 // A forced floor is only a bound, until the other direction's shows in the points up to `to`.
 pub fn Track.set_bound(edit self, is_forced: Bool, other: Track, to: Size) {
+  require other.now.at <= to <= other.direction.points.size
+
   points = other.direction.points[other.now.at..to]
   @now.is_bound = is_forced
     or (@now.is_bound
@@ -190,6 +217,8 @@ pub fn Track.set_bound(edit self, is_forced: Bool, other: Track, to: Size) {
 // A step's size is settled once the floor after it has shown. That may still be a queue's level, so
 // a clock's step waits for its other half.
 pub fn Track.confirm(edit self, to: Size) {
+  require @now.at <= to <= @direction.points.size
+
   points = @direction.points[@now.at..to]
   if edit @now.taken is some(taken)
       and taken.is_partial
@@ -202,6 +231,8 @@ pub fn Track.confirm(edit self, to: Size) {
 // A floor becomes known once it has a window of points, and drifts as the other direction's says.
 // With no floor to compare it with, it has to show by itself.
 pub fn Track.learn(edit self, to: Size, opposite: Line?) {
+  require @now.at <= to <= @direction.points.size
+
   points = @direction.points[@now.at..to]
   if @now.is_known or points.size < @options.window { return }
   @now.is_known = if opposite is some(other) {
@@ -280,7 +311,9 @@ pub fn Track.match_step(edit self) {
 
 // Returns whether half of a shift comes within a few points, beside point `at`. The last few may be
 // the start of a slew, so there it takes a jump from one point to the next.
-pub fn Track.is_sudden(self, at: Size, shift: i128, floor: Line) -> Bool {
+pub fn Track.is_sudden(self, at: Size, shift: Wide, floor: Line) -> Bool {
+  require at <= @direction.points.size
+
   points = @direction.points
   (early, late) = (max(at - step_sides, 0), min(at + step_sides, points.size))
   jump = if shift > 0 {
@@ -299,7 +332,7 @@ pub fn Track.is_sudden(self, at: Size, shift: i128, floor: Line) -> Bool {
 
 // Returns the size of a step that raises the floor's line by this much at the next point. They
 // differ if the sender's clock jumped, since the line drifts through that time too.
-pub fn Track.jump_of(self, rise: i128, step: Step) -> Int fails Overflow {
+pub fn Track.jump_of(self, rise: Wide, step: Step) -> Int fails Overflow {
   next = @direction.points.get(@now.at) else return narrow(rise)
   last = @direction.points[max(@now.at - 1, 0)]
   after = Line {
@@ -312,7 +345,7 @@ pub fn Track.jump_of(self, rise: i128, step: Step) -> Int fails Overflow {
 }
 
 // Moves the floor to a level, by a step at the next point.
-pub fn Track.move_by(edit self, shift: i128, step: Step, is_partial: Bool) fails Overflow {
+pub fn Track.move_by(edit self, shift: Wide, step: Step, is_partial: Bool) fails Overflow {
   next = @direction.points.get(@now.at) else return
   jump = @jump_of(shift, step)
   @now.floor = raised(@now.floor, shift)
@@ -332,8 +365,11 @@ pub fn Track.after_step(self, shift: Wide, timed_by: Timer) -> Line fails Overfl
 }
 
 // Moves the floor by a step at point `at`, or at the next if that one has been passed.
-pub fn Track.step_by(edit self, at: Size, shift: i128, step: Step, is_partial: Bool)
+pub fn Track.step_by(edit self, at: Size, shift: Wide, step: Step, is_partial: Bool)
     fails Overflow {
+  require at <= @direction.points.size
+  claim @direction == old @direction
+
   if at > @now.at { @pass(at, may_sink: false) }
   @now.floor = @after_step(shift, step.timed_by)
   @take(narrow(shift), step, is_partial)
@@ -358,12 +394,18 @@ fn Track.take(edit self, shift: Int, step: Step, is_partial: Bool) {
 
 // Has the next batch take the floor up from about point `at`, but not after point `to`.
 pub fn Track.keep(edit self, at: Size, to: Size, may_sink: Bool) fails Overflow {
+  require @now.at <= to <= @direction.points.size
+
   @kept = @passed(at.clamp(@now.at, to), may_sink)
   @has_news = false
 }
 
 // Passes the points up to `to`.
 pub fn Track.pass(edit self, to: Size, may_sink: Bool) fails Overflow {
+  require @now.at <= to <= @direction.points.size
+  claim @direction == old @direction
+  claim if succeeds { @now.at == to }
+
   from = @now.at
   @now = @passed(to, may_sink)
   @stretches.push(Stretch { from, floor: @now.floor })
@@ -372,6 +414,9 @@ pub fn Track.pass(edit self, to: Size, may_sink: Bool) fails Overflow {
 // Returns the footing at point `to`. Lower points on the way may bring the floor down. A segment
 // that's listed passes beneath them either way.
 fn Track.passed(self, to: Size, may_sink: Bool) -> Footing fails Overflow {
+  require @now.at <= to <= @direction.points.size
+  claim if succeeds { result.at == to }
+
   points = @direction.points[@now.at..to]
   if points.is_empty() { return @now }
   floor = raised(@now.floor, min(@now.floor.clearance(points), 0))
