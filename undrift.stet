@@ -384,6 +384,8 @@ fn judge_afresh(
   proof rules.floors_are_beneath(
     backward_sent, backward_received, backward.points, backward_segments,
   )
+
+  // Marking the resets moves no floor, in either direction.
   proof rules.drifts_are_limited(forward, forward_segments, options)
   proof rules.drifts_are_limited(backward, backward_segments, options)
 

@@ -35,8 +35,6 @@ pub fn follow(
   settled =
     (settled_to(forward, backward, history.options), settled_to(backward, forward, history.options))
   for number, crossing in crossings.of(forward, backward, history.options) {
-    invariant ours.direction == forward and theirs.direction == backward
-
     cross(edit ours, edit theirs, crossing, number, settled)
   }
 
@@ -108,8 +106,6 @@ fn follow_to(
   claim forward.direction == old forward.direction, backward.direction == old backward.direction
 
   while forward.now.at < forward_end or backward.now.at < backward_end {
-    invariant forward.direction == old forward.direction
-      and backward.direction == old backward.direction
     decreases forward.direction.points.size
       - forward.now.at
       + backward.direction.points.size

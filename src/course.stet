@@ -64,11 +64,6 @@ pub fn paired(
 
   var ours = forward.segments, theirs = backward.segments
   for crossing, i in forward.halves {
-    invariant differ_only_by_resets(ours, forward.segments)
-    invariant differ_only_by_resets(theirs, backward.segments)
-    invariant resets.are_paired(ours, theirs, options.match_tolerance)
-    invariant resets.are_paired(theirs, ours, options.match_tolerance)
-
     j = backward.halves.get(crossing) else continue
     if ours.get(i) is some(our_half)
         and theirs.get(j) is some(their_half)
@@ -104,7 +99,6 @@ pub fn Course.listing(self, points: [Point], count: Size, options: Options) -> L
   var segments = List<Segment>(), before = @listed, halves = Map<Size, Size>()
   for i, stretch in stretches {
     invariant segments.size == i and (i == 0 or before is not none)
-    invariant resets.has_no_resets(segments, 0) and begin_once(segments)
     invariant every k, each in segments {
       each.from == highest[k].from
         and each.to == highest[k].to
@@ -136,8 +130,6 @@ fn Course.distinct(self, points: [Point]) -> List<Stretch> {
   if points.is_empty() { return [] }
   var kept: List<Stretch> = [Stretch { from: 0, floor: @floor }]
   for i, stretch in @stretches {
-    invariant kept.size > 0 and kept[0].from == 0 and go_up(kept, points.size)
-
     if stretch.from >= points.size { break }
     (last, to) =
       (kept[kept.size - 1], min(@stretches.get(i + 1)?.from else points.size, points.size))

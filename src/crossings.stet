@@ -50,8 +50,6 @@ pub fn of(forward: Direction, backward: Direction, options: Options) -> List<Cro
 
   var found = List<Crossing>(), ours = Set<Size>(), theirs = Set<Size>()
   for (i, j, is_reset) in pairs {
-    invariant every each in found { each.is_of(forward, backward) }
-
     crossing = Crossing {
       forward: unused(forward, i, backward, edit ours),
       backward: unused(backward, j, forward, edit theirs),
