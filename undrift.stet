@@ -199,6 +199,14 @@ export fn correct(
 
     forward_queueing = probes.queueing(forward_sent, forward_received, forward_segments)
     backward_queueing = probes.queueing(backward_sent, backward_received, backward_segments)
+
+    // Without these, the search for a probe on each floor is a long one.
+    proof rules.floors_are_touched(
+      forward_queueing, forward_sent, forward_received, forward.points, forward_segments,
+    )
+    proof rules.floors_are_touched(
+      backward_queueing, backward_sent, backward_received, backward.points, backward_segments,
+    )
     proof rules.clear_resets_are_together(
       forward_segments, forward_sent, forward_received, forward_queueing, forward,
       backward_segments, backward_sent, backward_received, backward_queueing, backward, options,

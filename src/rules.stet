@@ -268,3 +268,17 @@ pub proof fn floors_are_beneath(
     if received[i] != lost { segment.one_holds(segments, received.size, i) }
   }
 }
+
+pub proof fn floors_are_touched(
+  delays: [Int],
+  sent: [Int],
+  received: [Int],
+  points: [Point],
+  segments: [Segment],
+) {
+  require probes.are_arrivals(points, sent, received), segment.cover(segments, received.size)
+  require segments.size > 0 or points.size == 0
+  require every each in segments { each.rests_on_floor(points) }
+  require every each in segments { probes.are_heights(delays, sent, received, each) }
+  claim is_corrected(delays, sent, received, segments)
+}
