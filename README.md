@@ -321,9 +321,9 @@ src/rules.stet):
 These hold of the segments that are listed. They'd hold too if a real step were reported as queueing, or
 a queue as steps, so finding the right segments is only tested.
 
-For every input to the function that `CorrectNext` calls, with any bytes at all for its history:
+For every input to the function that `CorrectNext` calls, with its options in range, and any bytes for its history:
 
-- The call ends, and never panics, with the same exceptions.
+- The call ends, and never panics. Again, that doesn't cover memory or time.
 - It fails for arrays of different sizes. A call that fails, for any reason, changes no array, and none can write to the
   history that it's given.
 - A corrected delay is never negative. A lost probe stays lost, and no other becomes lost.
