@@ -1,7 +1,8 @@
 # Notes
 
 ## Open questions
-None.
+- Should a history from before batches could overlap allow repeats? It "works as it does today", and doesn't hold the
+  delays that rule 18 needs, so its probes are never taken for repeats. A batch that overlaps it starts afresh, once.
 
 ## Rules that must always hold
 1. A corrected delay is a whole number of nanoseconds, and is never negative.
@@ -39,13 +40,19 @@ None.
 17. In a series, a queue that builds gradually from a known floor is kept for as long as the other direction
     stays idle, however the series is cut into batches. If queues hide both floors, they go on at their last
     drifts.
-18. A series never lists one step twice in a direction, and never revises a delay that it returned.
+18. A series never lists one step twice in a direction, and never revises a delay that it returned. So while it
+    carries on, a repeat gets exactly the delay that it got before.
 19. Rules 1, 2, 4, 5 and 6 hold whatever the history. One that's cut short or damaged is refused, and no call
     alters the one that it's given.
 20. With the default options, a history is at most 100 kB.
 21. Starting afresh gives exactly the answer for a batch by itself. It happens if the history is empty or was
-    made with other options, or if either direction's first probe to arrive is, by both of its times, over an
-    hour after that direction's last, or over `MaxRoundTrip` before it.
+    made with other options, or if either direction's first new probe to arrive is, by both of its times, over an
+    hour after that direction's last, or over `MaxRoundTrip` before it. The whole batch is then corrected, repeats
+    and all.
+22. A direction's repeats are the longest run of a batch's first probes to arrive that have the same two times, in
+    order, as the last to arrive in the series, up to 12 windows of them. Its other probes are new.
+23. While a series carries on, repeats make no difference to the delays or the steps of the new probes. A series that
+    has none is corrected as if batches couldn't overlap.
 
 README.md gives the cases in which the timings can't settle rules 7 to 18.
 
@@ -128,8 +135,13 @@ README.md gives the cases in which the timings can't settle rules 7 to 18.
 - A floor's drift may rise by 15 ppm with nothing to confirm it. A faster rise is queueing, unless the round trip stays
   level, the other direction's lowest probes bear it out for four windows, or the other has been silent for an hour or
   has no known floor.
-- A first segment is continued if its floor is within half a step of the last one listed. Any other move that isn't a
-  step is a drift change, whose shift is 0 if it's a step or more.
+- A first segment is continued if it holds repeats, or its floor is within half a step of the last one listed. Any other
+  move that isn't a step is a drift change, whose shift is 0 if it's a step or more.
+- A segment's `Time` is that of its first probe to arrive, even among repeats. Where a line that's rounded from there would
+  change a repeat's delay by a nanosecond, a drift change begins at that repeat.
+- The new probes are judged as if the batch began just after its last repeat. Lost probes between that one and the first
+  new one to arrive are listed in the segment before.
+- A batch of nothing but repeats leaves the history that an empty batch would.
 - A rise that a queue hid is listed once the queue has gone and the new level holds, if the delays once jumped by that
   much. A level that no jump accounts for stays as queueing.
 - A fall that a queue reveals in stages is listed once, at the size that first showed. The rest of it, and one that's
