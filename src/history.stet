@@ -43,6 +43,9 @@ pub data Footing {
   owed: Int? = none,
 }
 
+// The floor that the returned delays were measured from, from point `from` on.
+pub data Baseline { from: Size, floor: Line }
+
 // What's kept of one direction. A point's index is its place in `points`.
 pub data Past {
   points: List<Point> = [],
@@ -51,6 +54,9 @@ pub data Past {
   // The floor of the last segment that was listed, and a step that has been found since.
   floor: Line? = none,
   unlisted: Step? = none,
+
+  // These are in order. A history from before batches could overlap has none for its points.
+  baselines: List<Baseline> = [],
 } where footing.at <= points.size
 
 pub fn Past.listed(self) -> Listed? {
@@ -108,6 +114,12 @@ fn Past.leads_to(self, points: [Point], options: Options) -> Bool {
 // Returns whether a point is over an hour after the other direction's last, by both clocks.
 pub fn is_long_after(point: Point, opposite: Point) -> Bool {
   min(point.time - opposite.arrival(), point.arrival() - opposite.time) > hour
+}
+
+// Returns the baselines of the points that are left once the first few are dropped.
+pub fn latest_baselines(baselines: [Baseline], dropped: Size) -> List<Baseline> {
+  first = baselines.find_last_where(each => each.from <= dropped) else 0
+  baselines[first..].map(each => Baseline { ..each, from: max(each.from - dropped, 0) })
 }
 
 // Returns the points to keep, numbered from 0.

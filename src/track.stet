@@ -5,7 +5,7 @@
 
 import ./course { Course, Step, Stretch }
 import ./direction { Direction }
-import ./history { Footing, Past, Taken }
+import ./history { Baseline, Footing, Past, Taken }
 import ./lead { View, is_gentle, raised }
 import ./line { Line, Overflow, Point, Wide, drift_between, narrow }
 import ./options { Options, window_parts }
@@ -449,7 +449,17 @@ pub fn Track.past(self, before: Past, segments: [Segment]) -> Past {
   dropped = @direction.points.size - points.size
   var footing = Footing { ..@kept, at: max(@kept.at - dropped, 0) }
   if edit footing.taken is some(taken) { taken.at = taken.at.saturating_sub(dropped) }
-  if segments.last() is some(last) { return Past { points, footing, floor: last.floor } }
+  listed = segments.map(each => Baseline {
+    from: @direction.points.partition_point(point => point.index - before.points.size < each.from),
+    floor: each.floor,
+  })
+
+  baselines = history.latest_baselines(before.baselines + listed, dropped)
+  if segments.last() is some(last) {
+    return Past { points, footing, floor: last.floor, baselines }
+  }
+
   step = @stretches.filter_map(each => each.step).last()
-  Past { ..before, points, footing, unlisted: step.map(each => Step { ..each, crossing: none }) }
+  unlisted = step.map(each => Step { ..each, crossing: none })
+  Past { ..before, points, footing, unlisted, baselines }
 }

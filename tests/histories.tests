@@ -2,8 +2,10 @@
 
 import random
 import ./correct as inputs { echoed, hostile }
+import ./formulas { step }
 import ./series { Series, nothing, standing }
 import /undrift { correct, correct_next, lost }
+import /src/history { History }
 import /src/options { Options }
 import /src/segment { Segment }
 import /src/traces { ms, second }
@@ -71,6 +73,31 @@ test "a damaged history is refused, and the good one then gives the usual answer
   expect ours == forward and theirs == backward
   series.run()
   series.expect_carried()
+}
+
+// The library saved this before it kept baselines, after 660 probes of the standing queue.
+const first_history: [u8] = embed "first.history"
+
+test "a history that has no baselines still carries a series on" {
+  var series = Series.of(standing, nothing, nothing, nothing, count: 1200)
+  series.run(to: 660)
+  series.history = copy first_history
+  series.run()
+  series.expect_carried()
+}
+
+test "a history has the floor that each of its points was measured from" {
+  var series = Series.of(standing, nothing, i => step(i, 690, 128 * ms), nothing, count: 900)
+  series.forward.lose(655, 665)
+  series.run(each(7, 60, 900))
+  past = (History.of(series.history) else panic("it's damaged")).forward
+  heights = past.points.filter_map(
+    point => past.baselines.last_where(each => each.from <= point.index)?.floor.height(point)
+  )
+
+  returned = series.forward.probes.received.filter(delay => delay != lost)
+  expect heights == returned.last_items(384).map(delay => i128(delay))
+  expect past.baselines.count(each => each.from == 0) == 1
 }
 
 fn expect_heights(delays: [Int], sent: [Int], received: [Int], segments: [Segment]) {
