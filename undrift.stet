@@ -13,6 +13,7 @@ import ./src/line { Overflow }
 import ./src/moments
 import ./src/options { Options }
 import ./src/probes { are_ordinary }
+import ./src/repeats
 import ./src/resets
 import ./src/rules
 import ./src/segment { Segment }
@@ -234,7 +235,7 @@ export fn correct(
 pub data Continuation { report: Report, history: List<u8> }
 
 // Corrects a batch as `correct` does, but as the next in a series. `saved` is the history that the
-// last batch returned, or is empty for the first.
+// last batch returned, or is empty for the first. A batch may begin with the series' last probes.
 export fn correct_next(
   forward_sent: [Int],
   edit forward_received: [Int],
@@ -335,12 +336,45 @@ fn judge(
 
   claim if succeeds { is_fitting(result.0, options) }
 
-  forward_points = probes.arrived(forward_sent, forward_received)
-  backward_points = probes.arrived(backward_sent, backward_received)
-  if not history.leads_to(forward_points, backward_points, options) {
-    return judge_afresh(forward_sent, forward_received, backward_sent, backward_received, options)
+  ours = repeats.of(history.forward, forward_sent, forward_received, options)
+  theirs = repeats.of(history.backward, backward_sent, backward_received, options)
+  judged = judge_new(
+    forward_sent[ours.end..],
+    forward_received[ours.end..],
+    backward_sent[theirs.end..],
+    backward_received[theirs.end..],
+    history,
+    options,
+  )
+  if judged is some((report, next)) {
+    forward = ours.followed_by(report.forward, theirs)
+    backward = theirs.followed_by(report.backward, ours)
+    return (Report { forward, backward }, next)
   }
 
+  judge_afresh(forward_sent, forward_received, backward_sent, backward_received, options)
+}
+
+// Does the same for the probes after a batch's repeats, or returns none if they don't carry the
+// series on.
+fn judge_new(
+  forward_sent: [Int],
+  forward_received: [Int],
+  backward_sent: [Int],
+  backward_received: [Int],
+  history: History,
+  options: Options,
+) -> (Report, History)? fails Overflow {
+  require forward_sent.size == forward_received.size, backward_sent.size == backward_received.size
+  claim if succeeds and result is some((report, _)) {
+    rules.are_floors(report.forward, forward_sent, forward_received)
+      and rules.are_floors(report.backward, backward_sent, backward_received)
+      and is_fitting(report, options)
+  }
+
+  forward_points = probes.arrived(forward_sent, forward_received)
+  backward_points = probes.arrived(backward_sent, backward_received)
+  if not history.leads_to(forward_points, backward_points, options) { return none }
   (our_sent, our_received) = history.forward.joined(forward_sent, forward_received)
   (their_sent, their_received) = history.backward.joined(backward_sent, backward_received)
   var (forward, backward) =

@@ -63,6 +63,19 @@ pub fn Past.listed(self) -> Listed? {
   Listed { floor: try @floor, time: (try @points.last()).time }
 }
 
+// Returns the points that a batch may repeat, which are those that have a baseline.
+pub fn Past.repeatable(self) -> [Point] {
+  first = @baselines.first() else return []
+  @points[min(first.from, @points.size)..]
+}
+
+// Returns the floor that one of those was measured from.
+pub fn Past.floor_of(self, at: Size) -> Line {
+  require @baselines.size > 0
+
+  @baselines[@baselines[1..].partition_point(each => each.from <= at)].floor
+}
+
 // Returns the send and receive times of the points that were kept, and then those of a batch.
 pub fn Past.joined(self, sent: [Int], received: [Int]) -> (List<Int>, List<Int>) {
   (@points.map(point => point.time) + sent, @points.map(point => Int(point.arrival())) + received)
@@ -94,7 +107,7 @@ pub fn History.of(saved: [u8]) -> History? {
   bytes.try_decode<History>(body)
 }
 
-// Returns whether a batch with these points follows on from the history. Otherwise it starts
+// Returns whether a batch with these new points follows on from the history. Otherwise it starts
 // afresh.
 pub fn History.leads_to(self, forward: [Point], backward: [Point], options: Options) -> Bool {
   @options == options

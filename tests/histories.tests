@@ -18,7 +18,7 @@ test "an idle path's floors carry on, in batches of any size" {
 
 test "a series starts afresh if it goes back, pauses for two hours or has other options" {
   (from, later, options) = each(
-    (600, 0, Options {}),
+    (540, 0, Options {}),
     (660, 7200 * second, Options {}),
     (660, 0, Options { min_step: 2 * ms }),
   )
@@ -76,7 +76,7 @@ test "a damaged history is refused, and the good one then gives the usual answer
 }
 
 // The library saved this before it kept baselines, after 660 probes of the standing queue.
-const first_history: [u8] = embed "first.history"
+pub const first_history: [u8] = embed "first.history"
 
 test "a history that has no baselines still carries a series on" {
   var series = Series.of(standing, nothing, nothing, nothing, count: 1200)
