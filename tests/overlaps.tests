@@ -153,6 +153,18 @@ test "a probe that turns up between two repeats leaves no run that fits" {
   daemon.expect_afresh(650, 720)
 }
 
+test "a probe with both of the last one's times is a repeat, if it begins a batch" {
+  var daemon = queued(nothing)
+  daemon.run(660)
+  edit probes = daemon.forward
+  (probes.sent[660], probes.received[660]) = (probes.sent[659], probes.received[659])
+  probes.queueing[660] = probes.queueing[659]
+  var other = copy daemon
+  daemon.expect_right(660, 720)
+  _ = other.give((661, 720), (660, 720))
+  expect daemon.history == other.history
+}
+
 test "the first new probe decides whether a series starts afresh, and then its repeats do too" {
   var daemon = queued(nothing)
   daemon.run(660)
