@@ -241,3 +241,23 @@ func TestAMillionRandomTimesInASeries(t *testing.T) {
 		t.Error("the least queueing isn't 0")
 	}
 }
+
+// The window is so long that the history keeps 600,000 probes each way, and all of them are repeated.
+func TestALongOverlap(t *testing.T) {
+	const kept = 600_000
+	options := DefaultOptions()
+	options.Window = kept / 12
+	queue := func(i int) time.Duration { return time.Duration(i%7/6) * time.Millisecond }
+	first, backward := batch(0, kept, queue)
+	_, history, err := CorrectNext(first, backward, nil, options)
+	if err != nil {
+		t.Fatal(err)
+	}
+	forward, backward := batch(0, million, queue)
+	start := time.Now()
+	report, _, err := CorrectNext(forward, backward, history, options)
+	if err != nil || report.Forward[0].Cause != Continued || !slices.Equal(forward.Received[:kept], first.Received) {
+		t.Fatalf("got %d segments, and %v", len(report.Forward), err)
+	}
+	t.Logf("%d and %d segments in %v", len(report.Forward), len(report.Backward), time.Since(start))
+}

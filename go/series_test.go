@@ -107,6 +107,27 @@ func follow(t *testing.T, from, to int, history []byte) []byte {
 	return history
 }
 
+func TestBatchesMayOverlap(t *testing.T) {
+	history := follow(t, 0, 60, nil)
+	var earlier []int64
+	for at := 60; at < 1200; at += 60 {
+		forward, backward := batch(at-10, at+60, standing)
+		report, next, err := CorrectNext(forward, backward, history, DefaultOptions())
+		if err != nil || report.Forward[0].Cause != Continued || report.Forward[0].Time != forward.Sent[0] {
+			t.Fatalf("from probe %d, got %+v, %v", at, report, err)
+		}
+		for i, delay := range forward.Received {
+			if (time.Duration(delay)-standing(at-10+i)).Abs() > 10*time.Microsecond || backward.Received[i] > 10_000 {
+				t.Fatalf("probe %d waited %d and %d", at-10+i, delay, backward.Received[i])
+			}
+		}
+		if !slices.Equal(forward.Received[:len(earlier)], earlier) {
+			t.Fatalf("from probe %d, a repeat's delay was revised", at)
+		}
+		history, earlier = next, forward.Received[60:]
+	}
+}
+
 // This test runs itself again, as the second process.
 func TestAnotherProcessGoesOnFromAStoredHistory(t *testing.T) {
 	const variable = "UNDRIFT_TEST_HISTORY"

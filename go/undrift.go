@@ -149,6 +149,9 @@ func Correct(forward, backward Probes, options Options) (Report, error) {
 // CorrectNext is Correct for the next batch in a series. Pass it the history that the last batch
 // returned, or nil for the first. It returns the next history, which can be stored and used after a
 // restart. It never alters the one that it's given, and returns that one with any error.
+//
+// A batch may begin with up to 12 windows of the series' last probes, with the times that they were
+// first given. They get the same delays again.
 func CorrectNext(forward, backward Probes, history []byte, options Options) (Report, []byte, error) {
 	var report Report
 	err := withHeap(func(heap *C.undrift_Heap) error {
