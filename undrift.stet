@@ -349,6 +349,12 @@ fn judge(
   if judged is some((report, next)) {
     forward = ours.followed_by(report.forward, theirs)
     backward = theirs.followed_by(report.backward, ours)
+    proof repeats.floors_are_joined(
+      forward, report.forward, forward_sent, forward_received, ours, theirs, options,
+    )
+    proof repeats.floors_are_joined(
+      backward, report.backward, backward_sent, backward_received, theirs, ours, options,
+    )
     return (Report { forward, backward }, next)
   }
 
@@ -369,6 +375,8 @@ fn judge_new(
   claim if succeeds and result is some((report, _)) {
     rules.are_floors(report.forward, forward_sent, forward_received)
       and rules.are_floors(report.backward, backward_sent, backward_received)
+      and repeats.begins_with_arrival(report.forward, forward_received)
+      and repeats.begins_with_arrival(report.backward, backward_received)
       and is_fitting(report, options)
   }
 

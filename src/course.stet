@@ -82,6 +82,7 @@ pub fn Course.listing(self, points: [Point], count: Size, options: Options) -> L
     fails Overflow {
   proved require segment.are_in_order(points, count)
   claim if succeeds { are_beneath(result.segments, points, count) }
+  claim if succeeds and points.size > 0 { points[0].index < result.segments[0].to }
   claim if succeeds {
     resets.has_no_resets(result.segments, 0) and begin_once(result.segments)
   }
