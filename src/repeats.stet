@@ -55,7 +55,6 @@ pub fn of(past: Past, sent: [Int], received: [Int], options: Options) -> Repeats
   floors = List.filled_by(size, i => past.floor_of(past.points.size - size + i))
   to = points.get(size)?.index else sent.size
   segments = listing(points[..size], floors, to, options)
-  prove probes.are_arrivals(points[..size], sent[..to], received[..to])
   proof rules.floors_are_beneath(sent[..to], received[..to], points[..size], segments)
   Repeats { end: points[size - 1].index + 1, segments }
 }
@@ -177,22 +176,6 @@ spec fn is_longest_border(times: [(Int, Int)], count: Int, size: Int) -> Bool {
     and every longer in size + 1..count { not is_border(times, count, longer) }
 }
 
-// Below one border, the others are just its own.
-proof fn borders_nest(times: [(Int, Int)], count: Int, size: Int) {
-  require is_border(times, count, size)
-  claim every shorter in 0..size {
-    is_border(times, count, shorter) == is_border(times, size, shorter)
-  }
-}
-
-proof fn borders_grow(times: [(Int, Int)], count: Int) {
-  require 0 < count < times.size
-  claim every size in 1..=count {
-    is_border(times, count + 1, size)
-      == (is_border(times, count, size - 1) and times[size - 1] == times[count])
-  }
-}
-
 // Returns the size of the longest run that ends the earlier points and begins the later ones.
 //
 // Many points may have the same times, so trying each size could take quadratic time. This is
@@ -205,7 +188,8 @@ fn longest_run(earlier: [Point], later: [Point]) -> Size {
   if most == 0 { return 0 }
   times = (later[..most] + earlier.last_items(most)).map(point => (point.time, point.delay))
 
-  // Item n is the size of the longest border of the first n times.
+  // Item n is the size of the longest border of the first n times. The next longest is the longest
+  // border of that one.
   var borders: List<Size> = [0, 0]
   for at in 1..times.size {
     invariant borders.size == at + 1
@@ -220,11 +204,9 @@ fn longest_run(earlier: [Point], later: [Point]) -> Size {
 
       decreases size
 
-      proof borders_nest(times, at, size)
       size = borders[size]
     }
 
-    proof borders_grow(times, at)
     borders.push(size + Int(times[size] == times[at]))
   }
 
@@ -234,7 +216,6 @@ fn longest_run(earlier: [Point], later: [Point]) -> Size {
     invariant every longer in size + 1..=most { not is_border(times, times.size, longer) }
     decreases size
 
-    proof borders_nest(times, times.size, size)
     size = borders[size]
   }
 
