@@ -3,6 +3,8 @@
 ## Open questions
 - Should a history from before batches could overlap allow repeats? It "works as it does today", and doesn't hold the
   delays that rule 18 needs, so its probes are never taken for repeats. A batch that overlaps it starts afresh, once.
+- Should a batch of nothing but repeats count as an empty batch, or as no call at all? Those can differ, since an empty
+  batch has the latest probes judged again. It counts as an empty one, which is what's left without its repeats.
 
 ## Rules that must always hold
 1. A corrected delay is a whole number of nanoseconds, and is never negative.
@@ -141,7 +143,6 @@ README.md gives the cases in which the timings can't settle rules 7 to 18.
   change a repeat's delay by a nanosecond, a drift change begins at that repeat.
 - The new probes are judged as if the batch began just after its last repeat. Lost probes between that one and the first
   new one to arrive are listed in the segment before.
-- A batch of nothing but repeats leaves the history that an empty batch would.
 - A rise that a queue hid is listed once the queue has gone and the new level holds, if the delays once jumped by that
   much. A level that no jump accounts for stays as queueing.
 - A fall that a queue reveals in stages is listed once, at the size that first showed. The rest of it, and one that's

@@ -67,7 +67,7 @@ changed. A million probes each way take 0.5 to 3 s, and about 170 MB. Random tim
 |-|-|
 | `Start` | It's the direction's first segment |
 | `Continued` | It's first in a later batch of a series, and carries on the floor before it. Its shift is 0 |
-| `DriftChange` | The floor bent, or moved by less than a step |
+| `DriftChange` | The floor bent, or moved by less than a step. In a series, it may also just follow repeats |
 | `ClockReset` | Both directions stepped at one moment, by matching amounts in opposite senses. `Mirror` names the other's segment |
 | `ClockJump` | The step is too large for a route, but the two shifts don't match. It names no mirror |
 | `RouteChange` | Any other step |
@@ -129,20 +129,41 @@ func watch(file string, batches <-chan [2]undrift.Probes) {
 }
 ```
 
-A history is plain bytes, with a checksum. It holds each direction's last 12 windows of probes, so with the
-default options it's under 20 kB. A batch may have any number of probes, or none, and its segments count from its
-own first probe. A million each way take 1 to 3 s, and about 270 MB. Random times take 20 s and 600 MB.
+A history is plain bytes, with a checksum. It holds each direction's last 12 windows of probes and their floors, so with the
+default options it's usually under 20 kB, and about 36 kB if each batch has one probe. A batch may have any number of probes, or
+none, and its segments count from its own first probe. A million each way take 1 to 3 s, and about 270 MB. Random times take 20 s and 600 MB.
 
 - **A queue that began earlier is measured from the floor before it,** which needn't touch any probe of the batch.
   An idle direction gives the drift for both, and the size of a clock's step. If queues hide both floors, they go on
   at their last drifts.
 - **A step is listed once,** by the first batch that can tell it from queueing. If it came earlier, it begins that
-  batch's first segment. Delays that were returned are never revised.
+  batch's first segment after any repeats. Delays that were returned are never revised.
 - **A reset's halves are in one report.** Otherwise each is a route change or a clock jump.
 - **A direction in which nothing arrived** has no segments, and keeps its floor.
 - **A series starts afresh,** with exactly `Correct`'s answer, if the history is empty or was made with other options.
-  It also does if either direction's first probe to arrive is, by both of its times, over an hour after that
+  It also does if either direction's first new probe to arrive is, by both of its times, over an hour after that
   direction's last, or over `MaxRoundTrip` before it.
+
+### Overlapping batches
+
+A daemon can read back a few seconds each time, to pick up probes that were still in flight. A batch then begins with
+*repeats*. These are a direction's first probes to arrive, if they have the same send and receive times, in order, as
+the last to arrive in the series so far. Give the receive times as they were measured, and not the delays that replaced them.
+
+- **There may be up to 12 windows of repeats,** which is 384 by default. The two directions may have different numbers, or
+  none, and a batch may have nothing else. If several runs fit, the longest is taken.
+- **Lost probes are passed over.** One that was given as lost at a batch's end, and has since arrived, is new.
+- **Repeats get exactly the delays that they got before,** and make no difference to the new probes' delays or steps.
+- **Their segments list no step.** The first is `Continued`, and the others are drift changes with a shift of 0, even where
+  an earlier batch listed a step. The new probes begin a segment too, which is a drift change if it isn't a step.
+  Ten repeats typically add three segments, since one begins wherever rounding would change a delay by a nanosecond.
+- **If no run fits, all of that direction's probes are new,** so the series starts afresh if they go back by over
+  `MaxRoundTrip`. That's so if a time differs, if the overlap is too long, or if the batch stops short of the series' last
+  probe. It's also so if a probe that was given as lost turns up between two that had arrived, so leave that one `Lost`.
+- **A batch that starts afresh is corrected by itself, repeats and all,** so their delays may then differ.
+
+A history that was stored before batches could overlap works as it did: it carries a series on, but its probes can't be
+repeats. Those that are given after it can. That earlier version refuses this one's histories, as damaged.
 
 ## How it works
 
@@ -179,6 +200,7 @@ floors and steps are only proposals:
 12. Any other step is measured from the carried floor (src/lone.stet). A jump in a queue is remembered, in case
     the queue empties to that height (src/rises.stet).
 13. The floors that were followed become the batch's segments (src/course.stet).
+14. Any repeats are left out of all that, and get the floors that the history kept for them (src/repeats.stet).
 
 ## Limits
 
@@ -287,6 +309,8 @@ short. A series also has these:
   shows, and a large step can be out by the least queueing. So can one that comes while the idle direction's probes are lost.
 - **A hidden floor slowly goes astray,** by up to the square of the drift, since each clock times its own probes. That's
   0.1 ms a day at 35 ppm, and 3.5 ms at 200 ppm, for as long as the queue never empties.
+- **A batch of nothing but repeats counts as an empty one,** for which the latest probes are judged again. So giving a batch
+  twice can change later answers. Giving every batch twice did in 1 series in 30, and by over 10 µs in 1 in 300.
 - A coarse clock's first tick is listed as a step about 1 time in 30, since its rounding hasn't shown yet.
 
 ## What's proved
@@ -333,8 +357,15 @@ For every input to the function that `CorrectNext` calls, with its options in ra
 - Each clock reset names a segment of the other direction, in the same report, that names it back. Their shifts have
   opposite signs, and their sizes match within the tolerance.
 
-These would hold too of a floor that's far too low, or of a call that refused every history. That the right floors are
-carried is only tested.
+These cover repeats too. They'd also hold of a floor that's far too low, or of a call that refused every history. That the
+right floors are carried is only tested.
+
+Of the parts that handle repeats (src/repeats.stet):
+
+- The search finds the longest run with the same times that ends the probes it's given from the history, and begins the batch's.
+- The repeats' segments list no step, and putting them first changes no floor, shift or step of the new probes' segments.
+
+That the history offers the right probes and floors is only tested.
 
 ## What's only tested
 
@@ -355,6 +386,8 @@ carried is only tested.
   starting afresh gives `Correct`'s answer, and that a history stays small. That a good history is accepted and a damaged
   one refused, though the checksum would let 1 in 4 billion random corruptions by. That times within about nine years of the
   clocks' zero don't overflow.
+- Of overlapping batches: that a repeat gets its earlier delay, and that the new probes get exactly the delays and steps that
+  they would if the batch began after its last repeat. That a history from before batches could overlap still works.
 - The Go package: that it passes on every option, field, cause and error, calls at the same time, and a
   million probes each way.
 
