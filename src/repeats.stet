@@ -6,7 +6,6 @@ import ./history { Past }
 import ./line { Line, Overflow, Point, narrow }
 import ./options { Options }
 import ./probes { lost }
-import ./resets
 import ./rules
 import ./segment { Cause, Segment }
 
