@@ -328,22 +328,19 @@ src/rules.stet):
 - A corrected delay is exactly the probe's delay less its segment's line, whose drift is rounded to
   the nearest nanosecond. Every segment has a probe with no queueing, and no line is steeper than
   `MaxDriftPPM`.
-- A shift that isn't 0 is the jump between the two segments' lines, from the last probe that arrived
-  in one to the first in the next, less what one of those lines drifts in between. If just one
-  host's clock went back there by more than `MaxRoundTrip`, that time is by the other's, and otherwise
-  it's by either. A route change's shift is never 0, and is at least `MinStep`. A clock jump's is
-  more than that.
+- A shift that isn't 0 is the real jump between two segments' lines, less the drift across the gap between them.
+  That's either line's drift, timed by either clock, but not by one that alone went back by over `MaxRoundTrip`.
+- A route change's shift is at least `MinStep`, and never 0. A clock jump's is over `MinStep`.
 - Each clock reset names a segment of the other direction that names it back. Their shifts have opposite
-  signs, their sizes match within the tolerance, and one is at least `MinStep`.
-- A reset's halves are listed near each other. By both clocks, neither is after the other by more than a
-  quarter of a window of arrived probes in each direction, plus `MaxRoundTrip`. A clock that could have
-  been set back is also allowed the shift.
-- If both halves show clearly, they're allowed no probes: by both clocks, the last probe before either
-  half is no later than the first after the other, given `MaxRoundTrip` and that shift. Clearly means that
-  none of those four probes has a corrected delay of over half of `MinStep`.
+  signs, their sizes match within `MatchTolerance`, and one is at least `MinStep`.
+- A reset's halves are listed near each other. One moment, by both clocks, could have caused both, give or take
+  `MaxRoundTrip` and a quarter of a window of arrived probes in each direction. A clock that could have been set back
+  may also be out by the shift.
+- If both halves show clearly, that holds without the quarter of a window. A half shows clearly if the probe that
+  arrived on each side of it has a corrected delay of at most half of `MinStep`.
 
-These hold of the segments that are listed. They'd hold too if a real step were reported as queueing, or
-a queue as steps, so finding the right segments is only tested.
+These hold of the segments that are listed. They'd hold too if a real step were reported as queueing or as a drift
+change, or a queue as steps, so finding the right segments is only tested.
 
 For every input to the function that `CorrectNext` calls, with its options in range, and any bytes for its history:
 
@@ -355,17 +352,19 @@ For every input to the function that `CorrectNext` calls, with its options in ra
   the first can be a start or continued, and its shift is then 0.
 - A corrected delay is exactly the probe's delay less its segment's line, and no line is steeper than `MaxDriftPPM`.
 - Each clock reset names a segment of the other direction, in the same report, that names it back. Their shifts have
-  opposite signs, and their sizes match within the tolerance.
+  opposite signs, and their sizes match within `MatchTolerance`.
 
-These cover repeats too. They'd also hold of a floor that's far too low, or of a call that refused every history. That the
-right floors are carried is only tested.
+These cover repeats too. But they say less than those for `Correct`. In a series, it isn't proved that a call ever succeeds,
+that a floor isn't far too low, that a shift is the real jump, or that a reset's halves are near each other in time. Those are
+only tested, and REVIEWS.md has series whose floors and steps are wrong.
 
-Of the parts that handle repeats (src/repeats.stet):
+Two parts of the handling of repeats are proved by themselves (src/repeats.stet):
 
-- The search finds the longest run with the same times that ends the probes it's given from the history, and begins the batch's.
-- The repeats' segments list no step, and putting them first changes no floor, shift or step of the new probes' segments.
+- Given a history's probes and a batch's, the search for repeats finds the longest run that fits.
+- The repeats' segments list no step. Putting them in front of the new probes' segments changes none of those segments'
+  floors, shifts or steps.
 
-That the history offers the right probes and floors is only tested.
+It's only tested that the history keeps the right probes and floors, and that `CorrectNext` puts these parts together rightly.
 
 ## What's only tested
 
