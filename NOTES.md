@@ -1,11 +1,5 @@
 # Notes
 
-## Open questions
-- Should a history from before batches could overlap allow repeats? It "works as it does today", and doesn't hold the
-  delays that rule 18 needs, so its probes are never taken for repeats. A batch that overlaps it starts afresh, once.
-- Should a batch of nothing but repeats count as an empty batch, or as no call at all? Those can differ, since an empty
-  batch has the latest probes judged again. It counts as an empty one, which is what's left without its repeats.
-
 ## Rules that must always hold
 1. A corrected delay is a whole number of nanoseconds, and is never negative.
 2. A lost probe stays marked as lost, and no other probe becomes lost.
@@ -55,6 +49,9 @@
     order, as the last to arrive in the series, up to 12 windows of them. Its other probes are new.
 23. While a series carries on, repeats make no difference to the delays or the steps of the new probes. A series that
     has none is corrected as if batches couldn't overlap.
+24. The probes in a history from before batches could overlap are never taken for repeats. A batch that goes back over
+    them starts afresh, once, as in rule 21.
+25. A batch of nothing but repeats counts as an empty batch, for which the latest probes are judged again.
 
 README.md gives the cases in which the timings can't settle rules 7 to 18.
 
