@@ -29,3 +29,8 @@ pub fn probes(
 pub fn step(i: Int, at: Int, amount: Int) -> Int {
   if i < at { 0 } else { amount }
 }
+
+// Returns how much of an amount has built up by i, if it does so evenly between two probes.
+pub fn ramp(i: Int, from: Int, to: Int, amount: Int) -> Int {
+  amount * (i.clamp(from, to) - from) / (to - from)
+}

@@ -112,6 +112,15 @@ pub fn Series.wrong(self, tolerance: Int = 10 * us) -> (List<Int>, List<Int>) {
   (@forward.probes.wrong(tolerance), @backward.probes.wrong(tolerance))
 }
 
+// Every delay from this probe on is within a step of the true queueing, and the series never started
+// afresh.
+pub fn Series.expect_right_from(self, from: Int) {
+  for side in [@forward, @backward] {
+    expect (side.probes.wrong().last() else -1) < from
+    expect side.entries.count(entry => entry.cause is :start) == 1
+  }
+}
+
 // Every delay is right, and each batch's one segment carries on from the first's.
 pub fn Series.expect_carried(self, tolerance: Int = 10 * us) {
   expect @wrong(tolerance) == ([], [])
@@ -129,8 +138,11 @@ pub fn expect_entries(got: [Entry], want: [Entry], tolerance: Int = 10 * us) {
 pub fn nothing(_: Int) -> Int { 0 }
 
 // A queue that builds from probe 300, and doesn't empty until 3300.
-pub fn standing(i: Int) -> Int {
-  if not 300 <= i < 3300 { return 0 }
+pub fn standing(i: Int) -> Int { if i < 3300 { endless(i) } else { 0 } }
+
+// The same, but it never empties.
+pub fn endless(i: Int) -> Int {
+  if i < 300 { return 0 }
   if i < 330 { 500 * us * (i - 300) } else { 15 * ms + 500 * us * (i % 30) }
 }
 
