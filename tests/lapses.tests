@@ -1,7 +1,12 @@
 // A series gives up a floor that no probe has come near for an hour, once a level holds above it.
 
+import random
 import ./formulas { probes, ramp, step }
+import ./network { Event, Network, Queue }
 import ./series { Entry, Series, endless, expect_entries, growing, nothing, standing, us }
+import /undrift { lost }
+import /src/history { History, Past }
+import /src/rises { Rises }
 import /src/traces { ms, second }
 
 fn in_two_stages(i: Int) -> Int { step(i, 1000, 12 * ms) + step(i, 1020, 2 * ms) }
@@ -74,4 +79,93 @@ test "a standing queue that rises and falls is kept for hours, at one probe a se
   )
   series.run(60 * rate)
   series.expect_carried()
+}
+
+// Hosts that probe from once in ten seconds to three times a second, for this many seconds.
+fn any_hosts(edit rng: random.Rng, duration: Int) -> Network {
+  Network {
+    seed: rng.below(1_000_000),
+    duration: duration * second,
+    interval: [second / 3, second, second, 10 * second][rng.below(4)],
+    has_random_gaps: rng.chance(0.3),
+    drift_ppm: rng.between(-200, 200),
+    mean_wait: [0, 50 * us, 200 * us][rng.below(3)],
+  }
+}
+
+fn Past.lower(edit self, amount: Int) {
+  @footing.floor.delay -= amount
+  @footing.rises = Rises { earlier: F64(amount), last: F64(amount) }  // No jump accounts for it.
+  if edit @floor is some(floor) { floor.delay -= amount }
+}
+
+// Whatever goes wrong, it can only reach later batches through the history. So this lowers the
+// floors there, and leaves out the cause.
+test "level delays are right again after an hour and a level's time, however low their floor was" {
+  var rng = random.new(each(0..30))
+  var hosts = any_hosts(edit rng, 8000)
+
+  // The hour is real time, whatever the clocks say.
+  hosts.events = [
+    Event {
+      time: rng.between(2500, 5000) * second,
+      part: if rng.chance(0.5) { :near_clock } else { :far_clock },
+      amount: [0, 1, -1][rng.below(3)] * rng.between(10, 3000) * second,
+    },
+  ]
+
+  var series = Series.on(hosts)
+  series.run(to: 2000 * second / hosts.interval)
+  var history = History.of(series.history) else panic("it's damaged")
+  amount = rng.between(2 * ms, 10.pow(rng.between(1, 3)) * ms)
+  is_forward = rng.chance(0.5)
+  if is_forward { history.forward.lower(amount) } else { history.backward.lower(amount) }
+  series.history = history.saved()
+  series.run(rng.between(20, [100, 3000][rng.below(2)]))
+
+  (low, other) = if is_forward {
+    (series.forward, series.backward)
+  } else {
+    (series.backward, series.forward)
+  }
+
+  level = max(300 * second, 128 * hosts.interval)
+  last = low.probes.sent_at(low.probes.wrong().last() else 0)
+  expect last <= (2000 + 3600) * second + level * 5 / 4
+
+  // A reset's rise can take a window or two to tell.
+  reset = other.probes.arrived.partition_point(time => time < hosts.events[0].time)
+  expect other.probes.wrong()
+    .all(i => (other.probes.queueing[..i].count(wait => wait != lost) - reset).abs() <= 64)
+}
+
+test "a queue that keeps rising and falling is never given up" {
+  var rng = random.new(each(0..30))
+  var hosts = any_hosts(edit rng, 6000)
+  (base, depth) = (rng.between(2 * ms, 40 * ms), rng.between(4 * ms, 40 * ms))
+  hosts.queues = [
+    Queue {
+      route: :forward_route,
+      from: 800 * second,
+      depth: base,
+      building: 200 * second,
+      standing: hosts.duration,
+      draining: 0,
+    },
+  ]
+
+  // On top of that, it climbs and comes down, and may rest for up to two minutes at either end.
+  var time = 1000 * second
+  while time < hosts.duration {
+    (building, draining) = (rng.between(80, 300) * second, rng.between(80, 300) * second)
+    standing = rng.below(120) * second
+    hump = Queue { route: :forward_route, from: time, depth, building, standing, draining }
+    hosts.queues.push(hump)
+    time = hump.to() + rng.below(120) * second
+  }
+
+  var series = Series.on(hosts)
+  series.run(to: 60)
+  series.run(rng.between(20, [100, 3000][rng.below(2)]))
+  series.expect_right_from(60)
 }

@@ -135,6 +135,11 @@ pub fn Probes.wrong(self, tolerance: Int = ms) -> List<Int> {
     .filter(i => (@received[i] - @queueing[i]).abs() > tolerance)
 }
 
+// Returns the true send time of a probe that arrived.
+pub fn Probes.sent_at(self, index: Size) -> Int {
+  @arrived[@queueing[..index].count(wait => wait != lost)]
+}
+
 fn Probes.worst_error(self) -> Int {
   var worst = 0
   for i, truth in @queueing { worst = max(worst, (@received[i] - truth).abs()) }
