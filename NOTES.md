@@ -35,7 +35,7 @@
 16. The filling and emptying of a gradual queue there is never listed as a step, in either direction.
 17. In a series, a queue that builds gradually from a known floor is kept for as long as the other direction
     stays idle, however the series is cut into batches. If queues hide both floors, they go on at their last
-    drifts.
+    drifts. Rule 26 is the one exception, to this and to rules 7 and 15.
 18. A series never lists one step twice in a direction, and never revises a delay that it returned. So while it
     carries on, a repeat gets exactly the delay that it got before.
 19. Rules 1, 2, 4, 5 and 6 hold whatever the history. One that's cut short or damaged is refused, and no call
@@ -52,6 +52,10 @@
 24. The probes in a history from before batches could overlap are never taken for repeats. A batch that goes back over
     them starts afresh, once, as in rule 21.
 25. A batch of nothing but repeats counts as an empty batch, for which the latest probes are judged again.
+26. In a series, once none of a direction's probes has come within the smallest step of its floor for an hour, the next
+    level that holds for five minutes and four windows becomes its floor, whatever left the old one too low. That begins a
+    drift change with a shift of 0, and the other direction's floor stays. A queue that keeps rising and falling is never
+    given up that way.
 
 README.md gives the cases in which the timings can't settle rules 7 to 18.
 
@@ -141,7 +145,11 @@ README.md gives the cases in which the timings can't settle rules 7 to 18.
 - The new probes are judged as if the batch began just after its last repeat. Lost probes between that one and the first
   new one to arrive are listed in the segment before.
 - A rise that a queue hid is listed once the queue has gone and the new level holds, if the delays once jumped by that
-  much. A level that no jump accounts for stays as queueing.
+  much. A level that no jump accounts for stays as queueing, until rule 26 applies.
+- A level holds for rule 26 if most delays are within half of `MinStep` of it, or a coarse clock's tick, in each of four spells in
+  a row, of 75 s and a window or more. A delay that's over a step under those ends it, since no floor could be there.
+- The new floor is the least of those delays, and begins when the level has held, so no delay depends on how the series was cut.
+- An outage counts toward rule 26's hour, and a clock's jump doesn't. With an earlier version's history, the hour starts then.
 - A fall that a queue reveals in stages is listed once, at the size that first showed. The rest of it, and one that's
   revealed gradually, are drift changes.
 - A step that one direction takes alone is a clock jump if it falls by over `MaxRoundTrip`, or if the round trip is less

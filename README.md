@@ -136,6 +136,9 @@ none, and its segments count from its own first probe. A million each way take 1
 - **A queue that began earlier is measured from the floor before it,** which needn't touch any probe of the batch.
   An idle direction gives the drift for both, and the size of a clock's step. If queues hide both floors, they go on
   at their last drifts.
+- **A floor that's too low is given up.** Once none of a direction's probes has come within the smallest step of its floor for an
+  hour, the next level that holds for five minutes and four windows becomes its floor. It holds while most delays are within half of
+  `MinStep` of one height, and none is far under it. That begins a drift change with a shift of 0, in that direction alone.
 - **A step is listed once,** by the first batch that can tell it from queueing. If it came earlier, it begins that
   batch's first segment after any repeats. Delays that were returned are never revised.
 - **A reset's halves are in one report.** Otherwise each is a route change or a clock jump.
@@ -199,8 +202,9 @@ floors and steps are only proposals:
 11. At a clock's step, both move by what the clearer direction shows (src/crossings.stet, src/sights.stet).
 12. Any other step is measured from the carried floor (src/lone.stet). A jump in a queue is remembered, in case
     the queue empties to that height (src/rises.stet).
-13. The floors that were followed become the batch's segments (src/course.stet).
-14. Any repeats are left out of all that, and get the floors that the history kept for them (src/repeats.stet).
+13. A floor that's been out of reach for an hour is raised to the next level that holds (src/lapse.stet).
+14. The floors that were followed become the batch's segments (src/course.stet).
+15. Any repeats are left out of all that, and get the floors that the history kept for them (src/repeats.stet).
 
 ## Limits
 
@@ -294,10 +298,13 @@ short. A series also has these:
 - **A floor is only carried once it's known.** That takes a window of probes, and a drift that the other direction
   bears out. Until then, the probes so far are judged as one batch. So a series that begins in a queue takes the least
   queueing for the floor, and lower probes may be listed as a route change.
+- **False queueing can last just over an hour, and a perfectly steady queue is only kept that long.** It's 65 minutes, or an hour and
+  four windows if that's more. If such a queue later empties at once, that's listed as a route change. False queueing lasts longer
+  if the delays don't keep to a level, as on a busy link, or if the clocks' rate changes while both floors are too low.
 - **A rise takes a window to tell,** unless the other direction shows it as a clock's. Up to a window of probes can
   therefore be returned with a route change in their delays. About 1 reset in 100 has its halves in different reports.
 - **A longer route under a queue stays in the delays until the queue has gone.** About 1 in 100 is never found, or 1 in 50
-  on a link that's 80% busy, and then stays as queueing until the series starts afresh. A shorter route that a queue reveals
+  on a link that's 80% busy, and then stays as queueing until its floor is given up. A shorter route that a queue reveals
   bit by bit may be listed as drift changes. In all, 1 in 8 route changes under a transfer isn't listed as a step.
 - **A small reset under a queue** is left unpaired about 1 time in 10, or 1 in 4 in rough congestion, and 1 time in 14 it
   leaves some delays wrong for a while. A route change in the idle direction passes for such a reset up to 1 time in 50.
@@ -384,7 +391,7 @@ It's only tested that the history keeps the right probes and floors, and that `C
 - Of a series: that a queue is kept however the series is cut, that each step is listed once with its true shift, that
   starting afresh gives `Correct`'s answer, and that a history stays small. That a good history is accepted and a damaged
   one refused, though the checksum would let 1 in 4 billion random corruptions by. That times within about nine years of the
-  clocks' zero don't overflow.
+  clocks' zero don't overflow. That a floor that's too low is given up, and a queue that keeps moving isn't.
 - Of overlapping batches: that a repeat gets its earlier delay, and that the new probes get exactly the delays and steps that
   they would if the batch began after its last repeat. That a history from before batches could overlap still works.
 - The Go package: that it passes on every option, field, cause and error, calls at the same time, and a

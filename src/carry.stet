@@ -119,8 +119,17 @@ fn follow_to(
       ours = beside(backward.direction.ranks[theirs], forward.now.at, ours)
     }
 
-    (our_end, their_end, is_led) =
+    forward.renew()
+    backward.renew()
+    var (our_end, their_end, is_led) =
       choose_floors(edit forward, edit backward, (ours, theirs), (forward_end, backward_end))
+    if forward.lapse_before(our_end) is some(at) {
+      (our_end, their_end) = cut_at(forward, at, backward, their_end)
+    }
+
+    if backward.lapse_before(their_end) is some(at) {
+      (their_end, our_end) = cut_at(backward, at, forward, our_end)
+    }
 
     // Lower points only shorten the round trip if it's known that the clocks didn't put them there.
     may_sink = is_led or our_end == forward.now.at or their_end == backward.now.at
@@ -248,7 +257,16 @@ fn take_or_stop(
     end = lone.comeback(ours, stretch.0)?.at else return stretch
   }
 
-  (end, ours.direction.ranks[end].clamp(theirs.now.at, stretch.1))
+  cut_at(ours, end, theirs, stretch.1)
+}
+
+// Returns a stretch that ends at our point `at`, and no later than their point `limit`.
+fn cut_at(ours: Track, at: Size, theirs: Track, limit: Size) -> (Size, Size) {
+  require at < ours.direction.points.size, theirs.now.at <= limit
+  proved require ours.faces(theirs)
+  claim result.0 == at and theirs.now.at <= result.1 <= limit
+
+  (at, ours.direction.ranks[at].clamp(theirs.now.at, limit))
 }
 
 // Takes a step that's ours alone, or is the late half of the other direction's last.

@@ -3,6 +3,7 @@
 import bytes { Bytes }
 import crc { crc32 }
 import ./course { Listed, Step }
+import ./lapse { Lapse }
 import ./line { Drift, Line, Point, Wide }
 import ./options { Options }
 import ./rises { Rises }
@@ -41,6 +42,7 @@ pub data Footing {
 
   // The opposite of a step that the other direction has taken since our last point.
   owed: Int? = none,
+  lapse: Lapse = Lapse {},
 }
 
 // The floor that the returned delays were measured from, from point `from` on.

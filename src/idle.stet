@@ -8,7 +8,7 @@ import ./halves { Half }
 import ./line { Drift, Line, Overflow, beneath }
 import ./options { Options, window_parts }
 import ./piece { Piece, end_of, share_out }
-import ./plateau { Resolution, step_to_tick }
+import ./plateau { Resolution }
 import ./resets
 
 // Most of the points have to be on the line in every run of this many windows. A rise that lasts
@@ -114,9 +114,7 @@ fn keep_to_a_level(heights: [F64], floor: F64, resolution: Resolution, options: 
   require heights.size > 0
 
   stretch = min(stretch_windows * min(options.window, heights.size), heights.size)
-
-  // A coarse clock's rounding can move a delay by a tick.
-  half = max(F64(options.min_step) / 2.0, F64(resolution.quiet_step / step_to_tick))
+  half = F64(resolution.level_band(options))
 
   // That's usually just above the floor, but a few low points can leave the floor far under it.
   median = heights[..stretch].sorted_by(height => height)[stretch / 2]

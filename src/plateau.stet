@@ -12,7 +12,7 @@ import ./quiet { RoundTrips }
 const step_to_noise = 12
 
 // Each clock's rounding can move a delay by a tick, and half a step has to hold both.
-pub const step_to_tick = 4
+const step_to_tick = 4
 
 // A long queue can be steady for a window or two by chance, but seldom for this many.
 pub const convincing_windows = 4
@@ -82,6 +82,12 @@ pub fn Resolution.band(self) -> i128 { @step / 2 }
 
 // How far a quiet path's delays stray to either side of their level.
 pub fn Resolution.jitter(self) -> i128 { @step / 4 }
+
+// A delay that's within this distance of a level keeps to it. That's half of the caller's smallest
+// step, but a coarse clock's rounding can move a delay by a tick.
+pub fn Resolution.level_band(self, options: Options) -> Wide {
+  max(options.min_step / 2, @quiet_step / step_to_tick)
+}
 
 pub fn Resolution.is_on(self, floor: Line, point: Point) -> Bool {
   floor.height(point).abs() <= @band()

@@ -6,6 +6,7 @@
 import ./course { Course, Step, Stretch }
 import ./direction { Direction }
 import ./history { Baseline, Footing, Past, Taken }
+import ./lapse { Lapse }
 import ./lead { View, is_gentle, raised }
 import ./line { Line, Overflow, Point, Wide, drift_between, narrow }
 import ./options { Options, window_parts }
@@ -392,6 +393,26 @@ fn Track.take(edit self, shift: Int, step: Step, is_partial: Bool) {
   @stretches.push(Stretch { from: @now.at, floor: @now.floor, step })
 }
 
+// Returns the point by which the floor will have lapsed, if that's before point `to`.
+pub fn Track.lapse_before(self, to: Size) -> Size? {
+  require @now.at <= to <= @direction.points.size
+  claim if result is some(at) { @now.at < at < to }
+
+  if to == @now.at { return none }
+  var ahead = @now.lapse
+  at = ahead.pass(@direction.points, @now.at, to, @now.floor, @resolution, @options)
+  if at < to { at } else { none }
+}
+
+// If the floor has lapsed, this raises it to the level that held. That's no step.
+pub fn Track.renew(edit self) fails Overflow {
+  claim @stands_as(old self)
+
+  rise = @now.lapse.rise() else return
+  @now.floor = raised(@now.floor, rise)
+  (@now.lapse, @now.rises, @has_news) = (Lapse {}, Rises {}, true)
+}
+
 // Has the next batch take the floor up from about point `at`, but not after point `to`.
 pub fn Track.keep(edit self, at: Size, to: Size, may_sink: Bool) fails Overflow {
   require @now.at <= to <= @direction.points.size
@@ -428,6 +449,7 @@ fn Track.passed(self, to: Size, may_sink: Bool) -> Footing fails Overflow {
   }
 
   footing.rises.pass(@direction.points, @now.at, to, floor, @resolution)
+  _ = footing.lapse.pass(@direction.points, @now.at, to, @now.floor, @resolution, @options)
   footing
 }
 

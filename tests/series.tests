@@ -112,8 +112,8 @@ pub fn Series.wrong(self, tolerance: Int = 10 * us) -> (List<Int>, List<Int>) {
   (@forward.probes.wrong(tolerance), @backward.probes.wrong(tolerance))
 }
 
-// Every delay from this probe on is within a step of the true queueing, and the series never started
-// afresh.
+// Every delay from this probe on is within a step of the true queueing, and the series never
+// started afresh.
 pub fn Series.expect_right_from(self, from: Int) {
   for side in [@forward, @backward] {
     expect (side.probes.wrong().last() else -1) < from
@@ -138,7 +138,9 @@ pub fn expect_entries(got: [Entry], want: [Entry], tolerance: Int = 10 * us) {
 pub fn nothing(_: Int) -> Int { 0 }
 
 // A queue that builds from probe 300, and doesn't empty until 3300.
-pub fn standing(i: Int) -> Int { if i < 3300 { endless(i) } else { 0 } }
+pub fn standing(i: Int) -> Int {
+  if i < 3300 { endless(i) } else { 0 }
+}
 
 // The same, but it never empties.
 pub fn endless(i: Int) -> Int {
