@@ -34,3 +34,8 @@ pub fn step(i: Int, at: Int, amount: Int) -> Int {
 pub fn ramp(i: Int, from: Int, to: Int, amount: Int) -> Int {
   amount * (i.clamp(from, to) - from) / (to - from)
 }
+
+// A queue that takes 30 probes to build to 20 ms, and as many to drain.
+pub fn hump(i: Int, from: Int, to: Int) -> Int {
+  ramp(i, from, from + 30, 20 * ms) - ramp(i, to, to + 30, 20 * ms)
+}
