@@ -1,5 +1,13 @@
 # Notes
 
+## Open questions
+- May a segment of one call have no probe on its line? Rule 5 says not, and the ticket on wandering clocks didn't lift it. But
+  a floor can then bend only once under a queue that never empties, so the other direction's drift can't always be the idle
+  one's opposite "at each moment". Rule 5 is kept, and the nearest two lines are used. With a daily swing of 1 ppm, that's
+  within 1 ms for a transfer of six hours, and 1.8 ms for ten.
+- Are a drift's changes "in all" their sum, or the range that they cover? They're summed, so a daily swing of 1 ppm uses up
+  the 15 ppm in a batch of about four days.
+
 ## Rules that must always hold
 1. A corrected delay is a whole number of nanoseconds, and is never negative.
 2. A lost probe stays marked as lost, and no other probe becomes lost.
@@ -30,8 +38,9 @@
 14. A step that's too large for a route is removed from both directions. Here and in rule 13, a smallest
     step that noise has raised is always enough. Less will do, down to a quiet path's, where the probes
     beside the step bear out its lower floor.
-15. While just one direction is idle, the other drifts at the opposite rate, and its queueing isn't
-    removed as drift, however long it lasts.
+15. While just one direction is idle, the other drifts at the opposite rate at each moment, as nearly as rule 5
+    allows, and its queueing isn't removed as drift, however long it lasts. If neither is idle, but just one would
+    be apart from changes in its drift of up to 15 ppm in all, that one counts as idle.
 16. The filling and emptying of a gradual queue there is never listed as a step, in either direction.
 17. In a series, a queue that builds gradually from a known floor is kept for as long as the other direction
     stays idle, however the series is cut into batches. If queues hide both floors, they go on at their last
@@ -64,6 +73,10 @@ README.md gives the cases in which the timings can't settle rules 7 to 18.
   clock readings. Only the receive times are rewritten.
 - A brief slew that's followed on a quiet path keeps the idle direction from giving the drift, so that
   rule 8 holds.
+- A change in an idle direction's drift only counts toward the 15 ppm as far as it shows beyond half a step. Each begins a
+  drift change with a shift of 0, in both directions unless a queue hides the other's floor.
+- A direction whose drift changes doesn't count as idle if the other's floor shows, and stays straight, where its own bends by
+  over half a step. That's a slow queue, which rule 7 keeps.
 - A direction with a route change isn't idle, so a busy direction opposite it is judged by itself. Where
   that's too rough to show that the step wasn't mirrored, it's taken for a clock's, twice at most.
 - A queue that grows evenly for a whole batch keeps to one line, so its direction is idle. If the other isn't,
@@ -135,6 +148,7 @@ README.md gives the cases in which the timings can't settle rules 7 to 18.
 - A floor is known once it has a window of probes, and the other direction's drift is its opposite. If the other has
   no probes then, it has to show by itself. Until it's known, the probes so far are judged as one batch.
 - A batch is judged with each direction's last 12 windows of probes, and the last six of those are judged again.
+- After the first batch, a wandering rate is followed by the next rule, with no limit on its changes in all.
 - A floor's drift may rise by 15 ppm with nothing to confirm it. A faster rise is queueing, unless the round trip stays
   level, the other direction's lowest probes bear it out for four windows, or the other has been silent for an hour or
   has no known floor.

@@ -87,7 +87,9 @@ A direction is *idle* if, all through the batch, most of its probes are within h
 line, apart from a clock's steps. If just one is idle, the other drifts at the opposite rate, and what its
 delays do beyond that is queueing, however long it lasts. A queue that builds gradually then begins no
 segment, even if it empties at once. A sudden step to a level that holds is still a route change, and a
-clock's steps are still removed from both directions.
+clock's steps are still removed from both directions. Real clocks wander, so if neither direction is idle, but
+just one would be apart from changes in its drift of up to 15 ppm in all, that one counts as idle. The other's
+drift then follows the opposite of its own.
 
 Some hosts and paths need other options:
 
@@ -192,7 +194,8 @@ repeats. Those that are given after it can. That earlier version refuses this on
    its own delays rule that out (src/jumps.stet).
 9. If just one direction is idle, it gives the drift for both, and they're laid out again (src/idle.stet).
    The busy one then has a segment only at a clock's step (src/halves.stet), or at a sudden step to a level
-   that holds (src/busy.stet).
+   that holds (src/busy.stet). If the clocks' rate wanders, the idle floor is traced through its bends
+   (src/wander.stet), and the busy one bends with it (src/bends.stet).
 
 In a series, all of that is done to the history's probes and the batch's together (src/history.stet), and its
 floors and steps are only proposals:
@@ -218,6 +221,10 @@ here are from simulated hosts.
   or after its last. With a coarse clock, a probe may be a tick from the line.
 - **If the queue never empties, the least queueing is taken for the floor.** That's so on each side of a
   clock's step too, and its two shifts then differ.
+- **Under a queue that never empties, the floor can only bend once,** since each segment touches a probe. It can't bend
+  at all if a clock's step or an end of the batch cuts the queue off. The nearest lines are used instead. With a daily swing
+  of 1 ppm, delays are right to 1 ms through a transfer of six hours, and to 1.8 ms through one of ten. Sharp changes of
+  rate can cost several milliseconds or more. A series has no such limit.
 - **A route change or a small reset that the queue hides may stay in the delays,** as queueing on its higher
   side. A route change of any size is hidden if no level holds for a window after it, and a fall also if none
   held before it. The idle direction lists such a reset as a route change.
@@ -383,7 +390,7 @@ It's only tested that the history keeps the right probes and floors, and that `C
   These are tested on simulated hosts whose true queueing is known, with even and random gaps, fine
   and coarse clocks, and idle and busy links, and not yet on recorded traffic.
 - That a direction is found to be idle, that the other then drifts at the opposite rate and keeps its queue,
-  and that the queue's filling and emptying aren't listed as steps.
+  even if the clocks' rate wanders, and that the queue's filling and emptying aren't listed as steps.
 - That no route change is too large for a route, that such a step is removed from both directions, and
   that a real route change isn't called a clock jump.
 - That times before 0 or a higher drift limit don't overflow either. Random times within about nine

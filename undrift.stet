@@ -8,7 +8,7 @@ import ./src/direction { Direction }
 import ./src/ends
 import ./src/gaps
 import ./src/history { History }
-import ./src/idle
+import ./src/idle { Rate }
 import ./src/line { Overflow }
 import ./src/moments
 import ./src/options { Options }
@@ -175,7 +175,7 @@ export fn correct(
   (report, forward_delays, backward_delays) = {
     var (forward, backward) =
       direction.measure(forward_sent, forward_received, backward_sent, backward_received, options)
-    reconcile(edit forward, edit backward, options)
+    reconcile(edit forward, edit backward, Rate.all, options)
     (forward_segments, backward_segments) = resets.marked(forward, backward, options)
     proof rules.floors_are_beneath(forward_sent, forward_received, forward.points, forward_segments)
     proof rules.floors_are_beneath(
@@ -387,7 +387,10 @@ fn judge_new(
   (their_sent, their_received) = history.backward.joined(backward_sent, backward_received)
   var (forward, backward) =
     direction.measure(our_sent, our_received, their_sent, their_received, options)
-  reconcile(edit forward, edit backward, options)
+
+  // The carried floors follow a wandering rate, and can tell it from a slow queue better than these
+  // few points could.
+  reconcile(edit forward, edit backward, [:steady], options)
   are_known = history.forward.footing.is_known and history.backward.footing.is_known
   raised = (
     are_known and crossings.propose_raised_end(edit forward, options),
@@ -428,7 +431,7 @@ fn judge_afresh(
 
   var (forward, backward) =
     direction.measure(forward_sent, forward_received, backward_sent, backward_received, options)
-  reconcile(edit forward, edit backward, options)
+  reconcile(edit forward, edit backward, Rate.all, options)
   (forward_segments, backward_segments) = resets.marked(forward, backward, options)
   proof rules.floors_are_beneath(forward_sent, forward_received, forward.points, forward_segments)
   proof rules.floors_are_beneath(
@@ -452,7 +455,8 @@ fn judge_afresh(
 }
 
 // Has the two directions list each of the clocks' steps alike.
-fn reconcile(edit forward: Direction, edit backward: Direction, options: Options) fails Overflow {
+fn reconcile(edit forward: Direction, edit backward: Direction, rates: [Rate], options: Options)
+    fails Overflow {
   proved require forward.faces(backward), forward.limit == backward.limit
   claim if forward.is_ordinary() and backward.is_ordinary() { succeeds }
   claim forward.has_probes_of(old forward), backward.has_probes_of(old backward)
@@ -463,7 +467,7 @@ fn reconcile(edit forward: Direction, edit backward: Direction, options: Options
   spanned.add_hidden_resets(edit forward, backward, options)
   spanned.add_hidden_resets(edit backward, forward, options)
   moments.align(edit forward, edit backward, options)
-  if idle.share_drift(edit forward, edit backward, options) {
+  if idle.share_drift(edit forward, edit backward, rates, options) {
     moments.align(edit forward, edit backward, options)
   }
 

@@ -11,7 +11,7 @@ import ./routes
 import ./segment { Cause }
 
 // The difference between two heights, which leaves room to add a few.
-type Move = i128 where -(1 << 70) <= it <= 1 << 70
+pub type Move = i128 where -(1 << 70) <= it <= 1 << 70
 
 // What a queue shows of a shift that's expected at some moment.
 pub type Sighting =
@@ -101,10 +101,12 @@ pub fn Half.new(
   }
 }
 
-// Returns whether the direction has a segment at this half, with about its shift.
-pub fn Half.is_borne_out(self, direction: Direction) -> Bool {
-  @at < direction.points.size
-    and 2 * (direction.segments[direction.piece_at(@at)].shift - @shift).abs() < @shift.abs()
+// Returns whether the direction should keep its segment at this half. Unless the step is certain,
+// that has to have about its shift.
+pub fn Half.stands_in(self, direction: Direction) -> Bool {
+  @is_certain
+    or (@at < direction.points.size
+      and 2 * (direction.segments[direction.piece_at(@at)].shift - @shift).abs() < @shift.abs())
 }
 
 // Returns whether our own delays jump by about the shift that's listed for a segment.
@@ -254,7 +256,7 @@ fn is_smooth(points: [Point], early: Size, late: Size, least: i128, level: Line)
 
 // Returns how far the lowest of the points from `to` on is above the lowest of those before `from`,
 // given this many of each. That's 0 if there are none.
-fn move(points: [Point], from: Int, to: Int, count: Size, level: Line) -> Move {
+pub fn move(points: [Point], from: Int, to: Int, count: Size, level: Line) -> Move {
   if not 0 < from <= to < points.size or count == 0 { return 0 }
   level.clearance(points[to..].first_items(count))
     - level.clearance(points[..from].last_items(count))

@@ -1,6 +1,7 @@
 // If just one direction is idle, it shows all that the clocks do. So it gives the other its drift,
 // and whatever else the other's delays do is queueing or a change of route.
 
+import ./bends { Mirror }
 import ./busy { Border }
 import ./cuts { Cut }
 import ./direction { Direction }
@@ -8,8 +9,9 @@ import ./halves { Half }
 import ./line { Drift, Line, Overflow, beneath }
 import ./options { Options, window_parts }
 import ./piece { Piece, end_of, share_out }
-import ./plateau { Resolution }
+import ./plateau { Resolution, step_sides }
 import ./resets
+import ./wander
 
 // Most of the points have to be on the line in every run of this many windows. A rise that lasts
 // under a window then leaves a direction idle.
@@ -29,29 +31,49 @@ const beside_bend = 8
 // Up to this many brief rises in the idle direction are found to be a clock's.
 const most_rises = 4
 
-// Lays out both directions again if just one is idle, and returns whether it did.
-pub fn share_drift(edit forward: Direction, edit backward: Direction, options: Options) -> Bool
-    fails Overflow {
+// Lays out both directions again if just one is idle, and returns whether it did. It tries each
+// kind of rate in turn.
+pub fn share_drift(
+  edit forward: Direction,
+  edit backward: Direction,
+  rates: [Rate],
+  options: Options,
+) -> Bool fails Overflow {
   proved require forward.faces(backward), forward.limit == backward.limit
   claim if forward.is_ordinary() and backward.is_ordinary() { succeeds }
   claim forward.has_probes_of(old forward), backward.has_probes_of(old backward)
 
-  match (as_idle(forward, backward, options), as_idle(backward, forward, options)) {
-    (some(runs), none) => lead(edit forward, runs, edit backward, options)
-    (none, some(runs)) => lead(edit backward, runs, edit forward, options)
-    else => false
+  for rate in rates {
+    is_led = match (
+      as_idle(forward, rate, backward, options),
+      as_idle(backward, rate, forward, options),
+    ) {
+      (some(runs), none) => lead(edit forward, runs, rate, edit backward, options)
+      (none, some(runs)) => lead(edit backward, runs, rate, edit forward, options)
+      (some(_), some(_)) => return false
+      (none, none) => false
+    }
+
+    if is_led { return true }
   }
+
+  false
 }
 
-// An idle direction's points from `from` up to its next step. All of its runs share one drift.
-type Run { from: Size, floor: Line, half: Half? }
+// What the clocks' rate may do while a direction counts as idle.
+pub type Rate = steady | wandering
+
+// An idle direction's points from `from` up to its next step or bend. The other direction passes
+// that moment at its point `opposite`.
+type Run { from: Size, opposite: Size, floor: Line, half: Half? }
 
 spec fn keep_to(runs: [Run], limit: Int) -> Bool {
   runs.size > 0 and every run in runs { run.floor.drift.abs() <= limit }
 }
 
 // Returns our runs if we're idle.
-fn as_idle(ours: Direction, theirs: Direction, options: Options) -> List<Run>? fails Overflow {
+fn as_idle(ours: Direction, rate: Rate, theirs: Direction, options: Options) -> List<Run>?
+    fails Overflow {
   proved require ours.faces(theirs)
   claim if ours.is_ordinary() { succeeds }
   claim if succeeds and result is some(runs) { keep_to(runs, ours.limit) }
@@ -63,6 +85,25 @@ fn as_idle(ours: Direction, theirs: Direction, options: Options) -> List<Run>? f
   if (spans.size - 1) * window_parts > ours.points.size { return none }
   longest = try spans.max_by(span => span.to - span.from)
   drift = line.fit(ours.points[longest.from..longest.to], ours.limit).drift
+  if rate is :steady {
+    return runs_of(ours, spans.map(span => Span { ..span, drift }), theirs, options)
+  }
+
+  pieces = try wander.pieces(ours, drift)
+  var bent = copy ours
+  bent.set_pieces(pieces)
+  runs_of(bent, List.filled_by(bent.pieces.size, i => span_of(bent, i)), theirs, options)
+}
+
+// Returns a run for each span, if we keep to their floors and our steps are a clock's.
+fn runs_of(ours: Direction, spans: [Span], theirs: Direction, options: Options) -> List<Run>?
+    fails Overflow {
+  require theirs.points.size > 0
+  proved require ours.faces(theirs), are_spans(spans, ours)
+  claim if ours.is_ordinary() { succeeds }
+  claim if succeeds and result is some(runs) { keep_to(runs, ours.limit) }
+
+  longest = try spans.max_by(span => span.to - span.from)
   paired = resets.marked(ours, theirs, options).0
 
   // `moved` is how far the floor has been moved by steps that aren't a clock's.
@@ -70,36 +111,59 @@ fn as_idle(ours: Direction, theirs: Direction, options: Options) -> List<Run>? f
   heights.reserve(ours.points.size)
   for span in spans {
     (i, from, to) = (span.segment, span.from, span.to)
-    half: Half? = if i > 0 { Half(ours, i, paired[i].cause, drift, theirs, options) } else { none }
+    half: Half? = if i > 0 and has_shift(ours, i) {
+      Half(ours, i, paired[i].cause, span.drift, theirs, options)
+    } else {
+      none
+    }
+
     if half is some(found) and found.sighting is :absent { moved -= F64(found.shift) }
     if half is some(found) and found.sighting is :hidden { hidden += 1 }
     if hidden > most_hidden { return none }
     if i == longest.segment { base = moved }
-    floor = beneath(ours.points[from..to], drift)
+    floor = beneath(ours.points[from..to], span.drift)
     for point in ours.points[from..to] { heights.push(F64(floor.height(point)) + moved) }
-    runs.push(Run { from, floor, half })
+    runs.push(Run {
+      from,
+      opposite: half?.at else if i > 0 { ours.ranks[from] } else { 0 },
+      floor,
+      half,
+    })
   }
 
   if keep_to_a_level(heights, base, ours.resolution, options) { runs } else { none }
 }
 
-// The points from one step up to the next. The first of them are in this segment.
-data Span { segment: Size, from: Size, to: Size }
+// Points that share a line. The first of them are in this segment.
+data Span { segment: Size, from: Size, to: Size, drift: Drift }
 
-fn spans_of(direction: Direction) -> List<Span> {
-  claim every span in result {
-    span.segment < direction.segments.size and span.from < span.to <= direction.points.size
+spec fn are_spans(spans: [Span], direction: Direction) -> Bool {
+  every span in spans {
+    span.segment < direction.segments.size
+      and span.from < span.to <= direction.points.size
+      and span.drift.abs() <= direction.limit
   }
+}
+
+fn span_of(direction: Direction, index: Size) -> Span {
+  require index < direction.segments.size
+
+  Span {
+    segment: index,
+    from: direction.pieces[index].from,
+    to: end_of(direction.pieces, index, direction.points.size),
+    drift: direction.pieces[index].drift,
+  }
+}
+
+// Returns the points from each step up to the next.
+fn spans_of(direction: Direction) -> List<Span> {
+  claim are_spans(result, direction)
 
   var spans = List<Span>()
-  for i, segment in direction.segments {
-    var span = Span {
-      segment: i,
-      from: direction.pieces[i].from,
-      to: end_of(direction.pieces, i, direction.points.size),
-    }
-
-    if i128(segment.shift).abs() <= direction.resolution.band() and spans.pop() is some(last) {
+  for i in 0..direction.segments.size {
+    var span = span_of(direction, i)
+    if not has_shift(direction, i) and spans.pop() is some(last) {
       span = Span { ..last, to: max(last.to, span.to) }
     }
 
@@ -107,6 +171,12 @@ fn spans_of(direction: Direction) -> List<Span> {
   }
 
   spans
+}
+
+fn has_shift(direction: Direction, index: Size) -> Bool {
+  require index < direction.segments.size
+
+  i128(direction.segments[index].shift).abs() > direction.resolution.band()
 }
 
 // Returns whether, all through the heights, most are within half of the smallest step of one level.
@@ -154,11 +224,27 @@ fn is_slewed(idle: Direction, other: Direction) -> Bool {
   })
 }
 
+// A wandering floor bends all over, so there a slew has to take a few points in a row well above
+// it.
+fn leaves_runs_at_a_bend(idle: Direction, runs: [Run], other: Direction) -> Bool {
+  proved require idle.faces(other)
+
+  bends = idle.pieces.filter(piece => piece.is_bend).map(piece => piece.from)
+    + other.pieces.filter(piece => piece.is_bend).map(piece => other.ranks[piece.from])
+  bends.any(
+    near => (any at in max(near - beside_bend, 0)..min(near + beside_bend, idle.points.size) {
+      runs[..runs.partition_point(run => run.from <= at)].last() is some(run)
+        and run.floor.clearance(idle.points[at..].first_items(step_sides)) > idle.resolution.step
+    })
+  )
+}
+
 // Lays out the idle direction by its runs, and the other by it, unless those don't show all that
 // the clocks did.
 fn lead(
   edit idle: Direction,
   take listed: List<Run>,
+  rate: Rate,
   edit other: Direction,
   options: Options,
 ) -> Bool fails Overflow {
@@ -166,21 +252,28 @@ fn lead(
   claim if idle.is_ordinary() and other.is_ordinary() { succeeds }
   claim idle.has_probes_of(old idle), other.has_probes_of(old other)
 
-  if is_slewed(idle, other) or not covers(idle, other) { return false }
-  (runs, trips) = with_every_step(idle, listed, other, options) else return false
+  has_slew = if rate is :steady {
+    is_slewed(idle, other)
+  } else {
+    leaves_runs_at_a_bend(idle, listed, other)
+  }
+
+  if has_slew or not covers(idle, other) { return false }
+  (runs, trips) = with_every_step(idle, listed, rate, other, options) else return false
   found = runs.filter_map(run => run.half)
   if found.any(half => half.is_overtaken) { return false }
+  if rate is :wandering and wander.is_denied_by(other, trips) { return false }
 
-  drift = runs[0].floor.drift
-  divide(edit idle, runs.map(run => Border { at: run.from }), drift)
-  changes = busy.borders(trips, other.resolution, options)
+  follow(edit idle, runs)
+  (changes, legs) = (busy.borders(trips, other.resolution, options), legs_of(runs, other))
   placed = found.filter(half => half.is_placed)
-  divide(edit other, changes + placed.map(half => Border { at: half.at }), -drift)
+  divide(edit other, changes + placed.map(half => Border { at: half.at }), legs, trips)
 
   // If the queue never empties on one side of a small step, a segment would erase more than that.
-  kept = placed.filter(half => half.is_certain or half.is_borne_out(other))
+  kept = placed.filter(half => half.stands_in(other))
   if kept.size < placed.size {
-    divide(edit other, changes + kept.map(half => Border { at: half.at }), -drift)
+    with_kept = round_trips(runs, other, half => half.is_placed and half.stands_in(other))
+    divide(edit other, changes + kept.map(half => Border { at: half.at }), legs, with_kept)
   }
 
   true
@@ -191,6 +284,7 @@ fn lead(
 fn with_every_step(
   idle: Direction,
   take listed: List<Run>,
+  rate: Rate,
   other: Direction,
   options: Options,
 ) -> (List<Run>, List<F64>)? fails Overflow {
@@ -199,15 +293,15 @@ fn with_every_step(
   claim if succeeds and result is some((runs, _)) { keep_to(runs, idle.limit) }
 
   least = -F64(other.resolution.quiet_step)
-  var runs = listed, trips = round_trips(runs, other)
+  var runs = listed, trips = round_trips(runs, other, half => half.is_placed)
   if trips.all(trip => trip >= least) { return (runs, trips) }
 
   var split = copy idle
   for _ in 0..most_rises {
     at = trips.find_where(trip => trip < least) else break
     cut_rise(edit split, try other.ranks.get(at))
-    runs = try as_idle(split, other, options)
-    trips = round_trips(runs, other)
+    runs = try as_idle(split, rate, other, options)
+    trips = round_trips(runs, other, half => half.is_placed)
   }
 
   if trips.all(trip => trip >= least) { (runs, trips) } else { none }
@@ -238,12 +332,12 @@ fn cut_rise(edit direction: Direction, near: Size) fails Overflow {
 
 // Returns the round trip that each of the other direction's points makes with the idle one's floor.
 // That leaves out the clocks, apart from any step whose half has no place.
-fn round_trips(runs: [Run], other: Direction) -> List<F64> {
+fn round_trips(runs: [Run], other: Direction, is_placed: fn(Half) -> Bool) -> List<F64> {
   var trips = List<F64>(), unplaced = 0.0
   trips.reserve(other.points.size)
   for i, run in runs {
-    if run.half is some(half) and not half.is_placed { unplaced += F64(half.shift) }
-    to = runs.get(i + 1)?.half?.at else other.points.size
+    if run.half is some(half) and not is_placed(half) { unplaced += F64(half.shift) }
+    to = runs.get(i + 1)?.opposite else other.points.size
     for at in trips.size..min(to, other.points.size) {
       // Its arrival was timed by the clock that sends the idle direction's probes.
       point = other.points[at]
@@ -254,20 +348,59 @@ fn round_trips(runs: [Run], other: Direction) -> List<F64> {
   trips
 }
 
-// Gives the direction a piece from each border, and no others.
-fn divide(edit direction: Direction, take borders: List<Border>, drift: Drift) fails Overflow {
-  proved require drift.abs() <= direction.limit
-  claim if direction.is_ordinary() { succeeds }
-  claim direction.has_probes_of(old direction)
+// Gives the idle direction a piece for each run.
+fn follow(edit idle: Direction, runs: [Run]) fails Overflow {
+  require idle.points.size > 0
+  proved require keep_to(runs, idle.limit)
+  claim if idle.is_ordinary() { succeeds }
+  claim idle.has_probes_of(old idle)
 
-  if direction.points.is_empty() { return }
-  borders.sort_by(border => (border.at, border.is_bend))
-  var pieces: List<Piece> = [Piece { from: 0, drift }]
-  for border in borders {
-    if pieces[pieces.size - 1].from < border.at < direction.points.size {
-      pieces.push(Piece { from: border.at, drift, is_bend: border.is_bend })
+  var pieces: List<Piece> = [Piece { from: 0, drift: runs[0].floor.drift }]
+  for run in runs {
+    if pieces[pieces.size - 1].from < run.from < idle.points.size {
+      pieces.push(Piece { from: run.from, drift: run.floor.drift, is_bend: run.half is none })
     }
   }
 
-  direction.set_pieces(pieces)
+  idle.set_pieces(pieces)
+}
+
+// Returns a piece of the busy direction for each of the idle one's drifts, with the opposite drift.
+fn legs_of(runs: [Run], other: Direction) -> List<Piece> {
+  require other.points.size > 0
+  proved require keep_to(runs, other.limit)
+  claim share_out(result, other.points.size) and piece.keep_to(result, other.limit)
+
+  var legs: List<Piece> = [Piece { from: 0, drift: -runs[0].floor.drift }]
+  for run in runs {
+    (last, drift) = (legs[legs.size - 1], -run.floor.drift)
+    if run.opposite <= last.from {
+      legs[legs.size - 1].drift = drift
+    } else if run.opposite < other.points.size and drift != last.drift {
+      legs.push(Piece { from: run.opposite, drift })
+    }
+  }
+
+  legs
+}
+
+// Gives the busy direction a piece from each border, and others only where its legs call for them.
+fn divide(edit direction: Direction, take borders: List<Border>, legs: [Piece], trips: [F64])
+    fails Overflow {
+  require trips.size == direction.points.size > 0
+  proved require share_out(legs, direction.points.size), piece.keep_to(legs, direction.limit)
+  claim if direction.is_ordinary() { succeeds }
+  claim direction.has_probes_of(old direction)
+
+  borders.sort_by(border => (border.at, border.is_bend))
+  var pieces: List<Piece> = [Piece { from: 0, drift: 0 }]
+  for border in borders {
+    if pieces[pieces.size - 1].from < border.at < direction.points.size {
+      pieces.push(Piece { from: border.at, drift: 0, is_bend: border.is_bend })
+    }
+  }
+
+  step = F64(direction.resolution.quiet_step)
+  bent = Mirror { points: direction.points, trips, legs, limit: direction.limit, step }.bent(pieces)
+  direction.set_pieces(bent)
 }

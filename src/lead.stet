@@ -4,14 +4,12 @@
 // direction that shows its floor *leads*, and the other's floor mirrors it. If neither does, both
 // go on as they were.
 
-import ./line { Drift, DriftLimit, Line, Overflow, Point, Wide, drift_between, narrow, unit_drift }
+import ./line {
+  Drift, DriftLimit, Line, Overflow, Point, Wide, drift_between, gentle_change, narrow, ppm,
+  unit_drift,
+}
 import ./options { Options }
 import ./plateau { Resolution, convincing_windows }
-
-const ppm = unit_drift / 1_000_000
-
-// A clock's rate can change by this much with nothing to confirm it. Any faster rise is a queue's.
-const gentle_change = 15 * ppm
 
 // A line shows as a floor if one point in this many is on it.
 const points_per_sight = 8

@@ -20,6 +20,11 @@ const drift_bits = 60
 // The drift of a delay that grows by a second every second.
 pub const unit_drift = 1 << drift_bits
 
+pub const ppm = unit_drift.floor_div(1_000_000)
+
+// A clock's rate can change by this much with nothing to confirm it. Any faster rise is a queue's.
+pub const gentle_change = 15 * ppm
+
 // A slope, in units of 2^-60. That's fine enough to be off by under a nanosecond after 30 years.
 pub type Drift = Int where -unit_drift <= it <= unit_drift
 pub type DriftLimit = Int where 0 <= it <= unit_drift

@@ -257,7 +257,7 @@ fn traced(
 
 // Returns the points up to and including the first corner. That's found by going on until no line
 // from the start passes near them all.
-fn first_leg(points: [Point], tolerance: F64) -> [Point] {
+pub fn first_leg(points: [Point], tolerance: F64) -> [Point] {
   require points.size >= 2
   claim 2 <= result.size <= points.size and result == points[..result.size]
 

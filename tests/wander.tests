@@ -3,7 +3,7 @@
 import math { tau }
 import random
 import ./busy { any_transfer }
-import ./formulas { hump, probes }
+import ./formulas { hump, probes, ramp }
 import ./network { Backlog, Event, Network, Outcome, Part, Queue }
 import ./series { nothing, standing, us }
 import /src/line { unit_drift }
@@ -139,4 +139,34 @@ test "a reset and a route change are still found, and nothing else" {
   expect outcome.worst_error <= ms
   expect forward.count(cause => cause is :clock_reset(_)) == 1
   expect (forward + backward).count(cause => cause is :route_change | :clock_jump) == 1
+}
+
+// Each segment's line has to touch a probe, so only two can span the queue. These come as near to
+// the floor as any could, to within 0.05 ms.
+test "a queue that never empties is kept as nearly as two lines allow, if the rate changes twice" {
+  outcome = run(i => ramp(i, 1200, 2400, 6 * ms), standing, nothing, 3600)
+  expect outcome.worst_error <= 1175 * us and outcome.has_only_drift_changes()
+  expect outcome.backward.wrong(100 * us) == []
+}
+
+test "a brief slew is still followed, though the rate changes too" {
+  outcome = run(
+    i => ramp(i, 200, 210, 5 * ms) - ramp(i, 210, 220, 5 * ms) - 5 * us * max(i - 1200, 0),
+    i => hump(i, 2000, 2100),
+    nothing,
+    3600,
+  )
+  expect_kept(outcome)
+}
+
+test "a slow queue isn't taken for a wandering clock, if the other direction's floor stays straight" {
+  outcome = network.outcome(
+    probes(
+      i => 35 * us * i,
+      i => ramp(i, 400, 1400, 3 * ms) - ramp(i, 1400, 2400, 3 * ms),
+      count: 3600,
+    ),
+    probes(i => -35 * us * i, i => hump(i, 2800, 3200), count: 3600),
+  )
+  expect_kept(outcome)
 }
