@@ -72,6 +72,17 @@ pub fn Series.run(edit self, size: Int = 60, to: Int = Int.max_value()) {
   }
 }
 
+// Gives all of the probes in batches that each cover this much of their send times.
+pub fn Series.run_by_time(edit self, period: Int) {
+  var end = 0
+  while @forward.done < @forward.probes.sent.size or @backward.done < @backward.probes.sent.size {
+    end += period
+    _ = @give(@forward.sent_before(end), @backward.sent_before(end))
+  }
+}
+
+fn Side.sent_before(self, time: Int) -> Size { @probes.sent.partition_point(sent => sent < time) }
+
 // Gives the rest in batches of random sizes, some of which are empty.
 pub fn Series.run_at_random(edit self, seed: Int) {
   var rng = random.stream(seed, 77)
