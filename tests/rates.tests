@@ -1,6 +1,9 @@
 // Series whose two directions are probed at different rates.
 
+import random
+import ./busy { any_transfer }
 import ./formulas { probes, ramp }
+import ./network { Backlog, Event, Network }
 import ./series { Series, us }
 import /src/traces { ms, second }
 
@@ -39,4 +42,60 @@ test "a standing queue is kept if it's probed ten times as often as the idle dir
   var series = queued(standing, (second / 10, second), 3600 * second)
   series.run_by_time(10 * second)
   expect_kept(series)
+}
+
+// One direction is probed every second, and the other every 2 to 10. Either may have a transfer,
+// which builds gradually after both floors have shown.
+fn any_hosts(edit rng: random.Rng) -> (Network, Network) {
+  slow = [2, 5, 10, 10][rng.below(4)] * second
+  (busy, idle) = if rng.chance(0.5) { (second, slow) } else { (slow, second) }
+  (count, building) = (2000 * second / busy, rng.between(16, 100))
+  transfer = any_transfer(edit rng, count)
+  waits = List.filled(rng.between(500, 1000) * second / busy, 0)
+    + List.filled_by(count, i => transfer[i] * min(i, building) / building)
+  hosts = Network {
+    seed: rng.below(1_000_000),
+    duration: 3300 * second,
+    interval: busy,
+    drift_ppm: rng.between(-100, 100),
+    backlog: Backlog { route: :forward_route, waits },
+  }
+
+  (hosts, Network { ..hosts, interval: idle })
+}
+
+// Each batch has the probes of up to five minutes, and may have none.
+fn played(edit rng: random.Rng, busy: Network, idle: Network) -> Series {
+  var series = Series(
+    busy.probes(:near_clock, :forward_route, :far_clock),
+    idle.probes(:far_clock, :backward_route, :near_clock),
+  )
+  var end = 320 * second
+  most = [30, 60, 300][rng.below(3)] * second
+  while end < busy.duration + most {
+    _ = series.give(end / busy.interval, end / idle.interval)
+    end += rng.below(most)
+  }
+
+  series
+}
+
+test "any transfer's queue is kept, with either direction probed up to ten times as often" {
+  var rng = random.new(each(0..60))
+  (busy, idle) = any_hosts(edit rng)
+  expect_kept(played(edit rng, busy, idle))
+}
+
+test "a large step is removed from it too, and listed once each way" {
+  var rng = random.new(each(0..30))
+  var (busy, idle) = any_hosts(edit rng)
+  (time, amount) = (rng.between(1200, 2200) * second, rng.between(200 * ms, 5 * second))
+  busy.events = [Event { time, part: :far_clock, amount: amount * (rng.below(2) * 2 - 1) }]
+  idle.events = busy.events
+  series = played(edit rng, busy, idle)
+  for side in [series.forward, series.backward] {
+    expect side.steps().size == 1
+    expect side.probes.wrong()
+      .all(i => -10 * second <= side.probes.sent_at(i) - time <= 640 * second)
+  }
 }
