@@ -43,8 +43,9 @@
     be apart from changes in its drift of up to 15 ppm in all, that one counts as idle.
 16. The filling and emptying of a gradual queue there is never listed as a step, in either direction.
 17. In a series, a queue that builds gradually from a known floor is kept for as long as the other direction
-    stays idle, however the series is cut into batches. If queues hide both floors, they go on at their last
-    drifts. Rule 26 is the one exception, to this and to rules 7 and 15.
+    stays idle, however the series is cut into batches, and with either direction probed up to ten times as often
+    as the other. If queues hide both floors, they go on at their last drifts.
+    Rule 26 is the one exception, to this and to rules 7 and 15.
 18. A series never lists one step twice in a direction, and never revises a delay that it returned. So while it
     carries on, a repeat gets exactly the delay that it got before.
 19. Rules 1, 2, 4, 5 and 6 hold whatever the history. One that's cut short or damaged is refused, and no call
@@ -147,7 +148,8 @@ README.md gives the cases in which the timings can't settle rules 7 to 18.
 ### In a series
 - A floor is known once it has a window of probes, and the other direction's drift is its opposite. If the other has
   no probes then, it has to show by itself. Until it's known, the probes so far are judged as one batch.
-- A batch is judged with each direction's last 12 windows of probes, and the last six of those are judged again.
+- A batch is judged with each direction's last 12 windows of probes, and the last six of those are judged again. If the rates
+  differ, that's the faster direction's last six, and the slower one's floor is judged by at least a window.
 - After the first batch, a wandering rate is followed by the next rule, with no limit on its changes in all.
 - A floor's drift may rise by 15 ppm with nothing to confirm it. A faster rise is queueing, unless the round trip stays
   level, the other direction's lowest probes bear it out for four windows, or the other has been silent for an hour or

@@ -308,6 +308,11 @@ short. A series also has these:
 - **False queueing can last just over an hour, and a perfectly steady queue is only kept that long.** It's 65 minutes, or an hour and
   four windows if that's more. If such a queue later empties at once, that's listed as a route change. False queueing lasts longer
   if the delays don't keep to a level, as on a busy link, or if the clocks' rate changes while both floors are too low.
+- **The directions' rates may differ tenfold.** A window is counted in each direction's own probes, so a queue that begins before
+  the slower one has had a window may be erased, and that one takes as much longer to show a rise or a change of rate. Beyond
+  tenfold nothing is promised, though simple queues were still kept at 300 times the rate.
+- **A sharp change in the clocks' rate is followed late,** by up to four windows of probes. At one a second, a change of 15 ppm can
+  put delays out by 3 ms until then, and with rarer probes by that much more.
 - **A rise takes a window to tell,** unless the other direction shows it as a clock's. Up to a window of probes can
   therefore be returned with a route change in their delays. About 1 reset in 100 has its halves in different reports.
 - **A longer route under a queue stays in the delays until the queue has gone.** About 1 in 100 is never found, or 1 in 50
@@ -395,7 +400,7 @@ It's only tested that the history keeps the right probes and floors, and that `C
   that a real route change isn't called a clock jump.
 - That times before 0 or a higher drift limit don't overflow either. Random times within about nine
   years of the clocks' zero are all accepted, with any options.
-- Of a series: that a queue is kept however the series is cut, that each step is listed once with its true shift, that
+- Of a series: that a queue is kept however the series is cut and at unequal rates, that each step is listed once with its true shift, that
   starting afresh gives `Correct`'s answer, and that a history stays small. That a good history is accepted and a damaged
   one refused, though the checksum would let 1 in 4 billion random corruptions by. That times within about nine years of the
   clocks' zero don't overflow. That a floor that's too low is given up, and a queue that keeps moving isn't.

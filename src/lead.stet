@@ -23,6 +23,9 @@ pub data View {
   points: [Point],
   floor: Line,
   proposed: Line,
+
+  // Earlier points left the floor along the proposed one, which may be well above it by now.
+  has_bent: Bool,
   resolution: Resolution,
 
   limit: DriftLimit,
@@ -75,7 +78,7 @@ fn View.bid(self, other: View, options: Options) -> Bid fails Overflow {
   if @points.is_empty() { return Bid { floor: @floor, grounds: :unmoved, doubt: 1 } }
   (start, end) = @gaps(@floor)
   is_shown = @shows(@points)
-  if is_shown and start.abs() <= @resolution.step and @leaves_room(other, @floor) {
+  if is_shown and (start.abs() <= @resolution.step or @has_bent) and @leaves_room(other, @floor) {
     (doubt, echo) = (start.abs() + end.abs(), @echo(other))
     is_usual =
       is_gentle(@proposed, @floor) or is_gentle(@proposed, Line { ..@floor, drift: @usual_drift })

@@ -89,11 +89,13 @@ fn listed_rise(track: Track) -> Move? {
 // be passed. If none does, the level is a queue that stands there.
 fn hidden_rise(edit track: Track) -> Move? fails Overflow {
   (at, floor, resolution) = (track.now.at, track.now.floor, track.resolution)
+  (start, end) = (track.window_before(track.next_border()), track.next_border())
+  lately = track.direction.points[start..end]
   from =
-    (track.rest().find_last_where(point => floor.height(point) <= resolution.band()) else -1) + 1
-  points = track.rest()[from..]
+    start + (lately.find_last_where(point => floor.height(point) <= resolution.band()) else -1) + 1
+  points = track.direction.points[from..end]
   if points.size < track.options.window { return none }
-  level = if from == 0 and proposed_gap(track) is not none {
+  level = if from == start and proposed_gap(track) is not none {
     track.proposed()
   } else {
     line.beneath(points, floor.drift)
@@ -111,14 +113,15 @@ fn hidden_rise(edit track: Track) -> Move? fails Overflow {
   is_lasting = is_touched or hold_end(track, points, level, convincing_windows) is not none
 
   var rises = copy track.now.rises
-  rises.pass(track.direction.points, at, at + from, floor, resolution)
-  var since = at + from
-  for next in at + from..at + from + held {
+  (first, last) = (max(from, at), max(from + held, at + 1))
+  rises.pass(track.direction.points, at, first, floor, resolution)
+  var since = first
+  for next in first..last {
     rises.pass(track.direction.points, next, next + 1, floor, resolution)
     if not rises.explain(F64(gap), is_lasting, resolution) { since = next + 1 }
   }
 
-  if since == at + from + held {
+  if since == last {
     if is_lasting { track.note_standing(F64(gap)) }
     return none
   }

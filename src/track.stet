@@ -5,7 +5,7 @@
 
 import ./course { Course, Step, Stretch }
 import ./direction { Direction }
-import ./history { Baseline, Footing, Past, Taken }
+import ./history { Baseline, Footing, Past, Taken, kept_windows }
 import ./lapse { Lapse }
 import ./lead { View, is_gentle, raised }
 import ./line { Line, Overflow, Point, Wide, drift_between, narrow }
@@ -136,6 +136,18 @@ fn Track.segment(self) -> Size? {
 // Returns the points from the next one to the end of the layout's segment.
 pub fn Track.rest(self) -> [Point] { @direction.points[@now.at..@next_border()] }
 
+// Returns where to start if a floor is to be judged by the points from the next one up to `to`.
+// They may be under a window if the other direction is probed faster, since only so much of that
+// one is kept. Earlier points then make up the number, back to the last border or step.
+pub fn Track.window_before(self, to: Size) -> Size {
+  require @now.at <= to <= @direction.points.size
+  claim result <= @now.at
+
+  index = @segment() else return @now.at
+  if to == @now.at { return to }
+  min(max(to - @options.window, max(@direction.pieces[index].from, @now.taken?.at else 0)), @now.at)
+}
+
 // Returns the layout's floor for the next point. It has none for a direction that has ended.
 pub fn Track.proposed(self) -> Line {
   index = @segment() else return @now.floor
@@ -161,7 +173,7 @@ pub fn Track.next_stop(self) -> Size {
 }
 
 // Returns what shows from the next point up to `to`. A floor that isn't known tells nothing.
-pub fn Track.view(self, to: Size, other: Track) -> View {
+pub fn Track.view(self, to: Size, other: Track) -> View fails Overflow {
   from self, other
   require @now.at <= to <= @direction.points.size
   proved require @faces(other)
@@ -169,10 +181,12 @@ pub fn Track.view(self, to: Size, other: Track) -> View {
   (from, points) = (@now.at, @direction.points)
   end = max(to, min(@next_border(), from + outlook_windows * min(@options.window, points.size)))
   ranks = @direction.ranks[from..end]
+  proposed = @latest_line(to) else @proposed()
   View {
     points: if @now.is_known { points[from..to] } else { [] },
     floor: @now.floor,
-    proposed: @proposed(),
+    proposed,
+    has_bent: @has_bent_onto(proposed),
     resolution: @resolution,
     limit: @direction.limit,
     usual_drift: @now.usual_drift,
@@ -190,6 +204,38 @@ pub fn Track.view(self, to: Size, other: Track) -> View {
       []
     },
   }
+}
+
+// A layout takes several windows to list a bend, by when a brief stretch has left it behind. So
+// this returns the line of the window that ends such a stretch, if that's only bent a little from
+// the floor.
+fn Track.latest_line(self, to: Size) -> Line? fails Overflow {
+  require @now.at <= to <= @direction.points.size
+
+  points = @direction.points[@window_before(to)..to]
+  if not @now.is_known or points.size < @options.window or points.size / 4 > @options.window {
+    return none
+  }
+
+  latest = points.last_items(@options.window / 4)
+  if 2 * @resolution.count_on(@proposed(), latest) > latest.size { return none }
+  own = line.fit(points, @direction.limit)
+  if is_gentle(own, @now.floor) and 2 * @resolution.count_on(own, points) > points.size {
+    own
+  } else {
+    none
+  }
+}
+
+// Returns whether the points have kept to a line since they were last on the floor.
+fn Track.has_bent_onto(self, line: Line) -> Bool {
+  earlier = @direction.points[..@now.at].last_items(kept_windows * min(@options.window, @now.at))
+  last = earlier.find_last_where(point => @resolution.is_on(@now.floor, point)) else return false
+  since = earlier[last..]
+  since.size > step_sides
+    and is_gentle(line, @now.floor)
+    and @resolution.is_on(line, since[0])
+    and 2 * @resolution.count_on(line, since) > since.size
 }
 
 // Gives it this floor from the next point on, or else the layout's if its own isn't known.
@@ -234,7 +280,7 @@ pub fn Track.confirm(edit self, to: Size) {
 pub fn Track.learn(edit self, to: Size, opposite: Line?) {
   require @now.at <= to <= @direction.points.size
 
-  points = @direction.points[@now.at..to]
+  points = @direction.points[@window_before(to)..to]
   if @now.is_known or points.size < @options.window { return }
   @now.is_known = if opposite is some(other) {
     (first, last) = (points[0].time, points[points.size - 1].time)

@@ -99,3 +99,27 @@ test "a large step is removed from it too, and listed once each way" {
       .all(i => -10 * second <= side.probes.sent_at(i) - time <= 640 * second)
   }
 }
+
+test "a longer route is listed within a window, in the direction that's probed less often" {
+  var series = queued(standing, (second, 10 * second), 2400 * second)
+  for edit time in series.backward.probes.received[150..] { time += 4 * ms }
+  series.run_by_time(each(10, 60) * second)
+  [listed] = series.backward.steps() else panic("there isn't one step")
+  expect 150 <= listed.at <= 190 and listed.cause is :route_change
+  expect series.wrong().0 == [] and series.wrong().1.all(i => 150 <= i < listed.at)
+}
+
+test "that direction still gives the drift for both, if the clocks' rate changes" {
+  change = each(-5, -2, 2, 5)
+  var series = queued(standing, (second, 10 * second), 3600 * second)
+  for i in 1500..3600 {
+    series.forward.probes.received[i] += change * us * (i - 1500)
+  }
+
+  for i in 150..360 {
+    series.backward.probes.received[i] -= 10 * change * us * (i - 150)
+  }
+
+  series.run_by_time(each(10, 60) * second)
+  expect_kept(series)
+}
