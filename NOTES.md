@@ -66,8 +66,10 @@
     level that holds for five minutes and four windows becomes its floor, whatever left the old one too low. That begins a
     drift change with a shift of 0, and the other direction's floor stays. A queue that keeps rising and falling is never
     given up that way.
+27. In a series, within two windows of both directions' arriving again after a one-way outage, any steps in it that are too
+    large for a route are listed and removed both ways, and a standing queue is kept.
 
-README.md gives the cases in which the timings can't settle rules 7 to 18.
+README.md gives the cases in which the timings can't settle rules 7 to 18, and 27.
 
 ## Other rules
 - A lost probe is marked by a receive time of the lowest 64-bit integer, since 0 and -1 are possible
@@ -171,6 +173,11 @@ README.md gives the cases in which the timings can't settle rules 7 to 18.
 - A step that one direction takes alone is a clock jump if it falls by over `MaxRoundTrip`, or if the round trip is less
   than no time on one side of it.
 - A step that's found while nothing arrives in its direction is listed when something does.
+- For rule 27, an outage is a gap in which the other direction has a quarter of a window of probes, and which is longer than the
+  eight gaps before it together. The lost direction lists all of its steps as one. If a queue hid part of a step that the other
+  has listed, that part is a drift change with a shift of 0.
+- Whatever the round trip has gained over such an outage is queueing in the direction that queued before it. If both did, the one
+  that kept arriving keeps its floor if it can. If neither did, it's part of the step.
 - The smallest step that a coarse clock called for is kept for the rest of the series.
 - A history that holds no probes starts afresh. So does the batch after a first one whose times were too wild to carry.
 - A history that's cut to no bytes at all is an empty one, and isn't refused.

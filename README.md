@@ -144,7 +144,8 @@ none, and its segments count from its own first probe. A million each way take 1
 - **A step is listed once,** by the first batch that can tell it from queueing. If it came earlier, it begins that
   batch's first segment after any repeats. Delays that were returned are never revised.
 - **A reset's halves are in one report.** Otherwise each is a route change or a clock jump.
-- **A direction in which nothing arrived** has no segments, and keeps its floor.
+- **A direction in which nothing arrived** has no segments, and keeps its floor. If the clocks step meanwhile by too much for a
+  route, that's listed and removed both ways within two windows of its return, and a standing queue is kept.
 - **A series starts afresh,** with exactly `Correct`'s answer, if the history is empty or was made with other options.
   It also does if either direction's first new probe to arrive is, by both of its times, over an hour after that
   direction's last, or over `MaxRoundTrip` before it.
@@ -205,9 +206,10 @@ floors and steps are only proposals:
 11. At a clock's step, both move by what the clearer direction shows (src/crossings.stet, src/sights.stet).
 12. Any other step is measured from the carried floor (src/lone.stet). A jump in a queue is remembered, in case
     the queue empties to that height (src/rises.stet).
-13. A floor that's been out of reach for an hour is raised to the next level that holds (src/lapse.stet).
-14. The floors that were followed become the batch's segments (src/course.stet).
-15. Any repeats are left out of all that, and get the floors that the history kept for them (src/repeats.stet).
+13. When a direction returns from an outage, the two floors must make the round trip that they did before it (src/outages.stet).
+14. A floor that's been out of reach for an hour is raised to the next level that holds (src/lapse.stet).
+15. The floors that were followed become the batch's segments (src/course.stet).
+16. Any repeats are left out of all that, and get the floors that the history kept for them (src/repeats.stet).
 
 ## Limits
 
@@ -325,7 +327,11 @@ short. A series also has these:
   direction's lowest probes bear it out for four windows. So a slew or a sharp change of rate may show as queueing until
   the queue empties, and 1 in 50 for longer. With no queue, about 1 slew in 50 gets a false step if the gaps are random.
 - **While queues hide both floors, the clocks aren't followed.** Any change in their rate is in the delays until a floor
-  shows, and a large step can be out by the least queueing. So can one that comes while the idle direction's probes are lost.
+  shows, and a large step can be out by the least queueing.
+- **In a one-way outage, only the clocks' whole change is known afterwards.** The lost direction lists it as one step. The other may
+  be wrong by any of it until then, and may list route changes. If a route changes or a clock is slewed in the same outage, or a small
+  reset comes just beside it, that much may be taken for queueing, or out of it. If both directions queue, delays can be out by the
+  change in their queues. False queueing that's left lasts until its floor is given up.
 - **A hidden floor slowly goes astray,** by up to the square of the drift, since each clock times its own probes. That's
   0.1 ms a day at 35 ppm, and 3.5 ms at 200 ppm, for as long as the queue never empties.
 - **A batch of nothing but repeats counts as an empty one,** for which the latest probes are judged again. So giving a batch
@@ -403,7 +409,8 @@ It's only tested that the history keeps the right probes and floors, and that `C
 - Of a series: that a queue is kept however the series is cut and at unequal rates, that each step is listed once with its true shift, that
   starting afresh gives `Correct`'s answer, and that a history stays small. That a good history is accepted and a damaged
   one refused, though the checksum would let 1 in 4 billion random corruptions by. That times within about nine years of the
-  clocks' zero don't overflow. That a floor that's too low is given up, and a queue that keeps moving isn't.
+  clocks' zero don't overflow. That a floor that's too low is given up, and a queue that keeps moving isn't. That a clock's
+  steps in a one-way outage are removed when it ends.
 - Of overlapping batches: that a repeat gets its earlier delay, and that the new probes get exactly the delays and steps that
   they would if the batch began after its last repeat. That a history from before batches could overlap still works.
 - The Go package: that it passes on every option, field, cause and error, calls at the same time, and a

@@ -10,6 +10,7 @@ import ./lead { Choice }
 import ./line { Overflow }
 import ./lone { Move }
 import ./options { Options }
+import ./outages
 import ./plateau { Resolution, step_sides }
 import ./segment { Segment }
 import ./sights
@@ -34,8 +35,30 @@ pub fn follow(
   var theirs = Track(backward, raised.1, history.backward, resolution, history.options)
   settled =
     (settled_to(forward, backward, history.options), settled_to(backward, forward, history.options))
-  for number, crossing in crossings.of(forward, backward, history.options) {
-    cross(edit ours, edit theirs, crossing, number, settled)
+  (steps, ends) = (
+    crossings.of(forward, backward, history.options),
+    outages.ends(forward, backward, history.options),
+  )
+  var crossed = 0
+  for i, end in ends {
+    for crossing in steps[crossed..] {
+      (our_end, their_end) = crossing.ends(forward, backward)
+      if our_end > end.forward or their_end > end.backward { break }
+      cross(edit ours, edit theirs, crossing, crossed, settled)
+      crossed += 1
+    }
+
+    if max(ours.now.at - end.forward, theirs.now.at - end.backward) > step_sides { continue }
+    follow_to(edit ours, end.forward, edit theirs, end.backward, settled)
+    if end.is_forward {
+      outages.rejoin(edit ours, edit theirs, steps.size + i)
+    } else {
+      outages.rejoin(edit theirs, edit ours, steps.size + i)
+    }
+  }
+
+  for number in crossed..steps.size {
+    cross(edit ours, edit theirs, steps[number], number, settled)
   }
 
   follow_to(edit ours, forward.points.size, edit theirs, backward.points.size, settled)
@@ -131,6 +154,8 @@ fn follow_to(
       (their_end, our_end) = cut_at(backward, at, forward, our_end)
     }
 
+    outages.meet(edit forward, our_end, edit backward, their_end)
+
     // Lower points only shorten the round trip if it's known that the clocks didn't put them there.
     may_sink = is_led or our_end == forward.now.at or their_end == backward.now.at
     if forward.now.at < settled.0
@@ -179,8 +204,10 @@ fn choose_floors(
   if choice.is_led { set_floors(edit forward, edit backward, choice) }
   our_move = lone.comeback(forward, ours)
     else lone.fall(forward, ours, ends.0, choice.is_led or not has_backward)
+    else if has_backward { none } else { lone.plunge(forward, ours) }
   their_move = lone.comeback(backward, theirs)
     else lone.fall(backward, theirs, ends.1, choice.is_led or not has_forward)
+    else if has_forward { none } else { lone.plunge(backward, theirs) }
   if our_move is some(move) {
     (ours, theirs) = take_or_stop(edit forward, move, edit backward, (ours, theirs))
   }

@@ -60,8 +60,12 @@ pub fn of(forward: Direction, backward: Direction, options: Options) -> List<Cro
     if crossing.forward is not none or crossing.backward is not none { found.push(crossing) }
   }
 
+  // All of the steps in one direction's outage are at the same place in that direction.
   found.sort_by(
-    crossing => crossing.forward?.at else backward.ranks.get(crossing.backward?.at else 0) else 0
+    crossing => (
+      crossing.forward?.at else backward.ranks.get(crossing.backward?.at else 0) else 0,
+      crossing.backward?.at else forward.ranks.get(crossing.forward?.at else 0) else 0,
+    )
   )
   found
 }
@@ -86,7 +90,17 @@ pub fn Crossing.ends(self, forward: Direction, backward: Direction) -> (Size, Si
 }
 
 fn earliest(ours: Direction, own: Place?, other: Place?) -> Size {
-  min(own?.at else ours.points.size, other?.early else ours.points.size)
+  early = min(own?.at else ours.points.size, other?.early else ours.points.size)
+
+  // The other direction may place it anywhere in an outage, but it comes after our last clear step.
+  if own is some(place) and 1 < place.segment < ours.segments.size {
+    last = place.segment - 1
+    if ours.has_step(last) and ours.is_clear(last) and ours.is_clear(place.segment) {
+      return max(early, ours.pieces[last].from + 1)
+    }
+  }
+
+  early
 }
 
 // A rise that's too near the end to be a floor may still be half of a clock's step. If its points

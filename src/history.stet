@@ -22,6 +22,17 @@ const checksum_size = 4
 // true size.
 pub data Taken { at: Int, shift: Int, is_certain: Bool, is_matched: Bool, is_partial: Bool }
 
+// How a direction stood when both last had points, and what it has done since.
+pub data Meeting {
+  // The round trip that the two floors made, and our queueing.
+  trip: Wide,
+  queued: Wide,
+
+  // What our steps since then add up to, and whether one was too large for a route.
+  shifted: Int = 0,
+  has_jumped: Bool = false,
+}
+
 // What's known of a direction as of point `at`.
 pub data Footing {
   at: Size = 0,
@@ -43,6 +54,10 @@ pub data Footing {
   // The opposite of a step that the other direction has taken since our last point.
   owed: Int? = none,
   lapse: Lapse = Lapse {},
+  met: Meeting? = none,
+
+  // The steps up to this point were all taken together, when an outage ended.
+  rejoined_to: Size = 0,
 }
 
 // The floor that the returned delays were measured from, from point `from` on.

@@ -216,6 +216,30 @@ pub fn fall(track: Track, to: Size, end: Size, are_clocks_known: Bool) -> Move? 
   Move { at, shift, step: step_of(if is_listed { found } else { none }), is_partial }
 }
 
+// Returns a fall that's too large for a route, at a point before `to`. That needs no level to hold,
+// so it's found even if another step is close by.
+pub fn plunge(track: Track, to: Size) -> Move? {
+  require to <= track.direction.points.size
+  claim if result is some(move) { track.now.at <= move.at < to }
+
+  (points, floor, met) = (track.direction.points, track.now.floor, try track.now.met)
+
+  // If the last step was measured in a queue, this may be that queue's emptying.
+  is_in_doubt = track.now.taken?.is_partial == true and met.queued > track.resolution.band()
+  if to <= track.now.at or is_in_doubt { return none }
+  at = track.now.at
+    + try points[track.now.at..to].find_where(point => track.resolution.is_under(floor, point))
+  shift = floor.height(points[at])
+  if shift >= -met.trip - track.resolution.step or track.now.taken?.at == at { return none }
+  before = points[..at].last_items(step_sides)
+  Move {
+    at,
+    shift,
+    step: Step { cause: :clock_jump },
+    is_partial: track.resolution.count_on(floor, before) == 0,
+  }
+}
+
 // Returns where the points come back up, if our last step was a brief dip that left a round trip of
 // less than no time. That needs no level to hold, so the floor goes back to where it was under any
 // queue.

@@ -37,6 +37,9 @@ pub fn Rises.explain(self, height: F64, is_lasting: Bool, resolution: Resolution
   @ranges.any(range => range.least <= height <= range.most and (range.is_plain or is_lasting))
 }
 
+// Returns whether a jump may have raised the floor by this much or more.
+pub fn Rises.reach(self, height: F64) -> Bool { @ranges.any(range => range.most >= height) }
+
 // Takes in the points from `from` up to `to`.
 pub fn Rises.pass(
   edit self,

@@ -5,7 +5,7 @@
 
 import ./course { Course, Step, Stretch }
 import ./direction { Direction }
-import ./history { Baseline, Footing, Past, Taken, kept_windows }
+import ./history { Baseline, Footing, Meeting, Past, Taken, kept_windows }
 import ./lapse { Lapse }
 import ./lead { View, is_gentle, raised }
 import ./line { Line, Overflow, Point, Wide, drift_between, narrow }
@@ -40,6 +40,9 @@ pub type Track {
 
   // A step has been taken or settled, or the floor has become known, since `kept` was set.
   pub readonly has_news: Bool = false,
+
+  // Too few points have come since an outage to be sure of the floor, so `kept` stays before it.
+  is_held: Bool = false,
 }
   claim @now.at <= @direction.points.size and @kept.at <= @direction.points.size
   claim @lines.size <= @direction.segments.size and (@lines.size > 0 or @direction.points.size == 0)
@@ -74,9 +77,9 @@ pub fn Track.new(
     stretches: [Stretch { from: 0, floor: past.footing.floor, step: past.unlisted }],
     due_at: past.footing.at,
     done_to: if past.footing.taken is some(taken) {
-      found_again(direction, taken, past.footing.at, options)
+      max(found_again(direction, taken, past.footing.at, options), past.footing.rejoined_to)
     } else {
-      0
+      past.footing.rejoined_to
     },
   }
 }
@@ -435,8 +438,37 @@ fn Track.take(edit self, shift: Int, step: Step, is_partial: Bool) {
   // The floor is out by this much if the wrong clock was taken for the one that jumped.
   doubt = F64(drift_between(@now.floor.drift, 0, shift).abs())
   if doubt > F64(@resolution.step) { @now.rises.add(doubt, doubt, false, @resolution) }
-  (@done_to, @has_news, @now.owed) = (@now.at, true, none)
+  (@done_to, @has_news, @now.owed) = (max(@now.at, @now.rejoined_to), true, none)
+  if edit @now.met is some(met) {
+    met.shifted = met.shifted.saturating_add(shift)
+    met.has_jumped = met.has_jumped or step.cause is :clock_jump
+  }
+
   @stretches.push(Stretch { from: @now.at, floor: @now.floor, step })
+}
+
+pub fn Track.meet(edit self, meeting: Meeting) { @now.met = meeting }
+
+// Gives it this floor at the end of an outage, which settles every step so far. The layout may
+// place those a little later.
+pub fn Track.rejoin(edit self, floor: Line, step: Step?, is_rough: Bool, is_final: Bool)
+    fails Overflow {
+  claim @stands_as(old self)
+
+  next = @direction.points.get(@now.at) else return
+  (shift, height) =
+    (narrow(floor.at(next.time) - @now.floor.at(next.time)), F64(floor.height(next)))
+  @now = Footing {
+    ..@now,
+    floor,
+    taken: Taken { at: @now.at, shift, is_certain: true, is_matched: true, is_partial: is_rough },
+    rises: Rises { earlier: height, last: height },
+    owed: none,
+    rejoined_to: @now.at + min(@options.window, @direction.points.size) / 4,
+  }
+
+  (@done_to, @has_news, @is_held) = (@now.rejoined_to, true, not is_final)
+  @stretches.push(Stretch { from: @now.at, floor, step })
 }
 
 // Returns the point by which the floor will have lapsed, if that's before point `to`.
@@ -463,6 +495,7 @@ pub fn Track.renew(edit self) fails Overflow {
 pub fn Track.keep(edit self, at: Size, to: Size, may_sink: Bool) fails Overflow {
   require @now.at <= to <= @direction.points.size
 
+  if @is_held { return }
   @kept = @passed(at.clamp(@now.at, to), may_sink)
   @has_news = false
 }
@@ -515,7 +548,12 @@ pub fn Track.course(self, past: Past) -> Course {
 pub fn Track.past(self, before: Past, segments: [Segment]) -> Past {
   points = history.latest(@direction.points, @options)
   dropped = @direction.points.size - points.size
-  var footing = Footing { ..@kept, at: max(@kept.at - dropped, 0) }
+  var footing = Footing {
+    ..@kept,
+    at: max(@kept.at - dropped, 0),
+    rejoined_to: max(@kept.rejoined_to - dropped, 0),
+  }
+
   if edit footing.taken is some(taken) { taken.at = taken.at.saturating_sub(dropped) }
   listed = segments.map(each => Baseline {
     from: @direction.points.partition_point(point => point.index - before.points.size < each.from),
