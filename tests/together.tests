@@ -1,9 +1,11 @@
 // Queues that fill and drain in both directions at once. No clock raises both directions' delays.
 
+import random
 import ./formulas { hump, probes }
-import ./network
+import ./network { Network, Part, Queue }
 import ./series { Series, nothing, us }
 import /src/segment { Cause }
+import /src/traces { ms, second }
 
 fn are_no_clocks(causes: [Cause]) -> Bool {
   causes.all(cause => cause is not :clock_reset(_) | :clock_jump)
@@ -22,4 +24,51 @@ test "and a series keeps both" {
   series.run()
   series.expect_right_from(0)
   expect series.forward.steps().is_empty() and series.backward.steps().is_empty()
+}
+
+// Both directions queue up to six times, at nearly the same moments. The slopes are mostly gentle
+// enough to pass for drift.
+fn queueing_hosts(edit rng: random.Rng) -> Network {
+  (building, rest) = (rng.between(12, [45, 300][rng.below(2)]), rng.between(0, 1) * 100)
+  draining = if rng.chance(0.5) { building } else { rng.between(12, 300) }
+  (depth, standing) = (building * rng.between(500 * us, 1050 * us), rng.between(0, 2) * 85)
+  (start, lag) = (rng.between(-50, 900), rng.between(-2, 2) * second)
+  var queues = List<Queue>()
+  for i in 0..rng.between(1, 6) {
+    queue = Queue {
+      route: :forward_route,
+      from: (start + i * (building + standing + draining + rest)) * second,
+      depth,
+      building: building * second,
+      standing: standing * second,
+      draining: draining * second,
+    }
+
+    queues.push(queue)
+    queues.push(Queue { ..queue, route: :backward_route, from: queue.from + lag })
+  }
+
+  Network {
+    seed: rng.below(1_000_000),
+    duration: 1500 * second,
+    mean_wait: rng.between(0, 2) * 25 * us,
+    loss: if rng.chance(0.25) { 0.02 } else { 0.0 },
+    queues,
+  }
+}
+
+test "no gradual queues, of any shape, are a clock's step" {
+  var rng = random.new(each(0..400))
+  (forward, backward) = queueing_hosts(edit rng).run().causes()
+  expect are_no_clocks(forward) and are_no_clocks(backward)
+}
+
+test "nor are they in a series, however it's cut" {
+  var rng = random.new(each(0..150))
+  hosts = queueing_hosts(edit rng)
+  var series = Series.on(hosts)
+  series.run_at_random(hosts.seed)
+  for side in [series.forward, series.backward] {
+    expect are_no_clocks(side.entries.map(entry => entry.cause))
+  }
 }
