@@ -68,8 +68,9 @@
     given up that way.
 27. In a series, within two windows of both directions' arriving again after a one-way outage, any steps in it that are too
     large for a route are listed and removed both ways, and a standing queue is kept.
+28. Delays that rise and fall gradually, in the same sense both ways, are never listed as a clock reset or a clock jump.
 
-README.md gives the cases in which the timings can't settle rules 7 to 18, and 27.
+README.md gives the cases in which the timings can't settle rules 7 to 18, 27 and 28.
 
 ## Other rules
 - A lost probe is marked by a receive time of the lowest 64-bit integer, since 0 and -1 are possible
@@ -100,6 +101,8 @@ README.md gives the cases in which the timings can't settle rules 7 to 18, and 2
 - A step that the other direction can't confirm is a route change, unless it's too large for one.
 - A step that's too large for a route is a clock jump, and so is the opposite step at that moment. If
   their shifts match, they're a clock reset instead. A clock jump names no mirror.
+- For rule 28, a clock's step needs a sign in one direction or the other: a jump from one probe to the next of a third of the shift
+  and half a step, an outage, or a move that leaves the round trip level. Without one it's a drift change with a shift of 0.
 - A step's slower side lasts until the direction's next step. Its round trip is the shortest that shows
   there, unless that's only short because the new level drained away.
 - A path is quiet when at least half of its round trips stay within a quarter of the smallest step of

@@ -197,19 +197,21 @@ repeats. Those that are given after it can. That earlier version refuses this on
    The busy one then has a segment only at a clock's step (src/halves.stet), or at a sudden step to a level
    that holds (src/busy.stet). If the clocks' rate wanders, the idle floor is traced through its bends
    (src/wander.stet), and the busy one bends with it (src/bends.stet).
+10. A clock's step at which neither direction's delays jump, or move as in a slew, is only queueing, and is listed as a
+    drift change (src/gradual.stet). In a series, that's done last, to the steps that were taken.
 
 In a series, all of that is done to the history's probes and the batch's together (src/history.stet), and its
 floors and steps are only proposals:
 
-10. Both carried floors are followed through the proposed segments (src/carry.stet, src/track.stet). A direction
+11. Both carried floors are followed through the proposed segments (src/carry.stet, src/track.stet). A direction
     that shows its floor leads, and the other mirrors it (src/lead.stet).
-11. At a clock's step, both move by what the clearer direction shows (src/crossings.stet, src/sights.stet).
-12. Any other step is measured from the carried floor (src/lone.stet). A jump in a queue is remembered, in case
+12. At a clock's step, both move by what the clearer direction shows (src/crossings.stet, src/sights.stet).
+13. Any other step is measured from the carried floor (src/lone.stet). A jump in a queue is remembered, in case
     the queue empties to that height (src/rises.stet).
-13. When a direction returns from an outage, the two floors must make the round trip that they did before it (src/outages.stet).
-14. A floor that's been out of reach for an hour is raised to the next level that holds (src/lapse.stet).
-15. The floors that were followed become the batch's segments (src/course.stet).
-16. Any repeats are left out of all that, and get the floors that the history kept for them (src/repeats.stet).
+14. When a direction returns from an outage, the two floors must make the round trip that they did before it (src/outages.stet).
+15. A floor that's been out of reach for an hour is raised to the next level that holds (src/lapse.stet).
+16. The floors that were followed become the batch's segments (src/course.stet).
+17. Any repeats are left out of all that, and get the floors that the history kept for them (src/repeats.stet).
 
 ## Limits
 
@@ -249,6 +251,9 @@ new steady level is a route change, and a rise that lasts less than a window is 
 - **The other direction is empty, lost or congested at the time.** A gradual queue may then be
   erased, and a slew of under four windows may show as queueing and a step. If it's empty or lost, a
   reset with no steady window on one side is reported as queueing, however large.
+- **Both directions queue gradually at once.** The queues may be erased, and listed as drift changes or route changes, but not as a
+  clock's step. That still happens to 1 batch in 2500 with such queues, nearly always a step of a millisecond or two in jitter of a third of
+  that, and to 1 series in 300, mostly in such jitter or if the series began in a queue.
 - **A slew covers under eight probes.** It may still be followed, but may be listed as a step. So may
   the part of a slew that's cut off by a real step, and a reset there may be called a route change.
 - **Each direction keeps to one line, but their drifts disagree.** Each is removed. That includes a queue
@@ -403,7 +408,7 @@ It's only tested that the history keeps the right probes and floors, and that `C
 - That a direction is found to be idle, that the other then drifts at the opposite rate and keeps its queue,
   even if the clocks' rate wanders, and that the queue's filling and emptying aren't listed as steps.
 - That no route change is too large for a route, that such a step is removed from both directions, and
-  that a real route change isn't called a clock jump.
+  that a real route change isn't called a clock jump. That gradual queues in both directions aren't called a clock's step.
 - That times before 0 or a higher drift limit don't overflow either. Random times within about nine
   years of the clocks' zero are all accepted, with any options.
 - Of a series: that a queue is kept however the series is cut and at unequal rates, that each step is listed once with its true shift, that

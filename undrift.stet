@@ -7,6 +7,7 @@ import ./src/crossings
 import ./src/direction { Direction }
 import ./src/ends
 import ./src/gaps
+import ./src/gradual
 import ./src/history { History }
 import ./src/idle { Rate }
 import ./src/line { Overflow }
@@ -176,6 +177,7 @@ export fn correct(
     var (forward, backward) =
       direction.measure(forward_sent, forward_received, backward_sent, backward_received, options)
     reconcile(edit forward, edit backward, Rate.all, options)
+    gradual.unlist(edit forward, edit backward, options)
     (forward_segments, backward_segments) = resets.marked(forward, backward, options)
     proof rules.floors_are_beneath(forward_sent, forward_received, forward.points, forward_segments)
     proof rules.floors_are_beneath(
@@ -396,7 +398,8 @@ fn judge_new(
     are_known and crossings.propose_raised_end(edit forward, options),
     are_known and crossings.propose_raised_end(edit backward, options),
   )
-  (ours, theirs) = carry.follow(forward, backward, raised, history)
+  var (ours, theirs) = carry.follow(forward, backward, raised, history)
+  gradual.unlist_followed(edit ours, edit theirs)
   (forward_segments, backward_segments) = course.paired(
     ours.course(history.forward).listing(forward_points, forward_sent.size, options),
     theirs.course(history.backward).listing(backward_points, backward_sent.size, options),
@@ -432,6 +435,7 @@ fn judge_afresh(
   var (forward, backward) =
     direction.measure(forward_sent, forward_received, backward_sent, backward_received, options)
   reconcile(edit forward, edit backward, Rate.all, options)
+  gradual.unlist(edit forward, edit backward, options)
   (forward_segments, backward_segments) = resets.marked(forward, backward, options)
   proof rules.floors_are_beneath(forward_sent, forward_received, forward.points, forward_segments)
   proof rules.floors_are_beneath(

@@ -30,7 +30,7 @@ pub type Track {
   // How far it has been followed, and where the next batch is to take it up.
   pub readonly now: Footing,
   kept: Footing,
-  stretches: List<Stretch>,
+  pub readonly stretches: List<Stretch>,
 
   // A rise is looked for here, as well as at the start of each of the layout's segments.
   due_at: Size,
@@ -445,6 +445,11 @@ fn Track.take(edit self, shift: Int, step: Step, is_partial: Bool) {
   }
 
   @stretches.push(Stretch { from: @now.at, floor: @now.floor, step })
+}
+
+// Has the floor move at this stretch without a step.
+pub fn Track.unlist(edit self, stretch: Size) {
+  if stretch < @stretches.size { @stretches[stretch].step = none }
 }
 
 pub fn Track.meet(edit self, meeting: Meeting) { @now.met = meeting }
