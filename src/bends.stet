@@ -25,24 +25,33 @@ pub fn Mirror.bent(self, pieces: [Piece]) -> List<Piece> {
 
   var parts = List<Piece>()
   for i, whole in pieces {
-    parts.extend(@parts_of(whole, end_of(pieces, i, @points.size)))
+    invariant share_out(parts, if i == 0 { 0 } else { end_of(pieces, i - 1, @points.size) })
+    invariant keep_to(parts, @limit)
+
+    @add_parts(edit parts, whole, end_of(pieces, i, @points.size))
   }
 
   parts
 }
 
-fn Mirror.parts_of(self, whole: Piece, to: Size) -> List<Piece> {
+fn Mirror.add_parts(self, edit parts: List<Piece>, whole: Piece, to: Size) {
   require whole.from < to <= @points.size
-  proved require @is_sound()
+  proved require @is_sound(), share_out(parts, whole.from), keep_to(parts, @limit)
+  claim share_out(parts, to) and keep_to(parts, @limit)
 
-  if @leg_at(whole.from) == @leg_at(to - 1) {
-    return [Piece { ..whole, drift: @legs[@leg_at(whole.from)].drift }]
+  touches = if @leg_at(whole.from) == @leg_at(to - 1) { [] } else { @touches(whole.from, to) }
+  if touches.is_empty() {
+    parts.push(Piece { ..whole, drift: @legs[@leg_at(whole.from)].drift })
+    return
   }
 
   // Each touch takes the points around it, and those with the same drift share a line.
-  touches = @touches(whole.from, to)
-  var parts = List<Piece>(), from = whole.from
+  var from = whole.from
   for i, touch in touches {
+    invariant share_out(parts, from) and keep_to(parts, @limit)
+    invariant (i > 0 or from == whole.from)
+      and if i < touches.size { from <= touches[i] } else { from == to }
+
     end = if touches.get(i + 1) is some(next) { @border(touch, next) } else { to }
     drift = @line_through(touch, from, end).0
     if i == 0 {
@@ -53,8 +62,12 @@ fn Mirror.parts_of(self, whole: Piece, to: Size) -> List<Piece> {
 
     from = end
   }
+}
 
-  parts
+spec fn go_up(places: [Size], from: Int, to: Int) -> Bool {
+  every i in 0..places.size {
+    from <= places[i] < to and every j in 0..i { places[j] < places[i] }
+  }
 }
 
 // Returns the points from `from` up to `to` that are on the floor. Those are the lowest in each leg
@@ -62,16 +75,24 @@ fn Mirror.parts_of(self, whole: Piece, to: Size) -> List<Piece> {
 fn Mirror.touches(self, from: Size, to: Size) -> List<Size> {
   require from < to <= @points.size
   proved require @is_sound()
+  claim go_up(result, from, to)
 
   least = @least_trip(from, to)
-  var found = List<Size>()
+  var found = List<Size>(), start = from
   for i in @leg_at(from)..=@leg_at(to - 1) {
-    (start, end) = (max(@legs[i].from, from), min(end_of(@legs, i, @points.size), to))
+    invariant from <= start <= to and go_up(found, from, start)
+
+    end = end_of(@legs, i, @points.size).clamp(start, to)
     own = @least_trip(start, end)
-    if own > least + 0.75 * @step { continue }
-    for at in start..end {
-      if @trips[at] <= own + @step / 8.0 { found.push(at) }
+    if own <= least + 0.75 * @step {
+      for at in start..end {
+        invariant go_up(found, from, at)
+
+        if @trips[at] <= own + @step / 8.0 { found.push(at) }
+      }
     }
+
+    start = end
   }
 
   found

@@ -76,7 +76,9 @@ fn as_idle(ours: Direction, rate: Rate, theirs: Direction, options: Options) -> 
     fails Overflow {
   proved require ours.faces(theirs)
   claim if ours.is_ordinary() { succeeds }
-  claim if succeeds and result is some(runs) { keep_to(runs, ours.limit) }
+  claim if succeeds and result is some(runs) {
+    keep_to(runs, ours.limit) and theirs.points.size > 0
+  }
 
   if ours.points.is_empty() or theirs.points.is_empty() { return none }
 
@@ -248,6 +250,7 @@ fn lead(
   edit other: Direction,
   options: Options,
 ) -> Bool fails Overflow {
+  require other.points.size > 0
   proved require idle.faces(other), idle.limit == other.limit, keep_to(listed, idle.limit)
   claim if idle.is_ordinary() and other.is_ordinary() { succeeds }
   claim idle.has_probes_of(old idle), other.has_probes_of(old other)
@@ -290,7 +293,9 @@ fn with_every_step(
 ) -> (List<Run>, List<F64>)? fails Overflow {
   proved require idle.faces(other), keep_to(listed, idle.limit)
   claim if idle.is_ordinary() { succeeds }
-  claim if succeeds and result is some((runs, _)) { keep_to(runs, idle.limit) }
+  claim if succeeds and result is some((runs, trips)) {
+    keep_to(runs, idle.limit) and trips.size == other.points.size
+  }
 
   least = -F64(other.resolution.quiet_step)
   var runs = listed, trips = round_trips(runs, other, half => half.is_placed)
@@ -333,9 +338,14 @@ fn cut_rise(edit direction: Direction, near: Size) fails Overflow {
 // Returns the round trip that each of the other direction's points makes with the idle one's floor.
 // That leaves out the clocks, apart from any step whose half has no place.
 fn round_trips(runs: [Run], other: Direction, is_placed: fn(Half) -> Bool) -> List<F64> {
+  claim runs.size == 0 or result.size == other.points.size
+
   var trips = List<F64>(), unplaced = 0.0
   trips.reserve(other.points.size)
   for i, run in runs {
+    invariant trips.size <= other.points.size
+    invariant if 0 < i == runs.size { trips.size == other.points.size }
+
     if run.half is some(half) and not is_placed(half) { unplaced += F64(half.shift) }
     to = runs.get(i + 1)?.opposite else other.points.size
     for at in trips.size..min(to, other.points.size) {

@@ -118,15 +118,17 @@ pub fn rejoin(edit ours: Track, edit theirs: Track, number: Size) fails Overflow
 
   // Whatever the round trip has gained is queueing. If both queue, their floor tells how much is
   // theirs, as long as it fits. Or else it's shared out as it was before.
-  queued = max(round_trip(own.level, other.level, own.first) - trip, 0)
+  queued = narrow(max(round_trip(own.level, other.level, own.first) - trip, 0))
   is_rough = min(own.share, other.share) > step
   parts = if is_rough and -step <= other.height <= queued + step {
-    (queued - other.height.clamp(0, queued), other.height.clamp(0, queued))
+    their_part = Int(other.height.clamp(0, queued))
+    (queued - their_part, their_part)
   } else {
     (part_of(queued, own.share, other.share), part_of(queued, other.share, own.share))
   }
 
-  (our_floor, their_floor) = (raised(own.level, -parts.0), raised(other.level, -parts.1))
+  (our_floor, their_floor) =
+    (raised(own.level, -i128(parts.0)), raised(other.level, -i128(parts.1)))
   is_final = min(own.since, other.since) >= window or max(own.since, other.since) / 3 >= window
   ours.rejoin(our_floor, step_to(our_floor, ours, own, queued, number), is_rough, is_final)
   theirs.rejoin(
@@ -137,8 +139,8 @@ pub fn rejoin(edit ours: Track, edit theirs: Track, number: Size) fails Overflow
   )
 }
 
-fn part_of(whole: Wide, share: Wide, other_share: Wide) -> Wide fails Overflow {
-  i128(narrow(whole)) * narrow(share) / max(share + other_share, 1)
+fn part_of(whole: Int, share: Wide, other_share: Wide) -> Int fails Overflow {
+  narrow(i128(whole) * narrow(share) / max(share + other_share, 1))
 }
 
 // What one direction shows after an outage.

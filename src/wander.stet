@@ -2,8 +2,8 @@
 
 import ./direction { Direction }
 import ./halves
-import ./line { Drift, Line, Overflow, Point, difference, gentle_change, unit_drift }
-import ./piece { Piece, keep_to, share_out }
+import ./line { Drift, Line, Overflow, Point, are_ordinary, difference, gentle_change, unit_drift }
+import ./piece { Piece, end_of, keep_to, share_out }
 import ./plateau { step_sides }
 import ./slews
 
@@ -24,10 +24,19 @@ pub fn pieces(direction: Direction, usual: Drift) -> List<Piece>? fails Overflow
   steps = steps_of(direction, level)
   var found = List<Piece>(), changes = Changes {}
   for i, step in steps {
-    lows = lows_of(direction, step.from, piece.end_of(steps, i, direction.points.size), level)
-    if lows.size < 2 { found.push(step) }
+    invariant share_out(found, if i == 0 { 0 } else { end_of(steps, i - 1, direction.points.size) })
+    invariant keep_to(found, direction.limit)
+
+    lows = lows_of(direction, step.from, end_of(steps, i, direction.points.size), level)
+    if lows.size < 2 {
+      found.push(step)
+      continue
+    }
+
     var first = 0
     while first + 1 < lows.size {
+      invariant 0 <= first < lows.size and keep_to(found, direction.limit)
+      invariant share_out(found, if first == 0 { step.from } else { lows[first].index })
       decreases lows.size - first
 
       leg = slews.first_leg(lows[first..], F64(direction.resolution.steadiness))
@@ -58,9 +67,12 @@ fn steps_of(direction: Direction, level: Line) -> List<Piece> {
 
   band = direction.resolution.band()
   var steps: List<Piece> = [Piece { from: 0, drift: level.drift }]
-  for i, each in direction.pieces {
+  for i in 1..direction.pieces.size {
+    invariant share_out(steps, end_of(direction.pieces, i - 1, direction.points.size))
+
+    each = direction.pieces[i]
     moved = halves.move(direction.points, each.from, each.from, step_sides, level)
-    if i > 0 and min(i128(direction.segments[i].shift).abs(), moved.abs()) > band {
+    if min(i128(direction.segments[i].shift).abs(), moved.abs()) > band {
       steps.push(Piece { ..each, drift: level.drift })
     }
   }
@@ -72,11 +84,15 @@ fn steps_of(direction: Direction, level: Line) -> List<Piece> {
 // indexes. Each is the lowest of a few, and isn't too far above another for a wandering floor to
 // reach it.
 fn lows_of(direction: Direction, from: Size, to: Size, level: Line) -> List<Point> {
-  require to <= direction.points.size
+  require from <= to <= direction.points.size
+  claim go_up(result, from, to)
+  claim if direction.is_ordinary() { are_ordinary(result, direction.limit) }
 
   (points, step) = (direction.points, direction.resolution.step)
   var lows = List<Point>(), at = from
   while at < to {
+    invariant from <= at <= to and go_up(lows, from, at)
+    invariant if direction.is_ordinary() { are_ordinary(lows, direction.limit) }
     decreases to - at
 
     first = points[at]
@@ -84,6 +100,9 @@ fn lows_of(direction: Direction, from: Size, to: Size, level: Line) -> List<Poin
     end = min(at + points_per_low, to)
     at += 1
     while at < end and reach(first, points[at]) <= step {
+      invariant from <= low.index < at <= end and go_up(lows, from, low.index)
+      invariant low.time == points[low.index].time and low.delay == points[low.index].delay
+
       if level.height(points[at]) < level.height(low) { low = Point { ..points[at], index: at } }
       at += 1
     }
@@ -94,6 +113,12 @@ fn lows_of(direction: Direction, from: Size, to: Size, level: Line) -> List<Poin
   }
 
   lows
+}
+
+spec fn go_up(lows: [Point], from: Int, to: Int) -> Bool {
+  every i in 0..lows.size {
+    from <= lows[i].index < to and every j in 0..i { lows[j].index < lows[i].index }
+  }
 }
 
 fn is_far_above(point: Point, other: Point, level: Line) -> Bool {
@@ -124,7 +149,7 @@ pub fn is_denied_by(direction: Direction, trips: [F64]) -> Bool {
   for i, segment in direction.segments {
     // The lowest of every few points, for as long as those have all been close to the floor.
     var lows = List<Size>()
-    end = piece.end_of(direction.pieces, i, points.size)
+    end = end_of(direction.pieces, i, points.size)
     for from in direction.pieces[i].from..end by points_per_low {
       few = points[from..min(from + points_per_low, end)]
       if few.find_min_by(point => segment.floor.height(point)) is some(at)
