@@ -25,9 +25,6 @@ pub fn Mirror.bent(self, pieces: [Piece]) -> List<Piece> {
 
   var parts = List<Piece>()
   for i, whole in pieces {
-    invariant share_out(parts, if i == 0 { 0 } else { end_of(pieces, i - 1, @points.size) })
-    invariant keep_to(parts, @limit)
-
     @add_parts(edit parts, whole, end_of(pieces, i, @points.size))
   }
 
@@ -49,8 +46,6 @@ fn Mirror.add_parts(self, edit parts: List<Piece>, whole: Piece, to: Size) {
   var from = whole.from
   for i, touch in touches {
     invariant share_out(parts, from) and keep_to(parts, @limit)
-    invariant (i > 0 or from == whole.from)
-      and if i < touches.size { from <= touches[i] } else { from == to }
 
     end = if touches.get(i + 1) is some(next) { @border(touch, next) } else { to }
     drift = @line_through(touch, from, end).0

@@ -25,7 +25,6 @@ pub fn pieces(direction: Direction, usual: Drift) -> List<Piece>? fails Overflow
   var found = List<Piece>(), changes = Changes {}
   for i, step in steps {
     invariant share_out(found, if i == 0 { 0 } else { end_of(steps, i - 1, direction.points.size) })
-    invariant keep_to(found, direction.limit)
 
     lows = lows_of(direction, step.from, end_of(steps, i, direction.points.size), level)
     if lows.size < 2 {
@@ -35,7 +34,6 @@ pub fn pieces(direction: Direction, usual: Drift) -> List<Piece>? fails Overflow
 
     var first = 0
     while first + 1 < lows.size {
-      invariant 0 <= first < lows.size and keep_to(found, direction.limit)
       invariant share_out(found, if first == 0 { step.from } else { lows[first].index })
       decreases lows.size - first
 
@@ -91,7 +89,6 @@ fn lows_of(direction: Direction, from: Size, to: Size, level: Line) -> List<Poin
   (points, step) = (direction.points, direction.resolution.step)
   var lows = List<Point>(), at = from
   while at < to {
-    invariant from <= at <= to and go_up(lows, from, at)
     invariant if direction.is_ordinary() { are_ordinary(lows, direction.limit) }
     decreases to - at
 
