@@ -145,17 +145,16 @@ fn Move.is_queueing(self, ours: Direction, theirs: Direction, options: Options) 
     return false
   }
 
-  // Any floor may be a queue's slope, so the clocks are taken to drift as little as any of them.
-  opposites = [their_first, their_last].map(at => theirs.pieces[theirs.piece_at(at)].drift)
-  drift = F64([@before.drift, @after.drift, -opposites[1]].min_by(each => each.abs()) else 0)
-    / F64(unit_drift)
+  their_before = theirs.pieces[theirs.piece_at(their_first)].drift
+  their_after = theirs.pieces[theirs.piece_at(their_last)].drift
+  drift = least_drift(@before.drift, @after.drift, their_after)
   if may_jump(ours, first, last, @shift, drift, options)
       or may_jump(theirs, their_first, their_last, -@shift, -drift, options) {
     return false
   }
 
   // Floors that slope the same way are queues, whatever comes between them.
-  if slope_alike(@before.drift, opposites[0]) or slope_alike(@after.drift, opposites[1]) {
+  if slope_alike(@before.drift, their_before) or slope_alike(@after.drift, their_after) {
     return true
   }
 
@@ -164,6 +163,13 @@ fn Move.is_queueing(self, ours: Direction, theirs: Direction, options: Options) 
   [our_rise, rise(ours.points[first], ours.points[last], 0.0)].any(
     each => each / @shift < least_share
   ) or 2.0 * (our_rise + their_rise).abs() >= our_rise.abs()
+}
+
+// Any floor may be a queue's slope, so the clocks are taken to drift as little as any of them. If
+// both directions slope alike, only the difference can be the clocks'.
+fn least_drift(before: Drift, after: Drift, opposite: Drift) -> F64 {
+  theirs = if slope_alike(after, opposite) { (after - opposite) / 2 } else { -opposite }
+  F64([before, after, theirs].min_by(each => each.abs()) else 0) / F64(unit_drift)
 }
 
 fn slope_alike(ours: Drift, theirs: Drift) -> Bool {

@@ -2,7 +2,7 @@
 
 import random
 import ./formulas { hump, probes }
-import ./network { Network, Part, Queue }
+import ./network { Network, Probes, Queue }
 import ./series { Series, nothing, us }
 import /src/segment { Cause }
 import /src/traces { ms, second }
@@ -24,6 +24,20 @@ test "and a series keeps both" {
   series.run()
   series.expect_right_from(0)
   expect series.forward.steps().is_empty() and series.backward.steps().is_empty()
+}
+
+// Every five minutes there are 100 probes in ten seconds, and each waits a little longer than the
+// last.
+fn bursts(ppm: Int, growth: Int) -> Probes {
+  sent = List.filled_by(1200, i => i / 100 * 300 * second + i % 100 * 100 * ms)
+  queueing = List.filled_by(1200, i => i % 100 * growth)
+  received = List.filled_by(1200, i => sent[i] + 10 * ms + sent[i] / 1_000_000 * ppm + queueing[i])
+  Probes { sent, received, queueing }
+}
+
+test "queues that grow through each burst of probes aren't clock jumps" {
+  (forward, backward) = network.outcome(bursts(35, 50 * us), bursts(-35, each(0, 50 * us))).causes()
+  expect are_no_clocks(forward) and are_no_clocks(backward)
 }
 
 // Both directions queue up to six times, at nearly the same moments. The slopes are mostly gentle
