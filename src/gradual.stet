@@ -177,7 +177,8 @@ fn slope_alike(ours: Drift, theirs: Drift) -> Bool {
 }
 
 // Returns whether the delays jump anywhere from one point to another, beyond the slope that they
-// have beside that, by enough for the shift and by half a step. They may have in an outage.
+// have beside that, by enough for the shift and by half of a quiet path's step. They may have in an
+// outage.
 fn may_jump(
   direction: Direction,
   first: Size,
@@ -189,7 +190,7 @@ fn may_jump(
   require first < direction.points.size, last < direction.points.size
 
   (points, margin) = (direction.points, options.window / 4)
-  share = max(least_share, F64(direction.resolution.band()) / shift.abs())
+  share = max(least_share, F64(direction.resolution.quiet_step / 2) / shift.abs())
   for at in max(first - margin, 0) + 1..last + min(margin + 1, points.size - last) {
     if (direction.ranks.get(at) else 0) - (direction.ranks.get(at - 1) else 0) > options.window {
       return true
