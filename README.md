@@ -133,7 +133,7 @@ func watch(file string, batches <-chan [2]undrift.Probes) {
 
 A history is plain bytes, with a checksum. It holds each direction's last 12 windows of probes and their floors, so with the
 default options it's usually under 20 kB, and about 36 kB if each batch has one probe. A batch may have any number of probes, or
-none, and its segments count from its own first probe. A million each way take 1 to 3 s, and about 270 MB. Random times take 20 s and 600 MB.
+none, and its segments count from its own first probe. A million each way take 1 to 3 s, and about 270 MB. Random times take 25 s and 600 MB.
 
 - **A queue that began earlier is measured from the floor before it,** which needn't touch any probe of the batch.
   An idle direction gives the drift for both, and the size of a clock's step. If queues hide both floors, they go on

@@ -48,6 +48,7 @@ func TestADayOfFlappingRoutes(t *testing.T) {
 }
 
 func TestAMillionRandomTimes(t *testing.T) {
+	t.Parallel()
 	random := rand.New(rand.NewSource(1))
 	times := func() []int64 {
 		values := make([]int64, million)
@@ -149,6 +150,7 @@ func TestADayOfStepsThatCongestionHides(t *testing.T) {
 
 // The forward queue is busy all day, and the clock steps every 100,000 probes.
 func TestADayOfOneBusyDirection(t *testing.T) {
+	t.Parallel()
 	const µs = int64(time.Microsecond)
 	for name, queue := range map[string]func(int64) int64{
 		"it empties every minute": func(i int64) int64 { return i % 60 * 500 * µs },
@@ -229,6 +231,7 @@ func TestALongBatchOfFlappingRoutesInASeries(t *testing.T) {
 
 // The first few hundred are ordinary, so that the floors are known and the series goes on.
 func TestAMillionRandomTimesInASeries(t *testing.T) {
+	t.Parallel()
 	random := rand.New(rand.NewSource(1))
 	forward, backward := batch(0, million, standing)
 	for _, times := range [][]int64{forward.Sent, forward.Received, backward.Sent, backward.Received} {
