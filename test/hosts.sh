@@ -5,4 +5,6 @@ set -eu
 stet build --lib c undrift.stet -o go/lib
 cd go
 go vet ./...
-go test -count=1 ./...
+
+# slow/random.sh runs the one that is skipped.
+go test -count=1 -skip TestAMillionRandomTimesInASeries ./...
