@@ -42,7 +42,7 @@ test "any slew is drift, wherever it falls and however often probes are sent" {
   expect outcome.has_only_drift_changes()
 }
 
-// Rule 8 is for slews that last eight probes or more, which random gaps leave to chance.
+// A slew is only sure to be followed if it lasts eight probes, which random gaps leave to chance.
 fn expect_drift_if_long_enough(hosts: Network, slew: Event, smallest_step: Int = ms) {
   outcome = Network { ..hosts, events: [slew] }.run()
   for probes in [outcome.forward, outcome.backward] {
