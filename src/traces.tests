@@ -8,7 +8,8 @@ import ./plateau { Survey }
 import ./quiet { RoundTrips }
 import ./timeline
 
-pub const ms = 1_000_000
+pub const us = 1_000
+pub const ms = 1_000 * us
 pub const second = 1_000 * ms
 
 // `extra` gives what's added to each probe's delay, by queueing or by a step.

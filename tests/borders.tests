@@ -1,10 +1,11 @@
 // Steps that come at or near the border between two batches of a series.
 
 import random
-import ./formulas { step }
-import ./series { Entry, Series, expect_entries, growing, nothing, standing, us }
+import ./support/draws { any_sign }
+import ./support/formulas { step }
+import ./support/series { Entry, Series, expect_entries, growing, nothing, standing }
 import /src/segment { Cause }
-import /src/traces { ms }
+import /src/traces { ms, us }
 
 test "a rise that's too near a batch's end is queueing there, and begins the next" {
   var series = Series.of(nothing, nothing, nothing, i => step(i, 590, 3 * ms))
@@ -87,8 +88,7 @@ test "a step that's found while nothing arrives in its direction is listed when 
 test "a step is listed just once, though the two directions' batches end at different times" {
   var rng = random.new(each(0..60))
   (at, most, skew) = (rng.between(200, 800), [3, 20, 120][rng.below(3)], [1, 4, 60][rng.below(3)])
-  (is_reset, amount) =
-    (rng.chance(0.5), (rng.below(2) * 2 - 1) * [3, 5, 20, 128][rng.below(4)] * ms)
+  (is_reset, amount) = (rng.chance(0.5), any_sign(edit rng) * [3, 5, 20, 128][rng.below(4)] * ms)
   queue = [nothing, standing, growing][rng.below(3)]
   (clock, route) = if is_reset {
     (amount, 0)

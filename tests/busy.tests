@@ -1,14 +1,13 @@
 // One direction is busy for a whole batch, while the other is idle.
 
 import random
-import ./formulas { probes, step }
-import ./network { Backlog, Event, Network, Outcome, Part, Probes }
+import ./support/draws { any_clock, any_route, any_sign, any_transfer }
+import ./support/formulas { probes, step }
+import ./support/network { Backlog, Event, Network, Outcome, Probes }
 import /undrift { lost }
 import /src/line { unit_drift }
 import /src/segment { Segment }
-import /src/traces { ms, second, wait, waits }
-
-const us = 1000
+import /src/traces { ms, second, us, wait, waits }
 
 // Runs 600 probes each way. The clocks drift by 35 ppm, and `clock` is any other error. `route` is
 // added to the busy direction's path.
@@ -95,28 +94,10 @@ test "if each direction keeps to a line, each has its own drift" {
   expect outcome.worst_error <= 10 * us
 }
 
-// A bulk transfer's queue, which only ever builds gradually. It may never empty, and may be noisy.
-pub fn any_transfer(edit rng: random.Rng, count: Size) -> List<Int> {
-  (depth, period) = (rng.between(4 * ms, 60 * ms), rng.between(16, 400))
-  (base, phase) = (if rng.chance(0.5) { 0 } else { rng.below(20 * ms) }, rng.below(period))
-  noise = if rng.chance(0.5) { 0 } else { rng.below(depth / 16) }
-  var shape = rng.below(4), level = rng.below(depth)
-  List.filled_by(count, i => {
-    at = (i + phase) % period
-    level = (level + rng.between(-depth, depth) / 20).clamp(0, depth)
-    base + wait(edit rng, noise) + match shape {
-      0 => depth * at / period                       // It empties at once.
-      1 => depth * (2 * at - period).abs() / period  // It drains as it filled.
-      2 => if i < period { depth * i / period } else { min(2 * depth * at / period, depth) }
-      else => level  // It wanders.
-    }
-  })
-}
-
 // One direction has a transfer for the whole batch, or for all but a while.
 fn busy_hosts(seed: Int) -> Network {
   var rng = random.new(seed)
-  route: Part = if rng.chance(0.5) { :forward_route } else { :backward_route }
+  route = any_route(edit rng)
   var waits = any_transfer(edit rng, 600)
   if rng.chance(0.3) {
     // A level that the queue never went under, and that then ended at once, would be a route's.
@@ -174,8 +155,8 @@ test "a clock's step is removed wherever it falls in a queue that empties every 
 test "a large step is removed from any transfer, whose queue is kept on both sides of it" {
   seed = each(0..400)
   var rng = random.stream(seed, 9), hosts = Network { ..busy_hosts(seed), has_random_gaps: false }
-  part: Part = if rng.chance(0.5) { :near_clock } else { :far_clock }
-  amount = rng.between(200 * ms, [300 * ms, 3600 * second][rng.below(2)]) * (rng.below(2) * 2 - 1)
+  part = any_clock(edit rng)
+  amount = rng.between(200 * ms, [300 * ms, 3600 * second][rng.below(2)]) * any_sign(edit rng)
   time = rng.between(5, 595)
   hosts.events = [Event { time: time * second, part, amount }]
   outcome = hosts.run()
@@ -195,7 +176,7 @@ test "a large step is removed from any transfer, whose queue is kept on both sid
 test "a small reset in any transfer is removed, or else stays, and the queue is kept either way" {
   seed = each(0..400)
   var rng = random.stream(seed, 9), hosts = busy_hosts(seed)
-  amount = rng.between(2 * ms, 30 * ms) * (rng.below(2) * 2 - 1)
+  amount = rng.between(2 * ms, 30 * ms) * any_sign(edit rng)
   time = rng.between(5, 595)
   hosts.events = [Event { time: time * second, part: :far_clock, amount }]
   outcome = hosts.run()

@@ -1,9 +1,9 @@
 // Queues that last through several batches of a series.
 
-import ./formulas { step }
-import ./series { Entry, Series, expect_entries, growing, nothing, standing, us }
+import ./support/formulas { step }
+import ./support/series { Entry, Series, expect_entries, growing, nothing, standing }
 import /src/segment { Cause }
-import /src/traces { ms }
+import /src/traces { ms, us }
 
 test "a standing queue is kept, either way and however the series is cut" {
   var series = Series.of(standing, nothing, nothing, nothing)

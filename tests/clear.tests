@@ -1,8 +1,9 @@
 // Mirrored steps that each show clearly, and so are known to have come between two probes.
 
 import random
-import ./formulas { probes, step }
-import ./network
+import ./support/draws { any_sign }
+import ./support/formulas { probes, step }
+import ./support/network
 import /undrift { lost }
 import /src/options { Options }
 import /src/traces { ms, second, waits }
@@ -35,7 +36,7 @@ test "clear steps are one reset just if their gaps come within the longest round
   interval = [200 * ms, second, minute][rng.below(3)]
   options = Options { max_round_trip: rng.between(100 * ms, 2 * second) }
   (at, start) = (1000 + rng.between(-14, 14), rng.below(interval))
-  amount = rng.between(2 * ms, 9 * ms) * (rng.below(2) * 2 - 1)
+  amount = rng.between(2 * ms, 9 * ms) * any_sign(edit rng)
   outcome = network.outcome(
     probes(i => step(i, 1000, amount), _ => 0, interval),
     probes(i => step(i, at, -amount), _ => 0, interval, start),

@@ -1,8 +1,9 @@
 // Steps that are larger than the round trip on their slower side, and so can only be a clock's.
 
 import random
-import ./formulas { probes, step }
-import ./network { Congestion, Event, Network, Outage, Outcome, Part }
+import ./support/draws { any_clock, any_sign }
+import ./support/formulas { probes, step }
+import ./support/network { Congestion, Event, Network, Outage, Outcome }
 import /undrift { lost }
 import /src/segment { Cause }
 import /src/traces { ms, second }
@@ -75,9 +76,9 @@ test "a step is a clock's just if it exceeds the round trip by more than the sma
 
 // The simulated round trip is 40 ms.
 fn any_clock_step(edit rng: random.Rng, time: Int) -> Event {
-  part: Part = if rng.chance(0.5) { :near_clock } else { :far_clock }
+  part = any_clock(edit rng)
   size = rng.between(60 * ms, [80 * ms, 300 * ms, 3600 * second][rng.below(3)])
-  Event { time, part, amount: size * (rng.below(2) * 2 - 1) }
+  Event { time, part, amount: size * any_sign(edit rng) }
 }
 
 // It covers this period, and may reach either end of the batch.
@@ -201,7 +202,7 @@ test "a route change of any size isn't a clock's, though a clock steps before or
   if rng.chance(0.5) { clock.amount = 40 * ms * clock.amount.sign() }
   events = [
     Event { time: -1, part: :backward_route, amount: size },
-    Event { time: 500 * interval, part: :backward_route, amount: size * (rng.below(2) * 2 - 1) },
+    Event { time: 500 * interval, part: :backward_route, amount: size * any_sign(edit rng) },
     clock,
   ]
   (forward, backward) = Network { seed, interval, events, duration: 1000 * interval }.run().causes()

@@ -1,22 +1,16 @@
 // Series on simulated hosts, cut into batches at random.
 
 import random
-import ./busy { any_transfer }
-import ./network { Backlog, Congestion, Event, Network, Part }
-import ./series { Series, Side, us }
-import /src/traces { ms, second }
+import ./support/draws { any_clock, any_route, any_sign, any_transfer }
+import ./support/network { Backlog, Congestion, Event, Network, Part }
+import ./support/series { Series, Side }
+import /src/traces { ms, second, us }
 
 // A transfer that builds gradually from an idle link, and ends at once.
 fn transfer(edit rng: random.Rng, count: Size) -> List<Int> {
   (waits, building) = (any_transfer(edit rng, count), rng.between(16, 200))
   List.filled_by(count, i => waits[i] * min(i, building) / building)
 }
-
-fn any_route(edit rng: random.Rng) -> Part {
-  if rng.chance(0.5) { :forward_route } else { :backward_route }
-}
-
-fn any_sign(edit rng: random.Rng) -> Int { rng.below(2) * 2 - 1 }
 
 fn idle_hosts(seed: Int) -> Network {
   var rng = random.new(seed)
@@ -62,7 +56,7 @@ test "congestion is kept, one way or both" {
 test "a large step is removed from any transfer, and listed once each way" {
   seed = each(0..60)
   var rng = random.stream(seed, 2), hosts = busy_hosts(seed)
-  part: Part = if rng.chance(0.5) { :near_clock } else { :far_clock }
+  part = any_clock(edit rng)
   amount = any_sign(edit rng) * rng.between(200 * ms, [300 * ms, 3000 * second][rng.below(2)])
   time = rng.between(500, 1500)
   hosts.events = [Event { time: time * second, part, amount }]

@@ -1,6 +1,6 @@
 // A shift leaves out the drift between two probes, and a clock's own jump is no time to drift in.
 
-import ./network { Probes }
+import ./support/network { Probes }
 import /src/segment { Segment }
 import /src/traces { ms, second }
 

@@ -1,9 +1,9 @@
 // When a series goes on, starts afresh or fails.
 
 import random
-import ./correct as inputs { echoed, hostile }
-import ./formulas { step }
-import ./series { Series, nothing, standing }
+import ./support/draws { any_extreme_options, hostile_pair }
+import ./support/formulas { step }
+import ./support/series { Series, nothing, standing }
 import /undrift { correct, correct_next, lost }
 import /src/history { History }
 import /src/options { Options }
@@ -113,21 +113,10 @@ fn expect_heights(delays: [Int], sent: [Int], received: [Int], segments: [Segmen
 test "any series is corrected or left alone, and only huge times overflow" {
   var rng = random.new(each(0..400)), history = List<u8>()
   bits = each(20, 58, 63)
-  options = Options {
-    min_step: [0, ms, Int.max_value()][rng.below(3)],
-    match_tolerance: [0, ms, Int.max_value()][rng.below(3)],
-    max_round_trip: [0, second, Int.max_value()][rng.below(3)],
-    window: [8, 8, 13, 32, Int.max_value()][rng.below(5)],
-    max_drift_ppm: [0, 1_000, 1_000_000][rng.below(3)],
-  }
+  options = any_extreme_options(edit rng)
 
   for _ in 0..3 {
-    (forward_sent, forward) = hostile(edit rng, bits)
-    (backward_sent, backward) = if rng.chance(0.5) {
-      echoed(forward_sent, forward)
-    } else {
-      hostile(edit rng, bits)
-    }
+    (forward_sent, forward, backward_sent, backward) = hostile_pair(edit rng, bits)
 
     var (i, j) = (0, 0)
     while i < forward.size or j < backward.size {
@@ -160,12 +149,7 @@ test "any series is corrected or left alone, and only huge times overflow" {
 test "starting afresh gives exactly the answer for a batch by itself, whatever its times" {
   var rng = random.new(each(0..500))
   bits = each(20, 58, 63)
-  (forward_sent, forward) = hostile(edit rng, bits)
-  (backward_sent, backward) = if rng.chance(0.5) {
-    echoed(forward_sent, forward)
-  } else {
-    hostile(edit rng, bits)
-  }
+  (forward_sent, forward, backward_sent, backward) = hostile_pair(edit rng, bits)
 
   options = Options { window: 8 }
   var ours = copy forward

@@ -1,13 +1,14 @@
 // A series gives up a floor that no probe has come near for an hour, once a level holds above it.
 
 import random
-import ./formulas { probes, ramp, step }
-import ./network { Event, Network, Queue }
-import ./series { Entry, Series, endless, expect_entries, growing, nothing, standing, us }
+import ./support/draws { any_clock }
+import ./support/formulas { probes, ramp, step }
+import ./support/network { Event, Network, Queue }
+import ./support/series { Series, endless, growing, nothing, standing }
 import /undrift { lost }
 import /src/history { History, Past }
 import /src/rises { Rises }
-import /src/traces { ms, second }
+import /src/traces { ms, second, us }
 
 fn in_two_stages(i: Int) -> Int { step(i, 1000, 12 * ms) + step(i, 1020, 2 * ms) }
 
@@ -109,7 +110,7 @@ test "level delays are right again after an hour and a level's time, however low
   hosts.events = [
     Event {
       time: rng.between(2500, 5000) * second,
-      part: if rng.chance(0.5) { :near_clock } else { :far_clock },
+      part: any_clock(edit rng),
       amount: [0, 1, -1][rng.below(3)] * rng.between(10, 3000) * second,
     },
   ]

@@ -2,8 +2,9 @@
 // clock's jump mustn't come back as queueing.
 
 import random
-import ./formulas
-import ./network { Congestion, Event, Network, Part }
+import ./support/draws { any_clock, any_sign }
+import ./support/formulas
+import ./support/network { Congestion, Event, Network, Part }
 import /src/segment { Cause }
 import /src/traces { ms, second }
 
@@ -42,9 +43,9 @@ fn crowded(seed: Int, interval: Int, smallest: Int) -> Network {
   var rng = random.new(seed), events = List<Event>(), time = 0
   for _ in 0..rng.between(1, 4) {
     time += any_pause(edit rng, interval)
-    part: Part = if rng.chance(0.5) { :near_clock } else { :far_clock }
+    part = any_clock(edit rng)
     size = rng.between(smallest, 10 * smallest) * 10.pow(rng.below(5))
-    events.push(Event { time, part, amount: size * (rng.below(2) * 2 - 1) })
+    events.push(Event { time, part, amount: size * any_sign(edit rng) })
   }
 
   Network { seed, interval, events, duration: time + any_pause(edit rng, interval) }

@@ -2,13 +2,14 @@
 // nearly the same index.
 
 import random
-import ./network { Congestion, Event, Network, Outcome, Part, Queue }
+import ./support/draws { any_clock, any_route, any_sign }
+import ./support/network { Congestion, Event, Network, Outcome, Part, Queue }
 import /src/traces { ms, second }
 
 fn any_reset(edit rng: random.Rng, from: Int, to: Int) -> Event {
-  part: Part = if rng.chance(0.5) { :near_clock } else { :far_clock }
+  part = any_clock(edit rng)
   size = if rng.chance(0.8) { rng.between(2 * ms, 20 * ms) } else { 10.pow(rng.between(8, 12)) }
-  Event { time: rng.between(from, to), part, amount: size * (rng.below(2) * 2 - 1) }
+  Event { time: rng.between(from, to), part, amount: size * any_sign(edit rng) }
 }
 
 fn expect_reset_between(outcome: Outcome, from: Int, to: Int) {
@@ -61,7 +62,7 @@ test "a reset is listed at its moment while a queue builds, stands or drains" {
   seed = each(0..100)
   var rng = random.new(seed)
   queue = Queue {
-    route: if rng.chance(0.5) { :forward_route } else { :backward_route },
+    route: any_route(edit rng),
     from: 200 * second,
     depth: rng.between(25 * ms, 80 * ms),
     building: rng.between(20, 250) * second,

@@ -1,14 +1,15 @@
 // Paths whose floor is seldom in clear sight, because of jitter or of a queue that seldom empties.
 
 import random
-import ./network { Event, Network, Outcome }
+import ./support/draws { any_sign }
+import ./support/network { Event, Network, Outcome }
 import /src/line { unit_drift }
 import /src/traces { ms, second }
 
 // From halfway through the batch, the far clock runs at a new rate.
 fn with_new_rate(hosts: Network) -> Network {
   var rng = random.new(hosts.seed)
-  ppm = rng.between(5, 50) * (rng.below(2) * 2 - 1)
+  ppm = rng.between(5, 50) * any_sign(edit rng)
   duration = hosts.duration / 2
   Network {
     ..hosts,

@@ -1,9 +1,10 @@
 // Clocks that step while nothing arrives in one direction of a series.
 
 import random
-import ./formulas { step }
-import ./network { Congestion, Event, Network, Outage, Part, Queue }
-import ./series { Series, Side, nothing, standing }
+import ./support/draws { any_clock, any_route, any_sign }
+import ./support/formulas { step }
+import ./support/network { Congestion, Event, Network, Outage, Queue }
+import ./support/series { Series, Side, nothing, standing }
 import /src/traces { ms, second }
 
 // Returns what the shifts that are listed before a probe add up to.
@@ -69,8 +70,8 @@ fn any_hosts(edit rng: random.Rng, outage: Outage) -> Network {
 
 // Up to three steps of either clock, which either cancel or add up to too much for a route.
 fn any_steps(edit rng: random.Rng, outage: Outage) -> List<Event> {
-  (count, sign) = (rng.between(1, 3), rng.below(2) * 2 - 1)
-  part: Part = if rng.chance(0.5) { :near_clock } else { :far_clock }
+  (count, sign) = (rng.between(1, 3), any_sign(edit rng))
+  part = any_clock(edit rng)
   times = List.filled_by(count, _ => rng.between(outage.from + second, outage.to - second))
   var amounts =
     List.filled_by(count, _ => rng.between(100 * ms, [300 * ms, 20 * second][rng.below(2)]))
@@ -82,7 +83,7 @@ test "two windows after any one-way outage, every delay is right, whatever the c
   var rng = random.new(each(0..120))
   from = rng.between(350, 500) * second
   outage = Outage {
-    route: if rng.chance(0.5) { :forward_route } else { :backward_route },
+    route: any_route(edit rng),
     from,
     to: from + rng.between(20, [200, 900][rng.below(2)]) * second,
   }

@@ -1,13 +1,13 @@
 // Series whose batches begin with probes that have been given already.
 
-import ./formulas { step }
+import ./support/formulas { step }
 import ./histories
-import ./network { Probes }
-import ./series { Entry, Series, expect_entries, nothing, standing, us }
+import ./support/network { Probes }
+import ./support/series { Entry, Series, expect_entries, nothing, standing }
 import /undrift { Report, correct, correct_next, lost }
 import /src/options { Options }
 import /src/segment { Segment }
-import /src/traces { ms, second }
+import /src/traces { ms, second, us }
 
 // Each direction's corrected delays, and the report.
 pub data Answer { forward: List<Int>, backward: List<Int>, report: Report }

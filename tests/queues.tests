@@ -1,6 +1,7 @@
 import random
-import ./formulas
-import ./network { Event, Network, Part, Probes, Queue }
+import ./support/draws { any_route, any_sign }
+import ./support/formulas
+import ./support/network { Event, Network, Part, Probes, Queue }
 import /src/traces { ms, second }
 
 // Climbs to 30 ms over five minutes, and falls over five more.
@@ -44,10 +45,6 @@ fn any_queue(edit rng: random.Rng, route: Part, from: Int) -> Queue {
   }
 }
 
-fn any_route(edit rng: random.Rng) -> Part {
-  if rng.chance(0.5) { :forward_route } else { :backward_route }
-}
-
 test "queues that build gradually are kept whatever their shape, and begin no segment" {
   seed = each(0..150)
   var rng = random.new(seed), queues = List<Queue>(), time = 200 * second
@@ -89,7 +86,7 @@ test "a gradual queue is kept between steps of any kind, which are still found" 
   events = [200 * second, queue.to() + 200 * second].map(time => {
     part = Part.all[rng.below(4)]
     size = if part is :near_clock | :far_clock and rng.chance(0.5) { 3600 * second } else { 5 * ms }
-    Event { time, part, amount: size * (rng.below(2) * 2 - 1) }
+    Event { time, part, amount: size * any_sign(edit rng) }
   })
 
   without = Network { seed, events, duration: queue.to() + 400 * second }
@@ -139,7 +136,7 @@ test "a step within a gradual queue is usually right, and spoils nothing outside
   for seed in 0..200 {
     var rng = random.new(seed)
     queue = any_queue(edit rng, :forward_route, 200 * second)
-    amount = rng.between(2 * ms, 20 * ms) * (rng.below(2) * 2 - 1)
+    amount = rng.between(2 * ms, 20 * ms) * any_sign(edit rng)
     events = [Event { time: rng.between(queue.from, queue.to()), part, amount }]
     without = Network { seed, events, duration: queue.to() + 200 * second }
     outcome = Network { ..without, queues: [queue] }.run()

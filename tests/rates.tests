@@ -1,11 +1,11 @@
 // Series whose two directions are probed at different rates.
 
 import random
-import ./busy { any_transfer }
-import ./formulas { probes, ramp }
-import ./network { Backlog, Event, Network }
-import ./series { Series, us }
-import /src/traces { ms, second }
+import ./support/draws { any_sign, any_transfer }
+import ./support/formulas { probes, ramp }
+import ./support/network { Backlog, Event, Network }
+import ./support/series { Series }
+import /src/traces { ms, second, us }
 
 // Each direction has its own interval, and the forward one has a queue. That's given by the time.
 fn queued(queue: fn(Int) -> Int, intervals: (Int, Int), duration: Int) -> Series {
@@ -90,7 +90,7 @@ test "a large step is removed from it too, and listed once each way" {
   var rng = random.new(each(0..30))
   var (busy, idle) = any_hosts(edit rng)
   (time, amount) = (rng.between(1200, 2200) * second, rng.between(200 * ms, 5 * second))
-  busy.events = [Event { time, part: :far_clock, amount: amount * (rng.below(2) * 2 - 1) }]
+  busy.events = [Event { time, part: :far_clock, amount: amount * any_sign(edit rng) }]
   idle.events = busy.events
   series = played(edit rng, busy, idle)
   for side in [series.forward, series.backward] {

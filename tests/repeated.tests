@@ -1,11 +1,10 @@
 // Compares a series whose batches overlap at random with one whose batches don't.
 
 import random
-import ./busy { any_transfer }
-import ./correct as inputs { echoed, hostile }
-import ./network { Backlog, Event, Network, Part, Probes }
+import ./support/draws { any_sign, any_transfer, hostile_pair }
+import ./support/network { Backlog, Event, Network, Part, Probes }
 import ./overlaps { Answer, Daemon }
-import ./series { Series, nothing, standing }
+import ./support/series { Series, nothing, standing }
 import /undrift { lost }
 import /src/history { Baseline, History }
 import /src/line { Line, unit_drift }
@@ -95,7 +94,7 @@ test "repeats get their earlier delays, and change no new probe's delay or step"
     time += rng.between(10 * second, 250 * second)
     part = Part.all[rng.below(4)]
     most = if part is :near_clock | :far_clock { 10.pow(rng.between(1, 7)) } else { 4 }
-    amount = rng.between(2 * ms, most * ms) * (rng.below(2) * 2 - 1)
+    amount = rng.between(2 * ms, most * ms) * any_sign(edit rng)
     events.push(Event { time, part, amount })
   }
 
@@ -130,13 +129,7 @@ fn distinct(sent: [Int], received: [Int]) -> Probes {
 test "they do so for wild times too" {
   var rng = random.new(each(0..300))
   bits = each(30, 58)
-  (sent, received) = hostile(edit rng, bits)
-  (their_sent, their_received) = if rng.chance(0.5) {
-    echoed(sent, received)
-  } else {
-    hostile(edit rng, bits)
-  }
-
+  (sent, received, their_sent, their_received) = hostile_pair(edit rng, bits)
   daemon = Daemon {
     forward: distinct(sent, received),
     backward: distinct(their_sent, their_received),

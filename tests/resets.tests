@@ -1,6 +1,7 @@
 import random
-import ./formulas
-import ./network { Congestion, Event, Network, Outage, Part }
+import ./support/draws { any_clock, any_sign }
+import ./support/formulas
+import ./support/network { Congestion, Event, Network, Outage, Part }
 import /src/traces { ms, second }
 
 fn at(seconds: Int, part: Part, amount: Int) -> Event {
@@ -175,8 +176,8 @@ test "a reset is paired and measured, whatever its size and the gap that it fall
     }
   }
 
-  part: Part = if rng.chance(0.5) { :near_clock } else { :far_clock }
-  amount = rng.between(second, 10 * second) * 10.pow(rng.below(5)) * (rng.below(2) * 2 - 1)
+  part = any_clock(edit rng)
+  amount = rng.between(second, 10 * second) * 10.pow(rng.below(5)) * any_sign(edit rng)
   outcome = Network {
     seed,
     interval,

@@ -1,6 +1,7 @@
 import random
-import ./formulas
-import ./network { Event, Network, Part }
+import ./support/draws { any_clock, any_sign }
+import ./support/formulas
+import ./support/network { Event, Network, Part }
 import /src/options { Options }
 import /src/segment { Segment }
 import /src/traces { ms, second }
@@ -23,8 +24,8 @@ test "a slew that lasts under a window is drift" {
 // Either clock, either way, at up to 950 ppm. With the hosts' own drift that's just in the limit.
 fn any_slew(edit rng: random.Rng, time: Int, interval: Int = second) -> Event {
   duration = rng.between(8, if rng.chance(0.5) { 16 } else { 200 }) * interval
-  ppm = rng.between(50, 950) * (rng.below(2) * 2 - 1)
-  part: Part = if rng.chance(0.5) { :near_clock } else { :far_clock }
+  ppm = rng.between(50, 950) * any_sign(edit rng)
+  part = any_clock(edit rng)
   Event { time, part, amount: duration * ppm / 1_000_000, duration }
 }
 
@@ -123,7 +124,7 @@ test "a step is still found before, during or after a slew" {
   (part, size) = any_step(edit rng)
   is_reset = part is not :forward_route
   time = 260 * second + rng.below(slew.duration + 80 * second)
-  events = [slew, Event { time, part, amount: size * (rng.below(2) * 2 - 1) }]
+  events = [slew, Event { time, part, amount: size * any_sign(edit rng) }]
 
   // The next test has the steps at a corner.
   if [slew.time, slew.time + slew.duration].any(corner => (time - corner).abs() < 4 * second) {
@@ -146,7 +147,7 @@ test "a step at a slew's corner is nearly always right, and never spoils more th
     (part, size) = any_step(edit rng)
     is_reset = part is not :forward_route
     time = slew.time + rng.below(2) * slew.duration + rng.between(-4 * second, 4 * second)
-    events = [slew, Event { time, part, amount: size * (rng.below(2) * 2 - 1) }]
+    events = [slew, Event { time, part, amount: size * any_sign(edit rng) }]
     outcome = Network { seed, events, duration: 600 * second }.run()
     (forward, backward) = (steps(outcome.report.forward), steps(outcome.report.backward))
 

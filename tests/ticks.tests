@@ -2,8 +2,9 @@
 // either way, so a corrected delay can be two ticks out however well the floor is found.
 
 import random
-import ./formulas
-import ./network { Congestion, Event, Network, Part }
+import ./support/draws { any_clock, any_sign }
+import ./support/formulas
+import ./support/network { Congestion, Event, Network }
 import /src/options { Options }
 import /src/traces { ms, second }
 
@@ -15,8 +16,8 @@ fn coarse_hosts(seed: Int) -> Network {
 
 fn with_reset(hosts: Network, size: Int) -> Network {
   var rng = random.new(hosts.seed)
-  part: Part = if rng.chance(0.5) { :near_clock } else { :far_clock }
-  amount = (size + rng.below(ms)) * (rng.below(2) * 2 - 1)
+  part = any_clock(edit rng)
+  amount = (size + rng.below(ms)) * any_sign(edit rng)
   Network { ..hosts, events: [Event { time: rng.between(hour / 6, hour * 5 / 6), part, amount }] }
 }
 

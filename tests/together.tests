@@ -1,11 +1,11 @@
 // Queues that fill and drain in both directions at once. No clock raises both directions' delays.
 
 import random
-import ./formulas { hump, probes }
-import ./network { Network, Probes, Queue }
-import ./series { Series, nothing, us }
+import ./support/formulas { hump, probes }
+import ./support/network { Network, Probes, Queue }
+import ./support/series { Series, nothing }
 import /src/segment { Cause }
-import /src/traces { ms, second }
+import /src/traces { ms, second, us }
 
 fn are_no_clocks(causes: [Cause]) -> Bool {
   causes.all(cause => cause is not :clock_reset(_) | :clock_jump)

@@ -2,13 +2,13 @@
 
 import math { tau }
 import random
-import ./busy { any_transfer }
-import ./formulas { hump, probes, ramp }
-import ./network { Backlog, Event, Network, Outcome, Part, Queue }
-import ./series { nothing, standing, us }
+import ./support/draws { any_route, any_sign, any_transfer }
+import ./support/formulas { hump, probes, ramp }
+import ./support/network { Backlog, Event, Network, Outcome, Queue }
+import ./support/series { nothing, standing }
 import /src/line { unit_drift }
 import /src/segment { Segment }
-import /src/traces { ms, second }
+import /src/traces { ms, second, us }
 
 const day = 86_400
 
@@ -51,15 +51,11 @@ fn wandering_hosts(edit rng: random.Rng, changes: Size) -> Network {
   events = List.filled_by(changes, _ => Event {
     time: rng.between(600, 3000) * second,
     part: :far_clock,
-    amount: 3600 * total / changes * (rng.below(2) * 2 - 1),
+    amount: 3600 * total / changes * any_sign(edit rng),
     duration,
   })
 
   Network { seed: rng.below(1_000_000), duration, events, drift_ppm: rng.between(-200, 200) }
-}
-
-fn any_route(edit rng: random.Rng) -> Part {
-  if rng.chance(0.5) { :forward_route } else { :backward_route }
 }
 
 fn long_queue(edit rng: random.Rng) -> Queue {
@@ -130,7 +126,7 @@ test "a reset and a route change are still found, and nothing else" {
   var rng = random.new(each(0..30))
   var hosts = wandering_hosts(edit rng, 1)
   queue = Queue { ..long_queue(edit rng), from: 700 * second }
-  amount = rng.between(100 * ms, 10.pow(rng.between(3, 6)) * ms) * (rng.below(2) * 2 - 1)
+  amount = rng.between(100 * ms, 10.pow(rng.between(3, 6)) * ms) * any_sign(edit rng)
   hosts.queues = [queue]
   hosts.events.push(Event { time: rng.between(100, 500) * second, part: :far_clock, amount })
   hosts.events.push(Event { time: 3300 * second, part: queue.route, amount: 5 * ms })

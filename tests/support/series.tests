@@ -6,9 +6,7 @@ import ./network { Network, Probes }
 import /undrift { Report, correct_next, lost }
 import /src/options { Options }
 import /src/segment { Cause, Segment }
-import /src/traces { ms }
-
-pub const us = 1000
+import /src/traces { ms, us }
 
 // A segment, whose first probe is numbered through the whole series.
 pub data Entry { at: Int, cause: Cause, shift: Int }
