@@ -2,13 +2,13 @@
 
 import random
 import ./support/draws { any_sign }
-import ./support/formulas { step }
-import ./support/series { Entry, Series, expect_entries, growing, nothing, standing }
+import ./support/formulas { growing, link, nothing, standing, step }
+import ./support/series { Entry, Series, expect_entries }
 import /src/segment { Cause }
 import /src/traces { ms, us }
 
 test "a rise that's too near a batch's end is queueing there, and begins the next" {
-  var series = Series.of(nothing, nothing, nothing, i => step(i, 590, 3 * ms))
+  var series = Series(link(route: i => step(i, 590, 3 * ms)))
   for i in 590..600 { series.forward.probes.queueing[i] = 3 * ms }
   series.run()
   expect series.wrong() == ([], []) and series.backward.changes() == []
@@ -18,7 +18,7 @@ test "a rise that's too near a batch's end is queueing there, and begins the nex
 
 test "a route change is listed once, by the first batch that can tell, wherever it comes" {
   (at, amount, size) = (each(300, 301, 327, 328, 329, 345, 359), each(3, -3) * ms, each(7, 60))
-  var series = Series.of(nothing, nothing, nothing, i => step(i, at, amount), count: 800)
+  var series = Series(link(route: i => step(i, at, amount), count: 800))
   series.run(size)
 
   // A rise takes a window to tell, and a fall just one probe.
@@ -31,7 +31,7 @@ test "a route change is listed once, by the first batch that can tell, wherever 
 }
 
 test "a reset between two batches begins the later one, and each half names the other" {
-  var series = Series.of(nothing, nothing, i => step(i, 600, 5 * ms), nothing)
+  var series = Series(link(clock: i => step(i, 600, 5 * ms)))
   series.run()
   expect series.wrong() == ([], [])
   expect_entries(series.forward.changes(), [
@@ -46,7 +46,7 @@ test "a reset between two batches begins the later one, and each half names the 
 test "a reset on an idle path is listed once, at its own probe, wherever it comes" {
   (at, size) = (each(300, 301, 303, 330, 356, 359), each(1, 7, 60))
   amount = each(-1, 1) * each(2, 128, 5000) * ms
-  var series = Series.of(nothing, nothing, i => step(i, at, amount), nothing, count: 800)
+  var series = Series(link(clock: i => step(i, at, amount), count: 800))
   if size == 1 { series.run(to: 240) }
   series.run(size, to: 420)
   series.run()
@@ -59,7 +59,7 @@ test "a reset on an idle path is listed once, at its own probe, wherever it come
 test "halves that are listed in different reports have the causes of unmatched steps" {
   (amount, cause) = each((5 * ms, Cause.route_change), (128 * ms, Cause.clock_jump))
   shift = each(-1, 1) * amount
-  var series = Series.of(nothing, nothing, i => step(i, 600, shift), nothing, count: 1200)
+  var series = Series(link(clock: i => step(i, 600, shift), count: 1200))
   series.run(to: 540)
   _ = series.give(600, 660)
   _ = series.give(660, 660)
@@ -73,7 +73,7 @@ test "halves that are listed in different reports have the causes of unmatched s
 }
 
 test "a step that's found while nothing arrives in its direction is listed when something does" {
-  var series = Series.of(nothing, nothing, i => step(i, 595, 5 * ms), nothing, count: 1200)
+  var series = Series(link(clock: i => step(i, 595, 5 * ms), count: 1200))
   series.run(to: 540)
   _ = series.give(600, 590)
   _ = series.give(600, 660)
@@ -96,12 +96,13 @@ test "a step is listed just once, though the two directions' batches end at diff
     (0, min(amount.abs(), 8 * ms) * amount.sign())
   }
 
-  var series = Series.of(
-    nothing,
-    i => if i < 1000 { queue(i) } else { 0 },
-    i => step(i, at, clock),
-    i => step(i, at, route),
-    count: 1300,
+  var series = Series(
+    link(
+      backward_queue: i => if i < 1000 { queue(i) } else { 0 },
+      clock: i => step(i, at, clock),
+      route: i => step(i, at, route),
+      count: 1300,
+    )
   )
   var to = 120
   series.run(to: to)

@@ -2,25 +2,12 @@
 
 import random
 import ./support/draws { any_clock, any_route, any_sign, any_transfer }
-import ./support/formulas { probes, step }
-import ./support/network { Backlog, Event, Network, Outcome, Probes }
+import ./support/formulas { link, probes, step }
+import ./support/network { Backlog, Event, Link, Network, Outcome, Probes }
 import /undrift { lost }
 import /src/line { unit_drift }
 import /src/segment { Segment }
 import /src/traces { ms, second, us, wait, waits }
-
-// Runs 600 probes each way. The clocks drift by 35 ppm, and `clock` is any other error. `route` is
-// added to the busy direction's path.
-fn run(
-  queueing: fn(Int) -> Int,
-  clock: fn(Int) -> Int,
-  route: fn(Int) -> Int,
-  is_swapped: Bool = false,
-) -> Outcome {
-  busy = probes(i => 35 * us * i + clock(i) + route(i), queueing, count: 600)
-  idle = probes(i => -35 * us * i - clock(i), _ => 0, count: 600)
-  if is_swapped { network.outcome(idle, busy) } else { network.outcome(busy, idle) }
-}
 
 fn expect_drift(segments: [Segment], ppm: Int, tolerance: F64 = 0.01) {
   for segment in segments {
@@ -36,7 +23,8 @@ fn expect_drifts(outcome: Outcome, forward_ppm: Int, tolerance: F64 = 0.01) {
 // The least queueing is taken for the floor.
 fn expect_kept(queueing: fn(Int) -> Int, least: Int = 0) {
   is_swapped = each(false, true)
-  outcome = run(i => queueing(i) - least, _ => 0, _ => least, is_swapped)
+  busy = link(queue: i => queueing(i) - least, route: _ => least, count: 600)
+  outcome = if is_swapped { busy.swapped().run() } else { busy.run() }
   expect outcome.causes() == ([], [])
   expect_drifts(outcome, if is_swapped { -35 } else { 35 })
   expect outcome.worst_error <= 10 * us
@@ -65,7 +53,7 @@ test "a noisy queue that grows for the whole batch is kept" {
 }
 
 test "a clock's step is removed from a queue that fills and empties" {
-  outcome = run(sawtooth, i => step(i, 330, 128 * ms), _ => 0)
+  outcome = link(queue: sawtooth, clock: i => step(i, 330, 128 * ms), count: 600).run()
   expect outcome.causes() == ([:clock_reset(1)], [:clock_reset(1)])
   expect_drifts(outcome, 35)
   (forward, backward) = (outcome.report.forward[1], outcome.report.backward[1])
@@ -78,7 +66,7 @@ test "a clock's step is removed from a queue that fills and empties" {
 }
 
 test "a sudden step to a level that holds is still a route change" {
-  outcome = run(i => 2 * ms * (i % 3), _ => 0, i => step(i, 300, 10 * ms))
+  outcome = link(queue: i => 2 * ms * (i % 3), route: i => step(i, 300, 10 * ms), count: 600).run()
   expect outcome.causes() == ([:route_change], [])
   expect_drifts(outcome, 35)
   change = outcome.report.forward[1]
@@ -87,7 +75,7 @@ test "a sudden step to a level that holds is still a route change" {
 }
 
 test "if each direction keeps to a line, each has its own drift" {
-  outcome = run(_ => 0, _ => 0, i => 50 * us * i)
+  outcome = link(route: i => 50 * us * i, count: 600).run()
   expect outcome.causes() == ([], [])
   expect_drift(outcome.report.forward, 85)
   expect_drift(outcome.report.backward, -35)
@@ -145,7 +133,7 @@ test "whatever a transfer's queue does, it's kept and begins no segment, if the 
 test "a clock's step is removed wherever it falls in a queue that empties every minute" {
   (at, amount) =
     (each(60, 61, 119, 120, 299, 300, 301, 333, 539), each(-1, 1) * each(3, 15, 45, 128, 900) * ms)
-  outcome = run(sawtooth, i => step(i, at, amount), _ => 0)
+  outcome = link(queue: sawtooth, clock: i => step(i, at, amount), count: 600).run()
   expect outcome.causes() == ([:clock_reset(1)], [:clock_reset(1)])
   expect_drifts(outcome, 35)
   expect outcome.report.forward[1].from == at and outcome.report.backward[1].from == at
@@ -186,26 +174,24 @@ test "a small reset in any transfer is removed, or else stays, and the queue is 
 }
 
 test "a direction whose route changes isn't idle, so each has its own drift" {
-  outcome = network.outcome(
-    probes(i => 35 * us * i, i => 50 * us * i + 100 * us * (i % 2 * 20), count: 600),
-    probes(i => -35 * us * i + step(i, 300, 15 * ms), _ => 0, count: 600),
-  )
+  outcome = link(
+    queue: i => 50 * us * i + 100 * us * (i % 2 * 20),
+    backward_route: i => step(i, 300, 15 * ms),
+    count: 600,
+  ).run()
   expect outcome.causes() == ([], [:route_change])
   expect_drift(outcome.report.forward, 85)
 }
 
 test "nor is one whose own queue empties at once, though the other is too rough to deny a step" {
   noise = waits(each(0..10), 600, 10 * ms)
-  outcome = network.outcome(
-    probes(i => 35 * us * i, sawtooth, count: 600),
-    probes(i => -35 * us * i, i => noise[i], count: 600),
-  )
+  outcome = link(queue: sawtooth, backward_queue: i => noise[i], count: 600).run()
   expect_drift(outcome.report.backward.first_items(1), -35, tolerance: 100.0)
 }
 
 test "a clock's step is removed though the queue empties by as much at that moment" {
   amount = each(29_500, 30_000, 30_500) * us
-  outcome = run(sawtooth, i => step(i, 300, amount), _ => 0)
+  outcome = link(queue: sawtooth, clock: i => step(i, 300, amount), count: 600).run()
   expect outcome.causes() == ([:clock_reset(1)], [:clock_reset(1)])
   expect_drifts(outcome, 35)
   expect outcome.forward.wrong(10 * us).all(i => 298 <= i <= 301)
@@ -214,7 +200,8 @@ test "a clock's step is removed though the queue empties by as much at that mome
 test "a large step is removed though it's under a window from an end, or from the next step" {
   (from, to) = each((3, 600), (20, 600), (575, 600), (597, 600), (310, 325))
   amount = each(-1, 1) * each(60, 128) * ms
-  outcome = run(sawtooth, i => step(i, from, amount) - step(i, to, amount), _ => 0)
+  outcome =
+    link(queue: sawtooth, clock: i => step(i, from, amount) - step(i, to, amount), count: 600).run()
   expect_drifts(outcome, 35)
   for (segments, probes) in [
     (outcome.report.forward, outcome.forward),
@@ -231,13 +218,15 @@ test "a large step is removed though it's under a window from an end, or from th
 
 test "a step is removed from a noisy direction, though the noise makes it too small to be listed" {
   amount = each(-10 * ms, 10 * ms)
-  outcome = run(i => 100 * us * (i * i % 67), _ => 0, i => step(i, 300, amount))
+  outcome =
+    link(queue: i => 100 * us * (i * i % 67), route: i => step(i, 300, amount), count: 600).run()
   expect outcome.shifts().0.size == 1 and outcome.worst_error <= 10 * us
 }
 
 test "a level holds if a queue empties to it every few probes" {
   period = each(2, 3, 5, 8, 10)
-  outcome = run(i => 300 * us * (i % period), _ => 0, i => step(i, 300, 50 * ms))
+  outcome =
+    link(queue: i => 300 * us * (i % period), route: i => step(i, 300, 50 * ms), count: 600).run()
   expect outcome.causes() == ([:route_change], []) and outcome.worst_error <= 10 * us
 }
 
@@ -256,14 +245,14 @@ test "a coarse clock's rounding leaves a direction idle" {
 test "a direction isn't idle if it's congested for a window, or stops well before the other" {
   (congested, count, is_idle) =
     each((31, 600, true), (32, 600, false), (0, 530, true), (0, 500, false))
-  outcome = network.outcome(
-    probes(i => 35 * us * i, i => 50 * us * i + 2 * ms * (i % 3), count: 600),
-    probes(
-      i => -35 * us * i,
-      i => if 200 <= i < 200 + congested { (5 + i * i % 37) * ms } else { 0 },
+  outcome = Link {
+    forward: link(queue: i => 50 * us * i + 2 * ms * (i % 3), count: 600).forward,
+    backward: link(
+      backward_queue: i => if 200 <= i < 200 + congested { (5 + i * i % 37) * ms } else { 0 },
       count: count,
-    ),
-  )
+    ).backward,
+  }.run()
+
   expect_drift(outcome.report.forward, if is_idle { 35 } else { 85 })
 }
 

@@ -2,8 +2,8 @@
 
 import random
 import ./support/draws { any_extreme_options, hostile_pair }
-import ./support/formulas { step }
-import ./support/series { Series, nothing, standing }
+import ./support/formulas { link, standing, step }
+import ./support/series { Series }
 import /undrift { correct, correct_next, lost }
 import /src/history { History }
 import /src/options { Options }
@@ -11,7 +11,7 @@ import /src/segment { Segment }
 import /src/traces { ms, second }
 
 test "an idle path's floors carry on, in batches of any size" {
-  var series = Series.of(nothing, nothing, nothing, nothing, count: 500)
+  var series = Series(link(count: 500))
   series.run(each(1, 7, 60, 499))
   series.expect_carried()
 }
@@ -23,7 +23,7 @@ test "a series starts afresh if it goes back, pauses for two hours or has other 
     (660, 0, Options { min_step: 2 * ms }),
   )
 
-  var series = Series.of(standing, nothing, nothing, nothing)
+  var series = Series(link(queue: standing))
   (ours, theirs) = (copy series.forward.probes, copy series.backward.probes)
   series.run(to: 660)
   sent = ours.sent[from..from + 60].map(time => time + later)
@@ -42,7 +42,7 @@ test "a series starts afresh if it goes back, pauses for two hours or has other 
 }
 
 test "a direction in which nothing has arrived yet begins with a start" {
-  var series = Series.of(nothing, nothing, nothing, nothing, count: 240)
+  var series = Series(link(count: 240))
   series.forward.lose(0, 130)
   series.backward.lose(0, 60)
   series.run()
@@ -51,7 +51,7 @@ test "a direction in which nothing has arrived yet begins with a start" {
 }
 
 test "a damaged history is refused, and the good one then gives the usual answer" {
-  var series = Series.of(standing, nothing, nothing, nothing, count: 720)
+  var series = Series(link(queue: standing, count: 720))
   series.run(to: 660)
   good = copy series.history
   (sent, forward) = series.forward.batch(720)
@@ -79,7 +79,7 @@ test "a damaged history is refused, and the good one then gives the usual answer
 pub const first_history: [u8] = embed "first.history"
 
 test "a history that has no baselines still carries a series on" {
-  var series = Series.of(standing, nothing, nothing, nothing, count: 1200)
+  var series = Series(link(queue: standing, count: 1200))
   series.run(to: 660)
   series.history = copy first_history
   series.run()
@@ -87,7 +87,7 @@ test "a history that has no baselines still carries a series on" {
 }
 
 test "a history has the floor that each of its points was measured from" {
-  var series = Series.of(standing, nothing, i => step(i, 690, 128 * ms), nothing, count: 900)
+  var series = Series(link(queue: standing, clock: i => step(i, 690, 128 * ms), count: 900))
   series.forward.lose(655, 665)
   series.run(each(7, 60, 900))
   past = (History.of(series.history) else panic("it's damaged")).forward

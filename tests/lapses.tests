@@ -2,9 +2,9 @@
 
 import random
 import ./support/draws { any_clock }
-import ./support/formulas { probes, ramp, step }
+import ./support/formulas { endless_at, growing, link, ramp, standing, step }
 import ./support/network { Event, Network, Queue }
-import ./support/series { Series, endless, growing, nothing, standing }
+import ./support/series { Series }
 import /undrift { lost }
 import /src/history { History, Past }
 import /src/rises { Rises }
@@ -13,31 +13,27 @@ import /src/traces { ms, second, us }
 fn in_two_stages(i: Int) -> Int { step(i, 1000, 12 * ms) + step(i, 1020, 2 * ms) }
 
 test "a route that lengthens in two stages isn't queueing for good" {
-  var series = Series.of(nothing, nothing, nothing, in_two_stages, count: 7200)
+  var series = Series(link(route: in_two_stages, count: 7200))
   series.run()
   series.expect_right_from(5400)
 }
 
 test "nor is a route change under a queue" {
-  var series = Series.of(standing, nothing, nothing, i => step(i, 1020, 3 * ms), count: 7200)
+  var series = Series(link(queue: standing, route: i => step(i, 1020, 3 * ms), count: 7200))
   series.run()
   series.expect_right_from(5400)
 }
 
 test "nor is a slew during an outage" {
-  var series = Series.of(nothing, nothing, i => ramp(i, 500, 700, -100 * ms), nothing, count: 7200)
+  var series = Series(link(clock: i => ramp(i, 500, 700, -100 * ms), count: 7200))
   series.forward.lose(480, 660)
   series.run()
   series.expect_right_from(5400)
 }
 
 test "nor is a slew just after a route change" {
-  var series = Series.of(
-    nothing,
-    nothing,
-    i => ramp(i, 1160, 1220, -6 * ms),
-    i => step(i, 1150, 4 * ms),
-    count: 7200,
+  var series = Series(
+    link(clock: i => ramp(i, 1160, 1220, -6 * ms), route: i => step(i, 1150, 4 * ms), count: 7200)
   )
   series.run()
   series.expect_right_from(5400)
@@ -47,7 +43,7 @@ test "nor is a slew just after a route change" {
 const second_history: [u8] = embed "second.history"
 
 test "a floor that's too low in an earlier version's history is given up too" {
-  var series = Series.of(nothing, nothing, nothing, in_two_stages, count: 6000)
+  var series = Series(link(route: in_two_stages, count: 6000))
   series.run(to: 1500)
   series.history = copy second_history
   series.run()
@@ -55,7 +51,7 @@ test "a floor that's too low in an earlier version's history is given up too" {
 }
 
 test "a perfectly steady queue is kept for an hour and five minutes, and then becomes the floor" {
-  var series = Series.of(growing, nothing, nothing, nothing, count: 10_800)
+  var series = Series(link(queue: growing, count: 10_800))
   series.run(to: 300)
   series.run(each(60, 13, 10_500))
 
@@ -69,14 +65,13 @@ test "a perfectly steady queue is kept for an hour and five minutes, and then be
 
 test "a standing queue that rises and falls is kept for hours, at one probe a second or ten" {
   rate = each(1, 10)
-  (interval, count) = (second / rate, 10_800 * rate)
-  queue = List.filled_by(
-    count,
-    i => endless(i / rate) + 500 * us * (i % rate) / rate * Int(i >= 300 * rate),
-  )
+  interval = second / rate
   var series = Series(
-    probes(i => 35 * us * i / rate, i => queue[i], interval, count: count),
-    probes(i => -35 * us * i / rate, nothing, interval, count: count),
+    link(
+      queue: i => endless_at(i * interval),
+      count: 10_800 * rate,
+      intervals: (interval, interval),
+    )
   )
   series.run(60 * rate)
   series.expect_carried()

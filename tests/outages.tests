@@ -2,9 +2,9 @@
 
 import random
 import ./support/draws { any_clock, any_route, any_sign }
-import ./support/formulas { step }
+import ./support/formulas { link, standing, step }
 import ./support/network { Congestion, Event, Network, Outage, Queue }
-import ./support/series { Series, Side, nothing, standing }
+import ./support/series { Series, Side }
 import /src/traces { ms, second }
 
 // Returns what the shifts that are listed before a probe add up to.
@@ -13,7 +13,7 @@ fn Side.shifted(self, to: Int) -> Int {
 }
 
 test "a reset that comes while the idle direction is lost is listed both ways when that returns" {
-  var series = Series.of(standing, nothing, i => step(i, 730, 128 * ms), nothing)
+  var series = Series(link(queue: standing, clock: i => step(i, 730, 128 * ms)))
   series.backward.lose(700, 1000)
   series.run()
   series.expect_right_from(1140)
@@ -31,7 +31,7 @@ test "resets that come while the busy direction is lost are removed from it, and
   )
 
   var series =
-    Series.of(standing, nothing, i => step(i, one.0, one.1) + step(i, other.0, other.1), nothing)
+    Series(link(queue: standing, clock: i => step(i, one.0, one.1) + step(i, other.0, other.1)))
   series.forward.lose(700, back)
   series.run()
   series.expect_right_from(back + 120)

@@ -1,9 +1,9 @@
 // Series whose batches begin with probes that have been given already.
 
-import ./support/formulas { step }
+import ./support/formulas { link, nothing, standing, step }
 import ./histories
 import ./support/network { Probes }
-import ./support/series { Entry, Series, expect_entries, nothing, standing }
+import ./support/series { Entry, Series, expect_entries }
 import /undrift { Report, correct, correct_next, lost }
 import /src/options { Options }
 import /src/segment { Segment }
@@ -42,7 +42,7 @@ pub fn Daemon.give(edit self, ours: (Int, Int), theirs: (Int, Int)) -> Answer {
 
 // The path has a standing queue, and `clock` is any error of the clock's but its drift.
 fn queued(clock: fn(Int) -> Int) -> Daemon {
-  Daemon(Series.of(standing, nothing, clock, nothing, count: 1200))
+  Daemon(Series(link(queue: standing, clock: clock, count: 1200)))
 }
 
 // Gives the probes before this one in batches of 60, which don't overlap.
@@ -205,7 +205,7 @@ test "a reset among the new probes is listed once, though later batches repeat b
 }
 
 test "a rise that was returned as queueing stays so in the repeats, and is listed after them" {
-  var daemon = Daemon(Series.of(nothing, nothing, nothing, i => step(i, 590, 3 * ms), count: 720))
+  var daemon = Daemon(Series(link(route: i => step(i, 590, 3 * ms), count: 720)))
   for i in 590..600 { daemon.forward.queueing[i] = 3 * ms }
   daemon.run(600)
   (forward, backward) = daemon.steps((580, 660), (580, 660))

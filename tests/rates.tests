@@ -2,29 +2,21 @@
 
 import random
 import ./support/draws { any_sign, any_transfer }
-import ./support/formulas { probes, ramp }
-import ./support/network { Backlog, Event, Network }
+import ./support/formulas { link, ramp, standing_at }
+import ./support/network { Backlog, Event, Link, Network }
 import ./support/series { Series }
 import /src/traces { ms, second, us }
 
 // Each direction has its own interval, and the forward one has a queue. That's given by the time.
 fn queued(queue: fn(Int) -> Int, intervals: (Int, Int), duration: Int) -> Series {
-  (ours, theirs) = intervals
   Series(
-    probes(i => 35 * i * ours / ms, i => queue(i * ours), ours, count: duration / ours),
-    probes(i => -35 * i * theirs / ms, _ => 0, theirs, count: duration / theirs),
+    link(queue: i => queue(i * intervals.0), count: duration / intervals.0, intervals: intervals)
   )
 }
 
 fn expect_kept(series: Series) {
   series.expect_right_from(0)
   expect series.forward.steps() + series.backward.steps() == []
-}
-
-// The standing queue, at a time that needn't be a whole second.
-fn standing(time: Int) -> Int {
-  if not 300 * second <= time < 3300 * second { return 0 }
-  15 * ms * Int(time >= 330 * second) + time % (30 * second) / 2000
 }
 
 test "a queue is kept if the idle direction is probed a tenth as often, or ten times as often" {
@@ -39,7 +31,7 @@ test "a queue is kept if the idle direction is probed a tenth as often, or ten t
 }
 
 test "a standing queue is kept if it's probed ten times as often as the idle direction" {
-  var series = queued(standing, (second / 10, second), 3600 * second)
+  var series = queued(standing_at, (second / 10, second), 3600 * second)
   series.run_by_time(10 * second)
   expect_kept(series)
 }
@@ -66,10 +58,7 @@ fn any_hosts(edit rng: random.Rng) -> (Network, Network) {
 
 // Each batch has the probes of up to five minutes, and may have none.
 fn played(edit rng: random.Rng, busy: Network, idle: Network) -> Series {
-  var series = Series(
-    busy.probes(:near_clock, :forward_route, :far_clock),
-    idle.probes(:far_clock, :backward_route, :near_clock),
-  )
+  var series = Series(Link { forward: busy.link().forward, backward: idle.link().backward })
   var end = 320 * second
   most = [30, 60, 300][rng.below(3)] * second
   while end < busy.duration + most {
@@ -101,7 +90,7 @@ test "a large step is removed from it too, and listed once each way" {
 }
 
 test "a longer route is listed within a window, in the direction that's probed less often" {
-  var series = queued(standing, (second, 10 * second), 2400 * second)
+  var series = queued(standing_at, (second, 10 * second), 2400 * second)
   for edit time in series.backward.probes.received[150..] { time += 4 * ms }
   series.run_by_time(each(10, 60) * second)
   [listed] = series.backward.steps() else panic("there isn't one step")
@@ -111,7 +100,7 @@ test "a longer route is listed within a window, in the direction that's probed l
 
 test "that direction still gives the drift for both, if the clocks' rate changes" {
   change = each(-5, -2, 2, 5)
-  var series = queued(standing, (second, 10 * second), 3600 * second)
+  var series = queued(standing_at, (second, 10 * second), 3600 * second)
   for i in 1500..3600 {
     series.forward.probes.received[i] += change * us * (i - 1500)
   }

@@ -2,9 +2,10 @@
 
 import random
 import ./support/draws { any_sign, any_transfer, hostile_pair }
+import ./support/formulas { link, standing }
 import ./support/network { Backlog, Event, Network, Part, Probes }
 import ./overlaps { Answer, Daemon }
-import ./support/series { Series, nothing, standing }
+import ./support/series { Series }
 import /undrift { lost }
 import /src/history { Baseline, History }
 import /src/line { Line, unit_drift }
@@ -140,7 +141,7 @@ test "they do so for wild times too" {
 }
 
 test "a repeat's delay isn't negative, even if a forged history has its floor too high" {
-  var daemon = Daemon(Series.of(standing, nothing, nothing, nothing, count: 120))
+  var daemon = Daemon(Series(link(queue: standing, count: 120)))
   _ = daemon.give((0, 60), (0, 60))
   var forged = History.of(daemon.history) else panic("it's damaged")
   floor = Line { time: 0, delay: second, drift: unit_drift }

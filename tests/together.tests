@@ -1,9 +1,9 @@
 // Queues that fill and drain in both directions at once. No clock raises both directions' delays.
 
 import random
-import ./support/formulas { hump, probes }
-import ./support/network { Network, Probes, Queue }
-import ./support/series { Series, nothing }
+import ./support/formulas { hump, link }
+import ./support/network { Link, Network, Probes, Queue }
+import ./support/series { Series }
 import /src/segment { Cause }
 import /src/traces { ms, second, us }
 
@@ -11,16 +11,17 @@ fn are_no_clocks(causes: [Cause]) -> Bool {
   causes.all(cause => cause is not :clock_reset(_) | :clock_jump)
 }
 
+fn two_humps() -> Link {
+  link(queue: i => hump(i, 1000, 1200), backward_queue: i => hump(i, 1001, 1201))
+}
+
 test "two queues that drain together aren't a clock reset" {
-  (forward, backward) = network.outcome(
-    probes(i => 35 * us * i, i => hump(i, 1000, 1200), count: 3600),
-    probes(i => -35 * us * i, i => hump(i, 1001, 1201), count: 3600),
-  ).causes()
+  (forward, backward) = two_humps().run().causes()
   expect are_no_clocks(forward) and are_no_clocks(backward)
 }
 
 test "and a series keeps both" {
-  var series = Series.of(i => hump(i, 1000, 1200), i => hump(i, 1001, 1201), nothing, nothing)
+  var series = Series(two_humps())
   series.run()
   series.expect_right_from(0)
   expect series.forward.steps().is_empty() and series.backward.steps().is_empty()

@@ -3,27 +3,13 @@
 import math { tau }
 import random
 import ./support/draws { any_route, any_sign, any_transfer }
-import ./support/formulas { hump, probes, ramp }
+import ./support/formulas { hump, link, probes, ramp, standing }
 import ./support/network { Backlog, Event, Network, Outcome, Queue }
-import ./support/series { nothing, standing }
 import /src/line { unit_drift }
 import /src/segment { Segment }
 import /src/traces { ms, second, us }
 
 const day = 86_400
-
-// The clocks drift by 35 ppm, and `clock` is any other error.
-fn run(
-  clock: fn(Int) -> Int,
-  forward: fn(Int) -> Int,
-  backward: fn(Int) -> Int,
-  count: Size,
-) -> Outcome {
-  network.outcome(
-    probes(i => 35 * us * i + clock(i), forward, count: count),
-    probes(i => -35 * us * i - clock(i), backward, count: count),
-  )
-}
 
 fn expect_kept(outcome: Outcome) {
   expect outcome.worst_error <= ms and outcome.has_only_drift_changes()
@@ -35,13 +21,18 @@ fn swing(time: Int) -> Int {
 }
 
 test "a small change in the clocks' rate leaves a standing queue as it was" {
-  expect_kept(run(i => -5 * us * max(i - 1200, 0), standing, nothing, 3600))
+  expect_kept(link(clock: i => -5 * us * max(i - 1200, 0), queue: standing).run())
 }
 
 test "so does a daily swing, in a transfer of eight hours" {
   unit = each(0, us)
   expect_kept(
-    run(swing, i => hump(i, 28_800, 57_600) + i * i % 101 * unit, i => i * i % 101 * unit, day)
+    link(
+      clock: swing,
+      queue: i => hump(i, 28_800, 57_600) + i * i % 101 * unit,
+      backward_queue: i => i * i % 101 * unit,
+      count: day,
+    ).run()
   )
 }
 
@@ -104,22 +95,14 @@ test "a transfer of up to six hours is kept at any time of a day that the rate s
   (phase, length) = (rng.below(day), rng.between(360, 2160))
   from = rng.between(100, day / 10 - length - 100)
   noise = traces.waits(rng.below(1000), day / 5, 50 * us)
-  expect_kept(
-    network.outcome(
-      probes(
-        i => 350 * us * i + swing(10 * i + phase),
-        i => hump(i, from, from + length) + noise[2 * i],
-        10 * second,
-        count: day / 10,
-      ),
-      probes(
-        i => -350 * us * i - swing(10 * i + phase),
-        i => noise[2 * i + 1],
-        10 * second,
-        count: day / 10,
-      ),
-    )
-  )
+  outcome = link(
+    queue: i => hump(i, from, from + length) + noise[2 * i],
+    backward_queue: i => noise[2 * i + 1],
+    clock: i => swing(10 * i + phase),
+    count: day / 10,
+    intervals: (10 * second, 10 * second),
+  ).run()
+  expect_kept(outcome)
 }
 
 test "a reset and a route change are still found, and nothing else" {
@@ -140,29 +123,23 @@ test "a reset and a route change are still found, and nothing else" {
 // Each segment's line has to touch a probe, so only two can span the queue. These come as near to
 // the floor as any could, to within 0.05 ms.
 test "a queue that never empties is kept as nearly as two lines allow, if the rate changes twice" {
-  outcome = run(i => ramp(i, 1200, 2400, 6 * ms), standing, nothing, 3600)
+  outcome = link(clock: i => ramp(i, 1200, 2400, 6 * ms), queue: standing).run()
   expect outcome.worst_error <= 1175 * us and outcome.has_only_drift_changes()
   expect outcome.backward.wrong(100 * us) == []
 }
 
 test "a brief slew is still followed, though the rate changes too" {
-  outcome = run(
-    i => ramp(i, 200, 210, 5 * ms) - ramp(i, 210, 220, 5 * ms) - 5 * us * max(i - 1200, 0),
-    i => hump(i, 2000, 2100),
-    nothing,
-    3600,
-  )
+  outcome = link(
+    clock: i => ramp(i, 200, 210, 5 * ms) - ramp(i, 210, 220, 5 * ms) - 5 * us * max(i - 1200, 0),
+    queue: i => hump(i, 2000, 2100),
+  ).run()
   expect_kept(outcome)
 }
 
 test "a slow queue isn't taken for a wandering clock, if the other direction's floor stays straight" {
-  outcome = network.outcome(
-    probes(
-      i => 35 * us * i,
-      i => ramp(i, 400, 1400, 3 * ms) - ramp(i, 1400, 2400, 3 * ms),
-      count: 3600,
-    ),
-    probes(i => -35 * us * i, i => hump(i, 2800, 3200), count: 3600),
-  )
+  outcome = link(
+    queue: i => ramp(i, 400, 1400, 3 * ms) - ramp(i, 1400, 2400, 3 * ms),
+    backward_queue: i => hump(i, 2800, 3200),
+  ).run()
   expect_kept(outcome)
 }

@@ -79,13 +79,23 @@ pub data Probes {
   arrived: List<Int> = [],
 }
 
-pub fn Network.run(self, options: Options = Options {}) -> Outcome {
-  outcome(
-    @probes(:near_clock, :forward_route, :far_clock),
-    @probes(:far_clock, :backward_route, :near_clock),
-    options,
-  )
+// Both directions' probes.
+pub data Link { forward: Probes, backward: Probes }
+
+pub fn Link.swapped(self) -> Link { Link { forward: @backward, backward: @forward } }
+
+pub fn Link.run(take self, options: Options = Options {}) -> Outcome {
+  outcome(take @forward, take @backward, options)
 }
+
+pub fn Network.link(self) -> Link {
+  Link {
+    forward: @probes(:near_clock, :forward_route, :far_clock),
+    backward: @probes(:far_clock, :backward_route, :near_clock),
+  }
+}
+
+pub fn Network.run(self, options: Options = Options {}) -> Outcome { @link().run(options) }
 
 pub fn outcome(
   take forward: Probes,
@@ -146,7 +156,7 @@ fn Probes.worst_error(self) -> Int {
   worst
 }
 
-pub fn Network.probes(self, sender: Part, route: Part, receiver: Part) -> Probes {
+fn Network.probes(self, sender: Part, route: Part, receiver: Part) -> Probes {
   var rng = random.stream(@seed, Int(route)), probes = Probes {}
   phase = rng.below(@interval)
   congestion = if route is :forward_route { @congestion } else { @backward_congestion }

@@ -1,12 +1,11 @@
 // Corrects probes as a series of batches, and puts the answers together.
 
 import random
-import ./formulas { probes }
-import ./network { Network, Probes }
+import ./network { Link, Network, Probes }
 import /undrift { Report, correct_next, lost }
 import /src/options { Options }
 import /src/segment { Cause, Segment }
-import /src/traces { ms, us }
+import /src/traces { us }
 
 // A segment, whose first probe is numbered through the whole series.
 pub data Entry { at: Int, cause: Cause, shift: Int }
@@ -21,33 +20,11 @@ pub data Series {
   options: Options = Options {},
 }
 
-pub fn Series.new(take forward: Probes, take backward: Probes) -> Series {
-  Series { forward: Side { probes: forward }, backward: Side { probes: backward } }
+pub fn Series.new(take link: Link) -> Series {
+  Series { forward: Side { probes: link.forward }, backward: Side { probes: link.backward } }
 }
 
-pub fn Series.on(hosts: Network) -> Series {
-  Series(
-    hosts.probes(:near_clock, :forward_route, :far_clock),
-    hosts.probes(:far_clock, :backward_route, :near_clock),
-  )
-}
-
-// There's a probe each second, each way. The clocks drift by 35 ppm, and `clock` is any other
-// error. `route` is added to the forward path.
-pub fn Series.of(
-  forward: fn(Int) -> Int,
-  backward: fn(Int) -> Int,
-  clock: fn(Int) -> Int,
-  route: fn(Int) -> Int,
-  count: Size = 3600,
-) -> Series {
-  Series(
-    probes(i => 35 * us * i + clock(i) + route(i), forward, count: count),
-    probes(i => -35 * us * i - clock(i), backward, count: count),
-  )
-}
-
-pub fn Series.swapped(self) -> Series { Series { ..self, forward: @backward, backward: @forward } }
+pub fn Series.on(hosts: Network) -> Series { Series(hosts.link()) }
 
 // Gives a batch that ends before each direction's probe with this number.
 pub fn Series.give(edit self, forward_to: Int, backward_to: Int) -> Report {
@@ -143,19 +120,3 @@ pub fn expect_entries(got: [Entry], want: [Entry], tolerance: Int = 10 * us) {
   expect got.map(each => (each.at, each.cause)) == want.map(each => (each.at, each.cause))
   for i, entry in got { expect (entry.shift - want[i].shift).abs() <= tolerance }
 }
-
-pub fn nothing(_: Int) -> Int { 0 }
-
-// A queue that builds from probe 300, and doesn't empty until 3300.
-pub fn standing(i: Int) -> Int {
-  if i < 3300 { endless(i) } else { 0 }
-}
-
-// The same, but it never empties.
-pub fn endless(i: Int) -> Int {
-  if i < 300 { return 0 }
-  if i < 330 { 500 * us * (i - 300) } else { 15 * ms + 500 * us * (i % 30) }
-}
-
-// One that grows evenly from probe 300 to 900, and stays.
-pub fn growing(i: Int) -> Int { 50 * us * (i.clamp(300, 900) - 300) }
