@@ -20,7 +20,7 @@ test "a batch in which nothing arrived has no segments, and the floors are kept 
   if is_forward_lost { series.forward.lose(900, to) }
   if is_backward_lost { series.backward.lose(900, to) }
   series.run(to: 900)
-  report = series.give(960, 960)
+  report = series.give(960, 960).report
   expect report.forward.is_empty() == is_forward_lost
   expect report.backward.is_empty() == is_backward_lost
   series.run()
@@ -72,7 +72,7 @@ test "if queues hide both floors, they go on at their last drifts" {
 test "a queue is measured from the floor before it, though nothing is sent the other way" {
   var series = Series(link(queue: standing))
   for to in 60..=3600 by 60 { _ = series.give(to, 0) }
-  expect series.forward.probes.wrong(10 * us) == [] and series.forward.changes() == []
+  expect series.forward.wrong(10 * us) == [] and series.forward.changes() == []
 }
 
 test "a series that begins in a queue takes the least queueing for the floor, until it's lower" {

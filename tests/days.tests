@@ -62,7 +62,7 @@ test "a large step is removed from any transfer, and listed once each way" {
   hosts.events = [Event { time: time * second, part, amount }]
   series = played(hosts)
   for side in [series.forward, series.backward] {
-    expect side.steps().size == 1 and side.probes.wrong(ms).all(i => (i - time).abs() <= 3)
+    expect side.steps().size == 1 and side.wrong(ms).all(i => (i - time).abs() <= 3)
   }
 }
 
@@ -75,7 +75,7 @@ fn expect_each_once(side: Side, events: [Event], own: Part) {
     expect (i128(entry.shift).abs() - steps[i].amount.abs()).abs() < 500 * us
   }
 
-  expect side.probes.wrong(ms).all(i => steps.any(event => -1 <= i - event.time / second <= 64))
+  expect side.wrong(ms).all(i => steps.any(event => -1 <= i - event.time / second <= 64))
 }
 
 test "each of a run of resets and route changes is listed once" {

@@ -24,8 +24,8 @@ test "a series starts afresh if it goes back, pauses for two hours or has other 
   )
 
   var series = Series(link(queue: standing))
-  (ours, theirs) = (copy series.forward.probes, copy series.backward.probes)
   series.run(to: 660)
+  (ours, theirs) = (series.forward.probes, series.backward.probes)
   sent = ours.sent[from..from + 60].map(time => time + later)
   var forward = ours.received[from..from + 60].map(time => time + later)
   var backward = theirs.received[from..from + 60].map(time => time + later)
@@ -54,8 +54,8 @@ test "a damaged history is refused, and the good one then gives the usual answer
   var series = Series(link(queue: standing, count: 720))
   series.run(to: 660)
   good = copy series.history
-  (sent, forward) = series.forward.batch(720)
-  backward = series.backward.batch(720).1
+  (sent, forward) = series.forward.batch(660, 720)
+  backward = series.backward.batch(660, 720).1
   var ours = copy forward, theirs = copy backward, changed = copy good
   expect correct_next(
     sent,
@@ -95,7 +95,7 @@ test "a history has the floor that each of its points was measured from" {
     point => past.baselines.last_where(each => each.from <= point.index)?.floor.height(point)
   )
 
-  returned = series.forward.probes.received.filter(delay => delay != lost)
+  returned = series.forward.delays.filter(delay => delay != lost)
   expect heights == returned.last_items(384).map(delay => i128(delay))
   expect past.baselines.count(each => each.from == 0) == 1
 }

@@ -59,7 +59,7 @@ test "a perfectly steady queue is kept for an hour and five minutes, and then be
   [listed] = series.forward.changes() else panic("there isn't one change")
   expect 4220 <= listed.at <= 4225 and listed.cause is :drift_change and listed.shift == 0
   expect series.wrong().0.first() == listed.at and series.wrong().1 == []
-  expect series.forward.probes.received[listed.at..].all(delay => delay <= 10 * us)
+  expect series.forward.delays[listed.at..].all(delay => delay <= 10 * us)
   expect series.backward.changes() == []
 }
 
@@ -126,12 +126,12 @@ test "level delays are right again after an hour and a level's time, however low
   }
 
   level = max(300 * second, 128 * hosts.interval)
-  last = low.probes.sent_at(low.probes.wrong().last() else 0)
+  last = low.probes.sent_at(low.wrong().last() else 0)
   expect last <= (2000 + 3600) * second + level * 5 / 4
 
   // A reset's rise can take a window or two to tell.
   reset = other.probes.arrived.partition_point(time => time < hosts.events[0].time)
-  expect other.probes.wrong()
+  expect other.wrong()
     .all(i => (other.probes.queueing[..i].count(wait => wait != lost) - reset).abs() <= 64)
 }
 

@@ -84,8 +84,7 @@ test "a large step is removed from it too, and listed once each way" {
   series = played(edit rng, busy, idle)
   for side in [series.forward, series.backward] {
     expect side.steps().size == 1
-    expect side.probes.wrong()
-      .all(i => -10 * second <= side.probes.sent_at(i) - time <= 640 * second)
+    expect side.wrong().all(i => -10 * second <= side.probes.sent_at(i) - time <= 640 * second)
   }
 }
 

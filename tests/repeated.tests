@@ -3,9 +3,8 @@
 import random
 import ./support/draws { any_sign, any_transfer, hostile_pair }
 import ./support/formulas { link, standing }
-import ./support/network { Backlog, Event, Network, Part, Probes }
-import ./overlaps { Answer, Daemon }
-import ./support/series { Series }
+import ./support/network { Backlog, Event, Link, Network, Part, Probes }
+import ./support/series { Answer, Series }
 import /undrift { lost }
 import /src/history { Baseline, History }
 import /src/line { Line, unit_drift }
@@ -58,30 +57,30 @@ fn expect_anchored(sent: [Int], delays: [Int], segments: [Segment]) {
 }
 
 // Returns how many probes were given again while the series carried on.
-fn compare(edit rng: random.Rng, take daemon: Daemon, longest: Int) -> Int {
-  var plain = copy daemon, forward = List<Int>(), backward = List<Int>()
+fn compare(edit rng: random.Rng, take series: Series, longest: Int) -> Int {
+  var plain = copy series, forward = List<Int>(), backward = List<Int>()
   var starts = (0, 0), repeated = 0
-  (our_count, their_count) = (daemon.forward.sent.size, daemon.backward.sent.size)
+  (our_count, their_count) = (series.forward.probes.sent.size, series.backward.probes.sent.size)
   while forward.size < our_count or backward.size < their_count {
-    (size, most) = (rng.below(longest) * Int(rng.chance(0.9)), 12 * daemon.options.window)
+    (size, most) = (rng.below(longest) * Int(rng.chance(0.9)), 12 * series.options.window)
     our_end = min(forward.size + size + rng.below(2), our_count)
     their_end = min(backward.size + size + rng.below(2), their_count)
     ours = next_batch(edit rng, forward, starts.0, our_end, most)
     theirs = next_batch(edit rng, backward, starts.1, their_end, most)
-    want = plain.give((ours.new, ours.to), (theirs.new, theirs.to))
+    want = plain.give_between((ours.new, ours.to), (theirs.new, theirs.to))
     (forward, backward) =
       (forward[..ours.new] + want.forward, backward[..theirs.new] + want.backward)
     if (want.report.forward + want.report.backward).any(each => each.cause is :start) {
-      (starts, daemon.history) = ((ours.new, theirs.new), plain.history)
+      (starts, series.history) = ((ours.new, theirs.new), plain.history)
       continue
     }
 
-    got = daemon.give((ours.from, ours.to), (theirs.from, theirs.to))
+    got = series.give_between((ours.from, ours.to), (theirs.from, theirs.to))
     expect got.forward == forward[ours.from..] and got.backward == backward[theirs.from..]
     expect got.steps(ours.from, theirs.from) == want.steps(ours.new, theirs.new)
-    expect daemon.history == plain.history
-    expect_anchored(daemon.forward.sent[ours.from..], got.forward, got.report.forward)
-    expect_anchored(daemon.backward.sent[theirs.from..], got.backward, got.report.backward)
+    expect series.history == plain.history
+    expect_anchored(series.forward.probes.sent[ours.from..], got.forward, got.report.forward)
+    expect_anchored(series.backward.probes.sent[theirs.from..], got.backward, got.report.backward)
     repeated += ours.new - ours.from + theirs.new - theirs.from
   }
 
@@ -112,7 +111,7 @@ test "repeats get their earlier delays, and change no new probe's delay or step"
     },
   }
 
-  expect compare(edit rng, Daemon(Series.on(hosts)), 120) > 500
+  expect compare(edit rng, Series.on(hosts), 120) > 500
 }
 
 // A probe with the same two times as an earlier one could be a repeat in either series, so it's
@@ -131,28 +130,29 @@ test "they do so for wild times too" {
   var rng = random.new(each(0..300))
   bits = each(30, 58)
   (sent, received, their_sent, their_received) = hostile_pair(edit rng, bits)
-  daemon = Daemon {
+  var series = Series(Link {
     forward: distinct(sent, received),
     backward: distinct(their_sent, their_received),
-    options: Options { window: 8, max_round_trip: [second, Int.max_value()][rng.below(2)] },
-  }
+  })
 
-  _ = compare(edit rng, daemon, 20)
+  series.options = Options { window: 8, max_round_trip: [second, Int.max_value()][rng.below(2)] }
+
+  _ = compare(edit rng, series, 20)
 }
 
 test "a repeat's delay isn't negative, even if a forged history has its floor too high" {
-  var daemon = Daemon(Series(link(queue: standing, count: 120)))
-  _ = daemon.give((0, 60), (0, 60))
-  var forged = History.of(daemon.history) else panic("it's damaged")
+  var series = Series(link(queue: standing, count: 120))
+  _ = series.give_between((0, 60), (0, 60))
+  var forged = History.of(series.history) else panic("it's damaged")
   floor = Line { time: 0, delay: second, drift: unit_drift }
   forged.forward.baselines = [Baseline { from: 0, floor }, Baseline { from: 900, floor }]
-  daemon.history = forged.saved()
-  expect daemon.give((50, 120), (50, 120)).forward == List.filled(70, 0)
+  series.history = forged.saved()
+  expect series.give_between((50, 120), (50, 120)).forward == List.filled(70, 0)
 }
 
 test "a history stays small if each of its points has a baseline of its own" {
-  var daemon = Daemon(Series.on(Network { duration: 460 * second, loss: 0.0 }))
-  _ = daemon.give((0, 60), (0, 60))
-  for to in 61..=460 { _ = daemon.give((to - 10, to), (to - 10, to)) }
-  expect daemon.history.size <= 50_000
+  var series = Series.on(Network { duration: 460 * second, loss: 0.0 })
+  _ = series.give_between((0, 60), (0, 60))
+  for to in 61..=460 { _ = series.give_between((to - 10, to), (to - 10, to)) }
+  expect series.history.size <= 50_000
 }

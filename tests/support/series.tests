@@ -5,13 +5,19 @@ import ./network { Link, Network, Probes }
 import /undrift { Report, correct_next, lost }
 import /src/options { Options }
 import /src/segment { Cause, Segment }
-import /src/traces { us }
+import /src/traces { ms, us }
 
 // A segment, whose first probe is numbered through the whole series.
 pub data Entry { at: Int, cause: Cause, shift: Int }
 
-// One direction's probes, and its segments so far.
-pub data Side { probes: Probes, done: Size = 0, entries: List<Entry> = [] }
+// One direction's probes, and what has been returned for them. The probes keep their receive times,
+// so that they can be given again. The next batch begins at probe `done`, unless it overlaps.
+pub data Side { probes: Probes, delays: List<Int>, done: Size = 0, entries: List<Entry> = [] }
+
+fn Side.new(take probes: Probes) -> Side { Side { delays: copy probes.received, probes } }
+
+// Each direction's corrected delays in one batch, and its report.
+pub data Answer { forward: List<Int>, backward: List<Int>, report: Report }
 
 pub data Series {
   forward: Side,
@@ -21,22 +27,29 @@ pub data Series {
 }
 
 pub fn Series.new(take link: Link) -> Series {
-  Series { forward: Side { probes: link.forward }, backward: Side { probes: link.backward } }
+  Series { forward: Side(link.forward), backward: Side(link.backward) }
 }
 
 pub fn Series.on(hosts: Network) -> Series { Series(hosts.link()) }
 
-// Gives a batch that ends before each direction's probe with this number.
-pub fn Series.give(edit self, forward_to: Int, backward_to: Int) -> Report {
-  var (forward_sent, forward) = @forward.batch(forward_to)
-  var (backward_sent, backward) = @backward.batch(backward_to)
+// Gives a batch of each direction's probes from the first number up to the second.
+pub fn Series.give_between(edit self, ours: (Int, Int), theirs: (Int, Int)) -> Answer {
+  var (forward_sent, forward) = @forward.batch(ours.0, ours.1)
+  var (backward_sent, backward) = @backward.batch(theirs.0, theirs.1)
   next = correct_next(forward_sent, edit forward, backward_sent, edit backward, @history, @options)
-  @forward.receive(forward, next.report.forward)
-  @backward.receive(backward, next.report.backward)
+  @forward.receive(ours.0, forward, next.report.forward)
+  @backward.receive(theirs.0, backward, next.report.backward)
   @history = next.history
   expect @history.size <= 100_000
-  next.report
+  Answer { forward, backward, report: next.report }
 }
+
+// Gives the next batch, which ends before each direction's probe with this number.
+pub fn Series.give(edit self, forward_to: Int, backward_to: Int) -> Answer {
+  @give_between(@forward.next(forward_to), @backward.next(backward_to))
+}
+
+fn Side.next(self, to: Int) -> (Int, Int) { (@done, to.clamp(@done, @probes.sent.size)) }
 
 // Gives the probes before this one in batches of one size, or else all of them.
 pub fn Series.run(edit self, size: Int = 60, to: Int = Int.max_value()) {
@@ -68,20 +81,19 @@ pub fn Series.run_at_random(edit self, seed: Int) {
   }
 }
 
-pub fn Side.batch(self, to: Int) -> (List<Int>, List<Int>) {
-  end = to.clamp(@done, @probes.sent.size)
-  (copy @probes.sent[@done..end], copy @probes.received[@done..end])
+pub fn Side.batch(self, from: Size, to: Size) -> (List<Int>, List<Int>) {
+  (copy @probes.sent[from..to], copy @probes.received[from..to])
 }
 
-fn Side.receive(edit self, delays: [Int], segments: [Segment]) {
+fn Side.receive(edit self, from: Size, delays: [Int], segments: [Segment]) {
   @entries.extend(segments.map(each => Entry {
-    at: @done + each.from,
+    at: from + each.from,
     cause: each.cause,
     shift: each.shift,
   }))
 
-  for i, delay in delays { @probes.received[@done + i] = delay }
-  @done += delays.size
+  for i, delay in delays { @delays[from + i] = delay }
+  @done = from + delays.size
 }
 
 pub fn Side.lose(edit self, from: Size, to: Size) {
@@ -94,15 +106,19 @@ pub fn Side.changes(self) -> List<Entry> { @entries[1..].filter(each => each.cau
 pub fn Side.steps(self) -> List<Entry> { @changes().filter(each => each.cause != :drift_change) }
 
 // Returns the probes whose corrected delays are further than this from the true queueing.
+pub fn Side.wrong(self, tolerance: Int = ms) -> List<Int> {
+  Probes { received: @delays, queueing: @probes.queueing }.wrong(tolerance)
+}
+
 pub fn Series.wrong(self, tolerance: Int = 10 * us) -> (List<Int>, List<Int>) {
-  (@forward.probes.wrong(tolerance), @backward.probes.wrong(tolerance))
+  (@forward.wrong(tolerance), @backward.wrong(tolerance))
 }
 
 // Every delay from this probe on is within a step of the true queueing, and the series never
 // started afresh.
 pub fn Series.expect_right_from(self, from: Int) {
   for side in [@forward, @backward] {
-    expect (side.probes.wrong().last() else -1) < from
+    expect (side.wrong().last() else -1) < from
     expect side.entries.count(entry => entry.cause is :start) == 1
   }
 }
