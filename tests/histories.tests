@@ -2,8 +2,9 @@
 
 import random
 import ./support/draws { any_extreme_options, hostile_pair }
-import ./support/formulas { link, standing, step }
+import ./support/formulas { in_two_stages, link, standing, step }
 import ./support/series { Series }
+import ./support/stored
 import /undrift { correct, correct_next, lost }
 import /src/history { History }
 import /src/options { Options }
@@ -75,15 +76,34 @@ test "a damaged history is refused, and the good one then gives the usual answer
   series.expect_carried()
 }
 
-// The library saved this before it kept baselines, after 660 probes of the standing queue.
-pub const first_history: [u8] = embed "first.history"
-
 test "a history that has no baselines still carries a series on" {
   var series = Series(link(queue: standing, count: 1200))
   series.run(to: 660)
-  series.history = copy first_history
+  series.history = copy stored.before_overlaps
   series.run()
   series.expect_carried()
+}
+
+// From probe `from` on, a stored history gives every batch the answer that an unbroken series gets.
+fn Series.expect_same_from(edit self, from: Int, history: [u8]) {
+  @run(to: from)
+  var restarted = Series { ..self, history: copy history }
+  for to in from + 60..=@forward.probes.sent.size by 60 {
+    expect restarted.give(to, to) == @give(to, to)
+  }
+}
+
+test "a history that was stored while a level was holding carries on exactly" {
+  var series = Series(link(route: in_two_stages, count: 7200))
+  series.expect_same_from(4800, stored.as_a_level_holds)
+  series.expect_right_from(4910)
+}
+
+test "so does one that was stored in an outage" {
+  var series = Series(link(queue: standing, clock: i => step(i, 730, 128 * ms)))
+  series.backward.lose(700, 1000)
+  series.expect_same_from(900, stored.in_an_outage)
+  series.expect_right_from(1064)
 }
 
 test "a history has the floor that each of its points was measured from" {

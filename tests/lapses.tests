@@ -2,15 +2,14 @@
 
 import random
 import ./support/draws { any_clock }
-import ./support/formulas { endless_at, growing, link, ramp, standing, step }
+import ./support/formulas { endless_at, growing, in_two_stages, link, ramp, standing, step }
 import ./support/network { Event, Network, Queue }
 import ./support/series { Series }
+import ./support/stored
 import /undrift { lost }
 import /src/history { History, Past }
 import /src/rises { Rises }
 import /src/traces { ms, second, us }
-
-fn in_two_stages(i: Int) -> Int { step(i, 1000, 12 * ms) + step(i, 1020, 2 * ms) }
 
 test "a route that lengthens in two stages isn't queueing for good" {
   var series = Series(link(route: in_two_stages, count: 7200))
@@ -39,13 +38,10 @@ test "nor is a slew just after a route change" {
   series.expect_right_from(5400)
 }
 
-// The library saved this before it gave floors up, after 1500 probes of the route in two stages.
-const second_history: [u8] = embed "second.history"
-
 test "a floor that's too low in an earlier version's history is given up too" {
   var series = Series(link(route: in_two_stages, count: 6000))
   series.run(to: 1500)
-  series.history = copy second_history
+  series.history = copy stored.before_lapses
   series.run()
   series.expect_right_from(5400)
 }

@@ -1,9 +1,9 @@
 // Series whose batches begin with probes that have been given already.
 
 import ./support/formulas { link, nothing, standing, step }
-import ./histories
 import ./support/network { Probes }
 import ./support/series { Answer, Entry, Series, expect_entries }
+import ./support/stored
 import /undrift { correct, lost }
 import /src/options { Options }
 import /src/segment { Segment }
@@ -174,7 +174,7 @@ test "a rise that was returned as queueing stays so in the repeats, and is liste
 }
 
 test "the probes of a history that has no baselines aren't repeats, though later ones are" {
-  var series = Series { ..queued(nothing), history: copy histories.first_history }
+  var series = Series { ..queued(nothing), history: copy stored.before_overlaps }
   var other = copy series
   other.expect_afresh(650, 720)
   series.expect_right(660, 720)

@@ -84,3 +84,6 @@ pub fn endless_at(time: Int) -> Int {
 
 // A queue that grows evenly from probe 300 to 900, and stays at 30 ms.
 pub fn growing(i: Int) -> Int { ramp(i, 300, 900, 30 * ms) }
+
+// A route that gets 12 ms longer at probe 1000, and 2 ms longer again at 1020.
+pub fn in_two_stages(i: Int) -> Int { step(i, 1000, 12 * ms) + step(i, 1020, 2 * ms) }
