@@ -229,13 +229,18 @@ func TestALongBatchOfFlappingRoutesInASeries(t *testing.T) {
 	}
 }
 
+func TestRandomTimesInASeries(t *testing.T) { randomTimesInASeries(t, million/5) }
+
+// This one is too long for the gate, so only slow/random.sh runs it.
+func TestAMillionRandomTimesInASeries(t *testing.T) { randomTimesInASeries(t, million) }
+
 // The first few hundred are ordinary, so that the floors are known and the series goes on.
-func TestAMillionRandomTimesInASeries(t *testing.T) {
+func randomTimesInASeries(t *testing.T, count int) {
 	t.Parallel()
 	random := rand.New(rand.NewSource(1))
-	forward, backward := batch(0, million, standing)
+	forward, backward := batch(0, count, standing)
 	for _, times := range [][]int64{forward.Sent, forward.Received, backward.Sent, backward.Received} {
-		for i := 300; i < million; i++ {
+		for i := 300; i < count; i++ {
 			times[i] = random.Int63n(epoch)
 		}
 	}

@@ -2,14 +2,15 @@
 
 import random
 import ./support/draws { any_extreme_options, hostile_pair }
-import ./support/formulas { in_two_stages, link, standing, step }
-import ./support/series { Series }
+import ./support/formulas { hump, in_two_stages, link, standing, step }
+import ./support/network { Link, Outcome }
+import ./support/series { Answer, Series }
 import ./support/stored
 import /undrift { correct, correct_next, lost }
 import /src/history { History }
 import /src/options { Options }
 import /src/segment { Segment }
-import /src/traces { ms, second }
+import /src/traces { ms, second, us }
 
 test "an idle path's floors carry on, in batches of any size" {
   var series = Series(link(count: 500))
@@ -40,6 +41,31 @@ test "a series starts afresh if it goes back, pauses for two hours or has other 
   expect forward == forward_alone and backward == backward_alone
   expect (next.report.forward + next.report.backward).map(each => each.cause) == [:start, :start]
   expect forward == List.filled_by(60, i => standing(from + i) - 15 * ms)
+}
+
+// Returns what one call gives, once a series is seen to give just that for its first batch.
+fn as_first_batch(timings: Link) -> Outcome {
+  var series = Series(timings)
+  (count, alone) = (timings.forward.sent.size, timings.run())
+  expect series.give(count, count) == Answer {
+    forward: alone.forward.received,
+    backward: alone.backward.received,
+    report: alone.report,
+  }
+
+  alone
+}
+
+test "a first batch is judged as one call is, if the clocks' rate changes under a queue" {
+  outcome = as_first_batch(link(queue: standing, clock: i => -5 * us * max(i - 1200, 0)))
+  expect outcome.worst_error <= ms
+}
+
+test "so is one in which two queues drain together" {
+  (forward, backward) = as_first_batch(
+    link(queue: i => hump(i, 1000, 1200), backward_queue: i => hump(i, 1001, 1201))
+  ).causes()
+  expect (forward + backward).all(cause => cause is not :clock_reset(_) | :clock_jump)
 }
 
 test "a direction in which nothing has arrived yet begins with a start" {

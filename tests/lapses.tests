@@ -59,6 +59,47 @@ test "a perfectly steady queue is kept for an hour and five minutes, and then be
   expect series.backward.changes() == []
 }
 
+// The forward floor is given up once, with no step, and the backward one is left alone.
+fn Series.expect_one_lapse(self) {
+  expect @forward.changes().map(each => (each.cause, each.shift)) == [(:drift_change, 0)]
+  expect @backward.wrong() == [] and @backward.changes() == []
+}
+
+test "an outage counts toward the hour" {
+  var series = Series(link(route: in_two_stages, count: 7200))
+  series.forward.lose(2000, 3800)
+  series.run()
+  series.expect_one_lapse()
+  series.expect_right_from(4910)
+  expect series.forward.delays[1020..4891].all(
+    delay => delay == lost or (delay - 14 * ms).abs() <= ms
+  )
+}
+
+test "with rare probes, a level takes four windows to hold" {
+  var series = Series(
+    link(queue: i => ramp(i, 60, 120, 30 * ms), count: 720, intervals: (10 * second, 10 * second))
+  )
+  series.run(6)
+  series.expect_one_lapse()
+  expect series.forward.wrong().all(i => i > 540)
+  expect series.forward.delays[560..].all(delay => delay < ms)
+}
+
+test "repeats keep their delays though a floor is given up among them" {
+  var plain = Series(link(queue: growing, count: 4800))
+  var series = copy plain
+  plain.run()
+  for from in 0..4800 by 60 {
+    batch = (max(from - 60, 0), from + 60)
+    expect series.give_between(batch, batch).forward == plain.forward.delays[batch.0..batch.1]
+  }
+
+  expect series.forward.delays[4200..4215].all(delay => (delay - 30 * ms).abs() <= 10 * us)
+  expect series.forward.delays[4230..].all(delay => delay < ms)
+  expect series.forward.steps() + series.backward.steps() == []
+}
+
 test "a standing queue that rises and falls is kept for hours, at one probe a second or ten" {
   rate = each(1, 10)
   interval = second / rate

@@ -23,6 +23,17 @@ test "a reset that comes while the idle direction is lost is listed both ways wh
   }
 }
 
+test "it's removed too if the forward direction is the one that's lost, and backward queues" {
+  var series = Series(link(backward_queue: standing, clock: i => step(i, 730, -128 * ms)))
+  series.forward.lose(700, 1000)
+  series.run()
+  series.expect_right_from(1064)
+  for (side, shift) in [(series.forward, -128 * ms), (series.backward, 128 * ms)] {
+    [listed] = side.steps() else panic("there isn't one step")
+    expect listed.cause != :route_change and (listed.shift - shift).abs() <= ms
+  }
+}
+
 test "resets that come while the busy direction is lost are removed from it, and its queue kept" {
   (back, one, other) = each(
     (1500, (900, 50 * ms), (1200, 70 * ms)),
