@@ -200,18 +200,18 @@ repeats. Those that are given after it can. That earlier version refuses this on
 10. A clock's step at which neither direction's delays jump, or move as in a slew, is only queueing, and is listed as a
     drift change (src/gradual.stet). In a series, that's done last, to the steps that were taken.
 
-In a series, all of that is done to the history's probes and the batch's together (src/history.stet), and its
+In a series, all of that is done to the history's probes and the batch's together (src/series/history.stet), and its
 floors and steps are only proposals:
 
-11. Both carried floors are followed through the proposed segments (src/carry.stet, src/track.stet). A direction
-    that shows its floor leads, and the other mirrors it (src/lead.stet).
-12. At a clock's step, both move by what the clearer direction shows (src/crossings.stet, src/sights.stet).
-13. Any other step is measured from the carried floor (src/lone.stet). A jump in a queue is remembered, in case
-    the queue empties to that height (src/rises.stet).
-14. When a direction returns from an outage, the two floors must make the round trip that they did before it (src/outages.stet).
-15. A floor that's been out of reach for an hour is raised to the next level that holds (src/lapse.stet).
-16. The floors that were followed become the batch's segments (src/course.stet).
-17. Any repeats are left out of all that, and get the floors that the history kept for them (src/repeats.stet).
+11. Both carried floors are followed through the proposed segments (src/series/carry.stet, src/series/track.stet). A direction
+    that shows its floor leads, and the other mirrors it (src/series/lead.stet).
+12. At a clock's step, both move by what the clearer direction shows (src/series/crossings.stet, src/series/sights.stet).
+13. Any other step is measured from the carried floor (src/series/lone.stet). A jump in a queue is remembered, in case
+    the queue empties to that height (src/series/rises.stet).
+14. When a direction returns from an outage, the two floors must make the round trip that they did before it (src/series/outages.stet).
+15. A floor that's been out of reach for an hour is raised to the next level that holds (src/series/lapse.stet).
+16. The floors that were followed become the batch's segments (src/series/course.stet).
+17. Any repeats are left out of all that, and get the floors that the history kept for them (src/series/repeats.stet).
 
 ## Limits
 
@@ -388,7 +388,7 @@ These cover repeats too. But they say less than those for `Correct`. In a series
 that a floor isn't far too low, that a shift is the real jump, or that a reset's halves are near each other in time. Those are
 only tested, and REVIEWS.md has series whose floors and steps are wrong.
 
-Two parts of the handling of repeats are proved by themselves (src/repeats.stet):
+Two parts of the handling of repeats are proved by themselves (src/series/repeats.stet):
 
 - Given a history's probes and a batch's, the search for repeats finds the longest run that fits.
 - The repeats' segments list no step. Putting them in front of the new probes' segments changes none of those segments'

@@ -1,23 +1,24 @@
 // Removes clock drift and sudden steps from one-way delay measurements.
 
-import ./src/carry
 import ./src/clocks
-import ./src/course
-import ./src/crossings
 import ./src/direction { Direction }
 import ./src/ends
 import ./src/gaps
 import ./src/gradual
-import ./src/history { History }
 import ./src/idle { Rate }
 import ./src/line { Overflow }
 import ./src/moments
 import ./src/options { Options }
 import ./src/probes { are_ordinary }
-import ./src/repeats
 import ./src/resets
 import ./src/rules
 import ./src/segment { Segment }
+import ./src/series/carry
+import ./src/series/course
+import ./src/series/crossings
+import ./src/series/history { History }
+import ./src/series/repeats
+import ./src/series/unlisting
 import ./src/spanned
 
 // The receive time of a probe that never arrived, before and after correction.
@@ -399,7 +400,7 @@ fn judge_new(
     are_known and crossings.propose_raised_end(edit backward, options),
   )
   var (ours, theirs) = carry.follow(forward, backward, raised, history)
-  gradual.unlist_followed(edit ours, edit theirs)
+  unlisting.unlist_queues(edit ours, edit theirs)
   (forward_segments, backward_segments) = course.paired(
     ours.course(history.forward).listing(forward_points, forward_sent.size, options),
     theirs.course(history.backward).listing(backward_points, backward_sent.size, options),

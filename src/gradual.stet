@@ -10,7 +10,6 @@ import ./options { Options }
 import ./piece { end_of }
 import ./plateau { step_sides }
 import ./resets
-import ./track { Track }
 
 // Taking back one step can make a clock's of the one beside it, so this is repeated up to this many
 // times.
@@ -19,11 +18,8 @@ const most_rounds = 4
 // A queue may blur a clock's step, but the delays still show this much of it.
 const least_share = 1.0 / 3.0
 
-// In a series, a step's floors are looked for this many windows to each side.
-const reach = 12
-
 // A move from one floor to another that's listed at point `at`, and came between `from` and `to`.
-data Move { from: Size, at: Size, to: Size, before: Line, after: Line, shift: F64 }
+pub data Move { from: Size, at: Size, to: Size, before: Line, after: Line, shift: F64 }
 
 // Makes a bend of each clock reset or clock jump of which neither direction shows a sign.
 pub fn unlist(edit forward: Direction, edit backward: Direction, options: Options) fails Overflow {
@@ -77,57 +73,9 @@ fn queues(ours: Direction, theirs: Direction, options: Options) -> List<Bool> {
   found
 }
 
-// Does the same for the steps that a series has taken.
-pub fn unlist_followed(edit forward: Track, edit backward: Track) {
-  proved require forward.faces(backward)
-
-  (ours, theirs) = (judged(forward, backward), judged(backward, forward))
-  var real = Set<Size?>()
-  for each in ours + theirs {
-    if each.crossing is not none and not each.is_queueing { real.put(each.crossing) }
-  }
-
-  for each in ours {
-    if each.is_queueing and not real.has(each.crossing) { forward.unlist(each.stretch) }
-  }
-
-  for each in theirs {
-    if each.is_queueing and not real.has(each.crossing) { backward.unlist(each.stretch) }
-  }
-}
-
-data Verdict { stretch: Size, crossing: Size?, is_queueing: Bool }
-
-// Judges each of our steps that may be listed as a clock's.
-fn judged(ours: Track, theirs: Track) -> List<Verdict> {
-  proved require ours.faces(theirs)
-
-  (points, stretches) = (ours.direction.points, ours.stretches)
-  span = min(ours.options.window.saturating_mul(reach), points.size)
-  var found = List<Verdict>()
-  for i in 1..stretches.size {
-    (before, after) = (stretches[i - 1].floor, stretches[i].floor)
-    (at, step) = (stretches[i].from, stretches[i].step else continue)
-    if step.cause is not :clock_jump and step.crossing is none { continue }
-    is_queueing = points.get(at) is some(point)
-      and Move {
-        from: max(at - span, 0),
-        at,
-        to: at + min(span, points.size - at),
-        before,
-        after,
-        shift: F64(after.at(point.time) - before.at(point.time)),
-      }.is_queueing(ours.direction, theirs.direction, ours.options)
-
-    found.push(Verdict { stretch: i, crossing: step.crossing, is_queueing })
-  }
-
-  found
-}
-
 // Returns whether both directions arrived all through our move, and show no sign of a clock's in
 // it.
-fn Move.is_queueing(self, ours: Direction, theirs: Direction, options: Options) -> Bool {
+pub fn Move.is_queueing(self, ours: Direction, theirs: Direction, options: Options) -> Bool {
   proved require ours.faces(theirs)
 
   if not @from < @at < @to <= ours.points.size or theirs.points.is_empty() { return false }

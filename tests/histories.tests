@@ -7,9 +7,9 @@ import ./support/network { Link, Outcome }
 import ./support/series { Answer, Series }
 import ./support/stored
 import /undrift { correct, correct_next, lost }
-import /src/history { History }
 import /src/options { Options }
 import /src/segment { Segment }
+import /src/series/history { History }
 import /src/traces { ms, second, us }
 
 test "an idle path's floors carry on, in batches of any size" {

@@ -7,8 +7,8 @@ import ./support/network { Event, Network, Queue }
 import ./support/series { Series }
 import ./support/stored
 import /undrift { lost }
-import /src/history { History, Past }
-import /src/rises { Rises }
+import /src/series/history { History, Past }
+import /src/series/rises { Rises }
 import /src/traces { ms, second, us }
 
 test "a route that lengthens in two stages isn't queueing for good" {

@@ -6,10 +6,10 @@ import ./support/formulas { link, standing }
 import ./support/network { Backlog, Event, Link, Network, Part, Probes }
 import ./support/series { Answer, Series }
 import /undrift { lost }
-import /src/history { Baseline, History }
 import /src/line { Line, unit_drift }
 import /src/options { Options }
 import /src/segment { Segment }
+import /src/series/history { Baseline, History }
 import /src/traces { ms, second }
 
 // A direction's batch has the probes from `from` up to `to`, and those from `new` on aren't

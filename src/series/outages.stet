@@ -4,12 +4,12 @@
 // The other direction couldn't tell those steps from its own queue or route. But no clock changes
 // the round trip, so the two floors must add up to what they did when the directions last *met*.
 
+import ../direction { Direction }
+import ../line { Line, Overflow, Point, Wide, difference, narrow }
+import ../options { Options }
 import ./course { Step }
-import ./direction { Direction }
 import ./history { Meeting }
 import ./lead { raised }
-import ./line { Line, Overflow, Point, Wide, difference, narrow }
-import ./options { Options }
 import ./track { Track }
 
 // A gap is only an outage if it's longer than this many of the gaps before it, together.

@@ -1,4 +1,4 @@
-import ./traces { drifting, second }
+import ../traces { drifting, second }
 
 fn sample() -> History {
   History { options: Options {}, forward: Past { points: drifting(40, _ => 0) } }

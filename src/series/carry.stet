@@ -3,16 +3,16 @@
 // The latest points may look different once more have come. So each batch goes over them again,
 // from a *footing* that's several windows back, or at the last step if that's later.
 
+import ../direction { Direction }
+import ../line { Overflow }
+import ../options { Options }
+import ../plateau { Resolution, step_sides }
+import ../segment { Segment }
 import ./crossings { Crossing, Place }
-import ./direction { Direction }
 import ./history { History, kept_windows }
 import ./lead { Choice }
-import ./line { Overflow }
 import ./lone { Move }
-import ./options { Options }
 import ./outages
-import ./plateau { Resolution, step_sides }
-import ./segment { Segment }
 import ./sights
 import ./track { Track }
 

@@ -1,14 +1,14 @@
 // Moves both floors of a series at a clock's step, by what the direction with the clearer sight of
 // it shows. So a floor that a queue hides moves by the opposite of the idle direction's shift.
 
+import ../halves
+import ../line { Line, Overflow, Point, Wide }
+import ../piece { Timer }
+import ../plateau { step_sides }
+import ../segment
 import ./course { Step }
 import ./crossings { Crossing, Place }
-import ./halves
-import ./line { Line, Overflow, Point, Wide }
 import ./lone
-import ./piece { Timer }
-import ./plateau { step_sides }
-import ./segment
 import ./track { Track }
 
 // Both directions have been followed up to the crossing. Nothing moves unless it's a clock's step.

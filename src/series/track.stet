@@ -3,18 +3,18 @@
 // Those are laid out together, as a batch by itself would be. The layout can't see further back, so
 // its floors and steps are only proposals.
 
+import ../direction { Direction }
+import ../line { Line, Overflow, Point, Wide, drift_between, narrow }
+import ../options { Options, window_parts }
+import ../piece { Timer, end_of }
+import ../plateau { Resolution, step_sides }
+import ../queues { largest_jump }
+import ../segment { Segment }
 import ./course { Course, Step, Stretch }
-import ./direction { Direction }
 import ./history { Baseline, Footing, Meeting, Past, Taken, kept_windows }
 import ./lapse { Lapse }
 import ./lead { View, is_gentle, raised }
-import ./line { Line, Overflow, Point, Wide, drift_between, narrow }
-import ./options { Options, window_parts }
-import ./piece { Timer, end_of }
-import ./plateau { Resolution, step_sides }
-import ./queues { largest_jump }
 import ./rises { Rises }
-import ./segment { Segment }
 
 // A proposed floor is judged by at least this many windows, if it lasts that long.
 const outlook_windows = 6

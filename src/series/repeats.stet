@@ -1,13 +1,13 @@
 // Finds the probes at the start of a batch that its series has already had. The rest of the batch
 // is judged without them, and they get the delays that they got before.
 
+import ../line { Line, Overflow, Point, narrow }
+import ../options { Options }
+import ../probes { lost }
+import ../rules
+import ../segment { Cause, Segment }
 import ./course
 import ./history { Past }
-import ./line { Line, Overflow, Point, narrow }
-import ./options { Options }
-import ./probes { lost }
-import ./rules
-import ./segment { Cause, Segment }
 
 // The probes before `end` are repeats or are lost, and the last of them is a repeat. The segments
 // go on to the first new probe that arrived.

@@ -4,9 +4,9 @@
 // it then holds at the height of that jump. One that only built gradually is kept, wherever it
 // holds.
 
-import ./halves
-import ./line { Line, Point, difference }
-import ./plateau { Resolution, step_sides }
+import ../halves
+import ../line { Line, Point, difference }
+import ../plateau { Resolution, step_sides }
 
 // Only this many of the lowest ranges are kept.
 const most_ranges = 16

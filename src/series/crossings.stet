@@ -1,11 +1,11 @@
 // Lists the steps in a layout that may be a clock's, and where each direction crossed them.
 
-import ./clocks
-import ./direction { Direction }
-import ./line { Overflow }
-import ./options { Options, window_parts }
-import ./piece { Piece }
-import ./resets
+import ../clocks
+import ../direction { Direction }
+import ../line { Overflow }
+import ../options { Options, window_parts }
+import ../piece { Piece }
+import ../resets
 
 // A direction crossed a step at point `at`. Its layout's segment with this index begins there. If
 // it's a clock's, the other direction crossed it at one of its points from `early` to `late`.

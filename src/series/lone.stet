@@ -1,11 +1,11 @@
 // Finds the steps that one direction takes by itself, measured from its carried floor.
 
+import ../line { Line, Overflow, Point, Wide }
+import ../options { window_parts }
+import ../plateau { convincing_windows, step_sides }
+import ../queues { largest_jump }
 import ./course { Step }
 import ./lead { is_gentle }
-import ./line { Line, Overflow, Point, Wide }
-import ./options { window_parts }
-import ./plateau { convincing_windows, step_sides }
-import ./queues { largest_jump }
 import ./track { Track }
 
 // The floor moves by `shift` at point `at`. If it falls out of a queue, it may have further to go.

@@ -3,9 +3,9 @@
 // Timings can't always tell a floor that's too low from a steady queue. So once a floor has been
 // out of reach for an hour, the next level that holds takes its place.
 
-import ./line { Line, Point, Wide }
-import ./options { Options }
-import ./plateau { Resolution }
+import ../line { Line, Point, Wide }
+import ../options { Options }
+import ../plateau { Resolution }
 
 const minute = 60e9
 const longest_lapse = 60.0 * minute

@@ -2,10 +2,10 @@
 
 import bytes { Bytes }
 import crc { crc32 }
+import ../line { Drift, Line, Point, Wide }
+import ../options { Options }
 import ./course { Listed, Step }
 import ./lapse { Lapse }
-import ./line { Drift, Line, Point, Wide }
-import ./options { Options }
 import ./rises { Rises }
 
 // This many windows of each direction's latest points are kept, to judge the next batch with.

@@ -1,11 +1,11 @@
 // Turns the floors that a direction has followed into the segments of one batch in a series.
 
-import ./line { Line, Overflow, Point, Wide, narrow }
-import ./options { Options }
-import ./piece { Piece, Timer, end_of }
-import ./plateau { Resolution }
-import ./resets
-import ./segment { Cause, Segment }
+import ../line { Line, Overflow, Point, Wide, narrow }
+import ../options { Options }
+import ../piece { Piece, Timer, end_of }
+import ../plateau { Resolution }
+import ../resets
+import ../segment { Cause, Segment }
 
 // A step that hasn't been listed yet. `cause` is what to call it if it isn't half of a reset. The
 // two halves of a clock's step have the same number for their `crossing`.

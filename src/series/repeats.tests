@@ -1,4 +1,4 @@
-import ./traces { drifting }
+import ../traces { drifting }
 
 // Each bit gives a point one of two delays, or else one of two send times.
 fn of_bits(bits: Int, count: Size, is_sent: Bool) -> List<Point> {

@@ -4,12 +4,12 @@
 // direction that shows its floor *leads*, and the other's floor mirrors it. If neither does, both
 // go on as they were.
 
-import ./line {
+import ../line {
   Drift, DriftLimit, Line, Overflow, Point, Wide, drift_between, gentle_change, narrow, ppm,
   unit_drift,
 }
-import ./options { Options }
-import ./plateau { Resolution, convincing_windows }
+import ../options { Options }
+import ../plateau { Resolution, convincing_windows }
 
 // A line shows as a floor if one point in this many is on it.
 const points_per_sight = 8
