@@ -6,7 +6,7 @@ import ./ends
 import ./gaps
 import ./gradual
 import ./idle { Rate }
-import ./line { Overflow, is_gentle }
+import ./line { Overflow, is_ordinary_drift }
 import ./moments
 import ./options { Options }
 import ./probes { are_ordinary }
@@ -57,7 +57,7 @@ pub fn judge(
   require forward_sent.size == forward_received.size, backward_sent.size == backward_received.size
   claim if are_ordinary(forward_sent, forward_received)
       and are_ordinary(backward_sent, backward_received)
-      and is_gentle(options.drift_limit()) {
+      and is_ordinary_drift(options.drift_limit()) {
     succeeds and result.forward.is_ordinary() and result.backward.is_ordinary()
   }
 

@@ -1,7 +1,7 @@
 // All that's known about one direction before its steps are compared with the other's.
 
 import ./ceilings
-import ./line { DriftLimit, Overflow, Point, are_ordinary, is_gentle }
+import ./line { DriftLimit, Overflow, Point, are_ordinary, is_ordinary_drift }
 import ./options { Nanoseconds, Options }
 import ./piece { Piece, end_of, keep_to, share_out }
 import ./plateau { Resolution, Survey }
@@ -70,7 +70,7 @@ pub fn measure(
 
   claim if probes.are_ordinary(forward_sent, forward_received)
       and probes.are_ordinary(backward_sent, backward_received)
-      and is_gentle(options.drift_limit()) {
+      and is_ordinary_drift(options.drift_limit()) {
     succeeds and result.0.is_ordinary() and result.1.is_ordinary()
   }
 

@@ -19,7 +19,7 @@ const most_rounds = 4
 const least_share = 1.0 / 3.0
 
 // A move from one floor to another that's listed at point `at`, and came between `from` and `to`.
-pub data Move { from: Size, at: Size, to: Size, before: Line, after: Line, shift: F64 }
+pub data Transition { from: Size, at: Size, to: Size, before: Line, after: Line, shift: F64 }
 
 // Makes a bend of each clock reset or clock jump of which neither direction shows a sign.
 pub fn unlist(edit forward: Direction, edit backward: Direction, options: Options) fails Overflow {
@@ -58,7 +58,7 @@ fn queues(ours: Direction, theirs: Direction, options: Options) -> List<Bool> {
   var found = List.filled(ours.segments.size, false)
   for i in 1..ours.segments.size {
     if ours.segments[i].shift == 0 { continue }
-    move = Move {
+    transition = Transition {
       from: ours.pieces[i - 1].from,
       at: ours.pieces[i].from,
       to: end_of(ours.pieces, i, ours.points.size),
@@ -67,7 +67,7 @@ fn queues(ours: Direction, theirs: Direction, options: Options) -> List<Bool> {
       shift: F64(ours.segments[i].shift),
     }
 
-    found[i] = move.is_queueing(ours, theirs, options)
+    found[i] = transition.is_queueing(ours, theirs, options)
   }
 
   found
@@ -75,7 +75,7 @@ fn queues(ours: Direction, theirs: Direction, options: Options) -> List<Bool> {
 
 // Returns whether both directions arrived all through our move, and show no sign of a clock's in
 // it.
-pub fn Move.is_queueing(self, ours: Direction, theirs: Direction, options: Options) -> Bool {
+pub fn Transition.is_queueing(self, ours: Direction, theirs: Direction, options: Options) -> Bool {
   proved require ours.faces(theirs)
 
   if not @from < @at < @to <= ours.points.size or theirs.points.is_empty() { return false }

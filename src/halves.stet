@@ -11,10 +11,10 @@ import ./routes
 import ./segment { Cause }
 
 // The difference between two heights, which leaves room to add a few.
-pub type Move = i128 where -(1 << 70) <= it <= 1 << 70
+pub type Difference = i128 where -(1 << 70) <= it <= 1 << 70
 
 // What a queue shows of a shift that's expected at some moment.
-pub type Sighting =
+pub type Evidence =
   // It jumps at this point, and is smooth around it.
   | plain(Size)
   // It jumps at this point, as it seldom does.
@@ -31,7 +31,7 @@ const run = 16
 // The busy direction's delays move by `shift` from point `at` on, if the step is a clock's.
 pub data Half {
   shift: Wide,
-  sighting: Sighting,
+  evidence: Evidence,
   at: Size,
 
   // Otherwise `at` is only about the step's moment.
@@ -62,38 +62,38 @@ pub fn Half.new(
   is_certain = routes.is_too_large(ours, index, theirs)
   is_overtaken = is_certain and steps_like(shift, theirs, early, late) > 2
   level = Line { time: theirs.points[0].time, delay: 0, drift: -drift }
-  var sighting = look(theirs.points, early, late, shift, level)
+  var evidence = look(theirs.points, early, late, shift, level)
 
   // All of their points may be on one side of it.
-  if sighting is :absent and early == 0 { sighting = :plain(0) }
-  if sighting is :absent and late == theirs.points.size { sighting = :plain(late) }
+  if evidence is :absent and early == 0 { evidence = :plain(0) }
+  if evidence is :absent and late == theirs.points.size { evidence = :plain(late) }
 
   // The queue may have emptied by just as much at that moment.
-  if sighting is :absent and is_certain and floors_mirror(ours, index, theirs, level, options) {
-    sighting = :likely(if shift > 0 { late } else { early })
+  if evidence is :absent and is_certain and floors_mirror(ours, index, theirs, level, options) {
+    evidence = :likely(if shift > 0 { late } else { early })
   }
 
   // A queue of ours that empties soon after a clock's step may be listed as part of it.
-  if not is_whole(ours, index, drift) { sighting = :absent }
+  if not is_whole(ours, index, drift) { evidence = :absent }
 
   var place: Size? = none
-  if sighting is :plain(at) {
+  if evidence is :plain(at) {
     place = at
   } else if cause is :clock_reset(j) and theirs.pieces.get(j) is some(piece) {
-    (sighting, place) = (:likely(piece.from), piece.from)
+    (evidence, place) = (:likely(piece.from), piece.from)
   } else {
     place = clocks.place_of_half(ours, index, theirs, options)
 
     // A queue's own jump can pass for the step's, but it mustn't leave a point to sink the high
     // floor.
-    if sighting is :likely(at) {
+    if evidence is :likely(at) {
       place = if shift > 0 { max(at, place else at) } else { min(at, place else at) }
     }
   }
 
   Half {
     shift,
-    sighting,
+    evidence,
     at: place else early,
     is_placed: place is not none,
     is_certain,
@@ -115,8 +115,10 @@ fn is_whole(ours: Direction, index: Size, drift: Drift) -> Bool {
 
   (at, shift) = (ours.pieces[index].from, i128(ours.segments[index].shift))
   level = Line { time: ours.points[at].time, delay: 0, drift }
-  (alone, lasting) =
-    (move(ours.points, at, at, 1, level), move(ours.points, at, at, step_sides, level))
+  (alone, lasting) = (
+    change_of_level(ours.points, at, at, 1, level),
+    change_of_level(ours.points, at, at, step_sides, level),
+  )
   2 * min((alone - shift).abs(), (lasting - shift).abs()) <= shift.abs()
 }
 
@@ -160,7 +162,7 @@ fn steps_like(shift: Wide, direction: Direction, early: Size, late: Size) -> Int
 }
 
 // Looks for a shift that would begin at a point from `early` to `late`.
-fn look(points: [Point], early: Size, late: Size, shift: Wide, level: Line) -> Sighting {
+fn look(points: [Point], early: Size, late: Size, shift: Wide, level: Line) -> Evidence {
   require early <= late <= points.size
 
   if is_smooth(points, early, late, shift.abs() / 2, level) {
@@ -172,11 +174,17 @@ fn look(points: [Point], early: Size, late: Size, shift: Wide, level: Line) -> S
     if is_plain { return :absent }
   }
 
-  if is_rough(early, late, run, shift.abs() / 4, at => move(points, at, at, run, level)) {
+  if is_rough(
+    early,
+    late,
+    run,
+    shift.abs() / 4,
+    at => change_of_level(points, at, at, run, level),
+  ) {
     return :hidden
   }
 
-  if 4 * move(points, early, late, run, level) * shift.sign() >= shift.abs() {
+  if 4 * change_of_level(points, early, late, run, level) * shift.sign() >= shift.abs() {
     :blurred
   } else {
     :absent
@@ -223,17 +231,18 @@ pub fn place_in_queue(
   require early <= late <= points.size
 
   tolerance = shift.abs() / 4
-  sighting = look(points, early, late, shift, level)
-  if sighting is :absent { return none }
+  evidence = look(points, early, late, shift, level)
+  if evidence is :absent { return none }
   var place = if shift > 0 { late } else { early }
-  if sighting is :plain(at) | :likely(at) {
+  if evidence is :plain(at) | :likely(at) {
     if (jump(points, at, level) - shift).abs() <= tolerance { return at }
     place = at
   }
 
   if early / 2 < window or points.size - late < window { return none }
-  before = move(points, early - window, early - window, window, level)
-  if max(before.abs(), (move(points, early, late, window, level) - shift).abs()) <= tolerance {
+  before = change_of_level(points, early - window, early - window, window, level)
+  if max(before.abs(), (change_of_level(points, early, late, window, level) - shift).abs())
+      <= tolerance {
     place
   } else {
     none
@@ -248,7 +257,9 @@ fn jump(points: [Point], at: Int, level: Line) -> Wide {
   rise(points, at, level) - slope
 }
 
-fn rise(points: [Point], at: Int, level: Line) -> Move { move(points, at, at, 1, level) }
+fn rise(points: [Point], at: Int, level: Line) -> Difference {
+  change_of_level(points, at, at, 1, level)
+}
 
 fn is_smooth(points: [Point], early: Size, late: Size, least: i128, level: Line) -> Bool {
   not is_rough(early, late, 1, least, at => jump(points, at, level))
@@ -256,7 +267,13 @@ fn is_smooth(points: [Point], early: Size, late: Size, least: i128, level: Line)
 
 // Returns how far the lowest of the points from `to` on is above the lowest of those before `from`,
 // given this many of each. That's 0 if there are none.
-pub fn move(points: [Point], from: Int, to: Int, count: Size, level: Line) -> Move {
+pub fn change_of_level(
+  points: [Point],
+  from: Int,
+  to: Int,
+  count: Size,
+  level: Line,
+) -> Difference {
   if not 0 < from <= to < points.size or count == 0 { return 0 }
   level.clearance(points[to..].first_items(count))
     - level.clearance(points[..from].last_items(count))

@@ -48,8 +48,8 @@ pub fn share_drift(
       as_idle(forward, rate, backward, options),
       as_idle(backward, rate, forward, options),
     ) {
-      (some(runs), none) => lead(edit forward, runs, rate, edit backward, options)
-      (none, some(runs)) => lead(edit backward, runs, rate, edit forward, options)
+      (some(sections), none) => lay_out_both(edit forward, sections, rate, edit backward, options)
+      (none, some(sections)) => lay_out_both(edit backward, sections, rate, edit forward, options)
       (some(_), some(_)) => return false
       (none, none) => false
     }
@@ -65,19 +65,19 @@ pub type Rate = steady | wandering
 
 // An idle direction's points from `from` up to its next step or bend. The other direction passes
 // that moment at its point `opposite`.
-type Run { from: Size, opposite: Size, floor: Line, half: Half? }
+type Section { from: Size, opposite: Size, floor: Line, half: Half? }
 
-spec fn keep_to(runs: [Run], limit: Int) -> Bool {
-  runs.size > 0 and every run in runs { run.floor.drift.abs() <= limit }
+spec fn keep_to(sections: [Section], limit: Int) -> Bool {
+  sections.size > 0 and every section in sections { section.floor.drift.abs() <= limit }
 }
 
-// Returns our runs if we're idle.
-fn as_idle(ours: Direction, rate: Rate, theirs: Direction, options: Options) -> List<Run>?
+// Returns our sections if we're idle.
+fn as_idle(ours: Direction, rate: Rate, theirs: Direction, options: Options) -> List<Section>?
     fails Overflow {
   proved require ours.faces(theirs)
   claim if ours.is_ordinary() { succeeds }
-  claim if succeeds and result is some(runs) {
-    keep_to(runs, ours.limit) and theirs.points.size > 0
+  claim if succeeds and result is some(sections) {
+    keep_to(sections, ours.limit) and theirs.points.size > 0
   }
 
   if ours.points.is_empty() or theirs.points.is_empty() { return none }
@@ -88,28 +88,32 @@ fn as_idle(ours: Direction, rate: Rate, theirs: Direction, options: Options) -> 
   longest = try spans.max_by(span => span.to - span.from)
   drift = line.fit(ours.points[longest.from..longest.to], ours.limit).drift
   if rate is :steady {
-    return runs_of(ours, spans.map(span => Span { ..span, drift }), theirs, options)
+    return sections_of(ours, spans.map(span => Span { ..span, drift }), theirs, options)
   }
 
   pieces = try wander.pieces(ours, drift)
   var bent = copy ours
   bent.set_pieces(pieces)
-  runs_of(bent, List.filled_by(bent.pieces.size, i => span_of(bent, i)), theirs, options)
+  sections_of(bent, List.filled_by(bent.pieces.size, i => span_of(bent, i)), theirs, options)
 }
 
-// Returns a run for each span, if we keep to their floors and our steps are a clock's.
-fn runs_of(ours: Direction, spans: [Span], theirs: Direction, options: Options) -> List<Run>?
-    fails Overflow {
+// Returns a section for each span, if we keep to their floors and our steps are a clock's.
+fn sections_of(
+  ours: Direction,
+  spans: [Span],
+  theirs: Direction,
+  options: Options,
+) -> List<Section>? fails Overflow {
   require theirs.points.size > 0
   proved require ours.faces(theirs), are_spans(spans, ours)
   claim if ours.is_ordinary() { succeeds }
-  claim if succeeds and result is some(runs) { keep_to(runs, ours.limit) }
+  claim if succeeds and result is some(sections) { keep_to(sections, ours.limit) }
 
   longest = try spans.max_by(span => span.to - span.from)
   paired = resets.marked(ours, theirs, options).0
 
   // `moved` is how far the floor has been moved by steps that aren't a clock's.
-  var runs = List<Run>(), heights = List<F64>(), moved = 0.0, base = 0.0, hidden = 0
+  var sections = List<Section>(), heights = List<F64>(), moved = 0.0, base = 0.0, hidden = 0
   heights.reserve(ours.points.size)
   for span in spans {
     (i, from, to) = (span.segment, span.from, span.to)
@@ -119,13 +123,13 @@ fn runs_of(ours: Direction, spans: [Span], theirs: Direction, options: Options) 
       none
     }
 
-    if half is some(found) and found.sighting is :absent { moved -= F64(found.shift) }
-    if half is some(found) and found.sighting is :hidden { hidden += 1 }
+    if half is some(found) and found.evidence is :absent { moved -= F64(found.shift) }
+    if half is some(found) and found.evidence is :hidden { hidden += 1 }
     if hidden > most_hidden { return none }
     if i == longest.segment { base = moved }
     floor = beneath(ours.points[from..to], span.drift)
     for point in ours.points[from..to] { heights.push(F64(floor.height(point)) + moved) }
-    runs.push(Run {
+    sections.push(Section {
       from,
       opposite: half?.at else if i > 0 { ours.ranks[from] } else { 0 },
       floor,
@@ -133,7 +137,7 @@ fn runs_of(ours: Direction, spans: [Span], theirs: Direction, options: Options) 
     })
   }
 
-  if keep_to_a_level(heights, base, ours.resolution, options) { runs } else { none }
+  if keep_to_a_level(heights, base, ours.resolution, options) { sections } else { none }
 }
 
 // Points that share a line. The first of them are in this segment.
@@ -228,24 +232,25 @@ fn is_slewed(idle: Direction, other: Direction) -> Bool {
 
 // A wandering floor bends all over, so there a slew has to take a few points in a row well above
 // it.
-fn leaves_runs_at_a_bend(idle: Direction, runs: [Run], other: Direction) -> Bool {
+fn leaves_sections_at_a_bend(idle: Direction, sections: [Section], other: Direction) -> Bool {
   proved require idle.faces(other)
 
   bends = idle.pieces.filter(piece => piece.is_bend).map(piece => piece.from)
     + other.pieces.filter(piece => piece.is_bend).map(piece => other.ranks[piece.from])
   bends.any(
     near => (any at in max(near - beside_bend, 0)..min(near + beside_bend, idle.points.size) {
-      runs[..runs.partition_point(run => run.from <= at)].last() is some(run)
-        and run.floor.clearance(idle.points[at..].first_items(step_sides)) > idle.resolution.step
+      sections[..sections.partition_point(section => section.from <= at)].last() is some(section)
+        and section.floor.clearance(idle.points[at..].first_items(step_sides))
+          > idle.resolution.step
     })
   )
 }
 
-// Lays out the idle direction by its runs, and the other by it, unless those don't show all that
-// the clocks did.
-fn lead(
+// Lays out the idle direction by its sections, and the other by it, unless those don't show all
+// that the clocks did.
+fn lay_out_both(
   edit idle: Direction,
-  take listed: List<Run>,
+  take listed: List<Section>,
   rate: Rate,
   edit other: Direction,
   options: Options,
@@ -258,58 +263,58 @@ fn lead(
   has_slew = if rate is :steady {
     is_slewed(idle, other)
   } else {
-    leaves_runs_at_a_bend(idle, listed, other)
+    leaves_sections_at_a_bend(idle, listed, other)
   }
 
   if has_slew or not covers(idle, other) { return false }
-  (runs, trips) = with_every_step(idle, listed, rate, other, options) else return false
-  found = runs.filter_map(run => run.half)
+  (sections, trips) = with_every_step(idle, listed, rate, other, options) else return false
+  found = sections.filter_map(section => section.half)
   if found.any(half => half.is_overtaken) { return false }
   if rate is :wandering and wander.is_denied_by(other, trips) { return false }
 
-  follow(edit idle, runs)
-  (changes, legs) = (busy.borders(trips, other.resolution, options), legs_of(runs, other))
+  follow(edit idle, sections)
+  (changes, legs) = (busy.borders(trips, other.resolution, options), legs_of(sections, other))
   placed = found.filter(half => half.is_placed)
   divide(edit other, changes + placed.map(half => Border { at: half.at }), legs, trips)
 
   // If the queue never empties on one side of a small step, a segment would erase more than that.
   kept = placed.filter(half => half.stands_in(other))
   if kept.size < placed.size {
-    with_kept = round_trips(runs, other, half => half.is_placed and half.stands_in(other))
+    with_kept = round_trips(sections, other, half => half.is_placed and half.stands_in(other))
     divide(edit other, changes + kept.map(half => Border { at: half.at }), legs, with_kept)
   }
 
   true
 }
 
-// A round trip of less than no time was made across a step that the runs don't have. Returns runs
-// that leave no such trip, if they can be found, and the round trips with them.
+// A round trip of less than no time was made across a step that the sections don't have. Returns
+// sections that leave no such trip, if they can be found, and the round trips with them.
 fn with_every_step(
   idle: Direction,
-  take listed: List<Run>,
+  take listed: List<Section>,
   rate: Rate,
   other: Direction,
   options: Options,
-) -> (List<Run>, List<F64>)? fails Overflow {
+) -> (List<Section>, List<F64>)? fails Overflow {
   proved require idle.faces(other), keep_to(listed, idle.limit)
   claim if idle.is_ordinary() { succeeds }
-  claim if succeeds and result is some((runs, trips)) {
-    keep_to(runs, idle.limit) and trips.size == other.points.size
+  claim if succeeds and result is some((sections, trips)) {
+    keep_to(sections, idle.limit) and trips.size == other.points.size
   }
 
   least = -F64(other.resolution.quiet_step)
-  var runs = listed, trips = round_trips(runs, other, half => half.is_placed)
-  if trips.all(trip => trip >= least) { return (runs, trips) }
+  var sections = listed, trips = round_trips(sections, other, half => half.is_placed)
+  if trips.all(trip => trip >= least) { return (sections, trips) }
 
   var split = copy idle
   for _ in 0..most_rises {
     at = trips.find_where(trip => trip < least) else break
     cut_rise(edit split, try other.ranks.get(at))
-    runs = try as_idle(split, rate, other, options)
-    trips = round_trips(runs, other, half => half.is_placed)
+    sections = try as_idle(split, rate, other, options)
+    trips = round_trips(sections, other, half => half.is_placed)
   }
 
-  if trips.all(trip => trip >= least) { (runs, trips) } else { none }
+  if trips.all(trip => trip >= least) { (sections, trips) } else { none }
 }
 
 // A clock's step can pass for queueing if it raises the delays for under a window. This gives any
@@ -337,38 +342,42 @@ fn cut_rise(edit direction: Direction, near: Size) fails Overflow {
 
 // Returns the round trip that each of the other direction's points makes with the idle one's floor.
 // That leaves out the clocks, apart from any step whose half has no place.
-fn round_trips(runs: [Run], other: Direction, is_placed: fn(Half) -> Bool) -> List<F64> {
-  claim runs.size == 0 or result.size == other.points.size
+fn round_trips(sections: [Section], other: Direction, is_placed: fn(Half) -> Bool) -> List<F64> {
+  claim sections.size == 0 or result.size == other.points.size
 
   var trips = List<F64>(), unplaced = 0.0
   trips.reserve(other.points.size)
-  for i, run in runs {
+  for i, section in sections {
     invariant trips.size <= other.points.size
-    invariant if 0 < i == runs.size { trips.size == other.points.size }
+    invariant if 0 < i == sections.size { trips.size == other.points.size }
 
-    if run.half is some(half) and not is_placed(half) { unplaced += F64(half.shift) }
-    to = runs.get(i + 1)?.opposite else other.points.size
+    if section.half is some(half) and not is_placed(half) { unplaced += F64(half.shift) }
+    to = sections.get(i + 1)?.opposite else other.points.size
     for at in trips.size..min(to, other.points.size) {
       // Its arrival was timed by the clock that sends the idle direction's probes.
       point = other.points[at]
-      trips.push(F64(run.floor.at(Int(point.arrival())) + point.delay) + unplaced)
+      trips.push(F64(section.floor.at(Int(point.arrival())) + point.delay) + unplaced)
     }
   }
 
   trips
 }
 
-// Gives the idle direction a piece for each run.
-fn follow(edit idle: Direction, runs: [Run]) fails Overflow {
+// Gives the idle direction a piece for each section.
+fn follow(edit idle: Direction, sections: [Section]) fails Overflow {
   require idle.points.size > 0
-  proved require keep_to(runs, idle.limit)
+  proved require keep_to(sections, idle.limit)
   claim if idle.is_ordinary() { succeeds }
   claim idle.has_probes_of(old idle)
 
-  var pieces: List<Piece> = [Piece { from: 0, drift: runs[0].floor.drift }]
-  for run in runs {
-    if pieces[pieces.size - 1].from < run.from < idle.points.size {
-      pieces.push(Piece { from: run.from, drift: run.floor.drift, is_bend: run.half is none })
+  var pieces: List<Piece> = [Piece { from: 0, drift: sections[0].floor.drift }]
+  for section in sections {
+    if pieces[pieces.size - 1].from < section.from < idle.points.size {
+      pieces.push(Piece {
+        from: section.from,
+        drift: section.floor.drift,
+        is_bend: section.half is none,
+      })
     }
   }
 
@@ -376,18 +385,18 @@ fn follow(edit idle: Direction, runs: [Run]) fails Overflow {
 }
 
 // Returns a piece of the busy direction for each of the idle one's drifts, with the opposite drift.
-fn legs_of(runs: [Run], other: Direction) -> List<Piece> {
+fn legs_of(sections: [Section], other: Direction) -> List<Piece> {
   require other.points.size > 0
-  proved require keep_to(runs, other.limit)
+  proved require keep_to(sections, other.limit)
   claim share_out(result, other.points.size) and piece.keep_to(result, other.limit)
 
-  var legs: List<Piece> = [Piece { from: 0, drift: -runs[0].floor.drift }]
-  for run in runs {
-    (last, drift) = (legs[legs.size - 1], -run.floor.drift)
-    if run.opposite <= last.from {
+  var legs: List<Piece> = [Piece { from: 0, drift: -sections[0].floor.drift }]
+  for section in sections {
+    (last, drift) = (legs[legs.size - 1], -section.floor.drift)
+    if section.opposite <= last.from {
       legs[legs.size - 1].drift = drift
-    } else if run.opposite < other.points.size and drift != last.drift {
-      legs.push(Piece { from: run.opposite, drift })
+    } else if section.opposite < other.points.size and drift != last.drift {
+      legs.push(Piece { from: section.opposite, drift })
     }
   }
 

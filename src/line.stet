@@ -37,18 +37,18 @@ pub const latest_ordinary = 3_000_000_000_000_000_000
 
 pub spec fn is_ordinary(time: Int) -> Bool { 0 <= time <= latest_ordinary }
 
-// A steeper line could leave 64 bits within that time.
-pub spec fn is_gentle(drift: Int) -> Bool { -unit_drift <= 100 * drift <= unit_drift }
+// A line that's steeper than 1% could leave 64 bits within that time.
+pub spec fn is_ordinary_drift(drift: Int) -> Bool { -unit_drift <= 100 * drift <= unit_drift }
 
 // No line beneath these points can overflow, if it keeps to this drift.
 pub spec fn are_ordinary(points: [Point], drift: Int) -> Bool {
-  is_gentle(drift) and every point in points {
+  is_ordinary_drift(drift) and every point in points {
     is_ordinary(point.time) and is_ordinary(point.time + point.delay)
   }
 }
 
 pub spec fn Line.is_ordinary(self) -> Bool {
-  is_ordinary(@time) and is_gentle(@drift) and 100 * @delay.abs() <= 102 * latest_ordinary
+  is_ordinary(@time) and is_ordinary_drift(@drift) and 100 * @delay.abs() <= 102 * latest_ordinary
 }
 
 pub fn narrow(value: i128) -> Int fails Overflow { Int.of(value) else fail Overflow {} }
@@ -60,7 +60,7 @@ pub fn difference(from: Int, to: Int) -> F64 {
 
 // Returns how much a delay drifts between two times, to the nearest nanosecond.
 pub fn drift_between(drift: Drift, from: Int, to: Int) -> i128 {
-  claim if is_gentle(drift) { 100 * (result.abs() - 1) <= (to - from).abs() }
+  claim if is_ordinary_drift(drift) { 100 * (result.abs() - 1) <= (to - from).abs() }
   claim result.abs() <= (to - from).abs()
   claim -unit_drift <= 2 * (result * unit_drift - (to - from) * drift) <= unit_drift
 
@@ -71,6 +71,15 @@ pub fn Line.at(self, time: Int) -> i128 { drift_between(@drift, @time, time) + @
 
 // Returns how far the point is above the line.
 pub fn Line.height(self, point: Point) -> i128 { i128(point.delay) - @at(point.time) }
+
+pub fn Line.raised(self, rise: Wide) -> Line fails Overflow {
+  Line { ..self, delay: narrow(@delay + rise) }
+}
+
+// Returns whether the two drifts are within a gentle change of each other.
+pub fn Line.bends_gently_from(self, before: Line) -> Bool {
+  (i128(@drift) - before.drift).abs() <= gentle_change
+}
 
 pub spec fn Line.rests_on(self, points: [Point]) -> Bool {
   any point in points { @height(point) == 0 }

@@ -22,7 +22,7 @@ pub fn align(edit forward: Direction, edit backward: Direction, options: Options
   finer = forward.resolution.finer(backward.resolution)
   var ours = forward.pieces, theirs = backward.pieces
   for (i, j, is_certain) in pairs(forward, backward, options) {
-    var (our_half, their_half) = (Half(forward, ours, i), Half(backward, theirs, j))
+    var (our_half, their_half) = (Junction(forward, ours, i), Junction(backward, theirs, j))
     if is_certain {
       (our_half.resolution, their_half.resolution) = (finer, finer)
     }
@@ -65,7 +65,7 @@ fn pairs(forward: Direction, backward: Direction, options: Options) -> List<(Siz
 }
 
 // The points of the two pieces that meet at a step. The second begins at point `at`.
-type Half {
+type Junction {
   points: [Point],
   before: [Point],
   after: [Point],
@@ -75,7 +75,7 @@ type Half {
   resolution: Resolution,
 } where 0 < before.size <= at and 0 < after.size <= points.size - at
 
-fn Half.new(direction: Direction, pieces: [Piece], index: Size) -> Half {
+fn Junction.new(direction: Direction, pieces: [Piece], index: Size) -> Junction {
   from direction
   proved require 0 < index < pieces.size == direction.pieces.size
   proved require share_out(pieces, direction.points.size)
@@ -84,7 +84,7 @@ fn Half.new(direction: Direction, pieces: [Piece], index: Size) -> Half {
   claim result.at + result.after.size == end_of(pieces, index, direction.points.size)
 
   (at, shift) = (pieces[index].from, direction.segments[index].shift)
-  Half {
+  Junction {
     points: direction.points,
     before: direction.points[pieces[index - 1].from..at],
     after: direction.points[at..end_of(pieces, index, direction.points.size)],
@@ -95,15 +95,15 @@ fn Half.new(direction: Direction, pieces: [Piece], index: Size) -> Half {
   }
 }
 
-fn Half.on_floor(self, points: [Point]) -> List<Point> {
+fn Junction.on_floor(self, points: [Point]) -> List<Point> {
   points.filter(point => @resolution.is_near(@high_floor, point))
 }
 
 // A step at this point would leave each of the two pieces at least one.
-spec fn Half.has_room(self, at: Int) -> Bool { @at - @before.size < at < @at + @after.size }
+spec fn Junction.has_room(self, at: Int) -> Bool { @at - @before.size < at < @at + @after.size }
 
 // Returns the points at which the rise and the fall should be listed.
-fn aligned(rise: Half, fall: Half, is_certain: Bool) -> (Size, Size) {
+fn aligned(rise: Junction, fall: Junction, is_certain: Bool) -> (Size, Size) {
   claim rise.has_room(result.0) and fall.has_room(result.1)
 
   // The two directions pass a clock up to a round trip apart, and the reset shifts their moments.
@@ -128,19 +128,19 @@ fn aligned(rise: Half, fall: Half, is_certain: Bool) -> (Size, Size) {
   }
 }
 
-fn Half.may_move_to(self, at: Size) -> Bool {
+fn Junction.may_move_to(self, at: Size) -> Bool {
   at == @at or jumps.allow_step(@points, at, @shift, @high_floor)
 }
 
 // Returns the points after the step that came before a time. The piece keeps at least one.
-fn Half.until(self, time: Int) -> [Point] {
+fn Junction.until(self, time: Int) -> [Point] {
   claim result.size < @after.size
 
   @after[..(@after.find_where(point => moment(point) >= time) else @after.size - 1)]
 }
 
 // Returns the points before the step that came since a time. The piece keeps at least one.
-fn Half.since(self, time: Int) -> [Point] {
+fn Junction.since(self, time: Int) -> [Point] {
   claim result.size < @before.size
 
   @before[(@before.find_last_where(point => moment(point) < time) else 0) + 1..]
@@ -148,7 +148,7 @@ fn Half.since(self, time: Int) -> [Point] {
 
 // Returns how many of these points to give to the low floor. If most are on the high one, this
 // direction shows its own moment, and moving them would invent queueing.
-fn Half.hidden(self, points: [Point]) -> Size {
+fn Junction.hidden(self, points: [Point]) -> Size {
   if 2 * @on_floor(points).size > points.size { 0 } else { points.size }
 }
 

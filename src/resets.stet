@@ -14,12 +14,12 @@ const shared_tries = 100_000_000
 const least_tries = 64
 
 // A range of one clock's readings.
-type Span { from: i128, to: i128 }
+type Interval { from: i128, to: i128 }
 
-fn Span.overlaps(self, other: Span) -> Bool { @from <= other.to and other.from <= @to }
+fn Interval.overlaps(self, other: Interval) -> Bool { @from <= other.to and other.from <= @to }
 
 // When a segment's shift happened, by the sender's clock and by the receiver's.
-type Period { sent: Span, received: Span }
+type Period { sent: Interval, received: Interval }
 
 // One clock isn't enough, since it repeats its readings after it's set back.
 fn Period.overlaps(self, opposite: Period) -> Bool {
@@ -237,7 +237,7 @@ pub fn are_mirrored(ours: Segment, theirs: Segment, options: Options) -> Bool {
 
 // A direction's first segment has no shift.
 fn Period.empty() -> Period {
-  empty = Span { from: i128.max_value(), to: i128.min_value() }
+  empty = Interval { from: i128.max_value(), to: i128.min_value() }
   Period { sent: empty, received: empty }
 }
 
@@ -362,8 +362,8 @@ fn Period.between(opening: Point, closing: Point, shift: Int, options: Options) 
   // early.
   slack = i128(options.max_round_trip)
   Period {
-    sent: Span { from: opening.time, to: closing.time + slack + max(shift, 0) },
-    received: Span {
+    sent: Interval { from: opening.time, to: closing.time + slack + max(shift, 0) },
+    received: Interval {
       from: opening.arrival(),
       to: closing.arrival() + slack + max(-i128(shift), 0),
     },
@@ -389,7 +389,7 @@ fn first_showing(is_near: [Bool], window: Window) -> Size? {
 // holds, for each index, the latest end up to it and the earliest start from it on.
 type Search { latest_so_far: List<i128>, earliest_to_come: List<i128> }
 
-fn Search.new(spans: [Span]) -> Search {
+fn Search.new(spans: [Interval]) -> Search {
   claim result.earliest_to_come.size == spans.size
 
   var latest = spans.map(span => span.to), earliest = spans.map(span => span.from)
@@ -399,7 +399,7 @@ fn Search.new(spans: [Span]) -> Search {
 }
 
 // Returns a range of indexes that has every span which overlaps this one.
-fn Search.candidates(self, span: Span) -> (Size, Size) {
+fn Search.candidates(self, span: Interval) -> (Size, Size) {
   claim result.1 <= @earliest_to_come.size
 
   from = @latest_so_far.partition_point(latest => latest < span.from)

@@ -1,7 +1,7 @@
 // Turns a direction's pieces into the segments that the caller sees.
 
 import ./line {
-  Line, Overflow, Point, Wide, are_ordinary, is_gentle, is_ordinary, narrow, unit_drift,
+  Line, Overflow, Point, Wide, are_ordinary, is_ordinary_drift, is_ordinary, narrow, unit_drift,
 }
 import ./options { Nanoseconds }
 import ./piece { Piece, Timer, end_of, share_out }
@@ -161,7 +161,7 @@ pub fn of_pieces(
 ) -> List<Segment> fails Overflow {
   proved require share_out(pieces, points.size), are_in_order(points, count)
   spec are_all_ordinary = are_ordinary(points, 0)
-    and every piece in pieces { is_gentle(piece.drift) }
+    and every piece in pieces { is_ordinary_drift(piece.drift) }
   claim if are_all_ordinary { succeeds and have_ordinary_floors(result) }
   claim if succeeds { have_true_shifts(result, points, pieces, max_round_trip) }
   claim if succeeds {

@@ -101,7 +101,7 @@ fn with_corners(points: [Point], level: [Point], tolerance: F64) -> List<Point> 
       for at in level[i - 1].index + 1..next.index {
         invariant lie_in(quiet, level[0].index, at)
 
-        (forward, back) = (Move(level[i - 1], points[at]), Move(points[at], next))
+        (forward, back) = (Chord(level[i - 1], points[at]), Chord(points[at], next))
         if forward.above(slope_before(earlier, forward.run)).abs() <= tolerance
             or back.above(slope_after(later, back.run)).abs() <= tolerance {
           quiet.push(Point { ..points[at], index: at })
@@ -119,23 +119,23 @@ fn with_corners(points: [Point], level: [Point], tolerance: F64) -> List<Point> 
 fn turns_at(points: [Point], at: Size, tolerance: F64) -> Bool {
   require 0 < at < points.size
 
-  before = Move(points[max(at - reach, 0)], points[at - 1])
-  after = Move(points[at], points[min(at + reach, points.size) - 1])
-  (after.slope() - before.slope()).abs() * Move(points[at - 1], points[at]).run > tolerance
+  before = Chord(points[max(at - reach, 0)], points[at - 1])
+  after = Chord(points[at], points[min(at + reach, points.size) - 1])
+  (after.slope() - before.slope()).abs() * Chord(points[at - 1], points[at]).run > tolerance
 }
 
-// How far the floor goes in time and in delay.
-type Move { run: F64, rise: F64 }
+// How far the floor goes from one point to another, in time and in delay.
+type Chord { run: F64, rise: F64 }
 
 // If the sender's clock went back or stood still, the time is taken as the least there can be,
 // which makes any change sudden.
-fn Move.new(from: Point, to: Point) -> Move {
-  Move { run: max(difference(from.time, to.time), 1.0), rise: difference(from.delay, to.delay) }
+fn Chord.new(from: Point, to: Point) -> Chord {
+  Chord { run: max(difference(from.time, to.time), 1.0), rise: difference(from.delay, to.delay) }
 }
 
-fn Move.slope(self) -> F64 { @rise / @run }
+fn Chord.slope(self) -> F64 { @rise / @run }
 
-fn Move.above(self, slope: F64) -> F64 { @rise - slope * @run }
+fn Chord.above(self, slope: F64) -> F64 { @rise - slope * @run }
 
 // Returns where to split the points, including their two ends. That's wherever a move is further
 // than `least` from any slope that's between those on either side of it, as the move across a
@@ -147,11 +147,11 @@ fn cuts_at_steps(points: [Point], least: F64) -> List<Size> {
 
   var cuts: List<Size> = [0]
   for at in 1..points.size {
-    move = Move(points[at - 1], points[at])
-    before = slope_before(points[..at].last_items(reach), move.run / 2.0)
-    after = slope_after(points[at..].first_items(reach), move.run / 2.0)
-    slope = move.slope().clamp(min(0.0, min(before, after)), max(0.0, max(before, after)))
-    if move.above(slope).abs() > least { cuts.push(at) }
+    chord = Chord(points[at - 1], points[at])
+    before = slope_before(points[..at].last_items(reach), chord.run / 2.0)
+    after = slope_after(points[at..].first_items(reach), chord.run / 2.0)
+    slope = chord.slope().clamp(min(0.0, min(before, after)), max(0.0, max(before, after)))
+    if chord.above(slope).abs() > least { cuts.push(at) }
   }
 
   cuts.push(points.size)
@@ -164,15 +164,15 @@ fn slope_before(points: [Point], run: F64) -> F64 {
   require points.size > 0
 
   last = points[points.size - 1]
-  from = points.find_last_where(point => Move(point, last).run >= run) else 0
-  Move(points[from], last).slope()
+  from = points.find_last_where(point => Chord(point, last).run >= run) else 0
+  Chord(points[from], last).slope()
 }
 
 fn slope_after(points: [Point], run: F64) -> F64 {
   require points.size > 0
 
-  to = points.find_where(point => Move(points[0], point).run >= run) else points.size - 1
-  Move(points[0], points[to]).slope()
+  to = points.find_where(point => Chord(points[0], point).run >= run) else points.size - 1
+  Chord(points[0], points[to]).slope()
 }
 
 // How far some points stray from their chord, from the lowest to the highest, and from one to the
@@ -182,10 +182,10 @@ type Extent { range: F64, largest_jump: F64 }
 fn Extent.new(points: [Point]) -> Extent {
   require points.size > 0
 
-  slope = Move(points[0], points[points.size - 1]).slope()
+  slope = Chord(points[0], points[points.size - 1]).slope()
   var previous = 0.0, lowest = 0.0, highest = 0.0, largest_jump = 0.0
   for point in points {
-    height = Move(points[0], point).above(slope)
+    height = Chord(points[0], point).above(slope)
     (lowest, highest) = (min(lowest, height), max(highest, height))
     largest_jump = max(largest_jump, (height - previous).abs())
     previous = height
@@ -234,8 +234,8 @@ fn traced(
     // A corner goes with the leg after it.
     (from, to) = (start.index, if first + 1 < quiet.size { end.index } else { end.index + 1 })
     floor = fit(leg, limit)
-    move = Move(start, end)
-    is_drift = move.rise.abs() <= move.run * F64(limit) / F64(unit_drift) + noise
+    chord = Chord(start, end)
+    is_drift = chord.rise.abs() <= chord.run * F64(limit) / F64(unit_drift) + noise
 
     // A dip can be too brief to end a run, but it needs a piece of its own.
     if is_drift and not points[from..to].any(point => resolution.is_under(floor, point)) {
@@ -263,9 +263,9 @@ pub fn first_leg(points: [Point], tolerance: F64) -> [Point] {
 
   var least = -F64.infinity(), most = F64.infinity()
   for i in 1..points.size {
-    move = Move(points[0], points[i])
-    least = max(least, (move.rise - tolerance) / move.run)
-    most = min(most, (move.rise + tolerance) / move.run)
+    chord = Chord(points[0], points[i])
+    least = max(least, (chord.rise - tolerance) / chord.run)
+    most = min(most, (chord.rise + tolerance) / chord.run)
     if i > 1 and least > most { return points[..corner(points[..i + 1]) + 1] }
   }
 
@@ -278,9 +278,9 @@ fn corner(points: [Point]) -> Size {
   require points.size >= 3
   claim 0 < result < points.size
 
-  slope = Move(points[0], points[points.size - 1]).slope()
+  slope = Chord(points[0], points[points.size - 1]).slope()
   from = points.size / 8 + 1
   farthest =
-    points[from..points.size - 1].find_max_by(point => Move(points[0], point).above(slope).abs())
+    points[from..points.size - 1].find_max_by(point => Chord(points[0], point).above(slope).abs())
   from + (farthest else panic("two points are always on a line"))
 }

@@ -69,7 +69,7 @@ fn steps_of(direction: Direction, level: Line) -> List<Piece> {
     invariant share_out(steps, end_of(direction.pieces, i - 1, direction.points.size))
 
     each = direction.pieces[i]
-    moved = halves.move(direction.points, each.from, each.from, step_sides, level)
+    moved = halves.change_of_level(direction.points, each.from, each.from, step_sides, level)
     if min(i128(direction.segments[i].shift).abs(), moved.abs()) > band {
       steps.push(Piece { ..each, drift: level.drift })
     }

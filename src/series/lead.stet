@@ -80,8 +80,8 @@ fn View.bid(self, other: View, options: Options) -> Bid fails Overflow {
   is_shown = @shows(@points)
   if is_shown and (start.abs() <= @resolution.step or @has_bent) and @leaves_room(other, @floor) {
     (doubt, echo) = (start.abs() + end.abs(), @echo(other))
-    is_usual =
-      is_gentle(@proposed, @floor) or is_gentle(@proposed, Line { ..@floor, drift: @usual_drift })
+    is_usual = @proposed.bends_gently_from(@floor)
+      or @proposed.bends_gently_from(Line { ..@floor, drift: @usual_drift })
     if is_usual and echo is not :denied {
       lately = @points.last_items(2 * min(options.window, @points.size))
       return Bid {
@@ -99,11 +99,11 @@ fn View.bid(self, other: View, options: Options) -> Bid fails Overflow {
   // Queueing can't put a point under its floor, so the clocks have moved.
   least = @floor.clearance(@points)
   if least >= 0 { return Bid { floor: @floor, grounds: :unmoved } }
-  lowered = raised(@floor, least)
+  lowered = @floor.raised(least)
   is_trusted = least < -@resolution.band()
     and i128(@proposed.drift) - @floor.drift <= gentle_change
     and (is_shown
-      or (not other.points.is_empty() and is_gentle(@proposed, opposite(other.proposed))))
+      or (not other.points.is_empty() and @proposed.bends_gently_from(opposite(other.proposed))))
     and @leaves_room(other, lowered)
   floor = if is_trusted { @proposed } else { lowered }
   Bid { floor, grounds: :pushed, doubt: least }
@@ -201,14 +201,6 @@ pub fn shows(floor: Line, points: [Point], resolution: Resolution) -> Bool {
   points_per_sight * resolution.count_on(floor, points) >= points.size
 }
 
-pub fn is_gentle(line: Line, before: Line) -> Bool {
-  (i128(line.drift) - before.drift).abs() <= gentle_change
-}
-
 fn square(drift: Drift) -> i128 { i128(drift) * drift / unit_drift }
 
 fn opposite(line: Line) -> Line { Line { ..line, drift: -line.drift } }
-
-pub fn raised(line: Line, rise: Wide) -> Line fails Overflow {
-  Line { ..line, delay: narrow(line.delay + rise) }
-}

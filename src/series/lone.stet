@@ -5,7 +5,7 @@ import ../options { window_parts }
 import ../plateau { convincing_windows, step_sides }
 import ../queues { largest_jump }
 import ./course { Step }
-import ./lead { is_gentle }
+import ./lead
 import ./track { Track }
 
 // The floor moves by `shift` at point `at`. If it falls out of a queue, it may have further to go.
@@ -73,7 +73,11 @@ pub fn rise(edit track: Track) -> Move? fails Overflow {
 fn proposed_gap(track: Track) -> Wide? {
   (first, level) = (try track.rest().first(), track.proposed())
   gap = level.at(first.time) - track.now.floor.at(first.time)
-  if gap > track.resolution.band() and is_gentle(level, track.now.floor) { gap } else { none }
+  if gap > track.resolution.band() and level.bends_gently_from(track.now.floor) {
+    gap
+  } else {
+    none
+  }
 }
 
 fn listed_rise(track: Track) -> Move? {

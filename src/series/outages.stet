@@ -9,7 +9,6 @@ import ../line { Line, Overflow, Point, Wide, difference, narrow }
 import ../options { Options }
 import ./course { Step }
 import ./history { Meeting }
-import ./lead { raised }
 import ./track { Track }
 
 // A gap is only an outage if it's longer than this many of the gaps before it, together.
@@ -104,8 +103,8 @@ fn round_trip(ours: Line, theirs: Line, point: Point) -> Wide {
 pub fn rejoin(edit ours: Track, edit theirs: Track, number: Size) fails Overflow {
   claim ours.stands_as(old ours), theirs.stands_as(old theirs)
 
-  own = Sighting.of(ours) else return
-  other = Sighting.of(theirs) else return
+  own = Aftermath.of(ours) else return
+  other = Aftermath.of(theirs) else return
   (trip, step, window) = (own.met.trip, ours.resolution.step, ours.options.window)
   if not (own.shows_jump(step) or other.shows_jump(step)) { return }
 
@@ -127,8 +126,7 @@ pub fn rejoin(edit ours: Track, edit theirs: Track, number: Size) fails Overflow
     (part_of(queued, own.share, other.share), part_of(queued, other.share, own.share))
   }
 
-  (our_floor, their_floor) =
-    (raised(own.level, -i128(parts.0)), raised(other.level, -i128(parts.1)))
+  (our_floor, their_floor) = (own.level.raised(-i128(parts.0)), other.level.raised(-i128(parts.1)))
   is_final = min(own.since, other.since) >= window or max(own.since, other.since) / 3 >= window
   ours.rejoin(our_floor, step_to(our_floor, ours, own, queued, number), is_rough, is_final)
   theirs.rejoin(
@@ -144,7 +142,7 @@ fn part_of(whole: Int, share: Wide, other_share: Wide) -> Int fails Overflow {
 }
 
 // What one direction shows after an outage.
-data Sighting {
+data Aftermath {
   first: Point,
   met: Meeting,
 
@@ -160,7 +158,7 @@ data Sighting {
   since: Size,
 }
 
-fn Sighting.of(track: Track) -> Sighting? fails Overflow {
+fn Aftermath.of(track: Track) -> Aftermath? fails Overflow {
   (direction, at, resolution) = (track.direction, track.now.at, track.resolution)
   (first, met) = (try direction.points.get(at), try track.now.met)
 
@@ -177,7 +175,7 @@ fn Sighting.of(track: Track) -> Sighting? fails Overflow {
   is_idle = met.queued <= resolution.band()
     and 2 * resolution.count_on(level, points) > points.size
     and not resolution.band() < height <= met.trip + resolution.step
-  Sighting {
+  Aftermath {
     first,
     met,
     level,
@@ -187,16 +185,16 @@ fn Sighting.of(track: Track) -> Sighting? fails Overflow {
   }
 }
 
-fn Sighting.has_stepped(self) -> Bool { @met.has_jumped or @met.shifted != 0 }
+fn Aftermath.has_stepped(self) -> Bool { @met.has_jumped or @met.shifted != 0 }
 
 // No route can take a direction further under its old floor than the whole round trip.
-fn Sighting.shows_jump(self, step: Wide) -> Bool {
+fn Aftermath.shows_jump(self, step: Wide) -> Bool {
   @met.has_jumped or @height + @met.shifted < -@met.trip - step
 }
 
 // Returns the step to a new floor. It's none if this direction took one in the outage, and the
 // floor only moves by what a queue hid of that.
-fn step_to(floor: Line, track: Track, seen: Sighting, queued: Wide, number: Size) -> Step? {
+fn step_to(floor: Line, track: Track, seen: Aftermath, queued: Wide, number: Size) -> Step? {
   shift = floor.at(seen.first.time) - track.now.floor.at(seen.first.time)
   has_stepped = seen.has_stepped() and track.now.taken?.at != track.now.at
   if has_stepped and shift.abs() <= queued + seen.met.trip { return none }

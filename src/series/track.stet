@@ -13,7 +13,7 @@ import ../segment { Segment }
 import ./course { Course, Step, Stretch }
 import ./history { Baseline, Footing, Meeting, Past, Taken, kept_windows }
 import ./lapse { Lapse }
-import ./lead { View, is_gentle, raised }
+import ./lead { View }
 import ./rises { Rises }
 
 // A proposed floor is judged by at least this many windows, if it lasts that long.
@@ -223,7 +223,7 @@ fn Track.latest_line(self, to: Size) -> Line? fails Overflow {
   latest = points.last_items(@options.window / 4)
   if 2 * @resolution.count_on(@proposed(), latest) > latest.size { return none }
   own = line.fit(points, @direction.limit)
-  if is_gentle(own, @now.floor) and 2 * @resolution.count_on(own, points) > points.size {
+  if own.bends_gently_from(@now.floor) and 2 * @resolution.count_on(own, points) > points.size {
     own
   } else {
     none
@@ -236,7 +236,7 @@ fn Track.has_bent_onto(self, line: Line) -> Bool {
   last = earlier.find_last_where(point => @resolution.is_on(@now.floor, point)) else return false
   since = earlier[last..]
   since.size > step_sides
-    and is_gentle(line, @now.floor)
+    and line.bends_gently_from(@now.floor)
     and @resolution.is_on(line, since[0])
     and 2 * @resolution.count_on(line, since) > since.size
 }
@@ -244,12 +244,12 @@ fn Track.has_bent_onto(self, line: Line) -> Bool {
 // Gives it this floor from the next point on, or else the layout's if its own isn't known.
 pub fn Track.set_floor(edit self, floor: Line) {
   // A slew's corners can leave a floor a little low.
-  if @now.is_known and not is_gentle(floor, @now.floor) {
+  if @now.is_known and not floor.bends_gently_from(@now.floor) {
     @now.rises.add(F64(@resolution.step), F64(@resolution.step), false, @resolution)
   }
 
   @now.floor = if @now.is_known { floor } else { @proposed() }
-  if not @now.is_known or is_gentle(floor, Line { ..floor, drift: @now.usual_drift }) {
+  if not @now.is_known or floor.bends_gently_from(Line { ..floor, drift: @now.usual_drift }) {
     @now.usual_drift = @now.floor.drift
   }
 }
@@ -321,7 +321,7 @@ pub fn Track.tell(edit self, edit other: Track) fails Overflow {
 pub fn Track.complete(edit self, shift: Wide) fails Overflow {
   edit taken = @now.taken else return
   if taken.is_partial and shift < taken.shift < 0 {
-    @now.floor = raised(@now.floor, shift - taken.shift)
+    @now.floor = @now.floor.raised(shift - taken.shift)
     height = @now.rises.last - F64(shift - taken.shift)
     @now.rises = Rises { earlier: height, last: height }
     (taken.is_partial, @has_news) = (false, true)
@@ -398,7 +398,7 @@ pub fn Track.jump_of(self, rise: Wide, step: Step) -> Int fails Overflow {
 pub fn Track.move_by(edit self, shift: Wide, step: Step, is_partial: Bool) fails Overflow {
   next = @direction.points.get(@now.at) else return
   jump = @jump_of(shift, step)
-  @now.floor = raised(@now.floor, shift)
+  @now.floor = @now.floor.raised(shift)
   height = F64(@now.floor.height(next))
   @now.rises = Rises { earlier: height, last: height }
   @take(jump, step, is_partial)
@@ -492,7 +492,7 @@ pub fn Track.renew(edit self) fails Overflow {
   claim @stands_as(old self)
 
   rise = @now.lapse.rise() else return
-  @now.floor = raised(@now.floor, rise)
+  @now.floor = @now.floor.raised(rise)
   (@now.lapse, @now.rises, @has_news) = (Lapse {}, Rises {}, true)
 }
 
@@ -524,7 +524,7 @@ fn Track.passed(self, to: Size, may_sink: Bool) -> Footing fails Overflow {
 
   points = @direction.points[@now.at..to]
   if points.is_empty() { return @now }
-  floor = raised(@now.floor, min(@now.floor.clearance(points), 0))
+  floor = @now.floor.raised(min(@now.floor.clearance(points), 0))
   var footing = Footing {
     ..@now,
     at: to,

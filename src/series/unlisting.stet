@@ -1,7 +1,7 @@
 // Takes back a clock's step that a series took where there were only gradual queues, as
 // src/gradual.stet does for a batch by itself.
 
-import ../gradual { Move }
+import ../gradual { Transition }
 import ./track { Track }
 
 // A step's floors are looked for this many windows to each side.
@@ -40,7 +40,7 @@ fn judged(ours: Track, theirs: Track) -> List<Verdict> {
     (at, step) = (stretches[i].from, stretches[i].step else continue)
     if step.cause is not :clock_jump and step.crossing is none { continue }
     is_queueing = points.get(at) is some(point)
-      and Move {
+      and Transition {
         from: max(at - span, 0),
         at,
         to: at + min(span, points.size - at),
