@@ -197,7 +197,7 @@ fn is_near(point: Point, others: [Point], slack: i128) -> Bool {
 // Returns whether our point has to be on the low side of our half. On the other, it would have made
 // a round trip of less than no time with their low floor.
 fn ClockStep.is_low(self, point: Point) -> Bool {
-  @high_floor.at(Int(point.arrival())) - i128(@shift).abs() + point.delay < -@margin
+  @high_floor.round_trip(point) - i128(@shift).abs() < -@margin
 }
 
 // Returns the nearest place to our half that has a low point on its low side. The half isn't beyond

@@ -354,9 +354,7 @@ fn round_trips(sections: [Section], other: Direction, is_placed: fn(Half) -> Boo
     if section.half is some(half) and not is_placed(half) { unplaced += F64(half.shift) }
     to = sections.get(i + 1)?.opposite else other.points.size
     for at in trips.size..min(to, other.points.size) {
-      // Its arrival was timed by the clock that sends the idle direction's probes.
-      point = other.points[at]
-      trips.push(F64(section.floor.at(Int(point.arrival())) + point.delay) + unplaced)
+      trips.push(F64(section.floor.round_trip(other.points[at])) + unplaced)
     }
   }
 

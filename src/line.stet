@@ -72,6 +72,18 @@ pub fn Line.at(self, time: Int) -> i128 { drift_between(@drift, @time, time) + @
 // Returns how far the point is above the line.
 pub fn Line.height(self, point: Point) -> i128 { i128(point.delay) - @at(point.time) }
 
+// Returns the round trip that a point from the other direction makes with this floor. The clocks
+// cancel out, since its arrival was timed by the one that sends this direction's probes.
+pub fn Line.round_trip(self, opposite: Point) -> i128 {
+  @at(Int(opposite.arrival())) + opposite.delay
+}
+
+// Returns the round trip that this floor makes with the other direction's, as one of this
+// direction's points passes.
+pub fn Line.round_trip_with(self, opposite: Line, own: Point) -> i128 {
+  @at(own.time) + opposite.at(Int(own.arrival()))
+}
+
 pub fn Line.raised(self, rise: Wide) -> Line fails Overflow {
   Line { ..self, delay: narrow(@delay + rise) }
 }

@@ -55,3 +55,12 @@ test "no line through two points fits better" (first: (u8, u8), rest: List<(u8, 
     }
   }
 }
+
+test "a round trip leaves out the clocks' offset" {
+  // The path takes 40 out and 30 back, and this probe queued for 5 on its way out.
+  offset = each(0, -1000, 1_000_000)
+  out = Line { time: 0, delay: 40 + offset, drift: 0 }
+  back = Line { time: 0, delay: 30 - offset, drift: 0 }
+  point = Point { index: 0, time: 7, delay: 45 + offset }
+  expect back.round_trip(point) == 75 and out.round_trip_with(back, point) == 70
+}

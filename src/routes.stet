@@ -44,7 +44,7 @@ pub fn is_too_large(ours: Direction, index: Size, theirs: Direction) -> Bool {
 
     // A round trip that's far below 0 is made across some other step.
     place = (theirs.ranks[k] - from).clamp(0, to - from)
-    trip = high.at(arrival) + lift(high, ours.points[from..to], place) + delay
+    trip = high.round_trip(theirs.points[k]) + lift(high, ours.points[from..to], place)
     if trip.abs() < limit { return true }
   }
 

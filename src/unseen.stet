@@ -7,7 +7,7 @@
 import ./cuts { Cut }
 import ./direction { Direction }
 import ./jumps
-import ./line { Line, Overflow, Point }
+import ./line { Line, Overflow }
 import ./piece { end_of }
 import ./routes
 
@@ -84,8 +84,8 @@ fn fall_after(
   }
 
   high = floor.clearance(ours.points[from..middle])
-  quickest = try theirs.points[first..last + 1].min_by(point => round_trip(floor, point))
-  shortest = round_trip(floor, quickest)
+  quickest = try theirs.points[first..last + 1].min_by(point => floor.round_trip(point))
+  shortest = floor.round_trip(quickest)
   if shortest + high < 0 { return none }
 
   // If that's noisy too, its drift can't be trusted, and may be out by a quarter of the limit.
@@ -99,7 +99,7 @@ fn fall_after(
   low = floor.clearance(after)
   risen = first
     + (theirs.points[first..max(ours.ranks[fallen], first)].find_last_where(
-      point => round_trip(floor, point) + low < -step
+      point => floor.round_trip(point) + low < -step
     ) else 0)
   earliest = theirs.ranks[risen].clamp(middle, fallen)
   at = earliest
@@ -113,6 +113,3 @@ fn fall_after(
     and jumps.allow_step(theirs.points, risen + 1, least, mirrored)
   if is_sudden { at } else { none }
 }
-
-// Returns the round trip that their point makes with our floor.
-fn round_trip(floor: Line, point: Point) -> i128 { floor.at(Int(point.arrival())) + point.delay }

@@ -316,7 +316,7 @@ fn take_move(edit ours: Track, move: Move, edit theirs: Track) fails Overflow {
 fn is_too_large(ours: Track, shift: Int, theirs: Track) -> Bool {
   point = ours.direction.points.get(ours.now.at) else return false
   if not (ours.now.is_known and theirs.now.is_known) { return false }
-  trip = ours.now.floor.at(point.time) + theirs.now.floor.at(Int(point.arrival()))
+  trip = ours.now.floor.round_trip_with(theirs.now.floor, point)
   least = -ours.resolution.step
   (trip < least) != (trip + shift < least) or shift < -ours.options.max_round_trip
 }

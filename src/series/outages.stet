@@ -75,7 +75,7 @@ pub fn meet(edit forward: Track, forward_end: Size, edit backward: Track, backwa
   our_last = min(forward_end - 1, backward.direction.ranks[backward_end - 1])
   their_last = min(backward_end - 1, forward.direction.ranks[forward_end - 1])
   trip =
-    round_trip(forward.now.floor, backward.now.floor, forward.direction.points[forward_end - 1])
+    forward.now.floor.round_trip_with(backward.now.floor, forward.direction.points[forward_end - 1])
   (ours, theirs) = (queued(forward, our_last), queued(backward, their_last))
 
   // Neither can be negative, unless just one of the floors has crossed a step.
@@ -91,11 +91,6 @@ fn queued(track: Track, last: Size) -> Wide {
   track.now.floor.clearance(
     track.direction.points[..last + 1].last_items(max(track.options.window / 4, 1))
   )
-}
-
-// Returns the round trip that two floors make, when one of our points passes.
-fn round_trip(ours: Line, theirs: Line, point: Point) -> Wide {
-  ours.at(point.time) + theirs.at(Int(point.arrival()))
 }
 
 // Both directions have been followed up to the end of our outage. If the clocks stepped in it by
@@ -117,7 +112,7 @@ pub fn rejoin(edit ours: Track, edit theirs: Track, number: Size) fails Overflow
 
   // Whatever the round trip has gained is queueing. If both queue, their floor tells how much is
   // theirs, as long as it fits. Or else it's shared out as it was before.
-  queued = narrow(max(round_trip(own.level, other.level, own.first) - trip, 0))
+  queued = narrow(max(own.level.round_trip_with(other.level, own.first) - trip, 0))
   is_rough = min(own.share, other.share) > step
   parts = if is_rough and -step <= other.height <= queued + step {
     their_part = Int(other.height.clamp(0, queued))
