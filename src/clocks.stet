@@ -124,27 +124,21 @@ pub fn place_of_half(theirs: Direction, index: Size, ours: Direction, options: O
   (try ClockStep.of(theirs, index, ours)).place_for_half(ours.points, options)
 }
 
-// One of their steps, and where it is among our points. Ours passed it at a point from `early` to
-// `late`, and the steps beside it at about `from` and `to`.
-type ClockStep {
-  shift: Int,
-  high_floor: Line,
-  margin: Wide,
-  from: Size,
-  early: Size,
-  late: Size,
-  to: Size,
-} where from <= early <= late <= to
+// Where one of their steps is among our points. Ours passed it at a point from `early` to `late`,
+// and the steps beside it at about `from` and `to`.
+pub data Room { from: Size, early: Size, late: Size, to: Size } where from <= early <= late <= to
+
+// One of their steps, and the room for our half of it.
+type ClockStep { shift: Int, high_floor: Line, margin: Wide, room: Room }
 
 // Returns the step with which their segment begins, if it's too large for a route.
 fn ClockStep.of(theirs: Direction, index: Size, ours: Direction) -> ClockStep? {
   require index < theirs.segments.size
   proved require theirs.faces(ours)
-  claim if result is some(step) { index > 0 and step.to <= ours.points.size }
+  claim if result is some(step) { index > 0 and step.room.to <= ours.points.size }
 
   if not routes.is_too_large(theirs, index, ours) { return none }
   shift = theirs.segments[index].shift
-  (from, early, late, to) = room_for_half(theirs, index, ours)
 
   // If the sender's clock was the one that jumped, a floor is off by that much drift on the other
   // side.
@@ -154,19 +148,15 @@ fn ClockStep.of(theirs: Direction, index: Size, ours: Direction) -> ClockStep? {
     shift,
     high_floor: if shift > 0 { after } else { before },
     margin: theirs.resolution.quiet_step + drift,
-    from,
-    early,
-    late,
-    to,
+    room: room_for_half(theirs, index, ours),
   }
 }
 
-// Returns where one of their steps is among our points, as a ClockStep's `from`, `early`, `late`
-// and `to`.
-pub fn room_for_half(theirs: Direction, index: Size, ours: Direction) -> (Size, Size, Size, Size) {
+// Returns where the step with which their segment begins is among our points.
+pub fn room_for_half(theirs: Direction, index: Size, ours: Direction) -> Room {
   require 0 < index < theirs.segments.size, ours.points.size > 0
   proved require theirs.faces(ours)
-  claim result.0 <= result.1 <= result.2 <= result.3 <= ours.points.size
+  claim result.to <= ours.points.size
 
   (at, shift) = (theirs.pieces[index].from, theirs.segments[index].shift)
   (start, end) = theirs.around(index)
@@ -187,7 +177,7 @@ pub fn room_for_half(theirs: Direction, index: Size, ours: Direction) -> (Size, 
     late += 1
   }
 
-  (min(from, early), early, late, max(to, late))
+  Room { from: min(from, early), early, late, to: max(to, late) }
 }
 
 fn is_near(point: Point, others: [Point], slack: i128) -> Bool {
@@ -203,32 +193,34 @@ fn ClockStep.is_low(self, point: Point) -> Bool {
 // Returns the nearest place to our half that has a low point on its low side. The half isn't beyond
 // it.
 fn ClockStep.low_edge(self, points: [Point]) -> Size? {
-  require @to <= points.size
+  require @room.to <= points.size
   claim if result is some(edge) {
-    if @shift > 0 { @early <= edge < @to } else { @from < edge <= @late }
+    if @shift > 0 { @room.early <= edge < @room.to } else { @room.from < edge <= @room.late }
   }
 
   if @shift > 0 {
-    return @early + (try points[@early..@to].find_where(point => @is_low(point)))
+    return @room.early + (try points[@room.early..@room.to].find_where(point => @is_low(point)))
   }
 
-  @from + (try points[@from..@late].find_last_where(point => @is_low(point))) + 1
+  @room.from + (try points[@room.from..@room.late].find_last_where(point => @is_low(point))) + 1
 }
 
 // Returns the index of the segment that begins with our half. Congestion can leave that listed
 // anywhere up to the low edge.
 fn ClockStep.listed_half(self, ours: Direction) -> Size? {
-  require @to <= ours.points.size
+  require @room.to <= ours.points.size
   claim if result is some(i) { 0 < i < ours.segments.size }
 
-  edge = @low_edge(ours.points) else @early
+  edge = @low_edge(ours.points) else @room.early
   var best: Size? = none, least = i128.max_value()
-  for i in ours.pieces.partition_point(piece => piece.from < min(edge, @early))..ours.pieces.size {
-    if ours.pieces[i].from > max(edge, @late) { break }
+  for i in ours.pieces.partition_point(
+    piece => piece.from < min(edge, @room.early)
+  )..ours.pieces.size {
+    if ours.pieces[i].from > max(edge, @room.late) { break }
 
     // On a noisy path, a queued point can be on its floor too.
     is_known = ours.is_clear(i) and ours.resolution.step == ours.resolution.quiet_step
-    if is_known and not @early <= ours.pieces[i].from <= @late { continue }
+    if is_known and not @room.early <= ours.pieces[i].from <= @room.late { continue }
     shift = ours.segments[i].shift
     mismatch = (i128(shift) + @shift).abs()
     if ours.has_step(i) and shift.sign() != @shift.sign() and mismatch < least {
@@ -256,7 +248,7 @@ fn ClockStep.stray_half(self, ours: Direction, at: Size) -> Size? {
   listed = ours.pieces[i].from
   high_floor = ours.segments[if @shift > 0 { i - 1 } else { i }].floor
   between = ours.points[min(at, listed)..max(at, listed)]
-  if @from < listed < @to and between.all(point => high_floor.height(point) >= 0) {
+  if @room.from < listed < @room.to and between.all(point => high_floor.height(point) >= 0) {
     i
   } else {
     none
@@ -267,17 +259,17 @@ fn ClockStep.stray_half(self, ours: Direction, at: Size) -> Size? {
 // rise is put as early as it could have come, and a fall as late, so that no point sinks the high
 // floor.
 fn ClockStep.place_for_half(self, points: [Point], options: Options) -> Size? {
-  require @to <= points.size
+  require @room.to <= points.size
 
   edge = try @low_edge(points)
-  if min(edge, @late) == 0 or max(edge, @early) == points.size { return none }
+  if min(edge, @room.late) == 0 or max(edge, @room.early) == points.size { return none }
 
   // Each sample stops well short of the step beside it, and has a point even at an end of the
   // batch.
-  (early, late) = (max(@early, 1), min(@late, points.size - 1))
-  size = least_sample + sample_to_doubt * (@late - @early)
-  before = points[min((@from + early) / 2, early - 1)..early].last_items(size)
-  after = points[late..max((late + @to) / 2, late + 1)].first_items(size)
+  (early, late) = (max(@room.early, 1), min(@room.late, points.size - 1))
+  size = least_sample + sample_to_doubt * (@room.late - @room.early)
+  before = points[min((@room.from + early) / 2, early - 1)..early].last_items(size)
+  after = points[late..max((late + @room.to) / 2, late + 1)].first_items(size)
   (high, low) = if @shift > 0 { (before, after) } else { (after, before) }
   if high.any(point => @is_low(point)) { return none }
 

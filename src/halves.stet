@@ -1,7 +1,7 @@
 // Looks in a busy direction for the opposite of a step that an idle one shows. If that *half* is
 // plainly not there, the step isn't a clock's.
 
-import ./clocks
+import ./clocks { Room }
 import ./direction { Direction }
 import ./jumps { around, points_per_jump }
 import ./line { Drift, Line, Point, Wide }
@@ -58,47 +58,68 @@ pub fn Half.new(
   proved require ours.faces(theirs)
 
   shift = -i128(ours.segments[index].shift)
-  (_, early, late, _) = clocks.room_for_half(ours, index, theirs)
+  room = clocks.room_for_half(ours, index, theirs)
   is_certain = routes.is_too_large(ours, index, theirs)
-  is_overtaken = is_certain and steps_like(shift, theirs, early, late) > 2
-  level = Line { time: theirs.points[0].time, delay: 0, drift: -drift }
-  var evidence = look(theirs.points, early, late, shift, level)
+  seen = evidence_of(ours, index, drift, is_certain, theirs, room, options)
 
-  // All of their points may be on one side of it.
-  if evidence is :absent and early == 0 { evidence = :plain(0) }
-  if evidence is :absent and late == theirs.points.size { evidence = :plain(late) }
-
-  // The queue may have emptied by just as much at that moment.
-  if evidence is :absent and is_certain and floors_mirror(ours, index, theirs, level, options) {
-    evidence = :likely(if shift > 0 { late } else { early })
-  }
-
-  // A queue of ours that empties soon after a clock's step may be listed as part of it.
-  if not is_whole(ours, index, drift) { evidence = :absent }
-
-  var place: Size? = none
-  if evidence is :plain(at) {
-    place = at
+  // A plain jump is the best guide to its place, and the next best is a step that it's paired with.
+  (evidence, place): (Evidence, Size?) = if seen is :plain(at) {
+    (seen, at)
   } else if cause is :clock_reset(j) and theirs.pieces.get(j) is some(piece) {
-    (evidence, place) = (:likely(piece.from), piece.from)
+    (:likely(piece.from), piece.from)
   } else {
-    place = clocks.place_of_half(ours, index, theirs, options)
-
-    // A queue's own jump can pass for the step's, but it mustn't leave a point to sink the high
-    // floor.
-    if evidence is :likely(at) {
-      place = if shift > 0 { max(at, place else at) } else { min(at, place else at) }
-    }
+    (seen, unpaired_place(seen, shift, clocks.place_of_half(ours, index, theirs, options)))
   }
 
   Half {
     shift,
     evidence,
-    at: place else early,
+    at: place else room.early,
     is_placed: place is not none,
     is_certain,
-    is_overtaken,
+    is_overtaken: is_certain and steps_like(shift, theirs, room.early, room.late) > 2,
   }
+}
+
+// Returns what their delays show of our step. The first of these tests that applies decides.
+fn evidence_of(
+  ours: Direction,
+  index: Size,
+  drift: Drift,
+  is_certain: Bool,
+  theirs: Direction,
+  room: Room,
+  options: Options,
+) -> Evidence {
+  require 0 < index < ours.segments.size, theirs.points.size > 0, room.to <= theirs.points.size
+  proved require ours.faces(theirs)
+
+  // A queue of ours that empties soon after a clock's step may be listed as part of it.
+  if not is_whole(ours, index, drift) { return :absent }
+
+  shift = -i128(ours.segments[index].shift)
+  level = Line { time: theirs.points[0].time, delay: 0, drift: -drift }
+  seen = look(theirs.points, room.early, room.late, shift, level)
+  if seen is not :absent { return seen }
+
+  // All of their points may be on one side of it.
+  if room.early == 0 { return :plain(0) }
+  if room.late == theirs.points.size { return :plain(room.late) }
+
+  // The queue may have emptied by just as much at that moment.
+  if is_certain and floors_mirror(ours, index, theirs, level, options) {
+    return :likely(if shift > 0 { room.late } else { room.early })
+  }
+
+  :absent
+}
+
+// Returns the place of a half that's neither plain nor paired, given any that the round trips show.
+// A queue's own jump can pass for the step's, but it mustn't leave a point to sink the high floor.
+fn unpaired_place(seen: Evidence, shift: Wide, by_round_trips: Size?) -> Size? {
+  :likely(at) = seen else return by_round_trips
+  bound = by_round_trips else at
+  if shift > 0 { max(at, bound) } else { min(at, bound) }
 }
 
 // Returns whether the direction should keep its segment at this half. Unless the step is certain,

@@ -80,8 +80,8 @@ fn unused(ours: Direction, index: Size?, theirs: Direction, edit used: Set<Size>
   used.add(segment)
   at = ours.pieces[segment].from
   if theirs.points.is_empty() { return Place { at, segment } }
-  (_, early, late, _) = clocks.room_for_half(ours, segment, theirs)
-  Place { at, segment, early, late }
+  room = clocks.room_for_half(ours, segment, theirs)
+  Place { at, segment, early: room.early, late: room.late }
 }
 
 // Returns the earliest point at which each direction can have crossed, even if it lists no half.
