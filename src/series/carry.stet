@@ -9,10 +9,11 @@ import ../options { Options }
 import ../plateau { Resolution, step_sides }
 import ../segment { Segment }
 import ./crossings { Crossing, Place }
+import ./events
 import ./history { History, kept_windows }
 import ./lead { Choice }
 import ./lone { Move }
-import ./outages
+import ./outages { End }
 import ./sights
 import ./track { Track }
 
@@ -35,30 +36,13 @@ pub fn follow(
   var theirs = Track(backward, raised.1, history.backward, resolution, history.options)
   settled =
     (settled_to(forward, backward, history.options), settled_to(backward, forward, history.options))
-  (steps, ends) = (
-    crossings.of(forward, backward, history.options),
-    outages.ends(forward, backward, history.options),
-  )
-  var crossed = 0
-  for i, end in ends {
-    for crossing in steps[crossed..] {
-      (our_end, their_end) = crossing.ends(forward, backward)
-      if our_end > end.forward or their_end > end.backward { break }
-      cross(edit ours, edit theirs, crossing, crossed, settled)
-      crossed += 1
-    }
 
-    if max(ours.now.at - end.forward, theirs.now.at - end.backward) > step_sides { continue }
-    follow_to(edit ours, end.forward, edit theirs, end.backward, settled)
-    if end.is_forward {
-      outages.rejoin(edit ours, edit theirs, steps.size + i)
-    } else {
-      outages.rejoin(edit theirs, edit ours, steps.size + i)
+  // Both halves of a clock's step get the number of its event, by which they're paired if listed.
+  for number, event in events.of(forward, backward, history.options) {
+    match event {
+      :crossing(crossing) => cross(edit ours, edit theirs, crossing, number, settled)
+      :outage_end(end) => end_outage(edit ours, edit theirs, end, number, settled)
     }
-  }
-
-  for number in crossed..steps.size {
-    cross(edit ours, edit theirs, steps[number], number, settled)
   }
 
   follow_to(edit ours, forward.points.size, edit theirs, backward.points.size, settled)
@@ -102,6 +86,28 @@ fn cross(
 
   follow_to(edit forward, our_end, edit backward, their_end, settled)
   sights.cross(edit forward, edit backward, crossing, number)
+}
+
+// Follows both directions up to the end of an outage, and sets their floors right there. It's too
+// late for that if a crossing has taken either of them well past it.
+fn end_outage(
+  edit forward: Track,
+  edit backward: Track,
+  end: End,
+  number: Size,
+  settled: (Size, Size),
+) fails Overflow {
+  require end.forward < forward.direction.points.size, end.backward < backward.direction.points.size
+  proved require forward.faces(backward)
+  claim forward.direction == old forward.direction, backward.direction == old backward.direction
+
+  if max(forward.now.at - end.forward, backward.now.at - end.backward) > step_sides { return }
+  follow_to(edit forward, end.forward, edit backward, end.backward, settled)
+  if end.is_forward {
+    outages.rejoin(edit forward, edit backward, number)
+  } else {
+    outages.rejoin(edit backward, edit forward, number)
+  }
 }
 
 fn is_before(track: Track, place: Place?) -> Bool { track.is_before(place?.at else 0) }

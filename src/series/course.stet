@@ -8,7 +8,7 @@ import ../resets
 import ../segment { Cause, Segment }
 
 // A step that hasn't been listed yet. `cause` is what to call it if it isn't half of a reset. The
-// two halves of a clock's step have the same number for their `crossing`.
+// two halves of a clock's step have the same `crossing`, which is the number of their event.
 pub data Step { cause: Cause, timed_by: Timer = :either, crossing: Size? = none }
 
 // The floor from point `from` on, and the step to it if there was one.
