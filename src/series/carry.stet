@@ -79,8 +79,8 @@ fn cross(
   (our_end, their_end) = crossing.ends(forward.direction, backward.direction)
   if not (is_before(forward, crossing.forward)
       or is_before(backward, crossing.backward)
-      or forward.is_owed()
-      or backward.is_owed()) {
+      or forward.has_unmatched_step()
+      or backward.has_unmatched_step()) {
     return
   }
 

@@ -35,8 +35,8 @@ pub type Track {
   // A rise is looked for here, as well as at the start of each of the layout's segments.
   due_at: Size,
 
-  // Any step that the layout has up to this point has been taken already.
-  done_to: Int,
+  // Where the layout has the step that the history ended with, until another is taken.
+  found_again: Size,
 
   // A step has been taken or settled, or the floor has become known, since `kept` was set.
   pub readonly has_news: Bool = false,
@@ -76,11 +76,7 @@ pub fn Track.new(
     kept: footing,
     stretches: [Stretch { from: 0, floor: past.footing.floor, step: past.unlisted }],
     due_at: past.footing.at,
-    done_to: if past.footing.taken is some(taken) {
-      max(found_again(direction, taken, past.footing.at, options), past.footing.rejoined_to)
-    } else {
-      past.footing.rejoined_to
-    },
+    found_again: find_again(direction, past.footing, options),
   }
 }
 
@@ -96,15 +92,16 @@ fn best_line(direction: Direction, index: Size, resolution: Resolution, options:
   if 2 * resolution.count_on(own, points) > points.size { own } else { floor }
 }
 
-// Returns where the layout has a step that was taken earlier, if that's later than it was then.
-// Congestion can move one a long way, but not after point `settled` has left it behind.
-fn found_again(direction: Direction, taken: Taken, settled: Size, options: Options) -> Int {
-  var nearest: Size? = none, least = i128.max_value()
+// Returns where the layout has the footing's last step, or else 0. Congestion can move one a long
+// way, but not after the footing has left it behind.
+fn find_again(direction: Direction, footing: Footing, options: Options) -> Size {
+  taken = footing.taken else return 0
+  var nearest: Size = 0, least = i128.max_value()
   for i, segment in direction.segments {
     at = direction.pieces[i].from
     distance = (i128(at) - taken.at).abs()
     if not direction.has_step(i) or segment.shift.sign() != taken.shift.sign() { continue }
-    may_have_moved = i128(settled) - taken.at <= options.window
+    may_have_moved = i128(footing.at) - taken.at <= options.window
       and not direction.is_clear(i)
       and 2 * (i128(segment.shift) - taken.shift).abs() < i128(taken.shift).abs()
     if distance < least and (distance <= options.window or may_have_moved) {
@@ -112,7 +109,13 @@ fn found_again(direction: Direction, taken: Taken, settled: Size, options: Optio
     }
   }
 
-  max(nearest else 0, max(taken.at, 0))
+  nearest
+}
+
+// Returns how far steps have been taken. Any that the layout has up to this point is the last one
+// found again, or was settled with it at the end of an outage.
+fn Track.done_to(self) -> Int {
+  max(max(@now.taken?.at else 0, @found_again), @now.rejoined_to)
 }
 
 // Returns the point at which the layout next begins a segment, or else the end.
@@ -160,7 +163,7 @@ pub fn Track.proposed(self) -> Line {
 // Returns the index of a segment that begins at the next point, unless its step has been taken.
 pub fn Track.border(self) -> Size? {
   index = try @segment()
-  if index > 0 and @direction.pieces[index].from == @now.at > @done_to { index } else { none }
+  if index > 0 and @direction.pieces[index].from == @now.at > @done_to() { index } else { none }
 }
 
 // Returns whether a rise is to be looked for from the next point on.
@@ -332,18 +335,17 @@ pub fn Track.note_standing(edit self, height: F64) { @now.rises.stood = height }
 
 // Returns whether a step at point `at` is still to be taken.
 pub fn Track.is_before(self, at: Size) -> Bool {
-  @done_to < at < @direction.points.size and @now.at - at <= step_sides
+  @done_to() < at < @direction.points.size and @now.at - at <= step_sides
 }
 
 // Returns the step that was taken at about point `at`, if the other direction hasn't matched it.
 pub fn Track.unmatched(self, at: Size) -> Taken? {
   taken = try @now.taken
-  is_here = at == @done_to or (i128(at) - taken.at).abs() <= @options.window
+  is_here = at == @done_to() or (i128(at) - taken.at).abs() <= @options.window
   if is_here and not taken.is_matched { taken } else { none }
 }
 
-// Returns whether the last step is unmatched.
-pub fn Track.is_owed(self) -> Bool { @now.taken?.is_matched == false }
+pub fn Track.has_unmatched_step(self) -> Bool { @now.taken?.is_matched == false }
 
 // Returns whether the other direction's step may be the rest of our last one. That has to be
 // recent, or else too large for a route.
@@ -438,7 +440,7 @@ fn Track.take(edit self, shift: Int, step: Step, is_partial: Bool) {
   // The floor is out by this much if the wrong clock was taken for the one that jumped.
   doubt = F64(drift_between(@now.floor.drift, 0, shift).abs())
   if doubt > F64(@resolution.step) { @now.rises.add(doubt, doubt, false, @resolution) }
-  (@done_to, @has_news, @now.owed) = (max(@now.at, @now.rejoined_to), true, none)
+  (@found_again, @has_news, @now.owed) = (0, true, none)
   if edit @now.met is some(met) {
     met.shifted = met.shifted.saturating_add(shift)
     met.has_jumped = met.has_jumped or step.cause is :clock_jump
@@ -472,7 +474,7 @@ pub fn Track.rejoin(edit self, floor: Line, step: Step?, is_rough: Bool, is_fina
     rejoined_to: @now.at + min(@options.window, @direction.points.size) / 4,
   }
 
-  (@done_to, @has_news, @is_held) = (@now.rejoined_to, true, not is_final)
+  (@found_again, @has_news, @is_held) = (0, true, not is_final)
   @stretches.push(Stretch { from: @now.at, floor, step })
 }
 
