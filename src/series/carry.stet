@@ -16,6 +16,7 @@ import ./lone { Move }
 import ./outages { End }
 import ./sights
 import ./track { Track }
+import ./views
 
 // Follows both directions to their ends. Their points are the history's and then the batch's.
 // `raised` says which of them end in a segment that's only a proposal for a clock's step.
@@ -241,7 +242,11 @@ fn choose_floors(
 fn choose(forward: Track, ours: Size, backward: Track, theirs: Size) -> Choice fails Overflow {
   proved require forward.faces(backward), goes_on(forward, backward, (ours, theirs), (ours, theirs))
 
-  lead.choose(forward.view(ours, backward), backward.view(theirs, forward), forward.options)
+  lead.choose(
+    views.of(forward, ours, backward),
+    views.of(backward, theirs, forward),
+    forward.options,
+  )
 }
 
 fn set_floors(edit forward: Track, edit backward: Track, choice: Choice) {

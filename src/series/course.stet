@@ -1,6 +1,6 @@
 // Turns the floors that a direction has followed into the segments of one batch in a series.
 
-import ../line { Line, Overflow, Point, Wide, narrow }
+import ../line { Line, Overflow, Point, narrow }
 import ../options { Options }
 import ../piece { Piece, Timer, end_of }
 import ../plateau { Resolution }

@@ -5,8 +5,7 @@
 // go on as they were.
 
 import ../line {
-  Drift, DriftLimit, Line, Overflow, Point, Wide, drift_between, gentle_change, narrow, ppm,
-  unit_drift,
+  Drift, DriftLimit, Line, Overflow, Point, drift_between, gentle_change, narrow, ppm, unit_drift,
 }
 import ../options { Options }
 import ../plateau { Resolution, convincing_windows }

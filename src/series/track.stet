@@ -1,31 +1,24 @@
 // Follows one direction's floor through a batch, and the points that were kept from before it.
-//
-// Those are laid out together, as a batch by itself would be. The layout can't see further back, so
-// its floors and steps are only proposals.
 
 import ../direction { Direction }
 import ../line { Line, Overflow, Point, Wide, drift_between, narrow }
 import ../options { Options, window_parts }
-import ../piece { Timer, end_of }
+import ../piece { Timer }
 import ../plateau { Resolution, step_sides }
 import ../queues { largest_jump }
 import ../segment { Segment }
 import ./course { Course, Step, Stretch }
-import ./history { Baseline, Footing, Meeting, Past, Taken, kept_windows }
+import ./history { Baseline, Footing, Meeting, Past, Taken }
 import ./lapse { Lapse }
-import ./lead { View }
+import ./lead
+import ./proposals { Proposals }
 import ./rises { Rises }
-
-// A proposed floor is judged by at least this many windows, if it lasts that long.
-const outlook_windows = 6
 
 pub type Track {
   pub readonly direction: read Direction,
   pub readonly resolution: Resolution,
   pub readonly options: Options,
-
-  // The best line for each of the layout's segments, apart from a raised end.
-  lines: List<Line>,
+  pub readonly proposals: Proposals,
 
   // How far it has been followed, and where the next batch is to take it up.
   pub readonly now: Footing,
@@ -45,7 +38,7 @@ pub type Track {
   is_held: Bool = false,
 }
   claim @now.at <= @direction.points.size and @kept.at <= @direction.points.size
-  claim @lines.size <= @direction.segments.size and (@lines.size > 0 or @direction.points.size == 0)
+  claim @proposals.direction == @direction
 
 pub spec fn Track.faces(self, other: Track) -> Bool { @direction.faces(other.direction) }
 
@@ -65,51 +58,19 @@ pub fn Track.new(
   require not has_raised_end or direction.segments.size > 1
   claim if succeeds { result.direction == direction }
 
-  sure = direction.segments.size - Int(has_raised_end)
+  proposals = Proposals(direction, has_raised_end, resolution, options)
   footing = Footing { ..past.footing, at: min(past.footing.at, direction.points.size) }
   Track {
     direction,
     resolution,
     options,
-    lines: List.filled_by(sure, i => best_line(direction, i, resolution, options)),
     now: footing,
     kept: footing,
     stretches: [Stretch { from: 0, floor: past.footing.floor, step: past.unlisted }],
     due_at: past.footing.at,
-    found_again: find_again(direction, past.footing, options),
+    found_again: proposals.find_again(past.footing, options),
+    proposals,
   }
-}
-
-// A steady queue can pass for idle, and give the other direction its drift. So a segment that keeps
-// to a line of its own has that one.
-fn best_line(direction: Direction, index: Size, resolution: Resolution, options: Options) -> Line
-    fails Overflow {
-  require index < direction.segments.size
-
-  (points, floor) = (direction.points_in(index), direction.segments[index].floor)
-  if points.size < options.window { return floor }
-  own = line.fit(points, direction.limit)
-  if 2 * resolution.count_on(own, points) > points.size { own } else { floor }
-}
-
-// Returns where the layout has the footing's last step, or else 0. Congestion can move one a long
-// way, but not after the footing has left it behind.
-fn find_again(direction: Direction, footing: Footing, options: Options) -> Size {
-  taken = footing.taken else return 0
-  var nearest: Size = 0, least = i128.max_value()
-  for i, segment in direction.segments {
-    at = direction.pieces[i].from
-    distance = (i128(at) - taken.at).abs()
-    if not direction.has_step(i) or segment.shift.sign() != taken.shift.sign() { continue }
-    may_have_moved = i128(footing.at) - taken.at <= options.window
-      and not direction.is_clear(i)
-      and 2 * (i128(segment.shift) - taken.shift).abs() < i128(taken.shift).abs()
-    if distance < least and (distance <= options.window or may_have_moved) {
-      (nearest, least) = (at, distance)
-    }
-  }
-
-  nearest
 }
 
 // Returns how far steps have been taken. Any that the layout has up to this point is the last one
@@ -123,20 +84,7 @@ pub fn Track.next_border(self) -> Size {
   claim @now.at <= result <= @direction.points.size
   claim if @now.at < @direction.points.size { @now.at < result }
 
-  index = @segment() else return @now.at
-  end_of(@direction.pieces[..@lines.size], index, @direction.points.size)
-}
-
-// Returns the index of the layout's segment for the next point, if there is one.
-fn Track.segment(self) -> Size? {
-  claim (result is none) == (@now.at == @direction.points.size)
-  claim if result is some(index) {
-    index < @lines.size
-      and @now.at < end_of(@direction.pieces[..@lines.size], index, @direction.points.size)
-  }
-
-  if @now.at == @direction.points.size { return none }
-  min(@direction.piece_at(@now.at), @lines.size - 1)
+  @proposals.border_after(@now.at)
 }
 
 // Returns the points from the next one to the end of the layout's segment.
@@ -149,26 +97,26 @@ pub fn Track.window_before(self, to: Size) -> Size {
   require @now.at <= to <= @direction.points.size
   claim result <= @now.at
 
-  index = @segment() else return @now.at
+  index = @proposals.segment(@now.at) else return @now.at
   if to == @now.at { return to }
   min(max(to - @options.window, max(@direction.pieces[index].from, @now.taken?.at else 0)), @now.at)
 }
 
 // Returns the layout's floor for the next point. It has none for a direction that has ended.
 pub fn Track.proposed(self) -> Line {
-  index = @segment() else return @now.floor
-  if @now.is_known { @lines[index] } else { @direction.segments[index].floor }
+  index = @proposals.segment(@now.at) else return @now.floor
+  if @now.is_known { @proposals.lines[index] } else { @direction.segments[index].floor }
 }
 
 // Returns the index of a segment that begins at the next point, unless its step has been taken.
 pub fn Track.border(self) -> Size? {
-  index = try @segment()
-  if index > 0 and @direction.pieces[index].from == @now.at > @done_to() { index } else { none }
+  index = try @proposals.segment_from(@now.at)
+  if index > 0 and @now.at > @done_to() { index } else { none }
 }
 
 // Returns whether a rise is to be looked for from the next point on.
 pub fn Track.is_due(self) -> Bool {
-  @segment() is some(index) and (@now.at == @due_at or @direction.pieces[index].from == @now.at)
+  @now.at == @due_at < @direction.points.size or @proposals.segment_from(@now.at) is not none
 }
 
 pub fn Track.look_again_at(edit self, at: Size) { @due_at = at }
@@ -176,72 +124,6 @@ pub fn Track.look_again_at(edit self, at: Size) { @due_at = at }
 // Returns the furthest that a stretch from the next point can go.
 pub fn Track.next_stop(self) -> Size {
   if @now.at < @due_at { min(@due_at, @next_border()) } else { @next_border() }
-}
-
-// Returns what shows from the next point up to `to`. A floor that isn't known tells nothing.
-pub fn Track.view(self, to: Size, other: Track) -> View fails Overflow {
-  from self, other
-  require @now.at <= to <= @direction.points.size
-  proved require @faces(other)
-
-  (from, points) = (@now.at, @direction.points)
-  end = max(to, min(@next_border(), from + outlook_windows * min(@options.window, points.size)))
-  ranks = @direction.ranks[from..end]
-  proposed = @latest_line(to) else @proposed()
-  View {
-    points: if @now.is_known { points[from..to] } else { [] },
-    floor: @now.floor,
-    proposed,
-    has_bent: @has_bent_onto(proposed),
-    resolution: @resolution,
-    limit: @direction.limit,
-    usual_drift: @now.usual_drift,
-    has_leapt: @now.taken is some(taken)
-      and not taken.is_matched
-      and i128(taken.shift).abs() > @options.max_round_trip,
-    is_alone: not other.now.is_known
-      or (points.get(from) is some(point)
-        and other.direction.points.last() is some(last)
-        and history.is_long_after(point, last)),
-    ahead: points[from..end],
-    opposite: if other.now.is_known and ranks.size > 0 {
-      other.direction.points[ranks[0]..ranks[ranks.size - 1]]
-    } else {
-      []
-    },
-  }
-}
-
-// A layout takes several windows to list a bend, by when a brief stretch has left it behind. So
-// this returns the line of the window that ends such a stretch, if that's only bent a little from
-// the floor.
-fn Track.latest_line(self, to: Size) -> Line? fails Overflow {
-  require @now.at <= to <= @direction.points.size
-
-  points = @direction.points[@window_before(to)..to]
-  if not @now.is_known or points.size < @options.window or points.size / 4 > @options.window {
-    return none
-  }
-
-  latest = points.last_items(@options.window / 4)
-  if 2 * @resolution.count_on(@proposed(), latest) > latest.size { return none }
-  own = line.fit(points, @direction.limit)
-  if own.bends_gently_from(@now.floor) and 2 * @resolution.count_on(own, points) > points.size {
-    own
-  } else {
-    none
-  }
-}
-
-// Returns whether the points have kept to a line since they were last on the floor.
-fn Track.has_bent_onto(self, line: Line) -> Bool {
-  earlier = @direction.points[..@now.at].last_items(kept_windows * min(@options.window, @now.at))
-  last = earlier.find_last_where(point => @resolution.is_on(@now.floor, point)) else return false
-  since = earlier[last..]
-  since.size > step_sides
-    and line.bends_gently_from(@now.floor)
-    and @resolution.is_on(line, since[0])
-    and 2 * @resolution.count_on(line, since) > since.size
 }
 
 // Gives it this floor from the next point on, or else the layout's if its own isn't known.
