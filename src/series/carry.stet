@@ -8,13 +8,15 @@ import ../line { Overflow }
 import ../options { Options }
 import ../plateau { Resolution, step_sides }
 import ../segment { Segment }
-import ./crossings { Crossing, Place }
+import ./crossings { Crossing }
 import ./events
 import ./history { History, kept_windows }
 import ./lead { Choice }
 import ./lone { Move }
+import ./matches
 import ./outages { End }
 import ./sights
+import ./steps
 import ./track { Track }
 import ./views
 
@@ -78,10 +80,10 @@ fn cross(
   claim forward.direction == old forward.direction, backward.direction == old backward.direction
 
   (our_end, their_end) = crossing.ends(forward.direction, backward.direction)
-  if not (is_before(forward, crossing.forward)
-      or is_before(backward, crossing.backward)
-      or forward.has_unmatched_step()
-      or backward.has_unmatched_step()) {
+  if not (steps.is_untaken(forward, crossing.forward?.at else 0)
+      or steps.is_untaken(backward, crossing.backward?.at else 0)
+      or matches.has_unmatched_step(forward)
+      or matches.has_unmatched_step(backward)) {
     return
   }
 
@@ -110,8 +112,6 @@ fn end_outage(
     outages.rejoin(edit backward, edit forward, number)
   }
 }
-
-fn is_before(track: Track, place: Place?) -> Bool { track.is_before(place?.at else 0) }
 
 // Returns our point at which either direction has half of what it keeps still to come.
 fn settled_to(ours: Direction, theirs: Direction, options: Options) -> Size {
@@ -232,8 +232,8 @@ fn choose_floors(
   set_floors(edit forward, edit backward, choice)
   forward.set_bound(choice.are_forced.0, backward, theirs)
   backward.set_bound(choice.are_forced.1, forward, ours)
-  forward.confirm(ours)
-  backward.confirm(theirs)
+  matches.confirm(edit forward, ours)
+  matches.confirm(edit backward, theirs)
   forward.learn(ours, if backward.now.at < theirs { backward.now.floor } else { none })
   backward.learn(theirs, if forward.now.at < ours { forward.now.floor } else { none })
   (ours, theirs, choice.is_led)
@@ -314,12 +314,13 @@ fn take_move(edit ours: Track, move: Move, edit theirs: Track) fails Overflow {
     ours.now.taken?.at == ours.now.at
   }
 
-  shift = ours.jump_of(move.shift, move.step)
-  is_half_of_jump = theirs.may_be_matched_by(shift) and theirs.now.taken?.is_certain == true
+  shift = steps.jump_of(ours, move.shift, move.step)
+  is_half_of_jump =
+    matches.may_be_matched_by(theirs, shift) and theirs.now.taken?.is_certain == true
   var step = move.step
   if is_half_of_jump or is_too_large(ours, shift, theirs) { step.cause = :clock_jump }
-  ours.move_by(move.shift, step, move.is_partial)
-  if move.ends_dip { ours.match_step() } else { ours.tell(edit theirs) }
+  steps.move_by(edit ours, move.shift, step, move.is_partial)
+  if move.ends_dip { matches.match_step(edit ours) } else { matches.tell(edit ours, edit theirs) }
 }
 
 // Returns whether a step at our next point would leave a round trip of less than no time, or end

@@ -6,6 +6,7 @@ import ../plateau { convincing_windows, step_sides }
 import ../queues { largest_jump }
 import ./course { Step }
 import ./lead
+import ./steps
 import ./track { Track }
 
 // The floor moves by `shift` at point `at`. If it falls out of a queue, it may have further to go.
@@ -19,7 +20,7 @@ pub data Move {
 
 // Returns the layout's step at the next point, unless that has been taken.
 pub fn listed(track: Track) -> Move? {
-  index = try track.border()
+  index = try steps.untaken_border(track)
   (segment, piece) = (track.direction.segments[index], track.direction.pieces[index])
   if i128(segment.shift).abs() <= track.resolution.band() { return none }
   Move {
@@ -34,7 +35,7 @@ pub fn listed(track: Track) -> Move? {
 pub fn owed(track: Track, other: Track) -> Move? fails Overflow {
   (shift, points) = (try track.now.owed, track.rest().first_items(track.options.window))
   first = try points.first()
-  (old_floor, new_floor) = (track.now.floor, track.after_step(shift, :either))
+  (old_floor, new_floor) = (track.now.floor, steps.floor_after(track, shift, :either))
   (band, least) = (track.resolution.band(), new_floor.clearance(points))
   if least < -band - i128(shift).abs() / 64
       or (shift < 0 and not track.resolution.is_under(old_floor, first)) {
@@ -126,7 +127,7 @@ fn hidden_rise(edit track: Track) -> Move? fails Overflow {
   }
 
   if since == last {
-    if is_lasting { track.note_standing(F64(gap)) }
+    if is_lasting { track.now.rises.stood = F64(gap) }
     return none
   }
 
@@ -171,7 +172,7 @@ fn is_reached_at_once(track: Track, level: Line, gap: i128) -> Bool {
 fn standing_before(track: Track, gap: Wide) -> Wide {
   claim result == 0 or 0 < result < gap
 
-  index = track.border() else return 0
+  index = steps.untaken_border(track) else return 0
   (before, floor) = (
     track.direction.points_in(index - 1).last_items(track.options.window),
     track.direction.segments[index - 1].floor,
@@ -201,9 +202,9 @@ pub fn fall(track: Track, to: Size, end: Size, are_clocks_known: Bool) -> Move? 
 
   // The layout may have seen a queue jump earlier.
   found = listed(track)
-  is_listed = (found?.shift else 0) < 0 and track.is_sudden(track.now.at, shift, floor)
+  is_listed = (found?.shift else 0) < 0 and steps.is_sudden(track, track.now.at, shift, floor)
   at = if is_listed { track.now.at } else { under }
-  if shift >= -resolution.band() or not track.is_sudden(at, shift, floor) { return none }
+  if shift >= -resolution.band() or not steps.is_sudden(track, at, shift, floor) { return none }
 
   before = points[..at].last_items(track.options.window / 4)
   is_partial = 2 * resolution.count_on(floor, before) < before.size

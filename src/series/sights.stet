@@ -9,6 +9,8 @@ import ../segment
 import ./course { Step }
 import ./crossings { Crossing, Place }
 import ./lone
+import ./matches
+import ./steps
 import ./track { Track }
 
 // Both directions have been followed up to the crossing. Nothing moves unless it's a clock's step.
@@ -78,7 +80,7 @@ fn Sight.of(track: Track, found: Place?, is_reset: Bool) -> Sight? fails Overflo
   )
   on_new = track.resolution.count_on(after.floor, later)
   since = earlier.last_items(max(place.at.saturating_sub(track.now.taken?.at else 0), 1))
-  was_on_floor = track.unmatched(place.at)?.is_partial == false
+  was_on_floor = matches.unmatched_at(track, place.at)?.is_partial == false
     or 2 * track.resolution.count_on(track.now.floor, since) > since.size
   Sight {
     place,
@@ -87,7 +89,7 @@ fn Sight.of(track: Track, found: Place?, is_reset: Bool) -> Sight? fails Overflo
     is_clear: not track.now.is_known or (was_on_floor and 2 * on_new > later.size),
     on_floors: track.resolution.count_on(before.floor, earlier) + on_new,
     queued: track.now.floor.clearance(earlier.last_items(step_sides)).abs(),
-    is_sudden: track.is_sudden(place.at, shift, before.floor),
+    is_sudden: steps.is_sudden(track, place.at, shift, before.floor),
     jump: halves.plain_jump(track.direction.points, place.at, track.now.floor),
     least: track.now.floor.clearance(later),
   }
@@ -116,7 +118,7 @@ fn hidden_half(track: Track, other: Track, sight: Sight, shift: Wide) -> Size? {
     if drop(floor, points, at) > drop(floor, points, place) { place = at }
   }
 
-  if place < points.size and track.is_sudden(place, shift, floor) { place } else { none }
+  if place < points.size and steps.is_sudden(track, place, shift, floor) { place } else { none }
 }
 
 fn drop(floor: Line, points: [Point], at: Size) -> i128 {
@@ -127,7 +129,7 @@ fn drop(floor: Line, points: [Point], at: Size) -> i128 {
 
 fn clarity(track: Track, seen: Sight?) -> (Bool, Bool, Size, i128) {
   sight = seen else return (false, false, 0, i128.min_value())
-  (sight.is_clear, track.is_before(sight.place.at), sight.on_floors, -sight.queued)
+  (sight.is_clear, steps.is_untaken(track, sight.place.at), sight.on_floors, -sight.queued)
 }
 
 // Moves both floors by what we show of a step, since ours is the clearer sight. Either half may
@@ -144,9 +146,9 @@ fn lead_across(
   claim ours.direction == old ours.direction, theirs.direction == old theirs.direction
 
   var shift = clocks_shift(sight, other, is_certain) else return
-  is_new = ours.is_before(sight.place.at)
+  is_new = steps.is_untaken(ours, sight.place.at)
   if not is_new {
-    taken = ours.unmatched(sight.place.at) else return
+    taken = matches.unmatched_at(ours, sight.place.at) else return
     if taken.shift.sign() != shift.sign() { return }
     shift = taken.shift
   }
@@ -172,18 +174,19 @@ fn lead_across(
   }
 
   if is_new {
-    ours.step_by(sight.place.at, shift, step, not sight.is_clear)
+    steps.step_by(edit ours, sight.place.at, shift, step, not sight.is_clear)
   }
 
   place = at else {
-    if is_new { ours.tell(edit theirs) }
+    if is_new { matches.tell(edit ours, edit theirs) }
     return
   }
 
-  if theirs.unmatched(place)?.shift.sign() == Int(opposite.sign()) {
-    theirs.complete(opposite)
-  } else if theirs.is_before(place) {
-    theirs.step_by(
+  if matches.unmatched_at(theirs, place)?.shift.sign() == Int(opposite.sign()) {
+    matches.complete(edit theirs, opposite)
+  } else if steps.is_untaken(theirs, place) {
+    steps.step_by(
+      edit theirs,
       place,
       opposite,
       Step { ..step, timed_by: other_clock(step.timed_by) },
@@ -191,13 +194,13 @@ fn lead_across(
     )
 
     // If that was a mistake, the queue will empty onto the old floor.
-    if other?.is_clear != true { theirs.suspect(-F64(opposite)) }
+    if other?.is_clear != true { matches.suspect(edit theirs, -F64(opposite)) }
   } else {
     return
   }
 
-  ours.match_step()
-  theirs.match_step()
+  matches.match_step(edit ours)
+  matches.match_step(edit theirs)
 }
 
 // Returns the shift at a step that may be a clock's. Where both floors are hidden, the layout may
