@@ -1,16 +1,13 @@
 // Carries both directions' floors from one batch into the next.
-//
-// The latest points may look different once more have come. So each batch goes over them again,
-// from a *footing* that's several windows back, or at the last step if that's later.
 
 import ../direction { Direction }
 import ../line { Overflow }
-import ../options { Options }
 import ../plateau { Resolution, step_sides }
-import ../segment { Segment }
 import ./crossings { Crossing }
 import ./events
-import ./history { History, kept_windows }
+import ./floors
+import ./handover
+import ./history { History }
 import ./lead { Choice }
 import ./lone { Move }
 import ./matches
@@ -35,47 +32,26 @@ pub fn follow(
   // A few hundred points may all be congested, which would make the path seem noisy.
   step = max(max(forward.resolution.quiet_step, backward.resolution.quiet_step), history.least_step)
   resolution = Resolution { step, quiet_step: step, steadiness: step / 8 }
-  var ours = Track(forward, raised.0, history.forward, resolution, history.options)
-  var theirs = Track(backward, raised.1, history.backward, resolution, history.options)
-  settled =
-    (settled_to(forward, backward, history.options), settled_to(backward, forward, history.options))
+  our_goal = handover.bookmark_goal(forward, backward, history.options)
+  their_goal = handover.bookmark_goal(backward, forward, history.options)
+  var ours = Track(forward, raised.0, history.forward, our_goal, resolution, history.options)
+  var theirs = Track(backward, raised.1, history.backward, their_goal, resolution, history.options)
 
   // Both halves of a clock's step get the number of its event, by which they're paired if listed.
   for number, event in events.of(forward, backward, history.options) {
     match event {
-      :crossing(crossing) => cross(edit ours, edit theirs, crossing, number, settled)
-      :outage_end(end) => end_outage(edit ours, edit theirs, end, number, settled)
+      :crossing(crossing) => cross(edit ours, edit theirs, crossing, number)
+      :outage_end(end) => end_outage(edit ours, edit theirs, end, number)
     }
   }
 
-  follow_to(edit ours, forward.points.size, edit theirs, backward.points.size, settled)
+  follow_to(edit ours, forward.points.size, edit theirs, backward.points.size)
   (ours, theirs)
 }
 
-// Returns what to keep for the next batch, once this one's segments are listed.
-pub fn history_after(
-  before: History,
-  forward: Track,
-  forward_segments: [Segment],
-  backward: Track,
-  backward_segments: [Segment],
-) -> History {
-  History {
-    options: before.options,
-    least_step: forward.resolution.step,
-    forward: forward.past(before.forward, forward_segments),
-    backward: backward.past(before.backward, backward_segments),
-  }
-}
-
 // Follows both directions up to a step, and moves their floors there if it's a clock's.
-fn cross(
-  edit forward: Track,
-  edit backward: Track,
-  crossing: Crossing,
-  number: Size,
-  settled: (Size, Size),
-) fails Overflow {
+fn cross(edit forward: Track, edit backward: Track, crossing: Crossing, number: Size)
+    fails Overflow {
   proved require forward.faces(backward), crossing.is_of(forward.direction, backward.direction)
   claim forward.direction == old forward.direction, backward.direction == old backward.direction
 
@@ -87,25 +63,19 @@ fn cross(
     return
   }
 
-  follow_to(edit forward, our_end, edit backward, their_end, settled)
+  follow_to(edit forward, our_end, edit backward, their_end)
   sights.cross(edit forward, edit backward, crossing, number)
 }
 
 // Follows both directions up to the end of an outage, and sets their floors right there. It's too
 // late for that if a crossing has taken either of them well past it.
-fn end_outage(
-  edit forward: Track,
-  edit backward: Track,
-  end: End,
-  number: Size,
-  settled: (Size, Size),
-) fails Overflow {
+fn end_outage(edit forward: Track, edit backward: Track, end: End, number: Size) fails Overflow {
   require end.forward < forward.direction.points.size, end.backward < backward.direction.points.size
   proved require forward.faces(backward)
   claim forward.direction == old forward.direction, backward.direction == old backward.direction
 
   if max(forward.now.at - end.forward, backward.now.at - end.backward) > step_sides { return }
-  follow_to(edit forward, end.forward, edit backward, end.backward, settled)
+  follow_to(edit forward, end.forward, edit backward, end.backward)
   if end.is_forward {
     outages.rejoin(edit forward, edit backward, number)
   } else {
@@ -113,23 +83,9 @@ fn end_outage(
   }
 }
 
-// Returns our point at which either direction has half of what it keeps still to come.
-fn settled_to(ours: Direction, theirs: Direction, options: Options) -> Size {
-  max(halfway(ours, options), theirs.ranks.get(halfway(theirs, options)) else 0)
-}
-
-fn halfway(direction: Direction, options: Options) -> Size {
-  max(direction.points.size - kept_windows / 2 * min(options.window, direction.points.size), 0)
-}
-
 // Follows each direction up to a point, in stretches that end at each of the layout's borders.
-fn follow_to(
-  edit forward: Track,
-  forward_end: Size,
-  edit backward: Track,
-  backward_end: Size,
-  settled: (Size, Size),
-) fails Overflow {
+fn follow_to(edit forward: Track, forward_end: Size, edit backward: Track, backward_end: Size)
+    fails Overflow {
   require forward_end <= forward.direction.points.size,
     backward_end <= backward.direction.points.size
   proved require forward.faces(backward)
@@ -149,15 +105,15 @@ fn follow_to(
       ours = beside(backward.direction.ranks[theirs], forward.now.at, ours)
     }
 
-    forward.renew()
-    backward.renew()
+    floors.give_up_if_lapsed(edit forward)
+    floors.give_up_if_lapsed(edit backward)
     var (our_end, their_end, is_led) =
       choose_floors(edit forward, edit backward, (ours, theirs), (forward_end, backward_end))
-    if forward.lapse_before(our_end) is some(at) {
+    if floors.lapse_before(forward, our_end) is some(at) {
       (our_end, their_end) = cut_at(forward, at, backward, their_end)
     }
 
-    if backward.lapse_before(their_end) is some(at) {
+    if floors.lapse_before(backward, their_end) is some(at) {
       (their_end, our_end) = cut_at(backward, at, forward, our_end)
     }
 
@@ -165,14 +121,7 @@ fn follow_to(
 
     // Lower points only shorten the round trip if it's known that the clocks didn't put them there.
     may_sink = is_led or our_end == forward.now.at or their_end == backward.now.at
-    if forward.now.at < settled.0
-        or backward.now.at < settled.1
-        or forward.has_news
-        or backward.has_news {
-      forward.keep(settled.0, our_end, may_sink)
-      backward.keep(settled.1, their_end, may_sink)
-    }
-
+    handover.move_bookmarks(edit forward, our_end, edit backward, their_end, may_sink)
     forward.pass(our_end, may_sink)
     backward.pass(their_end, may_sink)
   }
@@ -230,12 +179,12 @@ fn choose_floors(
   }
 
   set_floors(edit forward, edit backward, choice)
-  forward.set_bound(choice.are_forced.0, backward, theirs)
-  backward.set_bound(choice.are_forced.1, forward, ours)
+  floors.set_bound(edit forward, choice.are_forced.0, backward, theirs)
+  floors.set_bound(edit backward, choice.are_forced.1, forward, ours)
   matches.confirm(edit forward, ours)
   matches.confirm(edit backward, theirs)
-  forward.learn(ours, if backward.now.at < theirs { backward.now.floor } else { none })
-  backward.learn(theirs, if forward.now.at < ours { forward.now.floor } else { none })
+  floors.learn(edit forward, ours, if backward.now.at < theirs { backward.now.floor } else { none })
+  floors.learn(edit backward, theirs, if forward.now.at < ours { forward.now.floor } else { none })
   (ours, theirs, choice.is_led)
 }
 
@@ -250,8 +199,8 @@ fn choose(forward: Track, ours: Size, backward: Track, theirs: Size) -> Choice f
 }
 
 fn set_floors(edit forward: Track, edit backward: Track, choice: Choice) {
-  forward.set_floor(choice.floors.0)
-  backward.set_floor(choice.floors.1)
+  floors.set(edit forward, choice.floors.0)
+  floors.set(edit backward, choice.floors.1)
 }
 
 // A floor that isn't known yet takes any step of the layout's.

@@ -17,9 +17,8 @@ const hour = 3_600_000_000_000
 const checksum_size = 4
 
 // A step by which a floor was moved, at point `at`. That's negative once the point has been
-// dropped. It's
-// matched once the other direction has taken the opposite step, and partial while a queue hides its
-// true size.
+// dropped. It's matched once the other direction has taken the opposite step, and partial while a
+// queue hides its true size.
 pub data Taken { at: Int, shift: Int, is_certain: Bool, is_matched: Bool, is_partial: Bool }
 
 // How a direction stood when both last had points, and what it has done since.

@@ -55,7 +55,7 @@ pub fn complete(edit track: Track, shift: Wide) fails Overflow {
     track.now.floor = track.now.floor.raised(shift - taken.shift)
     height = track.now.rises.last - F64(shift - taken.shift)
     track.now.rises = Rises { earlier: height, last: height }
-    (taken.is_partial, track.has_news) = (false, true)
+    (taken.is_partial, track.bookmark.has_news) = (false, true)
   }
 }
 
@@ -75,6 +75,6 @@ pub fn confirm(edit track: Track, to: Size) {
       and (taken.is_matched or not taken.is_certain)
       and track.resolution.count_on(track.now.floor, points)
         >= max(track.options.window, points.size / 8) {
-    (taken.is_partial, track.has_news) = (false, true)
+    (taken.is_partial, track.bookmark.has_news) = (false, true)
   }
 }

@@ -8,7 +8,8 @@ import ../direction { Direction }
 import ../line { Line, Overflow, Point, Wide, difference, narrow }
 import ../options { Options }
 import ./course { Step }
-import ./history { Meeting }
+import ./history { Footing, Meeting, Taken }
+import ./rises { Rises }
 import ./track { Track }
 
 // A gap is only an outage if it's longer than this many of the gaps before it, together.
@@ -80,8 +81,8 @@ pub fn meet(edit forward: Track, forward_end: Size, edit backward: Track, backwa
 
   // Neither can be negative, unless just one of the floors has crossed a step.
   if min(trip, min(ours, theirs)) < -forward.resolution.step { return }
-  forward.meet(Meeting { trip, queued: ours })
-  backward.meet(Meeting { trip, queued: theirs })
+  forward.now.met = Meeting { trip, queued: ours }
+  backward.now.met = Meeting { trip, queued: theirs }
 }
 
 // Returns the least queueing among the last few points up to point `last`.
@@ -123,8 +124,9 @@ pub fn rejoin(edit ours: Track, edit theirs: Track, number: Size) fails Overflow
 
   (our_floor, their_floor) = (own.level.raised(-i128(parts.0)), other.level.raised(-i128(parts.1)))
   is_final = min(own.since, other.since) >= window or max(own.since, other.since) / 3 >= window
-  ours.rejoin(our_floor, step_to(our_floor, ours, own, queued, number), is_rough, is_final)
-  theirs.rejoin(
+  settle(edit ours, our_floor, step_to(our_floor, ours, own, queued, number), is_rough, is_final)
+  settle(
+    edit theirs,
     their_floor,
     step_to(their_floor, theirs, other, queued, number),
     is_rough,
@@ -194,4 +196,27 @@ fn step_to(floor: Line, track: Track, seen: Aftermath, queued: Wide, number: Siz
   has_stepped = seen.has_stepped() and track.now.taken?.at != track.now.at
   if has_stepped and shift.abs() <= queued + seen.met.trip { return none }
   Step { cause: :clock_jump, crossing: number }
+}
+
+// Gives a track this floor at the end of an outage, which settles every step so far. The layout may
+// place those a little later.
+fn settle(edit track: Track, floor: Line, step: Step?, is_rough: Bool, is_final: Bool)
+    fails Overflow {
+  claim track.stands_as(old track)
+
+  next = track.direction.points.get(track.now.at) else return
+  (shift, height) =
+    (narrow(floor.at(next.time) - track.now.floor.at(next.time)), F64(floor.height(next)))
+  track.now = Footing {
+    ..track.now,
+    floor,
+    rises: Rises { earlier: height, last: height },
+    rejoined_to: track.now.at + min(track.options.window, track.direction.points.size) / 4,
+  }
+
+  track.bookmark.is_held = not is_final
+  track.note_step(
+    Taken { at: track.now.at, shift, is_certain: true, is_matched: true, is_partial: is_rough },
+    step,
+  )
 }

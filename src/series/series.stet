@@ -11,6 +11,7 @@ import ../rules
 import ./carry
 import ./course
 import ./crossings
+import ./handover
 import ./history { History }
 import ./repeats
 import ./unlisting
@@ -117,7 +118,7 @@ fn judge_new(
   proof rules.floors_are_beneath(
     backward_sent, backward_received, backward_points, backward_segments,
   )
-  next = carry.history_after(history, ours, forward_segments, theirs, backward_segments)
+  next = handover.history_after(history, ours, forward_segments, theirs, backward_segments)
   (Report { forward: forward_segments, backward: backward_segments }, next)
 }
 
@@ -147,7 +148,7 @@ fn judge_afresh(
   empty = History { options }
   next = {
     (ours, theirs) = carry.follow(forward, backward, (false, false), empty)
-    carry.history_after(empty, ours, report.forward, theirs, report.backward)
+    handover.history_after(empty, ours, report.forward, theirs, report.backward)
   } catch Overflow(_) {
     copy empty
   }
