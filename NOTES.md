@@ -10,7 +10,7 @@ There are none.
    lost, and no other probe becomes lost.
 2. **Segments.** Every probe that arrived is in exactly one listed segment, and its corrected delay is exactly its height
    above that segment's line. In one call, each segment's line touches a probe. In a series, a floor that's carried from
-   earlier probes needn't touch any. A reported shift is the real jump between two floors.
+   earlier probes needn't touch any.
 3. **Failures.** A call that fails, by overflow or otherwise, leaves every array unchanged. No call panics, and ordinary
    times never overflow.
 4. **Resets.** A step is called a clock reset only when both directions shift by matching amounts in opposite senses, at
@@ -18,20 +18,21 @@ There are none.
    that each show clearly are never one reset unless one moment, give or take `MaxRoundTrip`, could have caused both.
    The exception is a step at the very edge of congestion, where a queued probe can land on the higher floor. If the three
    probes on its lower side are on their floor, and the three on its higher side aren't all, it may still be moved to the
-   other direction's step and paired.
+   other direction's step and paired. Any reported shift is the real jump between two floors.
 5. **Large steps.** A step that exceeds the round trip on its slower side by more than the smallest step is too large for a
    route. Where probes arrived both ways to show that, it's never a route change, and it's removed from both directions.
    So a reset of more than a few round trips is never reported as queueing, if probes arrived both ways on each side of it.
    A smallest step that noise has raised is always enough of a margin. Less will do, down to a quiet path's, where the
    probes beside the step bear out its lower floor. If such steps come in a one-way outage of a series, they're listed and
    removed both ways within two windows of its end, and a standing queue is kept.
-6. **Gradual queues.** A queue that builds gradually in one direction, while the other's floor keeps to its line, isn't
-   removed as drift, and neither it nor its draining begins a segment. While just one direction is idle, that holds however
-   long the queue lasts, and its filling and emptying are never a step in either direction. The busy direction then drifts at
-   the opposite rate at each moment, as nearly as rule 2 allows. If neither is idle, but just one would be apart from changes
-   in its drift that sum to 15 ppm or less, that one counts as idle. A series keeps a queue that builds from a known floor
-   however it's cut into batches, and with either direction probed up to ten times as often as the other. If queues hide both
-   of its floors, they go on at their last drifts. Rule 10 is the one exception.
+6. **Queues.** A queue that builds gradually in one direction, while the other's floor keeps to its line, isn't removed as
+   drift, and neither it nor its draining begins a segment. While just one direction is idle, the other drifts at the opposite
+   rate at each moment, as nearly as rule 2 allows. Its queueing then isn't removed as drift, however long it lasts, and the
+   filling and emptying of a gradual queue are never a step in either direction. If neither is idle, but just one would be apart
+   from changes in its drift that sum to 15 ppm or less, that one counts as idle. A series keeps a queue that builds gradually
+   from a known floor for as long as the other direction stays idle, however it's cut into batches, and with either direction
+   probed up to ten times as often as the other. If queues hide both of its floors, they go on at their last drifts. Rule 10 is
+   the one exception to all of this.
 7. **Queues both ways.** Delays that rise and fall gradually, in the same sense both ways, are never listed as a clock reset
    or a clock jump.
 8. **Slews.** A clock that's slewed within the drift limit, for eight probes or more, on a path that's quiet both ways, adds
@@ -53,10 +54,10 @@ There are none.
 13. **Histories.** Rules 1 to 3 hold whatever the history. One that's cut short or damaged is refused, and no call alters the one
     that it's given. With the default options, a history is at most 100 kB.
 
-The limits that README.md gives are the cases in which rules 4 to 9 and 11 aren't met.
+docs/LIMITS.md gives the known cases in which rules 4 to 9 and 11 aren't met.
 
 ## Other rules
-These are the ones that neither SPEC.md, README.md nor its page of limits gives.
+These are the ones that neither SPEC.md, README.md nor docs/LIMITS.md gives.
 
 ### Probes
 - `Lost` is the lowest 64-bit integer, since 0 and -1 are possible clock readings. A lost probe's send time is ignored, and it
@@ -116,6 +117,7 @@ These are the ones that neither SPEC.md, README.md nor its page of limits gives.
   shift of 0, in both directions unless a queue hides the other's floor.
 - A direction doesn't count as idle if it's steeper than the drift limit, however straight it is. Nor does it if it bends by over
   half a step where the other's floor shows and stays straight, since that's a slow queue.
+- A step in it is taken for a clock's, twice at most, if the busy direction is too rough to show that it wasn't mirrored.
 - A level in the busy direction that begins suddenly, holds, and then drains gradually is a route change, followed by a drift
   change with a shift of 0. The draining is queueing.
 - A move of under a step in the busy direction begins a segment only if the levels on both sides hold, for a window, or for four

@@ -1,5 +1,6 @@
 #!/bin/sh
 # Runs the Go test that's too long for test/hosts.sh. Run it from the project's top.
+# README.md says when.
 set -eu
 
 stet build --lib c undrift.stet -o go/lib
